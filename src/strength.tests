@@ -1,0 +1,53 @@
+fn steel() -> Curve {
+  var curve = Curve(Reading { temperature: 20.0, strength: 250.0 })
+  curve.add(Reading { temperature: 200.0, strength: 250.0 })
+  curve.add(Reading { temperature: 400.0, strength: 150.0 })
+  curve.add(Reading { temperature: 600.0, strength: 0.0 })
+  curve
+}
+
+test "the strength follows straight lines, and is unknown above the last reading" {
+  expect steel().at(-273.0) == 250.0
+  expect steel().at(20.0) == 250.0
+  expect steel().at(100.0) == 250.0
+  expect steel().at(250.0) == 225.0
+  expect steel().at(400.0) == 150.0
+  expect steel().at(550.0) == 37.5
+  expect steel().at(600.0) == 0.0
+  expect steel().at(600.0000000001) is none
+  expect steel().at(1e300) is none
+}
+
+test "one reading covers its own temperature and all that are colder" {
+  curve = Curve(Reading { temperature: 20.0, strength: 250.0 })
+  expect curve.at(-40.0) == 250.0
+  expect curve.at(20.0) == 250.0
+  expect curve.at(20.5) is none
+}
+
+test "a reading that doesn't continue the curve is refused" {
+  var curve = Curve(Reading { temperature: -1e308, strength: 250.0 })
+  expect Curve(Reading { temperature: 0.0, strength: -1.0 }) fails :negative
+  expect curve.add(Reading { temperature: 30.0, strength: -1.0 }) fails :negative
+  expect curve.add(Reading { temperature: -1e308, strength: 200.0 }) fails :not_hotter
+  expect curve.add(Reading { temperature: 1e308, strength: 200.0 }) fails :too_far_apart
+  expect curve.add(Reading { temperature: 30.0, strength: 251.0 }) fails :rises
+  expect curve.readings.size == 1
+}
+
+test "heating never makes the metal stronger" (steps: List<(u8, u8)>, colder: u16, heating: u8) {
+  var curve = Curve(Reading { temperature: 10.0, strength: 1000.0 })
+  for (rise, fall) in steps {
+    last = curve.hottest()
+    curve.add(Reading {
+      temperature: last.temperature + 1.0 + F64(rise),
+      strength: last.strength * (1.0 - F64(fall) / 256.0),
+    })
+  }
+
+  temperature = curve.hottest().temperature * F64(colder) / 65_535.0
+  before = curve.at(temperature) else panic("this temperature is within the data")
+  if curve.at(temperature + F64(heating)) is some(after) {
+    expect curve.hottest().strength <= after <= before * (1.0 + 1e-15)
+  }
+}
