@@ -1,0 +1,189 @@
+// Finds principal stresses with vector instructions, one point in each lane.
+
+pub const batch_size = 64
+
+// A symmetric stress tensor. A pull is positive.
+pub data Stress { xx: F64, yy: F64, zz: F64, xy: F64, yz: F64, zx: F64 }
+
+// What the failure theories need from a Stress. None of it depends on the coordinate axes.
+pub data Invariants {
+  greatest: F64,
+  least: F64,
+
+  // This is `greatest - least`, without the digits that a high pressure would cancel.
+  spread: F64,
+  von_mises: F64,
+}
+
+pub type Row = [F64; batch_size]
+
+pub const zeros: Row = [0.0; batch_size]
+
+// Stresses stored by component, so that one load fills a vector.
+pub type Batch {
+  xx: Row = zeros,
+  yy: Row = zeros,
+  zz: Row = zeros,
+  xy: Row = zeros,
+  yz: Row = zeros,
+  zx: Row = zeros,
+}
+
+pub fn Batch.new() -> Batch { Batch {} }
+
+pub inline fn Batch.set(edit self, lane: Size, stress: Stress) {
+  require lane < batch_size
+
+  @xx[lane] = stress.xx
+  @yy[lane] = stress.yy
+  @zz[lane] = stress.zz
+  @xy[lane] = stress.xy
+  @yz[lane] = stress.yz
+  @zx[lane] = stress.zx
+}
+
+pub data Solved {
+  greatest: Row = zeros,
+  least: Row = zeros,
+  spread: Row = zeros,
+  von_mises: Row = zeros,
+}
+
+pub inline fn Solved.get(self, lane: Size) -> Invariants {
+  require lane < batch_size
+
+  Invariants {
+    greatest: @greatest[lane],
+    least: @least[lane],
+    spread: @spread[lane],
+    von_mises: @von_mises[lane],
+  }
+}
+
+// Solves every lane. The loop has no branches or calls once its helpers are inlined.
+pub simd fn Batch.solve(self, edit solved: Solved) {
+  for k in 0..batch_size {
+    found =
+      invariants(Stress { xx: @xx[k], yy: @yy[k], zz: @zz[k], xy: @xy[k], yz: @yz[k], zx: @zx[k] })
+    solved.greatest[k] = found.greatest
+    solved.least[k] = found.least
+    solved.spread[k] = found.spread
+    solved.von_mises[k] = found.von_mises
+  }
+}
+
+const third = 1.0 / 3.0
+
+inline fn invariants(stress: Stress) -> Invariants {
+  // Working in quarters keeps the sums and differences of any finite stresses finite.
+  quarter = stress.times(0.25)
+  mean = (quarter.xx + quarter.yy + quarter.zz) * third
+  deviator = quarter.deviator()
+
+  // Dividing by the largest component first keeps the squares from overflowing or vanishing.
+  unit = larger(deviator.largest_component(), F64.smallest_normal())
+  scaled = deviator.times(1.0 / unit)
+  radius = (scaled.sum_of_squares() * (1.0 / 6.0)).sqrt()
+  (high, low) = extreme_eigenvalues(scaled.times(if radius > 0.0 { 1.0 / radius } else { 0.0 }))
+  size = radius * unit
+
+  Invariants {
+    greatest: 4.0 * (mean + high * size),
+    least: 4.0 * (mean + low * size),
+    spread: 4.0 * (high - low) * size,
+    von_mises: 12.0 * size,
+  }
+}
+
+// Returns the greatest and least eigenvalues of a tensor whose trace is 0 and whose squares add up
+// to 6. They're roots of t³ - 3t = determinant.
+//
+// The textbook formula, with an arc cosine, loses half its digits when two roots meet, as they do
+// in a simple pull. So this takes only the lone root from the cubic, which is the one furthest from
+// the others, and measures the gap between the other two on the tensor itself.
+inline fn extreme_eigenvalues(s: Stress) -> (F64, F64) {
+  determinant = s.xx * (s.yy * s.zz - s.yz * s.yz)
+    + s.xy * (s.yz * s.zx - s.xy * s.zz)
+    + s.zx * (s.xy * s.yz - s.yy * s.zx)
+  root = largest_root(determinant.abs())
+  lone = if determinant < 0.0 { -root } else { root }
+  middle = -0.5 * lone
+
+  // The projection onto the lone root's axis is (s² + lone s + lone² - 3) / (3 lone² - 3). Taking
+  // that axis out of s - middle leaves a tensor whose eigenvalues are 0 and ±half_gap.
+  weight = middle / (lone * lone - 1.0)
+  linear = 1.0 + weight * lone
+  constant = weight * (lone * lone - 3.0) - middle
+  square = s.squared()
+  rest = Stress {
+    xx: weight * square.xx + linear * s.xx + constant,
+    yy: weight * square.yy + linear * s.yy + constant,
+    zz: weight * square.zz + linear * s.zz + constant,
+    xy: weight * square.xy + linear * s.xy,
+    yz: weight * square.yz + linear * s.yz,
+    zx: weight * square.zx + linear * s.zx,
+  }
+
+  half_gap = (0.5 * rest.sum_of_squares()).sqrt()
+  (larger(lone, middle + half_gap), smaller(lone, middle - half_gap))
+}
+
+// Solves t³ - 3t = q for q from 0 to 2, where t runs from √3 to 2. The polynomial is within 1e-4,
+// and each of Newton's steps squares the error.
+inline fn largest_root(q: F64) -> F64 {
+  guess = 1.7321327 + q * (0.1653304 + q * (-0.0203456 + q * 0.0023299))
+  newton_step(newton_step(guess, q), q)
+}
+
+inline fn newton_step(t: F64, q: F64) -> F64 { t - (t * (t * t - 3.0) - q) / (3.0 * t * t - 3.0) }
+
+// Removes the mean stress. Subtracting first makes an even pressure leave exactly nothing.
+inline fn Stress.deviator(self) -> Stress {
+  Stress {
+    ..self,
+    xx: ((@xx - @yy) + (@xx - @zz)) * third,
+    yy: ((@yy - @zz) + (@yy - @xx)) * third,
+    zz: ((@zz - @xx) + (@zz - @yy)) * third,
+  }
+}
+
+inline fn Stress.times(self, factor: F64) -> Stress {
+  Stress {
+    xx: @xx * factor,
+    yy: @yy * factor,
+    zz: @zz * factor,
+    xy: @xy * factor,
+    yz: @yz * factor,
+    zx: @zx * factor,
+  }
+}
+
+inline fn Stress.squared(self) -> Stress {
+  Stress {
+    xx: @xx * @xx + @xy * @xy + @zx * @zx,
+    yy: @xy * @xy + @yy * @yy + @yz * @yz,
+    zz: @zx * @zx + @yz * @yz + @zz * @zz,
+    xy: @xx * @xy + @xy * @yy + @zx * @yz,
+    yz: @xy * @zx + @yy * @yz + @yz * @zz,
+    zx: @xx * @zx + @xy * @yz + @zx * @zz,
+  }
+}
+
+inline fn Stress.sum_of_squares(self) -> F64 {
+  @xx * @xx + @yy * @yy + @zz * @zz + 2.0 * (@xy * @xy + @yz * @yz + @zx * @zx)
+}
+
+inline fn Stress.largest_component(self) -> F64 {
+  normal = larger(larger(@xx.abs(), @yy.abs()), @zz.abs())
+  shear = larger(larger(@xy.abs(), @yz.abs()), @zx.abs())
+  larger(normal, shear)
+}
+
+// These are one instruction each. `max` and `min` take several, to pass on a NaN.
+inline fn larger(a: F64, b: F64) -> F64 {
+  if a > b { a } else { b }
+}
+
+inline fn smaller(a: F64, b: F64) -> F64 {
+  if a < b { a } else { b }
+}
