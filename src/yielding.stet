@@ -1,0 +1,126 @@
+// The three theories of failure, and the load at which each says that a point yields.
+import ./strength { Curve }
+import ./stress { Invariants, Stress, batch_size }
+
+pub table Theory | author: Str {
+  pull           | "Rankine"
+  shear          | "Tresca"
+  distortion     | "von Mises"
+}
+
+// A multiple of the stresses in the input. Temperatures don't change with it.
+pub type Load = F64 where it > 0.0 and it.is_finite(), "has to be a number above 0"
+
+pub type Status = safe | failed | unknown
+pub data Point { position: [F64; 3], stress: Stress, temperature: F64 }
+
+// A point's strength, and the load at which it yields under each theory. That's infinite if no load
+// is enough.
+pub data Capacity { strength: F64, yield_loads: [F64; 3] }
+
+pub data Finding {
+  position: [F64; 3],
+  temperature: F64,
+  greatest: F64,
+  least: F64,
+  capacity: Capacity?,  // This is none if the point is hotter than the strength data.
+}
+
+pub fn Capacity.yield_load(self, theory: Theory) -> F64 { @yield_loads[Int(theory)] }
+
+pub fn Finding.status(self, theory: Theory, load: Load) -> Status {
+  claim (result is :unknown) == (@capacity is none)
+
+  capacity = @capacity else return :unknown
+  if load < capacity.yield_load(theory) { :safe } else { :failed }
+}
+
+// The margin of safety: 0.25 means that the load would have to grow by a quarter to do damage.
+pub fn margin(yield_load: F64, load: Load) -> F64 { yield_load / load - 1.0 }
+
+// The simple pull that a theory takes to be as harmful as this stress.
+inline fn equivalent_stress(theory: Theory, found: Invariants) -> F64 {
+  match theory {
+    :pull => max(found.greatest.abs(), found.least.abs())
+    :shear => found.spread
+    :distortion => found.von_mises
+  }
+}
+
+// A stress that equals the strength has to fail whichever way its last digit was rounded, or the
+// theories would seem to disagree about a simple pull. So each load is lowered by a trillionth.
+const tie_breaker = 1.0 - 1e-12
+
+inline fn yield_load(theory: Theory, found: Invariants, strength: F64) -> F64 {
+  if strength == 0.0 { 0.0 } else { tie_breaker * strength / equivalent_stress(theory, found) }
+}
+
+// The load at which each lane yields, with a row for each theory.
+simd fn compare(solved: stress.Solved, strengths: stress.Row, edit loads: [stress.Row; 3]) {
+  for k in 0..batch_size {
+    found = solved.get(k)
+    loads[Int(Theory.pull)][k] = yield_load(:pull, found, strengths[k])
+    loads[Int(Theory.shear)][k] = yield_load(:shear, found, strengths[k])
+    loads[Int(Theory.distortion)][k] = yield_load(:distortion, found, strengths[k])
+  }
+}
+
+spec fn is_marked_right(finding: Finding, point: Point, curve: Curve) -> Bool {
+  (finding.capacity is none)
+    == (point.temperature > curve.readings[curve.readings.size - 1].temperature)
+}
+
+pub fn assess(points: [Point], curve: Curve) -> List<Finding> {
+  // Every point gets a finding, which is unknown just when the point is hotter than the data.
+  claim result.size == points.size
+  claim every i in 0..points.size { is_marked_right(result[i], points[i], curve) }
+
+  var findings = List<Finding>()
+  findings.reserve(points.size)
+
+  // In a last batch that isn't full, the spare lanes are solved again and never read.
+  var batch = stress.Batch(), solved = stress.Solved {}
+  var strengths = stress.zeros, is_known = [false; batch_size], loads = [stress.zeros; 3]
+  while findings.size < points.size {
+    invariant findings.size <= points.size
+    invariant every i in 0..findings.size { is_marked_right(findings[i], points[i], curve) }
+
+    start = findings.size
+    count = min(batch_size, points.size - start)
+    for lane in 0..count {
+      invariant every k in 0..lane {
+        is_known[k] == not (points[start + k].temperature > curve.hottest().temperature)
+      }
+
+      point = points[start + lane]
+      batch.set(lane, point.stress)
+      known = curve.at(point.temperature)
+      is_known[lane] = known is not none
+      if known is some(strength) { strengths[lane] = strength }
+    }
+
+    batch.solve(edit solved)
+    compare(solved, strengths, edit loads)
+
+    for lane in 0..count {
+      invariant findings.size == start + lane
+      invariant every i in 0..findings.size { is_marked_right(findings[i], points[i], curve) }
+
+      point = points[start + lane]
+      capacity = Capacity {
+        strength: strengths[lane],
+        yield_loads: [loads[0][lane], loads[1][lane], loads[2][lane]],
+      }
+
+      findings.push(Finding {
+        position: point.position,
+        temperature: point.temperature,
+        greatest: solved.greatest[lane],
+        least: solved.least[lane],
+        capacity: if is_known[lane] { capacity } else { none },
+      })
+    }
+  }
+
+  findings
+}
