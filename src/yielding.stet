@@ -17,6 +17,7 @@ pub data Point { position: [F64; 3], stress: Stress, temperature: F64 }
 // A point's strength, and the load at which it yields under each theory. That's infinite if no load
 // is enough.
 pub data Capacity { strength: F64, yield_loads: [F64; 3] }
+  where every i in 0..3 { yield_loads[i] >= 0.0 }
 
 pub data Finding {
   position: [F64; 3],
@@ -30,6 +31,7 @@ pub fn Capacity.yield_load(self, theory: Theory) -> F64 { @yield_loads[Int(theor
 
 pub fn Finding.status(self, theory: Theory, load: Load) -> Status {
   claim (result is :unknown) == (@capacity is none)
+  claim (result is :failed) == (@capacity is some(known) and known.yield_load(theory) <= load)
 
   capacity = @capacity else return :unknown
   if load < capacity.yield_load(theory) { :safe } else { :failed }
@@ -107,17 +109,17 @@ pub fn assess(points: [Point], curve: Curve) -> List<Finding> {
       invariant every i in 0..findings.size { is_marked_right(findings[i], points[i], curve) }
 
       point = points[start + lane]
-      capacity = Capacity {
-        strength: strengths[lane],
-        yield_loads: [loads[0][lane], loads[1][lane], loads[2][lane]],
-      }
-
+      yield_loads = [loads[0][lane], loads[1][lane], loads[2][lane]]
       findings.push(Finding {
         position: point.position,
         temperature: point.temperature,
         greatest: solved.greatest[lane],
         least: solved.least[lane],
-        capacity: if is_known[lane] { capacity } else { none },
+        capacity: if is_known[lane] {
+          Capacity { strength: strengths[lane], yield_loads }
+        } else {
+          none
+        },
       })
     }
   }
