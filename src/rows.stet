@@ -1,0 +1,121 @@
+// Reads lines of comma-separated numbers, whose columns a header names.
+import ./strength { Curve, Reading }
+import ./stress { Stress }
+import ./yielding { Point }
+
+pub data BadLine { number: Int, reason: Text }
+
+type Column = x | y | z | sxx | syy | szz | sxy | syz | szx | temperature | strength
+
+// A line's numbers, indexed by Column. A column that the file doesn't have stays at 0.
+type Values = [F64; 11]
+
+const position_columns: List<Column> = [:x, :y, :z]
+const point_columns: List<Column> = [:sxx, :syy, :szz, :sxy, :syz, :szx, :temperature]
+const curve_columns: List<Column> = [:temperature, :strength]
+
+// What each cell of a line holds. A none is a cell that isn't needed.
+pub type Header { columns: List<Column?> }
+
+pub fn is_blank_or_comment(line: [u8]) -> Bool { line.trim_start().first() is none | some('#') }
+
+fn unquoted(cell: [u8]) -> [u8] {
+  text = cell.trim()
+  text.strip_prefix("\"")?.strip_suffix("\"") else text
+}
+
+fn column_named(cell: [u8]) -> Column? {
+  name = unquoted(cell).utf8_lossy().lower_ascii()
+  match name {
+    "syx" => :sxy
+    "szy" => :syz
+    "sxz" => :szx
+    else => Column.from_name(name)
+  }
+}
+
+fn read_header(line: [u8], number: Int, required: [Column], optional: [Column]) -> Header {
+  var columns = List<Column?>()
+  for cell in line.split(',') {
+    if column_named(cell) is some(column) and (required.has(column) or optional.has(column)) {
+      if columns.has(column) {
+        fail BadLine { number, reason: "two columns hold {column.name}" }
+      }
+
+      columns.push(column)
+    } else {
+      columns.push(none)
+    }
+  }
+
+  missing = required.filter(column => not columns.has(column)).map(column => column.name)
+  if not missing.is_empty() {
+    fail BadLine { number, reason: "the header has no column for {missing.join(", ")}" }
+  }
+
+  Header { columns }
+}
+
+pub fn Header.for_points(line: [u8], number: Int) -> Header {
+  read_header(line, number, point_columns, position_columns)
+}
+
+pub fn Header.has_positions(self) -> Bool { position_columns.any(column => @columns.has(column)) }
+
+fn Header.values(self, line: [u8], number: Int) -> Values {
+  cells = line.split(',').list()
+  if cells.size != @columns.size {
+    found = cells.size.with_noun("cell", "cells")
+    fail BadLine { number, reason: "it has {found}, and the header has {@columns.size}" }
+  }
+
+  var values: Values = [0.0; 11]
+  for i, cell in cells {
+    column = @columns[i] else continue
+    values[Int(column)] = unquoted(cell).to_float()
+      else fail BadLine { number, reason: "{column.name} isn't a finite number" }
+  }
+
+  values
+}
+
+fn point_from(values: Values) -> Point {
+  [x, y, z, xx, yy, zz, xy, yz, zx, temperature, _] = values
+  Point { position: [x, y, z], stress: Stress { xx, yy, zz, xy, yz, zx }, temperature }
+}
+
+// Reads whole lines from below the header. `first_number` is the first one's place in the file.
+pub fn Header.points(self, text: [u8], first_number: Int) -> List<Point> {
+  var points = List<Point>()
+  for i, line in text.lines() {
+    if not is_blank_or_comment(line) { points.push(point_from(@values(line, first_number + i))) }
+  }
+
+  points
+}
+
+const byte_order_mark = "\u{feff}"
+
+// Reads a whole table of strengths. Returns none if it has no readings.
+pub fn read_curve(text: [u8]) -> Curve? {
+  var header: Header? = none, curve: Curve? = none
+  for i, line in (text.strip_prefix(byte_order_mark) else text).lines() {
+    if is_blank_or_comment(line) { continue }
+
+    number = i + 1
+    known_header = header else {
+      header = read_header(line, number, curve_columns, [])
+      continue
+    }
+
+    [.., temperature, strength] = known_header.values(line, number)
+    reading = Reading { temperature, strength }
+    {
+      if edit curve is some(started) { started.add(reading) } else { curve = Curve(reading) }
+    } catch problem {
+      fail BadLine { number, reason: problem.message }
+    }
+  }
+
+  curve
+}

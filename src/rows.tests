@@ -1,0 +1,59 @@
+const usual_header = "sxx,syy,szz,sxy,syz,szx,temperature"
+
+fn read(header: Str, body: Str) -> List<Point> { Header.for_points(header, 1).points(body, 2) }
+
+fn complaint(header: Str, body: Str) -> Text {
+  _ = read(header, body) catch bad { return "{bad.number}: {bad.reason}" }
+  "accepted"
+}
+
+const one_to_six = Stress { xx: 1.0, yy: 2.0, zz: 3.0, xy: 4.0, yz: 5.0, zx: 6.0 }
+
+test "columns are found by name, and others are ignored" {
+  header = `node, Temperature,"SXZ",z,szy,syx,szz,syy,sxx,x,strength`
+  expect read(header, `a7, -20.5 ,"6",9,5e0,+4,3.,2.0,.1e1,8,n/a`)
+    == [Point { position: [8.0, 0.0, 9.0], stress: one_to_six, temperature: -20.5 }]
+  expect Header.for_points(header, 1).has_positions()
+  expect not Header.for_points(usual_header, 1).has_positions()
+}
+
+test "blank lines, comments and either line ending are accepted" {
+  points = read(usual_header, "\r\n1,2,3,4,5,6,7\r\n # note\n  \n1,2,3,4,5,6,8")
+  expect points.map(point => point.temperature) == [7.0, 8.0]
+}
+
+test complaint {
+  "1,2,3,4,5,6,7", ""                   => "1: the header has no column for sxx, syy, szz, sxy, syz, szx, temperature"
+  "sxx,syy,szz,sxy,syz,temperature", "" => "1: the header has no column for szx"
+  "szx,sxz", ""                         => "1: two columns hold szx"
+  usual_header, "\n1,2,3,4,5,6"         => "3: it has 6 cells, and the header has 7"
+  usual_header, "1,2,3,4,5,6,7,"        => "2: it has 8 cells, and the header has 7"
+  usual_header, "1,2,3,4,5,6,"          => "2: temperature isn't a finite number"
+  usual_header, "1,nan,3,4,5,6,7"       => "2: syy isn't a finite number"
+  usual_header, "1,2,inf,4,5,6,7"       => "2: szz isn't a finite number"
+  usual_header, "1,2,3,1e999,5,6,7"     => "2: sxy isn't a finite number"
+  usual_header, "1,2,3,4,5 MPa,6,7"     => "2: syz isn't a finite number"
+}
+
+test "a table of strengths is read, even from a spreadsheet" {
+  curve = read_curve("\u{feff}strength,temperature\r\n250,20\r\n\r\n100,500\r\n")
+  expect curve?.readings == [
+    Reading { temperature: 20.0, strength: 250.0 },
+    Reading { temperature: 500.0, strength: 100.0 },
+  ]
+  expect read_curve("") is none
+  expect read_curve("temperature,strength\n") is none
+}
+
+test "a mistake in a table of strengths is reported with its line" {
+  expect read_curve("# steel\n20,250\n") fails BadLine { number: 2, .. }
+  expect read_curve("temperature,strength\n20,-1\n") fails BadLine {
+    number: 2,
+    reason: "the strength is negative",
+  }
+
+  expect read_curve("temperature,strength\n20,250\n20,240\n") fails BadLine {
+    number: 3,
+    reason: "the temperature isn't above the last row's",
+  }
+}
