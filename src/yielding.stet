@@ -37,6 +37,16 @@ pub fn Finding.status(self, theory: Theory, load: Load) -> Status {
   if load < capacity.yield_load(theory) { :safe } else { :failed }
 }
 
+// Returns the greatest and least stresses for showing to people. One that's only rounding error
+// beside the other becomes 0.
+pub fn Finding.stresses_without_noise(self) -> (F64, F64) {
+  (without_noise(@greatest, @least), without_noise(@least, @greatest))
+}
+
+fn without_noise(x: F64, beside: F64) -> F64 {
+  if beside.is_finite() and x.abs() <= 1e-14 * beside.abs() { 0.0 } else { x }
+}
+
 // The margin of safety: 0.25 means that the load would have to grow by a quarter to do damage.
 pub fn margin(yield_load: F64, load: Load) -> F64 { yield_load / load - 1.0 }
 
