@@ -4,15 +4,21 @@ import io
 import system
 import ./input { BadInput }
 import ./report
+import ./sample
 import ./yielding { Load }
 
 // Shows where metal yields first, under the pull, shear and distortion theories of failure.
 type Command =
   | check(points: cli.FileOrDash, Check)  // assess a CSV file of stresses and temperatures
+  | sample(Sample)                        // print the points of a heated plate with a hole, as CSV
 
 data Check {
   strength: cli.File,  // a CSV file with the columns temperature and strength
   load: Load = 1.0,    // multiply the stresses by this
+}
+
+data Sample {
+  points: Size = 1_000_000,  // how many to print
 }
 
 Command is cli.Cli
@@ -25,9 +31,18 @@ fn check(points: cli.FileOrDash, options: Check) {
   io.with_stdout(add => add(report.text(part, curve, options.load, results)))
 }
 
+fn print_sample(count: Size) {
+  var plate = sample.Plate()
+  io.with_stdout(add => {
+    add(sample.header)
+    for _ in 0..count { add(sample.line(plate.next_point())) }
+  })
+}
+
 fn run(command: Command) {
   match command {
     :check(points, options) => check(points, options)
+    :sample(options) => print_sample(options.points)
   }
 }
 

@@ -100,3 +100,16 @@ test "a long input keeps its order and its line numbers" with scenarios {
       == refused("-: line 202: syy isn't a finite number")
   })
 }
+
+test "the sample can be checked, and shows each way that the theories disagree" with scenarios {
+  with_tool(() => {
+    plate = run_command("sample --points 1000").stdout
+    printed = run_command("check - --strength steel", input: plate).stdout
+    expect printed.starts_with("1,000 points at load 1")
+    for label in [
+      "unknown: too hot", "only pull", "only shear", "pull and shear", "shear and dist",
+    ] {
+      expect row(printed, label) != ""
+    }
+  })
+}
