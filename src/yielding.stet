@@ -1,6 +1,6 @@
 // The three theories of failure, and the load at which each says that a point yields.
 import ./strength { Curve }
-import ./stress { Invariants, Stress, batch_size }
+import ./stress { Invariants, Row, Stress, batch_size }
 
 pub table Theory | author: Str {
   pull           | "Rankine"
@@ -67,13 +67,19 @@ inline fn yield_load(theory: Theory, found: Invariants, strength: F64) -> F64 {
   if strength == 0.0 { 0.0 } else { tie_breaker * strength / equivalent_stress(theory, found) }
 }
 
-// The load at which each lane yields, with a row for each theory.
-simd fn compare(solved: stress.Solved, strengths: stress.Row, edit loads: [stress.Row; 3]) {
+// Finds the load at which each lane yields.
+simd fn compare(
+  solved: stress.Solved,
+  strengths: Row,
+  edit pull: Row,
+  edit shear: Row,
+  edit distortion: Row,
+) {
   for k in 0..batch_size {
     found = solved.get(k)
-    loads[Int(Theory.pull)][k] = yield_load(:pull, found, strengths[k])
-    loads[Int(Theory.shear)][k] = yield_load(:shear, found, strengths[k])
-    loads[Int(Theory.distortion)][k] = yield_load(:distortion, found, strengths[k])
+    pull[k] = yield_load(:pull, found, strengths[k])
+    shear[k] = yield_load(:shear, found, strengths[k])
+    distortion[k] = yield_load(:distortion, found, strengths[k])
   }
 }
 
@@ -92,7 +98,8 @@ pub fn assess(points: [Point], curve: Curve) -> List<Finding> {
 
   // In a last batch that isn't full, the spare lanes are solved again and never read.
   var batch = stress.Batch(), solved = stress.Solved {}
-  var strengths = stress.zeros, is_known = [false; batch_size], loads = [stress.zeros; 3]
+  var strengths = stress.zeros, is_known = [false; batch_size]
+  var pull = stress.zeros, shear = stress.zeros, distortion = stress.zeros
   while findings.size < points.size {
     invariant findings.size <= points.size
     invariant every i in 0..findings.size { is_marked_right(findings[i], points[i], curve) }
@@ -112,14 +119,14 @@ pub fn assess(points: [Point], curve: Curve) -> List<Finding> {
     }
 
     batch.solve(edit solved)
-    compare(solved, strengths, edit loads)
+    compare(solved, strengths, edit pull, edit shear, edit distortion)
 
     for lane in 0..count {
       invariant findings.size == start + lane
       invariant every i in 0..findings.size { is_marked_right(findings[i], points[i], curve) }
 
       point = points[start + lane]
-      yield_loads = [loads[0][lane], loads[1][lane], loads[2][lane]]
+      yield_loads = [pull[lane], shear[lane], distortion[lane]]
       findings.push(Finding {
         position: point.position,
         temperature: point.temperature,
