@@ -1,4 +1,5 @@
 // Reads lines of comma-separated numbers, whose columns a header names.
+import ./numbers
 import ./strength { Curve, Reading }
 import ./stress { Stress }
 import ./yielding { Point }
@@ -84,11 +85,40 @@ fn point_from(values: Values) -> Point {
   Point { position: [x, y, z], stress: Stress { xx, yy, zz, xy, yz, zx }, temperature }
 }
 
+// Reads the line at `start` in one pass, and returns where the next begins. It returns none for
+// anything unusual or wrong, which it leaves to `values`.
+inline fn Header.read_quickly(self, text: [u8], start: Size, edit values: Values) -> Size? {
+  var at = start
+  for i, cell in @columns {
+    if i > 0 {
+      if text.get(at) != ',' { return none }
+      at += 1
+    }
+
+    while text.get(at) == ' ' { at += 1 }
+    number = try numbers.read_quickly(text, edit at)
+    if cell is some(column) { values[Int(column)] = number }
+  }
+
+  if text.get(at) == '\r' { at += 1 }
+  if text.get(at) == '\n' { at + 1 } else { none }
+}
+
 // Reads whole lines from below the header. `first_number` is the first one's place in the file.
 pub fn Header.points(self, text: [u8], first_number: Int) -> List<Point> {
-  var points = List<Point>()
-  for i, line in text.lines() {
-    if not is_blank_or_comment(line) { points.push(point_from(@values(line, first_number + i))) }
+  var points = List<Point>(), values: Values = [0.0; 11]
+  var at: Size = 0, number = first_number
+  while at < text.size {
+    if @read_quickly(text, at, edit values) is some(next) {
+      points.push(point_from(values))
+      at = next
+    } else {
+      (line, _) = text[at..].cut('\n')
+      if not is_blank_or_comment(line) { points.push(point_from(@values(line, number))) }
+      at += line.size + 1
+    }
+
+    number += 1
   }
 
   points

@@ -1,3 +1,5 @@
+import sim
+
 const usual_header = "sxx,syy,szz,sxy,syz,szx,temperature"
 
 fn read(header: Str, body: Str) -> List<Point> { Header.for_points(header, 1).points(body, 2) }
@@ -56,4 +58,56 @@ test "a mistake in a table of strengths is reported with its line" {
     number: 3,
     reason: "the temperature isn't above the last row's",
   }
+}
+
+// Reads every line the slow way.
+fn plain_points(header: Header, text: [u8]) -> List<Point> {
+  var points = List<Point>()
+  for i, line in text.lines() {
+    if not is_blank_or_comment(line) { points.push(point_from(header.values(line, i + 2))) }
+  }
+
+  points
+}
+
+fn any_digits() -> Text {
+  List.filled_by(sim.one_of([1, 1, 2, 3, 6, 9, 10]), _ => "{Sim.below(10)}").join("")
+}
+
+fn any_cell() -> Text {
+  if Sim.below(80) == 0 {
+    return sim.one_of([
+      "", "-", ".", "1e", "1e+", "--1", "1.2.3", "1 2", "1,2", "#", "1\r2", "1e400",
+    ])
+  }
+
+  if Sim.below(40) == 0 {
+    return sim.one_of([
+      `"7"`,
+      "7 ",
+      "1e-300",
+      "5e-324",
+      "9999999999999999999",
+      "18446744073709551617",
+    ])
+  }
+
+  body = sim.one_of([any_digits(), "{any_digits()}.{any_digits()}", ".{any_digits()}", "0."])
+  sim.one_of(["", "", "-", "+", " -"]) + body + sim.one_of(["", "", "e5", "E-07", "e+99", "e-99"])
+}
+
+test "the quick reader gives the slow one's points and complaints" (line_count: u8) {
+  header = Header.for_points("node,{usual_header}", 1)
+  var text = ""
+  for _ in 0..=line_count % 4 {
+    text.add(List.filled_by(8, _ => any_cell()).join(","))
+    text.add(sim.one_of(["\n", "\n", "\r\n", "\n\n", "\n#\n"]))
+  }
+
+  expected = plain_points(header, text) catch bad {
+    expect header.points(text, 2) fails BadLine(found) and found == bad
+    return
+  }
+
+  expect header.points(text, 2) == expected
 }
