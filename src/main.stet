@@ -3,6 +3,7 @@ import cli
 import io
 import system
 import ./input { BadInput }
+import ./margins
 import ./report
 import ./sample
 import ./yielding { Load }
@@ -15,6 +16,7 @@ type Command =
 data Check {
   strength: cli.File,  // a CSV file with the columns temperature and strength
   load: Load = 1.0,    // multiply the stresses by this
+  margins: cli.File?,  // save every point's margins to this CSV file
 }
 
 data Sample {
@@ -24,10 +26,30 @@ data Sample {
 Command is cli.Cli
 Check is cli.Cli { load as "--load FACTOR" }
 
+fn refuse_to_overwrite(output: cli.File?, other: cli.File?) {
+  (some(first), some(second)) = (output, other) else return
+  is_same = io.is_same_file(first.path(), second.path()) catch e {
+    fail BadInput { message: "{e.unquoted()}" }
+  }
+
+  if is_same {
+    fail BadInput {
+      message: "{first.text()}: saving to it would overwrite another of this run's files",
+    }
+  }
+}
+
 fn check(points: cli.FileOrDash, options: Check) {
+  refuse_to_overwrite(options.margins, points.file())
+  refuse_to_overwrite(options.margins, options.strength)
+
   curve = input.read_curve(options.strength.path(), options.strength.text())
   part = input.read_part(points.path(), points.text(), curve)
   results = report.results(part, options.load)
+  if options.margins is some(file) {
+    io.save_or_print(file.path(), add => margins.write(part, options.load, add))
+  }
+
   io.with_stdout(add => add(report.text(part, curve, options.load, results)))
 }
 

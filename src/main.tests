@@ -1,5 +1,5 @@
 // These tests run the real main on a simulated machine.
-import server/scenarios { CommandResult, run_command }
+import server/scenarios { CommandResult, read_file, run_command }
 
 const steel: [u8] = embed "../examples/steel.csv"
 const textbook: [u8] = embed "../examples/textbook.csv"
@@ -111,5 +111,43 @@ test "the sample can be checked, and shows each way that the theories disagree" 
     ] {
       expect row(printed, label) != ""
     }
+  })
+}
+
+test "the margins of the textbook's cases" with scenarios {
+  expected = """
+    point,temperature,greatest,least,strength,pull_margin,shear_margin,distortion_margin,pull,shear,distortion
+    1,20,200,0,250,0,0,0,failed,failed,failed
+    2,300,200,0,185,-0.26,-0.26,-0.26,failed,failed,failed
+    3,20,135,-135,250,0.481481481,-0.259259259,-0.144666268,safe,failed,failed
+    4,20,160,-160,250,0.25,-0.375,-0.278312164,safe,failed,failed
+    5,20,300,300,250,-0.333333333,Infinity,Infinity,failed,safe,safe
+    6,650,10,0,,,,,unknown,unknown,unknown
+
+    """
+
+  with_tool(() => {
+    expect run_command("check textbook --strength steel --load 1.25 --margins out").exit_code == 0
+    expect read_file("out") == expected
+  })
+}
+
+test "margins keep the points' positions and order" with scenarios {
+  lines = List.filled_by(2100, i => "{i},0.5,100,0,0,0,0,0,20\n").join("")
+  with_tool(() => {
+    _ = run_command("check - --strength steel --margins out", input: "x,z,{header}{lines}")
+    saved = read_file("out") else panic("the margins weren't saved")
+    expect saved.starts_with("point,x,y,z,temperature,")
+    expect saved.lines()[1..].map(line => "{line}")
+      == List.filled_by(2100, i => "{i + 1},{i},0,0.5,20,100,0,250,1.5,1.5,1.5,safe,safe,safe")
+  })
+}
+
+test "an output never replaces an input, and one that can't be saved is an error" with scenarios {
+  with_tool(() => {
+    expect run_command("check textbook --strength steel --margins ./textbook").exit_code == 2
+    expect run_command("check textbook --strength steel --margins steel").exit_code == 2
+    expect read_file("textbook")?.bytes == textbook and read_file("steel")?.bytes == steel
+    expect run_command("check textbook --strength steel --margins gone/out").exit_code == 3
   })
 }
