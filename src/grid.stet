@@ -1,0 +1,110 @@
+// Turns scattered points into a grid of shaded cells.
+import parallel
+
+// Points are first placed on a grid this wide, and every map is made by merging its cells.
+const fine = 720
+
+// The number of cells along a map's longer side.
+pub type Side = Int where 1 <= it <= fine / 2
+
+pub data Frame { left: F64, right: F64, bottom: F64, top: F64 }
+
+type Spot { column: u16, row: u16 } where column < fine, row < fine
+
+// Where each point is, and the finest grid that suits them.
+pub type Layout { spots: List<Spot>, corner: Spot, pub readonly side: Side }
+
+// Halving first keeps a distance finite.
+pub fn half_distance(low: F64, high: F64) -> F64 { high / 2.0 - low / 2.0 }
+
+// Both axes have the same scale. A point outside the frame lands on its edge.
+fn Frame.spot(self, x: F64, y: F64) -> Spot {
+  span = max(half_distance(@left, @right), half_distance(@bottom, @top))
+  if span == 0.0 { return Spot { column: 0, row: 0 } }
+
+  across = half_distance(@left, x.clamp(@left, @right)) / span
+  down = half_distance(y.clamp(@bottom, @top), @top) / span
+  Spot { column: fine_place(across), row: fine_place(down) }
+}
+
+fn fine_place(share: F64) -> u16 { u16((share * F64(fine)).to_int_clamped(0, fine - 1)) }
+
+// With no `side`, it chooses one from how densely the points lie.
+pub fn Layout.new(
+  frame: Frame,
+  count: Size,
+  side: Side?,
+  position: pure fn(Int) -> (F64, F64),
+) -> Layout {
+  spots = parallel.filled_by(count, i => {
+    (x, y) = position(i)
+    frame.spot(x, y)
+  })
+
+  chosen = side else fitting_side(spots)
+  Layout { spots, corner: frame.spot(frame.right, frame.bottom), side: chosen }
+}
+
+// Keeps the first of the spots in each cell of a grid that's `side` wide.
+fn one_per_cell(spots: [Spot], side: Int) -> List<Spot> {
+  var is_taken = List.filled(side * side, false), kept = List<Spot>()
+  for spot in spots {
+    cell = scaled(spot.row, side) * side + scaled(spot.column, side)
+    if not is_taken[cell] { kept.push(spot) }
+    is_taken[cell] = true
+  }
+
+  kept
+}
+
+fn scaled(place: u16, side: Int) -> Int { Int(place) * side / fine }
+
+const usual_sides: List<Side> = [360, 240, 180, 120, 90, 60, 45, 36]
+
+// Cells that are smaller than the gaps between points would make a solid part look full of holes.
+// So this returns the finest grid whose filled cells hold three different spots on average.
+fn fitting_side(spots: [Spot]) -> Side {
+  distinct = one_per_cell(spots, fine)
+  for side in usual_sides {
+    if 3 * one_per_cell(distinct, side).size <= distinct.size { return side }
+  }
+
+  distinct.size.clamp(1, 24)
+}
+
+// Rows of cells, from the top. A cell that holds no point has the shade 0.
+pub data Grid { width: Size, height: Size, shades: List<u8> }
+
+pub fn Grid.row(self, index: Size) -> [u8] { @shades[index * @width..(index + 1) * @width] }
+
+// `shades` has one for each point.
+pub fn Layout.paint(self, side: Side, shades: [u8]) -> Grid {
+  width = scaled(@corner.column, side) + 1
+  height = scaled(@corner.row, side) + 1
+  cells = @spots.map(spot => u32(scaled(spot.row, side) * width + scaled(spot.column, side)))
+  Grid { width, height, shades: highest_shades(width * height, cells, shades) }
+}
+
+fn highest_shades(size: Size, cells: [u32], shades: [u8]) -> List<u8> {
+  require cells.size == shades.size
+
+  // A cell shows the highest shade among its points.
+  claim result.size == size
+  claim every i in 0..cells.size { cells[i] < size and result[cells[i]] >= shades[i] }
+  claim every cell in 0..size {
+    result[cell] == 0 or any i in 0..cells.size { cells[i] == cell and shades[i] == result[cell] }
+  }
+
+  var highest = List.filled(size, u8(0))
+  for at, cell in cells {
+    invariant highest.size == size
+    invariant every i in 0..at { cells[i] < size and highest[cells[i]] >= shades[i] }
+    invariant every other in 0..size {
+      highest[other] == 0 or any i in 0..at { cells[i] == other and shades[i] == highest[other] }
+    }
+
+    highest[cell] = max(highest[cell], shades[at])
+  }
+
+  highest
+}
