@@ -4,8 +4,10 @@ import parallel
 // Points are first placed on a grid this wide, and every map is made by merging its cells.
 const fine = 720
 
+pub const max_side = fine / 2
+
 // The number of cells along a map's longer side.
-pub type Side = Int where 1 <= it <= fine / 2
+pub type Side = Int where 1 <= it <= max_side
 
 pub data Frame { left: F64, right: F64, bottom: F64, top: F64 }
 
@@ -77,11 +79,18 @@ pub data Grid { width: Size, height: Size, shades: List<u8> }
 
 pub fn Grid.row(self, index: Size) -> [u8] { @shades[index * @width..(index + 1) * @width] }
 
+// This rounds to the nearest, so that a sliver at the edge joins the cells beside it, and doesn't
+// make a ragged row of its own.
+fn cells_to(edge: u16, side: Side) -> Size { max(1, (Int(edge) * side + fine / 2) / fine) }
+
 // `shades` has one for each point.
 pub fn Layout.paint(self, side: Side, shades: [u8]) -> Grid {
-  width = scaled(@corner.column, side) + 1
-  height = scaled(@corner.row, side) + 1
-  cells = @spots.map(spot => u32(scaled(spot.row, side) * width + scaled(spot.column, side)))
+  width = cells_to(@corner.column, side)
+  height = cells_to(@corner.row, side)
+  cells = @spots.map(spot => {
+    u32(min(scaled(spot.row, side), height - 1) * width + min(scaled(spot.column, side), width - 1))
+  })
+
   Grid { width, height, shades: highest_shades(width * height, cells, shades) }
 }
 

@@ -27,3 +27,9 @@ test "a solid mesh has no holes, however many layers it has" {
   expect layout.side >= across / 3
   expect not layout.paint(layout.side, List.filled(count, u8(1))).shades.has(0)
 }
+
+test "a sliver at the edge joins the row beside it" {
+  frame = Frame { left: 0.0, right: 2.0, bottom: 0.0, top: 1.1 }
+  expect painted(frame, 2, [(0.0, 1.1, 1), (2.0, 0.0, 2)])
+    == Grid { width: 2, height: 1, shades: [1, 2] }
+}

@@ -3,6 +3,7 @@ import cli
 import io
 import system
 import ./input { BadInput }
+import ./maps
 import ./margins
 import ./report
 import ./sample
@@ -17,6 +18,7 @@ data Check {
   strength: cli.File,  // a CSV file with the columns temperature and strength
   load: Load = 1.0,    // multiply the stresses by this
   margins: cli.File?,  // save every point's margins to this CSV file
+  along: maps.Axis?,   // look along this axis in the maps, and not the part's thinnest
 }
 
 data Sample {
@@ -24,7 +26,7 @@ data Sample {
 }
 
 Command is cli.Cli
-Check is cli.Cli { load as "--load FACTOR" }
+Check is cli.Cli { load as "--load FACTOR", along as "--along" }
 
 fn refuse_to_overwrite(output: cli.File?, other: cli.File?) {
   (some(first), some(second)) = (output, other) else return
@@ -45,12 +47,19 @@ fn check(points: cli.FileOrDash, options: Check) {
 
   curve = input.read_curve(options.strength.path(), options.strength.text())
   part = input.read_part(points.path(), points.text(), curve)
+  if options.along is not none and not part.has_positions {
+    fail BadInput { message: "{points.text()}: --along needs positions, in the columns x, y and z" }
+  }
+
   results = report.results(part, options.load)
+  view = maps.view(part, options.along)
+  verdicts = maps.verdict_shades(part.findings, options.load)
   if options.margins is some(file) {
     io.save_or_print(file.path(), add => margins.write(part, options.load, add))
   }
 
-  io.with_stdout(add => add(report.text(part, curve, options.load, results)))
+  printed = report.text(part, curve, options.load, results, maps.text(view, verdicts))
+  io.with_stdout(add => add(printed))
 }
 
 fn print_sample(count: Size) {

@@ -37,12 +37,16 @@ test "the report on the textbook's cases" with scenarios {
     These are unknown, and could yield before the loads above.
 
     The theories disagree about 3 points.
-    all say safe               1
-    unknown: too hot           1
-    all say failed             1
-    shear and distortion fail  1
-    only shear fails           1
-    only pull fails            1
+    ..  all say safe               1
+    ??  unknown: too hot           1
+    ##  all say failed             1
+    SD  shear and distortion fail  1
+    SS  only shear fails           1
+    PP  only pull fails            1
+
+    Map of the points in the file's order, 3 to a row:
+    ..##SS
+    SDPP??
 
     """
 
@@ -84,6 +88,8 @@ test "bad input stops the run, with no report" with scenarios {
     expect run_command("check gone --strength steel") == refused("gone: no such file or folder")
     expect run_command("check textbook --strength textbook")
       == refused("textbook: line 2: the header has no column for strength")
+    expect check_points("1,2,3,4,5,6,7", "--along x")
+      == refused("-: --along needs positions, in the columns x, y and z")
     for load in ["0", "-1", "inf", "nan"] {
       expect check_points("1,2,3,4,5,6,7", "--load {load}").exit_code == 2
     }
@@ -106,11 +112,7 @@ test "the sample can be checked, and shows each way that the theories disagree" 
     plate = run_command("sample --points 1000").stdout
     printed = run_command("check - --strength steel", input: plate).stdout
     expect printed.starts_with("1,000 points at load 1")
-    for label in [
-      "unknown: too hot", "only pull", "only shear", "pull and shear", "shear and dist",
-    ] {
-      expect row(printed, label) != ""
-    }
+    for symbol in ["??", "##", "PP", "SS", "PS", "SD"] { expect row(printed, "{symbol}  ") != "" }
   })
 }
 

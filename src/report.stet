@@ -112,23 +112,26 @@ fn disagreement(part: Part, load: Load) -> Text {
   var rows = List<List<Text>>()
   for verdict in Verdict.all {
     count = counts[Int(verdict)]
-    if count > 0 { rows.push([verdict.label, count.with_commas()]) }
+    if count > 0 {
+      rows.push([verdict.symbol, verdict.label, count.with_commas()])
+    }
   }
 
-  "The theories disagree about {points(disputed)}.\n{unicode.format_table(rows, [:left, :right])}"
+  "The theories disagree about {points(disputed)}.\n{unicode.format_table(rows, [:left, :left, :right])}"
 }
 
 pub fn heading(part: Part, load: Load) -> Text {
   "{points(part.findings.size)} at load {load}, where 1 is the stresses as given"
 }
 
-pub fn text(part: Part, curve: Curve, load: Load, results: [Result]) -> Text {
+pub fn text(part: Part, curve: Curve, load: Load, results: [Result], map: Str) -> Text {
   sections: List<Text> = [
     "{heading(part, load)}\n",
     theory_table(results, load),
     damage_table(part, results),
     warnings(part, curve, results[0].counts.unknown),
     disagreement(part, load),
+    map,
   ]
 
   sections.filter(section => not section.is_empty()).join("\n")

@@ -61,16 +61,16 @@ pub fn first_damage(findings: [Finding], theory: Theory) -> Damage? {
 
 // Which theories say that a point fails. Shear is never less cautious than distortion, so the two
 // cases that have distortion without it could only come from rounding.
-pub table Verdict      | label: Str {
-  all_safe             | "all say safe"
-  unknown              | "unknown: too hot"
-  all_fail             | "all say failed"
-  distortion_only      | "only distortion fails"
-  pull_and_distortion  | "pull and distortion fail"
-  shear_and_distortion | "shear and distortion fail"
-  pull_and_shear       | "pull and shear fail"
-  shear_only           | "only shear fails"
-  pull_only            | "only pull fails"
+pub table Verdict      | symbol: Str | label: Str {
+  all_safe             | ".."        | "all say safe"
+  unknown              | "??"        | "unknown: too hot"
+  all_fail             | "##"        | "all say failed"
+  distortion_only      | "DD"        | "only distortion fails"
+  pull_and_distortion  | "PD"        | "pull and distortion fail"
+  shear_and_distortion | "SD"        | "shear and distortion fail"
+  pull_and_shear       | "PS"        | "pull and shear fail"
+  shear_only           | "SS"        | "only shear fails"
+  pull_only            | "PP"        | "only pull fails"
 }
 
 pub fn Verdict.is_disputed(self) -> Bool { self is not (:all_safe | :unknown | :all_fail) }
