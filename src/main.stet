@@ -2,9 +2,11 @@
 import cli
 import io
 import system
-import ./input { BadInput }
+import ./input { BadInput, Part }
 import ./maps
 import ./margins
+import ./panels
+import ./picture
 import ./report
 import ./sample
 import ./yielding { Load }
@@ -18,6 +20,7 @@ data Check {
   strength: cli.File,  // a CSV file with the columns temperature and strength
   load: Load = 1.0,    // multiply the stresses by this
   margins: cli.File?,  // save every point's margins to this CSV file
+  map: cli.File?,      // save six maps to this SVG file
   along: maps.Axis?,   // look along this axis in the maps, and not the part's thinnest
 }
 
@@ -41,9 +44,29 @@ fn refuse_to_overwrite(output: cli.File?, other: cli.File?) {
   }
 }
 
+fn draw_maps(
+  part: Part,
+  view: maps.View,
+  verdicts: [u8],
+  results: [report.Result],
+  load: Load,
+) -> Text {
+  findings = part.findings
+  comparisons: List<panels.Panel> = [
+    panels.verdicts(view, verdicts),
+    panels.gaps(view, findings),
+    panels.stress_plane(findings, verdicts, load),
+  ]
+
+  by_theory = results.map(result => panels.margins(view, findings, result, load))
+  picture.svg(report.heading(part, load), "The maps show {view.caption}.", [by_theory, comparisons])
+}
+
 fn check(points: cli.FileOrDash, options: Check) {
-  refuse_to_overwrite(options.margins, points.file())
-  refuse_to_overwrite(options.margins, options.strength)
+  for used in [points.file(), some(options.strength)] {
+    refuse_to_overwrite(options.margins, used)
+    refuse_to_overwrite(options.map, used)
+  }
 
   curve = input.read_curve(options.strength.path(), options.strength.text())
   part = input.read_part(points.path(), points.text(), curve)
@@ -56,6 +79,13 @@ fn check(points: cli.FileOrDash, options: Check) {
   verdicts = maps.verdict_shades(part.findings, options.load)
   if options.margins is some(file) {
     io.save_or_print(file.path(), add => margins.write(part, options.load, add))
+  }
+
+  if options.map is some(file) {
+    // This waits until now, since two paths can only be compared once their file exists.
+    refuse_to_overwrite(file, options.margins)
+    image = draw_maps(part, view, verdicts, results, options.load)
+    io.save_or_print(file.path(), add => add(image))
   }
 
   printed = report.text(part, curve, options.load, results, maps.text(view, verdicts))

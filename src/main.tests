@@ -149,7 +149,23 @@ test "an output never replaces an input, and one that can't be saved is an error
   with_tool(() => {
     expect run_command("check textbook --strength steel --margins ./textbook").exit_code == 2
     expect run_command("check textbook --strength steel --margins steel").exit_code == 2
+    expect run_command("check textbook --strength steel --map textbook").exit_code == 2
+    expect run_command("check textbook --strength steel --map out --margins ./out").exit_code == 2
     expect read_file("textbook")?.bytes == textbook and read_file("steel")?.bytes == steel
     expect run_command("check textbook --strength steel --margins gone/out").exit_code == 3
+  })
+}
+
+test "the picture has six maps, and explains just the shades that it uses" with scenarios {
+  with_tool(() => {
+    expect run_command("check textbook --strength steel --map out").exit_code == 0
+    image = read_file("out") else panic("the picture wasn't saved")
+    expect image.starts_with("<svg ") and image.ends_with("</svg>\n")
+    expect image.count("crispEdges") == 6
+    expect image.contains("First damage at load: 0.78125")
+    expect image.contains("only pull fails") and not image.contains("pull and shear fail")
+
+    // Point 5 is in the middle of the second row, and only the pull theory fails it.
+    expect image.contains("<path d='M1 1h1v1h-1z' fill='#e69f00'/>")
   })
 }

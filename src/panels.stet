@@ -113,7 +113,7 @@ pub fn gaps(view: View, findings: [Finding]) -> Panel {
   shades = parallel.map(findings, finding => u8(Int(gap_band(finding)) + 1))
   Panel {
     title: "How far apart they are",
-    caption: "The highest and lowest loads at which they say a point yields",
+    caption: "Their highest and lowest loads for each point",
     cells: view.layout.paint(view.layout.side, shades),
     legend: GapBand.all.map(band => Entry { color: band.color, label: band.label }),
   }
@@ -170,7 +170,7 @@ pub fn stress_plane(findings: [Finding], verdict_shades: [u8], load: Load) -> Pa
     Layout(frame, findings.size, side, i => strength_shares(findings[i], load) else (0.0, 0.0))
   Panel {
     title: "Why they disagree",
-    caption: "Greatest stress (across) and least (up), over the strength",
+    caption: "Stress over strength: greatest across, least up",
     cells: layout.paint(side, shades),
     legend: verdict_legend(),
     lines: limits(),

@@ -1,0 +1,105 @@
+// Draws rows of panels as one SVG image.
+import markup
+import ./grid { Grid }
+import ./panels { Entry, Line, Panel }
+
+// These are in pixels.
+const map_size = 360
+const gutter = 40
+const title_height = 48
+const line_height = 18
+
+// Returns a path for each shade in the legend, in units of cells. It's empty if no cell has it.
+fn shade_paths(cells: Grid, shade_count: Size) -> List<Text> {
+  var paths = List.filled(shade_count, Text(""))
+  for y in 0..cells.height {
+    var x = 0
+    for run in cells.row(y).chunks_by(shade => shade) {
+      if run[0] > 0 { paths[run[0] - 1].add("M{x} {y}h{run.size}v1h-{run.size}z") }
+      x += run.size
+    }
+  }
+
+  paths
+}
+
+fn label(x: Int, y: Int, text: Str) -> Html { "<text x='{x}' y='{y}'>{text}</text>\n" }
+
+fn title(x: Int, y: Int, size: Int, text: Str) -> Html {
+  "<text x='{x}' y='{y}' font-size='{size}' font-weight='bold'>{text}</text>\n"
+}
+
+fn stroke(path: Str, line: Line) -> Html {
+  "<path d='{path}' fill='none' stroke='{line.key.color}' stroke-width='1.5' stroke-dasharray='{line.dashes}'/>\n"
+}
+
+fn line_path(line: Line) -> Text {
+  size = F64(map_size)
+  "M" + line.corners.map(((x, y)) => "{(x * size).round_to(1)} {(y * size).round_to(1)}").join("L")
+}
+
+fn swatch(y: Int, entry: Entry) -> Html {
+  "<rect x='0' y='{y - 11}' width='18' height='13' fill='{entry.color}'/>{label(26, y, entry.label)}"
+}
+
+// Returns the panel, with the map's top left corner at the origin, and how far it reaches down.
+fn draw_panel(panel: Panel) -> (Html, Int) {
+  cells = panel.cells
+  scale = F64(map_size) / F64(max(cells.width, cells.height))
+  map_height = (map_size * cells.height).ceil_div(max(cells.width, cells.height))
+
+  var shapes = List<Html>(), notes = List<Html>(), y = map_height + 6
+  for i, path in shade_paths(cells, panel.legend.size) {
+    if path.is_empty() { continue }
+
+    shapes.push("<path d='{path}' fill='{panel.legend[i].color}'/>\n")
+    y += line_height
+    notes.push(swatch(y, panel.legend[i]))
+  }
+
+  for line in panel.lines {
+    y += line_height
+    notes.push(stroke(line_path(line), line))
+    notes.push(stroke("M0 {y - 4}h18", line))
+    notes.push(label(26, y, line.key.label))
+  }
+
+  drawn: Html = """
+    {title(0, -28, 15, panel.title)}{label(0, -10, panel.caption)}
+    <g transform='scale({scale})' shape-rendering='crispEdges'>{shapes}</g>
+    {notes}
+    """
+
+  (drawn, y)
+}
+
+pub fn svg(heading: Str, caption: Str, rows: [List<Panel>]) -> Text {
+  var parts: List<Html> = [title(gutter, 36, 20, heading), label(gutter, 58, caption)]
+  var width = 0, top = 80
+  for row in rows {
+    var row_height = 0
+    for column, panel in row {
+      (drawn, height) = draw_panel(panel)
+      left = gutter + column * (map_size + gutter)
+      parts.push("<g transform='translate({left} {top + title_height})'>{drawn}</g>\n")
+      width = max(width, left + map_size + gutter)
+      row_height = max(row_height, height)
+    }
+
+    top += title_height + row_height + gutter / 2
+  }
+
+  image: Html = """
+    <svg xmlns='http://www.w3.org/2000/svg' width='{width}' height='{top}' viewBox='0 0 {width} {top}' font-family='sans-serif' font-size='12'>
+    <rect x='0' y='0' width='{width}' height='{top}' fill='#ffffff'/>
+    {parts}</svg>
+
+    """
+
+  image.xml()
+}
+
+test "neighboring cells of one shade are drawn as one run" {
+  cells = Grid { width: 3, height: 2, shades: [1, 1, 3, 0, 1, 0] }
+  expect shade_paths(cells, 3) == ["M0 0h2v1h-2zM1 1h1v1h-1z", "", "M2 0h1v1h-1z"]
+}
