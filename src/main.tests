@@ -97,7 +97,7 @@ test "bad input stops the run, with no report" with scenarios {
 }
 
 test "a long input keeps its order and its line numbers" with scenarios {
-  filler = "1,0,0,0,0,0,20\n#{"-".repeat(4000)}\n".repeat(100)
+  filler = "1,0,0,0,0,0,20\n# {"-".repeat(4000)}\n".repeat(100)
   with_tool(() => {
     printed = check_points("{filler}500,0,0,0,0,0,20\n{filler}").stdout
     expect row(printed, "pull") == "pull (Rankine) 0.5 -50% 200 1 0"

@@ -18,7 +18,12 @@ const curve_columns: List<Column> = [:temperature, :strength]
 // What each cell of a line holds. A none is a cell that isn't needed.
 pub type Header { columns: List<Column?> }
 
-pub fn is_blank_or_comment(line: [u8]) -> Bool { line.trim_start().first() is none | some('#') }
+// A comment's # needs a space after it, or a row that starts with a spreadsheet's #N/A would
+// vanish.
+pub fn is_blank_or_comment(line: [u8]) -> Bool {
+  text = line.trim()
+  text.is_empty() or text == "#".bytes or text.starts_with("# ")
+}
 
 fn unquoted(cell: [u8]) -> [u8] {
   text = cell.trim()

@@ -31,6 +31,7 @@ test complaint {
   usual_header, "\n1,2,3,4,5,6"         => "3: it has 6 cells, and the header has 7"
   usual_header, "1,2,3,4,5,6,7,"        => "2: it has 8 cells, and the header has 7"
   usual_header, "1,2,3,4,5,6,"          => "2: temperature isn't a finite number"
+  usual_header, "#N/A,2,3,4,5,6,7"      => "2: sxx isn't a finite number"
   usual_header, "1,nan,3,4,5,6,7"       => "2: syy isn't a finite number"
   usual_header, "1,2,inf,4,5,6,7"       => "2: szz isn't a finite number"
   usual_header, "1,2,3,1e999,5,6,7"     => "2: sxy isn't a finite number"
