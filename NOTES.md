@@ -21,3 +21,23 @@
    does fail at it.
 6. A map never hides a failed or unknown point behind a safe one.
 7. A line that can't be read stops the run. It's never skipped or guessed at.
+
+## Other rules
+- A stress within a trillionth of the strength counts as reaching it, so rounding doesn't split a tie.
+- A strength may be 0, and a point that has it fails at any load, even with no stress.
+- The load of first damage is printed rounded up to six digits, so passing it to `--load` shows damage.
+- First damage only covers points with a known strength, and the report warns if there are others.
+  It reads `never` if no load is enough, and `unknown` if every point is too hot.
+- Points are numbered from 1, in the file's order. If two yield at the same load, the earlier is named.
+- In `--margins`, results have nine digits, an unknown point's strength and margins are empty, and a
+  point that never yields has the margin `Infinity`.
+- A principal stress that's under 1e-14 of the other is printed as 0.
+- A stress whose result is too large for a 64-bit float counts as infinite, and fails.
+- Column names ignore case, and `syx`, `szy` and `sxz` are accepted too. A missing `x`, `y` or `z` is 0.
+- A cell may be in double quotes, but can't hold a comma or a line break.
+- A file with no points or no strengths is refused, and so is a cell that's needed and isn't a finite
+  number.
+- Where points share a cell of the verdict map, a disagreement hides a failure, which hides an unknown
+  point. A map of margins shows the worst failure, or else an unknown point, or else the least margin.
+- The plot of stresses leaves out points whose strength is unknown or 0.
+- An output that names one of the input files, or the other output, is refused.
