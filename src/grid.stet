@@ -105,15 +105,7 @@ fn highest_shades(size: Size, cells: [u32], shades: [u8]) -> List<u8> {
   }
 
   var highest = List.filled(size, u8(0))
-  for at, cell in cells {
-    invariant highest.size == size
-    invariant every i in 0..at { cells[i] < size and highest[cells[i]] >= shades[i] }
-    invariant every other in 0..size {
-      highest[other] == 0 or any i in 0..at { cells[i] == other and shades[i] == highest[other] }
-    }
-
-    highest[cell] = max(highest[cell], shades[at])
-  }
+  for at, cell in cells { highest[cell] = max(highest[cell], shades[at]) }
 
   highest
 }

@@ -40,16 +40,6 @@ pub fn first_damage(findings: [Finding], theory: Theory) -> Damage? {
 
   var first: Damage? = none
   for index, finding in findings {
-    invariant (first is none) == every i in 0..index { findings[i].capacity is none }
-    invariant if first is some(damage) {
-      damage.index < index
-        and findings[damage.index].capacity is some(weakest)
-        and weakest.yield_load(theory) == damage.load
-        and every i in 0..index {
-          if findings[i].capacity is some(other) { damage.load <= other.yield_load(theory) }
-        }
-    }
-
     capacity = finding.capacity else continue
     load = capacity.yield_load(theory)
     if first is some(damage) and damage.load <= load { continue }

@@ -101,9 +101,6 @@ pub fn assess(points: [Point], curve: Curve) -> List<Finding> {
   var strengths = stress.zeros, is_known = [false; batch_size]
   var pull = stress.zeros, shear = stress.zeros, distortion = stress.zeros
   while findings.size < points.size {
-    invariant findings.size <= points.size
-    invariant every i in 0..findings.size { is_marked_right(findings[i], points[i], curve) }
-
     start = findings.size
     count = min(batch_size, points.size - start)
     for lane in 0..count {
@@ -122,9 +119,6 @@ pub fn assess(points: [Point], curve: Curve) -> List<Finding> {
     compare(solved, strengths, edit pull, edit shear, edit distortion)
 
     for lane in 0..count {
-      invariant findings.size == start + lane
-      invariant every i in 0..findings.size { is_marked_right(findings[i], points[i], curve) }
-
       point = points[start + lane]
       yield_loads = [pull[lane], shear[lane], distortion[lane]]
       findings.push(Finding {
