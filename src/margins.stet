@@ -5,7 +5,7 @@ import ./digits
 import ./input { Part }
 import ./yielding { Finding, Load, Theory }
 
-// The solver is good for about 13 digits, so these don't change when the axes are turned.
+// The solver is good for about 13 digits, so this leaves out its rounding errors.
 const shown_digits = 9
 
 const rows_per_piece = 2048
