@@ -1,8 +1,11 @@
 // Reads lines of comma-separated numbers, whose columns a header names.
-import ./numbers
+part scanner
+
+import masks
+import ./numbers { Cursors, Style, window_bytes }
 import ./strength { Curve, Reading }
-import ./stress { Stress }
-import ./yielding { Point }
+import ./stress { Row, Stress, batch_size }
+import ./yielding { Count, Point, Points }
 
 pub data BadLine { number: Int, reason: Text }
 
@@ -90,40 +93,21 @@ fn point_from(values: Values) -> Point {
   Point { position: [x, y, z], stress: Stress { xx, yy, zz, xy, yz, zx }, temperature }
 }
 
-// Reads the line at `start` in one pass, and returns where the next begins. It returns none for
-// anything unusual or wrong, which it leaves to `values`.
-inline fn Header.read_quickly(self, text: [u8], start: Size, edit values: Values) -> Size? {
-  var at = start
-  for i, cell in @columns {
-    if i > 0 {
-      if text.get(at) != ',' { return none }
-      at += 1
-    }
-
-    while text.get(at) == ' ' { at += 1 }
-    number = try numbers.read_quickly(text, edit at)
-    if cell is some(column) { values[Int(column)] = number }
-  }
-
-  if text.get(at) == '\r' { at += 1 }
-  if text.get(at) == '\n' { at + 1 } else { none }
+// Reads a line below the header. Returns none if it's blank or a comment.
+fn Header.point(self, line: [u8], number: Int) -> Point? {
+  if is_blank_or_comment(line) { none } else { point_from(@values(line, number)) }
 }
 
 // Reads whole lines from below the header. `first_number` is the first one's place in the file.
-pub fn Header.points(self, text: [u8], first_number: Int) -> List<Point> {
-  var points = List<Point>(), values: Values = [0.0; 11]
-  var at: Size = 0, number = first_number
-  while at < text.size {
-    if @read_quickly(text, at, edit values) is some(next) {
-      points.push(point_from(values))
-      at = next
-    } else {
-      (line, _) = text[at..].cut('\n')
-      if not is_blank_or_comment(line) { points.push(point_from(@values(line, number))) }
-      at += line.size + 1
-    }
+pub fn Header.points(self, take text: List<u8>, first_number: Int) -> List<Point> {
+  if not text.ends_with("\n") { text.push('\n') }
+  end = text.size
+  text.grow_by(padding, 0)
 
-    number += 1
+  var scanner = Scanner(self), batch = Points {}, points = List<Point>()
+  var lines = Lines { end, number: first_number }
+  while scanner.read_batch(text, edit lines, edit batch) {
+    for lane in 0..batch.count { points.push(batch.get(lane)) }
   }
 
   points

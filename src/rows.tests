@@ -1,8 +1,12 @@
+import random
 import sim
+import ./written
 
 const usual_header = "sxx,syy,szz,sxy,syz,szx,temperature"
 
-fn read(header: Str, body: Str) -> List<Point> { Header.for_points(header, 1).points(body, 2) }
+fn read(header: Str, body: Str) -> List<Point> {
+  Header.for_points(header, 1).points(body.bytes, 2)
+}
 
 fn complaint(header: Str, body: Str) -> Text {
   _ = read(header, body) catch bad { return "{bad.number}: {bad.reason}" }
@@ -97,18 +101,48 @@ fn any_cell() -> Text {
   sim.one_of(["", "", "-", "+", " -"]) + body + sim.one_of(["", "", "e5", "E-07", "e+99", "e-99"])
 }
 
+fn expect_plain_reading(header: Header, text: Str) {
+  expected = plain_points(header, text) catch bad {
+    expect header.points(text.bytes, 2) fails BadLine(found) and found == bad
+    return
+  }
+
+  expect header.points(text.bytes, 2) == expected
+}
+
 test "the quick reader gives the slow one's points and complaints" (line_count: u8) {
-  header = Header.for_points("node,{usual_header}", 1)
   var text = ""
   for _ in 0..=line_count % 4 {
     text.add(List.filled_by(8, _ => any_cell()).join(","))
     text.add(sim.one_of(["\n", "\n", "\r\n", "\n\n", "\n#\n"]))
   }
 
-  expected = plain_points(header, text) catch bad {
-    expect header.points(text, 2) fails BadLine(found) and found == bad
-    return
+  expect_plain_reading(Header.for_points("node,{usual_header}", 1), text)
+}
+
+test "so it does for batches of lines in one style, with a few flaws" (seed: u32) {
+  var rng = random.new(seed), text = ""
+  header =
+    Header.for_points(if rng.chance(0.5) { "n,{usual_header}" } else { "{usual_header},n" }, 1)
+  places = List.filled_by(8, _ => rng.below(11))
+  ending = if rng.chance(0.5) { "\n" } else { "\r\n" }
+  for _ in 0..rng.below(3 * batch_size) {
+    line = places.map(each_places => written.number(each_places, edit rng)).join(",") + ending
+    text.add(match rng.below(400) {
+      0 => written.spoiled(line, edit rng)
+      1..=3 => "# {line}"
+      4..=6 => ending
+      else => line
+    })
   }
 
-  expect header.points(text, 2) == expected
+  expect_plain_reading(header, text)
+}
+
+test "lines may be as long as a cursor can reach, or longer" {
+  filler = "a".repeat(each(30_000, 65_519, 65_520, 65_521, 70_000))
+  expect_plain_reading(
+    Header.for_points("note,{usual_header}", 1),
+    "{filler},1,2,3,4,5,6,7\n# {filler}\n{filler},1,2,3,4,5,6,8\n{each("", "1,2")}",
+  )
 }

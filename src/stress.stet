@@ -1,6 +1,6 @@
 // Finds principal stresses with vector instructions, one point in each lane.
 
-pub const batch_size = 64
+pub const batch_size = 128
 
 // A symmetric stress tensor. A pull is positive.
 pub data Stress { xx: F64, yy: F64, zz: F64, xy: F64, yz: F64, zx: F64 }
@@ -20,7 +20,7 @@ pub type Row = [F64; batch_size]
 pub const zeros: Row = [0.0; batch_size]
 
 // Stresses stored by component, so that one load fills a vector.
-pub type Batch {
+pub data Batch {
   xx: Row = zeros,
   yy: Row = zeros,
   zz: Row = zeros,
@@ -40,6 +40,19 @@ pub inline fn Batch.set(edit self, lane: Size, stress: Stress) {
   @xy[lane] = stress.xy
   @yz[lane] = stress.yz
   @zx[lane] = stress.zx
+}
+
+pub inline fn Batch.get(self, lane: Size) -> Stress {
+  require lane < batch_size
+
+  Stress {
+    xx: @xx[lane],
+    yy: @yy[lane],
+    zz: @zz[lane],
+    xy: @xy[lane],
+    yz: @yz[lane],
+    zx: @zx[lane],
+  }
 }
 
 pub data Solved {
@@ -63,8 +76,7 @@ pub inline fn Solved.get(self, lane: Size) -> Invariants {
 // Solves every lane. The loop has no branches or calls once its helpers are inlined.
 pub simd fn Batch.solve(self, edit solved: Solved) {
   for k in 0..batch_size {
-    found =
-      invariants(Stress { xx: @xx[k], yy: @yy[k], zz: @zz[k], xy: @xy[k], yz: @yz[k], zx: @zx[k] })
+    found = invariants(@get(k))
     solved.greatest[k] = found.greatest
     solved.least[k] = found.least
     solved.spread[k] = found.spread

@@ -14,6 +14,40 @@ pub type Load = F64 where it > 0.0 and it.is_finite(), "has to be a number above
 pub type Status = safe | failed | unknown
 pub data Point { position: [F64; 3], stress: Stress, temperature: F64 }
 
+pub type Count = Int where 0 <= it <= batch_size
+
+// A batch of points, one in each of the first `count` lanes. The spare lanes repeat the first.
+pub data Points {
+  count: Count = 0,
+  position: [Row; 3] = [stress.zeros; 3],
+  stresses: stress.Batch = stress.Batch {},
+  temperature: Row = stress.zeros,
+}
+
+pub fn Points.get(self, lane: Size) -> Point {
+  require lane < batch_size
+
+  Point {
+    position: [@position[0][lane], @position[1][lane], @position[2][lane]],
+    stress: @stresses.get(lane),
+    temperature: @temperature[lane],
+  }
+}
+
+pub fn Points.set(edit self, lane: Size, point: Point) {
+  require lane < batch_size
+
+  for axis in 0..3 { @position[axis][lane] = point.position[axis] }
+  @stresses.set(lane, point.stress)
+  @temperature[lane] = point.temperature
+}
+
+// Ends the batch after `count` points.
+pub fn Points.finish(edit self, count: Count) {
+  @count = count
+  for lane in count..batch_size { @set(lane, @get(0)) }
+}
+
 // A point's strength, and the load at which it yields under each theory. That's infinite if no load
 // is enough.
 pub data Capacity { strength: F64, yield_loads: [F64; 3] }

@@ -1,0 +1,208 @@
+// Reads points a batch at a time, and a column at a time within the batch.
+part of rows
+
+// A text needs this many bytes after its last line, which may hold anything.
+pub const padding = window_bytes + 64
+
+// The lines of a text that are still to be read, each of which ends with a line feed.
+pub data Lines { at: Size = 0, end: Size, number: Int = 1 }
+
+// It remembers how each column was written in the last batch.
+pub type Scanner { header: Header, styles: List<Style> }
+
+pub fn Scanner.new(header: Header) -> Scanner {
+  Scanner { header, styles: header.columns.map(_ => Style.decimal) }
+}
+
+// Line k of a batch runs from item k to item k + 1. There's room for a last block of empty lines.
+type Breaks = [u16; batch_size + 1 + 64]
+
+// Finds up to a batch of lines in the first `size` bytes, and returns how many there are.
+simd fn find_lines(text: [u8], size: u16, edit breaks: Breaks) -> Count {
+  require text.size >= padding
+
+  var found = 0, at = 0
+  while at < size and found < batch_size {
+    var feeds = masks.bitmask_x64(k => text[at + k] == '\n')
+    if size - at < 64 { feeds &= (u64(1) << (size - at)) - 1 }
+
+    // Two breaks are stored even if they aren't there, since a branch would often be mispredicted.
+    total = found + feeds.count_ones()
+    for k in 1..=2 {
+      breaks[found + k] = u16.wrap(at + masks.first_set_bit(feeds) + 1)
+      feeds = masks.clear_first_set_bit(feeds)
+    }
+
+    for k in found + 3..=total {
+      breaks[k] = u16(at + masks.first_set_bit(feeds) + 1)
+      feeds = masks.clear_first_set_bit(feeds)
+    }
+
+    found = total
+    at += 64
+  }
+
+  min(found, batch_size)
+}
+
+// Lists the lanes that hold a NaN, and returns how many there are.
+simd fn find_misses(row: Row, count: Count, edit missed: [u8; batch_size]) -> Count {
+  var total: Count = 0
+  for first in 0..batch_size by 64 {
+    var lanes = masks.bitmask_x64(k => row[first + k].is_nan())
+    while lanes != 0 and first + masks.first_set_bit(lanes) < count {
+      missed[total] = u8(first + masks.first_set_bit(lanes))
+      total += 1
+      lanes = masks.clear_first_set_bit(lanes)
+    }
+  }
+
+  total
+}
+
+// A batch of lines while it's being read.
+type Progress {
+  count: Count = 0,
+  breaks: Breaks = [0; batch_size + 1 + 64],
+
+  // Where each line's cell starts. The even and odd columns take turns with the two.
+  cursors: [Cursors; 2] = [[0; batch_size]; 2],
+  missed: [u8; batch_size] = [0; batch_size],
+
+  // The lines that don't look like points, which are left to `Header.point`.
+  is_odd: [Bool; batch_size] = [false; batch_size],
+  has_odd: Bool = false,
+}
+
+// Returns a lane's cell, or none if its line ends too soon or too late for that column.
+inline fn cell_at(text: [u8], start: u16, next_line: u16, is_last: Bool) -> [u8]? {
+  (cell, rest) = text[start..next_line - 1].cut(',')
+  if (rest is none) == is_last { cell } else { none }
+}
+
+fn Scanner.read_column(edit self, text: [u8], index: Size, edit batch: Progress, edit row: Row) {
+  is_last = index == @styles.size - 1
+  has_return = is_last and batch.breaks[1] >= 2 and text[batch.breaks[1] - 2] == '\r'
+  ending: u8 = if has_return { '\r' } else if is_last { '\n' } else { ',' }
+  (now, next) = (index % 2, 1 - index % 2)
+  batch.cursors.edit_two(now, next, (starts, nexts) => {
+    numbers.read_column(text, @styles[index], ending, starts, edit nexts, edit row)
+  })
+
+  if has_return {
+    for lane in 0..batch_size {
+      is_at_end = batch.cursors[next][lane] +% 1 == batch.breaks[lane + 1]
+      row[lane] = if is_at_end { row[lane] } else { F64.nan() }
+    }
+  }
+
+  miss_count = find_misses(row, batch.count, edit batch.missed)
+  is_needed = @header.columns[index] is not none
+  for i in 0..miss_count {
+    lane = batch.missed[i]
+    (start, next_line) = (batch.cursors[now][lane], batch.breaks[Int(lane) + 1])
+    if cell_at(text, start, next_line, is_last) is some(cell) {
+      if i == 0 and 8 * miss_count > batch.count { @styles[index] = Style.of(cell.trim_end()) }
+      batch.cursors[next][lane] = start + u16(cell.size) + 1
+      if is_needed {
+        if (cell.to_float() else unquoted(cell).to_float()) is some(number) {
+          row[lane] = number
+          continue
+        }
+      } else if index > 0 or not cell.has('#') {
+        continue
+      }
+    }
+
+    // A cursor never leaves its line.
+    batch.cursors[next][lane] = start
+    batch.is_odd[lane] = true
+    batch.has_odd = true
+  }
+}
+
+fn row_for(points: Points, column: Column) -> edit Row {
+  match column {
+    :x => points.position[0]
+    :y => points.position[1]
+    :z => points.position[2]
+    :sxx => points.stresses.xx
+    :syy => points.stresses.yy
+    :szz => points.stresses.zz
+    :sxy => points.stresses.xy
+    :syz => points.stresses.yz
+    :szx => points.stresses.zx
+    :temperature => points.temperature
+    :strength => panic("a file of points has no column of strengths")
+  }
+}
+
+// Reads the odd lines one by one, closes the gaps that comments leave, and returns the number of
+// points.
+fn Scanner.read_odd_lines(
+  self,
+  text: [u8],
+  batch: Progress,
+  number: Int,
+  edit points: Points,
+) -> Count {
+  var count: Count = 0
+  for lane in 0..batch.count {
+    line = text[batch.breaks[lane]..batch.breaks[lane + 1] - 1]
+    found = if batch.is_odd[lane] { @header.point(line, number + lane) } else { points.get(lane) }
+    if found is some(point) {
+      points.set(count, point)
+      count += 1
+    }
+  }
+
+  count
+}
+
+// Reads the next few lines, and returns the number of points in them. That may be 0.
+fn Scanner.read_lines(edit self, text: [u8], edit lines: Lines, edit points: Points) -> Count {
+  window = text[lines.at..]
+  var batch = Progress {}
+  batch.count = find_lines(window, u16(min(lines.end - lines.at, 0xffff)), edit batch.breaks)
+  number = lines.number
+  if batch.count == 0 {
+    // This line is too long for a cursor.
+    (line, _) = window.cut('\n')
+    lines.at += line.size + 1
+    lines.number += 1
+    points.set(0, @header.point(line, number) else return 0)
+    return 1
+  }
+
+  lines.at += batch.breaks[batch.count]
+  lines.number += batch.count
+  batch.cursors[0].copy_from(batch.breaks[..batch_size])
+  var ignored = stress.zeros
+  for index in 0..@styles.size {
+    edit row = if @header.columns[index] is some(column) {
+      row_for(edit points, column)
+    } else {
+      ignored
+    }
+
+    @read_column(window, index, edit batch, edit row)
+  }
+
+  if batch.has_odd { @read_odd_lines(window, batch, number, edit points) } else { batch.count }
+}
+
+// Reads at least one point, or returns false if no more are left. It leaves alone the coordinates
+// that the file doesn't have.
+pub fn Scanner.read_batch(edit self, text: [u8], edit lines: Lines, edit points: Points) -> Bool {
+  require text.size >= lines.end + padding
+
+  while lines.at < lines.end {
+    count = @read_lines(text, edit lines, edit points)
+    if count > 0 {
+      points.finish(count)
+      return true
+    }
+  }
+
+  false
+}
