@@ -1,71 +1,168 @@
-// Reads the input files. Points are parsed and solved on all cores as they arrive.
-import cores
+// Opens the input files, and cuts the points' lines into pieces for the cores to share.
 import io
 import streams
 import system
-import ./rows { BadLine, Header }
+import ./rows { BadLine, Header, Lines }
 import ./strength { Curve }
-import ./yielding { Finding }
 
 pub data BadInput { message: Text }
 
-pub data Part { findings: List<Finding>, has_positions: Bool }
-
-// A piece this large, and the points that are read from it, stay in one core's cache.
-const piece_bytes = 1 << 18
-
-fn bad_line(file_name: Str, bad: BadLine) -> BadInput {
+pub fn bad_line(file_name: Str, bad: BadLine) -> BadInput {
   BadInput { message: "{file_name}: line {bad.number}: {bad.reason}" }
 }
 
+pub fn no_points(file_name: Str) -> BadInput {
+  BadInput { message: "{file_name}: it has no points" }
+}
+
+fn unreadable(failure: io.Error) -> BadInput { BadInput { message: "{failure.unquoted()}" } }
+
 pub fn read_curve(path: Path, name: Str) -> Curve {
-  text = io.read(path) catch e { fail BadInput { message: "{e.unquoted()}" } }
+  text = io.read(path) catch e { fail unreadable(e) }
   curve = rows.read_curve(text) catch bad { fail bad_line(name, bad) }
   curve else fail BadInput { message: "{name}: it has no strengths" }
 }
 
+// The lines that start in this range of a file's bytes.
+pub data Span { start: Size, end: Size }
+
+// Whole lines, in a buffer that has the padding that a Scanner needs.
+pub data Block { bytes: List<u8> = [], lines: Lines = Lines { end: 0 } }
+
+// A piece of a file is left for the core that works on it to read, but a pipe can't wait.
+pub type Piece = unread(Span) | read(Block)
+
+// A pipe, or anything else that has to be read in order.
+type Stream { reader: io.Reader, lines: streams.LineReader }
+
+// The lines below the header, unless they come from a stream.
+type Body { file: io.File, span: Span }
+
+// A file of points whose header has been read.
+pub type Input {
+  pub readonly name: Text,
+  pub readonly header: Header,
+  pub readonly header_number: Int,
+  piece_bytes: Size where it > 0,
+  body: Body?,
+  stream: Stream?,
+}
+
+// A piece this large stays in one core's cache.
+const usual_piece_bytes = 1 << 18
+
 // Reads standard input if there's no path.
-pub fn read_part(path: Path?, name: Str, curve: Curve) -> Part {
-  part = assess_all(io.reader_or_stdin(path), curve) catch e {
+pub fn open(path: Path?, name: Str, piece_bytes: Size = usual_piece_bytes) -> Input {
+  found = read_to_header(path, name, piece_bytes) catch e {
     match e {
       BadLine(bad) => fail bad_line(name, bad)
-      io.Error(failure) => fail BadInput { message: "{failure.unquoted()}" }
-      streams.LineTooLong(_) => panic("lines have no limit")
+      io.Error(failure) => fail unreadable(failure)
     }
   }
 
-  if part.findings.is_empty() { fail BadInput { message: "{name}: it has no points" } }
-  part
+  found else fail no_points(name)
 }
 
-data Piece { text: List<u8>, first_number: Int }
-type Body { file: io.Reader, lines: streams.LineReader, header_number: Int }
-
-fn Body.next(edit self) -> Piece? {
-  first_number = @header_number + @lines.number + 1
-  if not @lines.next(() => @file.next()) { return none }
-  Piece { text: @lines.take_line_with_ending(), first_number }
+// Returns none unless it's a file that can be read at any offset.
+fn open_plain_file(path: Path?) -> io.File? {
+  named = path else return io.open_stdin()
+  stat = try io.stat(named)
+  if stat.kind is :file and stat.size > 0 { io.open(named) } else { none }
 }
 
-fn assess_all(take file: io.Reader, curve: Curve) -> Part {
+fn read_to_header(path: Path?, name: Str, piece_bytes: Size) -> Input? {
+  file = open_plain_file(path)
+  var reader = if file is some(opened) { opened.reader() } else { io.reader_or_stdin(path) }
   var number = 0
-  while file.read_line() is some(line) {
+  while reader.read_line() is some(line) {
     number += 1
     if rows.is_blank_or_comment(line) { continue }
 
     header = Header.for_points(line, number)
-    lines = streams.LineReader.new_batching(system.no_limit, piece_bytes)
-    (findings, _) = cores.fold_stream(
-      Body { file, lines, header_number: number },
-      Body.next,
-      :in_order,
-      List<Finding>(),
-      piece => yielding.assess(header.points(piece.text, piece.first_number), curve),
-      (edit all, take more) => all.append(more),
-    )
+    var input = Input { name, header, header_number: number, piece_bytes, body: none, stream: none }
+    if take file is some(opened) and reader.size() is some(end) {
+      input.body = Body { file: opened, span: Span { start: reader.position(), end } }
+    } else {
+      lines = streams.LineReader.new_batching(system.no_limit, piece_bytes)
+      input.stream = Stream { reader, lines }
+    }
 
-    return Part { findings, has_positions: header.has_positions() }
+    return input
   }
 
-  Part { findings: [], has_positions: false }
+  none
+}
+
+// The pieces that are still to come.
+pub type Pieces { stream: Stream?, rest: Span, piece_bytes: Size }
+
+// A stream's pieces can only be taken once.
+pub fn Input.pieces(edit self) -> Pieces {
+  rest = @body?.span else Span { start: 0, end: 0 }
+  Pieces { stream: @stream.take(), rest, piece_bytes: @piece_bytes }
+}
+
+pub fn Pieces.next(edit self) -> Piece? {
+  if edit @stream is some(stream) { return :read(try stream.next()) }
+  if @rest.start >= @rest.end { return none }
+
+  span = Span { start: @rest.start, end: min(@rest.start + @piece_bytes, @rest.end) }
+  @rest.start = span.end
+  :unread(span)
+}
+
+fn Stream.next(edit self) -> Block? {
+  has_more = @lines.next(() => @reader.next()) catch e {
+    match e {
+      io.Error(failure) => fail unreadable(failure)
+      streams.LineTooLong(_) => panic("lines have no limit")
+    }
+  }
+
+  if not has_more { return none }
+
+  var bytes = @lines.take_line_with_ending()
+  if not bytes.ends_with("\n") { bytes.push('\n') }
+  end = bytes.size
+  bytes.grow_by(rows.padding, 0)
+  Block { bytes, lines: Lines { end } }
+}
+
+// Makes `block` hold a piece's lines. Its buffer is reused.
+pub fn Input.load(self, take piece: Piece, edit block: Block) {
+  match take piece {
+    :read(lines) => block = lines
+    :unread(span) => {
+      body = @body else panic("only a file has pieces that are unread")
+      block.lines = body.read_lines(span, edit block.bytes) catch e { fail unreadable(e) }
+    }
+  }
+}
+
+// A span's last line usually ends within this many bytes past it.
+const overlap = 1024
+
+fn Body.read_lines(self, span: Span, edit bytes: List<u8>) -> Lines {
+  // A line starts after a line feed, so this begins one byte early. The header ends with one.
+  from = span.start - 1
+  span_size = span.end - span.start
+  var size = 0, wanted = span_size + overlap
+  loop {
+    wanted = min(wanted, @span.end - from)
+    bytes.grow_to(wanted + 1 + rows.padding, 0)
+    size += @file.read_at(from + size, edit bytes[size..wanted])
+    if size < wanted { fail @file.error(:busy) }
+
+    at = 1 + (bytes[..span_size].find('\n') else return Lines { end: 0 })
+    if bytes[span_size..size].find('\n') is some(extra) {
+      return Lines { at, end: span_size + extra + 1 }
+    }
+
+    if from + size == @span.end {
+      bytes[size] = '\n'
+      return Lines { at, end: size + 1 }
+    }
+
+    wanted *= 2
+  }
 }

@@ -2,7 +2,8 @@
 import cli
 import io
 import system
-import ./input { BadInput, Part }
+import ./input { BadInput }
+import ./scan { Part }
 import ./maps
 import ./margins
 import ./panels
@@ -69,7 +70,8 @@ fn check(points: cli.FileOrDash, options: Check) {
   }
 
   curve = input.read_curve(options.strength.path(), options.strength.text())
-  part = input.read_part(points.path(), points.text(), curve)
+  var source = input.open(points.path(), points.text())
+  part = scan.read_part(edit source, curve)
   if options.along is not none and not part.has_positions {
     fail BadInput { message: "{points.text()}: --along needs positions, in the columns x, y and z" }
   }

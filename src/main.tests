@@ -1,5 +1,5 @@
 // These tests run the real main on a simulated machine.
-import server/scenarios { CommandResult, read_file, run_command }
+import server/scenarios { CommandResult, read_file, run_command, write_file }
 
 const steel: [u8] = embed "../examples/steel.csv"
 const textbook: [u8] = embed "../examples/textbook.csv"
@@ -104,6 +104,12 @@ test "a long input keeps its order and its line numbers" with scenarios {
     expect row(printed, "pull  ") == "pull 101 500 0 20 250"
     expect check_points("{filler}1,x,0,0,0,0,20\n{filler}y\n")
       == refused("-: line 202: syy isn't a finite number")
+
+    write_file("long", "{header}{filler}500,0,0,0,0,0,20\n{filler}")
+    expect run_command("check long --strength steel").stdout == printed
+    write_file("long", "{header}{filler}1,x,0,0,0,0,20\n{filler}y\n")
+    expect run_command("check long --strength steel")
+      == refused("long: line 202: syy isn't a finite number")
   })
 }
 

@@ -2,7 +2,7 @@
 import parallel
 import ./digits
 import ./grid { Frame, Layout }
-import ./input { Part }
+import ./scan { Part }
 import ./summary { Verdict }
 import ./yielding { Finding, Load }
 

@@ -2,7 +2,7 @@
 import io
 import parallel
 import ./digits
-import ./input { Part }
+import ./scan { Part }
 import ./yielding { Finding, Load, Theory }
 
 // The solver is good for about 13 digits, so this leaves out its rounding errors.

@@ -2,7 +2,7 @@
 import parallel
 import unicode
 import ./digits
-import ./input { Part }
+import ./scan { Part }
 import ./strength { Curve }
 import ./summary { Counts, Damage, Verdict }
 import ./yielding { Load, Theory }

@@ -98,21 +98,6 @@ fn Header.point(self, line: [u8], number: Int) -> Point? {
   if is_blank_or_comment(line) { none } else { point_from(@values(line, number)) }
 }
 
-// Reads whole lines from below the header. `first_number` is the first one's place in the file.
-pub fn Header.points(self, take text: List<u8>, first_number: Int) -> List<Point> {
-  if not text.ends_with("\n") { text.push('\n') }
-  end = text.size
-  text.grow_by(padding, 0)
-
-  var scanner = Scanner(self), batch = Points {}, points = List<Point>()
-  var lines = Lines { end, number: first_number }
-  while scanner.read_batch(text, edit lines, edit batch) {
-    for lane in 0..batch.count { points.push(batch.get(lane)) }
-  }
-
-  points
-}
-
 const byte_order_mark = "\u{feff}"
 
 // Reads a whole table of strengths. Returns none if it has no readings.

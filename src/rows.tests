@@ -4,9 +4,23 @@ import ./written
 
 const usual_header = "sxx,syy,szz,sxy,syz,szx,temperature"
 
-fn read(header: Str, body: Str) -> List<Point> {
-  Header.for_points(header, 1).points(body.bytes, 2)
+// Reads whole lines from below the header. `first_number` is the first one's place in the file.
+fn Header.points(self, body: Str, first_number: Int) -> List<Point> {
+  var text = copy body.bytes
+  if not text.ends_with("\n") { text.push('\n') }
+  end = text.size
+  text.grow_by(padding, 0)
+
+  var scanner = Scanner(self), batch = Points {}, points = List<Point>()
+  var lines = Lines { end, number: first_number }
+  while scanner.read_batch(text, edit lines, edit batch) {
+    for lane in 0..batch.count { points.push(batch.get(lane)) }
+  }
+
+  points
 }
+
+fn read(header: Str, body: Str) -> List<Point> { Header.for_points(header, 1).points(body, 2) }
 
 fn complaint(header: Str, body: Str) -> Text {
   _ = read(header, body) catch bad { return "{bad.number}: {bad.reason}" }
@@ -103,11 +117,11 @@ fn any_cell() -> Text {
 
 fn expect_plain_reading(header: Header, text: Str) {
   expected = plain_points(header, text) catch bad {
-    expect header.points(text.bytes, 2) fails BadLine(found) and found == bad
+    expect header.points(text, 2) fails BadLine(found) and found == bad
     return
   }
 
-  expect header.points(text.bytes, 2) == expected
+  expect header.points(text, 2) == expected
 }
 
 test "the quick reader gives the slow one's points and complaints" (line_count: u8) {

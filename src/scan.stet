@@ -1,0 +1,76 @@
+// Works through a part's points on all cores, a piece of the file at a time.
+import cores
+import ./input { Block, Input, Piece, Pieces }
+import ./rows { BadLine, Header, Scanner }
+import ./strength { Curve }
+import ./yielding { Finding, Point, Points }
+
+pub data Part { findings: List<Finding>, has_positions: Bool }
+
+// What a core keeps from one piece to the next.
+type Worker { block: Block = Block {}, scanner: Scanner }
+
+// The workers that no core is using. A core usually gets back the one that it has just returned,
+// which is still in its cache.
+type IdleWorkers { header: Header, idle: List<Worker> = [] }
+
+locked port Workers = IdleWorkers { check_out, check_in }
+
+fn IdleWorkers.check_out(edit self) -> Worker {
+  @idle.pop() else Worker { scanner: Scanner(@header) }
+}
+
+fn IdleWorkers.check_in(edit self, take worker: Worker) { @idle.push(worker) }
+
+// What a piece holds. A bad line's number counts from the start of the piece.
+data Found { line_count: Int = 0, bad_line: BadLine? = none, findings: List<Finding> = [] }
+
+fn Worker.scan(edit self, curve: Curve) -> Found {
+  var batch = Points {}, points = List<Point>()
+  {
+    while @scanner.read_batch(@block.bytes, edit @block.lines, edit batch) {
+      for lane in 0..batch.count { points.push(batch.get(lane)) }
+    }
+  } catch bad {
+    return Found { bad_line: bad }
+  }
+
+  Found { line_count: @block.lines.number - 1, findings: yielding.assess(points, curve) }
+}
+
+fn scan_piece(source: Input, take piece: Piece, curve: Curve) -> Found {
+  var worker = Workers.check_out()
+  source.load(piece, edit worker.block)
+  found = worker.scan(curve)
+  Workers.check_in(worker)
+  found
+}
+
+// What the pieces so far add up to.
+data Total { line_count: Int, findings: List<Finding> = [] }
+
+fn Total.add(edit self, file_name: Str, take found: Found) {
+  if found.bad_line is some(bad) {
+    fail input.bad_line(file_name, BadLine { ..bad, number: @line_count + bad.number })
+  }
+
+  @line_count += found.line_count
+  @findings.append(take found.findings)
+}
+
+pub fn read_part(edit source: Input, curve: Curve) -> Part {
+  pieces = source.pieces()
+  with Workers = IdleWorkers { header: source.header } {
+    (total, _) = cores.fold_stream(
+      pieces,
+      Pieces.next,
+      :in_order,
+      Total { line_count: source.header_number },
+      piece => scan_piece(source, piece, curve),
+      (edit sum, take found) => sum.add(source.name, found),
+    )
+
+    if total.findings.is_empty() { fail input.no_points(source.name) }
+    Part { findings: take total.findings, has_positions: source.header.has_positions() }
+  }
+}
