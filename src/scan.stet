@@ -2,8 +2,8 @@
 import cores
 import ./input { Block, Input, Piece, Pieces }
 import ./rows { BadLine, Header, Scanner }
-import ./strength { Curve }
-import ./yielding { Finding, Point, Points }
+import ./strength { Curve, Lookup }
+import ./yielding { Finding, Findings }
 
 pub data Part { findings: List<Finding>, has_positions: Bool }
 
@@ -25,23 +25,25 @@ fn IdleWorkers.check_in(edit self, take worker: Worker) { @idle.push(worker) }
 // What a piece holds. A bad line's number counts from the start of the piece.
 data Found { line_count: Int = 0, bad_line: BadLine? = none, findings: List<Finding> = [] }
 
-fn Worker.scan(edit self, curve: Curve) -> Found {
-  var batch = Points {}, points = List<Point>()
+fn Worker.scan(edit self, strengths: Lookup) -> Found {
+  var batch = Findings {}, found = Found {}
   {
-    while @scanner.read_batch(@block.bytes, edit @block.lines, edit batch) {
-      for lane in 0..batch.count { points.push(batch.get(lane)) }
+    while @scanner.read_batch(@block.bytes, edit @block.lines, edit batch.points) {
+      batch.assess(strengths)
+      for lane in 0..batch.points.count { found.findings.push(batch.get(lane)) }
     }
   } catch bad {
     return Found { bad_line: bad }
   }
 
-  Found { line_count: @block.lines.number - 1, findings: yielding.assess(points, curve) }
+  found.line_count = @block.lines.number - 1
+  found
 }
 
-fn scan_piece(source: Input, take piece: Piece, curve: Curve) -> Found {
+fn scan_piece(source: Input, take piece: Piece, strengths: Lookup) -> Found {
   var worker = Workers.check_out()
   source.load(piece, edit worker.block)
-  found = worker.scan(curve)
+  found = worker.scan(strengths)
   Workers.check_in(worker)
   found
 }
@@ -59,6 +61,7 @@ fn Total.add(edit self, file_name: Str, take found: Found) {
 }
 
 pub fn read_part(edit source: Input, curve: Curve) -> Part {
+  strengths = Lookup(curve)
   pieces = source.pieces()
   with Workers = IdleWorkers { header: source.header } {
     (total, _) = cores.fold_stream(
@@ -66,7 +69,7 @@ pub fn read_part(edit source: Input, curve: Curve) -> Part {
       Pieces.next,
       :in_order,
       Total { line_count: source.header_number },
-      piece => scan_piece(source, piece, curve),
+      piece => scan_piece(source, piece, strengths),
       (edit sum, take found) => sum.add(source.name, found),
     )
 

@@ -1,4 +1,5 @@
 // A metal's yield strength, which falls as it heats.
+import ./stress { Row, batch_size }
 
 pub data Reading { temperature: F64, strength: F64 }
 
@@ -49,4 +50,86 @@ pub fn Curve.at(self, temperature: F64) -> F64? {
   // Measuring from the hotter end makes a temperature in the table give exactly its own strength.
   share = (hotter.temperature - temperature) / (hotter.temperature - colder.temperature)
   hotter.strength + share * (colder.strength - hotter.strength)
+}
+
+// Two vector registers hold this many floats, and one instruction picks from them.
+const section_lines = 16
+
+type Column = [F64; section_lines]
+
+// Some of a curve's straight lines in a row. Each has its hotter end, and how far that is from its
+// colder one.
+data Section {
+  coldest: F64,
+  temperature: Column = [F64.infinity(); section_lines],
+  strength: Column = [0.0; section_lines],
+  warming: Column = [1.0; section_lines],
+  weakening: Column = [0.0; section_lines],
+}
+
+fn section_of(readings: [Reading]) -> Section {
+  var section = Section { coldest: readings[0].temperature }
+  for i, hotter in readings[1..].first_items(section_lines) {
+    section.temperature[i] = hotter.temperature
+    section.strength[i] = hotter.strength
+    section.warming[i] = hotter.temperature - readings[i].temperature
+    section.weakening[i] = readings[i].strength - hotter.strength
+  }
+
+  section
+}
+
+// A curve that's laid out for finding many strengths at once.
+pub type Lookup { pub readonly curve: Curve, sections: List<Section> }
+
+pub fn Lookup.new(curve: Curve) -> Lookup {
+  count = (curve.readings.size - 1).ceil_div(section_lines)
+  sections = List.filled_by(count, i => section_of(curve.readings[i * section_lines..]))
+  Lookup { curve, sections }
+}
+
+// With more sections than this, it's quicker to search for each temperature by itself.
+const max_sections = 16
+
+// Gives each lane what `Curve.at` would. A strength that isn't known may be anything.
+pub fn Lookup.at_each(
+  self,
+  temperatures: Row,
+  edit strengths: Row,
+  edit is_known: [Bool; batch_size],
+) {
+  claim every k in 0..batch_size {
+    is_known[k] == not (temperatures[k] > @curve.readings[@curve.readings.size - 1].temperature)
+  }
+
+  mark_known(temperatures, @curve.hottest().temperature, edit is_known)
+  if @sections.size <= max_sections {
+    return interpolate(@curve.coldest().strength, @sections, temperatures, edit strengths)
+  }
+
+  for k, temperature in temperatures {
+    if @curve.at(temperature) is some(strength) { strengths[k] = strength }
+  }
+}
+
+simd fn mark_known(temperatures: Row, hottest: F64, edit is_known: [Bool; batch_size]) {
+  claim every k in 0..batch_size { is_known[k] == not (temperatures[k] > hottest) }
+
+  for k in 0..batch_size { is_known[k] = not (temperatures[k] > hottest) }
+}
+
+simd fn interpolate(when_cold: F64, sections: [Section], temperatures: Row, edit strengths: Row) {
+  for k in 0..batch_size { strengths[k] = when_cold }
+  for section in sections {
+    for k in 0..batch_size {
+      temperature = temperatures[k]
+      var i = if section.temperature[7] < temperature { 8 } else { 0 }
+      i += if section.temperature[i + 3] < temperature { 4 } else { 0 }
+      i += if section.temperature[i + 1] < temperature { 2 } else { 0 }
+      i += if section.temperature[i] < temperature { 1 } else { 0 }
+      share = (section.temperature[i] - temperature) / section.warming[i]
+      strength = section.strength[i] + share * section.weakening[i]
+      strengths[k] = if section.coldest < temperature { strength } else { strengths[k] }
+    }
+  }
 }

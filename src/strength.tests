@@ -1,3 +1,5 @@
+import random
+
 fn steel() -> Curve {
   var curve = Curve(Reading { temperature: 20.0, strength: 250.0 })
   curve.add(Reading { temperature: 200.0, strength: 250.0 })
@@ -49,5 +51,28 @@ test "heating never makes the metal stronger" (steps: List<(u8, u8)>, colder: u1
   before = curve.at(temperature) else panic("this temperature is within the data")
   if curve.at(temperature + F64(heating)) is some(after) {
     expect curve.hottest().strength <= after <= before * (1.0 + 1e-15)
+  }
+}
+
+test "a batch gets just the strengths that its points get one by one" (seed: u32) {
+  var rng = random.new(seed)
+  var curve = Curve(Reading { temperature: -40.0, strength: 1000.0 })
+  for _ in 0..rng.below(if rng.chance(0.8) { 36 } else { 400 }) {
+    last = curve.hottest()
+    curve.add(Reading {
+      temperature: last.temperature + 0.1 + 50.0 * rng.float(),
+      strength: last.strength * (1.0 - 0.1 * rng.float()),
+    })
+  }
+
+  var temperatures = stress.zeros, strengths = stress.zeros, is_known = [false; batch_size]
+  for edit temperature in temperatures {
+    offsets = [0.0, 0.0, 30.0 * rng.normal(), 30.0 * rng.normal(), 1e308, -1e308]
+    temperature = curve.readings[rng.below(curve.readings.size)].temperature + offsets[rng.below(6)]
+  }
+
+  Lookup(curve).at_each(temperatures, edit strengths, edit is_known)
+  for k, temperature in temperatures {
+    expect curve.at(temperature) == if is_known[k] { some(strengths[k]) } else { none }
   }
 }

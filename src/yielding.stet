@@ -1,5 +1,5 @@
 // The three theories of failure, and the load at which each says that a point yields.
-import ./strength { Curve }
+import ./strength { Lookup }
 import ./stress { Invariants, Row, Stress, batch_size }
 
 pub table Theory | author: Str {
@@ -101,73 +101,59 @@ inline fn yield_load(theory: Theory, found: Invariants, strength: F64) -> F64 {
   if strength == 0.0 { 0.0 } else { tie_breaker * strength / equivalent_stress(theory, found) }
 }
 
+// A batch of points, and what `assess` has found out about them. A lane that isn't known has a
+// strength and loads that mean nothing.
+pub data Findings {
+  points: Points = Points {},
+  solved: stress.Solved = stress.Solved {},
+  is_known: [Bool; batch_size] = [false; batch_size],
+  strength: Row = stress.zeros,
+  yield_loads: [Row; 3] = [stress.zeros; 3],
+}
+
+pub fn Findings.get(self, lane: Size) -> Finding {
+  require lane < batch_size
+
+  point = @points.get(lane)
+  yield_loads = [@yield_loads[0][lane], @yield_loads[1][lane], @yield_loads[2][lane]]
+  Finding {
+    position: point.position,
+    temperature: point.temperature,
+    greatest: @solved.greatest[lane],
+    least: @solved.least[lane],
+    capacity: if @is_known[lane] {
+      Capacity { strength: @strength[lane], yield_loads }
+    } else {
+      none
+    },
+  }
+}
+
 // Finds the load at which each lane yields.
-simd fn compare(
-  solved: stress.Solved,
-  strengths: Row,
-  edit pull: Row,
-  edit shear: Row,
-  edit distortion: Row,
-) {
+simd fn compare(solved: stress.Solved, strengths: Row, edit yield_loads: [Row; 3]) {
   for k in 0..batch_size {
-    found = solved.get(k)
-    pull[k] = yield_load(:pull, found, strengths[k])
-    shear[k] = yield_load(:shear, found, strengths[k])
-    distortion[k] = yield_load(:distortion, found, strengths[k])
+    yield_loads[0][k] = yield_load(:pull, solved.get(k), strengths[k])
+  }
+
+  for k in 0..batch_size {
+    yield_loads[1][k] = yield_load(:shear, solved.get(k), strengths[k])
+  }
+
+  for k in 0..batch_size {
+    yield_loads[2][k] = yield_load(:distortion, solved.get(k), strengths[k])
   }
 }
 
-spec fn is_marked_right(finding: Finding, point: Point, curve: Curve) -> Bool {
-  (finding.capacity is none)
-    == (point.temperature > curve.readings[curve.readings.size - 1].temperature)
-}
-
-pub fn assess(points: [Point], curve: Curve) -> List<Finding> {
+pub fn Findings.assess(edit self, strengths: Lookup) {
   // Every point gets a finding, which is unknown just when the point is hotter than the data.
-  claim result.size == points.size
-  claim every i in 0..points.size { is_marked_right(result[i], points[i], curve) }
-
-  var findings = List<Finding>()
-  findings.reserve(points.size)
-
-  // In a last batch that isn't full, the spare lanes are solved again and never read.
-  var batch = stress.Batch(), solved = stress.Solved {}
-  var strengths = stress.zeros, is_known = [false; batch_size]
-  var pull = stress.zeros, shear = stress.zeros, distortion = stress.zeros
-  while findings.size < points.size {
-    start = findings.size
-    count = min(batch_size, points.size - start)
-    for lane in 0..count {
-      invariant every k in 0..lane {
-        is_known[k] == not (points[start + k].temperature > curve.hottest().temperature)
-      }
-
-      point = points[start + lane]
-      batch.set(lane, point.stress)
-      known = curve.at(point.temperature)
-      is_known[lane] = known is not none
-      if known is some(strength) { strengths[lane] = strength }
-    }
-
-    batch.solve(edit solved)
-    compare(solved, strengths, edit pull, edit shear, edit distortion)
-
-    for lane in 0..count {
-      point = points[start + lane]
-      yield_loads = [pull[lane], shear[lane], distortion[lane]]
-      findings.push(Finding {
-        position: point.position,
-        temperature: point.temperature,
-        greatest: solved.greatest[lane],
-        least: solved.least[lane],
-        capacity: if is_known[lane] {
-          Capacity { strength: strengths[lane], yield_loads }
-        } else {
-          none
-        },
-      })
-    }
+  claim identical(@points, old @points)
+  claim every k in 0..batch_size {
+    @is_known[k]
+      == not (@points.temperature[k]
+        > strengths.curve.readings[strengths.curve.readings.size - 1].temperature)
   }
 
-  findings
+  strengths.at_each(@points.temperature, edit @strength, edit @is_known)
+  @points.stresses.solve(edit @solved)
+  compare(@solved, @strength, edit @yield_loads)
 }

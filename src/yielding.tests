@@ -1,5 +1,18 @@
 import random
 import ./plain { along_axes }
+import ./strength { Curve }
+
+fn assess(points: [Point], curve: Curve) -> List<Finding> {
+  var batch = Findings {}, findings = List<Finding>()
+  for chunk in points.chunks(batch_size) {
+    for lane, point in chunk { batch.points.set(lane, point) }
+    batch.points.finish(chunk.size)
+    batch.assess(Lookup(curve))
+    for lane in 0..chunk.size { findings.push(batch.get(lane)) }
+  }
+
+  findings
+}
 
 // The strength is 300 up to 100 degrees, and falls to nothing at 700.
 fn metal() -> Curve {
