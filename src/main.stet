@@ -71,14 +71,14 @@ fn check(points: cli.FileOrDash, options: Check) {
 
   curve = input.read_curve(options.strength.path(), options.strength.text())
   var source = input.open(points.path(), points.text())
-  part = scan.read_part(edit source, curve)
+  part = scan.read_part(edit source, curve, options.load)
   if options.along is not none and not part.has_positions {
     fail BadInput { message: "{points.text()}: --along needs positions, in the columns x, y and z" }
   }
 
-  results = report.results(part, options.load)
+  results = report.results(part.tally)
   view = maps.view(part, options.along)
-  verdicts = maps.verdict_shades(part.findings, options.load)
+  verdicts = part.verdicts
   if options.margins is some(file) {
     io.save_or_print(file.path(), add => margins.write(part, options.load, add))
   }

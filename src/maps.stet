@@ -1,10 +1,9 @@
 // Lays the part out flat, and maps the theories' verdicts on it.
-import parallel
 import ./digits
 import ./grid { Frame, Layout }
 import ./scan { Part }
 import ./summary { Verdict }
-import ./yielding { Finding, Load }
+import ./yielding { Finding }
 
 pub type Axis = x | y | z
 
@@ -63,20 +62,6 @@ fn in_file_order(count: Size) -> View {
     layout: Layout(frame, count, side, i => (F64(i % per_row) + 0.5, -F64(i / per_row) - 0.5)),
     caption: "the points in the file's order, {per_row.with_commas()} to a row",
   }
-}
-
-// A cell shows its highest shade, so a disagreement hides a failure, a failure hides an unknown
-// point, and that hides a safe one.
-pub fn verdict_shade(verdict: Verdict) -> u8 {
-  claim result > 0 and Verdict.all[result - 1] == verdict
-  claim (result == 1) == (verdict is :all_safe)
-  claim (result > 3) == verdict.is_disputed()
-
-  u8(Int(verdict) + 1)
-}
-
-pub fn verdict_shades(findings: [Finding], load: Load) -> List<u8> {
-  parallel.map(findings, finding => verdict_shade(summary.verdict(finding, load)))
 }
 
 // Each cell is two characters wide, which is about square in a terminal.

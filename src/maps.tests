@@ -1,10 +1,17 @@
+import ./batches { batch_of }
+import ./stress
+
 fn finding(position: [F64; 3], yield_loads: [F64; 3]?) -> Finding {
   capacity = yield_loads.map(loads => yielding.Capacity { strength: 1.0, yield_loads: loads })
   Finding { position, temperature: 20.0, greatest: 0.0, least: 0.0, capacity }
 }
 
 fn drawn(findings: [Finding], axis: Axis?) -> Text {
-  text(view(Part { findings, has_positions: true }, axis), verdict_shades(findings, 1.0))
+  var shades: summary.Shades = [0; stress.batch_size]
+  summary.shade_verdicts(batch_of(findings), 1.0, edit shades)
+  verdicts = copy shades[..findings.size]
+  part = Part { tally: summary.Tally(), findings, verdicts, has_positions: true }
+  text(view(part, axis), verdicts)
 }
 
 const safe = [2.0, 2.0, 2.0]

@@ -1,19 +1,18 @@
 // The report that's printed in the terminal.
-import parallel
 import unicode
 import ./digits
 import ./scan { Part }
 import ./strength { Curve }
-import ./summary { Counts, Damage, Verdict }
+import ./summary { Counts, Damage, Tally, Verdict }
 import ./yielding { Load, Theory }
 
 pub data Result { theory: Theory, counts: Counts, damage: Damage? }
 
-pub fn results(part: Part, load: Load) -> List<Result> {
-  parallel.map(Theory.all, theory => Result {
+pub fn results(tally: Tally) -> List<Result> {
+  Theory.all.map(theory => Result {
     theory,
-    counts: summary.count(part.findings, theory, load),
-    damage: summary.first_damage(part.findings, theory),
+    counts: tally.counts(theory),
+    damage: tally.first_damage(theory),
   })
 }
 
@@ -62,7 +61,7 @@ fn damage_table(part: Part, results: [Result]) -> Text {
     damage = result.damage else continue
     if not damage.load.is_finite() { continue }
 
-    finding = part.findings[damage.index]
+    finding = damage.finding
     capacity = finding.capacity else panic("a point that yields has a known strength")
     (greatest, least) = finding.stresses_without_noise()
     var row: List<Text> = [result.theory.name, "{damage.index + 1}"]
@@ -85,7 +84,8 @@ fn points(count: Int) -> Text {
   "{count.with_commas()} {if count == 1 { "point" } else { "points" }}"
 }
 
-fn warnings(part: Part, curve: Curve, unknown: Int) -> Text {
+fn warnings(tally: Tally, curve: Curve) -> Text {
+  unknown = tally.count(:unknown)
   var text = ""
   if unknown > 0 {
     text.add(
@@ -95,23 +95,21 @@ fn warnings(part: Part, curve: Curve, unknown: Int) -> Text {
   }
 
   coldest = curve.coldest().temperature
-  cold = part.findings.count(finding => finding.temperature < coldest)
-  if cold > 0 {
+  if tally.cold > 0 {
     text.add(
-      "Colder than the strength data, and given its strength at {coldest}: {points(cold)}.\n"
+      "Colder than the strength data, and given its strength at {coldest}: {points(tally.cold)}.\n"
     )
   }
 
   text
 }
 
-fn disagreement(part: Part, load: Load) -> Text {
-  counts = summary.count_verdicts(part.findings, load)
+fn disagreement(tally: Tally) -> Text {
   disputed =
-    Verdict.all.filter(verdict => verdict.is_disputed()).sum(verdict => counts[Int(verdict)])
+    Verdict.all.filter(verdict => verdict.is_disputed()).sum(verdict => tally.count(verdict))
   var rows = List<List<Text>>()
   for verdict in Verdict.all {
-    count = counts[Int(verdict)]
+    count = tally.count(verdict)
     if count > 0 {
       rows.push([verdict.symbol, verdict.label, count.with_commas()])
     }
@@ -121,7 +119,7 @@ fn disagreement(part: Part, load: Load) -> Text {
 }
 
 pub fn heading(part: Part, load: Load) -> Text {
-  "{points(part.findings.size)} at load {load}, where 1 is the stresses as given"
+  "{points(part.tally.points)} at load {load}, where 1 is the stresses as given"
 }
 
 pub fn text(part: Part, curve: Curve, load: Load, results: [Result], map: Str) -> Text {
@@ -129,8 +127,8 @@ pub fn text(part: Part, curve: Curve, load: Load, results: [Result], map: Str) -
     "{heading(part, load)}\n",
     theory_table(results, load),
     damage_table(part, results),
-    warnings(part, curve, results[0].counts.unknown),
-    disagreement(part, load),
+    warnings(part.tally, curve),
+    disagreement(part.tally),
     map,
   ]
 

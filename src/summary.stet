@@ -1,53 +1,8 @@
 // What the points' findings add up to.
-import ./yielding { Finding, Load, Theory }
-
-pub data Counts { safe: Size = 0, failed: Size = 0, unknown: Size = 0 }
-
-pub fn count(findings: [Finding], theory: Theory, load: Load) -> Counts {
-  claim result.safe + result.failed + result.unknown == findings.size
-  claim result.failed == findings.count(finding => finding.status(theory, load) is :failed)
-  claim result.unknown == findings.count(finding => finding.capacity is none)
-
-  var counts = Counts {}
-  for finding in findings {
-    match finding.status(theory, load) {
-      :safe => counts.safe += 1
-      :failed => counts.failed += 1
-      :unknown => counts.unknown += 1
-    }
-  }
-
-  counts
-}
-
-// The point that yields first as the load grows. `load` is infinite if none ever does.
-pub data Damage { index: Size, load: F64 }
-
-// Returns none if no point has a known strength. Of points that tie, it returns the earliest.
-pub fn first_damage(findings: [Finding], theory: Theory) -> Damage? {
-  claim (result is none) == every finding in findings { finding.capacity is none }
-
-  // Below this load nothing fails, and from it on the point that's named does.
-  claim if result is some(damage) {
-    damage.index < findings.size and every load: Load {
-      if load < damage.load {
-        every finding in findings { finding.status(theory, load) is not :failed }
-      } else {
-        findings[damage.index].status(theory, load) is :failed
-      }
-    }
-  }
-
-  var first: Damage? = none
-  for index, finding in findings {
-    capacity = finding.capacity else continue
-    load = capacity.yield_load(theory)
-    if first is some(damage) and damage.load <= load { continue }
-    first = Damage { index, load }
-  }
-
-  first
-}
+import arrays
+import masks
+import ./stress { Row, batch_size }
+import ./yielding { Count, Finding, Findings, Load, Status, Theory }
 
 // Which theories say that a point fails. Shear is never less cautious than distortion, so the two
 // cases that have distortion without it could only come from rounding.
@@ -76,25 +31,169 @@ table verdict_of_failures(pull: Bool, shear: Bool, distortion: Bool) -> Verdict 
   true  | true  | true  => :all_fail
 }
 
-pub fn verdict(finding: Finding, load: Load) -> Verdict {
-  claim result.is_disputed()
-    == (finding.status(:pull, load) != finding.status(:shear, load)
-      or finding.status(:shear, load) != finding.status(:distortion, load))
-  claim (result is :unknown) == (finding.capacity is none)
-  claim (result is :all_safe) == every theory: Theory { finding.status(theory, load) is :safe }
-
-  if finding.capacity is none { return :unknown }
-
-  verdict_of_failures(
-    finding.status(:pull, load) is :failed,
-    finding.status(:shear, load) is :failed,
-    finding.status(:distortion, load) is :failed,
-  )
+table Verdict.status(self, theory: Theory) -> Status {
+  :unknown  | _ => :unknown
+  :all_fail | _ => :failed
+  :pull_only or :pull_and_shear or :pull_and_distortion | :pull => :failed
+  :shear_only or :pull_and_shear or :shear_and_distortion | :shear => :failed
+  :distortion_only or :pull_and_distortion or :shear_and_distortion | :distortion => :failed
+  _         | _ => :safe
 }
 
-// Returns the number of points that get each verdict, in the order of `Verdict.all`.
-pub fn count_verdicts(findings: [Finding], load: Load) -> List<Int> {
-  var counts = List.filled(Verdict.all.size, 0)
-  for finding in findings { counts[Int(verdict(finding, load))] += 1 }
+// The last three say whether each theory fails the point, supposing that its strength is known.
+pub inline fn verdict(is_known: Bool, pull: Bool, shear: Bool, distortion: Bool) -> Verdict {
+  claim (result is :unknown) == not is_known
+  claim (result is :all_safe) == (is_known and not (pull or shear or distortion))
+  claim result.is_disputed() == (is_known and (pull != shear or shear != distortion))
+  claim (result.status(:pull) is :failed) == (is_known and pull)
+  claim (result.status(:shear) is :failed) == (is_known and shear)
+  claim (result.status(:distortion) is :failed) == (is_known and distortion)
+
+  if is_known { verdict_of_failures(pull, shear, distortion) } else { :unknown }
+}
+
+// A map's cell shows its highest shade, so a disagreement hides a failure, a failure hides an
+// unknown point, and that hides a safe one.
+pub inline fn Verdict.shade(self) -> u8 {
+  claim result > 0 and Verdict.all[result - 1] == self
+  claim (result == 1) == (self is :all_safe)
+  claim (result > 3) == @is_disputed()
+
+  u8(Int(self) + 1)
+}
+
+// The shade for each choice of `verdict`'s arguments, so that one shuffle finds it.
+const shades_by_code: [u8; 16] = arrays.filled_by(code => {
+  verdict(code & 8 > 0, code & 1 > 0, code & 2 > 0, code & 4 > 0).shade()
+})
+
+inline fn bit_if(mask: u64, lane: masks.Lane64, bit: u8) -> u8 {
+  if (mask >> lane) & 1 == 1 { bit } else { 0 }
+}
+
+// The shade of each lane's verdict, or 0 in a spare lane.
+pub type Shades = [u8; batch_size]
+
+pub simd fn shade_verdicts(findings: Findings, load: Load, edit shades: Shades) {
+  for first in 0..batch_size by 64 {
+    pull = masks.bitmask_x64(k => findings.yields(first + k, :pull, load))
+    shear = masks.bitmask_x64(k => findings.yields(first + k, :shear, load))
+    distortion = masks.bitmask_x64(k => findings.yields(first + k, :distortion, load))
+    for k in 0..64 {
+      code = bit_if(pull, k, 1)
+        | bit_if(shear, k, 2)
+        | bit_if(distortion, k, 4)
+        | if findings.is_known[first + k] { 8 } else { 0 }
+      shades[first + k] = shades_by_code[code]
+    }
+  }
+
+  shades[findings.points.count..].fill(0)
+}
+
+pub data Counts { safe: Size = 0, failed: Size = 0, unknown: Size = 0 }
+
+// The point that yields first as the load grows. `load` is infinite if none ever does.
+pub data Damage { index: Size, load: F64, finding: Finding }
+
+const verdict_count = 9
+
+// What a run of points adds up to.
+pub type Tally {
+  pub readonly points: Size = 0,
+
+  // How many are colder than the strength data.
+  pub readonly cold: Size = 0,
+  by_verdict: [Size; verdict_count] = [0; verdict_count],
+  by_theory: [Damage?; 3] = [none; 3],
+}
+  tested claim @by_verdict.sum() == @points
+
+pub fn Tally.new() -> Tally { Tally {} }
+
+pub fn Tally.count(self, verdict: Verdict) -> Size { @by_verdict[Int(verdict)] }
+
+pub fn Tally.counts(self, theory: Theory) -> Counts {
+  tested claim result.safe + result.failed + result.unknown == @points
+
+  var counts = Counts {}
+  for each in Verdict.all {
+    match each.status(theory) {
+      :safe => counts.safe += @count(each)
+      :failed => counts.failed += @count(each)
+      :unknown => counts.unknown += @count(each)
+    }
+  }
+
   counts
+}
+
+// Returns none if no point has a known strength. Of points that tie, it returns the earliest.
+pub fn Tally.first_damage(self, theory: Theory) -> Damage? { @by_theory[Int(theory)] }
+
+simd fn count_shades(shades: Shades) -> [Size; verdict_count] {
+  var counts: [Size; verdict_count] = [0; verdict_count]
+  for i in 0..verdict_count {
+    for first in 0..batch_size by 64 {
+      counts[i] += masks.bitmask_x64(k => shades[first + k] == u8(i + 1)).count_ones()
+    }
+  }
+
+  counts
+}
+
+simd fn count_below(row: Row, count: Count, limit: F64) -> Size {
+  var below = 0
+  for first in 0..batch_size by 64 {
+    below += masks.bitmask_x64(k => row[first + k] < limit).count_ones()
+  }
+
+  below - row[count..].count(spare => spare < limit)
+}
+
+simd fn has_lower_load(findings: Findings, theory: Theory, load: F64) -> Bool {
+  loads = findings.yield_loads[Int(theory)]
+  var lower: u64 = 0
+  for first in 0..batch_size by 64 {
+    lower |= masks.bitmask_x64(k => loads[first + k] < load)
+      & masks.bitmask_x64(k => findings.is_known[first + k])
+  }
+
+  lower != 0
+}
+
+// Replaces `first` if a point of this batch yields sooner. `start` is the batch's first index.
+fn find_damage(findings: Findings, theory: Theory, start: Size, edit first: Damage?) {
+  if first is some(damage) and not has_lower_load(findings, theory, damage.load) { return }
+
+  for lane in 0..findings.points.count {
+    load = findings.yield_loads[Int(theory)][lane]
+    if not findings.is_known[lane] or (first is some(damage) and damage.load <= load) { continue }
+    first = Damage { index: start + lane, load, finding: findings.get(lane) }
+  }
+}
+
+// Adds the next batch, and gives its verdicts. `coldest` is where the strength data starts.
+pub fn Tally.add(edit self, findings: Findings, load: Load, coldest: F64, edit shades: Shades) {
+  shade_verdicts(findings, load, edit shades)
+  for theory in Theory.all {
+    find_damage(findings, theory, @points, edit @by_theory[Int(theory)])
+  }
+
+  for i, count in count_shades(shades) { @by_verdict[i] += count }
+  @cold += count_below(findings.points.temperature, findings.points.count, coldest)
+  @points += findings.points.count
+}
+
+// Adds the points that come next.
+pub fn Tally.append(edit self, later: Tally) {
+  for i in 0..3 {
+    next = later.by_theory[i] else continue
+    if @by_theory[i] is some(damage) and damage.load <= next.load { continue }
+    @by_theory[i] = Damage { ..next, index: @points + next.index }
+  }
+
+  for i, count in later.by_verdict { @by_verdict[i] += count }
+  @cold += later.cold
+  @points += later.points
 }

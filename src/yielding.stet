@@ -129,6 +129,13 @@ pub fn Findings.get(self, lane: Size) -> Finding {
   }
 }
 
+// Whether a lane fails at this load, supposing that its strength is known.
+pub inline fn Findings.yields(self, lane: Size, theory: Theory, load: Load) -> Bool {
+  require lane < batch_size
+
+  not (load < @yield_loads[Int(theory)][lane])
+}
+
 // Finds the load at which each lane yields.
 simd fn compare(solved: stress.Solved, strengths: Row, edit yield_loads: [Row; 3]) {
   for k in 0..batch_size {

@@ -1,0 +1,21 @@
+// Makes batches out of findings that a test has chosen.
+import ./stress { batch_size }
+import ./yielding { Finding, Findings }
+
+pub fn batch_of(findings: [Finding]) -> Findings {
+  var batch = Findings {}
+  for lane in 0..batch_size {
+    finding = findings.get(lane) else findings[0]
+    batch.points.temperature[lane] = finding.temperature
+    for axis in 0..3 { batch.points.position[axis][lane] = finding.position[axis] }
+    batch.solved.greatest[lane] = finding.greatest
+    batch.solved.least[lane] = finding.least
+    capacity = finding.capacity else continue
+    batch.is_known[lane] = true
+    batch.strength[lane] = capacity.strength
+    for i in 0..3 { batch.yield_loads[i][lane] = capacity.yield_loads[i] }
+  }
+
+  batch.points.count = findings.size
+  batch
+}
