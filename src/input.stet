@@ -15,6 +15,10 @@ pub fn no_points(file_name: Str) -> BadInput {
   BadInput { message: "{file_name}: it has no points" }
 }
 
+pub fn changed(file_name: Str) -> BadInput {
+  BadInput { message: "{file_name}: it changed while it was being read" }
+}
+
 fn unreadable(failure: io.Error) -> BadInput { BadInput { message: "{failure.unquoted()}" } }
 
 pub fn read_curve(path: Path, name: Str) -> Curve {
@@ -35,8 +39,18 @@ pub type Piece = unread(Span) | read(Block)
 // A pipe, or anything else that has to be read in order.
 type Stream { reader: io.Reader, lines: streams.LineReader }
 
+// What can be read at any offset, and more than once.
+type Store = file(io.File) | memory(List<u8>)
+
+fn Store.read_exactly(self, at: Size, edit into: [u8]) {
+  match self {
+    :file(file) => if file.read_at(at, edit into) < into.size { fail file.error(:busy) }
+    :memory(bytes) => into.copy_from(bytes[at..at + into.size])
+  }
+}
+
 // The lines below the header, unless they come from a stream.
-type Body { file: io.File, span: Span }
+type Body { store: Store, span: Span }
 
 // A file of points whose header has been read.
 pub type Input {
@@ -81,7 +95,7 @@ fn read_to_header(path: Path?, name: Str, piece_bytes: Size) -> Input? {
     header = Header.for_points(line, number)
     var input = Input { name, header, header_number: number, piece_bytes, body: none, stream: none }
     if take file is some(opened) and reader.size() is some(end) {
-      input.body = Body { file: opened, span: Span { start: reader.position(), end } }
+      input.body = Body { store: :file(opened), span: Span { start: reader.position(), end } }
     } else {
       lines = streams.LineReader.new_batching(system.no_limit, piece_bytes)
       input.stream = Stream { reader, lines }
@@ -93,8 +107,17 @@ fn read_to_header(path: Path?, name: Str, piece_bytes: Size) -> Input? {
   none
 }
 
+// Reads the rest of a stream into memory, so that its pieces can be taken again and again.
+pub fn Input.keep(edit self) {
+  var stream = @stream.take() else return
+  var bytes: List<u8> = ['\n']
+  while stream.next() is some(block) { bytes.extend(block.bytes[..block.lines.end]) }
+  span = Span { start: 1, end: bytes.size }
+  @body = Body { store: :memory(bytes), span }
+}
+
 // The pieces that are still to come.
-pub type Pieces { stream: Stream?, rest: Span, piece_bytes: Size }
+pub type Pieces { stream: Stream?, rest: Span, piece_bytes: Size, counted: Size = 0 }
 
 // A stream's pieces can only be taken once.
 pub fn Input.pieces(edit self) -> Pieces {
@@ -139,6 +162,18 @@ pub fn Input.load(self, take piece: Piece, edit block: Block) {
   }
 }
 
+// A piece's lines, and how many points come before them in the file.
+pub data Numbered { block: Block, points_before: Size }
+
+// Reads the next piece and counts its points, so that they can be numbered before they're parsed.
+pub fn Input.next_numbered(self, edit pieces: Pieces) -> Numbered? {
+  var block = Block {}
+  @load(try pieces.next(), edit block)
+  points_before = pieces.counted
+  pieces.counted += rows.count_points(block.bytes, block.lines)
+  Numbered { block, points_before }
+}
+
 // A span's last line usually ends within this many bytes past it.
 const overlap = 1024
 
@@ -150,8 +185,8 @@ fn Body.read_lines(self, span: Span, edit bytes: List<u8>) -> Lines {
   loop {
     wanted = min(wanted, @span.end - from)
     bytes.grow_to(wanted + 1 + rows.padding, 0)
-    size += @file.read_at(from + size, edit bytes[size..wanted])
-    if size < wanted { fail @file.error(:busy) }
+    @store.read_exactly(from + size, edit bytes[size..wanted])
+    size = wanted
 
     at = 1 + (bytes[..span_size].find('\n') else return Lines { end: 0 })
     if bytes[span_size..size].find('\n') is some(extra) {

@@ -1,15 +1,16 @@
 // yields: safety margins under three theories of failure, and where they disagree.
 import cli
+import file_changes
 import io
 import system
 import ./input { BadInput }
 import ./scan { Part }
 import ./maps
-import ./margins
 import ./panels
 import ./picture
 import ./report
 import ./sample
+import ./strength
 import ./yielding { Load }
 
 // Shows where metal yields first, under the pull, shear and distortion theories of failure.
@@ -63,6 +64,27 @@ fn draw_maps(
   picture.svg(report.heading(part, load), "The maps show {view.caption}.", [by_theory, comparisons])
 }
 
+// Nothing reaches `path` unless all of the input is good.
+fn read_and_save_margins(edit source: input.Input, settings: scan.Settings, path: Path) -> Part {
+  // A file is written while the points are read, and only gets its name at the end.
+  var has_started = false, saved: Part? = none
+  file_changes.save_by_writer(path, (edit out) => {
+    has_started = true
+    saved = scan.read_part_saving_margins(edit source, settings, edit out)
+  }) catch io.Error(failure) {
+    if has_started { fail failure }
+  }
+
+  if take saved is some(part) { return part }
+
+  // It's a pipe, which can't take anything back, or else it can't be written, and bad input is the
+  // first thing to report. Either way, the points are read once before it's opened.
+  source.keep()
+  part = scan.read_part(edit source, settings)
+  io.save_or_print(path, add => scan.print_margins(edit source, settings, add))
+  part
+}
+
 fn check(points: cli.FileOrDash, options: Check) {
   for used in [points.file(), some(options.strength)] {
     refuse_to_overwrite(options.margins, used)
@@ -71,18 +93,21 @@ fn check(points: cli.FileOrDash, options: Check) {
 
   curve = input.read_curve(options.strength.path(), options.strength.text())
   var source = input.open(points.path(), points.text())
-  part = scan.read_part(edit source, curve, options.load)
-  if options.along is not none and not part.has_positions {
-    fail BadInput { message: "{points.text()}: --along needs positions, in the columns x, y and z" }
+  settings = scan.Settings {
+    strengths: strength.Lookup(curve),
+    load: options.load,
+    along: options.along,
+  }
+
+  part = if options.margins is some(file) {
+    read_and_save_margins(edit source, settings, file.path())
+  } else {
+    scan.read_part(edit source, settings)
   }
 
   results = report.results(part.tally)
   view = maps.view(part, options.along)
   verdicts = part.verdicts
-  if options.margins is some(file) {
-    io.save_or_print(file.path(), add => margins.write(part, options.load, add))
-  }
-
   if options.map is some(file) {
     // This waits until now, since two paths can only be compared once their file exists.
     refuse_to_overwrite(file, options.margins)

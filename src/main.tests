@@ -151,6 +151,43 @@ test "margins keep the points' positions and order" with scenarios {
   })
 }
 
+test "margins are numbered across pieces, whether they're saved or printed" with scenarios {
+  text = header + "100,0,0,0,0,0,20\n\n # {"-".repeat(4000)}\n".repeat(150)
+  rows = List.filled_by(150, i => "{i + 1},20,100,0,250,1.5,1.5,1.5,safe,safe,safe\n").join("")
+  with_tool(() => {
+    write_file("long", text)
+    from = each("long", "-")
+    printed = run_command("check {from} --strength steel --margins out", input: text).stdout
+    saved = read_file("out") else panic("the margins weren't saved")
+    expect saved.cut('\n').1 == rows
+    expect run_command("check {from} --strength steel --margins /dev/stdout", input: text).stdout
+      == saved + printed
+  })
+}
+
+test "bad input leaves no margins, and is reported before a bad output" with scenarios {
+  lines = "1,0,0,0,0,0,20\n# {"-".repeat(4000)}\n".repeat(100)
+  with_tool(() => {
+    write_file("out", "old")
+    output = "--margins {each("out", "/dev/stdout", "gone/out")}"
+    expect check_points("{lines}x", output)
+      == refused("-: line 202: it has 1 cell, and the header has 7")
+    expect check_points("", output) == refused("-: it has no points")
+    expect check_points(lines, "{output} --along x").exit_code == 2
+    expect read_file("out") == "old"
+  })
+}
+
+test "a disk that fills up is an error, and doesn't hide a bad line" with scenarios {
+  lines = "1,0,0,0,0,0,20\n".repeat(2000) + "# {"-".repeat(300_000)}\n"
+  with_tool(() => {
+    scenarios.main_host().edit_disk((edit disk) => { disk.free_bytes = 1000 })
+    expect check_points(lines, "--margins out").exit_code == 3
+    expect check_points("{lines}x", "--margins out").exit_code == 2
+    expect read_file("out") is none
+  })
+}
+
 test "an output never replaces an input, and one that can't be saved is an error" with scenarios {
   with_tool(() => {
     expect run_command("check textbook --strength steel --margins ./textbook").exit_code == 2

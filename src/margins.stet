@@ -1,17 +1,11 @@
 // Every point's margins, as CSV.
-import io
-import parallel
 import ./digits
-import ./scan { Part }
-import ./yielding { Finding, Load, Theory }
+import ./yielding { Finding, Findings, Load, Theory }
 
 // The solver is good for about 13 digits, so this leaves out its rounding errors.
 const shown_digits = 9
 
-const rows_per_piece = 2048
-const pieces_at_once = 32
-
-fn header(has_positions: Bool) -> Text {
+pub fn header(has_positions: Bool) -> Text {
   var text = if has_positions { "point,x,y,z" } else { "point" }
   text.add(",temperature,greatest,least,strength")
   for theory in Theory.all { text.add(",{theory.name}_margin") }
@@ -44,21 +38,17 @@ fn add_row(edit text: Text, finding: Finding, has_positions: Bool, load: Load) {
   for theory in Theory.all { text.add(",{finding.status(theory, load).name}") }
 }
 
-fn piece(part: Part, start: Size, load: Load) -> Text {
-  var text = ""
-  for i, finding in part.findings[start..].first_items(rows_per_piece) {
-    text.add("{start + i + 1}")
-    add_row(edit text, finding, part.has_positions, load)
-    text.push('\n')
-  }
-
-  text
-}
-
-pub fn write(part: Part, load: Load, add: fn([u8]) fails io.Error) {
-  add(header(part.has_positions))
-  starts = List.filled_by(part.findings.size.ceil_div(rows_per_piece), i => i * rows_per_piece)
-  for group in starts.chunks(pieces_at_once) {
-    for text in parallel.map(group, start => piece(part, start, load)) { add(text) }
+// Adds a row for each point of a batch.
+pub fn add_rows(
+  edit text: List<u8>,
+  batch: Findings,
+  points_before: Size,
+  has_positions: Bool,
+  load: Load,
+) {
+  for lane in 0..batch.points.count {
+    var row = "{points_before + lane + 1}"
+    add_row(edit row, batch.get(lane), has_positions, load)
+    text.extend("{row}\n")
   }
 }

@@ -13,10 +13,12 @@ fn Header.points(self, body: Str, first_number: Int) -> List<Point> {
 
   var scanner = Scanner(self), batch = Points {}, points = List<Point>()
   var lines = Lines { end, number: first_number }
+  counted = count_points(text, lines)
   while scanner.read_batch(text, edit lines, edit batch) {
     for lane in 0..batch.count { points.push(batch.get(lane)) }
   }
 
+  expect points.size == counted
   points
 }
 

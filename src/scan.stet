@@ -1,13 +1,20 @@
 // Works through a part's points on all cores, a piece of the file at a time.
 import cores
-import ./input { Block, Input, Piece, Pieces }
+import file_changes { Writer }
+import io
+import parallel
+import ./input { BadInput, Block, Input, Numbered, Piece, Pieces }
+import ./maps { Axis }
+import ./margins
 import ./rows { BadLine, Header, Scanner }
-import ./strength { Curve, Lookup }
-import ./yielding { Finding, Findings, Load }
-import ./summary { Shades, Tally }
+import ./strength { Lookup }
 import ./stress { batch_size }
+import ./summary { Shades, Tally }
+import ./yielding { Finding, Findings, Load }
 
-pub data Part { tally: Tally, findings: List<Finding>, verdicts: List<u8>, has_positions: Bool }
+pub data Settings { strengths: Lookup, load: Load, along: Axis? }
+
+pub data Part { tally: Tally, verdicts: List<u8>, findings: List<Finding>, has_positions: Bool }
 
 // What a core keeps from one piece to the next.
 type Worker { block: Block = Block {}, scanner: Scanner }
@@ -24,43 +31,65 @@ fn IdleWorkers.check_out(edit self) -> Worker {
 
 fn IdleWorkers.check_in(edit self, take worker: Worker) { @idle.push(worker) }
 
+// A piece is only numbered if its margins are wanted.
+data Job { piece: Piece, points_before: Size? }
+
+fn next_job(source: Input, edit pieces: Pieces, wants_margins: Bool) -> Job? {
+  if not wants_margins { return Job { piece: try pieces.next(), points_before: none } }
+
+  Numbered { block, points_before } = try source.next_numbered(edit pieces)
+  Job { piece: :read(block), points_before }
+}
+
 // What a piece holds. A bad line's number counts from the start of the piece.
 data Found {
   line_count: Int = 0,
   bad_line: BadLine? = none,
   tally: Tally = Tally(),
+  margins: List<u8> = [],
   findings: List<Finding> = [],
   verdicts: List<u8> = [],
 }
 
-fn Worker.scan(edit self, strengths: Lookup, load: Load) -> Found {
+fn Worker.scan(edit self, settings: Settings, has_positions: Bool, points_before: Size?) -> Found {
   var batch = Findings {}, found = Found {}, shades: Shades = [0; batch_size]
-  {
-    while @scanner.read_batch(@block.bytes, edit @block.lines, edit batch.points) {
-      batch.assess(strengths)
-      found.tally.add(batch, load, strengths.curve.coldest().temperature, edit shades)
-      found.verdicts.extend(shades[..batch.points.count])
-      for lane in 0..batch.points.count { found.findings.push(batch.get(lane)) }
+  coldest = settings.strengths.curve.coldest().temperature
+  while @scanner.read_batch(@block.bytes, edit @block.lines, edit batch.points) {
+    batch.assess(settings.strengths)
+    if points_before is some(before) {
+      margins.add_rows(
+        edit found.margins,
+        batch,
+        before + found.tally.points,
+        has_positions,
+        settings.load,
+      )
     }
-  } catch bad {
-    return Found { bad_line: bad }
+
+    found.tally.add(batch, settings.load, coldest, edit shades)
+    found.verdicts.extend(shades[..batch.points.count])
+    for lane in 0..batch.points.count { found.findings.push(batch.get(lane)) }
   }
 
   found.line_count = @block.lines.number - 1
   found
 }
 
-fn scan_piece(source: Input, take piece: Piece, strengths: Lookup, load: Load) -> Found {
+fn run_job(source: Input, take job: Job, settings: Settings) -> Found {
   var worker = Workers.check_out()
-  source.load(piece, edit worker.block)
-  found = worker.scan(strengths, load)
+  source.load(take job.piece, edit worker.block)
+  found = worker.scan(settings, source.header.has_positions(), job.points_before) catch bad {
+    Found { bad_line: bad }
+  }
+
   Workers.check_in(worker)
   found
 }
 
 // What the pieces so far add up to.
-data Total {
+type Total {
   line_count: Int,
+  out: Writer?,
   tally: Tally = Tally(),
   findings: List<Finding> = [],
   verdicts: List<u8> = [],
@@ -75,27 +104,87 @@ fn Total.add(edit self, file_name: Str, take found: Found) {
   @tally.append(found.tally)
   @verdicts.extend(found.verdicts)
   @findings.append(take found.findings)
+
+  // A Writer that has failed goes on failing, so its save will report this. Until then, a later
+  // line may turn out to be bad, and that's reported in its place.
+  if edit @out is some(out) {
+    out.add(found.margins) catch _ {}
+  }
 }
 
-pub fn read_part(edit source: Input, curve: Curve, load: Load) -> Part {
-  strengths = Lookup(curve)
+fn scan(edit source: Input, settings: Settings, edit out: Writer?) -> Part {
+  wants_margins = out is not none
   pieces = source.pieces()
   with Workers = IdleWorkers { header: source.header } {
-    (total, _) = cores.fold_stream(
+    var (total, _) = cores.fold_stream(
       pieces,
-      Pieces.next,
+      (edit rest) => next_job(source, edit rest, wants_margins),
       :in_order,
-      Total { line_count: source.header_number },
-      piece => scan_piece(source, piece, strengths, load),
+      Total { line_count: source.header_number, out: out.take() },
+      job => run_job(source, job, settings),
       (edit sum, take found) => sum.add(source.name, found),
     )
 
-    if total.findings.is_empty() { fail input.no_points(source.name) }
+    has_positions = source.header.has_positions()
+    if total.tally.points == 0 { fail input.no_points(source.name) }
+    if settings.along is not none and not has_positions {
+      fail BadInput { message: "{source.name}: --along needs positions, in the columns x, y and z" }
+    }
+
+    out = total.out.take()
     Part {
       tally: total.tally,
       verdicts: take total.verdicts,
       findings: take total.findings,
-      has_positions: source.header.has_positions(),
+      has_positions,
     }
+  }
+}
+
+pub fn read_part(edit source: Input, settings: Settings) -> Part {
+  var no_writer: Writer? = none
+  scan(edit source, settings, edit no_writer)
+}
+
+pub fn read_part_saving_margins(edit source: Input, settings: Settings, edit out: Writer) -> Part {
+  out.add(margins.header(source.header.has_positions()))
+  var lent = some(out.take())
+  part = scan(edit source, settings, edit lent)
+  out = lent.take() else panic("a scan gives its writer back")
+  part
+}
+
+fn margins_of(piece: Numbered, header: Header, settings: Settings) -> List<u8> {
+  var scanner = Scanner(header), lines = copy piece.block.lines, batch = Findings {}
+  var text = List<u8>(), before = piece.points_before
+  while scanner.read_batch(piece.block.bytes, edit lines, edit batch.points) {
+    batch.assess(settings.strengths)
+    margins.add_rows(edit text, batch, before, header.has_positions(), settings.load)
+    before += batch.points.count
+  }
+
+  text
+}
+
+const pieces_at_once = 16
+
+// Reads the points again, after `read_part` has accepted them, and passes on their margins.
+pub fn print_margins(edit source: Input, settings: Settings, add: fn([u8]) fails io.Error) {
+  add(margins.header(source.header.has_positions()))
+  var pieces = source.pieces()
+  loop {
+    var group = List<Numbered>()
+    while group.size < pieces_at_once and source.next_numbered(edit pieces) is some(piece) {
+      group.push(piece)
+    }
+
+    if group.is_empty() { return }
+
+    header = source.header
+    texts = parallel.map(group, piece => margins_of(piece, header, settings)) catch _ {
+      fail input.changed(source.name)
+    }
+
+    for text in texts { add(text) }
   }
 }

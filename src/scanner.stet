@@ -45,6 +45,32 @@ simd fn find_lines(text: [u8], size: u16, edit breaks: Breaks) -> Count {
   min(found, batch_size)
 }
 
+// Counts the lines that aren't blank or comments, without reading their cells.
+pub fn count_points(text: [u8], lines: Lines) -> Size {
+  var count = 0, at = lines.at, breaks: Breaks = [0; batch_size + 1 + 64]
+  while at < lines.end {
+    window = text[at..]
+    found = find_lines(window, u16(min(lines.end - at, 0xffff)), edit breaks)
+    if found == 0 {
+      (line, _) = window.cut('\n')
+      count += Int(not is_blank_or_comment(line))
+      at += line.size + 1
+      continue
+    }
+
+    // Whitespace comes before # in ASCII.
+    for k in 0..found {
+      count += Int(
+        window[breaks[k]] > '#' or not is_blank_or_comment(window[breaks[k]..breaks[k + 1]])
+      )
+    }
+
+    at += breaks[found]
+  }
+
+  count
+}
+
 // Lists the lanes that hold a NaN, and returns how many there are.
 simd fn find_misses(row: Row, count: Count, edit missed: [u8; batch_size]) -> Count {
   var total: Count = 0
