@@ -3,6 +3,7 @@
 // A lane holds the first 16 bytes of its cell as two words, with the first byte lowest. The
 // arithmetic on them works on eight bytes at once, so it's meant to wrap.
 import ./stress { Row, batch_size }
+import ./words { each_byte, shifted_down, shifted_up, zero_digits }
 
 // Where each lane's cell starts in the text.
 pub type Cursors = [u16; batch_size]
@@ -53,12 +54,7 @@ const lanes = 16
 type Words = [u64; lanes]
 type Group = Int where 0 <= it <= batch_size - lanes
 
-// Multiplying a byte by this repeats it through a word.
-const each_byte: u64 = 0x0101_0101_0101_0101
 const high_bits: u64 = 0x80 * each_byte
-
-// XOR with this turns each digit into its value.
-const zero_digits: u64 = 0x30 * each_byte
 
 // XOR with this turns a plus in a word's second byte into a minus, and back.
 const plus_to_minus: u64 = (0x2b ^ 0x2d) << 8
@@ -66,14 +62,6 @@ const plus_to_minus: u64 = (0x2b ^ 0x2d) << 8
 // These are exact, and so is a number of up to 15 digits. One division or multiplication then gives
 // the nearest float.
 const tens = [1.0, 1e1, 1e2, 1e3, 1e4, 1e5, 1e6, 1e7, 1e8, 1e9, 1e10, 1e11, 1e12, 1e13, 1e14, 1e15]
-
-inline fn shifted_up(word: u64, bits: u64) -> u64 {
-  if bits < 64 { word <<% Int(bits) } else { 0 }
-}
-
-inline fn shifted_down(word: u64, bits: u64) -> u64 {
-  if bits < 64 { word >> Int(bits) } else { 0 }
-}
 
 // Sets the high bit of the first byte that's above its limit in `limits`, and of none before it.
 inline fn above(word: u64, limits: u64) -> u64 {
@@ -110,20 +98,20 @@ inline fn load_cells(text: [u8], starts: Cursors, group: Group) -> (Words, Words
 
 // Turns each word of eight digits into their number, by joining neighbors three times.
 inline fn join_digits(digits: [u64; batch_size], group: Group) -> [Int; lanes] {
-  var words: Words = [0; lanes], twos = [u16(0); 4 * lanes], fours = [i32(0); 2 * lanes]
-  for k in 0..lanes { words[k] = digits[group + k] }
-  for k in 0..4 * lanes { twos[k] = u16.wrap(words[k / 4] >> (16 * (k % 4))) }
+  var eights: Words = [0; lanes], twos = [u16(0); 4 * lanes], fours = [i32(0); 2 * lanes]
+  for k in 0..lanes { eights[k] = digits[group + k] }
+  for k in 0..4 * lanes { twos[k] = u16.wrap(eights[k / 4] >> (16 * (k % 4))) }
   for k in 0..4 * lanes { twos[k] = (twos[k] *% (10 * 256 + 1)) >> 8 }
   for k in 0..2 * lanes {
     fours[k] = i32(i16.wrap(twos[2 * k])) *% 100 +% i32(i16.wrap(twos[2 * k + 1]))
   }
 
-  var eights = [0; lanes]
+  var joined = [0; lanes]
   for k in 0..lanes {
-    eights[k] = Int(u32.wrap(fours[2 * k])) * 10_000 + Int(u32.wrap(fours[2 * k + 1]))
+    joined[k] = Int(u32.wrap(fours[2 * k])) * 10_000 + Int(u32.wrap(fours[2 * k + 1]))
   }
 
-  eights
+  joined
 }
 
 // Each step of a cell waits for the one before, so three short loops run faster than one long one.

@@ -5,7 +5,7 @@ import io
 import parallel
 import ./input { BadInput, Block, Input, Numbered, Piece, Pieces }
 import ./maps { Axis }
-import ./margins
+import ./margins { Printer }
 import ./rows { BadLine, Header, Scanner }
 import ./strength { Lookup }
 import ./stress { batch_size }
@@ -17,7 +17,7 @@ pub data Settings { strengths: Lookup, load: Load, along: Axis? }
 pub data Part { tally: Tally, verdicts: List<u8>, findings: List<Finding>, has_positions: Bool }
 
 // What a core keeps from one piece to the next.
-type Worker { block: Block = Block {}, scanner: Scanner }
+type Worker { block: Block = Block {}, scanner: Scanner, printer: Printer? = none }
 
 // The workers that no core is using. A core usually gets back the one that it has just returned,
 // which is still in its cache.
@@ -56,17 +56,15 @@ fn Worker.scan(edit self, settings: Settings, has_positions: Bool, points_before
   coldest = settings.strengths.curve.coldest().temperature
   while @scanner.read_batch(@block.bytes, edit @block.lines, edit batch.points) {
     batch.assess(settings.strengths)
+    start = found.tally.points
+    found.tally.add(batch, settings.load, coldest, edit shades)
     if points_before is some(before) {
-      margins.add_rows(
-        edit found.margins,
-        batch,
-        before + found.tally.points,
-        has_positions,
-        settings.load,
-      )
+      if @printer is none { @printer = Printer(has_positions, settings.load) }
+      if edit @printer is some(printer) {
+        printer.add_rows(batch, shades, before + start, edit found.margins)
+      }
     }
 
-    found.tally.add(batch, settings.load, coldest, edit shades)
     found.verdicts.extend(shades[..batch.points.count])
     for lane in 0..batch.points.count { found.findings.push(batch.get(lane)) }
   }
@@ -157,9 +155,11 @@ pub fn read_part_saving_margins(edit source: Input, settings: Settings, edit out
 fn margins_of(piece: Numbered, header: Header, settings: Settings) -> List<u8> {
   var scanner = Scanner(header), lines = copy piece.block.lines, batch = Findings {}
   var text = List<u8>(), before = piece.points_before
+  var printer = Printer(header.has_positions(), settings.load), shades: Shades = [0; batch_size]
   while scanner.read_batch(piece.block.bytes, edit lines, edit batch.points) {
     batch.assess(settings.strengths)
-    margins.add_rows(edit text, batch, before, header.has_positions(), settings.load)
+    summary.shade_verdicts(batch, settings.load, edit shades)
+    printer.add_rows(batch, shades, before, edit text)
     before += batch.points.count
   }
 

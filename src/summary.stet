@@ -31,7 +31,7 @@ table verdict_of_failures(pull: Bool, shear: Bool, distortion: Bool) -> Verdict 
   true  | true  | true  => :all_fail
 }
 
-table Verdict.status(self, theory: Theory) -> Status {
+pub table Verdict.status(self, theory: Theory) -> Status {
   :unknown  | _ => :unknown
   :all_fail | _ => :failed
   :pull_only or :pull_and_shear or :pull_and_distortion | :pull => :failed

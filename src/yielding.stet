@@ -77,8 +77,8 @@ pub fn Finding.stresses_without_noise(self) -> (F64, F64) {
   (without_noise(@greatest, @least), without_noise(@least, @greatest))
 }
 
-fn without_noise(x: F64, beside: F64) -> F64 {
-  if beside.is_finite() and x.abs() <= 1e-14 * beside.abs() { 0.0 } else { x }
+pub inline fn without_noise(x: F64, beside: F64) -> F64 {
+  if beside.is_finite() & (x.abs() <= 1e-14 * beside.abs()) { 0.0 } else { x }
 }
 
 // The margin of safety: 0.25 means that the load would have to grow by a quarter to do damage.
