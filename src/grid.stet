@@ -1,8 +1,8 @@
 // Turns scattered points into a grid of shaded cells.
-import parallel
+import ./stress { Row, batch_size }
 
 // Points are first placed on a grid this wide, and every map is made by merging its cells.
-const fine = 720
+pub const fine = 720
 
 pub const max_side = fine / 2
 
@@ -11,67 +11,126 @@ pub type Side = Int where 1 <= it <= max_side
 
 pub data Frame { left: F64, right: F64, bottom: F64, top: F64 }
 
-type Spot { column: u16, row: u16 } where column < fine, row < fine
-
-// Where each point is, and the finest grid that suits them.
-pub type Layout { spots: List<Spot>, corner: Spot, pub readonly side: Side }
-
 // Halving first keeps a distance finite.
-pub fn half_distance(low: F64, high: F64) -> F64 { high / 2.0 - low / 2.0 }
+pub inline fn half_distance(low: F64, high: F64) -> F64 { high / 2.0 - low / 2.0 }
 
-// Both axes have the same scale. A point outside the frame lands on its edge.
-fn Frame.spot(self, x: F64, y: F64) -> Spot {
+// All that placing a point needs from a frame. Both axes have the same scale.
+pub data Scale { left: F64, top: F64, span: F64 }
+
+pub fn Frame.scale(self) -> Scale {
   span = max(half_distance(@left, @right), half_distance(@bottom, @top))
-  if span == 0.0 { return Spot { column: 0, row: 0 } }
-
-  across = half_distance(@left, x.clamp(@left, @right)) / span
-  down = half_distance(y.clamp(@bottom, @top), @top) / span
-  Spot { column: fine_place(across), row: fine_place(down) }
+  Scale { left: @left, top: @top, span }
 }
 
-fn fine_place(share: F64) -> u16 { u16((share * F64(fine)).to_int_clamped(0, fine - 1)) }
+// These give whole numbers. A point outside the grid lands on its edge.
+pub inline fn Scale.column(self, x: F64) -> F64 { fine_place(half_distance(@left, x) / @span) }
+pub inline fn Scale.row(self, y: F64) -> F64 { fine_place(half_distance(y, @top) / @span) }
 
-// With no `side`, it chooses one from how densely the points lie.
-pub fn Layout.new(
-  frame: Frame,
-  count: Size,
-  side: Side?,
-  position: pure fn(Int) -> (F64, F64),
-) -> Layout {
-  spots = parallel.filled_by(count, i => {
-    (x, y) = position(i)
-    frame.spot(x, y)
-  })
-
-  chosen = side else fitting_side(spots)
-  Layout { spots, corner: frame.spot(frame.right, frame.bottom), side: chosen }
+// A frame that's one point gives a NaN, and that goes to 0.
+inline fn fine_place(share: F64) -> F64 {
+  place = (share * F64(fine)).floor()
+  above_zero = if place > 0.0 { place } else { 0.0 }
+  if above_zero < F64(fine - 1) { above_zero } else { F64(fine - 1) }
 }
 
-// Keeps the first of the spots in each cell of a grid that's `side` wide.
-fn one_per_cell(spots: [Spot], side: Int) -> List<Spot> {
-  var is_taken = List.filled(side * side, false), kept = List<Spot>()
-  for spot in spots {
-    cell = scaled(spot.row, side) * side + scaled(spot.column, side)
-    if not is_taken[cell] { kept.push(spot) }
-    is_taken[cell] = true
+pub inline fn Scale.cell(self, x: F64, y: F64) -> F64 { @row(y) * F64(fine) + @column(x) }
+
+// Each lane's place in a Canvas.
+pub type Cells = [u32; batch_size]
+
+pub inline fn cell_index(cell: F64) -> u32 { u32(cell.to_int_clamped(0, fine * fine)) }
+
+pub simd fn Scale.locate(self, xs: Row, ys: Row, edit cells: Cells) {
+  for k in 0..batch_size { cells[k] = cell_index(@cell(xs[k], ys[k])) }
+}
+
+// The fine grid, by rows from the top, and one more cell that isn't shown. A cell has the highest
+// shade among its points, and all the bits of their bands. One that holds no point has the shade 0.
+pub type Canvas { pub readonly shades: List<u8>, pub readonly bands: List<u32> }
+
+// Without `has_bands`, it leaves them out.
+pub fn Canvas.new(has_bands: Bool) -> Canvas {
+  size = fine * fine + 1
+  Canvas { shades: List.filled(size, 0), bands: List.filled(if has_bands { size } else { 0 }, 0) }
+}
+
+pub fn raise_shades(edit highest: [u8], cells: [u32], shades: [u8]) {
+  require cells.size == shades.size
+
+  // A cell shows the highest shade among its points.
+  tested claim every i in 0..cells.size {
+    cells[i] < highest.size and highest[cells[i]] >= shades[i]
   }
 
-  kept
-}
-
-fn scaled(place: u16, side: Int) -> Int { Int(place) * side / fine }
-
-const usual_sides: List<Side> = [360, 240, 180, 120, 90, 60, 45, 36]
-
-// Cells that are smaller than the gaps between points would make a solid part look full of holes.
-// So this returns the finest grid whose filled cells hold three different spots on average.
-fn fitting_side(spots: [Spot]) -> Side {
-  distinct = one_per_cell(spots, fine)
-  for side in usual_sides {
-    if 3 * one_per_cell(distinct, side).size <= distinct.size { return side }
+  tested claim every cell in 0..highest.size {
+    highest[cell] == (old highest)[cell]
+      or (highest[cell] > (old highest)[cell]
+        and any i in 0..cells.size { cells[i] == cell and shades[i] == highest[cell] })
   }
 
-  distinct.size.clamp(1, 24)
+  for at, cell in cells { highest[cell] = max(highest[cell], shades[at]) }
+}
+
+pub fn Canvas.paint(edit self, cells: [u32], shades: [u8], bands: [u32]) {
+  raise_shades(edit @shades, cells, shades)
+  if @bands.is_empty() { return }
+
+  for at, cell in cells { @bands[cell] |= bands[at] }
+}
+
+pub simd fn merge_shades(edit highest: [u8], shades: [u8]) {
+  require highest.size == shades.size
+
+  for i, shade in shades { highest[i] = max(highest[i], shade) }
+}
+
+simd fn merge_bands(edit all: [u32], bands: [u32]) {
+  require all.size == bands.size
+
+  for i, band in bands { all[i] |= band }
+}
+
+// Adds another canvas's points, which are all inside `frame`.
+pub fn Canvas.merge(edit self, other: Canvas, frame: Frame) {
+  size = (frame.corner().row + 1) * fine
+  merge_shades(edit @shades[..size], other.shades[..size])
+  if not @bands.is_empty() { merge_bands(edit @bands[..size], other.bands[..size]) }
+}
+
+// A place on the fine grid.
+data Spot { column: Size, row: Size }
+
+fn Frame.corner(self) -> Spot {
+  scale = @scale()
+  Spot { column: cell_index(scale.column(@right)), row: cell_index(scale.row(@bottom)) }
+}
+
+// Says which of a grid's cells go together. Its longer side goes from `from` cells to `to`, and
+// the cells that would then be past `width` or `height` join the last ones.
+pub data Merging { from: Size, to: Size, width: Size, height: Size }
+
+// `cells` has whole rows, and `merge` joins one run of cells into another, item by item.
+inline fn Merging.apply<T: Plain>(
+  self,
+  cells: [T],
+  empty: T,
+  merge: fn(edit [T], [T]),
+  join: fn(T, T) -> T,
+) -> List<T> {
+  var merged = List.filled(@width * @height, empty), band = List.filled(@from, empty)
+  columns = List.filled_by(@from, x => min(x * @to / @from, @width - 1))
+  row_count = cells.size / @from
+  for y in 0..row_count {
+    merge(edit band, cells.chunk(y, @from))
+    row = min(y * @to / @from, @height - 1)
+    if y + 1 < row_count and row == min((y + 1) * @to / @from, @height - 1) { continue }
+
+    edit target = merged.chunk(row, @width)
+    for x, column in columns { target[column] = join(target[column], band[x]) }
+    band.fill(empty)
+  }
+
+  merged
 }
 
 // Rows of cells, from the top. A cell that holds no point has the shade 0.
@@ -79,33 +138,69 @@ pub data Grid { width: Size, height: Size, shades: List<u8> }
 
 pub fn Grid.row(self, index: Size) -> [u8] { @shades[index * @width..(index + 1) * @width] }
 
-// This rounds to the nearest, so that a sliver at the edge joins the cells beside it, and doesn't
-// make a ragged row of its own.
-fn cells_to(edge: u16, side: Side) -> Size { max(1, (Int(edge) * side + fine / 2) / fine) }
-
-// `shades` has one for each point.
-pub fn Layout.paint(self, side: Side, shades: [u8]) -> Grid {
-  width = cells_to(@corner.column, side)
-  height = cells_to(@corner.row, side)
-  cells = @spots.map(spot => {
-    u32(min(scaled(spot.row, side), height - 1) * width + min(scaled(spot.column, side), width - 1))
-  })
-
-  Grid { width, height, shades: highest_shades(width * height, cells, shades) }
+pub fn Merging.shades(self, cells: [u8]) -> Grid {
+  Grid {
+    width: @width,
+    height: @height,
+    shades: @apply(cells, 0, merge_shades, (a, b) => max(a, b)),
+  }
 }
 
-fn highest_shades(size: Size, cells: [u32], shades: [u8]) -> List<u8> {
-  require cells.size == shades.size
+// A canvas that has all its points, and the finest grid that suits them.
+pub type Layout { canvas: Canvas, corner: Spot, pub readonly side: Side }
 
-  // A cell shows the highest shade among its points.
-  claim result.size == size
-  claim every i in 0..cells.size { cells[i] < size and result[cells[i]] >= shades[i] }
-  claim every cell in 0..size {
-    result[cell] == 0 or any i in 0..cells.size { cells[i] == cell and shades[i] == result[cell] }
+// With no `side`, it chooses one from how densely the points lie.
+pub fn Layout.new(frame: Frame, take canvas: Canvas, side: Side?) -> Layout {
+  corner = frame.corner()
+  chosen = side else fitting_side(canvas.shades[..(corner.row + 1) * fine])
+  Layout { canvas, corner, side: chosen }
+}
+
+simd fn count_filled(shades: [u8]) -> Size {
+  var count = 0
+  for shade in shades { count += Int(shade != 0) }
+  count
+}
+
+const usual_sides: List<Side> = [360, 240, 180, 120, 90, 60, 45, 36]
+
+// Cells that are smaller than the gaps between points would make a solid part look full of holes.
+// So this returns the finest grid whose filled cells hold three different spots on average.
+fn fitting_side(shades: [u8]) -> Side {
+  distinct = count_filled(shades)
+  for side in usual_sides {
+    merged = Merging { from: fine, to: side, width: side, height: side }.shades(shades)
+    if 3 * count_filled(merged.shades) <= distinct { return side }
   }
 
-  var highest = List.filled(size, u8(0))
-  for at, cell in cells { highest[cell] = max(highest[cell], shades[at]) }
+  distinct.clamp(1, 24)
+}
 
-  highest
+// This rounds to the nearest, so that a sliver at the edge joins the cells beside it, and doesn't
+// make a ragged row of its own.
+fn cells_to(edge: Size, side: Side) -> Size { max(1, (edge * side + fine / 2) / fine) }
+
+fn Layout.merging(self, side: Side) -> Merging {
+  Merging {
+    from: fine,
+    to: side,
+    width: cells_to(@corner.column, side),
+    height: cells_to(@corner.row, side),
+  }
+}
+
+pub fn Layout.shades(self, side: Side) -> Grid {
+  @merging(side).shades(@canvas.shades[..(@corner.row + 1) * fine])
+}
+
+// A point's bands have one bit set in each of their four bytes. This makes a grid for each byte,
+// whose shade is the highest bit among a cell's points, counting from 1.
+pub fn Layout.bands(self) -> List<Grid> {
+  merging = @merging(@side)
+  merged = merging.apply(@canvas.bands[..(@corner.row + 1) * fine], 0, merge_bands, (a, b) => a | b)
+  List.filled_by(4, byte => Grid {
+    width: merging.width,
+    height: merging.height,
+    shades: merged.map(bands => u8(u8.wrap(bands >> (8 * byte)).bit_width())),
+  })
 }

@@ -1,6 +1,15 @@
+import random
+import ./plain_grid
+
+fn canvas_of(frame: Frame, points: [(F64, F64, u8)]) -> Canvas {
+  var canvas = Canvas(true)
+  cells = points.map(((x, y, _)) => cell_index(frame.scale().cell(x, y)))
+  canvas.paint(cells, points.map(point => point.2), points.map(point => u32(0x80) << point.2))
+  canvas
+}
+
 fn painted(frame: Frame, side: Side, points: [(F64, F64, u8)]) -> Grid {
-  layout = Layout(frame, points.size, side, i => (points[i].0, points[i].1))
-  layout.paint(side, points.map(point => point.2))
+  Layout(frame, canvas_of(frame, points), side).shades(side)
 }
 
 test "up is up, and a cell shows its highest shade" {
@@ -22,14 +31,32 @@ test "a solid mesh has no holes, however many layers it has" {
   across = each(30, 50, 101)
   last = F64(across - 1)
   frame = Frame { left: 0.0, right: last, bottom: 0.0, top: last }
-  count = 3 * across * across
-  layout = Layout(frame, count, none, i => (F64(i % across), F64(i / across % across)))
+  points =
+    List.filled_by(3 * across * across, i => (F64(i % across), F64(i / across % across), u8(1)))
+  layout = Layout(frame, canvas_of(frame, points), none)
   expect layout.side >= across / 3
-  expect not layout.paint(layout.side, List.filled(count, u8(1))).shades.has(0)
+  expect not layout.shades(layout.side).shades.has(0)
 }
 
 test "a sliver at the edge joins the row beside it" {
   frame = Frame { left: 0.0, right: 2.0, bottom: 0.0, top: 1.1 }
   expect painted(frame, 2, [(0.0, 1.1, 1), (2.0, 0.0, 2)])
     == Grid { width: 2, height: 1, shades: [1, 2] }
+}
+
+test "two merged canvases give the plain map" (seed: u32) {
+  var rng = random.new(seed)
+  (width, height) = (rng.float(), rng.float())
+  frame = Frame { left: 0.0, right: width, bottom: 0.0, top: height }
+  points = List.filled_by(1 + rng.below(2000), _ => {
+    (width * rng.float().powi(3), height * rng.float(), u8(1 + rng.below(8)))
+  })
+
+  var canvas = canvas_of(frame, points[..points.size / 2])
+  canvas.merge(canvas_of(frame, points[points.size / 2..]), frame)
+  layout = Layout(frame, canvas, none)
+  plain = plain_grid.Layout(frame, points.size, none, i => (points[i].0, points[i].1))
+  expected = plain.paint(plain.side, points.map(point => point.2))
+  expect layout.side == plain.side
+  expect layout.shades(layout.side) == expected and layout.bands()[1] == expected
 }

@@ -46,22 +46,10 @@ fn refuse_to_overwrite(output: cli.File?, other: cli.File?) {
   }
 }
 
-fn draw_maps(
-  part: Part,
-  view: maps.View,
-  verdicts: [u8],
-  results: [report.Result],
-  load: Load,
-) -> Text {
-  findings = part.findings
-  comparisons: List<panels.Panel> = [
-    panels.verdicts(view, verdicts),
-    panels.gaps(view, findings),
-    panels.stress_plane(findings, verdicts, load),
-  ]
-
-  by_theory = results.map(result => panels.margins(view, findings, result, load))
-  picture.svg(report.heading(part, load), "The maps show {view.caption}.", [by_theory, comparisons])
+fn draw_maps(part: Part, results: [report.Result], load: Load) -> Text {
+  plane = part.plane else panic("the scan was asked for a picture")
+  rows = panels.all(part.view, plane, results, part.tally.points)
+  picture.svg(report.heading(part, load), "The maps show {part.view.caption}.", rows)
 }
 
 // Nothing reaches `path` unless all of the input is good.
@@ -97,6 +85,7 @@ fn check(points: cli.FileOrDash, options: Check) {
     strengths: strength.Lookup(curve),
     load: options.load,
     along: options.along,
+    wants_picture: options.map is not none,
   }
 
   part = if options.margins is some(file) {
@@ -106,16 +95,14 @@ fn check(points: cli.FileOrDash, options: Check) {
   }
 
   results = report.results(part.tally)
-  view = maps.view(part, options.along)
-  verdicts = part.verdicts
   if options.map is some(file) {
     // This waits until now, since two paths can only be compared once their file exists.
     refuse_to_overwrite(file, options.margins)
-    image = draw_maps(part, view, verdicts, results, options.load)
+    image = draw_maps(part, results, options.load)
     io.save_or_print(file.path(), add => add(image))
   }
 
-  printed = report.text(part, curve, options.load, results, maps.text(view, verdicts))
+  printed = report.text(part, curve, options.load, results, maps.text(part.view))
   io.with_stdout(add => add(printed))
 }
 

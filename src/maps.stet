@@ -1,65 +1,91 @@
 // Lays the part out flat, and maps the theories' verdicts on it.
 import ./digits
-import ./grid { Frame, Layout }
-import ./scan { Part }
+import ./grid { Canvas, Frame, Layout, fine }
+import ./stress { Row, batch_size }
 import ./summary { Verdict }
-import ./yielding { Finding }
 
 pub type Axis = x | y | z
 
-pub data View { layout: Layout, caption: Text }
+// The box that some points lie in. It starts out empty.
+pub data Bounds { low: [F64; 3] = [F64.infinity(); 3], high: [F64; 3] = [-F64.infinity(); 3] }
 
-// Looks along `axis`, or else along the one in which the part is thinnest.
-pub fn view(part: Part, axis: Axis?) -> View {
-  if not part.has_positions { return in_file_order(part.findings.size) }
+pub simd fn Bounds.add(edit self, position: [Row; 3]) {
+  for axis in 0..3 {
+    var low = [@low[axis]; 16], high = [@high[axis]; 16]
+    for first in 0..batch_size by 16 {
+      for k in 0..16 { low[k] = stress.smaller(position[axis][first + k], low[k]) }
+      for k in 0..16 { high[k] = stress.larger(position[axis][first + k], high[k]) }
+    }
 
-  (low, high) = bounds(part.findings)
-  thinnest = [Axis.z, :y, :x].min_by(each => grid.half_distance(low[Int(each)], high[Int(each)]))
-  (across, up) = axes_seen(axis else thinnest else panic("there are three axes"))
-  (a, u) = (Int(across), Int(up))
-  frame = Frame { left: low[a], right: high[a], bottom: low[u], top: high[u] }
-  findings = part.findings
-  View {
-    layout: Layout(
-      frame,
-      findings.size,
-      none,
-      i => (findings[i].position[a], findings[i].position[u]),
-    ),
-    caption: "{extent(across, low[a], high[a])} across, and {extent(up, low[u], high[u])} up",
+    for k in 0..16 {
+      @low[axis] = stress.smaller(low[k], @low[axis])
+      @high[axis] = stress.larger(high[k], @high[axis])
+    }
   }
 }
 
-table axes_seen(along: Axis) -> (Axis, Axis) {
+pub fn Bounds.join(edit self, other: Bounds) {
+  for axis in 0..3 {
+    @low[axis] = min(@low[axis], other.low[axis])
+    @high[axis] = max(@high[axis], other.high[axis])
+  }
+}
+
+pub fn Bounds.half_size(self, axis: Axis) -> F64 {
+  grid.half_distance(@low[Int(axis)], @high[Int(axis)])
+}
+
+pub fn Bounds.thinnest(self) -> Axis {
+  [Axis.z, :y, :x].min_by(axis => @half_size(axis)) else panic("there are three axes")
+}
+
+pub table axes_seen(along: Axis) -> (Axis, Axis) {
   :x => (:y, :z)
   :y => (:x, :z)
   :z => (:x, :y)
 }
 
-fn extent(axis: Axis, low: F64, high: F64) -> Text {
+pub fn Bounds.frame(self, along: Axis) -> Frame {
+  (across, up) = axes_seen(along)
+  (a, u) = (Int(across), Int(up))
+  Frame { left: @low[a], right: @high[a], bottom: @low[u], top: @high[u] }
+}
+
+pub data View { layout: Layout, caption: Text }
+
+// `canvas` has all the points, as they're seen along that axis.
+pub fn view(bounds: Bounds, along: Axis, take canvas: Canvas) -> View {
+  (across, up) = axes_seen(along)
+  View {
+    layout: Layout(bounds.frame(along), canvas, none),
+    caption: "{extent(bounds, across)} across, and {extent(bounds, up)} up",
+  }
+}
+
+fn extent(bounds: Bounds, axis: Axis) -> Text {
+  (low, high) = (bounds.low[Int(axis)], bounds.high[Int(axis)])
   "{axis.name} from {digits.nearest(low, 4)} to {digits.nearest(high, 4)}"
 }
 
-fn bounds(findings: [Finding]) -> ([F64; 3], [F64; 3]) {
-  var low = [F64.infinity(); 3], high = [-F64.infinity(); 3]
-  for finding in findings {
-    for k in 0..3 {
-      if finding.position[k] < low[k] { low[k] = finding.position[k] }
-      if finding.position[k] > high[k] { high[k] = finding.position[k] }
-    }
+// Lays out points that have no positions. `bands` is empty if they aren't wanted.
+pub fn in_file_order(shades: [u8], bands: [u32]) -> View {
+  require shades.size > 0
+
+  per_row = (shades.size - 1).isqrt() + 1
+  row_count = shades.size.ceil_div(per_row)
+  frame = Frame { left: 0.0, right: F64(per_row), bottom: -F64(row_count), top: 0.0 }
+  scale = frame.scale()
+  columns = List.filled_by(per_row, x => grid.cell_index(scale.column(F64(x) + 0.5)))
+  var canvas = Canvas(not bands.is_empty())
+  for y in 0..row_count {
+    row_start = grid.cell_index(scale.row(-F64(y) - 0.5)) * fine
+    row = shades.chunk_up_to(y, per_row)
+    cells = columns[..row.size].map(column => row_start + column)
+    canvas.paint(cells, row, if bands.is_empty() { bands } else { bands.chunk_up_to(y, per_row) })
   }
 
-  (low, high)
-}
-
-fn in_file_order(count: Size) -> View {
-  require count > 0
-
-  per_row = (count - 1).isqrt() + 1
-  frame = Frame { left: 0.0, right: F64(per_row), bottom: -F64(count.ceil_div(per_row)), top: 0.0 }
-  side = min(per_row, grid.max_side)
   View {
-    layout: Layout(frame, count, side, i => (F64(i % per_row) + 0.5, -F64(i / per_row) - 0.5)),
+    layout: Layout(frame, canvas, min(per_row, grid.max_side)),
     caption: "the points in the file's order, {per_row.with_commas()} to a row",
   }
 }
@@ -67,8 +93,8 @@ fn in_file_order(count: Size) -> View {
 // Each cell is two characters wide, which is about square in a terminal.
 const max_text_side = 36
 
-pub fn text(view: View, verdict_shades: [u8]) -> Text {
-  cells = view.layout.paint(min(view.layout.side, max_text_side), verdict_shades)
+pub fn text(view: View) -> Text {
+  cells = view.layout.shades(min(view.layout.side, max_text_side))
   var drawn = "Map of {view.caption}:\n"
   for index in 0..cells.height {
     symbols =

@@ -1,5 +1,6 @@
 import ./batches { batch_of }
-import ./stress
+import ./painter
+import ./yielding { Finding }
 
 fn finding(position: [F64; 3], yield_loads: [F64; 3]?) -> Finding {
   capacity = yield_loads.map(loads => yielding.Capacity { strength: 1.0, yield_loads: loads })
@@ -7,11 +8,13 @@ fn finding(position: [F64; 3], yield_loads: [F64; 3]?) -> Finding {
 }
 
 fn drawn(findings: [Finding], axis: Axis?) -> Text {
-  var shades: summary.Shades = [0; stress.batch_size]
-  summary.shade_verdicts(batch_of(findings), 1.0, edit shades)
-  verdicts = copy shades[..findings.size]
-  part = Part { tally: summary.Tally(), findings, verdicts, has_positions: true }
-  text(view(part, axis), verdicts)
+  batch = batch_of(findings)
+  var marks = painter.Marks {}, bounds = Bounds {}, brush = painter.Painter(false)
+  summary.shade_verdicts(batch, 1.0, edit marks.shades)
+  bounds.add(batch.points.position)
+  brush.add(batch.points.position, marks, findings.size)
+  along = axis else bounds.thinnest()
+  text(view(bounds, along, brush.finish(bounds, along)))
 }
 
 const safe = [2.0, 2.0, 2.0]
@@ -34,9 +37,9 @@ test "a safe point never hides another, whichever comes first" {
 
 test "points without positions each get a cell, in reading order" {
   count = each(1, 2, 5, 9, 10, 1297, 360 * 360)
-  layout = in_file_order(count).layout
   shades = List.filled_by(count, i => u8(1 + i % 251))
-  cells = layout.paint(layout.side, shades)
+  layout = in_file_order(shades, []).layout
+  cells = layout.shades(layout.side)
   expect cells.shades[..count] == shades
   expect cells.shades.size - count < cells.width
 }

@@ -1,10 +1,10 @@
 // What each map in the picture shows: its cells, and what their shades mean.
-import parallel
-import ./grid { Frame, Grid, Layout }
+import ./grid { Cells, Frame, Grid, Merging }
 import ./maps { View }
 import ./report
-import ./summary { Verdict }
-import ./yielding { Finding, Load, Theory }
+import ./stress { batch_size, larger, smaller }
+import ./summary { Shades, Verdict }
+import ./yielding { Findings, Load }
 
 pub data Entry { color: Text, label: Text }
 
@@ -38,11 +38,11 @@ fn verdict_legend() -> List<Entry> {
   Verdict.all.map(verdict => Entry { color: verdict_color(verdict), label: verdict.label })
 }
 
-pub fn verdicts(view: View, verdict_shades: [u8]) -> Panel {
+fn verdicts(view: View) -> Panel {
   Panel {
     title: "Where the theories disagree",
     caption: "Which of them say that the metal fails at this load",
-    cells: view.layout.paint(view.layout.side, verdict_shades),
+    cells: view.layout.shades(view.layout.side),
     legend: verdict_legend(),
   }
 }
@@ -59,33 +59,26 @@ table MarginBand | color: Str    | label: Str {
   far_over       | "#67001f"     | "failed, with a margin below -25%"
 }
 
-fn margin_band(finding: Finding, theory: Theory, load: Load) -> MarginBand {
-  claim (Int(result) < Int(MarginBand.unknown)) == (finding.status(theory, load) is :safe)
-  claim (Int(result) > Int(MarginBand.unknown)) == (finding.status(theory, load) is :failed)
+inline fn margin_band(is_known: Bool, yield_load: F64, load: Load) -> MarginBand {
+  claim (Int(result) < Int(MarginBand.unknown)) == (is_known and load < yield_load)
+  claim (Int(result) > Int(MarginBand.unknown)) == (is_known and not (load < yield_load))
 
-  capacity = finding.capacity else return :unknown
-  margin = yielding.margin(capacity.yield_load(theory), load)
-  if finding.status(theory, load) is :safe {
-    if margin > 1.0 {
-      :ample
-    } else if margin > 0.5 {
-      :wide
-    } else if margin > 0.15 {
-      :fair
-    } else {
-      :thin
-    }
-  } else {
-    if margin >= -0.1 { :over } else if margin >= -0.25 { :well_over } else { :far_over }
-  }
+  margin = yielding.margin(yield_load, load)
+  var if_safe = MarginBand.thin, if_failed = MarginBand.far_over
+  if margin > 0.15 { if_safe = :fair }
+  if margin > 0.5 { if_safe = :wide }
+  if margin > 1.0 { if_safe = :ample }
+  if margin >= -0.25 { if_failed = :well_over }
+  if margin >= -0.1 { if_failed = :over }
+  if_known = if load < yield_load { if_safe } else { if_failed }
+  if is_known { if_known } else { :unknown }
 }
 
-pub fn margins(view: View, findings: [Finding], result: report.Result, load: Load) -> Panel {
-  shades = parallel.map(findings, finding => u8(Int(margin_band(finding, result.theory, load)) + 1))
+fn margins(result: report.Result, take cells: Grid) -> Panel {
   Panel {
     title: "Margin by {report.title(result.theory)}",
     caption: "First damage at load: {report.first_load(result.damage)}",
-    cells: view.layout.paint(view.layout.side, shades),
+    cells,
     legend: MarginBand.all.map(band => Entry { color: band.color, label: band.label }),
   }
 }
@@ -99,22 +92,35 @@ table GapBand | color: Str    | label: Str {
   unknown     | unknown_color | "unknown: too hot"
 }
 
-fn gap_band(finding: Finding) -> GapBand {
-  capacity = finding.capacity else return :unknown
-  [a, b, c] = capacity.yield_loads
-  (low, high) = (min(a, min(b, c)), max(a, max(b, c)))
-  if high <= 1.02 * low { return :tiny }
-  if high <= 1.1 * low { return :small }
-  if high <= 1.2 * low { return :medium }
-  if high <= 1.5 * low { :large } else { :huge }
+inline fn gap_band(is_known: Bool, a: F64, b: F64, c: F64) -> GapBand {
+  (low, high) = (smaller(a, smaller(b, c)), larger(a, larger(b, c)))
+  var band = GapBand.huge
+  if high <= 1.5 * low { band = :large }
+  if high <= 1.2 * low { band = :medium }
+  if high <= 1.1 * low { band = :small }
+  if high <= 1.02 * low { band = :tiny }
+  if is_known { band } else { :unknown }
 }
 
-pub fn gaps(view: View, findings: [Finding]) -> Panel {
-  shades = parallel.map(findings, finding => u8(Int(gap_band(finding)) + 1))
+// Gives each lane a byte for each theory's margin and one for the gap, with a bit for its band.
+pub simd fn find_bands(findings: Findings, load: Load, edit bands: [u32; batch_size]) {
+  for k in 0..batch_size {
+    is_known = findings.is_known[k]
+    (a, b, c) = (findings.yield_loads[0][k], findings.yield_loads[1][k], findings.yield_loads[2][k])
+    bands[k] = (u32(1) << Int(margin_band(is_known, a, load)))
+      | (u32(1 << 8) << Int(margin_band(is_known, b, load)))
+      | (u32(1 << 16) << Int(margin_band(is_known, c, load)))
+      | (u32(1 << 24) << Int(gap_band(is_known, a, b, c)))
+  }
+
+  bands[findings.points.count..].fill(0)
+}
+
+fn gaps(take cells: Grid) -> Panel {
   Panel {
     title: "How far apart they are",
     caption: "Their highest and lowest loads for each point",
-    cells: view.layout.paint(view.layout.side, shades),
+    cells,
     legend: GapBand.all.map(band => Entry { color: band.color, label: band.label }),
   }
 }
@@ -157,28 +163,62 @@ fn limits() -> List<Line> {
   ]
 }
 
-// Plots each point by its stresses in place of its position, among the theories' limits.
-pub fn stress_plane(findings: [Finding], verdict_shades: [u8], load: Load) -> Panel {
-  // A point whose strength is unknown or 0 has no place here, so it gets the empty shade.
-  shades = parallel.filled_by(findings.size, i => {
-    if strength_shares(findings[i], load) is none { u8(0) } else { verdict_shades[i] }
-  })
+const plane_side = 180
 
-  side = if findings.size < 5000 { 60 } else { 180 }
-  frame = Frame { left: -reach, right: reach, bottom: -reach, top: reach }
-  layout =
-    Layout(frame, findings.size, side, i => strength_shares(findings[i], load) else (0.0, 0.0))
+// The shades of the plane of stresses, by rows from the top, and one more cell that isn't shown.
+pub type Plane { shades: List<u8> }
+
+pub fn Plane.new() -> Plane {
+  Plane { shades: List.filled(plane_side * plane_side + 1, 0) }
+}
+
+simd fn locate_stresses(findings: Findings, load: Load, edit cells: Cells) {
+  scale = Frame { left: -reach, right: reach, bottom: -reach, top: reach }.scale()
+  shrinking = F64(plane_side) / F64(grid.fine)
+  for k in 0..batch_size {
+    strength = findings.strength[k]
+    column = (scale.column(findings.solved.greatest[k] / strength * load) * shrinking).floor()
+    row = (scale.row(findings.solved.least[k] / strength * load) * shrinking).floor()
+
+    // A point whose strength is unknown or 0 has no place here.
+    is_shown = findings.is_known[k] & (strength != 0.0)
+    cells[k] = grid.cell_index(
+      if is_shown { row * F64(plane_side) + column } else { F64(plane_side * plane_side) }
+    )
+  }
+}
+
+// Plots each point by its stresses in place of its position.
+pub fn Plane.add(edit self, findings: Findings, verdicts: Shades, load: Load) {
+  var cells: Cells = [0; batch_size]
+  locate_stresses(findings, load, edit cells)
+  grid.raise_shades(edit @shades, cells, verdicts)
+}
+
+pub fn Plane.merge(edit self, other: Plane) { grid.merge_shades(edit @shades, other.shades) }
+
+// Shows the points among the theories' limits.
+fn stress_plane(plane: Plane, point_count: Size) -> Panel {
+  side = if point_count < 5000 { 60 } else { plane_side }
   Panel {
     title: "Why they disagree",
     caption: "Stress over strength: greatest across, least up",
-    cells: layout.paint(side, shades),
+    cells: Merging { from: plane_side, to: side, width: side, height: side }.shades(plane.shades),
     legend: verdict_legend(),
     lines: limits(),
   }
 }
 
-fn strength_shares(finding: Finding, load: Load) -> (F64, F64)? {
-  strength = try finding.capacity?.strength
-  if strength == 0.0 { return none }
-  (finding.greatest / strength * load, finding.least / strength * load)
+// Returns a row of panels with each theory's margins, and a row that compares the theories.
+pub fn all(
+  view: View,
+  plane: Plane,
+  results: [report.Result],
+  point_count: Size,
+) -> List<List<Panel>> {
+  grids = view.layout.bands()
+  [
+    results.map(result => margins(result, grids[Int(result.theory)])),
+    [verdicts(view), gaps(grids[3]), stress_plane(plane, point_count)],
+  ]
 }

@@ -4,32 +4,47 @@ import file_changes { Writer }
 import io
 import parallel
 import ./input { BadInput, Block, Input, Numbered, Piece, Pieces }
-import ./maps { Axis }
+import ./maps { Axis, Bounds, View }
+import ./painter { Marks, Painter }
+import ./panels { Plane }
 import ./margins { Printer }
 import ./rows { BadLine, Header, Scanner }
 import ./strength { Lookup }
 import ./stress { batch_size }
 import ./summary { Shades, Tally }
-import ./yielding { Finding, Findings, Load }
+import ./yielding { Findings, Load }
 
-pub data Settings { strengths: Lookup, load: Load, along: Axis? }
+pub data Settings { strengths: Lookup, load: Load, along: Axis?, wants_picture: Bool }
 
-pub data Part { tally: Tally, verdicts: List<u8>, findings: List<Finding>, has_positions: Bool }
+// It only has a plane of stresses if a picture is wanted.
+pub data Part { tally: Tally, has_positions: Bool, view: View, plane: Plane? }
 
 // What a core keeps from one piece to the next.
-type Worker { block: Block = Block {}, scanner: Scanner, printer: Printer? = none }
+type Worker {
+  block: Block = Block {},
+  scanner: Scanner,
+  printer: Printer? = none,
+  painter: Painter,
+  plane: Plane?,
+}
 
 // The workers that no core is using. A core usually gets back the one that it has just returned,
 // which is still in its cache.
-type IdleWorkers { header: Header, idle: List<Worker> = [] }
+type IdleWorkers { header: Header, wants_picture: Bool, idle: List<Worker> = [] }
 
-locked port Workers = IdleWorkers { check_out, check_in }
+locked port Workers = IdleWorkers { check_out, check_in, dismiss }
 
 fn IdleWorkers.check_out(edit self) -> Worker {
-  @idle.pop() else Worker { scanner: Scanner(@header) }
+  @idle.pop() else Worker {
+    scanner: Scanner(@header),
+    painter: Painter(@wants_picture),
+    plane: if @wants_picture { Plane() } else { none },
+  }
 }
 
 fn IdleWorkers.check_in(edit self, take worker: Worker) { @idle.push(worker) }
+
+fn IdleWorkers.dismiss(edit self) -> List<Worker> { replace(edit @idle, []) }
 
 // A piece is only numbered if its margins are wanted.
 data Job { piece: Piece, points_before: Size? }
@@ -41,32 +56,46 @@ fn next_job(source: Input, edit pieces: Pieces, wants_margins: Bool) -> Job? {
   Job { piece: :read(block), points_before }
 }
 
+// The marks of points that have no positions, whose places depend on how many there are in all.
+data Unplaced { shades: List<u8> = [], bands: List<u32> = [] }
+
 // What a piece holds. A bad line's number counts from the start of the piece.
 data Found {
   line_count: Int = 0,
   bad_line: BadLine? = none,
   tally: Tally = Tally(),
+  bounds: Bounds = Bounds {},
   margins: List<u8> = [],
-  findings: List<Finding> = [],
-  verdicts: List<u8> = [],
+  unplaced: Unplaced = Unplaced {},
 }
 
 fn Worker.scan(edit self, settings: Settings, has_positions: Bool, points_before: Size?) -> Found {
-  var batch = Findings {}, found = Found {}, shades: Shades = [0; batch_size]
+  var batch = Findings {}, found = Found {}, marks = Marks {}
   coldest = settings.strengths.curve.coldest().temperature
   while @scanner.read_batch(@block.bytes, edit @block.lines, edit batch.points) {
     batch.assess(settings.strengths)
     start = found.tally.points
-    found.tally.add(batch, settings.load, coldest, edit shades)
+    found.tally.add(batch, settings.load, coldest, edit marks.shades)
     if points_before is some(before) {
       if @printer is none { @printer = Printer(has_positions, settings.load) }
       if edit @printer is some(printer) {
-        printer.add_rows(batch, shades, before + start, edit found.margins)
+        printer.add_rows(batch, marks.shades, before + start, edit found.margins)
       }
     }
 
-    found.verdicts.extend(shades[..batch.points.count])
-    for lane in 0..batch.points.count { found.findings.push(batch.get(lane)) }
+    if edit @plane is some(plane) {
+      plane.add(batch, marks.shades, settings.load)
+      panels.find_bands(batch, settings.load, edit marks.bands)
+    }
+
+    count = batch.points.count
+    if has_positions {
+      found.bounds.add(batch.points.position)
+      @painter.add(batch.points.position, marks, count)
+    } else {
+      found.unplaced.shades.extend(marks.shades[..count])
+      if settings.wants_picture { found.unplaced.bands.extend(marks.bands[..count]) }
+    }
   }
 
   found.line_count = @block.lines.number - 1
@@ -89,8 +118,8 @@ type Total {
   line_count: Int,
   out: Writer?,
   tally: Tally = Tally(),
-  findings: List<Finding> = [],
-  verdicts: List<u8> = [],
+  bounds: Bounds = Bounds {},
+  unplaced: Unplaced = Unplaced {},
 }
 
 fn Total.add(edit self, file_name: Str, take found: Found) {
@@ -100,8 +129,9 @@ fn Total.add(edit self, file_name: Str, take found: Found) {
 
   @line_count += found.line_count
   @tally.append(found.tally)
-  @verdicts.extend(found.verdicts)
-  @findings.append(take found.findings)
+  @bounds.join(found.bounds)
+  @unplaced.shades.extend(found.unplaced.shades)
+  @unplaced.bands.extend(found.unplaced.bands)
 
   // A Writer that has failed goes on failing, so its save will report this. Until then, a later
   // line may turn out to be bad, and that's reported in its place.
@@ -113,7 +143,7 @@ fn Total.add(edit self, file_name: Str, take found: Found) {
 fn scan(edit source: Input, settings: Settings, edit out: Writer?) -> Part {
   wants_margins = out is not none
   pieces = source.pieces()
-  with Workers = IdleWorkers { header: source.header } {
+  with Workers = IdleWorkers { header: source.header, wants_picture: settings.wants_picture } {
     var (total, _) = cores.fold_stream(
       pieces,
       (edit rest) => next_job(source, edit rest, wants_margins),
@@ -130,13 +160,28 @@ fn scan(edit source: Input, settings: Settings, edit out: Writer?) -> Part {
     }
 
     out = total.out.take()
-    Part {
-      tally: total.tally,
-      verdicts: take total.verdicts,
-      findings: take total.findings,
-      has_positions,
+    workers = Workers.dismiss()
+    view = if has_positions {
+      paint(workers, total.bounds, settings.along else total.bounds.thinnest())
+    } else {
+      maps.in_file_order(total.unplaced.shades, total.unplaced.bands)
     }
+
+    Part { tally: total.tally, has_positions, view, plane: merged_plane(workers) }
   }
+}
+
+fn paint(workers: [Worker], bounds: Bounds, along: Axis) -> View {
+  var canvases = parallel.map(workers, worker => worker.painter.finish(bounds, along))
+  var merged = canvases.pop() else panic("a worker read the points")
+  for canvas in canvases { merged.merge(canvas, bounds.frame(along)) }
+  maps.view(bounds, along, merged)
+}
+
+fn merged_plane(workers: [Worker]) -> Plane? {
+  var merged = Plane()
+  for worker in workers { merged.merge(try worker.plane) }
+  merged
 }
 
 pub fn read_part(edit source: Input, settings: Settings) -> Part {

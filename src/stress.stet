@@ -192,10 +192,10 @@ inline fn Stress.largest_component(self) -> F64 {
 }
 
 // These are one instruction each. `max` and `min` take several, to pass on a NaN.
-inline fn larger(a: F64, b: F64) -> F64 {
+pub inline fn larger(a: F64, b: F64) -> F64 {
   if a > b { a } else { b }
 }
 
-inline fn smaller(a: F64, b: F64) -> F64 {
+pub inline fn smaller(a: F64, b: F64) -> F64 {
   if a < b { a } else { b }
 }
