@@ -1,5 +1,5 @@
 // Turns scattered points into a grid of shaded cells.
-import ./stress { Row, batch_size }
+import ./stress { batch_size }
 
 // Points are first placed on a grid this wide, and every map is made by merging its cells.
 pub const fine = 720
@@ -39,10 +39,6 @@ pub inline fn Scale.cell(self, x: F64, y: F64) -> F64 { @row(y) * F64(fine) + @c
 pub type Cells = [u32; batch_size]
 
 pub inline fn cell_index(cell: F64) -> u32 { u32(cell.to_int_clamped(0, fine * fine)) }
-
-pub simd fn Scale.locate(self, xs: Row, ys: Row, edit cells: Cells) {
-  for k in 0..batch_size { cells[k] = cell_index(@cell(xs[k], ys[k])) }
-}
 
 // The fine grid, by rows from the top, and one more cell that isn't shown. A cell has the highest
 // shade among its points, and all the bits of their bands. One that holds no point has the shade 0.

@@ -116,6 +116,28 @@ pub fn Input.keep(edit self) {
   @body = Body { store: :memory(bytes), span }
 }
 
+// A file with fewer pieces isn't worth sampling.
+const min_sampled_pieces = 16
+const sample_count = 128
+
+// Returns both ends of the file, and short spans that are spread through it unevenly, so as not to
+// fall in step with a mesh. It's empty for a stream or a small file.
+pub fn Input.samples(self) -> List<Span> {
+  whole = @body?.span else return []
+  if whole.end - whole.start < min_sampled_pieces * @piece_bytes { return [] }
+
+  (short, long) = (@piece_bytes.ceil_div(64), @piece_bytes.ceil_div(16))
+  room = F64(whole.end - whole.start - short)
+  var spans = List.filled_by(sample_count, i => {
+    start = whole.start + (room * (F64(i + 1) * 0.618_033_988_75).floor_mod(1.0)).to_int_clamped()
+    Span { start, end: start + short }
+  })
+
+  spans.push(Span { ..whole, end: whole.start + long })
+  spans.push(Span { ..whole, start: whole.end - long })
+  spans
+}
+
 // The pieces that are still to come.
 pub type Pieces { stream: Stream?, rest: Span, piece_bytes: Size, counted: Size = 0 }
 

@@ -24,13 +24,6 @@ pub simd fn Bounds.add(edit self, position: [Row; 3]) {
   }
 }
 
-pub fn Bounds.join(edit self, other: Bounds) {
-  for axis in 0..3 {
-    @low[axis] = min(@low[axis], other.low[axis])
-    @high[axis] = max(@high[axis], other.high[axis])
-  }
-}
-
 pub fn Bounds.half_size(self, axis: Axis) -> F64 {
   grid.half_distance(@low[Int(axis)], @high[Int(axis)])
 }

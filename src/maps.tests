@@ -1,4 +1,5 @@
 import ./batches { batch_of }
+import ./outline
 import ./painter
 import ./yielding { Finding }
 
@@ -12,9 +13,11 @@ fn drawn(findings: [Finding], axis: Axis?) -> Text {
   var marks = painter.Marks {}, bounds = Bounds {}, brush = painter.Painter(false)
   summary.shade_verdicts(batch, 1.0, edit marks.shades)
   bounds.add(batch.points.position)
-  brush.add(batch.points.position, marks, findings.size)
-  along = axis else bounds.thinnest()
-  text(view(bounds, along, brush.finish(bounds, along)))
+  brush.add(0, batch.points.position, marks, findings.size)
+  certain = outline.certainty(bounds, axis)
+  brush.finish(certain)
+  canvas = brush.take_canvas(certain.likeliest) else panic("it has painted the points")
+  text(view(bounds, certain.likeliest, canvas))
 }
 
 const safe = [2.0, 2.0, 2.0]

@@ -1,8 +1,11 @@
-// Holds on to points until the part's bounds are known, and then paints them.
-import ./grid { Canvas, Cells }
-import ./maps { Axis, Bounds }
+// Paints each point as soon as a guess at the part's bounds settles its cell, and holds on to it
+// until then.
+import masks
+import ./grid { Canvas, Cells, fine }
+import ./outline { Guess, Range }
 import ./stress { Row, batch_size }
 import ./summary { Shades }
+import ./maps
 
 // What each lane leaves on a Canvas.
 pub data Marks { shades: Shades = [0; batch_size], bands: [u32; batch_size] = [0; batch_size] }
@@ -10,9 +13,98 @@ pub data Marks { shades: Shades = [0; batch_size], bands: [u32; batch_size] = [0
 // Points that are waiting to be painted. The spare lanes leave no mark.
 data Held { count: Size = 0, position: [Row; 3] = [stress.zeros; 3], marks: Marks = Marks {} }
 
-pub type Painter { has_bands: Bool, held: List<Box<Held>> = [] }
+// The held points are tried again once they fill this many batches, or twice as many as were left.
+const min_retry_size = 64
+
+pub type Painter {
+  has_bands: Bool,
+
+  // Every point on the canvases is in the right cell if this guess is right.
+  guess: Guess? = none,
+  canvases: [Canvas?; 3] = [none; 3],
+  held: List<Box<Held>> = [],
+  retry_size: Size = min_retry_size,
+
+  // These each count the file's first pieces: enough to cover the points that it has been given,
+  // those on its canvases, and those that it lost to a wrong guess.
+  pieces_given: Size = 0,
+  pieces_painted: Size = 0,
+  pub readonly pieces_lost: Size = 0,
+}
 
 pub fn Painter.new(has_bands: Bool) -> Painter { Painter { has_bands } }
+
+// Each guess has to come from at least the points that the last one did.
+pub fn Painter.follow(edit self, later: Guess) {
+  narrowed = @guess?.narrowed(later)
+  if narrowed is none {
+    @pieces_lost = @pieces_painted
+    @canvases = [none; 3]
+  }
+
+  guess = narrowed else later
+  for axis, range in guess.ranges {
+    if range is none { @canvases[axis] = none }
+  }
+
+  @guess = guess
+  if @held.size >= @retry_size { @retry() }
+}
+
+fn Painter.retry(edit self) {
+  var waiting = replace(edit @held, [])
+  while waiting.pop() is some(held) { @place(held.position, held.marks, held.count) }
+  @retry_size = max(min_retry_size, 2 * @held.size)
+}
+
+// Adds the first `count` lanes of a batch from the file's piece number `piece`, counting from 0.
+pub fn Painter.add(edit self, piece: Size, position: [Row; 3], marks: Marks, count: Size) {
+  @pieces_given = max(@pieces_given, piece + 1)
+  @place(position, marks, count)
+}
+
+// A bit for each lane.
+type Lanes = [u64; batch_size / 64]
+
+// A lane whose cell is in doubt gets the one that isn't shown, and is added to `in_doubt`.
+simd fn locate(range: Range, xs: Row, ys: Row, edit cells: Cells, edit in_doubt: Lanes) {
+  hidden = fine * fine
+  (first, last) = range.extremes()
+  for k in 0..batch_size {
+    cell = first.cell(xs[k], ys[k])
+    cells[k] = grid.cell_index(if cell == last.cell(xs[k], ys[k]) { cell } else { F64(hidden) })
+  }
+
+  for i in 0..in_doubt.size {
+    in_doubt[i] |= masks.bitmask_x64(k => cells[64 * i + k] == hidden)
+  }
+}
+
+fn Painter.place(edit self, position: [Row; 3], marks: Marks, count: Size) {
+  guess = @guess else {
+    for lane in 0..count { @hold(position, marks, lane) }
+    return
+  }
+
+  var cells: Cells = [0; batch_size], in_doubt: Lanes = [0; batch_size / 64]
+  for along in maps.Axis.all {
+    range = guess.ranges[Int(along)] else continue
+    (across, up) = maps.axes_seen(along)
+    locate(range, position[Int(across)], position[Int(up)], edit cells, edit in_doubt)
+    if @canvases[Int(along)] is none { @canvases[Int(along)] = Canvas(@has_bands) }
+    if edit @canvases[Int(along)] is some(canvas) { canvas.paint(cells, marks.shades, marks.bands) }
+  }
+
+  // A point that's held isn't lost with the canvases.
+  if in_doubt.any(lanes => lanes != u64.max_value()) { @pieces_painted = @pieces_given }
+  for i in 0..in_doubt.size {
+    var lanes = in_doubt[i]
+    while lanes != 0 and 64 * i + masks.first_set_bit(lanes) < count {
+      @hold(position, marks, 64 * i + masks.first_set_bit(lanes))
+      lanes = masks.clear_first_set_bit(lanes)
+    }
+  }
+}
 
 fn Painter.hold(edit self, position: [Row; 3], marks: Marks, lane: Size) {
   if (@held.last()?.count else batch_size) == batch_size { @held.push(Box.of(Held {})) }
@@ -24,18 +116,11 @@ fn Painter.hold(edit self, position: [Row; 3], marks: Marks, lane: Size) {
   held.count += 1
 }
 
-pub fn Painter.add(edit self, position: [Row; 3], marks: Marks, count: Size) {
-  for lane in 0..count { @hold(position, marks, lane) }
+// Paints the held points, now that the bounds are known.
+pub fn Painter.finish(edit self, certain: Guess) {
+  @retry_size = 0
+  @follow(certain)
 }
 
-pub fn Painter.finish(self, bounds: Bounds, along: Axis) -> Canvas {
-  (across, up) = maps.axes_seen(along)
-  scale = bounds.frame(along).scale()
-  var canvas = Canvas(@has_bands), cells: Cells = [0; batch_size]
-  for held in @held {
-    scale.locate(held.position[Int(across)], held.position[Int(up)], edit cells)
-    canvas.paint(cells, held.marks.shades, held.marks.bands)
-  }
-
-  canvas
-}
+// Returns none if it has painted nothing.
+pub fn Painter.take_canvas(edit self, along: maps.Axis) -> Canvas? { @canvases[Int(along)].take() }

@@ -5,14 +5,16 @@ import io
 import parallel
 import ./input { BadInput, Block, Input, Numbered, Piece, Pieces }
 import ./maps { Axis, Bounds, View }
+import ./margins { Printer }
+import ./outline { Guess, Outline }
 import ./painter { Marks, Painter }
 import ./panels { Plane }
-import ./margins { Printer }
 import ./rows { BadLine, Header, Scanner }
 import ./strength { Lookup }
 import ./stress { batch_size }
 import ./summary { Shades, Tally }
-import ./yielding { Findings, Load }
+import ./yielding { Findings, Load, Points }
+import ./grid
 
 pub data Settings { strengths: Lookup, load: Load, along: Axis?, wants_picture: Bool }
 
@@ -28,32 +30,63 @@ type Worker {
   plane: Plane?,
 }
 
-// The workers that no core is using. A core usually gets back the one that it has just returned,
-// which is still in its cache.
-type IdleWorkers { header: Header, wants_picture: Bool, idle: List<Worker> = [] }
+// What the cores share: the workers that aren't in use, and what's known of the part's bounds. A
+// core usually gets back the worker that it has just returned, which is still in its cache.
+type Shared {
+  header: Header,
+  along: Axis?,
+  wants_picture: Bool,
+  idle: List<Worker> = [],
+  outline: Outline,
 
-locked port Workers = IdleWorkers { check_out, check_in, dismiss }
+  // A stream can't be read again, so nothing is guessed about it.
+  is_guessing: Bool,
+  certain: Guess? = none,
+}
 
-fn IdleWorkers.check_out(edit self) -> Worker {
-  @idle.pop() else Worker {
+locked port Crew = Shared { check_out, check_in, dismiss, reassemble }
+
+fn Shared.check_out(edit self) -> (Worker, Guess?) {
+  worker = @idle.pop() else Worker {
     scanner: Scanner(@header),
     painter: Painter(@wants_picture),
     plane: if @wants_picture { Plane() } else { none },
   }
+
+  (worker, @certain else if @is_guessing { @outline.guess(@along) } else { none })
 }
 
-fn IdleWorkers.check_in(edit self, take worker: Worker) { @idle.push(worker) }
+fn Shared.check_in(edit self, take worker: Worker, seen: Bounds) {
+  @idle.push(worker)
+  @outline.add(seen)
+}
 
-fn IdleWorkers.dismiss(edit self) -> List<Worker> { replace(edit @idle, []) }
+fn Shared.dismiss(edit self) -> (List<Worker>, Bounds) {
+  (replace(edit @idle, []), @outline.known())
+}
 
-// A piece is only numbered if its margins are wanted.
-data Job { piece: Piece, points_before: Size? }
+fn Shared.reassemble(edit self, take workers: List<Worker>, certain: Guess) {
+  @idle = workers
+  @certain = certain
+}
 
-fn next_job(source: Input, edit pieces: Pieces, wants_margins: Bool) -> Job? {
-  if not wants_margins { return Job { piece: try pieces.next(), points_before: none } }
+// The points of a piece are only counted ahead if their margins are wanted.
+data Job { index: Size, piece: Piece, points_before: Size? }
 
-  Numbered { block, points_before } = try source.next_numbered(edit pieces)
-  Job { piece: :read(block), points_before }
+// It stops after `limit` pieces.
+type Jobs { pieces: Pieces, wants_margins: Bool, limit: Size?, count: Size = 0 }
+
+fn Jobs.next(edit self, source: Input) -> Job? {
+  index = @count
+  if index == @limit { return none }
+
+  @count += 1
+  if not @wants_margins {
+    return Job { index, piece: try @pieces.next(), points_before: none }
+  }
+
+  Numbered { block, points_before } = try source.next_numbered(edit @pieces)
+  Job { index, piece: :read(block), points_before }
 }
 
 // The marks of points that have no positions, whose places depend on how many there are in all.
@@ -69,7 +102,13 @@ data Found {
   unplaced: Unplaced = Unplaced {},
 }
 
-fn Worker.scan(edit self, settings: Settings, has_positions: Bool, points_before: Size?) -> Found {
+fn Worker.scan(
+  edit self,
+  settings: Settings,
+  has_positions: Bool,
+  index: Size,
+  points_before: Size?,
+) -> Found {
   var batch = Findings {}, found = Found {}, marks = Marks {}
   coldest = settings.strengths.curve.coldest().temperature
   while @scanner.read_batch(@block.bytes, edit @block.lines, edit batch.points) {
@@ -91,7 +130,7 @@ fn Worker.scan(edit self, settings: Settings, has_positions: Bool, points_before
     count = batch.points.count
     if has_positions {
       found.bounds.add(batch.points.position)
-      @painter.add(batch.points.position, marks, count)
+      @painter.add(index, batch.points.position, marks, count)
     } else {
       found.unplaced.shades.extend(marks.shades[..count])
       if settings.wants_picture { found.unplaced.bands.extend(marks.bands[..count]) }
@@ -103,13 +142,15 @@ fn Worker.scan(edit self, settings: Settings, has_positions: Bool, points_before
 }
 
 fn run_job(source: Input, take job: Job, settings: Settings) -> Found {
-  var worker = Workers.check_out()
+  var (worker, guess) = Crew.check_out()
+  if guess is some(latest) { worker.painter.follow(latest) }
   source.load(take job.piece, edit worker.block)
-  found = worker.scan(settings, source.header.has_positions(), job.points_before) catch bad {
+  has_positions = source.header.has_positions()
+  found = worker.scan(settings, has_positions, job.index, job.points_before) catch bad {
     Found { bad_line: bad }
   }
 
-  Workers.check_in(worker)
+  Crew.check_in(worker, found.bounds)
   found
 }
 
@@ -118,7 +159,6 @@ type Total {
   line_count: Int,
   out: Writer?,
   tally: Tally = Tally(),
-  bounds: Bounds = Bounds {},
   unplaced: Unplaced = Unplaced {},
 }
 
@@ -129,7 +169,6 @@ fn Total.add(edit self, file_name: Str, take found: Found) {
 
   @line_count += found.line_count
   @tally.append(found.tally)
-  @bounds.join(found.bounds)
   @unplaced.shades.extend(found.unplaced.shades)
   @unplaced.bands.extend(found.unplaced.bands)
 
@@ -140,42 +179,89 @@ fn Total.add(edit self, file_name: Str, take found: Found) {
   }
 }
 
-fn scan(edit source: Input, settings: Settings, edit out: Writer?) -> Part {
-  wants_margins = out is not none
-  pieces = source.pieces()
-  with Workers = IdleWorkers { header: source.header, wants_picture: settings.wants_picture } {
-    var (total, _) = cores.fold_stream(
-      pieces,
-      (edit rest) => next_job(source, edit rest, wants_margins),
-      :in_order,
-      Total { line_count: source.header_number, out: out.take() },
-      job => run_job(source, job, settings),
-      (edit sum, take found) => sum.add(source.name, found),
-    )
+fn run_jobs(edit source: Input, settings: Settings, limit: Size?, take out: Writer?) -> Total {
+  jobs = Jobs { pieces: source.pieces(), wants_margins: out is not none, limit }
+  (total, _) = cores.fold_stream(
+    jobs,
+    (edit rest) => rest.next(source),
+    :in_order,
+    Total { line_count: source.header_number, out },
+    job => run_job(source, job, settings),
+    (edit sum, take found) => sum.add(source.name, found),
+  )
 
-    has_positions = source.header.has_positions()
+  total
+}
+
+// Takes a first look at a large file. A bad line is left for the scan to report.
+fn survey(source: Input, samples: [input.Span]) -> Outline {
+  var seen = Outline(), scanner = Scanner(source.header), block = Block {}, points = Points {}
+  for span in samples {
+    source.load(:unread(span), edit block)
+    while (scanner.read_batch(block.bytes, edit block.lines, edit points) catch _ { false }) {
+      for lane in 0..points.count {
+        position = points.get(lane).position
+        seen.add(Bounds { low: position, high: position })
+      }
+    }
+  }
+
+  seen
+}
+
+fn scan(edit source: Input, settings: Settings, edit out: Writer?) -> Part {
+  has_positions = source.header.has_positions()
+  samples = if has_positions { source.samples() } else { [] }
+  with Crew = Shared {
+    header: source.header,
+    along: settings.along,
+    wants_picture: settings.wants_picture,
+    outline: survey(source, samples),
+    is_guessing: not samples.is_empty(),
+  } {
+    var total = run_jobs(edit source, settings, none, out.take())
     if total.tally.points == 0 { fail input.no_points(source.name) }
     if settings.along is not none and not has_positions {
       fail BadInput { message: "{source.name}: --along needs positions, in the columns x, y and z" }
     }
 
     out = total.out.take()
-    workers = Workers.dismiss()
+    var (workers, bounds) = Crew.dismiss()
+    plane = merged_plane(workers)
     view = if has_positions {
-      paint(workers, total.bounds, settings.along else total.bounds.thinnest())
+      finish_painting(edit source, settings, workers, bounds)
     } else {
       maps.in_file_order(total.unplaced.shades, total.unplaced.bands)
     }
 
-    Part { tally: total.tally, has_positions, view, plane: merged_plane(workers) }
+    Part { tally: total.tally, has_positions, view, plane }
   }
 }
 
-fn paint(workers: [Worker], bounds: Bounds, along: Axis) -> View {
-  var canvases = parallel.map(workers, worker => worker.painter.finish(bounds, along))
-  var merged = canvases.pop() else panic("a worker read the points")
-  for canvas in canvases { merged.merge(canvas, bounds.frame(along)) }
-  maps.view(bounds, along, merged)
+fn finish_painting(
+  edit source: Input,
+  settings: Settings,
+  take workers: List<Worker>,
+  bounds: Bounds,
+) -> View {
+  certain = outline.certainty(bounds, settings.along)
+  workers.parallel_each((_, edit worker) => worker.painter.finish(certain))
+  lost = workers.map(worker => worker.painter.pieces_lost).max() else 0
+  if lost > 0 {
+    // Painting a point twice does no harm.
+    Crew.reassemble(workers, certain)
+    _ = run_jobs(edit source, settings, lost, none)
+    (workers, _) = Crew.dismiss()
+  }
+
+  along = certain.likeliest
+  var merged: grid.Canvas? = none
+  for edit worker in workers {
+    canvas = worker.painter.take_canvas(along) else continue
+    if edit merged is some(all) { all.merge(canvas, bounds.frame(along)) } else { merged = canvas }
+  }
+
+  maps.view(bounds, along, take merged else panic("a worker painted the points"))
 }
 
 fn merged_plane(workers: [Worker]) -> Plane? {

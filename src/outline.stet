@@ -1,0 +1,115 @@
+// Guesses a part's bounds from the points that have been seen so far.
+//
+// A point's cell depends on the bounds of the whole part, which aren't known until the last line.
+// But most points fall in the same cell for any bounds that are still likely, and those can be
+// painted at once and forgotten. A wrong guess only costs time: it's always noticed, and the points
+// that relied on it are read again.
+import arrays
+import ./grid { Scale }
+import ./maps { Axis, Bounds }
+
+// Scattered points prove a guess wrong about once in 2 to this power.
+const depth = 24
+
+// The outermost places that were seen on one side, outermost first. Outward is positive.
+type Edge { places: [F64; depth] = [-F64.infinity(); depth] }
+
+fn Edge.add(edit self, place: F64) {
+  var at = depth
+  while at > 0 and @places[at - 1] < place {
+    if at < depth { @places[at] = @places[at - 1] }
+    at -= 1
+  }
+
+  if at < depth { @places[at] = place }
+}
+
+// The part is taken to reach no further past its outermost point than that is past the innermost of
+// these. So a flat face leaves no doubt, and a thinly sampled one leaves a lot.
+fn Edge.limit(self) -> F64 { @places[0] + (@places[0] - @places[depth - 1]) }
+
+pub type Outline { low: [Edge; 3] = [Edge {}; 3], high: [Edge; 3] = [Edge {}; 3] }
+
+pub fn Outline.new() -> Outline { Outline {} }
+
+// Adds a point, or a piece of the file by its outermost points.
+pub fn Outline.add(edit self, bounds: Bounds) {
+  for axis in 0..3 {
+    @low[axis].add(-bounds.low[axis])
+    @high[axis].add(bounds.high[axis])
+  }
+}
+
+fn Outline.bounds(self, reach: fn(Edge) -> F64) -> Bounds {
+  Bounds {
+    low: arrays.map(@low, edge => -reach(edge)),
+    high: arrays.map(@high, edge => reach(edge)),
+  }
+}
+
+pub fn Outline.known(self) -> Bounds { @bounds(edge => edge.places[0]) }
+
+// The scale of a view is at least `known`, and is guessed to be at most `limit`.
+pub data Range { known: Scale, limit: Scale }
+
+fn Range.is_possible(self) -> Bool {
+  @limit.left <= @known.left and @known.top <= @limit.top and @known.span <= @limit.span
+}
+
+// A point's cell only moves on as the corner moves out, and only moves back as the span grows. That
+// holds for the rounded arithmetic too. So its cell is between those that these two scales give.
+pub fn Range.extremes(self) -> (Scale, Scale) {
+  (Scale { ..@known, span: @limit.span }, Scale { ..@limit, span: @known.span })
+}
+
+// A range for each axis that the maps may turn out to look along.
+pub data Guess { ranges: [Range?; 3], likeliest: Axis }
+
+// `along` is the axis that the user chose.
+fn guess_between(known: Bounds, limit: Bounds, along: Axis?) -> Guess {
+  likeliest = along else known.thinnest()
+  ranges: [Range?; 3] = arrays.filled_by(i => {
+    axis = Axis.all[i]
+    if axis == likeliest or (along is none and may_be_thinnest(axis, known, limit)) {
+      some(Range { known: known.frame(axis).scale(), limit: limit.frame(axis).scale() })
+    } else {
+      none
+    }
+  })
+
+  Guess { ranges, likeliest }
+}
+
+// Its best chance is to stay as it is while the others grow.
+fn may_be_thinnest(axis: Axis, known: Bounds, limit: Bounds) -> Bool {
+  var best = copy limit
+  best.low[Int(axis)] = known.low[Int(axis)]
+  best.high[Int(axis)] = known.high[Int(axis)]
+  best.thinnest() == axis
+}
+
+// Returns none if no point has been seen.
+pub fn Outline.guess(self, along: Axis?) -> Guess? {
+  if not @high[0].places[0].is_finite() { return none }
+  guess_between(@known(), @bounds(edge => edge.limit()), along)
+}
+
+pub fn certainty(bounds: Bounds, along: Axis?) -> Guess { guess_between(bounds, bounds, along) }
+
+// Returns what's left of this guess in the light of a later one, or none if it has proved wrong.
+pub fn Guess.narrowed(self, later: Guess) -> Guess? {
+  ranges: [Range?; 3] = arrays.filled_by(i => {
+    (earlier, next) = (try @ranges[i], try later.ranges[i])
+    limit = Scale {
+      left: max(earlier.limit.left, next.limit.left),
+      top: min(earlier.limit.top, next.limit.top),
+      span: min(earlier.limit.span, next.limit.span),
+    }
+
+    range = Range { known: next.known, limit }
+    if range.is_possible() { some(range) } else { none }
+  })
+
+  if ranges[Int(later.likeliest)] is none { return none }
+  Guess { ranges, likeliest: later.likeliest }
+}

@@ -1,0 +1,86 @@
+import random
+import sim
+import system { FakeDisk }
+import ./plain_grid
+import ./strength { Curve, Reading }
+import ./grid
+
+with Fs, Disk, FileInfo, FileControl = FakeDisk.new()
+
+// Shapes that make the bounds easy or hard to guess.
+type Shape = scattered | cube | mesh | widening | one_far_point | ball | dot
+
+fn position(shape: Shape, i: Int, count: Int, edit rng: random.Rng) -> [F64; 3] {
+  (a, b, c) = (rng.float(), rng.float(), rng.float())
+  match shape {
+    :scattered => [8.0 * a - 4.0, b, 5.0 * c]
+    :cube => [a, b, c]
+    :mesh => [F64(i % 9), F64(i / 9 % 5), F64(i / 45)]
+    :widening => [F64(i % 2) * F64(min(i, count - i)).sqrt().floor(), F64(i % 3), F64(i % 7) / 4.0]
+    :one_far_point => [F64(i % 4), F64(i % 3), if i == count / 3 { 7.0 } else { F64(i % 2) }]
+    :ball => [rng.normal(), rng.normal(), 0.0]
+    :dot => [1.0, 2.0, 3.0]
+  }
+}
+
+// A stress and temperature for each of the first three shades: safe, unknown and failed.
+const states: List<Text> = ["1,0,0,0,0,0,20", "1,0,0,0,0,0,21", "9,0,0,0,0,0,20"]
+
+// Writes a file of points, has `read` scan it, and compares its map with the plain one.
+fn expect_plain_map(shape: Shape, along: Axis?, count: Int, seed: u32, read: fn(Settings) -> Part) {
+  var rng = random.new(seed), text = "x,y,z,sxx,syy,szz,sxy,syz,szx,temperature\n"
+  positions = List.filled_by(count, i => position(shape, i, count, edit rng))
+  shades = List.filled_by(count, _ => u8(1 + rng.below(3) * rng.below(2)))
+  for i, [x, y, z] in positions { text.add("{x},{y},{z},{states[shades[i] - 1]}\n") }
+  Fs.files["points"] = text.into_bytes()
+
+  curve = Curve(Reading { temperature: 20.0, strength: 5.0 })
+  part = read(Settings { strengths: Lookup(curve), load: 1.0, along, wants_picture: false })
+
+  var bounds = Bounds {}
+  for each in positions {
+    for k in 0..3 {
+      (bounds.low[k], bounds.high[k]) = (min(bounds.low[k], each[k]), max(bounds.high[k], each[k]))
+    }
+  }
+
+  axis = along else bounds.thinnest()
+  (across, up) = maps.axes_seen(axis)
+  plain = plain_grid.Layout(bounds.frame(axis), count, none, i => {
+    (positions[i][Int(across)], positions[i][Int(up)])
+  })
+
+  expect part.tally.points == count
+  expect part.view.layout.side == plain.side
+  expect part.view.layout.shades(grid.max_side) == plain.paint(grid.max_side, shades)
+}
+
+fn read_in_pieces(settings: Settings, piece_bytes: Size) -> Part {
+  var source = input.open(some("points"), "points", piece_bytes)
+  read_part(edit source, settings)
+}
+
+test "the map is the plain one, however the guesses turn out" {
+  set_time_limit(120s)
+  along = each(none, some(Axis.x))
+  expect_plain_map(each(Shape.all), along, 1500, 1, settings => read_in_pieces(settings, 1000))
+}
+
+test "so it is for any shape and any size of piece" (
+  shape: Shape,
+  along: Axis?,
+  seed: u32,
+  size: u8,
+) {
+  set_time_limit(120s)
+  expect_plain_map(shape, along, 1 + Int(seed % 600), seed, settings => {
+    read_in_pieces(settings, 100 + 4 * Int(size))
+  })
+}
+
+test "so it is when the cores take their turns in any order" {
+  set_time_limit(120s)
+  expect_plain_map(:one_far_point, none, 100, 1, settings => {
+    simulate(only: [], () => read_in_pieces(settings, 120))
+  })
+}
