@@ -74,6 +74,17 @@ pub fn Canvas.paint(edit self, cells: [u32], shades: [u8], bands: [u32]) {
   for at, cell in cells { @bands[cell] |= bands[at] }
 }
 
+// Whether a point would change nothing in any cell from `first` at the top left to `last` at the
+// bottom right. It only looks if they're neighbors.
+pub fn Canvas.hides(self, first: u32, last: u32, shade: u8, bands: u32) -> Bool {
+  step = Int(last) - Int(first)
+  if step != 1 and step != fine and step != fine + 1 { return false }
+
+  across = u32(step % fine)
+  corners = [first, first + across, last - across, last]
+  corners.all(cell => @shades[cell] >= shade and (@bands.is_empty() or bands & ~@bands[cell] == 0))
+}
+
 pub simd fn merge_shades(edit highest: [u8], shades: [u8]) {
   require highest.size == shades.size
 

@@ -60,3 +60,17 @@ test "two merged canvases give the plain map" (seed: u32) {
   expect layout.side == plain.side
   expect layout.shades(layout.side) == expected and layout.bands()[1] == expected
 }
+
+test "a point is only hidden if every cell that it may be in already shows as much" {
+  var canvas = Canvas(true)
+  block: List<u32> = [0, 1, fine, fine + 1]
+  missing = each(0..=4)
+  for i, cell in block {
+    canvas.paint([cell], [if i == missing { 1 } else { 2 }], [0b101])
+  }
+
+  expect canvas.hides(0, fine + 1, 2, 0b100) == (missing == 4)
+  expect canvas.hides(0, 1, 2, 0b100) == (missing > 1)
+  expect canvas.hides(0, fine, 2, 0b100) == (missing != 0 and missing != 2)
+  expect not canvas.hides(0, 1, 1, 0b010) and not canvas.hides(0, 2, 0, 0)
+}

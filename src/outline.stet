@@ -12,7 +12,7 @@ import ./maps { Axis, Bounds }
 const depth = 24
 
 // The outermost places that were seen on one side, outermost first. Outward is positive.
-type Edge { places: [F64; depth] = [-F64.infinity(); depth] }
+type Edge { places: [F64; depth] = [-F64.infinity(); depth], min_slack: F64 = 0.0 }
 
 fn Edge.add(edit self, place: F64) {
   var at = depth
@@ -26,7 +26,9 @@ fn Edge.add(edit self, place: F64) {
 
 // The part is taken to reach no further past its outermost point than that is past the innermost of
 // these. So a flat face leaves no doubt, and a thinly sampled one leaves a lot.
-fn Edge.limit(self) -> F64 { @places[0] + (@places[0] - @places[depth - 1]) }
+fn Edge.slack(self) -> F64 { max(@places[0] - @places[depth - 1], @min_slack) }
+
+fn Edge.limit(self) -> F64 { @places[0] + @slack() }
 
 pub type Outline { low: [Edge; 3] = [Edge {}; 3], high: [Edge; 3] = [Edge {}; 3] }
 
@@ -38,6 +40,19 @@ pub fn Outline.add(edit self, bounds: Bounds) {
     @low[axis].add(-bounds.low[axis])
     @high[axis].add(bounds.high[axis])
   }
+}
+
+// Among millions of rounded numbers, many tie without being on a flat face. So a little of the
+// doubt that the first sample left is always kept.
+pub fn Outline.end_survey(edit self) {
+  for axis in 0..3 {
+    @low[axis].keep_some_slack()
+    @high[axis].keep_some_slack()
+  }
+}
+
+fn Edge.keep_some_slack(edit self) {
+  if @slack().is_finite() { @min_slack = @slack() / 64.0 }
 }
 
 fn Outline.bounds(self, reach: fn(Edge) -> F64) -> Bounds {

@@ -66,18 +66,43 @@ pub fn Painter.add(edit self, piece: Size, position: [Row; 3], marks: Marks, cou
 // A bit for each lane.
 type Lanes = [u64; batch_size / 64]
 
-// A lane whose cell is in doubt gets the one that isn't shown, and is added to `in_doubt`.
-simd fn locate(range: Range, xs: Row, ys: Row, edit cells: Cells, edit in_doubt: Lanes) {
-  hidden = fine * fine
+inline fn each_lane(lanes: Lanes, count: Size, visit: fn(Size)) {
+  for i in 0..lanes.size {
+    var rest = lanes[i]
+    while rest != 0 and 64 * i + masks.first_set_bit(rest) < count {
+      visit(64 * i + masks.first_set_bit(rest))
+      rest = masks.clear_first_set_bit(rest)
+    }
+  }
+}
+
+// Each lane is in a cell from `first` to `last`. If that leaves any doubt, its `settled` cell is
+// the one that isn't shown.
+data Places {
+  first: Cells = [0; batch_size],
+  last: Cells = [0; batch_size],
+  settled: Cells = [0; batch_size],
+}
+
+// Returns the lanes that are in doubt.
+simd fn locate(range: Range, xs: Row, ys: Row, edit places: Places) -> Lanes {
   (first, last) = range.extremes()
+  for k in 0..batch_size { places.first[k] = grid.cell_index(first.cell(xs[k], ys[k])) }
+  for k in 0..batch_size { places.last[k] = grid.cell_index(last.cell(xs[k], ys[k])) }
   for k in 0..batch_size {
-    cell = first.cell(xs[k], ys[k])
-    cells[k] = grid.cell_index(if cell == last.cell(xs[k], ys[k]) { cell } else { F64(hidden) })
+    places.settled[k] = if places.first[k] == places.last[k] {
+      places.first[k]
+    } else {
+      fine * fine
+    }
   }
 
+  var in_doubt: Lanes = [0; batch_size / 64]
   for i in 0..in_doubt.size {
-    in_doubt[i] |= masks.bitmask_x64(k => cells[64 * i + k] == hidden)
+    in_doubt[i] = masks.bitmask_x64(k => places.first[64 * i + k] != places.last[64 * i + k])
   }
+
+  in_doubt
 }
 
 fn Painter.place(edit self, position: [Row; 3], marks: Marks, count: Size) {
@@ -86,24 +111,30 @@ fn Painter.place(edit self, position: [Row; 3], marks: Marks, count: Size) {
     return
   }
 
-  var cells: Cells = [0; batch_size], in_doubt: Lanes = [0; batch_size / 64]
+  var places = Places {}, to_hold: Lanes = [0; batch_size / 64]
   for along in maps.Axis.all {
     range = guess.ranges[Int(along)] else continue
-    (across, up) = maps.axes_seen(along)
-    locate(range, position[Int(across)], position[Int(up)], edit cells, edit in_doubt)
     if @canvases[Int(along)] is none { @canvases[Int(along)] = Canvas(@has_bands) }
-    if edit @canvases[Int(along)] is some(canvas) { canvas.paint(cells, marks.shades, marks.bands) }
+
+    edit canvas = @canvases[Int(along)] else panic("it was just made")
+    (across, up) = maps.axes_seen(along)
+    in_doubt = locate(range, position[Int(across)], position[Int(up)], edit places)
+    canvas.paint(places.settled, marks.shades, marks.bands)
+    each_lane(in_doubt, count, lane => {
+      if not canvas.hides(
+        places.first[lane],
+        places.last[lane],
+        marks.shades[lane],
+        marks.bands[lane],
+      ) {
+        to_hold[lane / 64] |= u64(1) << (lane % 64)
+      }
+    })
   }
 
   // A point that's held isn't lost with the canvases.
-  if in_doubt.any(lanes => lanes != u64.max_value()) { @pieces_painted = @pieces_given }
-  for i in 0..in_doubt.size {
-    var lanes = in_doubt[i]
-    while lanes != 0 and 64 * i + masks.first_set_bit(lanes) < count {
-      @hold(position, marks, 64 * i + masks.first_set_bit(lanes))
-      lanes = masks.clear_first_set_bit(lanes)
-    }
-  }
+  if to_hold.sum(lanes => lanes.count_ones()) < count { @pieces_painted = @pieces_given }
+  each_lane(to_hold, count, lane => @hold(position, marks, lane))
 }
 
 fn Painter.hold(edit self, position: [Row; 3], marks: Marks, lane: Size) {

@@ -42,3 +42,17 @@ test "with little to go on, every point is held and none is lost" {
   expect painter.held[0].count == 3
   expect finished(painter, [9.0, 9.0, 9.0]).pieces_lost == 0
 }
+
+test "ties that only turn up after the survey still leave some room" {
+  var known = seen(corners, 1)
+  for i in 0..30 {
+    known.add(Bounds { low: [F64(i) / 100.0, 0.0, 0.0], high: corners[1] })
+  }
+
+  known.end_survey()
+  for _ in 0..30 { known.add(Bounds { low: corners[0], high: corners[1] }) }
+
+  var painter = painter_after(known)
+  painter.finish(outline.certainty(Bounds { low: [-0.001, 0.0, 0.0], high: corners[1] }, none))
+  expect painter.pieces_painted == 3 and painter.pieces_lost == 0
+}

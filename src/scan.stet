@@ -206,6 +206,7 @@ fn survey(source: Input, samples: [input.Span]) -> Outline {
     }
   }
 
+  seen.end_survey()
   seen
 }
 
