@@ -2,16 +2,19 @@
 import ./stress { batch_size }
 import ./yielding { Finding, Findings }
 
+// A finding has to be hotter than this if it has no capacity.
+pub const hottest = 500.0
+
 pub fn batch_of(findings: [Finding]) -> Findings {
-  var batch = Findings {}
+  var batch = Findings { hottest }
   for lane in 0..batch_size {
     finding = findings.get(lane) else findings[0]
     batch.points.temperature[lane] = finding.temperature
     for axis in 0..3 { batch.points.position[axis][lane] = finding.position[axis] }
     batch.solved.greatest[lane] = finding.greatest
     batch.solved.least[lane] = finding.least
+    expect (finding.capacity is none) == (finding.temperature > hottest)
     capacity = finding.capacity else continue
-    batch.is_known[lane] = true
     batch.strength[lane] = capacity.strength
     for i in 0..3 { batch.yield_loads[i][lane] = capacity.yield_loads[i] }
   }

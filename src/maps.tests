@@ -5,7 +5,8 @@ import ./yielding { Finding }
 
 fn finding(position: [F64; 3], yield_loads: [F64; 3]?) -> Finding {
   capacity = yield_loads.map(loads => yielding.Capacity { strength: 1.0, yield_loads: loads })
-  Finding { position, temperature: 20.0, greatest: 0.0, least: 0.0, capacity }
+  temperature = if capacity is none { 600.0 } else { 20.0 }
+  Finding { position, temperature, greatest: 0.0, least: 0.0, capacity }
 }
 
 fn drawn(findings: [Finding], axis: Axis?) -> Text {

@@ -74,7 +74,7 @@ pub fn Printer.add_rows(
 
   // An unknown point has no strength or margins.
   for lane in 0..batch.points.count {
-    if not batch.is_known[lane] {
+    if not batch.is_known(lane) {
       for edit column in @columns[@columns.size - 4..] { column.leave_empty(lane) }
     }
   }

@@ -4,7 +4,7 @@ import ./maps { View }
 import ./report
 import ./stress { batch_size, larger, smaller }
 import ./summary { Shades, Verdict }
-import ./yielding { Findings, Load }
+import ./yielding { Findings, Load, Theory }
 
 pub data Entry { color: Text, label: Text }
 
@@ -59,19 +59,17 @@ table MarginBand | color: Str    | label: Str {
   far_over       | "#67001f"     | "failed, with a margin below -25%"
 }
 
-inline fn margin_band(is_known: Bool, yield_load: F64, load: Load) -> MarginBand {
-  claim (Int(result) < Int(MarginBand.unknown)) == (is_known and load < yield_load)
-  claim (Int(result) > Int(MarginBand.unknown)) == (is_known and not (load < yield_load))
-
+// Returns a word with one bit set, whose place is that of the band, counting from `first`.
+inline fn margin_bit(is_known: Bool, yield_load: F64, load: Load, first: u64) -> u64 {
   margin = yielding.margin(yield_load, load)
-  var if_safe = MarginBand.thin, if_failed = MarginBand.far_over
-  if margin > 0.15 { if_safe = :fair }
-  if margin > 0.5 { if_safe = :wide }
-  if margin > 1.0 { if_safe = :ample }
-  if margin >= -0.25 { if_failed = :well_over }
-  if margin >= -0.1 { if_failed = :over }
+  var if_safe = first <<% Int(MarginBand.thin), if_failed = first <<% Int(MarginBand.far_over)
+  if_safe = if margin > 0.15 { first <<% Int(MarginBand.fair) } else { if_safe }
+  if_safe = if margin > 0.5 { first <<% Int(MarginBand.wide) } else { if_safe }
+  if_safe = if margin > 1.0 { first <<% Int(MarginBand.ample) } else { if_safe }
+  if_failed = if margin >= -0.25 { first <<% Int(MarginBand.well_over) } else { if_failed }
+  if_failed = if margin >= -0.1 { first <<% Int(MarginBand.over) } else { if_failed }
   if_known = if load < yield_load { if_safe } else { if_failed }
-  if is_known { if_known } else { :unknown }
+  if is_known { if_known } else { first <<% Int(MarginBand.unknown) }
 }
 
 fn margins(result: report.Result, take cells: Grid) -> Panel {
@@ -92,27 +90,32 @@ table GapBand | color: Str    | label: Str {
   unknown     | unknown_color | "unknown: too hot"
 }
 
-inline fn gap_band(is_known: Bool, a: F64, b: F64, c: F64) -> GapBand {
+inline fn gap_bit(is_known: Bool, a: F64, b: F64, c: F64, first: u64) -> u64 {
   (low, high) = (smaller(a, smaller(b, c)), larger(a, larger(b, c)))
-  var band = GapBand.huge
-  if high <= 1.5 * low { band = :large }
-  if high <= 1.2 * low { band = :medium }
-  if high <= 1.1 * low { band = :small }
-  if high <= 1.02 * low { band = :tiny }
-  if is_known { band } else { :unknown }
+  var bit = first <<% Int(GapBand.huge)
+  bit = if high <= 1.5 * low { first <<% Int(GapBand.large) } else { bit }
+  bit = if high <= 1.2 * low { first <<% Int(GapBand.medium) } else { bit }
+  bit = if high <= 1.1 * low { first <<% Int(GapBand.small) } else { bit }
+  bit = if high <= 1.02 * low { first <<% Int(GapBand.tiny) } else { bit }
+  if is_known { bit } else { first <<% Int(GapBand.unknown) }
 }
 
 // Gives each lane a byte for each theory's margin and one for the gap, with a bit for its band.
 pub simd fn find_bands(findings: Findings, load: Load, edit bands: [u32; batch_size]) {
+  var bits = [u64(0); batch_size]
   for k in 0..batch_size {
-    is_known = findings.is_known[k]
-    (a, b, c) = (findings.yield_loads[0][k], findings.yield_loads[1][k], findings.yield_loads[2][k])
-    bands[k] = (u32(1) << Int(margin_band(is_known, a, load)))
-      | (u32(1 << 8) << Int(margin_band(is_known, b, load)))
-      | (u32(1 << 16) << Int(margin_band(is_known, c, load)))
-      | (u32(1 << 24) << Int(gap_band(is_known, a, b, c)))
+    loads = findings.yield_loads
+    bits[k] = gap_bit(findings.is_known(k), loads[0][k], loads[1][k], loads[2][k], 1 << 24)
   }
 
+  for theory in Theory.all {
+    (loads, first) = (findings.yield_loads[Int(theory)], u64(1) << (8 * Int(theory)))
+    for k in 0..batch_size {
+      bits[k] |= margin_bit(findings.is_known(k), loads[k], load, first)
+    }
+  }
+
+  for k in 0..batch_size { bands[k] = u32.wrap(bits[k]) }
   bands[findings.points.count..].fill(0)
 }
 
@@ -181,7 +184,7 @@ simd fn locate_stresses(findings: Findings, load: Load, edit cells: Cells) {
     row = (scale.row(findings.solved.least[k] / strength * load) * shrinking).floor()
 
     // A point whose strength is unknown or 0 has no place here.
-    is_shown = findings.is_known[k] & (strength != 0.0)
+    is_shown = findings.is_known(k) & (strength != 0.0)
     cells[k] = grid.cell_index(
       if is_shown { row * F64(plane_side) + column } else { F64(plane_side * plane_side) }
     )

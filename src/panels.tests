@@ -31,7 +31,10 @@ test "the gap is between the highest load and the lowest" {
 }
 
 test "the plane of stresses shows loaded points, and leaves out those with no known strength" {
-  findings = [yielding_at(1.0, 1.0, 1.0), Finding { ..yielding_at(1.0, 1.0, 1.0), capacity: none }]
+  findings = [
+    yielding_at(1.0, 1.0, 1.0),
+    Finding { ..yielding_at(1.0, 1.0, 1.0), temperature: 600.0, capacity: none },
+  ]
   var plane = Plane(), shades: Shades = [0; batch_size]
   shades[..2].copy_from([3, 2])
   plane.add(batch_of(findings), shades, 1.5)

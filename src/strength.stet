@@ -92,17 +92,7 @@ pub fn Lookup.new(curve: Curve) -> Lookup {
 const max_sections = 16
 
 // Gives each lane what `Curve.at` would. A strength that isn't known may be anything.
-pub fn Lookup.at_each(
-  self,
-  temperatures: Row,
-  edit strengths: Row,
-  edit is_known: [Bool; batch_size],
-) {
-  claim every k in 0..batch_size {
-    is_known[k] == not (temperatures[k] > @curve.readings[@curve.readings.size - 1].temperature)
-  }
-
-  mark_known(temperatures, @curve.hottest().temperature, edit is_known)
+pub fn Lookup.at_each(self, temperatures: Row, edit strengths: Row) {
   if @sections.size <= max_sections {
     return interpolate(@curve.coldest().strength, @sections, temperatures, edit strengths)
   }
@@ -110,12 +100,6 @@ pub fn Lookup.at_each(
   for k, temperature in temperatures {
     if @curve.at(temperature) is some(strength) { strengths[k] = strength }
   }
-}
-
-simd fn mark_known(temperatures: Row, hottest: F64, edit is_known: [Bool; batch_size]) {
-  claim every k in 0..batch_size { is_known[k] == not (temperatures[k] > hottest) }
-
-  for k in 0..batch_size { is_known[k] = not (temperatures[k] > hottest) }
 }
 
 simd fn interpolate(when_cold: F64, sections: [Section], temperatures: Row, edit strengths: Row) {

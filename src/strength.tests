@@ -65,14 +65,14 @@ test "a batch gets just the strengths that its points get one by one" (seed: u32
     })
   }
 
-  var temperatures = stress.zeros, strengths = stress.zeros, is_known = [false; batch_size]
+  var temperatures = stress.zeros, strengths = stress.zeros
   for edit temperature in temperatures {
     offsets = [0.0, 0.0, 30.0 * rng.normal(), 30.0 * rng.normal(), 1e308, -1e308]
     temperature = curve.readings[rng.below(curve.readings.size)].temperature + offsets[rng.below(6)]
   }
 
-  Lookup(curve).at_each(temperatures, edit strengths, edit is_known)
+  Lookup(curve).at_each(temperatures, edit strengths)
   for k, temperature in temperatures {
-    expect curve.at(temperature) == if is_known[k] { some(strengths[k]) } else { none }
+    if curve.at(temperature) is some(strength) { expect strengths[k] == strength }
   }
 }

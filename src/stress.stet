@@ -73,78 +73,98 @@ pub inline fn Solved.get(self, lane: Size) -> Invariants {
   }
 }
 
-// Solves every lane. The loop has no branches or calls once its helpers are inlined.
-pub simd fn Batch.solve(self, edit solved: Solved) {
-  for k in 0..batch_size {
-    found = invariants(@get(k))
-    solved.greatest[k] = found.greatest
-    solved.least[k] = found.least
-    solved.spread[k] = found.spread
-    solved.von_mises[k] = found.von_mises
-  }
-}
-
 const third = 1.0 / 3.0
 
-inline fn invariants(stress: Stress) -> Invariants {
-  // Working in quarters keeps the sums and differences of any finite stresses finite.
-  quarter = stress.times(0.25)
-  mean = (quarter.xx + quarter.yy + quarter.zz) * third
-  deviator = quarter.deviator()
+// Solves every lane. Each loop ends soon after a division or a square root, so that the processor
+// gets on with other lanes while it waits for one.
+pub simd fn Batch.solve(self, edit solved: Solved) {
+  var shape = Batch {}, means = zeros, units = zeros, factors = zeros
+  for k in 0..batch_size {
+    // Working in quarters keeps the sums and differences of any finite stresses finite.
+    quarter = @get(k).times(0.25)
+    deviator = quarter.deviator()
+    means[k] = (quarter.xx + quarter.yy + quarter.zz) * third
+    shape.set(k, deviator)
 
-  // Dividing by the largest component first keeps the squares from overflowing or vanishing.
-  unit = larger(deviator.largest_component(), F64.smallest_normal())
-  scaled = deviator.times(1.0 / unit)
-  radius = (scaled.sum_of_squares() * (1.0 / 6.0)).sqrt()
-  (high, low) = extreme_eigenvalues(scaled.times(if radius > 0.0 { 1.0 / radius } else { 0.0 }))
-  size = radius * unit
+    // Dividing by the largest component first keeps the squares from overflowing or vanishing.
+    units[k] = larger(deviator.largest_component(), F64.smallest_normal())
+    factors[k] = 1.0 / units[k]
+  }
 
-  Invariants {
-    greatest: 4.0 * (mean + high * size),
-    least: 4.0 * (mean + low * size),
-    spread: 4.0 * (high - low) * size,
-    von_mises: 12.0 * size,
+  var radii = zeros
+  for k in 0..batch_size {
+    scaled = shape.get(k).times(factors[k])
+    shape.set(k, scaled)
+    radii[k] = (scaled.sum_of_squares() * (1.0 / 6.0)).sqrt()
+  }
+
+  for k in 0..batch_size {
+    factors[k] = if radii[k] > 0.0 { 1.0 / radii[k] } else { 0.0 }
+  }
+
+  // Each shape now gets a trace of 0 and squares that add up to 6. Its eigenvalues are then the
+  // roots of t³ - 3t = determinant.
+  var determinants = zeros, roots = zeros
+  for k in 0..batch_size {
+    scaled = shape.get(k).times(factors[k])
+    shape.set(k, scaled)
+    determinants[k] = scaled.determinant()
+  }
+
+  // The textbook formula, with an arc cosine, loses half its digits when two roots meet, as they do
+  // in a simple pull. So this takes only the lone root from the cubic, which is the one furthest
+  // from the others, and measures the gap between the other two on the tensor itself.
+  for k in 0..batch_size { roots[k] = rough_root(determinants[k].abs()) }
+  for k in 0..batch_size { roots[k] = newton_step(roots[k], determinants[k].abs()) }
+  for k in 0..batch_size {
+    root = newton_step(roots[k], determinants[k].abs())
+    roots[k] = if determinants[k] < 0.0 { -root } else { root }
+  }
+
+  for k in 0..batch_size { factors[k] = -0.5 * roots[k] / (roots[k] * roots[k] - 1.0) }
+
+  var gaps = zeros
+  for k in 0..batch_size {
+    gaps[k] = shape.get(k).without_axis(roots[k], factors[k]).sum_of_squares()
+  }
+
+  for k in 0..batch_size {
+    (lone, middle, half_gap) = (roots[k], -0.5 * roots[k], (0.5 * gaps[k]).sqrt())
+    (high, low) = (larger(lone, middle + half_gap), smaller(lone, middle - half_gap))
+    size = radii[k] * units[k]
+    solved.greatest[k] = 4.0 * (means[k] + high * size)
+    solved.least[k] = 4.0 * (means[k] + low * size)
+    solved.spread[k] = 4.0 * (high - low) * size
+    solved.von_mises[k] = 12.0 * size
   }
 }
 
-// Returns the greatest and least eigenvalues of a tensor whose trace is 0 and whose squares add up
-// to 6. They're roots of t³ - 3t = determinant.
-//
-// The textbook formula, with an arc cosine, loses half its digits when two roots meet, as they do
-// in a simple pull. So this takes only the lone root from the cubic, which is the one furthest from
-// the others, and measures the gap between the other two on the tensor itself.
-inline fn extreme_eigenvalues(s: Stress) -> (F64, F64) {
-  determinant = s.xx * (s.yy * s.zz - s.yz * s.yz)
-    + s.xy * (s.yz * s.zx - s.xy * s.zz)
-    + s.zx * (s.xy * s.yz - s.yy * s.zx)
-  root = largest_root(determinant.abs())
-  lone = if determinant < 0.0 { -root } else { root }
-  middle = -0.5 * lone
+inline fn Stress.determinant(self) -> F64 {
+  @xx * (@yy * @zz - @yz * @yz) + @xy * (@yz * @zx - @xy * @zz) + @zx * (@xy * @yz - @yy * @zx)
+}
 
-  // The projection onto the lone root's axis is (s² + lone s + lone² - 3) / (3 lone² - 3). Taking
-  // that axis out of s - middle leaves a tensor whose eigenvalues are 0 and ±half_gap.
-  weight = middle / (lone * lone - 1.0)
+// The projection onto the lone root's axis is (s² + lone s + lone² - 3) / (3 lone² - 3). Taking
+// that axis out of s - middle leaves a tensor whose eigenvalues are 0 and ± half the other roots'
+// gap. `weight` is middle / (lone² - 1).
+inline fn Stress.without_axis(self, lone: F64, weight: F64) -> Stress {
+  middle = -0.5 * lone
   linear = 1.0 + weight * lone
   constant = weight * (lone * lone - 3.0) - middle
-  square = s.squared()
-  rest = Stress {
-    xx: weight * square.xx + linear * s.xx + constant,
-    yy: weight * square.yy + linear * s.yy + constant,
-    zz: weight * square.zz + linear * s.zz + constant,
-    xy: weight * square.xy + linear * s.xy,
-    yz: weight * square.yz + linear * s.yz,
-    zx: weight * square.zx + linear * s.zx,
+  square = @squared()
+  Stress {
+    xx: weight * square.xx + linear * @xx + constant,
+    yy: weight * square.yy + linear * @yy + constant,
+    zz: weight * square.zz + linear * @zz + constant,
+    xy: weight * square.xy + linear * @xy,
+    yz: weight * square.yz + linear * @yz,
+    zx: weight * square.zx + linear * @zx,
   }
-
-  half_gap = (0.5 * rest.sum_of_squares()).sqrt()
-  (larger(lone, middle + half_gap), smaller(lone, middle - half_gap))
 }
 
 // Solves t³ - 3t = q for q from 0 to 2, where t runs from √3 to 2. The polynomial is within 1e-4,
 // and each of Newton's steps squares the error.
-inline fn largest_root(q: F64) -> F64 {
-  guess = 1.7321327 + q * (0.1653304 + q * (-0.0203456 + q * 0.0023299))
-  newton_step(newton_step(guess, q), q)
+inline fn rough_root(q: F64) -> F64 {
+  1.7321327 + q * (0.1653304 + q * (-0.0203456 + q * 0.0023299))
 }
 
 inline fn newton_step(t: F64, q: F64) -> F64 { t - (t * (t * t - 3.0) - q) / (3.0 * t * t - 3.0) }

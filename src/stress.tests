@@ -56,9 +56,12 @@ test "every lane agrees with the plain solver, in any units" (seed: u32, exponen
 
 test "the largest and smallest floats never give a NaN" {
   extremes = [0.0, 5e-324, F64.max_value(), -F64.max_value()]
-  for code in 0..4096 {
+  stresses = List.filled_by(4096, code => {
     c = List.filled_by(6, i => extremes[(code >> (2 * i)) & 3])
-    found = invariants(Stress { xx: c[0], yy: c[1], zz: c[2], xy: c[3], yz: c[4], zx: c[5] })
+    Stress { xx: c[0], yy: c[1], zz: c[2], xy: c[3], yz: c[4], zx: c[5] }
+  })
+
+  for found in stresses.chunks(batch_size).list().flat_map(chunk => solve_all(chunk)) {
     expect found.greatest >= found.least and found.spread >= 0.0 and found.von_mises >= 0.0
   }
 }

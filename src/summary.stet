@@ -83,7 +83,7 @@ pub simd fn shade_verdicts(findings: Findings, load: Load, edit shades: Shades) 
       code = bit_if(pull, k, 1)
         | bit_if(shear, k, 2)
         | bit_if(distortion, k, 4)
-        | if findings.is_known[first + k] { 8 } else { 0 }
+        | if findings.is_known(first + k) { 8 } else { 0 }
       shades[first + k] = shades_by_code[code]
     }
   }
@@ -156,7 +156,7 @@ simd fn has_lower_load(findings: Findings, theory: Theory, load: F64) -> Bool {
   var lower: u64 = 0
   for first in 0..batch_size by 64 {
     lower |= masks.bitmask_x64(k => loads[first + k] < load)
-      & masks.bitmask_x64(k => findings.is_known[first + k])
+      & masks.bitmask_x64(k => findings.is_known(first + k))
   }
 
   lower != 0
@@ -168,7 +168,7 @@ fn find_damage(findings: Findings, theory: Theory, start: Size, edit first: Dama
 
   for lane in 0..findings.points.count {
     load = findings.yield_loads[Int(theory)][lane]
-    if not findings.is_known[lane] or (first is some(damage) and damage.load <= load) { continue }
+    if not findings.is_known(lane) or (first is some(damage) and damage.load <= load) { continue }
     first = Damage { index: start + lane, load, finding: findings.get(lane) }
   }
 }

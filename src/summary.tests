@@ -3,11 +3,11 @@ import ./batches { batch_of }
 
 fn yielding_at(pull: F64, shear: F64, distortion: F64) -> Finding {
   capacity = yielding.Capacity { strength: 250.0, yield_loads: [pull, shear, distortion] }
-  Finding { ..too_hot(), capacity }
+  Finding { ..too_hot(), temperature: 20.0, capacity }
 }
 
 fn too_hot() -> Finding {
-  Finding { position: [0.0; 3], temperature: 20.0, greatest: 0.0, least: 0.0, capacity: none }
+  Finding { position: [0.0; 3], temperature: 600.0, greatest: 0.0, least: 0.0, capacity: none }
 }
 
 fn part() -> List<Finding> {
@@ -74,10 +74,8 @@ test "a tally agrees with plain loops over the points" (seed: u32) {
       0.2 + rng.float()
     }) else panic("there are three")
 
-    Finding {
-      ..if rng.chance(0.3) { too_hot() } else { yielding_at(a, b, c) },
-      temperature: F64(rng.below(40)),
-    }
+    if rng.chance(0.3) { return too_hot() }
+    Finding { ..yielding_at(a, b, c), temperature: F64(rng.below(40)) }
   })
 
   tally = tally_of(findings, 1.0, 1 + rng.below(300))

@@ -106,9 +106,17 @@ inline fn yield_load(theory: Theory, found: Invariants, strength: F64) -> F64 {
 pub data Findings {
   points: Points = Points {},
   solved: stress.Solved = stress.Solved {},
-  is_known: [Bool; batch_size] = [false; batch_size],
+
+  // Where the strength data ends.
+  hottest: F64 = 0.0,
   strength: Row = stress.zeros,
   yield_loads: [Row; 3] = [stress.zeros; 3],
+}
+
+pub inline fn Findings.is_known(self, lane: Size) -> Bool {
+  require lane < batch_size
+
+  not (@points.temperature[lane] > @hottest)
 }
 
 pub fn Findings.get(self, lane: Size) -> Finding {
@@ -121,7 +129,7 @@ pub fn Findings.get(self, lane: Size) -> Finding {
     temperature: point.temperature,
     greatest: @solved.greatest[lane],
     least: @solved.least[lane],
-    capacity: if @is_known[lane] {
+    capacity: if @is_known(lane) {
       Capacity { strength: @strength[lane], yield_loads }
     } else {
       none
@@ -155,12 +163,13 @@ pub fn Findings.assess(edit self, strengths: Lookup) {
   // Every point gets a finding, which is unknown just when the point is hotter than the data.
   claim identical(@points, old @points)
   claim every k in 0..batch_size {
-    @is_known[k]
+    @is_known(k)
       == not (@points.temperature[k]
         > strengths.curve.readings[strengths.curve.readings.size - 1].temperature)
   }
 
-  strengths.at_each(@points.temperature, edit @strength, edit @is_known)
+  @hottest = strengths.curve.hottest().temperature
+  strengths.at_each(@points.temperature, edit @strength)
   @points.stresses.solve(edit @solved)
   compare(@solved, @strength, edit @yield_loads)
 }
