@@ -1,7 +1,8 @@
 // Lays the part out flat, and maps the theories' verdicts on it.
 import ./digits
 import ./grid { Canvas, Frame, Layout, fine }
-import ./stress { Row, batch_size }
+import ./lanes
+import ./stress { Row }
 import ./summary { Verdict }
 
 pub type Axis = x | y | z
@@ -11,16 +12,8 @@ pub data Bounds { low: [F64; 3] = [F64.infinity(); 3], high: [F64; 3] = [-F64.in
 
 pub simd fn Bounds.add(edit self, position: [Row; 3]) {
   for axis in 0..3 {
-    var low = [@low[axis]; 16], high = [@high[axis]; 16]
-    for first in 0..batch_size by 16 {
-      for k in 0..16 { low[k] = stress.smaller(position[axis][first + k], low[k]) }
-      for k in 0..16 { high[k] = stress.larger(position[axis][first + k], high[k]) }
-    }
-
-    for k in 0..16 {
-      @low[axis] = stress.smaller(low[k], @low[axis])
-      @high[axis] = stress.larger(high[k], @high[axis])
-    }
+    @low[axis] = stress.smaller(@low[axis], lanes.least(k => position[axis][k]))
+    @high[axis] = stress.larger(@high[axis], -lanes.least(k => -position[axis][k]))
   }
 }
 

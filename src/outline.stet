@@ -42,18 +42,23 @@ pub fn Outline.add(edit self, bounds: Bounds) {
   }
 }
 
-// Among millions of rounded numbers, many tie without being on a flat face. So a little of the
-// doubt that the first sample left is always kept.
+// Among millions of rounded numbers, many tie without being on a flat face. So unless the survey
+// has found one, this share of the part's size stays in doubt. It's about a unit in the fifth
+// digit.
+const lasting_doubt = 2e-5
+
 pub fn Outline.end_survey(edit self) {
-  for axis in 0..3 {
-    @low[axis].keep_some_slack()
-    @high[axis].keep_some_slack()
+  if @is_empty() { return }
+
+  known = @known()
+  for axis in Axis.all {
+    most = 2.0 * lasting_doubt * known.half_size(axis)
+    @low[Int(axis)].min_slack = min(@low[Int(axis)].slack(), most)
+    @high[Int(axis)].min_slack = min(@high[Int(axis)].slack(), most)
   }
 }
 
-fn Edge.keep_some_slack(edit self) {
-  if @slack().is_finite() { @min_slack = @slack() / 64.0 }
-}
+fn Outline.is_empty(self) -> Bool { not @high[0].places[0].is_finite() }
 
 fn Outline.bounds(self, reach: fn(Edge) -> F64) -> Bounds {
   Bounds {
@@ -105,7 +110,7 @@ fn may_be_thinnest(axis: Axis, known: Bounds, limit: Bounds) -> Bool {
 
 // Returns none if no point has been seen.
 pub fn Outline.guess(self, along: Axis?) -> Guess? {
-  if not @high[0].places[0].is_finite() { return none }
+  if @is_empty() { return none }
   guess_between(@known(), @bounds(edge => edge.limit()), along)
 }
 

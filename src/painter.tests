@@ -53,6 +53,6 @@ test "ties that only turn up after the survey still leave some room" {
   for _ in 0..30 { known.add(Bounds { low: corners[0], high: corners[1] }) }
 
   var painter = painter_after(known)
-  painter.finish(outline.certainty(Bounds { low: [-0.001, 0.0, 0.0], high: corners[1] }, none))
+  painter.finish(outline.certainty(Bounds { low: [-0.00001, 0.0, 0.0], high: corners[1] }, none))
   expect painter.pieces_painted == 3 and painter.pieces_lost == 0
 }

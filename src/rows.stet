@@ -2,6 +2,7 @@
 part scanner
 
 import masks
+import ./lanes
 import ./numbers { Cursors, Style, window_bytes }
 import ./strength { Curve, Reading }
 import ./stress { Row, Stress, batch_size }

@@ -156,7 +156,7 @@ test "so it does for batches of lines in one style, with a few flaws" (seed: u32
 }
 
 test "lines may be as long as a cursor can reach, or longer" {
-  filler = "a".repeat(each(30_000, 65_519, 65_520, 65_521, 70_000))
+  filler = "a".repeat(each(30_000, 65_456, 65_457, 65_458, 65_519, 65_520, 65_521, 70_000))
   expect_plain_reading(
     Header.for_points("note,{usual_header}", 1),
     "{filler},1,2,3,4,5,6,7\n# {filler}\n{filler},1,2,3,4,5,6,8\n{each("", "1,2")}",

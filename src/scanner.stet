@@ -17,14 +17,18 @@ pub fn Scanner.new(header: Header) -> Scanner {
 // Line k of a batch runs from item k to item k + 1. There's room for a last block of empty lines.
 type Breaks = [u16; batch_size + 1 + 64]
 
+// A cursor can reach the end of each block of 64 that starts in this many bytes.
+const max_batch_bytes = (1 << 16) - 64
+
 // Finds up to a batch of lines in the first `size` bytes, and returns how many there are.
-simd fn find_lines(text: [u8], size: u16, edit breaks: Breaks) -> Count {
-  require text.size >= padding
+simd fn find_lines(text: [u8], size: Size, edit breaks: Breaks) -> Count {
+  require text.size >= padding, size <= max_batch_bytes
 
   var found = 0, at = 0
   while at < size and found < batch_size {
-    var feeds = masks.bitmask_x64(k => text[at + k] == '\n')
-    if size - at < 64 { feeds &= (u64(1) << (size - at)) - 1 }
+    var block = [u8(0); 64]
+    for k in 0..64 { block[k] = text[at + k] }
+    var feeds = masks.bitmask_x64(k => block[k] == '\n')
 
     // Two breaks are stored even if they aren't there, since a branch would often be mispredicted.
     total = found + feeds.count_ones()
@@ -33,16 +37,21 @@ simd fn find_lines(text: [u8], size: u16, edit breaks: Breaks) -> Count {
       feeds = masks.clear_first_set_bit(feeds)
     }
 
-    for k in found + 3..=total {
-      breaks[k] = u16(at + masks.first_set_bit(feeds) + 1)
-      feeds = masks.clear_first_set_bit(feeds)
+    if feeds != 0 {
+      for k in found + 3..=total {
+        breaks[k] = u16.wrap(at + masks.first_set_bit(feeds) + 1)
+        feeds = masks.clear_first_set_bit(feeds)
+      }
     }
 
     found = total
     at += 64
   }
 
-  min(found, batch_size)
+  // The last block may have run past the end.
+  found = min(found, batch_size)
+  while found > 0 and breaks[found] > size { found -= 1 }
+  found
 }
 
 // Counts the lines that aren't blank or comments, without reading their cells.
@@ -50,7 +59,7 @@ pub fn count_points(text: [u8], lines: Lines) -> Size {
   var count = 0, at = lines.at, breaks: Breaks = [0; batch_size + 1 + 64]
   while at < lines.end {
     window = text[at..]
-    found = find_lines(window, u16(min(lines.end - at, 0xffff)), edit breaks)
+    found = find_lines(window, min(lines.end - at, max_batch_bytes), edit breaks)
     if found == 0 {
       (line, _) = window.cut('\n')
       count += Int(not is_blank_or_comment(line))
@@ -73,13 +82,15 @@ pub fn count_points(text: [u8], lines: Lines) -> Size {
 
 // Lists the lanes that hold a NaN, and returns how many there are.
 simd fn find_misses(row: Row, count: Count, edit missed: [u8; batch_size]) -> Count {
+  if not lanes.has_nan(row) { return 0 }
+
   var total: Count = 0
   for first in 0..batch_size by 64 {
-    var lanes = masks.bitmask_x64(k => row[first + k].is_nan())
-    while lanes != 0 and first + masks.first_set_bit(lanes) < count {
-      missed[total] = u8(first + masks.first_set_bit(lanes))
+    var rest = masks.bitmask_x64(k => row[first + k].is_nan())
+    while rest != 0 and first + masks.first_set_bit(rest) < count {
+      missed[total] = u8(first + masks.first_set_bit(rest))
       total += 1
-      lanes = masks.clear_first_set_bit(lanes)
+      rest = masks.clear_first_set_bit(rest)
     }
   }
 
@@ -189,7 +200,7 @@ fn Scanner.read_odd_lines(
 fn Scanner.read_lines(edit self, text: [u8], edit lines: Lines, edit points: Points) -> Count {
   window = text[lines.at..]
   var batch = Progress {}
-  batch.count = find_lines(window, u16(min(lines.end - lines.at, 0xffff)), edit batch.breaks)
+  batch.count = find_lines(window, min(lines.end - lines.at, max_batch_bytes), edit batch.breaks)
   number = lines.number
   if batch.count == 0 {
     // This line is too long for a cursor.

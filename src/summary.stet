@@ -1,6 +1,7 @@
 // What the points' findings add up to.
 import arrays
 import masks
+import ./lanes
 import ./stress { Row, batch_size }
 import ./yielding { Count, Finding, Findings, Load, Status, Theory }
 
@@ -67,27 +68,20 @@ const shades_by_code: [u8; 16] = arrays.filled_by(code => {
   verdict(code & 8 > 0, code & 1 > 0, code & 2 > 0, code & 4 > 0).shade()
 })
 
-inline fn bit_if(mask: u64, lane: masks.Lane64, bit: u8) -> u8 {
-  if (mask >> lane) & 1 == 1 { bit } else { 0 }
-}
-
 // The shade of each lane's verdict, or 0 in a spare lane.
 pub type Shades = [u8; batch_size]
 
 pub simd fn shade_verdicts(findings: Findings, load: Load, edit shades: Shades) {
-  for first in 0..batch_size by 64 {
-    pull = masks.bitmask_x64(k => findings.yields(first + k, :pull, load))
-    shear = masks.bitmask_x64(k => findings.yields(first + k, :shear, load))
-    distortion = masks.bitmask_x64(k => findings.yields(first + k, :distortion, load))
-    for k in 0..64 {
-      code = bit_if(pull, k, 1)
-        | bit_if(shear, k, 2)
-        | bit_if(distortion, k, 4)
-        | if findings.is_known(first + k) { 8 } else { 0 }
-      shades[first + k] = shades_by_code[code]
-    }
+  // Floats keep the compiler from packing each comparison into bytes by itself, which is slower.
+  for k in 0..batch_size {
+    var code = if findings.is_known(k) { 8.0 } else { 0.0 }
+    code = if findings.yields(k, :pull, load) { code + 1.0 } else { code }
+    code = if findings.yields(k, :shear, load) { code + 2.0 } else { code }
+    code = if findings.yields(k, :distortion, load) { code + 4.0 } else { code }
+    shades[k] = u8(code.to_int_clamped(0, 15))
   }
 
+  for k in 0..batch_size { shades[k] = shades_by_code[shades[k] & 15] }
   shades[findings.points.count..].fill(0)
 }
 
@@ -142,35 +136,28 @@ simd fn count_shades(shades: Shades) -> [Size; verdict_count] {
   counts
 }
 
-simd fn count_below(row: Row, count: Count, limit: F64) -> Size {
-  var below = 0
-  for first in 0..batch_size by 64 {
-    below += masks.bitmask_x64(k => row[first + k] < limit).count_ones()
-  }
-
-  below - row[count..].count(spare => spare < limit)
-}
-
-simd fn has_lower_load(findings: Findings, theory: Theory, load: F64) -> Bool {
+// Returns the least of the loads in the lanes that are known, which is infinite if there are none.
+simd fn least_load(findings: Findings, theory: Theory) -> F64 {
   loads = findings.yield_loads[Int(theory)]
-  var lower: u64 = 0
-  for first in 0..batch_size by 64 {
-    lower |= masks.bitmask_x64(k => loads[first + k] < load)
-      & masks.bitmask_x64(k => findings.is_known(first + k))
-  }
-
-  lower != 0
+  lanes.least(k => if findings.is_known(k) { loads[k] } else { F64.infinity() })
 }
 
 // Replaces `first` if a point of this batch yields sooner. `start` is the batch's first index.
 fn find_damage(findings: Findings, theory: Theory, start: Size, edit first: Damage?) {
-  if first is some(damage) and not has_lower_load(findings, theory, damage.load) { return }
+  load = least_load(findings, theory)
+  if first is some(damage) and damage.load <= load { return }
 
   for lane in 0..findings.points.count {
-    load = findings.yield_loads[Int(theory)][lane]
-    if not findings.is_known(lane) or (first is some(damage) and damage.load <= load) { continue }
-    first = Damage { index: start + lane, load, finding: findings.get(lane) }
+    if findings.yield_loads[Int(theory)][lane] == load and findings.is_known(lane) {
+      first = Damage { index: start + lane, load, finding: findings.get(lane) }
+      return
+    }
   }
+}
+
+simd fn count_below(row: Row, count: Count, limit: F64) -> Size {
+  if not (lanes.least(k => row[k]) < limit) { return 0 }
+  row[..count].count(x => x < limit)
 }
 
 // Adds the next batch, and gives its verdicts. `coldest` is where the strength data starts.
