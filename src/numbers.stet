@@ -45,6 +45,8 @@ pub fn read_column(
 
   match style {
     :decimal => read_decimals(text, u64(ending), starts, edit nexts, edit row)
+    :scientific(Notation { places: 6, letter }) =>
+      read_six_places(text, letter, ending, starts, edit nexts, edit row)
     :scientific(notation) => read_scientific(text, notation, ending, starts, edit nexts, edit row)
   }
 }
@@ -68,8 +70,18 @@ inline fn above(word: u64, limits: u64) -> u64 {
   ((word +% (0x7f * each_byte -% limits)) | word) & high_bits
 }
 
-// Returns a mask of the bytes before the first one whose high bit is set.
-inline fn before_first(flags: u64) -> u64 { ((flags >> 7) -% 1) & ~(flags >> 7) }
+// Returns a mask of each word's bytes before the first that passes the test.
+inline fn bytes_before(cells: Words, is_stop: fn(u8) -> Bool) -> Words {
+  var bytes = [u8(0); 8 * lanes], stops: Words = [0; lanes]
+  for k in 0..8 * lanes { bytes[k] = u8.wrap(cells[k / 8] >> (8 * (k % 8))) }
+  for k in 0..8 * lanes {
+    bytes[k] = if is_stop(bytes[k]) { 255 } else { 0 }
+  }
+
+  for k in 0..lanes { stops[k] = bytes.load_le64(8 * k) }
+  for k in 0..lanes { stops[k] = (stops[k] -% 1) & ~stops[k] }
+  stops
+}
 
 // Loading each cell's two words together, and sorting them out afterward, takes half the loads.
 inline fn load_cells(text: [u8], starts: Cursors, group: Group) -> (Words, Words) {
@@ -126,32 +138,44 @@ simd fn read_decimals(
 
   // Take out the sign, and the first point, even if it turns out to belong to a later cell.
   var digits = [u64(0); batch_size], point_bits = [u64(0); batch_size]
-  var sign_bits = [u64(0); batch_size]
   for group in 0..batch_size by lanes {
     (low, high) = load_cells(text, starts, group)
+    var unsigned: Words = [0; lanes], one_later: Words = [0; lanes]
+    for k in 0..lanes { unsigned[k] = (low[k] >> 8) | (high[k] <<% 56) }
     for k in 0..lanes {
-      sign: u64 = if low[k] & 255 == '-' { 8 } else { 0 }
-      second = (low[k] >> 8) | (high[k] <<% 56)
-      unsigned = if sign == 0 { low[k] } else { second }
-      one_later = if sign == 0 { second } else { (low[k] >> 16) | (high[k] <<% 48) }
-      points = unsigned ^ (0x2e * each_byte)
-      whole = before_first((points -% each_byte) & ~points & high_bits)
-      digits[group + k] = ((unsigned & whole) | (one_later & ~whole)) ^ zero_digits
-      point_bits[group + k] = u64(whole.count_ones())
-      sign_bits[group + k] = sign
+      is_negative = low[k] & 255 == '-'
+      row[group + k] = if is_negative { -1.0 } else { 1.0 }
+      nexts[group + k] = starts[group + k] +% if is_negative { 2 } else { 1 }
+      unsigned[k] = if is_negative { unsigned[k] } else { low[k] }
+      one_later[k] = if is_negative { high[k] >> 8 } else { high[k] }
+    }
+
+    wholes = bytes_before(unsigned, byte => byte == '.')
+    for k in 0..lanes {
+      later = (unsigned[k] >> 8) | (one_later[k] <<% 56)
+      digits[group + k] = ((unsigned[k] & wholes[k]) | (later & ~wholes[k])) ^ zero_digits
+      point_bits[group + k] = u64(wholes[k].count_ones())
     }
   }
 
   // Find where the digits end, and what they're to be divided by.
-  for k in 0..batch_size {
-    end = u64(before_first(above(digits[k], 9 * each_byte)).count_ones())
-    is_read = (end > 0) & (shifted_down(digits[k], end) & 255 == ending ^ 0x30)
-    has_point = point_bits[k] <= end
-    places = if has_point { (end -% point_bits[k]) >> 3 } else { 0 }
-    divisor = if sign_bits[k] == 0 { tens[Int(places & 15)] } else { -tens[Int(places & 15)] }
-    row[k] = if is_read { divisor } else { F64.nan() }
-    digits[k] = shifted_up(digits[k], 64 -% end)
-    nexts[k] = starts[k] +% u16.wrap((end +% sign_bits[k] +% if has_point { 16 } else { 8 }) >> 3)
+  for group in 0..batch_size by lanes {
+    var joined: Words = [0; lanes], sizes: Words = [0; lanes]
+    for k in 0..lanes { joined[k] = digits[group + k] }
+    runs = bytes_before(joined, byte => byte > 9)
+    for k in 0..lanes {
+      end = u64(runs[k].count_ones())
+      is_read = (end > 0) & (shifted_down(joined[k], end) & 255 == ending ^ 0x30)
+      has_point = point_bits[group + k] <= end
+      places = if has_point { (end -% point_bits[group + k]) >> 3 } else { 0 }
+      row[group + k] = if is_read { row[group + k] * tens[Int(places & 15)] } else { F64.nan() }
+      digits[group + k] = shifted_up(joined[k], 64 -% end)
+      sizes[k] = if has_point { end +% 8 } else { end }
+    }
+
+    for k in 0..lanes {
+      nexts[group + k] = nexts[group + k] +% (u16.wrap(sizes[k]) >> 3)
+    }
   }
 
   for group in 0..batch_size by lanes {
@@ -171,27 +195,10 @@ simd fn read_scientific(
   require text.size >= window_bytes
 
   // XOR with this turns a tail such as "E+02," into the bytes 0, 0, 0, 2 and 0.
-  tail = u64(notation.letter) | (0x30_30_2b << 8) | (u64(ending) << 32)
-
-  // C's %E writes six places unless it's told otherwise, so that gets a copy with constant shifts.
-  if notation.places == 6 {
-    read_with_places(text, 6, tail, starts, edit nexts, edit row)
-  } else {
-    read_with_places(text, notation.places, tail, starts, edit nexts, edit row)
-  }
-}
-
-inline fn read_with_places(
-  text: [u8],
-  places: Places,
-  usual_tail: u64,
-  starts: Cursors,
-  edit nexts: Cursors,
-  edit row: Row,
-) {
-  require text.size >= window_bytes
-
+  usual_tail = u64(notation.letter) | (0x30_30_2b << 8) | (u64(ending) << 32)
+  places = notation.places
   tail_bits = u64(8 * (places + 2))
+  head_weight = u32(10.pow(places))
   var fractions = [u64(0); batch_size], wholes = [0; batch_size], powers = [0; batch_size]
   for group in 0..batch_size by lanes {
     (signed_low, signed_high) = load_cells(text, starts, group)
@@ -213,7 +220,7 @@ inline fn read_with_places(
       exponent = Int(((u64(u32.wrap(tail)) * (10 * 256 + 1)) >> 24) & 255)
 
       fractions[group + k] = fraction
-      wholes[group + k] = Int(head) * 10.pow(places)
+      wholes[group + k] = Int(head) * Int(head_weight)
       powers[group + k] = if is_small { -exponent - places } else { exponent - places }
       row[group + k] = if flaws != 0 { F64.nan() } else if is_negative { -1.0 } else { 1.0 }
       nexts[group + k] = starts[group + k] +% u16(places + 7) +% u16(Int(is_negative))
@@ -228,6 +235,115 @@ inline fn read_with_places(
       scale = if distance < tens.size { tens[distance & 15] } else { F64.nan() }
       digits = F64(wholes[group + k] +% joined[k]) * row[group + k]
       row[group + k] = if power < 0 { digits / scale } else { digits * scale }
+    }
+  }
+}
+
+type Quads = [u32; lanes]
+
+// Loads each cell's 16 bytes as four numbers of four bytes.
+inline fn load_quads(text: [u8], starts: Cursors, group: Group) -> [Quads; 4] {
+  require text.size >= window_bytes
+
+  // Each run of four lanes is a 4 by 4 matrix, which is transposed in two steps.
+  var cells: [Quads; 4] = [[0; lanes]; 4], pairs: [Quads; 4] = [[0; lanes]; 4]
+  for i in 0..4 {
+    for k in 0..lanes {
+      cells[i][k] = text.load_le32(Int(starts[group + k / 4 * 4 + i]) + 4 * (k % 4))
+    }
+  }
+
+  for i in 0..4 {
+    for k in 0..lanes {
+      pairs[i][k] = cells[i / 2 * 2 + k % 2][k / 4 * 4 + i % 2 * 2 + k % 4 / 2]
+    }
+  }
+
+  for i in 0..4 {
+    for k in 0..lanes {
+      cells[i][k] = pairs[k % 4 / 2 * 2 + i / 2][k / 4 * 4 + i % 2 * 2 + k % 2]
+    }
+  }
+
+  cells
+}
+
+// Turns each four digits into their number.
+inline fn join_quads(digits: Quads) -> Quads {
+  var twos = [u16(0); 2 * lanes], fours: Quads = [0; lanes]
+  for k in 0..2 * lanes { twos[k] = u16.wrap(digits[k / 2] >> (16 * (k % 2))) }
+  for k in 0..2 * lanes { twos[k] = (twos[k] *% (10 * 256 + 1)) >> 8 }
+  for k in 0..lanes {
+    fours[k] = u32.wrap(i32(i16.wrap(twos[2 * k])) *% 100 +% i32(i16.wrap(twos[2 * k + 1])))
+  }
+
+  fours
+}
+
+// Six places is what C's %E writes unless it's told otherwise. Such a cell falls into the fours
+// "1.23", "4567" and "E+02", so its lanes can be half as wide. Exponents from -06 to +09 are read.
+simd fn read_six_places(
+  text: [u8],
+  letter: u8,
+  ending: u8,
+  starts: Cursors,
+  edit nexts: Cursors,
+  edit row: Row,
+) {
+  require text.size >= window_bytes
+
+  usual_tail = u32(letter) | (0x30_30_2b << 8)
+  var heads = [u32(0); batch_size], middles = [u32(0); batch_size], powers = [u32(0); batch_size]
+  var signs = [F32(0); batch_size]
+  for group in 0..batch_size by lanes {
+    quads = load_quads(text, starts, group)
+    for k in 0..lanes {
+      is_negative = quads[0][k] & 255 == '-'
+      head = (if is_negative { (quads[0][k] >> 8) | (quads[1][k] <<% 24) } else { quads[0][k] })
+        ^ 0x3030_2e30
+      middle = (if is_negative { (quads[1][k] >> 8) | (quads[2][k] <<% 24) } else { quads[1][k] })
+        ^ 0x3030_3030
+      signed_tail = (if is_negative {
+        (quads[2][k] >> 8) | (quads[3][k] <<% 24)
+      } else {
+        quads[2][k]
+      }) ^ usual_tail
+
+      after = if is_negative { quads[3][k] >> 8 } else { quads[3][k] }
+      is_small = signed_tail & 0xff00 == u32(plus_to_minus)
+      tail = if is_small { signed_tail ^ u32(plus_to_minus) } else { signed_tail }
+      flaws = ((head +% 0x7676_7f76)
+          | head
+          | (middle +% 0x7676_7676)
+          | middle
+          | (tail +% 0x767f_7f7f)
+          | tail)
+        & 0x8080_8080
+
+      // The digits will be multiplied by 1,000 and divided by 10 to this power.
+      power = if is_small { 9 +% (tail >> 24) } else { 9 -% (tail >> 24) }
+      is_read = (flaws == 0) & (after & 255 == u32(ending)) & (power < 16)
+      heads[group + k] = ((head & 255) << 8) | (head & 0xffff_0000)
+      middles[group + k] = middle
+      powers[group + k] = power
+      signs[group + k] = if is_read {
+        if is_negative { -1000.0 } else { 1000.0 }
+      } else {
+        F32.nan()
+      }
+
+      nexts[group + k] = starts[group + k] +% if is_negative { 14 } else { 13 }
+    }
+  }
+
+  for group in 0..batch_size by lanes {
+    var high: Quads = [0; lanes], low: Quads = [0; lanes]
+    for k in 0..lanes { high[k] = heads[group + k] }
+    for k in 0..lanes { low[k] = middles[group + k] }
+    (high, low) = (join_quads(high), join_quads(low))
+    for k in 0..lanes {
+      digits = F64(i32.wrap(high[k] *% 10_000 +% low[k])) * F64(signs[group + k])
+      row[group + k] = digits / tens[Int(powers[group + k] & 15)]
     }
   }
 }

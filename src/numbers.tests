@@ -28,7 +28,9 @@ test "the usual ways to write a number aren't missed" {
     "-141.4992",
     "0.000001",
     "-1.234567E+02",
-    "1.234567E-09",
+    "1.234567E-06",
+    "9.999999e+09",
+    "1.23456E-10",
     "0.000000E+00",
     "2.5e+08",
     "-9.87654321E+23",
@@ -38,7 +40,7 @@ test "the usual ways to write a number aren't missed" {
 
 test "a cell that isn't missed is read exactly" (seed: u32) {
   var rng = random.new(seed)
-  places = if rng.chance(0.4) { 0 } else { rng.below(9) }
+  places = if rng.chance(0.4) { 0 } else if rng.chance(0.4) { 6 } else { rng.below(9) }
   style = Style.of(written.number(places, edit rng))
   cells = List.filled_by(batch_size, _ => {
     cell = written.number(places, edit rng)
