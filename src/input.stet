@@ -62,11 +62,16 @@ pub type Input {
   stream: Stream?,
 }
 
-// A piece this large stays in one core's cache.
-const usual_piece_bytes = 1 << 18
+// Handing out a piece takes some microseconds, so a large one is better. But many pieces may be in
+// memory at once if they're read ahead, as a stream's are, so those are smaller.
+pub const large_piece_bytes = 1 << 21
+pub const small_piece_bytes = 1 << 18
+
+// An unread piece is read in blocks of this size, which stay in one core's cache.
+const block_bytes = 1 << 18
 
 // Reads standard input if there's no path.
-pub fn open(path: Path?, name: Str, piece_bytes: Size = usual_piece_bytes) -> Input {
+pub fn open(path: Path?, name: Str, piece_bytes: Size) -> Input {
   found = read_to_header(path, name, piece_bytes) catch e {
     match e {
       BadLine(bad) => fail bad_line(name, bad)
@@ -97,7 +102,7 @@ fn read_to_header(path: Path?, name: Str, piece_bytes: Size) -> Input? {
     if take file is some(opened) and reader.size() is some(end) {
       input.body = Body { store: :file(opened), span: Span { start: reader.position(), end } }
     } else {
-      lines = streams.LineReader.new_batching(system.no_limit, piece_bytes)
+      lines = streams.LineReader.new_batching(system.no_limit, min(piece_bytes, small_piece_bytes))
       input.stream = Stream { reader, lines }
     }
 
@@ -124,9 +129,10 @@ const sample_count = 128
 // fall in step with a mesh. It's empty for a stream or a small file.
 pub fn Input.samples(self) -> List<Span> {
   whole = @body?.span else return []
-  if whole.end - whole.start < min_sampled_pieces * @piece_bytes { return [] }
+  piece_bytes = min(@piece_bytes, small_piece_bytes)
+  if whole.end - whole.start < min_sampled_pieces * piece_bytes { return [] }
 
-  (short, long) = (@piece_bytes.ceil_div(64), @piece_bytes.ceil_div(16))
+  (short, long) = (piece_bytes.ceil_div(64), piece_bytes.ceil_div(16))
   room = F64(whole.end - whole.start - short)
   var spans = List.filled_by(sample_count, i => {
     start = whole.start + (room * (F64(i + 1) * 0.618_033_988_75).floor_mod(1.0)).to_int_clamped()
@@ -182,6 +188,15 @@ pub fn Input.load(self, take piece: Piece, edit block: Block) {
       block.lines = body.read_lines(span, edit block.bytes) catch e { fail unreadable(e) }
     }
   }
+}
+
+// Cuts a piece into the smaller ones that are to be loaded one after another.
+pub fn Piece.blocks(take self) -> List<Piece> {
+  :unread(span) = self else return [self]
+  List.filled_by((span.end - span.start).ceil_div(block_bytes), i => {
+    start = span.start + i * block_bytes
+    :unread(Span { start, end: min(start + block_bytes, span.end) })
+  })
 }
 
 // A piece's lines, and how many points come before them in the file.

@@ -80,7 +80,15 @@ fn check(points: cli.FileOrDash, options: Check) {
   }
 
   curve = input.read_curve(options.strength.path(), options.strength.text())
-  var source = input.open(points.path(), points.text())
+
+  // To be numbered, the points of the margins are read ahead.
+  piece_bytes = if options.margins is none {
+    input.large_piece_bytes
+  } else {
+    input.small_piece_bytes
+  }
+
+  var source = input.open(points.path(), points.text(), piece_bytes)
   settings = scan.Settings {
     strengths: strength.Lookup(curve),
     load: options.load,

@@ -23,6 +23,7 @@ pub data Part { tally: Tally, has_positions: Bool, view: View, plane: Plane? }
 
 // What a core keeps from one piece to the next.
 type Worker {
+  has_positions: Bool,
   block: Block = Block {},
   scanner: Scanner,
   printer: Printer? = none,
@@ -44,21 +45,23 @@ type Shared {
   certain: Guess? = none,
 }
 
-locked port Crew = Shared { check_out, check_in, dismiss, reassemble }
+locked port Crew = Shared { check_out, check_in, report, dismiss, reassemble }
 
-fn Shared.check_out(edit self) -> (Worker, Guess?) {
-  worker = @idle.pop() else Worker {
+fn Shared.check_out(edit self) -> Worker {
+  @idle.pop() else Worker {
+    has_positions: @header.has_positions(),
     scanner: Scanner(@header),
     painter: Painter(@wants_picture),
     plane: if @wants_picture { Plane() } else { none },
   }
-
-  (worker, @certain else if @is_guessing { @outline.guess(@along) } else { none })
 }
 
-fn Shared.check_in(edit self, take worker: Worker, seen: Bounds) {
-  @idle.push(worker)
+fn Shared.check_in(edit self, take worker: Worker) { @idle.push(worker) }
+
+// Adds the bounds of some points, and returns the latest guess at the whole part's.
+fn Shared.report(edit self, seen: Bounds) -> Guess? {
   @outline.add(seen)
+  @certain else if @is_guessing { @outline.guess(@along) } else { none }
 }
 
 fn Shared.dismiss(edit self) -> (List<Worker>, Bounds) {
@@ -71,7 +74,7 @@ fn Shared.reassemble(edit self, take workers: List<Worker>, certain: Guess) {
 }
 
 // The points of a piece are only counted ahead if their margins are wanted.
-data Job { index: Size, piece: Piece, points_before: Size? }
+data Job { index: Size, blocks: List<Piece>, points_before: Size? }
 
 // It stops after `limit` pieces.
 type Jobs { pieces: Pieces, wants_margins: Bool, limit: Size?, count: Size = 0 }
@@ -82,11 +85,11 @@ fn Jobs.next(edit self, source: Input) -> Job? {
 
   @count += 1
   if not @wants_margins {
-    return Job { index, piece: try @pieces.next(), points_before: none }
+    return Job { index, blocks: (try @pieces.next()).blocks(), points_before: none }
   }
 
   Numbered { block, points_before } = try source.next_numbered(edit @pieces)
-  Job { index, piece: :read(block), points_before }
+  Job { index, blocks: [:read(block)], points_before }
 }
 
 // The marks of points that have no positions, whose places depend on how many there are in all.
@@ -97,60 +100,78 @@ data Found {
   line_count: Int = 0,
   bad_line: BadLine? = none,
   tally: Tally = Tally(),
-  bounds: Bounds = Bounds {},
   margins: List<u8> = [],
   unplaced: Unplaced = Unplaced {},
 }
 
-fn Worker.scan(
+// Works on a batch that has just been read.
+fn Worker.add_batch(
   edit self,
+  job: Job,
   settings: Settings,
-  has_positions: Bool,
-  index: Size,
-  points_before: Size?,
-) -> Found {
-  var batch = Findings {}, found = Found {}, marks = Marks {}
-  coldest = settings.strengths.curve.coldest().temperature
-  while @scanner.read_batch(@block.bytes, edit @block.lines, edit batch.points) {
-    batch.assess(settings.strengths)
-    start = found.tally.points
-    found.tally.add(batch, settings.load, coldest, edit marks.shades)
-    if points_before is some(before) {
-      if @printer is none { @printer = Printer(has_positions, settings.load) }
-      if edit @printer is some(printer) {
-        printer.add_rows(batch, marks.shades, before + start, edit found.margins)
-      }
-    }
-
-    if edit @plane is some(plane) {
-      plane.add(batch, marks.shades, settings.load)
-      panels.find_bands(batch, settings.load, edit marks.bands)
-    }
-
-    count = batch.points.count
-    if has_positions {
-      found.bounds.add(batch.points.position)
-      @painter.add(index, batch.points.position, marks, count)
-    } else {
-      found.unplaced.shades.extend(marks.shades[..count])
-      if settings.wants_picture { found.unplaced.bands.extend(marks.bands[..count]) }
+  edit batch: Findings,
+  edit found: Found,
+) {
+  var marks = Marks {}
+  start = found.tally.points
+  batch.assess(settings.strengths)
+  found.tally.add(
+    batch,
+    settings.load,
+    settings.strengths.curve.coldest().temperature,
+    edit marks.shades,
+  )
+  if job.points_before is some(before) {
+    if @printer is none { @printer = Printer(@has_positions, settings.load) }
+    if edit @printer is some(printer) {
+      printer.add_rows(batch, marks.shades, before + start, edit found.margins)
     }
   }
 
-  found.line_count = @block.lines.number - 1
+  if edit @plane is some(plane) {
+    plane.add(batch, marks.shades, settings.load)
+    panels.find_bands(batch, settings.load, edit marks.bands)
+  }
+
+  count = batch.points.count
+  if @has_positions {
+    @painter.add(job.index, batch.points.position, marks, count)
+  } else {
+    found.unplaced.shades.extend(marks.shades[..count])
+    if settings.wants_picture { found.unplaced.bands.extend(marks.bands[..count]) }
+  }
+}
+
+fn Worker.report(edit self, seen: Bounds) {
+  if Crew.report(seen) is some(guess) { @painter.follow(guess) }
+}
+
+fn Worker.run(edit self, source: Input, take job: Job, settings: Settings) -> Found {
+  var batch = Findings {}, found = Found {}
+  @report(Bounds {})
+  for piece in take replace(edit job.blocks, []) {
+    source.load(piece, edit @block)
+    var seen = Bounds {}
+    {
+      while @scanner.read_batch(@block.bytes, edit @block.lines, edit batch.points) {
+        seen.add(batch.points.position)
+        @add_batch(job, settings, edit batch, edit found)
+      }
+    } catch bad {
+      return Found { bad_line: BadLine { ..bad, number: found.line_count + bad.number } }
+    }
+
+    found.line_count += @block.lines.number - 1
+    @report(seen)
+  }
+
   found
 }
 
 fn run_job(source: Input, take job: Job, settings: Settings) -> Found {
-  var (worker, guess) = Crew.check_out()
-  if guess is some(latest) { worker.painter.follow(latest) }
-  source.load(take job.piece, edit worker.block)
-  has_positions = source.header.has_positions()
-  found = worker.scan(settings, has_positions, job.index, job.points_before) catch bad {
-    Found { bad_line: bad }
-  }
-
-  Crew.check_in(worker, found.bounds)
+  var worker = Crew.check_out()
+  found = worker.run(source, job, settings)
+  Crew.check_in(worker)
   found
 }
 

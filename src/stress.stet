@@ -55,6 +55,19 @@ pub inline fn Batch.get(self, lane: Size) -> Stress {
   }
 }
 
+// What the solver passes from one of its loops to the next. Keeping it saves clearing it.
+pub type Scratch {
+  shape: Batch = Batch {},
+  means: Row = zeros,
+  units: Row = zeros,
+  radii: Row = zeros,
+  determinants: Row = zeros,
+  roots: Row = zeros,
+  factors: Row = zeros,
+}
+
+pub fn Scratch.new() -> Scratch { Scratch {} }
+
 pub data Solved {
   greatest: Row = zeros,
   least: Row = zeros,
@@ -77,63 +90,65 @@ const third = 1.0 / 3.0
 
 // Solves every lane. Each loop ends soon after a division or a square root, so that the processor
 // gets on with other lanes while it waits for one.
-pub simd fn Batch.solve(self, edit solved: Solved) {
-  var shape = Batch {}, means = zeros, units = zeros, factors = zeros
+pub simd fn Batch.solve(self, edit solved: Solved, edit work: Scratch) {
   for k in 0..batch_size {
     // Working in quarters keeps the sums and differences of any finite stresses finite.
     quarter = @get(k).times(0.25)
     deviator = quarter.deviator()
-    means[k] = (quarter.xx + quarter.yy + quarter.zz) * third
-    shape.set(k, deviator)
+    work.means[k] = (quarter.xx + quarter.yy + quarter.zz) * third
+    work.shape.set(k, deviator)
 
     // Dividing by the largest component first keeps the squares from overflowing or vanishing.
-    units[k] = larger(deviator.largest_component(), F64.smallest_normal())
-    factors[k] = 1.0 / units[k]
-  }
-
-  var radii = zeros
-  for k in 0..batch_size {
-    scaled = shape.get(k).times(factors[k])
-    shape.set(k, scaled)
-    radii[k] = (scaled.sum_of_squares() * (1.0 / 6.0)).sqrt()
+    work.units[k] = larger(deviator.largest_component(), F64.smallest_normal())
+    work.factors[k] = 1.0 / work.units[k]
   }
 
   for k in 0..batch_size {
-    factors[k] = if radii[k] > 0.0 { 1.0 / radii[k] } else { 0.0 }
+    scaled = work.shape.get(k).times(work.factors[k])
+    work.shape.set(k, scaled)
+    work.radii[k] = (scaled.sum_of_squares() * (1.0 / 6.0)).sqrt()
+  }
+
+  for k in 0..batch_size {
+    work.factors[k] = if work.radii[k] > 0.0 { 1.0 / work.radii[k] } else { 0.0 }
   }
 
   // Each shape now gets a trace of 0 and squares that add up to 6. Its eigenvalues are then the
   // roots of t³ - 3t = determinant.
-  var determinants = zeros, roots = zeros
   for k in 0..batch_size {
-    scaled = shape.get(k).times(factors[k])
-    shape.set(k, scaled)
-    determinants[k] = scaled.determinant()
+    scaled = work.shape.get(k).times(work.factors[k])
+    work.shape.set(k, scaled)
+    work.determinants[k] = scaled.determinant()
   }
 
   // The textbook formula, with an arc cosine, loses half its digits when two roots meet, as they do
   // in a simple pull. So this takes only the lone root from the cubic, which is the one furthest
   // from the others, and measures the gap between the other two on the tensor itself.
-  for k in 0..batch_size { roots[k] = rough_root(determinants[k].abs()) }
-  for k in 0..batch_size { roots[k] = newton_step(roots[k], determinants[k].abs()) }
+  for k in 0..batch_size { work.roots[k] = rough_root(work.determinants[k].abs()) }
   for k in 0..batch_size {
-    root = newton_step(roots[k], determinants[k].abs())
-    roots[k] = if determinants[k] < 0.0 { -root } else { root }
-  }
-
-  for k in 0..batch_size { factors[k] = -0.5 * roots[k] / (roots[k] * roots[k] - 1.0) }
-
-  var gaps = zeros
-  for k in 0..batch_size {
-    gaps[k] = shape.get(k).without_axis(roots[k], factors[k]).sum_of_squares()
+    work.roots[k] = newton_step(work.roots[k], work.determinants[k].abs())
   }
 
   for k in 0..batch_size {
-    (lone, middle, half_gap) = (roots[k], -0.5 * roots[k], (0.5 * gaps[k]).sqrt())
+    root = newton_step(work.roots[k], work.determinants[k].abs())
+    work.roots[k] = if work.determinants[k] < 0.0 { -root } else { root }
+  }
+
+  for k in 0..batch_size {
+    work.factors[k] = -0.5 * work.roots[k] / (work.roots[k] * work.roots[k] - 1.0)
+  }
+
+  for k in 0..batch_size {
+    work.factors[k] =
+      work.shape.get(k).without_axis(work.roots[k], work.factors[k]).sum_of_squares()
+  }
+
+  for k in 0..batch_size {
+    (lone, middle, half_gap) = (work.roots[k], -0.5 * work.roots[k], (0.5 * work.factors[k]).sqrt())
     (high, low) = (larger(lone, middle + half_gap), smaller(lone, middle - half_gap))
-    size = radii[k] * units[k]
-    solved.greatest[k] = 4.0 * (means[k] + high * size)
-    solved.least[k] = 4.0 * (means[k] + low * size)
+    size = work.radii[k] * work.units[k]
+    solved.greatest[k] = 4.0 * (work.means[k] + high * size)
+    solved.least[k] = 4.0 * (work.means[k] + low * size)
     solved.spread[k] = 4.0 * (high - low) * size
     solved.von_mises[k] = 12.0 * size
   }

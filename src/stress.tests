@@ -5,9 +5,9 @@ import ./plain { along_axes }
 const tolerance = 1e-13
 
 fn solve_all(stresses: [Stress]) -> List<Invariants> {
-  var batch = Batch(), solved = Solved {}
+  var batch = Batch(), solved = Solved {}, scratch = Scratch()
   for lane, stress in stresses { batch.set(lane, stress) }
-  batch.solve(edit solved)
+  batch.solve(edit solved, edit scratch)
   List.filled_by(stresses.size, lane => solved.get(lane))
 }
 

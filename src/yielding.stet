@@ -106,6 +106,7 @@ inline fn yield_load(theory: Theory, found: Invariants, strength: F64) -> F64 {
 pub data Findings {
   points: Points = Points {},
   solved: stress.Solved = stress.Solved {},
+  scratch: stress.Scratch = stress.Scratch(),
 
   // Where the strength data ends.
   hottest: F64 = 0.0,
@@ -170,6 +171,6 @@ pub fn Findings.assess(edit self, strengths: Lookup) {
 
   @hottest = strengths.curve.hottest().temperature
   strengths.at_each(@points.temperature, edit @strength)
-  @points.stresses.solve(edit @solved)
+  @points.stresses.solve(edit @solved, edit @scratch)
   compare(@solved, @strength, edit @yield_loads)
 }
