@@ -65,7 +65,7 @@ pub type Input {
 // Handing out a piece takes some microseconds, so a large one is better. But many pieces may be in
 // memory at once if they're read ahead, as a stream's are, so those are smaller.
 pub const large_piece_bytes = 1 << 21
-pub const small_piece_bytes = 1 << 18
+pub const small_piece_bytes = 1 << 17
 
 // An unread piece is read in blocks of this size, which stay in one core's cache.
 const block_bytes = 1 << 18
@@ -122,7 +122,7 @@ pub fn Input.keep(edit self) {
 }
 
 // A file with fewer pieces isn't worth sampling.
-const min_sampled_pieces = 16
+const min_sampled_pieces = 32
 const sample_count = 128
 
 // Returns both ends of the file, and short spans that are spread through it unevenly, so as not to
@@ -132,7 +132,7 @@ pub fn Input.samples(self) -> List<Span> {
   piece_bytes = min(@piece_bytes, small_piece_bytes)
   if whole.end - whole.start < min_sampled_pieces * piece_bytes { return [] }
 
-  (short, long) = (piece_bytes.ceil_div(64), piece_bytes.ceil_div(16))
+  (short, long) = (piece_bytes.ceil_div(32), piece_bytes.ceil_div(8))
   room = F64(whole.end - whole.start - short)
   var spans = List.filled_by(sample_count, i => {
     start = whole.start + (room * (F64(i + 1) * 0.618_033_988_75).floor_mod(1.0)).to_int_clamped()
@@ -203,8 +203,8 @@ pub fn Piece.blocks(take self) -> List<Piece> {
 pub data Numbered { block: Block, points_before: Size }
 
 // Reads the next piece and counts its points, so that they can be numbered before they're parsed.
-pub fn Input.next_numbered(self, edit pieces: Pieces) -> Numbered? {
-  var block = Block {}
+pub fn Input.next_numbered(self, edit pieces: Pieces, take buffer: List<u8> = []) -> Numbered? {
+  var block = Block { bytes: buffer }
   @load(try pieces.next(), edit block)
   points_before = pieces.counted
   pieces.counted += rows.count_points(block.bytes, block.lines)

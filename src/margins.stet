@@ -1,6 +1,8 @@
 // Every point's margins, as CSV.
 import arrays
-import ./printing { Column, max_cell_bytes, shown_digits }
+import hint
+import ./printing { Column, Precision, max_cell_bytes }
+import ./lanes
 import ./stress { Row, batch_size }
 import ./summary { Shades, Verdict }
 import ./yielding { Findings, Load, Theory }
@@ -17,19 +19,35 @@ pub fn header(has_positions: Bool) -> Text {
 data Ending { text: [u8; 32], size: Int where 0 <= it <= 32 }
 
 fn ending(verdict: Verdict) -> Ending {
-  text = Theory.all.map(theory => verdict.status(theory).name).join(",") + "\n"
+  text = Theory.all.map(theory => ",{verdict.status(theory).name}").join("") + "\n"
   Ending { text: arrays.filled_by(i => text.get(i) else 0), size: text.size }
 }
 
 const endings: List<Ending> = Verdict.all.map(verdict => ending(verdict))
 
+const max_columns = 11
+const max_row_bytes = max_columns * max_cell_bytes + 32
+
 // Turns batches into rows. It has a column for each of a row's numbers, in the header's order.
 pub type Printer { has_positions: Bool, load: Load, columns: List<Column> }
 
 pub fn Printer.new(has_positions: Bool, load: Load) -> Printer {
-  given = List.filled(if has_positions { 5 } else { 2 }, Column(:exact))
-  Printer { has_positions, load, columns: given + List.filled(6, Column(:rounded)) }
+  Printer {
+    has_positions,
+    load,
+    columns: List.filled(if has_positions { max_columns } else { max_columns - 3 }, Column()),
+  }
 }
+
+// The last six columns are results, and the others are as they were read.
+inline fn Printer.precision(self, index: Size) -> Precision {
+  if index < @columns.size - 6 { :exact } else { :rounded }
+}
+
+// Rows of text, at the start of a buffer that may have been used before.
+pub data Rows { buffer: List<u8> = [], size: Size = 0 }
+
+pub fn Rows.text(self) -> [u8] { @buffer[..@size] }
 
 simd fn number_points(points_before: Size, edit numbers: Row) {
   for k in 0..batch_size { numbers[k] = F64(points_before + 1 + k) }
@@ -39,9 +57,20 @@ simd fn remove_noise(stresses: Row, others: Row, edit shown: Row) {
   for k in 0..batch_size { shown[k] = yielding.without_noise(stresses[k], others[k]) }
 }
 
+// Adding a whole half would round this very number up.
+const nearly_half = 0.499_999_999_999_999_94
+
+// Each margin is rounded to nine places, so that one near 0 doesn't show the solver's errors.
 simd fn find_margins(yield_loads: Row, load: Load, edit shown: Row) {
   for k in 0..batch_size {
-    shown[k] = yielding.margin(yield_loads[k], load).round_to(shown_digits)
+    billionths = yielding.margin(yield_loads[k], load) * 1e9
+    shown[k] =
+      (billionths + if billionths < 0.0 { -nearly_half } else { nearly_half }).trunc() / 1e9
+  }
+
+  // That's what `round_to` does, but for numbers so large that they have no such digits.
+  if lanes.least(k => if shown[k] >= 1e6 { 0.0 } else { 1.0 }) == 0.0 {
+    for k in 0..batch_size { shown[k] = yielding.margin(yield_loads[k], load).round_to(9) }
   }
 }
 
@@ -67,10 +96,10 @@ pub fn Printer.add_rows(
   batch: Findings,
   verdicts: Shades,
   points_before: Size,
-  edit text: List<u8>,
+  edit rows: Rows,
 ) {
   @fill_columns(batch, points_before)
-  for edit column in @columns { column.print() }
+  for i in 0..@columns.size { @columns[i].print(@precision(i), i == 0) }
 
   // An unknown point has no strength or margins.
   for lane in 0..batch.points.count {
@@ -79,14 +108,59 @@ pub fn Printer.add_rows(
     }
   }
 
-  var at = text.size
-  text.grow_by(batch.points.count * (@columns.size * max_cell_bytes + 32), 0)
-  for lane in 0..batch.points.count {
-    for column in @columns { at = column.write(lane, edit text, at) }
-    statuses = endings[verdicts[lane] - 1]
-    text[at..at + 32].copy_from(statuses.text)
-    at += statuses.size
+  rows.buffer.grow_to(rows.size + batch.points.count * max_row_bytes, 0)
+  rows.size = @write_rows(verdicts[..batch.points.count], edit rows.buffer, rows.size)
+}
+
+fn Printer.write_rows(self, verdicts: [u8], edit text: [u8], start: Size) -> Size {
+  require verdicts.size <= batch_size
+
+  var at = start
+  for lane, shade in verdicts {
+    edit row = text[at..at + max_row_bytes]
+
+    // A row of quick cells is under 256 bytes long, and one with a missed cell is written again.
+    var quick_size: u8 = 0, flags: u8 = 0
+    for column in @columns {
+      cell_size = column.write(lane, edit row[quick_size..])
+      quick_size = quick_size +% cell_size
+      flags |= cell_size
+    }
+
+    size = if flags & printing.missed == 0 {
+      Int(quick_size)
+    } else {
+      @write_slowly(lane, edit row)
+    }
+
+    statuses = endings[shade - 1]
+    row[size..size + 32].copy_from(statuses.text)
+    at += size + statuses.size
   }
 
-  text.truncate(at)
+  at
+}
+
+// Writes a lane's numbers, and returns their size.
+fn Printer.write_slowly(self, lane: Size, edit row: [u8]) -> Size {
+  hint.no_inline()
+  var size = 0
+  for i, column in @columns {
+    cell_size = column.write(lane, edit row[size..])
+    if cell_size != printing.missed {
+      size += cell_size
+      continue
+    }
+
+    if i > 0 {
+      row[size] = ','
+      size += 1
+    }
+
+    plain = printing.plain_text(column.numbers[lane], @precision(i))
+    row[size..size + plain.size].copy_from(plain)
+    size += plain.size
+  }
+
+  size
 }

@@ -2,7 +2,6 @@
 //
 // A lane's text is built in two words, with the first byte lowest.
 import arrays
-import hint
 import ./digits
 import ./stress { Row, batch_size }
 import ./words { shifted_down, shifted_up, zero_digits }
@@ -15,66 +14,55 @@ pub type Precision = exact | rounded
 
 type Words = [u64; batch_size]
 
-// A column of numbers, and the text of each. A size of `missed` leaves a lane to `plain_text`.
-pub type Column {
-  pub numbers: Row = stress.zeros,
-  precision: Precision,
-  low: Words = [0; batch_size],
-  high: Words = [0; batch_size],
-  sizes: Words = [0; batch_size],
-}
+// Two words for each lane, with up to 15 bytes of text, and their number in the last byte.
+type Cells = [u64; 2 * batch_size]
 
-const missed: u64 = 99
+// This size leaves a number to `plain_text`.
+pub const missed: u8 = 0x80
 
-// No cell is longer than this, with its comma.
-pub const max_cell_bytes = "-0.0000012345678901234567,".size
+// A column of numbers, and the text of each. It holds only rows, so that in a list they stay lined
+// up with the cache.
+pub type Column { pub numbers: Row = stress.zeros, cells: Cells = [0; 2 * batch_size] }
 
-pub fn Column.new(precision: Precision) -> Column { Column { precision } }
+// No number is longer than this, with its comma.
+pub const max_cell_bytes = ",-0.0000012345678901234567".size
 
-fn plain_text(x: F64, precision: Precision) -> Text {
-  hint.no_inline()
+pub fn Column.new() -> Column { Column {} }
+
+pub fn plain_text(x: F64, precision: Precision) -> Text {
   match precision {
     :exact => "{x}"
     :rounded => "{digits.nearest(x, shown_digits)}"
   }
 }
 
-// Makes the text of each number.
-pub fn Column.print(edit self) {
-  var places = [0; batch_size], all_digits = stress.zeros
-  find_digits(@numbers, @precision, edit places, edit all_digits)
-  spell(@numbers, places, all_digits, edit @low, edit @high, edit @sizes)
+// Makes the text of each number, which starts with a comma unless the column is a row's first.
+pub fn Column.print(edit self, precision: Precision, is_first: Bool) {
+  spell(@numbers, precision, if is_first { 0 } else { ',' }, edit @cells)
 }
 
-pub fn Column.leave_empty(edit self, lane: Size) { @sizes[lane] = 0 }
+pub fn Column.leave_empty(edit self, lane: Size) {
+  @cells[2 * lane] = ','
+  @cells[2 * lane + 1] = 1 << 56
+}
 
-// Writes a lane's text and a comma at `at`, and returns where they end. It may overwrite more.
-pub inline fn Column.write(self, lane: Size, edit text: [u8], at: Size) -> Size {
-  require lane < batch_size, at + max_cell_bytes <= text.size
+// Writes 16 bytes that start with a lane's text, and returns its size, or `missed`.
+pub inline fn Column.write(self, lane: Size, edit text: [u8]) -> u8 {
+  require lane < batch_size, text.size >= 16
 
-  var size = Int(@sizes[lane])
-  if size <= 16 {
-    text.store_le64(at, @low[lane])
-    text.store_le64(at + 8, @high[lane])
-  } else {
-    hint.cold_path()
-    plain = plain_text(@numbers[lane], @precision)
-    size = plain.size
-    text[at..at + size].copy_from(plain)
-  }
-
-  text[at + size] = ','
-  at + size + 1
+  text.store_le64(0, @cells[2 * lane])
+  text.store_le64(8, @cells[2 * lane + 1])
+  u8(@cells[2 * lane + 1] >> 56)
 }
 
 // Item i of these tables is for the numbers whose nine digits have i places after the point. So
-// it's 0 for 123456789, 8 for 1.23456789 and 13 for 0.0000123456789.
-const max_places = 13
-const tens = [1.0, 1e1, 1e2, 1e3, 1e4, 1e5, 1e6, 1e7, 1e8, 1e9, 1e10, 1e11, 1e12, 1e13, 0.0, 0.0]
-const lowest = [1e8, 1e7, 1e6, 1e5, 1e4, 1e3, 1e2, 1e1, 1.0, 1e-1, 1e-2, 1e-3, 1e-4, 1e-5, 0.0, 0.0]
+// it's 0 for 123456789, 8 for 1.23456789 and 12 for 0.000123456789.
+const max_places = 12
+const tens = [1.0, 1e1, 1e2, 1e3, 1e4, 1e5, 1e6, 1e7, 1e8, 1e9, 1e10, 1e11, 1e12, 0.0, 0.0, 0.0]
+const lowest = [1e8, 1e7, 1e6, 1e5, 1e4, 1e3, 1e2, 1e1, 1.0, 1e-1, 1e-2, 1e-3, 1e-4, 0.0, 0.0, 0.0]
 
 // Gives each number's first nine digits as a whole number, or -1 if it's missed.
-simd fn find_digits(
+inline fn find_digits(
   numbers: Row,
   precision: Precision,
   edit places: [Int; batch_size],
@@ -110,13 +98,15 @@ simd fn find_digits(
 
 const lanes = 16
 
-// Splits numbers of eight digits into a byte for each, by halving them three times.
-inline fn split_digits(eights: [u32; lanes]) -> [u64; lanes] {
-  var bytes = [u64(0); lanes], fours = [u32(0); 2 * lanes], twos = [u16(0); 4 * lanes]
-  for k in 0..lanes {
-    bytes[k] = u64(eights[k] / 10_000) | (u64(eights[k] % 10_000) << 32)
-  }
+// These are exact for a number of nine digits, and take one multiplication each.
+inline fn split_last_four(n: u64) -> (u64, u64) {
+  high = (u64(u32.wrap(n)) * 3_518_437_209) >> 45
+  (high, n -% u64(u32.wrap(high)) * 10_000)
+}
 
+// Splits each word's two numbers of four digits into a byte for each digit.
+inline fn split_digits(take bytes: [u64; lanes]) -> [u64; lanes] {
+  var fours = [u32(0); 2 * lanes], twos = [u16(0); 4 * lanes]
   for k in 0..2 * lanes { fours[k] = u32.wrap(bytes[k / 2] >> (32 * (k % 2))) }
   for k in 0..2 * lanes {
     hundreds = (fours[k] *% 5243) >> 19
@@ -129,8 +119,9 @@ inline fn split_digits(eights: [u32; lanes]) -> [u64; lanes] {
     twos[k] = ten | ((twos[k] -% 10 *% ten) <<% 8)
   }
 
-  for k in 0..2 * lanes { fours[k] = u32(twos[2 * k]) | (u32(twos[2 * k + 1]) << 16) }
-  for k in 0..lanes { bytes[k] = u64(fours[2 * k]) | (u64(fours[2 * k + 1]) << 32) }
+  var split = [u8(0); 8 * lanes]
+  for k in 0..8 * lanes { split[k] = u8.wrap(twos[k / 2] >> (8 * (k % 2))) }
+  for k in 0..lanes { bytes[k] = split.load_le64(8 * k) }
   bytes
 }
 
@@ -148,48 +139,63 @@ const whole_bits: [u64; 16] = arrays.filled_by(i => u64(8 * max(8 - i, 0)))
 // Where the point goes among those digits. A number below 1 already has it in its lead.
 const point_bits: [u64; 16] = arrays.filled_by(i => if i > 8 { 64 } else { whole_bits[i] })
 
-simd fn spell(
-  numbers: Row,
-  places: [Int; batch_size],
-  all_digits: Row,
-  edit low: Words,
-  edit high: Words,
-  edit sizes: Words,
-) {
-  // First put the first digit in `low`, and the other eight in `high`.
+simd fn spell(numbers: Row, precision: Precision, separator: u64, edit cells: Cells) {
+  var places = [0; batch_size], all_digits = [0.0; batch_size]
+  find_digits(numbers, precision, edit places, edit all_digits)
+
+  // The head runs up to the first digit, and the rest is the other eight.
+  var heads: Words = [0; batch_size]
+  var head_bits: Words = [0; batch_size]
+  var rests: Words = [0; batch_size]
+  separator_bits: u64 = if separator == 0 { 0 } else { 8 }
   for group in 0..batch_size by lanes {
-    var nines = [u32(0); lanes], eights = [u32(0); lanes]
+    var fours = [u64(0); lanes]
     for k in 0..lanes {
-      nines[k] = u32(all_digits[group + k].to_int_clamped(0, 999_999_999))
+      (five, last) = split_last_four(u64(all_digits[group + k].to_int_clamped(0, 999_999_999)))
+      (first, middle) = split_last_four(five)
+      fours[k] = middle | (last <<% 32)
+
+      i = places[group + k] & 15
+      unsigned = leads[i] | shifted_up(first, lead_bits[i])
+      is_negative = numbers[group + k] < 0.0
+      signed = if is_negative { (unsigned <<% 8) | '-' } else { unsigned }
+      heads[group + k] = shifted_up(signed, separator_bits) | separator
+      head_bits[group + k] = lead_bits[i] +% separator_bits +% if is_negative { 16 } else { 8 }
     }
 
-    for k in 0..lanes { eights[k] = nines[k] % 100_000_000 }
-    for k in 0..lanes { low[group + k] = u64(nines[k] / 100_000_000) }
-    split = split_digits(eights)
-    for k in 0..lanes { high[group + k] = split[k] }
+    split = split_digits(fours)
+    for k in 0..lanes { rests[group + k] = split[k] }
   }
 
-  for k in 0..batch_size {
-    i = places[k] & 15
-    unsigned = leads[i] | shifted_up(low[k], lead_bits[i])
-    head = if numbers[k] < 0.0 { (unsigned <<% 8) | '-' } else { unsigned }
-    head_bits = lead_bits[i] +% if numbers[k] < 0.0 { 16 } else { 8 }
+  for group in 0..batch_size by 8 {
+    var low = [u64(0); 8], high = [u64(0); 8], both = [u64(0); 16]
+    for k in 0..8 {
+      (i, before) = (places[group + k] & 15, head_bits[group + k])
 
-    // The point pushes the last digit out of the word.
-    rest = high[k] | zero_digits
-    after_point = shifted_up(u64.max_value(), point_bits[i])
-    body = (rest & ~after_point) | ((rest & after_point) <<% 8) | shifted_up(0x2e, point_bits[i])
-    low[k] = head | shifted_up(body, head_bits)
+      // The point pushes the last digit out of the word.
+      rest = rests[group + k] | zero_digits
+      after_point = shifted_up(u64.max_value(), point_bits[i])
+      body = (rest & ~after_point) | ((rest & after_point) <<% 8) | shifted_up(0x2e, point_bits[i])
+      low[k] = heads[group + k] | shifted_up(body, before)
 
-    // Zeros at the end of the fraction are left out, and so is a point with nothing after it.
-    used_bits = (71 -% u64(high[k].leading_zeros())) & ~7
-    body_bits = if used_bits > point_bits[i] {
-      used_bits +% 8
-    } else {
-      max(used_bits, whole_bits[i])
+      // Zeros at the end of the fraction are left out, and so is a point with nothing after it.
+      used_bits = (71 -% u64(rests[group + k].leading_zeros())) & ~7
+      bits = before
+        +% if used_bits > point_bits[i] { used_bits +% 8 } else { max(used_bits, whole_bits[i]) }
+      size = if (all_digits[group + k] < 0.0) | (bits > 8 * 15) {
+        u64(missed) << 56
+      } else {
+        bits <<% 53
+      }
+
+      overflow = shifted_down(body, 64 -% before) | shifted_up(rest >> 56, before)
+      high[k] = (overflow & 0xff_ffff_ffff_ffff) | size
     }
 
-    high[k] = shifted_down(body, 64 -% head_bits) | shifted_up(rest >> 56, head_bits)
-    sizes[k] = if all_digits[k] < 0.0 { missed } else { (head_bits +% body_bits) >> 3 }
+    for k in 0..16 {
+      both[k] = if k % 2 == 0 { low[k / 2] } else { high[k / 2] }
+    }
+
+    for k in 0..16 { cells[2 * group + k] = both[k] }
   }
 }

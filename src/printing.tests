@@ -1,27 +1,33 @@
 import random
 
-fn printed(numbers: [F64], precision: Precision) -> Column {
-  var column = Column(precision)
+fn printed(numbers: [F64], precision: Precision, is_first: Bool = false) -> Column {
+  var column = Column()
   column.numbers[..numbers.size].copy_from(numbers)
-  column.print()
+  column.print(precision, is_first)
   column
 }
 
 fn expect_plain_text(numbers: [F64]) {
   for precision in Precision.all {
-    column = printed(numbers, precision)
-    for lane, x in numbers {
-      var text = [u8(0); max_cell_bytes]
-      end = column.write(lane, edit text, 0)
-      expect text[..end].utf8() == "{plain_text(x, precision)},"
+    for is_first in [false, true] {
+      column = printed(numbers, precision, is_first)
+      for lane, x in numbers {
+        expected = (if is_first { "" } else { "," }) + plain_text(x, precision)
+        var text = [u8(0); 16]
+        size = column.write(lane, edit text)
+        expect expected.size <= max_cell_bytes
+        expect size == missed or text[..size].utf8() == expected
+      }
     }
   }
 }
 
 test "ordinary numbers aren't missed" {
-  numbers = [0.0, -0.0, 1.0, -250.0, 0.25, 141.556279, -0.0000123456789, 999_999_999.0, 1e-5]
+  numbers = [0.0, -0.0, 1.0, -250.0, 0.25, 141.556279, -0.00123456789, 999_999_999.0, 1e-4]
   expect_plain_text(numbers)
-  expect not printed(numbers, each(Precision.all)).sizes.has(missed)
+  column = printed(numbers, each(Precision.all))
+  var text = [u8(0); 16]
+  for lane in 0..numbers.size { expect column.write(lane, edit text) != missed }
 }
 
 test "numbers on the edge of a rule" {

@@ -5,7 +5,7 @@ import io
 import parallel
 import ./input { BadInput, Block, Input, Numbered, Piece, Pieces }
 import ./maps { Axis, Bounds, View }
-import ./margins { Printer }
+import ./margins { Printer, Rows }
 import ./outline { Guess, Outline }
 import ./painter { Marks, Painter }
 import ./panels { Plane }
@@ -38,6 +38,7 @@ type Shared {
   along: Axis?,
   wants_picture: Bool,
   idle: List<Worker> = [],
+  spare_buffers: List<List<u8>> = [],
   outline: Outline,
 
   // A stream can't be read again, so nothing is guessed about it.
@@ -45,7 +46,15 @@ type Shared {
   certain: Guess? = none,
 }
 
-locked port Crew = Shared { check_out, check_in, report, dismiss, reassemble }
+locked port Crew = Shared {
+  check_out,
+  check_in,
+  report,
+  spare_buffer,
+  recycle,
+  dismiss,
+  reassemble,
+}
 
 fn Shared.check_out(edit self) -> Worker {
   @idle.pop() else Worker {
@@ -63,6 +72,11 @@ fn Shared.report(edit self, seen: Bounds) -> Guess? {
   @outline.add(seen)
   @certain else if @is_guessing { @outline.guess(@along) } else { none }
 }
+
+// Reusing the margins' buffers saves clearing and growing them.
+fn Shared.spare_buffer(edit self) -> List<u8> { @spare_buffers.pop() else [] }
+
+fn Shared.recycle(edit self, take buffer: List<u8>) { @spare_buffers.push(buffer) }
 
 fn Shared.dismiss(edit self) -> (List<Worker>, Bounds) {
   (replace(edit @idle, []), @outline.known())
@@ -88,7 +102,7 @@ fn Jobs.next(edit self, source: Input) -> Job? {
     return Job { index, blocks: (try @pieces.next()).blocks(), points_before: none }
   }
 
-  Numbered { block, points_before } = try source.next_numbered(edit @pieces)
+  Numbered { block, points_before } = try source.next_numbered(edit @pieces, Crew.spare_buffer())
   Job { index, blocks: [:read(block)], points_before }
 }
 
@@ -100,7 +114,7 @@ data Found {
   line_count: Int = 0,
   bad_line: BadLine? = none,
   tally: Tally = Tally(),
-  margins: List<u8> = [],
+  margins: Rows = Rows {},
   unplaced: Unplaced = Unplaced {},
 }
 
@@ -148,6 +162,7 @@ fn Worker.report(edit self, seen: Bounds) {
 
 fn Worker.run(edit self, source: Input, take job: Job, settings: Settings) -> Found {
   var batch = Findings {}, found = Found {}
+  if job.points_before is not none { found.margins.buffer = Crew.spare_buffer() }
   @report(Bounds {})
   for piece in take replace(edit job.blocks, []) {
     source.load(piece, edit @block)
@@ -164,6 +179,8 @@ fn Worker.run(edit self, source: Input, take job: Job, settings: Settings) -> Fo
     found.line_count += @block.lines.number - 1
     @report(seen)
   }
+
+  if job.points_before is not none { Crew.recycle(replace(edit @block.bytes, [])) }
 
   found
 }
@@ -196,7 +213,8 @@ fn Total.add(edit self, file_name: Str, take found: Found) {
   // A Writer that has failed goes on failing, so its save will report this. Until then, a later
   // line may turn out to be bad, and that's reported in its place.
   if edit @out is some(out) {
-    out.add(found.margins) catch _ {}
+    out.add(found.margins.text()) catch _ {}
+    Crew.recycle(take found.margins.buffer)
   }
 }
 
@@ -305,9 +323,9 @@ pub fn read_part_saving_margins(edit source: Input, settings: Settings, edit out
   part
 }
 
-fn margins_of(piece: Numbered, header: Header, settings: Settings) -> List<u8> {
+fn margins_of(piece: Numbered, header: Header, settings: Settings) -> Rows {
   var scanner = Scanner(header), lines = copy piece.block.lines, batch = Findings {}
-  var text = List<u8>(), before = piece.points_before
+  var text = Rows {}, before = piece.points_before
   var printer = Printer(header.has_positions(), settings.load), shades: Shades = [0; batch_size]
   while scanner.read_batch(piece.block.bytes, edit lines, edit batch.points) {
     batch.assess(settings.strengths)
@@ -338,6 +356,6 @@ pub fn print_margins(edit source: Input, settings: Settings, add: fn([u8]) fails
       fail input.changed(source.name)
     }
 
-    for text in texts { add(text) }
+    for text in texts { add(text.text()) }
   }
 }

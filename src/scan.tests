@@ -81,6 +81,6 @@ test "so it is for any shape and any size of piece" (
 test "so it is when the cores take their turns in any order" {
   set_time_limit(120s)
   expect_plain_map(:one_far_point, none, 100, 1, settings => {
-    simulate(only: [], () => read_in_pieces(settings, 120))
+    simulate(only: [], () => read_in_pieces(settings, 60))
   })
 }
