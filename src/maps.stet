@@ -10,11 +10,14 @@ pub type Axis = x | y | z
 // The box that some points lie in. It starts out empty.
 pub data Bounds { low: [F64; 3] = [F64.infinity(); 3], high: [F64; 3] = [-F64.infinity(); 3] }
 
-pub simd fn Bounds.add(edit self, position: [Row; 3]) {
+pub simd fn Bounds.of(position: [Row; 3]) -> Bounds {
+  var bounds = Bounds {}
   for axis in 0..3 {
-    @low[axis] = stress.smaller(@low[axis], lanes.least(k => position[axis][k]))
-    @high[axis] = stress.larger(@high[axis], -lanes.least(k => -position[axis][k]))
+    bounds.low[axis] = lanes.least(k => position[axis][k])
+    bounds.high[axis] = -lanes.least(k => -position[axis][k])
   }
+
+  bounds
 }
 
 pub fn Bounds.half_size(self, axis: Axis) -> F64 {

@@ -11,9 +11,9 @@ fn finding(position: [F64; 3], yield_loads: [F64; 3]?) -> Finding {
 
 fn drawn(findings: [Finding], axis: Axis?) -> Text {
   batch = batch_of(findings)
-  var marks = painter.Marks {}, bounds = Bounds {}, brush = painter.Painter(false)
+  var marks = painter.Marks {}, brush = painter.Painter(false)
   summary.shade_verdicts(batch, 1.0, edit marks.shades)
-  bounds.add(batch.points.position)
+  bounds = Bounds.of(batch.points.position)
   brush.add(0, batch.points.position, marks, findings.size)
   certain = outline.certainty(bounds, axis)
   brush.finish(certain)

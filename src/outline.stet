@@ -30,11 +30,14 @@ fn Edge.slack(self) -> F64 { max(@places[0] - @places[depth - 1], @min_slack) }
 
 fn Edge.limit(self) -> F64 { @places[0] + @slack() }
 
+// Among the few points of a survey, four seldom tie by chance.
+fn Edge.is_flat(self) -> Bool { @places[0] == @places[3] }
+
 pub type Outline { low: [Edge; 3] = [Edge {}; 3], high: [Edge; 3] = [Edge {}; 3] }
 
 pub fn Outline.new() -> Outline { Outline {} }
 
-// Adds a point, or a piece of the file by its outermost points.
+// Adds a point, or a batch by its outermost points.
 pub fn Outline.add(edit self, bounds: Bounds) {
   for axis in 0..3 {
     @low[axis].add(-bounds.low[axis])
@@ -53,8 +56,8 @@ pub fn Outline.end_survey(edit self) {
   known = @known()
   for axis in Axis.all {
     most = 2.0 * lasting_doubt * known.half_size(axis)
-    @low[Int(axis)].min_slack = min(@low[Int(axis)].slack(), most)
-    @high[Int(axis)].min_slack = min(@high[Int(axis)].slack(), most)
+    if not @low[Int(axis)].is_flat() { @low[Int(axis)].min_slack = most }
+    if not @high[Int(axis)].is_flat() { @high[Int(axis)].min_slack = most }
   }
 }
 

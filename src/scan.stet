@@ -67,9 +67,9 @@ fn Shared.check_out(edit self) -> Worker {
 
 fn Shared.check_in(edit self, take worker: Worker) { @idle.push(worker) }
 
-// Adds the bounds of some points, and returns the latest guess at the whole part's.
-fn Shared.report(edit self, seen: Bounds) -> Guess? {
-  @outline.add(seen)
+// Adds the bounds of some batches, and returns the latest guess at the whole part's.
+fn Shared.report(edit self, seen: [Bounds]) -> Guess? {
+  for bounds in seen { @outline.add(bounds) }
   @certain else if @is_guessing { @outline.guess(@along) } else { none }
 }
 
@@ -156,20 +156,20 @@ fn Worker.add_batch(
   }
 }
 
-fn Worker.report(edit self, seen: Bounds) {
+fn Worker.report(edit self, seen: [Bounds]) {
   if Crew.report(seen) is some(guess) { @painter.follow(guess) }
 }
 
 fn Worker.run(edit self, source: Input, take job: Job, settings: Settings) -> Found {
   var batch = Findings {}, found = Found {}
   if job.points_before is not none { found.margins.buffer = Crew.spare_buffer() }
-  @report(Bounds {})
+  @report([])
   for piece in take replace(edit job.blocks, []) {
     source.load(piece, edit @block)
-    var seen = Bounds {}
+    var seen = List<Bounds>()
     {
       while @scanner.read_batch(@block.bytes, edit @block.lines, edit batch.points) {
-        seen.add(batch.points.position)
+        seen.push(Bounds.of(batch.points.position))
         @add_batch(job, settings, edit batch, edit found)
       }
     } catch bad {
