@@ -29,7 +29,7 @@ pub fn is_blank_or_comment(line: [u8]) -> Bool {
   text.is_empty() or text == "#".bytes or text.starts_with("# ")
 }
 
-fn unquoted(cell: [u8]) -> [u8] {
+inline fn unquoted(cell: [u8]) -> [u8] {
   text = cell.trim()
   text.strip_prefix("\"")?.strip_suffix("\"") else text
 }

@@ -117,32 +117,54 @@ inline fn cell_at(text: [u8], start: u16, next_line: u16, is_last: Bool) -> [u8]
   if (rest is none) == is_last { cell } else { none }
 }
 
-fn Scanner.read_column(edit self, text: [u8], index: Size, edit batch: Progress, edit row: Row) {
-  is_last = index == @styles.size - 1
-  has_return = is_last and batch.breaks[1] >= 2 and text[batch.breaks[1] - 2] == '\r'
+// Reads the cells that are written in `style`, and returns the number of others, which it lists.
+fn Progress.read_quickly(
+  edit self,
+  text: [u8],
+  index: Size,
+  is_last: Bool,
+  style: Style,
+  edit row: Row,
+) -> Count {
+  has_return = is_last and @breaks[1] >= 2 and text[@breaks[1] - 2] == '\r'
   ending: u8 = if has_return { '\r' } else if is_last { '\n' } else { ',' }
-  (now, next) = (index % 2, 1 - index % 2)
-  batch.cursors.edit_two(now, next, (starts, nexts) => {
-    numbers.read_column(text, @styles[index], ending, starts, edit nexts, edit row)
+  @cursors.edit_two(index % 2, 1 - index % 2, (starts, nexts) => {
+    numbers.read_column(text, style, ending, starts, edit nexts, edit row)
   })
 
+  // A carriage return only ends a line if the line feed comes next.
   if has_return {
     for lane in 0..batch_size {
-      is_at_end = batch.cursors[next][lane] +% 1 == batch.breaks[lane + 1]
+      is_at_end = @cursors[1 - index % 2][lane] +% 1 == @breaks[lane + 1]
       row[lane] = if is_at_end { row[lane] } else { F64.nan() }
     }
   }
 
-  miss_count = find_misses(row, batch.count, edit batch.missed)
+  find_misses(row, @count, edit @missed)
+}
+
+fn Scanner.read_column(edit self, text: [u8], index: Size, edit batch: Progress, edit row: Row) {
+  is_last = index == @styles.size - 1
+  var miss_count = batch.read_quickly(text, index, is_last, @styles[index], edit row)
+  first = Int(batch.missed[0])
+  if 2 * miss_count > batch.count
+      and cell_at(text, batch.cursors[index % 2][first], batch.breaks[first + 1], is_last)
+        is some(cell) {
+    style = Style.of(cell.trim_end())
+    if style != @styles[index] {
+      @styles[index] = style
+      miss_count = batch.read_quickly(text, index, is_last, style, edit row)
+    }
+  }
+
   is_needed = @header.columns[index] is not none
   for i in 0..miss_count {
     lane = batch.missed[i]
-    (start, next_line) = (batch.cursors[now][lane], batch.breaks[Int(lane) + 1])
-    if cell_at(text, start, next_line, is_last) is some(cell) {
-      if i == 0 and 8 * miss_count > batch.count { @styles[index] = Style.of(cell.trim_end()) }
-      batch.cursors[next][lane] = start + u16(cell.size) + 1
+    start = batch.cursors[index % 2][lane]
+    if cell_at(text, start, batch.breaks[Int(lane) + 1], is_last) is some(cell) {
+      batch.cursors[1 - index % 2][lane] = start + u16(cell.size) + 1
       if is_needed {
-        if (cell.to_float() else unquoted(cell).to_float()) is some(number) {
+        if unquoted(cell).to_float() is some(number) {
           row[lane] = number
           continue
         }
@@ -151,8 +173,8 @@ fn Scanner.read_column(edit self, text: [u8], index: Size, edit batch: Progress,
       }
     }
 
-    // A cursor never leaves its line.
-    batch.cursors[next][lane] = start
+    // The line may be blank, a comment or bad. A cursor never leaves its line.
+    batch.cursors[1 - index % 2][lane] = start
     batch.is_odd[lane] = true
     batch.has_odd = true
   }
