@@ -1,8 +1,6 @@
 // Every point's margins, as CSV.
-import arrays
-import hint
-import ./printing { Column, Precision, max_cell_bytes }
 import ./lanes
+import ./printing { Column, Precision, max_cell_bytes }
 import ./stress { Row, batch_size }
 import ./summary { Shades, Verdict }
 import ./yielding { Findings, Load, Theory }
@@ -20,7 +18,9 @@ data Ending { text: [u8; 32], size: Int where 0 <= it <= 32 }
 
 fn ending(verdict: Verdict) -> Ending {
   text = Theory.all.map(theory => ",{verdict.status(theory).name}").join("") + "\n"
-  Ending { text: arrays.filled_by(i => text.get(i) else 0), size: text.size }
+  var padded = [u8(0); 32]
+  padded[..text.size].copy_from(text)
+  Ending { text: padded, size: text.size }
 }
 
 const endings: List<Ending> = Verdict.all.map(verdict => ending(verdict))
@@ -143,7 +143,6 @@ fn Printer.write_rows(self, verdicts: [u8], edit text: [u8], start: Size) -> Siz
 
 // Writes a lane's numbers, and returns their size.
 fn Printer.write_slowly(self, lane: Size, edit row: [u8]) -> Size {
-  hint.no_inline()
   var size = 0
   for i, column in @columns {
     cell_size = column.write(lane, edit row[size..])

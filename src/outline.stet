@@ -4,7 +4,6 @@
 // But most points fall in the same cell for any bounds that are still likely, and those can be
 // painted at once and forgotten. A wrong guess only costs time: it's always noticed, and the points
 // that relied on it are read again.
-import arrays
 import ./grid { Scale }
 import ./maps { Axis, Bounds }
 
@@ -64,10 +63,12 @@ pub fn Outline.end_survey(edit self) {
 fn Outline.is_empty(self) -> Bool { not @high[0].places[0].is_finite() }
 
 fn Outline.bounds(self, reach: fn(Edge) -> F64) -> Bounds {
-  Bounds {
-    low: arrays.map(@low, edge => -reach(edge)),
-    high: arrays.map(@high, edge => reach(edge)),
+  var bounds = Bounds {}
+  for axis in 0..3 {
+    (bounds.low[axis], bounds.high[axis]) = (-reach(@low[axis]), reach(@high[axis]))
   }
+
+  bounds
 }
 
 pub fn Outline.known(self) -> Bounds { @bounds(edge => edge.places[0]) }
@@ -91,14 +92,12 @@ pub data Guess { ranges: [Range?; 3], likeliest: Axis }
 // `along` is the axis that the user chose.
 fn guess_between(known: Bounds, limit: Bounds, along: Axis?) -> Guess {
   likeliest = along else known.thinnest()
-  ranges: [Range?; 3] = arrays.filled_by(i => {
-    axis = Axis.all[i]
+  var ranges: [Range?; 3] = [none; 3]
+  for i, axis in Axis.all {
     if axis == likeliest or (along is none and may_be_thinnest(axis, known, limit)) {
-      some(Range { known: known.frame(axis).scale(), limit: limit.frame(axis).scale() })
-    } else {
-      none
+      ranges[i] = Range { known: known.frame(axis).scale(), limit: limit.frame(axis).scale() }
     }
-  })
+  }
 
   Guess { ranges, likeliest }
 }
@@ -121,8 +120,9 @@ pub fn certainty(bounds: Bounds, along: Axis?) -> Guess { guess_between(bounds, 
 
 // Returns what's left of this guess in the light of a later one, or none if it has proved wrong.
 pub fn Guess.narrowed(self, later: Guess) -> Guess? {
-  ranges: [Range?; 3] = arrays.filled_by(i => {
-    (earlier, next) = (try @ranges[i], try later.ranges[i])
+  var ranges: [Range?; 3] = [none; 3]
+  for i in 0..3 {
+    (some(earlier), some(next)) = (@ranges[i], later.ranges[i]) else continue
     limit = Scale {
       left: max(earlier.limit.left, next.limit.left),
       top: min(earlier.limit.top, next.limit.top),
@@ -130,8 +130,8 @@ pub fn Guess.narrowed(self, later: Guess) -> Guess? {
     }
 
     range = Range { known: next.known, limit }
-    if range.is_possible() { some(range) } else { none }
-  })
+    if range.is_possible() { ranges[i] = range }
+  }
 
   if ranges[Int(later.likeliest)] is none { return none }
   Guess { ranges, likeliest: later.likeliest }

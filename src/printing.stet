@@ -1,7 +1,6 @@
 // Prints a column of numbers with vector instructions, one in each lane.
 //
 // A lane's text is built in two words, with the first byte lowest.
-import arrays
 import ./digits
 import ./stress { Row, batch_size }
 import ./words { shifted_down, shifted_up, zero_digits }
@@ -125,19 +124,25 @@ inline fn split_digits(take bytes: [u64; lanes]) -> [u64; lanes] {
   bytes
 }
 
+fn tabulate(item: fn(Int) -> u64) -> [u64; 16] {
+  var items = [u64(0); 16]
+  for i in 0..16 { items[i] = item(i) }
+  items
+}
+
 // The text up to and including the first digit, which is shown as a 0, and the bits before it.
-const leads: [u64; 16] = arrays.filled_by(i => lead(i).bytes.load_le64_padded())
-const lead_bits: [u64; 16] = arrays.filled_by(i => u64(8 * (lead(i).size - 1)))
+const leads = tabulate(i => lead(i).bytes.load_le64_padded())
+const lead_bits = tabulate(i => u64(8 * (lead(i).size - 1)))
 
 fn lead(places: Int) -> Text {
   if 8 < places <= max_places { "0.{"0".repeat(places - 8)}" } else { "0" }
 }
 
 // How many bits of the other eight digits come before the point. They're shown even if they're 0.
-const whole_bits: [u64; 16] = arrays.filled_by(i => u64(8 * max(8 - i, 0)))
+const whole_bits = tabulate(i => u64(8 * max(8 - i, 0)))
 
 // Where the point goes among those digits. A number below 1 already has it in its lead.
-const point_bits: [u64; 16] = arrays.filled_by(i => if i > 8 { 64 } else { whole_bits[i] })
+const point_bits = tabulate(i => if i > 8 { 64 } else { whole_bits[i] })
 
 simd fn spell(numbers: Row, precision: Precision, separator: u64, edit cells: Cells) {
   var places = [0; batch_size], all_digits = [0.0; batch_size]

@@ -1,5 +1,4 @@
 // What the points' findings add up to.
-import arrays
 import masks
 import ./lanes
 import ./stress { Row, batch_size }
@@ -63,10 +62,18 @@ pub inline fn Verdict.shade(self) -> u8 {
   u8(Int(self) + 1)
 }
 
-// The shade for each choice of `verdict`'s arguments, so that one shuffle finds it.
-const shades_by_code: [u8; 16] = arrays.filled_by(code => {
-  verdict(code & 8 > 0, code & 1 > 0, code & 2 > 0, code & 4 > 0).shade()
-})
+// The shade of each verdict, so that one shuffle finds it. The bits of an index are, from the
+// highest, whether the point is known, and whether distortion, shear and pull fail it.
+const shades_by_code = tabulate_shades()
+
+fn tabulate_shades() -> [u8; 16] {
+  var shades = [u8(0); 16]
+  for code in 0..16 {
+    shades[code] = verdict(code & 8 > 0, code & 1 > 0, code & 2 > 0, code & 4 > 0).shade()
+  }
+
+  shades
+}
 
 // The shade of each lane's verdict, or 0 in a spare lane.
 pub type Shades = [u8; batch_size]
