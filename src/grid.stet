@@ -54,11 +54,9 @@ pub fn raise_shades(edit highest: [u8], cells: [u32], shades: [u8]) {
   require cells.size == shades.size
 
   // A cell shows the highest shade among its points.
-  tested claim every i in 0..cells.size {
-    cells[i] < highest.size and highest[cells[i]] >= shades[i]
-  }
+  claim every i in 0..cells.size { cells[i] < highest.size and highest[cells[i]] >= shades[i] }
 
-  tested claim every cell in 0..highest.size {
+  claim every cell in 0..highest.size {
     highest[cell] == (old highest)[cell]
       or (highest[cell] > (old highest)[cell]
         and any i in 0..cells.size { cells[i] == cell and shades[i] == highest[cell] })

@@ -61,6 +61,11 @@ table MarginBand | color: Str    | label: Str {
 
 // Returns a word with one bit set, whose place is that of the band, counting from `first`.
 inline fn margin_bit(is_known: Bool, yield_load: F64, load: Load, first: u64) -> u64 {
+  require first == 1 or first == 1 << 8 or first == 1 << 16
+
+  claim (result < first << Int(MarginBand.unknown)) == (is_known and load < yield_load)
+  claim (result > first << Int(MarginBand.unknown)) == (is_known and not (load < yield_load))
+
   margin = yielding.margin(yield_load, load)
   var if_safe = first <<% Int(MarginBand.thin), if_failed = first <<% Int(MarginBand.far_over)
   if_safe = if margin > 0.15 { first <<% Int(MarginBand.fair) } else { if_safe }

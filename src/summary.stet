@@ -1,5 +1,4 @@
 // What the points' findings add up to.
-import masks
 import ./lanes
 import ./stress { Row, batch_size }
 import ./yielding { Count, Finding, Findings, Load, Status, Theory }
@@ -43,6 +42,7 @@ pub table Verdict.status(self, theory: Theory) -> Status {
 // The last three say whether each theory fails the point, supposing that its strength is known.
 pub inline fn verdict(is_known: Bool, pull: Bool, shear: Bool, distortion: Bool) -> Verdict {
   claim (result is :unknown) == not is_known
+  claim every theory: Theory { (result.status(theory) is :unknown) == not is_known }
   claim (result is :all_safe) == (is_known and not (pull or shear or distortion))
   claim result.is_disputed() == (is_known and (pull != shear or shear != distortion))
   claim (result.status(:pull) is :failed) == (is_known and pull)
@@ -75,10 +75,25 @@ fn tabulate_shades() -> [u8; 16] {
   shades
 }
 
+spec fn verdict_in(findings: Findings, lane: Size, load: Load) -> Verdict {
+  require lane < batch_size
+
+  verdict(
+    findings.is_known(lane),
+    findings.yields(lane, :pull, load),
+    findings.yields(lane, :shear, load),
+    findings.yields(lane, :distortion, load),
+  )
+}
+
 // The shade of each lane's verdict, or 0 in a spare lane.
 pub type Shades = [u8; batch_size]
 
 pub simd fn shade_verdicts(findings: Findings, load: Load, edit shades: Shades) {
+  claim every k in 0..batch_size {
+    shades[k] == if k < findings.points.count { verdict_in(findings, k, load).shade() } else { 0 }
+  }
+
   // Floats keep the compiler from packing each comparison into bytes by itself, which is slower.
   for k in 0..batch_size {
     var code = if findings.is_known(k) { 8.0 } else { 0.0 }
@@ -108,14 +123,14 @@ pub type Tally {
   by_verdict: [Size; verdict_count] = [0; verdict_count],
   by_theory: [Damage?; 3] = [none; 3],
 }
-  tested claim @by_verdict.sum() == @points
+  claim @by_verdict.sum() == @points
 
 pub fn Tally.new() -> Tally { Tally {} }
 
 pub fn Tally.count(self, verdict: Verdict) -> Size { @by_verdict[Int(verdict)] }
 
 pub fn Tally.counts(self, theory: Theory) -> Counts {
-  tested claim result.safe + result.failed + result.unknown == @points
+  claim result.safe + result.failed + result.unknown == @points
 
   var counts = Counts {}
   for each in Verdict.all {
@@ -132,33 +147,91 @@ pub fn Tally.counts(self, theory: Theory) -> Counts {
 // Returns none if no point has a known strength. Of points that tie, it returns the earliest.
 pub fn Tally.first_damage(self, theory: Theory) -> Damage? { @by_theory[Int(theory)] }
 
-simd fn count_shades(shades: Shades) -> [Size; verdict_count] {
+spec fn count_of(shades: [u8], wanted: Int) -> Int { shades.count(shade => shade == wanted) }
+
+proof fn each_shade_is_counted_once(shades: [u8]) {
+  require every shade in shades { 1 <= shade <= verdict_count }
+
+  claim count_of(shades, 1)
+      + count_of(shades, 2)
+      + count_of(shades, 3)
+      + count_of(shades, 4)
+      + count_of(shades, 5)
+      + count_of(shades, 6)
+      + count_of(shades, 7)
+      + count_of(shades, 8)
+      + count_of(shades, 9)
+    == shades.size
+
+  if shades.size > 0 { each_shade_is_counted_once(shades[..shades.size - 1]) }
+}
+
+simd fn count_shades(shades: [u8]) -> [Size; verdict_count] {
+  claim every i in 0..verdict_count { result[i] == count_of(shades, i + 1) }
+
   var counts: [Size; verdict_count] = [0; verdict_count]
   for i in 0..verdict_count {
-    for first in 0..batch_size by 64 {
-      counts[i] += masks.bitmask_x64(k => shades[first + k] == u8(i + 1)).count_ones()
-    }
+    wanted = u8(i + 1)
+    counts[i] = shades.count(shade => shade == wanted)
   }
 
   counts
 }
 
-// Returns the least of the loads in the lanes that are known, which is infinite if there are none.
-simd fn least_load(findings: Findings, theory: Theory) -> F64 {
+simd fn has_load_below(findings: Findings, loads: Row, limit: F64) -> Bool {
+  claim result or every k in 0..batch_size { not (findings.is_known(k) and loads[k] < limit) }
+
+  for k in 0..batch_size {
+    if findings.is_known(k) & (loads[k] < limit) { return true }
+  }
+
+  false
+}
+
+// No known point of the batch yields below the damage, which is the one from before or one of them.
+spec fn is_earliest(
+  findings: Findings,
+  theory: Theory,
+  start: Size,
+  before: Damage?,
+  after: Damage?,
+) -> Bool {
   loads = findings.yield_loads[Int(theory)]
-  lanes.least(k => if findings.is_known(k) { loads[k] } else { F64.infinity() })
+  damage = after
+    else return before is none and every k in 0..findings.points.count { not findings.is_known(k) }
+  lane = damage.index - start
+  (every k in 0..findings.points.count { not (findings.is_known(k) and loads[k] < damage.load) })
+    and (if before is some(earlier) { not (earlier.load < damage.load) })
+    and (identical(after, before)
+      or (0 <= lane < findings.points.count
+        and findings.is_known(lane)
+        and identical(loads[lane], damage.load)))
 }
 
 // Replaces `first` if a point of this batch yields sooner. `start` is the batch's first index.
 fn find_damage(findings: Findings, theory: Theory, start: Size, edit first: Damage?) {
-  load = least_load(findings, theory)
-  if first is some(damage) and damage.load <= load { return }
+  claim is_earliest(findings, theory, start, old first, first)
 
+  loads = findings.yield_loads[Int(theory)]
+  if first is some(damage) and not has_load_below(findings, loads, damage.load) { return }
+
+  var earliest: Size? = none, least = first?.load else F64.infinity()
   for lane in 0..findings.points.count {
-    if findings.yield_loads[Int(theory)][lane] == load and findings.is_known(lane) {
-      first = Damage { index: start + lane, load, finding: findings.get(lane) }
-      return
+    invariant every k in 0..lane { not (findings.is_known(k) and loads[k] < least) }
+    invariant if first is some(damage) { not (damage.load < least) }
+    invariant match earliest {
+      some(k) => k < lane and findings.is_known(k) and identical(loads[k], least)
+      none => identical(least, first?.load else F64.infinity())
+        and (first is not none or every k in 0..lane { not findings.is_known(k) })
     }
+
+    if (loads[lane] < least or (first is none and earliest is none)) and findings.is_known(lane) {
+      (earliest, least) = (lane, loads[lane])
+    }
+  }
+
+  if earliest is some(lane) {
+    first = Damage { index: start + lane, load: least, finding: findings.get(lane) }
   }
 }
 
@@ -167,27 +240,68 @@ simd fn count_below(row: Row, count: Count, limit: F64) -> Size {
   row[..count].count(x => x < limit)
 }
 
+fn add_counts(edit totals: [Size; verdict_count], counts: [Size; verdict_count]) {
+  claim every i in 0..verdict_count { totals[i] == (old totals)[i] + counts[i] }
+
+  for i in 0..verdict_count { totals[i] += counts[i] }
+}
+
 // Adds the next batch, and gives its verdicts. `coldest` is where the strength data starts.
 pub fn Tally.add(edit self, findings: Findings, load: Load, coldest: F64, edit shades: Shades) {
+  claim @points == old @points + findings.points.count
+  claim every verdict: Verdict {
+    @count(verdict)
+      == (old self).count(verdict) + count_of(shades[..findings.points.count], verdict.shade())
+  }
+
+  claim every k in 0..findings.points.count { shades[k] == verdict_in(findings, k, load).shade() }
+  claim every theory: Theory {
+    is_earliest(
+      findings,
+      theory,
+      old @points,
+      (old self).first_damage(theory),
+      @first_damage(theory),
+    )
+  }
+
   shade_verdicts(findings, load, edit shades)
   for theory in Theory.all {
     find_damage(findings, theory, @points, edit @by_theory[Int(theory)])
   }
 
-  for i, count in count_shades(shades) { @by_verdict[i] += count }
+  proof each_shade_is_counted_once(shades[..findings.points.count])
+  add_counts(edit @by_verdict, count_shades(shades[..findings.points.count]))
   @cold += count_below(findings.points.temperature, findings.points.count, coldest)
   @points += findings.points.count
 }
 
 // Adds the points that come next.
 pub fn Tally.append(edit self, later: Tally) {
+  claim @points == old @points + later.points
+  claim every verdict: Verdict {
+    @count(verdict) == (old self).count(verdict) + later.count(verdict)
+  }
+
+  // The damage is whichever of the two has the lower load.
+  claim every theory: Theory {
+    match ((old self).first_damage(theory), later.first_damage(theory)) {
+      (some(before), some(next)) if before.load <= next.load =>
+        identical(@first_damage(theory), some(before))
+      (_, some(next)) => @first_damage(theory) is some(now)
+        and identical(now.load, next.load)
+        and now.index == old @points + next.index
+      (before, none) => identical(@first_damage(theory), before)
+    }
+  }
+
   for i in 0..3 {
     next = later.by_theory[i] else continue
     if @by_theory[i] is some(damage) and damage.load <= next.load { continue }
     @by_theory[i] = Damage { ..next, index: @points + next.index }
   }
 
-  for i, count in later.by_verdict { @by_verdict[i] += count }
+  add_counts(edit @by_verdict, later.by_verdict)
   @cold += later.cold
   @points += later.points
 }
