@@ -1,6 +1,7 @@
 // yields: safety margins under three theories of failure, and where they disagree.
 import cli
 import file_changes
+import file_details
 import io
 import system
 import ./input { BadInput }
@@ -52,21 +53,31 @@ fn draw_maps(part: Part, results: [report.Result], load: Load) -> Text {
   picture.svg(report.heading(part, load), "The maps show {part.view.caption}.", rows)
 }
 
-// Nothing reaches `path` unless all of the input is good.
-fn read_and_save_margins(edit source: input.Input, settings: scan.Settings, path: Path) -> Part {
-  // A file is written while the points are read, and only gets its name at the end.
-  var has_started = false, saved: Part? = none
-  file_changes.save_by_writer(path, (edit out) => {
-    has_started = true
-    saved = scan.read_part_saving_margins(edit source, settings, edit out)
-  }) catch io.Error(failure) {
+// Writes a plain file while the points are read, and gives it its name at the end. Returns none,
+// having read nothing, if `path` is anything else or can't be opened.
+fn save_while_reading(edit source: input.Input, settings: scan.Settings, path: Path) -> Part? {
+  var has_started = false, part: Part? = none
+  {
+    existing = file_details.metadata(path, follow: false)
+    if existing is some(details) and details.kind is not :file { return none }
+
+    file_changes.save_by_writer(path, (edit out) => {
+      has_started = true
+      part = scan.read_part_saving_margins(edit source, settings, edit out)
+    })
+  } catch io.Error(failure) {
     if has_started { fail failure }
   }
 
-  if take saved is some(part) { return part }
+  part
+}
 
-  // It's a pipe, which can't take anything back, or else it can't be written, and bad input is the
-  // first thing to report. Either way, the points are read once before it's opened.
+// Nothing reaches `path` unless all of the input is good.
+fn read_and_save_margins(edit source: input.Input, settings: scan.Settings, path: Path) -> Part {
+  if take save_while_reading(edit source, settings, path) is some(part) { return part }
+
+  // A pipe can't take anything back, and bad input is reported before an output that can't be
+  // opened. So the points are read once before it's tried.
   source.keep()
   part = scan.read_part(edit source, settings)
   io.save_or_print(path, add => scan.print_margins(edit source, settings, add))

@@ -22,6 +22,16 @@ expect_text() {
 expect_exit 0 "$PROGRAM" check "$examples/textbook.csv" --strength "$examples/steel.csv"
 expect_text out 'The theories disagree about 3 points.'
 
+# Margins go through a link, whether it leads to a file or to standard output.
+ln -s saved to_file
+ln -s /dev/stdout to_output
+expect_exit 0 "$PROGRAM" check "$examples/textbook.csv" --strength "$examples/steel.csv" --margins to_file
+test -L to_file
+cat saved out > expected
+expect_exit 0 "$PROGRAM" check "$examples/textbook.csv" --strength "$examples/steel.csv" --margins to_output
+cmp out expected
+cmp err /dev/null
+
 expect_exit 2 "$PROGRAM" check missing --strength "$examples/steel.csv"
 expect_text err 'no such file or folder'
 
