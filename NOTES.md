@@ -41,3 +41,5 @@
   point. A map of margins shows the worst failure, or else an unknown point, or else the least margin.
 - The plot of stresses leaves out points whose strength is unknown or 0.
 - An output that names one of the input files, or the other output, is refused.
+- A file of points may be read more than once, so it mustn't change during a run.
+- Nothing reaches `--margins` unless all of the input is good, even if it names a pipe.

@@ -1,8 +1,7 @@
 # yields: where metal yields first
 
 `yields` turns simulated stresses and temperatures into safety margins under three theories of
-failure. It gives the load at which each predicts first damage, and maps where they disagree. A
-million points take about 0.2 s on four cores.
+failure. It gives the load at which each predicts first damage, and maps where they disagree.
 
     stet release -o out/yields
     out/yields check examples/textbook.csv --strength examples/steel.csv
@@ -38,19 +37,38 @@ and others are ignored. So are blank lines, and those that start with `#` and a 
   direction, or the one that you choose with `--along x`.
 - **Strength:** `temperature` and `strength`, from cold to hot. Straight lines join the rows.
 
+## Speed
+Ten million points in a cached file, on four cores with AVX-512, as slow/ten_million.py measures them:
+
+| | Report | `--map` | `--map` and `--margins` |
+|-|-|-|-|
+| The sample plate, 600 MB | 0.05 s, 9 MB | 0.06 s, 15 MB | 0.4 s, 20 MB |
+| A solid part, 1.4 GB | 0.07 s, 10 MB | 0.08 s, 14 MB | 0.4 s, 18 MB |
+
+The margins mostly wait for the disk. With only AVX2, a report takes about 0.2 s. Longer numbers than
+these parts have are read more slowly, and so are quoted or padded ones. Points from a pipe take about
+30 bytes of memory each, and if their margins go to a pipe or a link too, all of the input is held.
+
 ## What's proved, and what's tested
-Proved, for every input:
-- Every point that's read gets a result, which is unknown just when the point is hotter than the
-  last row of the strength data.
-- Each theory's safe, failed and unknown counts add up to the number of points.
-- Given the load at which each point yields, none fails below the load of first damage, and the point
-  that's named fails from that load on. A point is marked as disputed just when the theories differ.
-- A map's cell shows the highest shade among the points that were put in it, and safe shades are
-  below unknown and failed ones.
+Points are assessed in batches, and each batch is added to a tally. Proved, for every batch and tally:
+- A point is unknown just when it's hotter than the last row of the strength data.
+- Every point of the batch is counted, under its own verdict. Each theory's safe, failed and unknown
+  counts add up to the number of points, and joining two tallies adds their counts.
+- Given the load at which each point yields, no known point of the batch yields below the load of
+  first damage. That load never rises, and only changes to that of a known point, whose number is
+  kept with it. Joining two tallies keeps the lower load.
+- A point is marked as disputed just when the theories differ.
+- A cell shows the highest verdict among the points that were painted in it. Safe verdicts and
+  margins rank below unknown and failed ones.
 
 Only tested:
 - The arithmetic. The SIMD solver agrees with a plain one (Jacobi's method) to 1e-13 of a point's
   largest stress component. Turning the axes changes no theory's stress by more than 1e-11 of it. So
   a margin that's huge, as under nearly even pressure, can change a lot while it stays huge.
-- The strength between two rows, reading the files, placing points in cells, and all that's printed
-  or drawn. test/million.py checks the built program on a million points whose answers are known.
+- The strength between two rows, reading the files, and that each batch reaches the tally once.
+- The way from a point to a map: finding its cell, leaving out one that can't show, painting its
+  margins, and merging cells.
+- All that's printed or drawn.
+
+The tests compare the vector code for reading, printing and painting with plain versions.
+test/million.py checks the built program on a million points whose answers are known.
