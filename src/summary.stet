@@ -217,8 +217,8 @@ fn find_damage(findings: Findings, theory: Theory, start: Size, edit first: Dama
 
   var earliest: Size? = none, least = first?.load else F64.infinity()
   for lane in 0..findings.points.count {
+    // No known point so far yields below `least`, the load of `earliest` or else of `first`.
     invariant every k in 0..lane { not (findings.is_known(k) and loads[k] < least) }
-    invariant if first is some(damage) { not (damage.load < least) }
     invariant match earliest {
       some(k) => k < lane and findings.is_known(k) and identical(loads[k], least)
       none => identical(least, first?.load else F64.infinity())
