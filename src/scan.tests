@@ -84,3 +84,26 @@ test "so it is when the cores take their turns in any order" {
     simulate(only: [], () => read_in_pieces(settings, 60))
   })
 }
+
+test "pieces add up in the file's order, whichever core finishes first" {
+  text = "sxx,syy,szz,sxy,syz,szx,temperature\n{[0, 1, 2, 0, 2].map(i => states[i]).join("\n")}"
+  Fs.files["points"] = text.into_bytes()
+  curve = Curve(Reading { temperature: 20.0, strength: 5.0 })
+  settings = Settings { strengths: Lookup(curve), load: 1.0, along: none, wants_picture: false }
+
+  tally = simulate(only: [], () => {
+    var source = input.open(some("points"), "points", 30)
+    with Crew = Shared {
+      header: source.header,
+      along: none,
+      wants_picture: false,
+      outline: Outline(),
+      is_guessing: false,
+    } {
+      run_jobs(edit source, settings, none, none).tally
+    }
+  })
+
+  expect tally.counts(:pull) == summary.Counts { safe: 2, failed: 2, unknown: 1 }
+  expect tally.first_damage(:pull)?.index == 2
+}
