@@ -1,5 +1,5 @@
 // A metal's yield strength, which falls as it heats.
-import ./stress { Row, batch_size }
+import ./stress { Row, batch_size, smaller }
 
 pub data Reading { temperature: F64, strength: F64 }
 
@@ -12,6 +12,13 @@ pub table Problem | message: Str {
 
 // Readings from the coldest to the hottest, joined by straight lines.
 pub type Curve { pub readonly readings: List<Reading> } where readings.size > 0
+  claim every reading in @readings { reading.strength >= 0.0 }
+  claim every j in 0..@readings.size {
+    every i in 0..j {
+      @readings[i].temperature < @readings[j].temperature
+        and @readings[i].strength >= @readings[j].strength
+    }
+  }
 
 fn check_strength(reading: Reading) {
   if not (reading.strength >= 0.0) { fail Problem.negative }
@@ -34,22 +41,34 @@ pub fn Curve.add(edit self, next: Reading) {
 pub fn Curve.coldest(self) -> Reading { @readings[0] }
 pub fn Curve.hottest(self) -> Reading { @readings[@readings.size - 1] }
 
+// The strength on the straight line between two readings.
+inline fn between(colder: Reading, hotter: Reading, temperature: F64) -> F64 {
+  // Measuring from the hotter end makes a temperature in the table give exactly its own strength.
+  share = (hotter.temperature - temperature) / (hotter.temperature - colder.temperature)
+
+  // Rounding could take it past the colder end, and even to infinity.
+  smaller(hotter.strength + share * (colder.strength - hotter.strength), colder.strength)
+}
+
 // Returns none above the hottest reading. Below the coldest it returns that one's strength, which
 // errs on the safe side.
 pub fn Curve.at(self, temperature: F64) -> F64? {
   claim (result is none) == (temperature > @readings[@readings.size - 1].temperature)
+  claim if temperature <= @readings[0].temperature { result == @readings[0].strength }
+
+  // Between two readings, the strength is between theirs.
+  claim every i in 1..@readings.size {
+    if @readings[i - 1].temperature < temperature <= @readings[i].temperature {
+      result is some(found) and @readings[i].strength <= found <= @readings[i - 1].strength
+    }
+  }
 
   if temperature > @hottest().temperature { return none }
 
   colder_count = @readings.partition_point(reading => reading.temperature < temperature)
   if colder_count == 0 { return @coldest().strength }
 
-  colder = @readings[colder_count - 1]
-  hotter = @readings[colder_count]
-
-  // Measuring from the hotter end makes a temperature in the table give exactly its own strength.
-  share = (hotter.temperature - temperature) / (hotter.temperature - colder.temperature)
-  hotter.strength + share * (colder.strength - hotter.strength)
+  between(@readings[colder_count - 1], @readings[colder_count], temperature)
 }
 
 // Two vector registers hold this many floats, and one instruction picks from them.
@@ -57,14 +76,14 @@ const section_lines = 16
 
 type Column = [F64; section_lines]
 
-// Some of a curve's straight lines in a row. Each has its hotter end, and how far that is from its
-// colder one.
+// Some of a curve's straight lines in a row. Each has its hotter end, how much hotter that is than
+// its colder one, and the strength there.
 data Section {
   coldest: F64,
   temperature: Column = [F64.infinity(); section_lines],
   strength: Column = [0.0; section_lines],
   warming: Column = [1.0; section_lines],
-  weakening: Column = [0.0; section_lines],
+  colder_strength: Column = [0.0; section_lines],
 }
 
 fn section_of(readings: [Reading]) -> Section {
@@ -73,7 +92,7 @@ fn section_of(readings: [Reading]) -> Section {
     section.temperature[i] = hotter.temperature
     section.strength[i] = hotter.strength
     section.warming[i] = hotter.temperature - readings[i].temperature
-    section.weakening[i] = readings[i].strength - hotter.strength
+    section.colder_strength[i] = readings[i].strength
   }
 
   section
@@ -112,7 +131,8 @@ simd fn interpolate(when_cold: F64, sections: [Section], temperatures: Row, edit
       i += if section.temperature[i + 1] < temperature { 2 } else { 0 }
       i += if section.temperature[i] < temperature { 1 } else { 0 }
       share = (section.temperature[i] - temperature) / section.warming[i]
-      strength = section.strength[i] + share * section.weakening[i]
+      (weaker, stronger) = (section.strength[i], section.colder_strength[i])
+      strength = smaller(weaker + share * (stronger - weaker), stronger)
       strengths[k] = if section.coldest < temperature { strength } else { strengths[k] }
     }
   }

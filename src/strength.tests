@@ -37,6 +37,16 @@ test "a reading that doesn't continue the curve is refused" {
   expect curve.readings.size == 1
 }
 
+test "rounding doesn't take a strength past the colder reading's" {
+  var curve = Curve(Reading { temperature: 0.0, strength: F64.max_value() })
+  curve.add(Reading { temperature: 100.0, strength: 2.9937604643020797e292 })
+  expect curve.at(1e-300) == F64.max_value()
+
+  var strengths = stress.zeros
+  Lookup(curve).at_each([1e-300; batch_size], edit strengths)
+  expect strengths[0] == F64.max_value()
+}
+
 test "heating never makes the metal stronger" (steps: List<(u8, u8)>, colder: u16, heating: u8) {
   var curve = Curve(Reading { temperature: 10.0, strength: 1000.0 })
   for (rise, fall) in steps {
@@ -50,7 +60,7 @@ test "heating never makes the metal stronger" (steps: List<(u8, u8)>, colder: u1
   temperature = curve.hottest().temperature * F64(colder) / 65_535.0
   before = curve.at(temperature) else panic("this temperature is within the data")
   if curve.at(temperature + F64(heating)) is some(after) {
-    expect curve.hottest().strength <= after <= before * (1.0 + 1e-15)
+    expect curve.hottest().strength <= after <= before
   }
 }
 
