@@ -50,6 +50,17 @@ inline fn between(colder: Reading, hotter: Reading, temperature: F64) -> F64 {
   smaller(hotter.strength + share * (colder.strength - hotter.strength), colder.strength)
 }
 
+// The strength is on the line that has this temperature. It may be anything if that's too hot.
+spec fn is_strength_at(readings: [Reading], temperature: F64, strength: F64) -> Bool {
+  readings.size > 0
+    and (readings[0].temperature < temperature or identical(strength, readings[0].strength))
+    and every i in 1..readings.size {
+      if readings[i - 1].temperature < temperature <= readings[i].temperature {
+        identical(strength, between(readings[i - 1], readings[i], temperature))
+      }
+    }
+}
+
 // Returns none above the hottest reading. Below the coldest it returns that one's strength, which
 // errs on the safe side.
 pub fn Curve.at(self, temperature: F64) -> F64? {
@@ -62,6 +73,8 @@ pub fn Curve.at(self, temperature: F64) -> F64? {
       result is some(found) and @readings[i].strength <= found <= @readings[i - 1].strength
     }
   }
+
+  claim if result is some(found) { is_strength_at(@readings, temperature, found) }
 
   if temperature > @hottest().temperature { return none }
 
@@ -86,7 +99,26 @@ data Section {
   colder_strength: Column = [0.0; section_lines],
 }
 
+// The section has the lines from `readings[first]` on, and no temperature is above its spare ones.
+spec fn Section.starts_at(self, readings: [Reading], first: Int) -> Bool {
+  0 <= first < readings.size
+    and identical(@coldest, readings[first].temperature)
+    and every i in 0..section_lines {
+      if first + i + 1 < readings.size {
+        (colder, hotter) = (readings[first + i], readings[first + i + 1])
+        identical(@temperature[i], hotter.temperature)
+          and identical(@strength[i], hotter.strength)
+          and identical(@warming[i], hotter.temperature - colder.temperature)
+          and identical(@colder_strength[i], colder.strength)
+      } else {
+        @temperature[i] == F64.infinity()
+      }
+    }
+}
+
 fn section_of(readings: [Reading]) -> Section {
+  claim result.starts_at(readings, 0)
+
   var section = Section { coldest: readings[0].temperature }
   for i, hotter in readings[1..].first_items(section_lines) {
     section.temperature[i] = hotter.temperature
@@ -100,8 +132,12 @@ fn section_of(readings: [Reading]) -> Section {
 
 // A curve that's laid out for finding many strengths at once.
 pub type Lookup { pub readonly curve: Curve, sections: List<Section> }
+  claim @sections.size == (@curve.readings.size - 1).ceil_div(section_lines)
+  claim every i, section in @sections { section.starts_at(@curve.readings, i * section_lines) }
 
 pub fn Lookup.new(curve: Curve) -> Lookup {
+  claim identical(result.curve, curve)
+
   count = (curve.readings.size - 1).ceil_div(section_lines)
   sections = List.filled_by(count, i => section_of(curve.readings[i * section_lines..]))
   Lookup { curve, sections }
@@ -112,28 +148,102 @@ const max_sections = 16
 
 // Gives each lane what `Curve.at` would. A strength that isn't known may be anything.
 pub fn Lookup.at_each(self, temperatures: Row, edit strengths: Row) {
-  if @sections.size <= max_sections {
-    return interpolate(@curve.coldest().strength, @sections, temperatures, edit strengths)
+  claim every k in 0..batch_size {
+    if @curve.at(temperatures[k]) is some(strength) { identical(strengths[k], strength) }
   }
+
+  if @sections.size <= max_sections { return @interpolate(temperatures, edit strengths) }
 
   for k, temperature in temperatures {
     if @curve.at(temperature) is some(strength) { strengths[k] = strength }
   }
 }
 
-simd fn interpolate(when_cold: F64, sections: [Section], temperatures: Row, edit strengths: Row) {
+// The strength on the section's first line that reaches this temperature, or else on its last.
+inline fn Section.at(self, temperature: F64) -> F64 {
+  var i = if @temperature[7] < temperature { 8 } else { 0 }
+  i += if @temperature[i + 3] < temperature { 4 } else { 0 }
+  i += if @temperature[i + 1] < temperature { 2 } else { 0 }
+  i += if @temperature[i] < temperature { 1 } else { 0 }
+  share = (@temperature[i] - temperature) / @warming[i]
+  (weaker, stronger) = (@strength[i], @colder_strength[i])
+  smaller(weaker + share * (stronger - weaker), stronger)
+}
+
+proof fn finds_the_line(section: Section, curve: Curve, first: Int, hotter: Int, temperature: F64) {
+  require section.starts_at(curve.readings, first)
+  require first < hotter <= first + section_lines, hotter < curve.readings.size
+  require curve.readings[hotter - 1].temperature < temperature <= curve.readings[hotter].temperature
+
+  claim identical(
+    section.at(temperature),
+    between(curve.readings[hotter - 1], curve.readings[hotter], temperature),
+  )
+
+  prove every i in 0..section_lines {
+    (section.temperature[i] < temperature) == (first + i + 1 < hotter)
+  }
+}
+
+simd fn Lookup.interpolate(self, temperatures: Row, edit strengths: Row) {
+  claim every k in 0..batch_size {
+    is_strength_at(@curve.readings, temperatures[k], strengths[k])
+  }
+
+  when_cold = @curve.coldest().strength
   for k in 0..batch_size { strengths[k] = when_cold }
-  for section in sections {
-    for k in 0..batch_size {
-      temperature = temperatures[k]
-      var i = if section.temperature[7] < temperature { 8 } else { 0 }
-      i += if section.temperature[i + 3] < temperature { 4 } else { 0 }
-      i += if section.temperature[i + 1] < temperature { 2 } else { 0 }
-      i += if section.temperature[i] < temperature { 1 } else { 0 }
-      share = (section.temperature[i] - temperature) / section.warming[i]
-      (weaker, stronger) = (section.strength[i], section.colder_strength[i])
-      strength = smaller(weaker + share * (stronger - weaker), stronger)
-      strengths[k] = if section.coldest < temperature { strength } else { strengths[k] }
+  for done, section in @sections {
+    invariant every k in 0..batch_size {
+      is_strength_at(
+        @curve.readings.first_items(done * section_lines + 1),
+        temperatures[k],
+        strengths[k],
+      )
     }
+
+    spec before = strengths
+    for k in 0..batch_size {
+      strength = section.at(temperatures[k])
+      strengths[k] = if section.coldest < temperatures[k] { strength } else { strengths[k] }
+    }
+
+    prove every k in 0..batch_size {
+      identical(
+        strengths[k],
+        if section.coldest < temperatures[k] { section.at(temperatures[k]) } else { before[k] },
+      )
+    }
+
+    prove every k in 0..batch_size {
+      is_strength_at(
+        @curve.readings.first_items((done + 1) * section_lines + 1),
+        temperatures[k],
+        strengths[k],
+      )
+    } by {
+      adds_a_section(section, @curve, done * section_lines, temperatures[k], before[k])
+    }
+  }
+}
+
+proof fn adds_a_section(section: Section, curve: Curve, first: Int, temperature: F64, before: F64) {
+  require section.starts_at(curve.readings, first)
+  require is_strength_at(curve.readings.first_items(first + 1), temperature, before)
+
+  claim is_strength_at(
+    curve.readings.first_items(first + section_lines + 1),
+    temperature,
+    if section.coldest < temperature { section.at(temperature) } else { before },
+  )
+
+  prove every i in first + 1..min(first + section_lines + 1, curve.readings.size) {
+    if curve.readings[i - 1].temperature < temperature <= curve.readings[i].temperature {
+      identical(
+        section.at(temperature),
+        between(curve.readings[i - 1], curve.readings[i], temperature),
+      )
+    }
+  } by {
+    finds_the_line(section, curve, first, i, temperature)
   }
 }
