@@ -88,10 +88,87 @@ pub inline fn Solved.get(self, lane: Size) -> Invariants {
 
 const third = 1.0 / 3.0
 
+// The solver's steps for one stress by itself. `Batch.solve` explains them.
+pub spec fn Stress.invariants(self) -> Invariants {
+  opaque
+
+  (mean, shape, size) = (@quarter_mean(), @shape(), @radius() * @unit())
+  lone = shape.lone_root()
+  (middle, half_gap) = (-0.5 * lone, (0.5 * shape.gap_squares()).sqrt())
+  (high, low) = (larger(lone, middle + half_gap), smaller(lone, middle - half_gap))
+  Invariants {
+    greatest: 4.0 * (mean + high * size),
+    least: 4.0 * (mean + low * size),
+    spread: 4.0 * (high - low) * size,
+    von_mises: 12.0 * size,
+  }
+}
+
+spec fn Stress.quarter_mean(self) -> F64 { (@xx * 0.25 + @yy * 0.25 + @zz * 0.25) * third }
+
+spec fn Stress.unit(self) -> F64 {
+  larger(@times(0.25).deviator().largest_component(), F64.smallest_normal())
+}
+
+spec fn Stress.in_units(self) -> Stress { @times(0.25).deviator().times(1.0 / @unit()) }
+
+spec fn Stress.radius(self) -> F64 { (@in_units().sum_of_squares() * (1.0 / 6.0)).sqrt() }
+
+spec fn Stress.shape(self) -> Stress {
+  @in_units().times(if @radius() > 0.0 { 1.0 / @radius() } else { 0.0 })
+}
+
+spec fn Stress.lone_root(self) -> F64 {
+  q = @determinant().abs()
+  root = newton_step(newton_step(rough_root(q), q), q)
+  if @determinant() < 0.0 { -root } else { root }
+}
+
+spec fn Stress.gap_squares(self) -> F64 {
+  lone = @lone_root()
+  @without_axis(lone, -0.5 * lone / (lone * lone - 1.0)).sum_of_squares()
+}
+
 // Solves every lane. Each loop ends soon after a division or a square root, so that the processor
 // gets on with other lanes while it waits for one.
 pub simd fn Batch.solve(self, edit solved: Solved, edit work: Scratch) {
+  // A lane's answer depends on its own stress, and on no other lane or earlier batch.
+  claim every k in 0..batch_size { identical(solved.get(k), @get(k).invariants()) }
+
+  @find_deviators(edit work)
+  work.find_shapes()
+  work.find_lone_roots()
+  work.find_gaps()
   for k in 0..batch_size {
+    invariant every i in 0..k { identical(solved.get(i), @get(i).invariants()) }
+
+    (lone, middle, half_gap) = (work.roots[k], -0.5 * work.roots[k], (0.5 * work.factors[k]).sqrt())
+    (high, low) = (larger(lone, middle + half_gap), smaller(lone, middle - half_gap))
+    size = work.radii[k] * work.units[k]
+    solved.greatest[k] = 4.0 * (work.means[k] + high * size)
+    solved.least[k] = 4.0 * (work.means[k] + low * size)
+    solved.spread[k] = 4.0 * (high - low) * size
+    solved.von_mises[k] = 12.0 * size
+    prove identical(solved.get(k), @get(k).invariants()) by { unfold @get(k).invariants() }
+  }
+}
+
+inline fn Batch.find_deviators(self, edit work: Scratch) {
+  claim every k in 0..batch_size {
+    identical(work.means[k], @get(k).quarter_mean())
+      and identical(work.units[k], @get(k).unit())
+      and identical(work.shape.get(k), @get(k).in_units())
+      and identical(work.radii[k], @get(k).radius())
+  }
+
+  for k in 0..batch_size {
+    invariant every i in 0..k {
+      identical(work.means[i], @get(i).quarter_mean())
+        and identical(work.units[i], @get(i).unit())
+        and identical(work.shape.get(i), @get(i).times(0.25).deviator())
+        and identical(work.factors[i], 1.0 / work.units[i])
+    }
+
     // Working in quarters keeps the sums and differences of any finite stresses finite.
     quarter = @get(k).times(0.25)
     deviator = quarter.deviator()
@@ -103,54 +180,77 @@ pub simd fn Batch.solve(self, edit solved: Solved, edit work: Scratch) {
     work.factors[k] = 1.0 / work.units[k]
   }
 
+  spec deviators = work.shape
   for k in 0..batch_size {
+    invariant every i in 0..k {
+      identical(work.shape.get(i), deviators.get(i).times(work.factors[i]))
+        and identical(work.radii[i], (work.shape.get(i).sum_of_squares() * (1.0 / 6.0)).sqrt())
+    }
+
+    invariant every i in k..batch_size { identical(work.shape.get(i), deviators.get(i)) }
+
     scaled = work.shape.get(k).times(work.factors[k])
     work.shape.set(k, scaled)
     work.radii[k] = (scaled.sum_of_squares() * (1.0 / 6.0)).sqrt()
   }
+}
 
-  for k in 0..batch_size {
-    work.factors[k] = if work.radii[k] > 0.0 { 1.0 / work.radii[k] } else { 0.0 }
-  }
-
-  // Each shape now gets a trace of 0 and squares that add up to 6. Its eigenvalues are then the
-  // roots of t³ - 3t = determinant.
-  for k in 0..batch_size {
-    scaled = work.shape.get(k).times(work.factors[k])
-    work.shape.set(k, scaled)
-    work.determinants[k] = scaled.determinant()
-  }
-
-  // The textbook formula, with an arc cosine, loses half its digits when two roots meet, as they do
-  // in a simple pull. So this takes only the lone root from the cubic, which is the one furthest
-  // from the others, and measures the gap between the other two on the tensor itself.
-  for k in 0..batch_size { work.roots[k] = rough_root(work.determinants[k].abs()) }
-  for k in 0..batch_size {
-    work.roots[k] = newton_step(work.roots[k], work.determinants[k].abs())
+// Gives each shape a trace of 0 and squares that add up to 6. Its eigenvalues are then the roots of
+// t³ - 3t = determinant.
+inline fn Scratch.find_shapes(edit self) {
+  claim every k in 0..batch_size {
+    identical(
+      @shape.get(k),
+      (old @shape).get(k).times(if @radii[k] > 0.0 { 1.0 / @radii[k] } else { 0.0 }),
+    ) and identical(@determinants[k], @shape.get(k).determinant())
   }
 
   for k in 0..batch_size {
-    root = newton_step(work.roots[k], work.determinants[k].abs())
-    work.roots[k] = if work.determinants[k] < 0.0 { -root } else { root }
+    @factors[k] = if @radii[k] > 0.0 { 1.0 / @radii[k] } else { 0.0 }
   }
 
   for k in 0..batch_size {
-    work.factors[k] = -0.5 * work.roots[k] / (work.roots[k] * work.roots[k] - 1.0)
+    invariant every i in 0..k {
+      identical(@shape.get(i), (old @shape).get(i).times(@factors[i]))
+        and identical(@determinants[i], @shape.get(i).determinant())
+    }
+
+    invariant every i in k..batch_size { identical(@shape.get(i), (old @shape).get(i)) }
+
+    scaled = @shape.get(k).times(@factors[k])
+    @shape.set(k, scaled)
+    @determinants[k] = scaled.determinant()
+  }
+}
+
+// The textbook formula, with an arc cosine, loses half its digits when two roots meet, as they do
+// in a simple pull. So this takes only the lone root from the cubic, which is the one furthest from
+// the others. `find_gaps` measures the gap between the other two on the tensor itself.
+inline fn Scratch.find_lone_roots(edit self) {
+  proved require every k in 0..batch_size {
+    identical(@determinants[k], @shape.get(k).determinant())
+  }
+
+  claim every k in 0..batch_size { identical(@roots[k], @shape.get(k).lone_root()) }
+
+  for k in 0..batch_size { @roots[k] = rough_root(@determinants[k].abs()) }
+  for k in 0..batch_size { @roots[k] = newton_step(@roots[k], @determinants[k].abs()) }
+  for k in 0..batch_size {
+    root = newton_step(@roots[k], @determinants[k].abs())
+    @roots[k] = if @determinants[k] < 0.0 { -root } else { root }
+  }
+}
+
+inline fn Scratch.find_gaps(edit self) {
+  proved require every k in 0..batch_size { identical(@roots[k], @shape.get(k).lone_root()) }
+  claim every k in 0..batch_size { identical(@factors[k], @shape.get(k).gap_squares()) }
+
+  for k in 0..batch_size {
+    @factors[k] = -0.5 * @roots[k] / (@roots[k] * @roots[k] - 1.0)
   }
 
   for k in 0..batch_size {
-    work.factors[k] =
-      work.shape.get(k).without_axis(work.roots[k], work.factors[k]).sum_of_squares()
-  }
-
-  for k in 0..batch_size {
-    (lone, middle, half_gap) = (work.roots[k], -0.5 * work.roots[k], (0.5 * work.factors[k]).sqrt())
-    (high, low) = (larger(lone, middle + half_gap), smaller(lone, middle - half_gap))
-    size = work.radii[k] * work.units[k]
-    solved.greatest[k] = 4.0 * (work.means[k] + high * size)
-    solved.least[k] = 4.0 * (work.means[k] + low * size)
-    solved.spread[k] = 4.0 * (high - low) * size
-    solved.von_mises[k] = 12.0 * size
+    @factors[k] = @shape.get(k).without_axis(@roots[k], @factors[k]).sum_of_squares()
   }
 }
 
