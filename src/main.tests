@@ -75,6 +75,16 @@ test "parts that never yield, or are all too hot, or are colder than the data" w
   })
 }
 
+test "a stress too large for a float fails, even against the greatest strength" with scenarios {
+  with_tool(() => {
+    write_file("huge", "temperature,strength\n0,{F64.max_value()}\n100,2.9937604643020797e292\n")
+    points = "{header}1,0,0,0,0,0,100\n1.7e308,-1.7e308,0,0,0,0,1e-300\n"
+    printed = run_command("check - --strength huge", input: points).stdout
+    expect row(printed, "shear") == "shear (Tresca) 0 -100% 1 1 0"
+    expect row(printed, "shear  ").starts_with("shear 2 ")
+  })
+}
+
 fn refused(message: Str) -> CommandResult {
   CommandResult { exit_code: 2, stderr: "yields: {message}\n" }
 }

@@ -65,3 +65,20 @@ test "the largest and smallest floats never give a NaN" {
     expect found.greatest >= found.least and found.spread >= 0.0 and found.von_mises >= 0.0
   }
 }
+
+test "nor does any finite stress, however far apart its components are" (seed: u32) {
+  var rng = random.new(seed)
+  stresses = List.filled_by(batch_size, _ => {
+    (lowest, range) = (rng.below(632) - 323, [1, 20, 632][rng.below(3)])
+    c = List.filled_by(6, _ => {
+      size = F64.from_decimal(rng.below(10), min(lowest + rng.below(range), 308))
+      min(size, F64.max_value()).copysign(rng.normal())
+    })
+
+    Stress { xx: c[0], yy: c[1], zz: c[2], xy: c[3], yz: c[4], zx: c[5] }
+  })
+
+  for found in solve_all(stresses) {
+    expect found.greatest >= found.least and found.spread >= 0.0 and found.von_mises >= 0.0
+  }
+}

@@ -1,6 +1,6 @@
 // The three theories of failure, and the load at which each says that a point yields.
-import ./strength { Lookup }
-import ./stress { Invariants, Row, Stress, batch_size }
+import ./strength { Curve, Lookup }
+import ./stress { Invariants, Row, Stress, batch_size, larger }
 
 pub table Theory | author: Str {
   pull           | "Rankine"
@@ -98,7 +98,37 @@ inline fn equivalent_stress(theory: Theory, found: Invariants) -> F64 {
 const tie_breaker = 1.0 - 1e-12
 
 inline fn yield_load(theory: Theory, found: Invariants, strength: F64) -> F64 {
-  if strength == 0.0 { 0.0 } else { tie_breaker * strength / equivalent_stress(theory, found) }
+  claim result >= 0.0
+  claim if strength == 0.0 { result == 0.0 }
+
+  // A stress that reaches the strength is never called safe.
+  claim if strength >= 0.0 and not (equivalent_stress(theory, found) < strength) { result <= 1.0 }
+
+  // No stress on no strength gives a NaN, and that point has to fail at any load.
+  larger(tie_breaker * strength / equivalent_stress(theory, found), 0.0)
+}
+
+// What's found out about one point by itself.
+pub spec fn finding_of(point: Point, curve: Curve) -> Finding {
+  found = point.stress.invariants()
+  Finding {
+    position: point.position,
+    temperature: point.temperature,
+    greatest: found.greatest,
+    least: found.least,
+    capacity: if curve.at(point.temperature) is some(strength) {
+      Capacity {
+        strength,
+        yield_loads: [
+          yield_load(:pull, found, strength),
+          yield_load(:shear, found, strength),
+          yield_load(:distortion, found, strength),
+        ],
+      }
+    } else {
+      none
+    },
+  }
 }
 
 // A batch of points, and what `assess` has found out about them. A lane that isn't known has a
@@ -118,6 +148,13 @@ pub inline fn Findings.is_known(self, lane: Size) -> Bool {
   require lane < batch_size
 
   not (@points.temperature[lane] > @hottest)
+}
+
+// No load is negative or a NaN.
+pub spec fn Findings.has_loads(self) -> Bool {
+  every i in 0..3 {
+    every k in 0..batch_size { @yield_loads[i][k] >= 0.0 }
+  }
 }
 
 pub fn Findings.get(self, lane: Size) -> Finding {
@@ -147,6 +184,12 @@ pub inline fn Findings.yields(self, lane: Size, theory: Theory, load: Load) -> B
 
 // Finds the load at which each lane yields.
 simd fn compare(solved: stress.Solved, strengths: Row, edit yield_loads: [Row; 3]) {
+  claim every k in 0..batch_size {
+    identical(yield_loads[0][k], yield_load(:pull, solved.get(k), strengths[k]))
+      and identical(yield_loads[1][k], yield_load(:shear, solved.get(k), strengths[k]))
+      and identical(yield_loads[2][k], yield_load(:distortion, solved.get(k), strengths[k]))
+  }
+
   for k in 0..batch_size {
     yield_loads[0][k] = yield_load(:pull, solved.get(k), strengths[k])
   }
@@ -167,6 +210,12 @@ pub fn Findings.assess(edit self, strengths: Lookup) {
     @is_known(k)
       == not (@points.temperature[k]
         > strengths.curve.readings[strengths.curve.readings.size - 1].temperature)
+  }
+
+  // It's the finding that the point would get by itself.
+  claim @has_loads()
+  claim every k in 0..batch_size {
+    identical(@get(k), finding_of(@points.get(k), strengths.curve))
   }
 
   @hottest = strengths.curve.hottest().temperature
