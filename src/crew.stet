@@ -77,7 +77,7 @@ data Unplaced { shades: List<u8> = [], bands: List<u32> = [] }
 data Found {
   line_count: Int = 0,
   bad_line: BadLine? = none,
-  tally: Tally = Tally(),
+  tally: Tally,
   margins: Rows = Rows {},
   unplaced: Unplaced = Unplaced {},
 }
@@ -94,7 +94,7 @@ fn Worker.add_batch(
   start = found.tally.points
   batch.assess(settings.strengths)
   coldest = settings.strengths.curve.coldest().temperature
-  found.tally.add(batch, settings.load, coldest, edit marks.shades)
+  found.tally.add(batch, coldest, edit marks.shades)
   if job.points_before is some(before) {
     if @printer is none { @printer = Printer(@has_positions, settings.load) }
     if edit @printer is some(printer) {
@@ -121,7 +121,7 @@ fn Worker.report(edit self, seen: [Bounds]) {
 }
 
 fn Worker.run(edit self, source: Input, take job: Job, settings: Settings) -> Found {
-  var batch = Findings {}, found = Found {}
+  var batch = Findings {}, found = Found { tally: Tally(settings.load) }
   if job.points_before is not none { found.margins.buffer = Crew.spare_buffer() }
   @report([])
   for piece in take replace(edit job.blocks, []) {
@@ -133,7 +133,8 @@ fn Worker.run(edit self, source: Input, take job: Job, settings: Settings) -> Fo
         @add_batch(job, settings, edit batch, edit found)
       }
     } catch bad {
-      return Found { bad_line: BadLine { ..bad, number: found.line_count + bad.number } }
+      found.bad_line = BadLine { ..bad, number: found.line_count + bad.number }
+      return found
     }
 
     found.line_count += @block.lines.number - 1

@@ -9,6 +9,14 @@ import ./yielding { Load, Theory }
 pub data Result { theory: Theory, counts: Counts, damage: Damage? }
 
 pub fn results(tally: Tally) -> List<Result> {
+  // Each theory's row has that theory's counts and first damage.
+  claim result.size == Theory.all.size
+  claim every i, row in result {
+    row.theory == Theory.all[i]
+      and row.counts == tally.counts(row.theory)
+      and summary.is_first_damage(tally.findings, row.theory, row.damage)
+  }
+
   Theory.all.map(theory => Result {
     theory,
     counts: tally.counts(theory),

@@ -40,12 +40,7 @@ fn Jobs.next(edit self, source: Input) -> Job? {
 }
 
 // What the pieces so far add up to.
-type Total {
-  line_count: Int,
-  out: Writer?,
-  tally: Tally = Tally(),
-  unplaced: Unplaced = Unplaced {},
-}
+type Total { line_count: Int, out: Writer?, tally: Tally, unplaced: Unplaced = Unplaced {} }
 
 fn Total.add(edit self, file_name: Str, take found: Found) {
   if found.bad_line is some(bad) {
@@ -71,7 +66,7 @@ fn run_jobs(edit source: Input, settings: Settings, limit: Size?, take out: Writ
     jobs,
     (edit rest) => rest.next(source),
     :in_order,
-    Total { line_count: source.header_number, out },
+    Total { line_count: source.header_number, out, tally: Tally(settings.load) },
     job => run_job(source, job, settings),
     (edit sum, take found) => sum.add(source.name, found),
   )

@@ -107,30 +107,79 @@ pub simd fn shade_verdicts(findings: Findings, load: Load, edit shades: Shades) 
   shades[findings.points.count..].fill(0)
 }
 
+spec fn verdict_of(finding: Finding, load: Load) -> Verdict {
+  verdict(
+    finding.capacity is not none,
+    finding.status(:pull, load) is :failed,
+    finding.status(:shear, load) is :failed,
+    finding.status(:distortion, load) is :failed,
+  )
+}
+
 pub data Counts { safe: Size = 0, failed: Size = 0, unknown: Size = 0 }
 
 // The point that yields first as the load grows. `load` is infinite if none ever does.
 pub data Damage { index: Size, load: F64, finding: Finding }
 
+// The damage names a known point, and has its finding and load. No point yields sooner, and no
+// earlier one yields as soon. There's none just if no point is known.
+pub spec fn is_first_damage(findings: [Finding], theory: Theory, first: Damage?) -> Bool {
+  damage = first else return every finding in findings { finding.capacity is none }
+  damage.index < findings.size
+    and identical(damage.finding, findings[damage.index])
+    and damage.finding.capacity is some(named)
+    and identical(damage.load, named.yield_load(theory))
+    and every i, finding in findings {
+      if finding.capacity is some(known) {
+        damage.load <= known.yield_load(theory)
+          and (i >= damage.index or damage.load < known.yield_load(theory))
+      }
+    }
+}
+
 const verdict_count = 9
 
-// What a run of points adds up to.
+// What a run of points adds up to at one load.
 pub type Tally {
+  pub readonly load: Load,
   pub readonly points: Size = 0,
 
   // How many are colder than the strength data.
   pub readonly cold: Size = 0,
   by_verdict: [Size; verdict_count] = [0; verdict_count],
   by_theory: [Damage?; 3] = [none; 3],
+
+  // The finding of every point that has been added, in order. The program doesn't keep them.
+  pub readonly findings: ProofOnly<List<Finding>> = proof_only([]),
 }
   claim @by_verdict.sum() == @points
+  claim @points == @findings.size
+  claim every i in 0..verdict_count { @by_verdict[i] == count_with(@findings, @load, i) }
+  claim every theory: Theory { is_first_damage(@findings, theory, @by_theory[Int(theory)]) }
 
-pub fn Tally.new() -> Tally { Tally {} }
+spec fn count_with(findings: [Finding], load: Load, place: Int) -> Int {
+  findings.count(finding => Int(verdict_of(finding, load)) == place)
+}
 
-pub fn Tally.count(self, verdict: Verdict) -> Size { @by_verdict[Int(verdict)] }
+pub fn Tally.new(load: Load) -> Tally {
+  claim result.findings.is_empty() and identical(result.load, load)
+
+  Tally { load }
+}
+
+pub fn Tally.count(self, verdict: Verdict) -> Size {
+  claim result == @findings.count(finding => verdict_of(finding, @load) == verdict)
+
+  @by_verdict[Int(verdict)]
+}
 
 pub fn Tally.counts(self, theory: Theory) -> Counts {
   claim result.safe + result.failed + result.unknown == @points
+  claim result.safe == @findings.count(finding => finding.status(theory, @load) is :safe)
+  claim result.failed == @findings.count(finding => finding.status(theory, @load) is :failed)
+  claim result.unknown == @findings.count(finding => finding.capacity is none)
+
+  proof statuses_follow_verdicts(@findings, @load, theory)
 
   var counts = Counts {}
   for each in Verdict.all {
@@ -144,8 +193,48 @@ pub fn Tally.counts(self, theory: Theory) -> Counts {
   counts
 }
 
+proof fn statuses_follow_verdicts(findings: [Finding], load: Load, theory: Theory) {
+  claim findings.count(finding => finding.capacity is none) == count_with(findings, load, 1)
+  claim findings.count(finding => finding.status(theory, load) is :failed)
+    == count_with(findings, load, 2) + match theory {
+      :pull => count_with(findings, load, 4)
+        + count_with(findings, load, 6)
+        + count_with(findings, load, 8)
+      :shear => count_with(findings, load, 5)
+        + count_with(findings, load, 6)
+        + count_with(findings, load, 7)
+      :distortion => count_with(findings, load, 3)
+        + count_with(findings, load, 4)
+        + count_with(findings, load, 5)
+    }
+
+  claim findings.count(finding => finding.status(theory, load) is :safe)
+      + findings.count(finding => finding.status(theory, load) is :failed)
+      + findings.count(finding => finding.capacity is none)
+    == findings.size
+
+  if findings.size > 0 {
+    statuses_follow_verdicts(findings[..findings.size - 1], load, theory)
+  }
+}
+
 // Returns none if no point has a known strength. Of points that tie, it returns the earliest.
-pub fn Tally.first_damage(self, theory: Theory) -> Damage? { @by_theory[Int(theory)] }
+pub fn Tally.first_damage(self, theory: Theory) -> Damage? {
+  claim is_first_damage(@findings, theory, result)
+
+  // Below this load nothing fails, and from it on the point that's named does.
+  claim if result is some(damage) {
+    damage.index < @findings.size and every load: Load {
+      if load < damage.load {
+        every finding in @findings { finding.status(theory, load) is not :failed }
+      } else {
+        @findings[damage.index].status(theory, load) is :failed
+      }
+    }
+  }
+
+  @by_theory[Int(theory)]
+}
 
 spec fn count_of(shades: [u8], wanted: Int) -> Int { shades.count(shade => shade == wanted) }
 
@@ -188,29 +277,18 @@ simd fn has_load_below(findings: Findings, loads: Row, limit: F64) -> Bool {
   false
 }
 
-// No known point of the batch yields below the damage, which is the one from before or one of them.
-spec fn is_earliest(
+// Replaces `first` if a point of this batch yields sooner. `start` is the batch's first index.
+fn find_damage(
   findings: Findings,
   theory: Theory,
   start: Size,
-  before: Damage?,
-  after: Damage?,
-) -> Bool {
-  loads = findings.yield_loads[Int(theory)]
-  damage = after
-    else return before is none and every k in 0..findings.points.count { not findings.is_known(k) }
-  lane = damage.index - start
-  (every k in 0..findings.points.count { not (findings.is_known(k) and loads[k] < damage.load) })
-    and (if before is some(earlier) { not (earlier.load < damage.load) })
-    and (identical(after, before)
-      or (0 <= lane < findings.points.count
-        and findings.is_known(lane)
-        and identical(loads[lane], damage.load)))
-}
-
-// Replaces `first` if a point of this batch yields sooner. `start` is the batch's first index.
-fn find_damage(findings: Findings, theory: Theory, start: Size, edit first: Damage?) {
-  claim is_earliest(findings, theory, start, old first, first)
+  earlier: ProofOnly<List<Finding>>,
+  edit first: Damage?,
+) {
+  proved require findings.has_loads(),
+    start == earlier.size,
+    is_first_damage(earlier, theory, first)
+  claim is_first_damage(earlier + findings.list(), theory, first)
 
   loads = findings.yield_loads[Int(theory)]
   if first is some(damage) and not has_load_below(findings, loads, damage.load) { return }
@@ -220,7 +298,11 @@ fn find_damage(findings: Findings, theory: Theory, start: Size, edit first: Dama
     // No known point so far yields below `least`, the load of `earliest` or else of `first`.
     invariant every k in 0..lane { not (findings.is_known(k) and loads[k] < least) }
     invariant match earliest {
-      some(k) => k < lane and findings.is_known(k) and identical(loads[k], least)
+      some(k) => k < lane
+        and findings.is_known(k)
+        and identical(loads[k], least)
+        and (if first is some(damage) { least < damage.load })
+        and every i in 0..k { not findings.is_known(i) or least < loads[i] }
       none => identical(least, first?.load else F64.infinity())
         and (first is not none or every k in 0..lane { not findings.is_known(k) })
     }
@@ -246,56 +328,64 @@ fn add_counts(edit totals: [Size; verdict_count], counts: [Size; verdict_count])
   for i in 0..verdict_count { totals[i] += counts[i] }
 }
 
+proof fn shades_count_verdicts(shades: [u8], findings: [Finding], load: Load, place: Int) {
+  require shades.size == findings.size
+  require every k in 0..shades.size { shades[k] == Int(verdict_of(findings[k], load)) + 1 }
+
+  claim count_of(shades, place + 1) == count_with(findings, load, place)
+
+  if shades.size > 0 {
+    shades_count_verdicts(shades[..shades.size - 1], findings[..shades.size - 1], load, place)
+  }
+}
+
 // Adds the next batch, and gives its verdicts. `coldest` is where the strength data starts.
-pub fn Tally.add(edit self, findings: Findings, load: Load, coldest: F64, edit shades: Shades) {
+pub fn Tally.add(edit self, findings: Findings, coldest: F64, edit shades: Shades) {
+  proved require findings.has_loads()
+  claim identical(@findings, old @findings + findings.list())
+  claim identical(@load, old @load)
   claim @points == old @points + findings.points.count
-  claim every verdict: Verdict {
-    @count(verdict)
-      == (old self).count(verdict) + count_of(shades[..findings.points.count], verdict.shade())
-  }
+  claim every k in 0..findings.points.count { shades[k] == verdict_in(findings, k, @load).shade() }
 
-  claim every k in 0..findings.points.count { shades[k] == verdict_in(findings, k, load).shade() }
-  claim every theory: Theory {
-    is_earliest(
-      findings,
-      theory,
-      old @points,
-      (old self).first_damage(theory),
-      @first_damage(theory),
-    )
-  }
-
-  shade_verdicts(findings, load, edit shades)
-  for theory in Theory.all {
-    find_damage(findings, theory, @points, edit @by_theory[Int(theory)])
-  }
+  shade_verdicts(findings, @load, edit shades)
+  find_damage(findings, :pull, @points, @findings, edit @by_theory[0])
+  find_damage(findings, :shear, @points, @findings, edit @by_theory[1])
+  find_damage(findings, :distortion, @points, @findings, edit @by_theory[2])
 
   proof each_shade_is_counted_once(shades[..findings.points.count])
+  prove every k in 0..findings.points.count {
+    verdict_in(findings, k, @load) == verdict_of(findings.list()[k], @load)
+  }
+
+  prove every i in 0..verdict_count {
+    count_of(shades[..findings.points.count], i + 1) == count_with(findings.list(), @load, i)
+  } by {
+    shades_count_verdicts(shades[..findings.points.count], findings.list(), @load, i)
+  }
+
   add_counts(edit @by_verdict, count_shades(shades[..findings.points.count]))
   @cold += count_below(findings.points.temperature, findings.points.count, coldest)
   @points += findings.points.count
+  @findings = proof_only(@findings + findings.list())
 }
 
 // Adds the points that come next.
 pub fn Tally.append(edit self, later: Tally) {
-  claim @points == old @points + later.points
-  claim every verdict: Verdict {
-    @count(verdict) == (old self).count(verdict) + later.count(verdict)
-  }
+  require @load == later.load
 
-  // The damage is whichever of the two has the lower load.
-  claim every theory: Theory {
-    match ((old self).first_damage(theory), later.first_damage(theory)) {
-      (some(before), some(next)) if before.load <= next.load =>
-        identical(@first_damage(theory), some(before))
-      (_, some(next)) => @first_damage(theory) is some(now)
-        and identical(now.load, next.load)
-        and now.index == old @points + next.index
-      (before, none) => identical(@first_damage(theory), before)
-    }
-  }
+  claim identical(@findings, old @findings + later.findings)
+  claim identical(@load, old @load)
+  claim @points == old @points + later.points
 
   for i in 0..3 {
+    invariant every theory: Theory {
+      if Int(theory) < i {
+        is_first_damage(@findings + later.findings, theory, @by_theory[Int(theory)])
+      } else {
+        is_first_damage(@findings, theory, @by_theory[Int(theory)])
+      }
+    }
+
     next = later.by_theory[i] else continue
     if @by_theory[i] is some(damage) and damage.load <= next.load { continue }
     @by_theory[i] = Damage { ..next, index: @points + next.index }
@@ -304,4 +394,5 @@ pub fn Tally.append(edit self, later: Tally) {
   add_counts(edit @by_verdict, later.by_verdict)
   @cold += later.cold
   @points += later.points
+  @findings = proof_only(@findings + later.findings)
 }

@@ -16,10 +16,10 @@ fn part() -> List<Finding> {
 
 // Each piece of `piece_size` points gets its own tally, as it does on a core.
 fn tally_of(findings: [Finding], load: Load, piece_size: Size = 3) -> Tally {
-  var total = Tally(), shades: Shades = [0; batch_size]
+  var total = Tally(load), shades: Shades = [0; batch_size]
   for piece in findings.chunks(piece_size) {
-    var tally = Tally()
-    for chunk in piece.chunks(batch_size) { tally.add(batch_of(chunk), load, 20.0, edit shades) }
+    var tally = Tally(load)
+    for chunk in piece.chunks(batch_size) { tally.add(batch_of(chunk), 20.0, edit shades) }
 
     total.append(tally)
   }

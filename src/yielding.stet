@@ -175,6 +175,16 @@ pub fn Findings.get(self, lane: Size) -> Finding {
   }
 }
 
+// The findings of the lanes that hold points.
+pub spec fn Findings.list(self) -> [Finding] {
+  require @has_loads()
+
+  claim result.size == @points.count
+  claim every k in 0..@points.count { identical(result[k], @get(k)) }
+
+  range_list(0, @points.count).map(k => @get(k))
+}
+
 // Whether a lane fails at this load, supposing that its strength is known.
 pub inline fn Findings.yields(self, lane: Size, theory: Theory, load: Load) -> Bool {
   require lane < batch_size
