@@ -22,9 +22,12 @@ pub fn Frame.scale(self) -> Scale {
   Scale { left: @left, top: @top, span }
 }
 
-// These give whole numbers. A point outside the grid lands on its edge.
-pub inline fn Scale.column(self, x: F64) -> F64 { fine_place(half_distance(@left, x) / @span) }
-pub inline fn Scale.row(self, y: F64) -> F64 { fine_place(half_distance(y, @top) / @span) }
+// These give whole numbers. A point outside the grid lands on its edge. A span of -0 counts as 0.
+pub inline fn Scale.column(self, x: F64) -> F64 {
+  fine_place(half_distance(@left, x) / @span.abs())
+}
+
+pub inline fn Scale.row(self, y: F64) -> F64 { fine_place(half_distance(y, @top) / @span.abs()) }
 
 // A frame that's one point gives a NaN, and that goes to 0.
 inline fn fine_place(share: F64) -> F64 {
@@ -33,16 +36,132 @@ inline fn fine_place(share: F64) -> F64 {
   if above_zero < F64(fine - 1) { above_zero } else { F64(fine - 1) }
 }
 
-pub inline fn Scale.cell(self, x: F64, y: F64) -> F64 { @row(y) * F64(fine) + @column(x) }
+// The half is cut off again by `cell_index`. It shows the prover that rounding can't matter.
+pub inline fn Scale.cell(self, x: F64, y: F64) -> F64 { @row(y) * F64(fine) + @column(x) + 0.5 }
 
 // Each lane's place in a Canvas.
 pub type Cells = [u32; batch_size]
 
 pub inline fn cell_index(cell: F64) -> u32 { u32(cell.to_int_clamped(0, fine * fine)) }
 
+pub type Place = Int where 0 <= it < fine
+
+// A place on the fine grid.
+pub data Spot { column: Place, row: Place }
+
+pub spec fn Spot.index(self) -> Int { @row * fine + @column }
+
+// It's neither to the right of `other` nor below it.
+pub spec fn Spot.is_up_to(self, other: Spot) -> Bool {
+  @column <= other.column and @row <= other.row
+}
+
+pub fn Scale.spot(self, x: F64, y: F64) -> Spot {
+  // The vector code finds the same place, which is never the cell that isn't shown.
+  claim result.index() == cell_index(@cell(x, y))
+
+  spot = Spot {
+    column: @column(x).to_int_clamped(0, fine - 1),
+    row: @row(y).to_int_clamped(0, fine - 1),
+  }
+
+  prove @column(x) == F64(spot.column) and @row(y) == F64(spot.row)
+  proof index_is_exact(spot)
+  spot
+}
+
+proof fn index_is_exact(spot: Spot) {
+  cell = F64(spot.row) * F64(fine) + F64(spot.column) + 0.5
+  claim cell_index(cell) == spot.index()
+
+  prove F64(spot.index()) < cell
+  prove cell < F64(spot.index() + 1)
+  prove cell_index(cell) >= spot.index()
+  prove cell_index(cell) <= spot.index()
+}
+
+pub spec fn Scale.is_finite(self) -> Bool {
+  @left.is_finite() and @top.is_finite() and @span.is_finite()
+}
+
+// A point's place only moves on as the corner moves out, and only moves back as the span grows.
+pub proof fn spots_are_in_order(before: Scale, after: Scale, x: F64, y: F64) {
+  require after.left <= before.left, before.top <= after.top, 0.0 <= after.span <= before.span
+  require before.left.is_finite(), before.top.is_finite(), after.span.is_finite()
+
+  claim before.spot(x, y).is_up_to(after.spot(x, y))
+
+  places_are_in_order(
+    half_distance(before.left, x),
+    before.span.abs(),
+    half_distance(after.left, x),
+    after.span.abs(),
+  )
+  places_are_in_order(
+    half_distance(y, before.top),
+    before.span.abs(),
+    half_distance(y, after.top),
+    after.span.abs(),
+  )
+}
+
+proof fn places_are_in_order(near: F64, wide: F64, far: F64, narrow: F64) {
+  require not (near > 0.0) or near <= far
+  require narrow <= wide, narrow.is_finite()
+  require identical(wide, wide.abs()), identical(narrow, narrow.abs())
+
+  claim fine_place(near / wide) <= fine_place(far / narrow)
+
+  if not (near > 0.0) or not wide.is_finite() {
+    prove not (near / wide > 0.0)
+  } else if narrow == 0.0 {
+    prove far / narrow == F64.infinity()
+  } else {
+    prove near / wide <= near / narrow
+    prove near / narrow <= far / narrow
+    shares_are_in_order(near / wide, far / narrow)
+  }
+}
+
+proof fn shares_are_in_order(less: F64, more: F64) {
+  require less <= more
+
+  claim fine_place(less) <= fine_place(more)
+}
+
+pub spec fn Frame.has(self, x: F64, y: F64) -> Bool {
+  @left <= x <= @right and @bottom <= y <= @top
+}
+
+// The maps stop at this place.
+pub fn Frame.corner(self) -> Spot { @scale().spot(@right, @bottom) }
+
+// No point of a frame is past the maps' edge.
+pub proof fn is_on_the_map(frame: Frame, x: F64, y: F64) {
+  require frame.has(x, y), frame.scale().is_finite()
+
+  claim frame.scale().spot(x, y).is_up_to(frame.corner())
+
+  scale = frame.scale()
+  places_are_in_order(
+    half_distance(scale.left, x),
+    scale.span.abs(),
+    half_distance(scale.left, frame.right),
+    scale.span.abs(),
+  )
+  places_are_in_order(
+    half_distance(y, scale.top),
+    scale.span.abs(),
+    half_distance(frame.bottom, scale.top),
+    scale.span.abs(),
+  )
+}
+
 // The fine grid, by rows from the top, and one more cell that isn't shown. A cell has the highest
 // shade among its points, and all the bits of their bands. One that holds no point has the shade 0.
 pub type Canvas { pub readonly shades: List<u8>, pub readonly bands: List<u32> }
+  claim @shades.size == fine * fine + 1
+  claim @bands.is_empty() or @bands.size == @shades.size
 
 // Without `has_bands`, it leaves them out.
 pub fn Canvas.new(has_bands: Bool) -> Canvas {
@@ -100,14 +219,6 @@ pub fn Canvas.merge(edit self, other: Canvas, frame: Frame) {
   size = (frame.corner().row + 1) * fine
   merge_shades(edit @shades[..size], other.shades[..size])
   if not @bands.is_empty() { merge_bands(edit @bands[..size], other.bands[..size]) }
-}
-
-// A place on the fine grid.
-data Spot { column: Size, row: Size }
-
-fn Frame.corner(self) -> Spot {
-  scale = @scale()
-  Spot { column: cell_index(scale.column(@right)), row: cell_index(scale.row(@bottom)) }
 }
 
 // Says which of a grid's cells go together. Its longer side goes from `from` cells to `to`, and
