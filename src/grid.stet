@@ -163,8 +163,28 @@ pub type Canvas { pub readonly shades: List<u8>, pub readonly bands: List<u32> }
   claim @shades.size == fine * fine + 1
   claim @bands.is_empty() or @bands.size == @shades.size
 
+pub spec fn has_bits(word: u32, bits: u32) -> Bool { bits & ~word == 0 }
+
+// A point with this shade and these bands would add nothing to the cell.
+pub spec fn Canvas.shows(self, cell: Int, shade: u8, bands: u32) -> Bool {
+  0 <= cell < @shades.size
+    and @shades[cell] >= shade
+    and (@bands.is_empty() or has_bits(@bands[cell], bands))
+}
+
+// It shows all that `other` does in the first `size` cells.
+pub spec fn Canvas.covers(self, other: Canvas, size: Int) -> Bool {
+  @bands.size == other.bands.size and every cell in 0..min(size, @shades.size) {
+    @shades[cell] >= other.shades[cell]
+      and (@bands.is_empty() or has_bits(@bands[cell], other.bands[cell]))
+  }
+}
+
 // Without `has_bands`, it leaves them out.
 pub fn Canvas.new(has_bands: Bool) -> Canvas {
+  claim result.bands.is_empty() == not has_bands
+  claim result.shades.all(shade => shade == 0) and result.bands.all(bands => bands == 0)
+
   size = fine * fine + 1
   Canvas { shades: List.filled(size, 0), bands: List.filled(if has_bands { size } else { 0 }, 0) }
 }
@@ -184,16 +204,47 @@ pub fn raise_shades(edit highest: [u8], cells: [u32], shades: [u8]) {
   for at, cell in cells { highest[cell] = max(highest[cell], shades[at]) }
 }
 
-pub fn Canvas.paint(edit self, cells: [u32], shades: [u8], bands: [u32]) {
-  raise_shades(edit @shades, cells, shades)
-  if @bands.is_empty() { return }
+fn add_bands(edit all: [u32], cells: [u32], bands: [u32]) {
+  require cells.size == bands.size
 
-  for at, cell in cells { @bands[cell] |= bands[at] }
+  // A cell has the bits of all its points, and gains no others.
+  claim every i in 0..cells.size { cells[i] < all.size and has_bits(all[cells[i]], bands[i]) }
+  claim every cell in 0..all.size { has_bits(all[cell], (old all)[cell]) }
+  claim every cell in 0..all.size {
+    every most: u32 {
+      if has_bits(most, (old all)[cell])
+          and every i in 0..cells.size { cells[i] != cell or has_bits(most, bands[i]) } {
+        has_bits(most, all[cell])
+      }
+    }
+  }
+
+  for at, cell in cells { all[cell] |= bands[at] }
+}
+
+pub fn Canvas.paint(edit self, cells: [u32], shades: [u8], bands: [u32]) {
+  require cells.size == shades.size, @bands.is_empty() or cells.size == bands.size
+
+  claim @covers(old self, @shades.size)
+  claim every i in 0..cells.size {
+    @shows(cells[i], shades[i], if @bands.is_empty() { 0 } else { bands[i] })
+  }
+
+  raise_shades(edit @shades, cells, shades)
+  if not @bands.is_empty() { add_bands(edit @bands, cells, bands) }
 }
 
 // Whether a point would change nothing in any cell from `first` at the top left to `last` at the
 // bottom right. It only looks if they're neighbors.
 pub fn Canvas.hides(self, first: u32, last: u32, shade: u8, bands: u32) -> Bool {
+  claim every spot: Spot {
+    if result
+        and first % fine <= spot.column <= last % fine
+        and first / fine <= spot.row <= last / fine {
+      @shows(spot.index(), shade, bands)
+    }
+  }
+
   step = Int(last) - Int(first)
   if step != 1 and step != fine and step != fine + 1 { return false }
 
@@ -205,17 +256,31 @@ pub fn Canvas.hides(self, first: u32, last: u32, shade: u8, bands: u32) -> Bool 
 pub simd fn merge_shades(edit highest: [u8], shades: [u8]) {
   require highest.size == shades.size
 
+  claim every i in 0..shades.size { highest[i] == max((old highest)[i], shades[i]) }
+
   for i, shade in shades { highest[i] = max(highest[i], shade) }
 }
 
 simd fn merge_bands(edit all: [u32], bands: [u32]) {
   require all.size == bands.size
 
+  claim every i in 0..bands.size { all[i] == (old all)[i] | bands[i] }
+
   for i, band in bands { all[i] |= band }
 }
 
 // Adds another canvas's points, which are all inside `frame`.
 pub fn Canvas.merge(edit self, other: Canvas, frame: Frame) {
+  require @bands.size == other.bands.size
+
+  claim @covers(old self, @shades.size) and @covers(other, (frame.corner().row + 1) * fine)
+
+  // It shows nothing that neither did.
+  claim every cell in 0..@shades.size {
+    @shades[cell] <= max((old @shades)[cell], other.shades[cell])
+      and (@bands.is_empty() or has_bits((old @bands)[cell] | other.bands[cell], @bands[cell]))
+  }
+
   size = (frame.corner().row + 1) * fine
   merge_shades(edit @shades[..size], other.shades[..size])
   if not @bands.is_empty() { merge_bands(edit @bands[..size], other.bands[..size]) }
