@@ -289,6 +289,75 @@ pub fn Canvas.merge(edit self, other: Canvas, frame: Frame) {
 // Says which of a grid's cells go together. Its longer side goes from `from` cells to `to`, and
 // the cells that would then be past `width` or `height` join the last ones.
 pub data Merging { from: Size, to: Size, width: Size, height: Size }
+  where from > 0, width > 0, height > 0
+
+spec fn Merging.row(self, y: Int) -> Int {
+  opaque
+
+  require y >= 0
+  claim 0 <= result < @height
+
+  min(y * @to / @from, @height - 1)
+}
+
+spec fn Merging.column(self, x: Int) -> Int {
+  opaque
+
+  require x >= 0
+  claim 0 <= result < @width
+
+  min(x * @to / @from, @width - 1)
+}
+
+// Where the cell in column x of row y ends up.
+pub spec fn Merging.place(self, x: Int, y: Int) -> Int {
+  require x >= 0, y >= 0
+  claim 0 <= result < @width * @height
+
+  @row(y) * @width + @column(x)
+}
+
+// `join` gives the worse of two cells.
+pub spec fn is_as_bad<T: Plain>(cell: T, other: T, join: fn(T, T) -> T) -> Bool {
+  opaque
+
+  identical(join(cell, other), cell)
+}
+
+proof fn is_as_bad_in_turn<T: Plain>(first: T, second: T, third: T, join: fn(T, T) -> T) {
+  claim if is_as_bad(first, second, join) and is_as_bad(second, third, join) {
+    is_as_bad(first, third, join)
+  }
+}
+
+// No cell that ends up at `place` is worse than `most`.
+pub spec fn Merging.is_limit<T: Plain>(
+  self,
+  cells: [T],
+  place: Int,
+  most: T,
+  join: fn(T, T) -> T,
+) -> Bool {
+  every y in 0..cells.size / @from {
+    every x in 0..@from {
+      @place(x, y) != place or is_as_bad(most, cells[y * @from + x], join)
+    }
+  }
+}
+
+// Each merged cell is as bad as every cell that ends up in it, and no worse.
+pub spec fn Merging.keeps_worst<T: Plain>(
+  self,
+  cells: [T],
+  merged: [T],
+  join: fn(T, T) -> T,
+) -> Bool {
+  merged.size == @width * @height and every place, worst in merged {
+    @is_limit(cells, place, worst, join) and every most: T {
+      if @is_limit(cells, place, most, join) { is_as_bad(most, worst, join) }
+    }
+  }
+}
 
 // `cells` has whole rows, and `merge` joins one run of cells into another, item by item.
 inline fn Merging.apply<T: Plain>(
@@ -298,20 +367,109 @@ inline fn Merging.apply<T: Plain>(
   merge: fn(edit [T], [T]),
   join: fn(T, T) -> T,
 ) -> List<T> {
+  proved require every cell: T { identical(join(cell, empty), cell) }
+  claim @keeps_worst(cells, result, join)
+
   var merged = List.filled(@width * @height, empty), band = List.filled(@from, empty)
   columns = List.filled_by(@from, x => min(x * @to / @from, @width - 1))
+  prove every x in 0..@from { columns[x] == @column(x) } by { unfold @column(x) }
   row_count = cells.size / @from
   for y in 0..row_count {
+    invariant merged.size == @width * @height and band.size == @from
+
+    // Each cell so far is in its place, or in the band that's on its way there.
+    invariant every v in 0..y {
+      every x in 0..@from {
+        is_as_bad(merged[@place(x, v)], cells[v * @from + x], join)
+          or (y < row_count
+            and @row(v) == @row(y)
+            and is_as_bad(band[x], cells[v * @from + x], join))
+      }
+    }
+
+    invariant every place in 0..merged.size {
+      every most: T {
+        if @is_limit(cells, place, most, join) { is_as_bad(most, merged[place], join) }
+      }
+    }
+
+    invariant every x in 0..@from {
+      every most: T {
+        if @is_limit(cells, @place(x, y), most, join) { is_as_bad(most, band[x], join) }
+      }
+    }
+
+    spec band_before = band
     merge(edit band, cells.chunk(y, @from))
+    prove every x in 0..@from {
+      identical(band[x], join(band_before[x], cells[y * @from + x]))
+    }
+
+    prove every v in 0..y + 1 {
+      every x in 0..@from {
+        is_as_bad(merged[@place(x, v)], cells[v * @from + x], join)
+          or (@row(v) == @row(y) and is_as_bad(band[x], cells[v * @from + x], join))
+      }
+    } by {
+      is_as_bad_in_turn(band[x], band_before[x], cells[v * @from + x], join)
+    }
+
+    prove every x in 0..@from {
+      every most: T {
+        if @is_limit(cells, @place(x, y), most, join) { is_as_bad(most, band[x], join) }
+      }
+    }
+
     row = min(y * @to / @from, @height - 1)
+    prove row == @row(y) by { unfold @row(y) }
+    prove min((y + 1) * @to / @from, @height - 1) == @row(y + 1) by { unfold @row(y + 1) }
     if y + 1 < row_count and row == min((y + 1) * @to / @from, @height - 1) { continue }
 
-    edit target = merged.chunk(row, @width)
-    for x, column in columns { target[column] = join(target[column], band[x]) }
+    spec merged_before = merged
+    join_columns(edit merged, row * @width, columns, band, join)
+    prove every v in 0..y + 1 {
+      every x in 0..@from { is_as_bad(merged[@place(x, v)], cells[v * @from + x], join) }
+    } by {
+      is_as_bad_in_turn(merged[@place(x, v)], band[x], cells[v * @from + x], join)
+      is_as_bad_in_turn(
+        merged[@place(x, v)],
+        merged_before[@place(x, v)],
+        cells[v * @from + x],
+        join,
+      )
+    }
+
     band.fill(empty)
   }
 
   merged
+}
+
+// Joins each item of `band` into its column of the row that begins at `start`.
+inline fn join_columns<T: Plain>(
+  edit merged: [T],
+  start: Size,
+  columns: [Int],
+  band: [T],
+  join: fn(T, T) -> T,
+) {
+  proved require columns.size == band.size,
+    every column in columns { 0 <= start + column < merged.size }
+  claim every x in 0..band.size { is_as_bad(merged[start + columns[x]], band[x], join) }
+  claim every place in 0..merged.size { is_as_bad(merged[place], (old merged)[place], join) }
+  claim every place in 0..merged.size {
+    every most: T {
+      if is_as_bad(most, (old merged)[place], join) and every x in 0..band.size {
+        start + columns[x] != place or is_as_bad(most, band[x], join)
+      } {
+        is_as_bad(most, merged[place], join)
+      }
+    }
+  }
+
+  for x, column in columns {
+    merged[start + column] = join(merged[start + column], band[x])
+  }
 }
 
 // Rows of cells, from the top. A cell that holds no point has the shade 0.
