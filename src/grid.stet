@@ -478,18 +478,158 @@ pub data Grid { width: Size, height: Size, shades: List<u8> }
 pub fn Grid.row(self, index: Size) -> [u8] { @shades[index * @width..(index + 1) * @width] }
 
 pub fn Merging.shades(self, cells: [u8]) -> Grid {
-  Grid {
+  claim result.width == @width and result.height == @height
+  claim result.shades.size == @width * @height
+
+  // A cell shows the highest shade among those that end up in it.
+  claim every y in 0..cells.size / @from {
+    every x in 0..@from { result.shades[@place(x, y)] >= cells[y * @from + x] }
+  }
+
+  claim every place, shade in result.shades {
+    shade == 0 or any y in 0..cells.size / @from {
+      any x in 0..@from { @place(x, y) == place and cells[y * @from + x] == shade }
+    }
+  }
+
+  shades = @apply(cells, 0, merge_shades, higher)
+  prove every place, shade in shades {
+    shade == 0 or not @is_limit(cells, place, shade - 1, higher)
+  }
+
+  Grid { width: @width, height: @height, shades }
+}
+
+inline fn higher(shade: u8, other: u8) -> u8 { max(shade, other) }
+
+inline fn both(bands: u32, other: u32) -> u32 { bands | other }
+
+// A point's bands have one bit set in each of their four bytes. A byte's shade is its highest bit,
+// counting from 1.
+pub inline fn band_shade(bands: u32, byte: Int) -> u8 {
+  require 0 <= byte < 4
+
+  u8(u8.wrap(bands >> (8 * byte)).bit_width())
+}
+
+// All the bits but those that would give this byte at least this shade.
+spec fn bits_below(shade: u8, byte: Int) -> u32 {
+  require 1 <= shade <= 8, 0 <= byte < 4
+
+  ~(u32(u8.max_value() <<% Int(shade - 1)) <<% (8 * byte))
+}
+
+proof fn shade_is_below(bands: u32, shade: u8, byte: Int) {
+  require 1 <= shade <= 8, 0 <= byte < 4
+
+  claim is_as_bad(bits_below(shade, byte), bands, both) == (band_shade(bands, byte) < shade)
+
+  prove (bits_below(shade, byte) | bands == bits_below(shade, byte))
+      == (band_shade(bands, byte) < shade) by {
+    cases byte, shade
+  }
+}
+
+pub proof fn more_bits_are_worse(bands: u32, fewer: u32, byte: Int) {
+  require 0 <= byte < 4
+
+  claim if has_bits(bands, fewer) { band_shade(bands, byte) >= band_shade(fewer, byte) } by {
+    cases byte
+  }
+}
+
+// Makes a grid for each byte of the bands.
+fn Merging.bands(self, cells: [u32]) -> List<Grid> {
+  claim result.size == 4
+  claim every grid in result {
+    grid.width == @width and grid.height == @height and grid.shades.size == @width * @height
+  }
+
+  // A cell shows the highest shade among those that end up in it.
+  claim every byte, grid in result {
+    every y in 0..cells.size / @from {
+      every x in 0..@from {
+        grid.shades[@place(x, y)] >= band_shade(cells[y * @from + x], byte)
+      }
+    }
+  }
+
+  claim every byte, grid in result {
+    every place, shade in grid.shades {
+      shade == 0 or any y in 0..cells.size / @from {
+        any x in 0..@from {
+          @place(x, y) == place and band_shade(cells[y * @from + x], byte) == shade
+        }
+      }
+    }
+  }
+
+  merged = @apply(cells, 0, merge_bands, both)
+  prove every byte in 0..4 {
+    every y in 0..cells.size / @from {
+      every x in 0..@from {
+        band_shade(merged[@place(x, y)], byte) >= band_shade(cells[y * @from + x], byte)
+      }
+    }
+  } by {
+    prove is_as_bad(merged[@place(x, y)], cells[y * @from + x], both)
+    more_bits_are_worse(merged[@place(x, y)], cells[y * @from + x], byte)
+  }
+
+  prove every byte in 0..4 {
+    every place in 0..merged.size {
+      band_shade(merged[place], byte) == 0 or any y in 0..cells.size / @from {
+        any x in 0..@from {
+          @place(x, y) == place
+            and band_shade(cells[y * @from + x], byte) >= band_shade(merged[place], byte)
+        }
+      }
+    }
+  } by {
+    highest_has_a_source(self, cells, merged, place, byte)
+  }
+
+  List.filled_by(4, byte => Grid {
     width: @width,
     height: @height,
-    shades: @apply(cells, 0, merge_shades, (a, b) => max(a, b)),
+    shades: merged.map(bands => band_shade(bands, byte)),
+  })
+}
+
+proof fn highest_has_a_source(
+  merging: Merging,
+  cells: [u32],
+  merged: [u32],
+  place: Int,
+  byte: Int,
+) {
+  require merging.keeps_worst(cells, merged, both), 0 <= place < merged.size, 0 <= byte < 4
+
+  shade = band_shade(merged[place], byte)
+  claim shade == 0 or any y in 0..cells.size / merging.from {
+    any x in 0..merging.from {
+      merging.place(x, y) == place and band_shade(cells[y * merging.from + x], byte) >= shade
+    }
+  }
+
+  if shade > 0 {
+    shade_is_below(merged[place], shade, byte)
+    prove not merging.is_limit(cells, place, bits_below(shade, byte), both)
+    prove every bands: u32 {
+      is_as_bad(bits_below(shade, byte), bands, both) == (band_shade(bands, byte) < shade)
+    } by {
+      shade_is_below(bands, shade, byte)
+    }
   }
 }
 
 // A canvas that has all its points, and the finest grid that suits them.
-pub type Layout { canvas: Canvas, corner: Spot, pub readonly side: Side }
+pub type Layout { pub readonly canvas: Canvas, pub readonly corner: Spot, pub readonly side: Side }
 
 // With no `side`, it chooses one from how densely the points lie.
 pub fn Layout.new(frame: Frame, take canvas: Canvas, side: Side?) -> Layout {
+  claim identical(result.canvas, canvas) and result.corner == frame.corner()
+
   corner = frame.corner()
   chosen = side else fitting_side(canvas.shades[..(corner.row + 1) * fine])
   Layout { canvas, corner, side: chosen }
@@ -528,18 +668,39 @@ fn Layout.merging(self, side: Side) -> Merging {
   }
 }
 
+// The cell that has this spot, in a map with this many cells along its longer side.
+pub spec fn Layout.place(self, side: Side, spot: Spot) -> Int {
+  @merging(side).place(spot.column, spot.row)
+}
+
 pub fn Layout.shades(self, side: Side) -> Grid {
+  claim result.shades.size == result.width * result.height
+
+  // Every spot up to the corner has a cell, which shows at least its shade.
+  claim every spot: Spot {
+    if spot.row <= @corner.row {
+      0 <= @place(side, spot) < result.shades.size
+        and result.shades[@place(side, spot)] >= @canvas.shades[spot.index()]
+    }
+  }
+
   @merging(side).shades(@canvas.shades[..(@corner.row + 1) * fine])
 }
 
-// A point's bands have one bit set in each of their four bytes. This makes a grid for each byte,
-// whose shade is the highest bit among a cell's points, counting from 1.
+// Returns a grid for each byte of the bands.
 pub fn Layout.bands(self) -> List<Grid> {
-  merging = @merging(@side)
-  merged = merging.apply(@canvas.bands[..(@corner.row + 1) * fine], 0, merge_bands, (a, b) => a | b)
-  List.filled_by(4, byte => Grid {
-    width: merging.width,
-    height: merging.height,
-    shades: merged.map(bands => u8(u8.wrap(bands >> (8 * byte)).bit_width())),
-  })
+  claim result.size == 4
+
+  // Every spot up to the corner has a cell in each, which shows at least its shade.
+  claim every byte, grid in result {
+    every spot: Spot {
+      if spot.row <= @corner.row {
+        0 <= @place(@side, spot) < grid.shades.size
+          and spot.index() < @canvas.bands.size
+          and grid.shades[@place(@side, spot)] >= band_shade(@canvas.bands[spot.index()], byte)
+      }
+    }
+  }
+
+  @merging(@side).bands(@canvas.bands[..(@corner.row + 1) * fine])
 }
