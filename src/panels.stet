@@ -1,10 +1,10 @@
 // What each map in the picture shows: its cells, and what their shades mean.
-import ./grid { Cells, Frame, Grid, Merging }
+import ./grid { Cells, Frame, Grid, Merging, band_shade }
 import ./maps { View }
 import ./report
 import ./stress { batch_size, larger, smaller }
 import ./summary { Shades, Verdict }
-import ./yielding { Findings, Load, Theory }
+import ./yielding { Finding, Findings, Load, Theory }
 
 pub data Entry { color: Text, label: Text }
 
@@ -59,12 +59,57 @@ table MarginBand | color: Str    | label: Str {
   far_over       | "#67001f"     | "failed, with a margin below -25%"
 }
 
+// The band of a point that's known, as the legend words it.
+spec fn band_of(yield_load: F64, load: Load) -> MarginBand {
+  margin = yield_load / load - 1.0
+  if load < yield_load {
+    if margin > 1.0 {
+      :ample
+    } else if margin > 0.5 {
+      :wide
+    } else if margin > 0.15 {
+      :fair
+    } else {
+      :thin
+    }
+  } else {
+    if margin >= -0.1 { :over } else if margin >= -0.25 { :well_over } else { :far_over }
+  }
+}
+
+// A point's shade on the map of one theory's margins.
+pub spec fn margin_shade(finding: Finding, theory: Theory, load: Load) -> Int {
+  claim 1 <= result <= MarginBand.all.size
+  claim (result <= Int(MarginBand.unknown)) == (finding.status(theory, load) is :safe)
+  claim (result > Int(MarginBand.unknown) + 1) == (finding.status(theory, load) is :failed)
+
+  1 + Int(
+    if finding.capacity is some(known) {
+      band_of(known.yield_load(theory), load)
+    } else {
+      MarginBand.unknown
+    }
+  )
+}
+
+// So a cell's highest shade is that of its least margin.
+pub proof fn less_margin_is_worse(sooner: F64, later: F64, load: Load) {
+  require sooner <= later
+
+  claim Int(band_of(sooner, load)) >= Int(band_of(later, load))
+
+  prove sooner / load <= later / load
+  prove sooner / load - 1.0 <= later / load - 1.0
+}
+
 // Returns a word with one bit set, whose place is that of the band, counting from `first`.
 inline fn margin_bit(is_known: Bool, yield_load: F64, load: Load, first: u64) -> u64 {
   require first == 1 or first == 1 << 8 or first == 1 << 16
 
   claim (result < first << Int(MarginBand.unknown)) == (is_known and load < yield_load)
   claim (result > first << Int(MarginBand.unknown)) == (is_known and not (load < yield_load))
+  claim result
+    == first << Int(if is_known { band_of(yield_load, load) } else { MarginBand.unknown })
 
   margin = yielding.margin(yield_load, load)
   var if_safe = first <<% Int(MarginBand.thin), if_failed = first <<% Int(MarginBand.far_over)
@@ -96,6 +141,12 @@ table GapBand | color: Str    | label: Str {
 }
 
 inline fn gap_bit(is_known: Bool, a: F64, b: F64, c: F64, first: u64) -> u64 {
+  require first == 1 << 24
+
+  claim result & 0xff_ffff == 0
+  claim band_shade(u32.wrap(result), 3) > 0
+  claim (band_shade(u32.wrap(result), 3) > Int(GapBand.unknown)) == not is_known
+
   (low, high) = (smaller(a, smaller(b, c)), larger(a, larger(b, c)))
   var bit = first <<% Int(GapBand.huge)
   bit = if high <= 1.5 * low { first <<% Int(GapBand.large) } else { bit }
@@ -107,21 +158,94 @@ inline fn gap_bit(is_known: Bool, a: F64, b: F64, c: F64, first: u64) -> u64 {
 
 // Gives each lane a byte for each theory's margin and one for the gap, with a bit for its band.
 pub simd fn find_bands(findings: Findings, load: Load, edit bands: [u32; batch_size]) {
+  proved require findings.has_loads()
+  claim every k, finding in findings.list() {
+    every theory: Theory {
+      band_shade(bands[k], Int(theory)) == margin_shade(finding, theory, load)
+    }
+  }
+
+  // On the map of gaps, an unknown point is above all others.
+  claim every k, finding in findings.list() {
+    band_shade(bands[k], 3) > 0
+      and (band_shade(bands[k], 3) > Int(GapBand.unknown)) == (finding.capacity is none)
+  }
+
+  claim every k in findings.points.count..batch_size { bands[k] == 0 }
+
   var bits = [u64(0); batch_size]
   for k in 0..batch_size {
     loads = findings.yield_loads
     bits[k] = gap_bit(findings.is_known(k), loads[0][k], loads[1][k], loads[2][k], 1 << 24)
   }
 
-  for theory in Theory.all {
-    (loads, first) = (findings.yield_loads[Int(theory)], u64(1) << (8 * Int(theory)))
-    for k in 0..batch_size {
-      bits[k] |= margin_bit(findings.is_known(k), loads[k], load, first)
+  spec gap_bits = bits
+  add_margin_bits(findings, :pull, load, edit bits)
+  add_margin_bits(findings, :shear, load, edit bits)
+  add_margin_bits(findings, :distortion, load, edit bits)
+  for k in 0..batch_size { bands[k] = u32.wrap(bits[k]) }
+  prove every k in 0..batch_size {
+    band_shade(bands[k], 3) == band_shade(u32.wrap(gap_bits[k]), 3) and every theory: Theory {
+      band_shade(bands[k], Int(theory)) == 1 + Int(band_in(findings, k, theory, load))
     }
+  } by {
+    bytes_stay_apart(
+      gap_bits[k],
+      band_in(findings, k, :pull, load),
+      band_in(findings, k, :shear, load),
+      band_in(findings, k, :distortion, load),
+    )
   }
 
-  for k in 0..batch_size { bands[k] = u32.wrap(bits[k]) }
   bands[findings.points.count..].fill(0)
+}
+
+spec fn band_in(findings: Findings, lane: Size, theory: Theory, load: Load) -> MarginBand {
+  opaque
+
+  require lane < batch_size
+
+  if findings.is_known(lane) {
+    band_of(findings.yield_loads[Int(theory)][lane], load)
+  } else {
+    :unknown
+  }
+}
+
+spec fn bit_of(band: MarginBand, theory: Theory) -> u64 {
+  (u64(1) <<% (8 * Int(theory))) <<% Int(band)
+}
+
+inline fn add_margin_bits(
+  findings: Findings,
+  theory: Theory,
+  load: Load,
+  edit bits: [u64; batch_size],
+) {
+  claim every k in 0..batch_size {
+    bits[k] == (old bits)[k] | bit_of(band_in(findings, k, theory, load), theory)
+  }
+
+  (loads, first) = (findings.yield_loads[Int(theory)], u64(1) << (8 * Int(theory)))
+  for k in 0..batch_size {
+    prove margin_bit(findings.is_known(k), loads[k], load, first)
+        == bit_of(band_in(findings, k, theory, load), theory) by {
+      cases theory
+    }
+
+    bits[k] |= margin_bit(findings.is_known(k), loads[k], load, first)
+  }
+}
+
+proof fn bytes_stay_apart(gap: u64, pull: MarginBand, shear: MarginBand, distortion: MarginBand) {
+  require gap & 0xff_ffff == 0
+
+  bands =
+    u32.wrap(gap | bit_of(pull, :pull) | bit_of(shear, :shear) | bit_of(distortion, :distortion))
+  claim band_shade(bands, 0) == 1 + Int(pull)
+  claim band_shade(bands, 1) == 1 + Int(shear)
+  claim band_shade(bands, 2) == 1 + Int(distortion)
+  claim band_shade(bands, 3) == band_shade(u32.wrap(gap), 3)
 }
 
 fn gaps(take cells: Grid) -> Panel {
@@ -172,38 +296,58 @@ fn limits() -> List<Line> {
 }
 
 const plane_side = 180
+const plane_scale = Frame { left: -reach, right: reach, bottom: -reach, top: reach }.scale()
 
 // The shades of the plane of stresses, by rows from the top, and one more cell that isn't shown.
 pub type Plane { shades: List<u8> }
+  claim @shades.size == plane_side * plane_side + 1
 
 pub fn Plane.new() -> Plane {
   Plane { shades: List.filled(plane_side * plane_side + 1, 0) }
 }
 
-simd fn locate_stresses(findings: Findings, load: Load, edit cells: Cells) {
-  scale = Frame { left: -reach, right: reach, bottom: -reach, top: reach }.scale()
-  shrinking = F64(plane_side) / F64(grid.fine)
-  for k in 0..batch_size {
-    strength = findings.strength[k]
-    column = (scale.column(findings.solved.greatest[k] / strength * load) * shrinking).floor()
-    row = (scale.row(findings.solved.least[k] / strength * load) * shrinking).floor()
+inline fn plane_cell(findings: Findings, lane: Size, load: Load) -> u32 {
+  require lane < batch_size
 
-    // A point whose strength is unknown or 0 has no place here.
-    is_shown = findings.is_known(k) & (strength != 0.0)
-    cells[k] = grid.cell_index(
-      if is_shown { row * F64(plane_side) + column } else { F64(plane_side * plane_side) }
-    )
-  }
+  // Just the points with a known strength that isn't 0 are in a cell that's shown.
+  claim (result < plane_side * plane_side)
+    == (findings.is_known(lane) and findings.strength[lane] != 0.0)
+
+  shrinking = F64(plane_side) / F64(grid.fine)
+  strength = findings.strength[lane]
+  column =
+    (plane_scale.column(findings.solved.greatest[lane] / strength * load) * shrinking).floor()
+  row = (plane_scale.row(findings.solved.least[lane] / strength * load) * shrinking).floor()
+  is_shown = findings.is_known(lane) & (strength != 0.0)
+  grid.cell_index(
+    if is_shown { row * F64(plane_side) + column } else { F64(plane_side * plane_side) }
+  )
+}
+
+simd fn locate_stresses(findings: Findings, load: Load, edit cells: Cells) {
+  claim every k in 0..batch_size { cells[k] == plane_cell(findings, k, load) }
+
+  for k in 0..batch_size { cells[k] = plane_cell(findings, k, load) }
 }
 
 // Plots each point by its stresses in place of its position.
 pub fn Plane.add(edit self, findings: Findings, verdicts: Shades, load: Load) {
+  claim every i, shade in @shades { shade >= (old @shades)[i] }
+  claim every k in 0..batch_size {
+    cell = plane_cell(findings, k, load)
+    cell < @shades.size and @shades[cell] >= verdicts[k]
+  }
+
   var cells: Cells = [0; batch_size]
   locate_stresses(findings, load, edit cells)
   grid.raise_shades(edit @shades, cells, verdicts)
 }
 
-pub fn Plane.merge(edit self, other: Plane) { grid.merge_shades(edit @shades, other.shades) }
+pub fn Plane.merge(edit self, other: Plane) {
+  claim every i, shade in @shades { shade == max((old @shades)[i], other.shades[i]) }
+
+  grid.merge_shades(edit @shades, other.shades)
+}
 
 // Shows the points among the theories' limits.
 fn stress_plane(plane: Plane, point_count: Size) -> Panel {
