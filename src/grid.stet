@@ -80,14 +80,10 @@ proof fn index_is_exact(spot: Spot) {
   prove cell_index(cell) <= spot.index()
 }
 
-pub spec fn Scale.is_finite(self) -> Bool {
-  @left.is_finite() and @top.is_finite() and @span.is_finite()
-}
-
 // A point's place only moves on as the corner moves out, and only moves back as the span grows.
 pub proof fn spots_are_in_order(before: Scale, after: Scale, x: F64, y: F64) {
   require after.left <= before.left, before.top <= after.top, 0.0 <= after.span <= before.span
-  require before.left.is_finite(), before.top.is_finite(), after.span.is_finite()
+  require after.span.is_finite()
 
   claim before.spot(x, y).is_up_to(after.spot(x, y))
 
@@ -138,7 +134,7 @@ pub fn Frame.corner(self) -> Spot { @scale().spot(@right, @bottom) }
 
 // No point of a frame is past the maps' edge.
 pub proof fn is_on_the_map(frame: Frame, x: F64, y: F64) {
-  require frame.has(x, y), frame.scale().is_finite()
+  require frame.has(x, y), frame.scale().span.is_finite()
 
   claim frame.scale().spot(x, y).is_up_to(frame.corner())
 

@@ -20,6 +20,13 @@ pub simd fn Bounds.of(position: [Row; 3]) -> Bounds {
   bounds
 }
 
+// It holds at least one point, and has an end on every side.
+pub fn Bounds.is_box(self) -> Bool {
+  every i in 0..3 {
+    @low[i].is_finite() and @high[i].is_finite() and @low[i] <= @high[i]
+  }
+}
+
 pub fn Bounds.half_size(self, axis: Axis) -> F64 {
   grid.half_distance(@low[Int(axis)], @high[Int(axis)])
 }
@@ -38,6 +45,31 @@ pub fn Bounds.frame(self, along: Axis) -> Frame {
   (across, up) = axes_seen(along)
   (a, u) = (Int(across), Int(up))
   Frame { left: @low[a], right: @high[a], bottom: @low[u], top: @high[u] }
+}
+
+pub proof fn has_a_scale(bounds: Bounds, along: Axis) {
+  require bounds.is_box()
+
+  scale = bounds.frame(along).scale()
+  claim scale.left.is_finite()
+    and scale.top.is_finite()
+    and scale.span.is_finite()
+    and scale.span >= 0.0
+
+  frame = bounds.frame(along)
+  distance_is_finite(frame.left, frame.right)
+  distance_is_finite(frame.bottom, frame.top)
+}
+
+proof fn distance_is_finite(low: F64, high: F64) {
+  require low.is_finite(), high.is_finite(), low <= high
+
+  claim grid.half_distance(low, high).is_finite() and grid.half_distance(low, high) >= 0.0
+
+  half = F64.max_value() / 2.0
+  prove -half <= low / 2.0 <= high / 2.0 <= half
+  prove high / 2.0 - low / 2.0 <= half - low / 2.0
+  prove half - low / 2.0 <= half - -half
 }
 
 pub data View { layout: Layout, caption: Text }

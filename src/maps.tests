@@ -17,7 +17,7 @@ fn drawn(findings: [Finding], axis: Axis?) -> Text {
   brush.add(0, batch.points.position, marks, findings.size)
   certain = outline.certainty(bounds, axis)
   brush.finish(certain)
-  canvas = brush.take_canvas(certain.likeliest) else panic("it has painted the points")
+  canvas = brush.take_canvas(certain) else panic("it has painted the points")
   text(view(bounds, certain.likeliest, canvas))
 }
 

@@ -80,14 +80,60 @@ fn Range.is_possible(self) -> Bool {
   @limit.left <= @known.left and @known.top <= @limit.top and @known.span <= @limit.span
 }
 
+fn Range.has_grown_to(self, later: Range) -> Bool {
+  later.known.left <= @known.left
+    and @known.top <= later.known.top
+    and 0.0 <= @known.span <= later.known.span
+}
+
+// The whole part may turn out to have this scale.
+pub spec fn Range.allows(self, scale: Scale) -> Bool {
+  @limit.left <= scale.left <= @known.left
+    and @known.top <= scale.top <= @limit.top
+    and 0.0 <= @known.span <= scale.span <= @limit.span
+    and scale.span.is_finite()
+}
+
+// It leaves no doubt.
+pub spec fn Range.is_exact(self) -> Bool { @known == @limit and @allows(@known) }
+
 // A point's cell only moves on as the corner moves out, and only moves back as the span grows. That
 // holds for the rounded arithmetic too. So its cell is between those that these two scales give.
 pub fn Range.extremes(self) -> (Scale, Scale) {
   (Scale { ..@known, span: @limit.span }, Scale { ..@limit, span: @known.span })
 }
 
+pub proof fn is_between_extremes(range: Range, scale: Scale, x: F64, y: F64) {
+  require range.allows(scale)
+
+  claim range.extremes().0.spot(x, y).is_up_to(scale.spot(x, y))
+  claim scale.spot(x, y).is_up_to(range.extremes().1.spot(x, y))
+
+  grid.spots_are_in_order(range.extremes().0, scale, x, y)
+  grid.spots_are_in_order(scale, range.extremes().1, x, y)
+}
+
+pub proof fn extremes_meet(range: Range, x: F64, y: F64) {
+  require range.is_exact()
+
+  claim range.extremes().0.spot(x, y) == range.extremes().1.spot(x, y)
+
+  grid.spots_are_in_order(range.extremes().0, range.extremes().1, x, y)
+  grid.spots_are_in_order(range.extremes().1, range.extremes().0, x, y)
+}
+
 // A range for each axis that the maps may turn out to look along.
 pub data Guess { ranges: [Range?; 3], likeliest: Axis }
+
+// It has just one axis, and just one scale for that.
+pub spec fn Guess.is_exact(self) -> Bool {
+  every axis: Axis {
+    match @ranges[Int(axis)] {
+      some(range) => axis == @likeliest and range.is_exact()
+      none => axis != @likeliest
+    }
+  }
+}
 
 // `along` is the axis that the user chose.
 fn guess_between(known: Bounds, limit: Bounds, along: Axis?) -> Guess {
@@ -116,10 +162,37 @@ pub fn Outline.guess(self, along: Axis?) -> Guess? {
   guess_between(@known(), @bounds(edge => edge.limit()), along)
 }
 
-pub fn certainty(bounds: Bounds, along: Axis?) -> Guess { guess_between(bounds, bounds, along) }
+pub fn certainty(bounds: Bounds, along: Axis?) -> Guess {
+  require bounds.is_box()
+
+  claim result.is_exact()
+  claim result.ranges[Int(result.likeliest)] is some(range)
+    and identical(range.known, bounds.frame(result.likeliest).scale())
+
+  likeliest = along else bounds.thinnest()
+  scale = bounds.frame(likeliest).scale()
+  proof maps.has_a_scale(bounds, likeliest)
+  var ranges: [Range?; 3] = [none; 3]
+  ranges[Int(likeliest)] = Range { known: scale, limit: scale }
+  Guess { ranges, likeliest }
+}
 
 // Returns what's left of this guess in the light of a later one, or none if it has proved wrong.
 pub fn Guess.narrowed(self, later: Guess) -> Guess? {
+  // It allows nothing that this one didn't.
+  claim if result is some(left) {
+    every i in 0..3 {
+      if left.ranges[i] is some(range) {
+        @ranges[i] is some(earlier) and every scale: Scale {
+          if range.allows(scale) { earlier.allows(scale) }
+        }
+      }
+    }
+  }
+
+  // Nothing is narrower than a certainty, and it doesn't prove itself wrong.
+  claim if later.is_exact() { result == later or (result is none and self != later) }
+
   var ranges: [Range?; 3] = [none; 3]
   for i in 0..3 {
     (some(earlier), some(next)) = (@ranges[i], later.ranges[i]) else continue
@@ -130,7 +203,7 @@ pub fn Guess.narrowed(self, later: Guess) -> Guess? {
     }
 
     range = Range { known: next.known, limit }
-    if range.is_possible() { ranges[i] = range }
+    if range.is_possible() and earlier.has_grown_to(next) { ranges[i] = range }
   }
 
   if ranges[Int(later.likeliest)] is none { return none }

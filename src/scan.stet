@@ -139,7 +139,7 @@ fn finish_painting(
   along = certain.likeliest
   var merged: grid.Canvas? = none
   for edit worker in workers {
-    canvas = worker.painter.take_canvas(along) else continue
+    canvas = worker.painter.take_canvas(certain) else continue
     if edit merged is some(all) { all.merge(canvas, bounds.frame(along)) } else { merged = canvas }
   }
 
