@@ -622,6 +622,11 @@ proof fn highest_has_a_source(
 // A canvas that has all its points, and the finest grid that suits them.
 pub type Layout { pub readonly canvas: Canvas, pub readonly corner: Spot, pub readonly side: Side }
 
+// Every map that's made from it shows at least this shade and these bands, in this spot's cell.
+pub spec fn Layout.shows(self, spot: Spot, shade: u8, bands: u32) -> Bool {
+  spot.is_up_to(@corner) and @canvas.shows(spot.index(), shade, bands)
+}
+
 // With no `side`, it chooses one from how densely the points lie.
 pub fn Layout.new(frame: Frame, take canvas: Canvas, side: Side?) -> Layout {
   claim identical(result.canvas, canvas) and result.corner == frame.corner()

@@ -1,6 +1,6 @@
 // Lays the part out flat, and maps the theories' verdicts on it.
 import ./digits
-import ./grid { Canvas, Frame, Layout, fine }
+import ./grid { Canvas, Frame, Layout, Spot, fine }
 import ./lanes
 import ./stress { Row }
 import ./summary { Verdict }
@@ -10,7 +10,17 @@ pub type Axis = x | y | z
 // The box that some points lie in. It starts out empty.
 pub data Bounds { low: [F64; 3] = [F64.infinity(); 3], high: [F64; 3] = [-F64.infinity(); 3] }
 
+pub spec fn Bounds.has(self, position: [F64; 3]) -> Bool {
+  every axis in 0..3 { @low[axis] <= position[axis] <= @high[axis] }
+}
+
 pub simd fn Bounds.of(position: [Row; 3]) -> Bounds {
+  claim every axis in 0..3 {
+    if every x in position[axis] { not x.is_nan() } {
+      every x in position[axis] { result.low[axis] <= x <= result.high[axis] }
+    }
+  }
+
   var bounds = Bounds {}
   for axis in 0..3 {
     bounds.low[axis] = lanes.least(k => position[axis][k])
@@ -76,6 +86,9 @@ pub data View { layout: Layout, caption: Text }
 
 // `canvas` has all the points, as they're seen along that axis.
 pub fn view(bounds: Bounds, along: Axis, take canvas: Canvas) -> View {
+  claim identical(result.layout.canvas, canvas)
+    and result.layout.corner == bounds.frame(along).corner()
+
   (across, up) = axes_seen(along)
   View {
     layout: Layout(bounds.frame(along), canvas, none),
@@ -88,21 +101,74 @@ fn extent(bounds: Bounds, axis: Axis) -> Text {
   "{axis.name} from {digits.nearest(low, 4)} to {digits.nearest(high, 4)}"
 }
 
+type Total = Size where it > 0
+
+fn row_size(total: Total) -> Size {
+  claim result > 0
+
+  (total - 1).isqrt() + 1
+}
+
+fn frame_for(total: Total) -> Frame {
+  per_row = row_size(total)
+  Frame { left: 0.0, right: F64(per_row), bottom: -F64(total.ceil_div(per_row)), top: 0.0 }
+}
+
+// The place of a point that has no position.
+pub spec fn spot_in_order(index: Size, total: Total) -> Spot {
+  opaque
+
+  per_row = row_size(total)
+  frame_for(total).scale().spot(F64(index % per_row) + 0.5, -F64(index / per_row) - 0.5)
+}
+
+proof fn order_is_on_the_map(index: Size, total: Total) {
+  require index < total <= 1 << 48
+
+  claim spot_in_order(index, total).is_up_to(frame_for(total).corner())
+
+  per_row = row_size(total)
+  prove per_row <= (1 << 24) + 1
+  prove index / per_row + 1 <= total.ceil_div(per_row) <= total
+  prove F64(index % per_row) + 0.5 <= F64(per_row)
+  prove -F64(total.ceil_div(per_row)) <= -F64(index / per_row) - 0.5
+  grid.is_on_the_map(frame_for(total), F64(index % per_row) + 0.5, -F64(index / per_row) - 0.5)
+}
+
 // Lays out points that have no positions. `bands` is empty if they aren't wanted.
 pub fn in_file_order(shades: [u8], bands: [u32]) -> View {
-  require shades.size > 0
+  require shades.size > 0, bands.is_empty() or bands.size == shades.size
 
-  per_row = (shades.size - 1).isqrt() + 1
-  row_count = shades.size.ceil_div(per_row)
-  frame = Frame { left: 0.0, right: F64(per_row), bottom: -F64(row_count), top: 0.0 }
+  // Every point shows in its place.
+  claim every i, shade in shades {
+    result.layout.shows(spot_in_order(i, shades.size), shade, bands.get(i) else 0)
+  }
+
+  per_row = row_size(shades.size)
+  frame = frame_for(shades.size)
   scale = frame.scale()
-  columns = List.filled_by(per_row, x => grid.cell_index(scale.column(F64(x) + 0.5)))
+  columns = List.filled_by(per_row, x => scale.spot(F64(x) + 0.5, 0.0).column)
   var canvas = Canvas(not bands.is_empty())
-  for y in 0..row_count {
-    row_start = grid.cell_index(scale.row(-F64(y) - 0.5)) * fine
+  for y in 0..shades.size.ceil_div(per_row) {
+    invariant canvas.bands.is_empty() == bands.is_empty()
+    invariant every i in 0..min(y * per_row, shades.size) {
+      canvas.shows(spot_in_order(i, shades.size).index(), shades[i], bands.get(i) else 0)
+    }
+
+    row_start = scale.spot(0.0, -F64(y) - 0.5).row * fine
     row = shades.chunk_up_to(y, per_row)
-    cells = columns[..row.size].map(column => row_start + column)
+    cells = columns[..row.size].map(column => u32(row_start + column))
+    prove every i in y * per_row..y * per_row + row.size {
+      cells[i - y * per_row] == spot_in_order(i, shades.size).index()
+    } by {
+      prove i / per_row == y and i % per_row == i - y * per_row
+    }
+
     canvas.paint(cells, row, if bands.is_empty() { bands } else { bands.chunk_up_to(y, per_row) })
+  }
+
+  prove every i in 0..shades.size { spot_in_order(i, shades.size).is_up_to(frame.corner()) } by {
+    order_is_on_the_map(i, shades.size)
   }
 
   View {

@@ -12,10 +12,16 @@ const depth = 24
 
 // The outermost places that were seen on one side, outermost first. Outward is positive.
 type Edge { places: [F64; depth] = [-F64.infinity(); depth], min_slack: F64 = 0.0 }
+  claim every i in 0..depth { @places[i] <= @places[0] }
 
 fn Edge.add(edit self, place: F64) {
+  claim @places[0] >= old @places[0] and (place.is_nan() or @places[0] >= place)
+
   var at = depth
   while at > 0 and @places[at - 1] < place {
+    invariant identical(@places[0], old @places[0])
+    invariant every i in 0..depth { @places[i] <= @places[0] }
+
     if at < depth { @places[at] = @places[at - 1] }
     at -= 1
   }
@@ -38,6 +44,10 @@ pub fn Outline.new() -> Outline { Outline {} }
 
 // Adds a point, or a batch by its outermost points.
 pub fn Outline.add(edit self, bounds: Bounds) {
+  claim every position: [F64; 3] {
+    if (old self).known().has(position) or bounds.has(position) { @known().has(position) }
+  }
+
   for axis in 0..3 {
     @low[axis].add(-bounds.low[axis])
     @high[axis].add(bounds.high[axis])
