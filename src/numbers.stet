@@ -2,8 +2,10 @@
 //
 // A lane holds the first 16 bytes of its cell as two words, with the first byte lowest. The
 // arithmetic on them works on eight bytes at once, so it's meant to wrap.
+part proofs/numbers
+
 import ./stress { Row, batch_size }
-import ./words { each_byte, shifted_down, shifted_up, zero_digits }
+import ./words { byte_of, each_byte, is_digits, number_of, shifted_down, shifted_up, zero_digits }
 
 // Where each lane's cell starts in the text.
 pub type Cursors = [u16; batch_size]
@@ -30,6 +32,55 @@ pub fn Style.of(cell: [u8]) -> Style {
   :decimal
 }
 
+// The cell is a number such as -38.2365 or 1.25E+02, and x is its value.
+pub spec fn spells(cell: [u8], x: F64) -> Bool {
+  opaque
+
+  is_negative = cell.first() == '-'
+  unsigned = cell[Int(is_negative)..]
+  has_tail = unsigned.size > 4 and unsigned[unsigned.size - 4] is 'e' | 'E'
+  end = if has_tail { unsigned.size - 4 } else { unsigned.size }
+  (body, tail) = (unsigned[..end], unsigned[end..])
+  if has_tail and not (tail[1] is '+' | '-' and is_digits(tail[2..])) { return false }
+
+  exponent = if not has_tail {
+    0
+  } else if tail[1] == '-' {
+    -number_of(tail[2..])
+  } else {
+    number_of(tail[2..])
+  }
+
+  point = body.find_where(byte => byte == '.') else body.size
+  fraction = body[min(point + 1, body.size)..]
+  digits = body[..point] + fraction
+  digits.size > 0
+    and is_digits(digits)
+    and is_scaled(x, is_negative, number_of(digits), exponent - fraction.size)
+}
+
+// x is ±n times ten to the power. Only the last step of each way to work it out can round.
+pub spec fn is_scaled(x: F64, is_negative: Bool, n: Int, power: Int) -> Bool {
+  opaque
+
+  sign = if is_negative { -1.0 } else { 1.0 }
+  0 <= n < 1_000_000_000
+    and ((-15 <= power <= 0 and identical(x, F64(n) / (sign * tens[-power])))
+      or (-15 <= power <= 0 and identical(x, F64(n) * sign / tens[-power]))
+      or (0 <= power <= 15 and identical(x, F64(n) * sign * tens[power]))
+      or (-12 <= power <= 3 and identical(x, F64(n) * (sign * 1000.0) / tens[3 - power])))
+}
+
+// From `start` up to `next`, the text has this number and then `ending`.
+pub spec fn has_cell(text: [u8], start: u16, next: u16, ending: u8, x: F64) -> Bool {
+  opaque
+
+  end = Int(start) + Int(next -% start) - 1
+  start <= end < min(Int(start) + 16, text.size)
+    and text[end] == ending
+    and spells(text[start..end], x)
+}
+
 // Reads the cell at each of `starts`, and puts the place after its `ending` in `nexts`. A number is
 // exactly what `to_float` would give. A cell that isn't written in `style` is missed, and gets a
 // NaN and any next place.
@@ -43,8 +94,10 @@ pub fn read_column(
 ) {
   require text.size >= window_bytes
 
+  proved require ending is ',' | '\r' | '\n'
+
   match style {
-    :decimal => read_decimals(text, u64(ending), starts, edit nexts, edit row)
+    :decimal => read_decimals(text, ending, starts, edit nexts, edit row)
     :scientific(Notation { places: 6, letter }) =>
       read_six_places(text, letter, ending, starts, edit nexts, edit row)
     :scientific(notation) => read_scientific(text, notation, ending, starts, edit nexts, edit row)
@@ -72,6 +125,8 @@ inline fn above(word: u64, limits: u64) -> u64 {
 
 // Returns a mask of each word's bytes before the first that passes the test.
 inline fn bytes_before(cells: Words, is_stop: fn(u8) -> Bool) -> Words {
+  claim every k in 0..lanes { is_mask_before(result[k], cells[k], is_stop) }
+
   var bytes = [u8(0); 8 * lanes], stops: Words = [0; lanes]
   for k in 0..8 * lanes { bytes[k] = u8.wrap(cells[k / 8] >> (8 * (k % 8))) }
   for k in 0..8 * lanes {
@@ -79,13 +134,31 @@ inline fn bytes_before(cells: Words, is_stop: fn(u8) -> Bool) -> Words {
   }
 
   for k in 0..lanes { stops[k] = bytes.load_le64(8 * k) }
+  prove every k in 0..lanes {
+    every i in 0..8 {
+      byte_of(stops[k], i) == if is_stop(byte_of(cells[k], i)) { 255 } else { 0 }
+    }
+  } by {
+    loads_bytes(bytes, 8 * k)
+  }
+
+  spec flags = stops
   for k in 0..lanes { stops[k] = (stops[k] -% 1) & ~stops[k] }
+  prove every k in 0..lanes { is_mask_before(stops[k], cells[k], is_stop) } by {
+    masks_run(flags[k])
+  }
+
   stops
 }
 
 // Loading each cell's two words together, and sorting them out afterward, takes half the loads.
 inline fn load_cells(text: [u8], starts: Cursors, group: Group) -> (Words, Words) {
   require text.size >= window_bytes
+
+  claim every k in 0..lanes {
+    result.0[k] == text.load_le64(starts[group + k])
+      and result.1[k] == text.load_le64(Int(starts[group + k]) + 8)
+  }
 
   var even: Words = [0; lanes], odd: Words = [0; lanes]
   for k in 0..lanes {
@@ -110,12 +183,31 @@ inline fn load_cells(text: [u8], starts: Cursors, group: Group) -> (Words, Words
 
 // Turns each word of eight digits into their number, by joining neighbors three times.
 inline fn join_digits(digits: [u64; batch_size], group: Group) -> [Int; lanes] {
+  claim every k in 0..lanes {
+    if holds_digits(digits[group + k]) { result[k] == joined_digits(digits[group + k]) }
+  }
+
   var eights: Words = [0; lanes], twos = [u16(0); 4 * lanes], fours = [i32(0); 2 * lanes]
   for k in 0..lanes { eights[k] = digits[group + k] }
   for k in 0..4 * lanes { twos[k] = u16.wrap(eights[k / 4] >> (16 * (k % 4))) }
   for k in 0..4 * lanes { twos[k] = (twos[k] *% (10 * 256 + 1)) >> 8 }
+  prove every k in 0..lanes {
+    if holds_digits(eights[k]) {
+      every i in 0..4 { twos[4 * k + i] == pair_in(eights[k], i) }
+    }
+  } by {
+    joins_pairs(eights[k])
+  }
+
   for k in 0..2 * lanes {
     fours[k] = i32(i16.wrap(twos[2 * k])) *% 100 +% i32(i16.wrap(twos[2 * k + 1]))
+  }
+
+  prove every k in 0..lanes {
+    if holds_digits(eights[k]) {
+      fours[2 * k] == 100 * pair_in(eights[k], 0) + pair_in(eights[k], 1)
+        and fours[2 * k + 1] == 100 * pair_in(eights[k], 2) + pair_in(eights[k], 3)
+    }
   }
 
   var joined = [0; lanes]
@@ -127,60 +219,187 @@ inline fn join_digits(digits: [u64; batch_size], group: Group) -> [Int; lanes] {
 }
 
 // Each step of a cell waits for the one before, so three short loops run faster than one long one.
-simd fn read_decimals(
-  text: [u8],
-  ending: u64,
-  starts: Cursors,
-  edit nexts: Cursors,
-  edit row: Row,
-) {
+simd fn read_decimals(text: [u8], ending: u8, starts: Cursors, edit nexts: Cursors, edit row: Row) {
   require text.size >= window_bytes
+
+  proved require ending is ',' | '\r' | '\n'
+  claim every k in 0..batch_size {
+    row[k].is_nan() or has_cell(text, starts[k], nexts[k], ending, row[k])
+  }
 
   // Take out the sign, and the first point, even if it turns out to belong to a later cell.
   var digits = [u64(0); batch_size], point_bits = [u64(0); batch_size]
   for group in 0..batch_size by lanes {
-    (low, high) = load_cells(text, starts, group)
-    var unsigned: Words = [0; lanes], one_later: Words = [0; lanes]
-    for k in 0..lanes { unsigned[k] = (low[k] >> 8) | (high[k] <<% 56) }
-    for k in 0..lanes {
-      is_negative = low[k] & 255 == '-'
-      row[group + k] = if is_negative { -1.0 } else { 1.0 }
-      nexts[group + k] = starts[group + k] +% if is_negative { 2 } else { 1 }
-      unsigned[k] = if is_negative { unsigned[k] } else { low[k] }
-      one_later[k] = if is_negative { high[k] >> 8 } else { high[k] }
+    invariant every k in 0..group {
+      is_stripped(text, starts[k], nexts[k], row[k], digits[k], point_bits[k])
     }
 
-    wholes = bytes_before(unsigned, byte => byte == '.')
-    for k in 0..lanes {
-      later = (unsigned[k] >> 8) | (one_later[k] <<% 56)
-      digits[group + k] = ((unsigned[k] & wholes[k]) | (later & ~wholes[k])) ^ zero_digits
-      point_bits[group + k] = u64(wholes[k].count_ones())
-    }
+    strip_decimals(text, starts, group, edit nexts, edit row, edit digits, edit point_bits)
   }
 
   // Find where the digits end, and what they're to be divided by.
   for group in 0..batch_size by lanes {
-    var joined: Words = [0; lanes], sizes: Words = [0; lanes]
-    for k in 0..lanes { joined[k] = digits[group + k] }
-    runs = bytes_before(joined, byte => byte > 9)
-    for k in 0..lanes {
-      end = u64(runs[k].count_ones())
-      is_read = (end > 0) & (shifted_down(joined[k], end) & 255 == ending ^ 0x30)
-      has_point = point_bits[group + k] <= end
-      places = if has_point { (end -% point_bits[group + k]) >> 3 } else { 0 }
-      row[group + k] = if is_read { row[group + k] * tens[Int(places & 15)] } else { F64.nan() }
-      digits[group + k] = shifted_up(joined[k], 64 -% end)
-      sizes[k] = if has_point { end +% 8 } else { end }
+    invariant every k in 0..group {
+      is_measured(text, starts[k], nexts[k], ending, row[k], digits[k])
     }
 
-    for k in 0..lanes {
-      nexts[group + k] = nexts[group + k] +% (u16.wrap(sizes[k]) >> 3)
+    invariant every k in group..batch_size {
+      is_stripped(text, starts[k], nexts[k], row[k], digits[k], point_bits[k])
     }
+
+    measure_decimals(text, starts, ending, point_bits, group, edit nexts, edit row, edit digits)
   }
 
   for group in 0..batch_size by lanes {
+    invariant every k in 0..group {
+      row[k].is_nan() or has_cell(text, starts[k], nexts[k], ending, row[k])
+    }
+
+    invariant every k in group..batch_size {
+      is_measured(text, starts[k], nexts[k], ending, row[k], digits[k])
+    }
+
     joined = join_digits(digits, group)
+    spec divisors = row
     for k in 0..lanes { row[group + k] = F64(joined[k]) / row[group + k] }
+    prove every k in group..group + lanes {
+      identical(row[k], F64(joined[k - group]) / divisors[k])
+    }
+  }
+}
+
+inline fn strip_decimals(
+  text: [u8],
+  starts: Cursors,
+  group: Group,
+  edit nexts: Cursors,
+  edit row: Row,
+  edit digits: [u64; batch_size],
+  edit point_bits: [u64; batch_size],
+) {
+  require text.size >= window_bytes
+
+  claim every k in group..group + lanes {
+    is_stripped(text, starts[k], nexts[k], row[k], digits[k], point_bits[k])
+  }
+
+  claim every k in 0..group {
+    nexts[k] == (old nexts)[k]
+      and identical(row[k], (old row)[k])
+      and digits[k] == (old digits)[k]
+      and point_bits[k] == (old point_bits)[k]
+  }
+
+  (low, high) = load_cells(text, starts, group)
+  var unsigned: Words = [0; lanes], one_later: Words = [0; lanes]
+  for k in 0..lanes { unsigned[k] = (low[k] >> 8) | (high[k] <<% 56) }
+  for k in 0..lanes {
+    is_negative = low[k] & 255 == '-'
+    row[group + k] = if is_negative { -1.0 } else { 1.0 }
+    nexts[group + k] = starts[group + k] +% if is_negative { 2 } else { 1 }
+    unsigned[k] = if is_negative { unsigned[k] } else { low[k] }
+    one_later[k] = if is_negative { high[k] >> 8 } else { high[k] }
+  }
+
+  prove every k in 0..lanes {
+    is_unsigned(text, starts[group + k], unsigned[k], one_later[k])
+      and has_sign(text, starts[group + k], nexts[group + k], row[group + k])
+  } by {
+    drops_sign(text, starts[group + k])
+  }
+
+  wholes = bytes_before(unsigned, is_point)
+  for k in 0..lanes {
+    later = (unsigned[k] >> 8) | (one_later[k] <<% 56)
+    digits[group + k] = ((unsigned[k] & wholes[k]) | (later & ~wholes[k])) ^ zero_digits
+    point_bits[group + k] = u64(wholes[k].count_ones())
+  }
+
+  prove every k in group..group + lanes {
+    is_stripped(text, starts[k], nexts[k], row[k], digits[k], point_bits[k])
+  } by {
+    drops_point(
+      text,
+      starts[k],
+      nexts[k],
+      row[k],
+      unsigned[k - group],
+      one_later[k - group],
+      wholes[k - group],
+    )
+  }
+}
+
+inline fn is_point(byte: u8) -> Bool { byte == '.' }
+
+inline fn is_above_nine(byte: u8) -> Bool { byte > 9 }
+
+inline fn measure_decimals(
+  text: [u8],
+  starts: Cursors,
+  ending: u8,
+  point_bits: [u64; batch_size],
+  group: Group,
+  edit nexts: Cursors,
+  edit row: Row,
+  edit digits: [u64; batch_size],
+) {
+  proved require ending is ',' | '\r' | '\n'
+  proved require every k in group..group + lanes {
+    is_stripped(text, starts[k], nexts[k], row[k], digits[k], point_bits[k])
+  }
+
+  claim every k in group..group + lanes {
+    is_measured(text, starts[k], nexts[k], ending, row[k], digits[k])
+  }
+
+  claim every k in 0..batch_size {
+    group <= k < group + lanes
+      or (nexts[k] == (old nexts)[k]
+        and identical(row[k], (old row)[k])
+        and digits[k] == (old digits)[k])
+  }
+
+  var joined: Words = [0; lanes], sizes: Words = [0; lanes]
+  for k in 0..lanes { joined[k] = digits[group + k] }
+  runs = bytes_before(joined, is_above_nine)
+  for k in 0..lanes {
+    invariant every j in 0..k {
+      is_measured(
+        text,
+        starts[group + j],
+        nexts[group + j] +% (u16.wrap(sizes[j]) >> 3),
+        ending,
+        row[group + j],
+        digits[group + j],
+      )
+    }
+
+    invariant every j in 0..batch_size {
+      group <= j < group + k or (identical(row[j], (old row)[j]) and digits[j] == (old digits)[j])
+    }
+
+    proof measures(
+      text,
+      starts[group + k],
+      nexts[group + k],
+      ending,
+      row[group + k],
+      joined[k],
+      point_bits[group + k],
+      runs[k],
+    )
+    end = u64(runs[k].count_ones())
+    is_read = (end > 0) & (shifted_down(joined[k], end) & 255 == u64(ending) ^ 0x30)
+    has_point = point_bits[group + k] <= end
+    places = if has_point { (end -% point_bits[group + k]) >> 3 } else { 0 }
+    row[group + k] = if is_read { row[group + k] * tens[Int(places & 15)] } else { F64.nan() }
+    digits[group + k] = shifted_up(joined[k], 64 -% end)
+    sizes[k] = if has_point { end +% 8 } else { end }
+  }
+
+  for k in 0..lanes {
+    nexts[group + k] = nexts[group + k] +% (u16.wrap(sizes[k]) >> 3)
   }
 }
 

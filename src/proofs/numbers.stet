@@ -1,0 +1,323 @@
+// Why each lane of the readers holds the number that its cell spells.
+part of numbers
+
+proof fn loads_bytes(text: [u8], at: Int) {
+  require 0 <= at, at + 8 <= text.size
+
+  claim every i in 0..8 { byte_of(text.load_le64(at), i) == text[at + i] }
+}
+
+// A mask of a word's first few bytes.
+spec fn first_bytes(count: Int) -> u64 {
+  require 0 <= count <= 8
+
+  if count == 8 { u64.max_value() } else { (u64(1) <<% (8 * count)) -% 1 }
+}
+
+spec fn run_of(mask: u64) -> Int {
+  claim 0 <= result <= 8
+
+  mask.count_ones() / 8
+}
+
+spec fn is_mask_before(mask: u64, word: u64, is_stop: fn(u8) -> Bool) -> Bool {
+  run = run_of(mask)
+  mask == first_bytes(run)
+    and mask.count_ones() == 8 * run
+    and (every i in 0..run { not is_stop(byte_of(word, i)) })
+    and (run == 8 or is_stop(byte_of(word, run)))
+}
+
+proof fn masks_run(flags: u64) {
+  require every i in 0..8 { byte_of(flags, i) is 0 | 255 }
+
+  mask = (flags -% 1) & ~flags
+  claim mask == first_bytes(run_of(mask)) and mask.count_ones() == 8 * run_of(mask)
+  claim every i in 0..8 {
+    if i <= run_of(mask) { (byte_of(flags, i) == 255) == (i == run_of(mask)) }
+  }
+}
+
+// Each byte is a digit's value.
+spec fn holds_digits(word: u64) -> Bool {
+  every i in 0..8 { byte_of(word, i) <= 9 }
+}
+
+spec fn pair_in(word: u64, i: Int) -> Int {
+  require 0 <= i < 4
+
+  10 * Int(byte_of(word, 2 * i)) + byte_of(word, 2 * i + 1)
+}
+
+spec fn joined_digits(word: u64) -> Int {
+  claim 0 <= result < 3_000_000_000
+
+  1_000_000 * pair_in(word, 0)
+    + 10_000 * pair_in(word, 1)
+    + 100 * pair_in(word, 2)
+    + pair_in(word, 3)
+}
+
+proof fn joins_pairs(word: u64) {
+  claim if holds_digits(word) {
+    every i in 0..4 {
+      (u16.wrap(word >> (16 * i)) *% (10 * 256 + 1)) >> 8 == pair_in(word, i)
+    }
+  }
+}
+
+// The word has these digits at its end, and zeros before them.
+proof fn ends_with_digits(word: u64, digits: [u8]) {
+  require digits.size <= 8, is_digits(digits)
+  require every i in 0..8 {
+    byte_of(word, i) == if i < 8 - digits.size { 0 } else { digits[i - 8 + digits.size] - '0' }
+  }
+
+  claim holds_digits(word) and joined_digits(word) == number_of(digits)
+  claim 0 <= number_of(digits) < 100_000_000
+
+  prove joined_digits(word) == number_of(digits) by {
+    cases digits.size
+    unfold number_of(digits) 9
+  }
+}
+
+// Where a cell starts after its sign.
+spec fn after_sign(text: [u8], start: u16) -> Int {
+  require text.size >= window_bytes
+
+  if text[start] == '-' { Int(start) + 1 } else { Int(start) }
+}
+
+spec fn is_unsigned(text: [u8], start: u16, low: u64, high: u64) -> Bool {
+  text.size >= window_bytes
+    and (every i in 0..8 { byte_of(low, i) == text[after_sign(text, start) + i] })
+    and (every i in 0..7 { byte_of(high, i) == text[after_sign(text, start) + 8 + i] })
+}
+
+spec fn has_sign(text: [u8], start: u16, next: u16, sign: F64) -> Bool {
+  text.size >= window_bytes
+    and identical(sign, if text[start] == '-' { -1.0 } else { 1.0 })
+    and next == start +% if text[start] == '-' { 2 } else { 1 }
+}
+
+proof fn drops_sign(text: [u8], start: u16) {
+  require text.size >= window_bytes
+
+  (low, high) = (text.load_le64(start), text.load_le64(Int(start) + 8))
+  claim (low & 255 == '-') == (text[start] == '-')
+  claim if text[start] == '-' {
+    is_unsigned(text, start, (low >> 8) | (high <<% 56), high >> 8)
+  } else {
+    is_unsigned(text, start, low, high)
+  }
+
+  loads_bytes(text, start)
+  loads_bytes(text, Int(start) + 8)
+  shifts_a_byte(low, high)
+}
+
+proof fn shifts_a_byte(low: u64, high: u64) {
+  claim every i in 0..7 {
+    byte_of((low >> 8) | (high <<% 56), i) == byte_of(low, i + 1)
+  }
+
+  claim byte_of((low >> 8) | (high <<% 56), 7) == byte_of(high, 0)
+  claim every i in 0..7 { byte_of(high >> 8, i) == byte_of(high, i + 1) }
+}
+
+// `digits` has the cell's next eight bytes, without its sign and its first point.
+spec fn is_stripped(
+  text: [u8],
+  start: u16,
+  next: u16,
+  sign: F64,
+  digits: u64,
+  point_bits: u64,
+) -> Bool {
+  opaque
+
+  if not has_sign(text, start, next, sign) or point_bits > 64 { return false }
+
+  (from, point) = (after_sign(text, start), Int(point_bits) / 8)
+  point_bits == 8 * point
+    and (every i in 0..point { text[from + i] != '.' })
+    and (point == 8 or text[from + point] == '.')
+    and every i in 0..8 {
+      byte_of(digits, i) == text[from + i + Int(i >= point)] ^ 0x30
+    }
+}
+
+proof fn drops_point(
+  text: [u8],
+  start: u16,
+  next: u16,
+  sign: F64,
+  low: u64,
+  high: u64,
+  whole: u64,
+) {
+  require has_sign(text, start, next, sign), is_unsigned(text, start, low, high)
+  require is_mask_before(whole, low, is_point)
+
+  later = (low >> 8) | (high <<% 56)
+  digits = ((low & whole) | (later & ~whole)) ^ zero_digits
+  claim is_stripped(text, start, next, sign, digits, u64(whole.count_ones()))
+
+  shifts_a_byte(low, high)
+  blends(low, later, run_of(whole))
+  unfold is_stripped(text, start, next, sign, digits, u64(whole.count_ones()))
+}
+
+proof fn blends(first: u64, second: u64, count: Int) {
+  require 0 <= count <= 8
+
+  blend = ((first & first_bytes(count)) | (second & ~first_bytes(count))) ^ zero_digits
+  claim every i in 0..8 {
+    byte_of(blend, i) == (if i < count { byte_of(first, i) } else { byte_of(second, i) }) ^ 0x30
+  } by {
+    cases count
+  }
+}
+
+// Only joining the digits and dividing them is left to do.
+spec fn is_measured(
+  text: [u8],
+  start: u16,
+  next: u16,
+  ending: u8,
+  divisor: F64,
+  digits: u64,
+) -> Bool {
+  opaque
+
+  divisor.is_nan()
+    or (holds_digits(digits)
+      and has_cell(text, start, next, ending, F64(joined_digits(digits)) / divisor))
+}
+
+proof fn moves_bytes(word: u64, count: Int) {
+  require 0 <= count <= 8
+
+  claim every i in 0..8 {
+    byte_of(shifted_up(word, 64 -% u64(8 * count)), i)
+      == if i < 8 - count { 0 } else { byte_of(word, i - 8 + count) }
+  } by {
+    cases count
+  }
+
+  claim shifted_down(word, u64(8 * count)) & 255
+      == if count < 8 { byte_of(word, count) } else { 0 } by {
+    cases count
+  }
+}
+
+proof fn has_a_value(byte: u8) {
+  claim if byte ^ 0x30 <= 9 { '0' <= byte <= '9' and byte ^ 0x30 == byte - '0' }
+}
+
+proof fn starts_with_digits(word: u64, digits: [u8]) {
+  require digits.size <= 8
+  require every i in 0..digits.size {
+    digits[i] ^ 0x30 == byte_of(word, i) and byte_of(word, i) <= 9
+  }
+
+  moved = shifted_up(word, 64 -% u64(8 * digits.size))
+  claim is_digits(digits) and 0 <= number_of(digits) < 100_000_000
+  claim holds_digits(moved) and joined_digits(moved) == number_of(digits)
+
+  prove every i in 0..digits.size {
+    '0' <= digits[i] <= '9' and byte_of(word, i) == digits[i] - '0'
+  } by {
+    has_a_value(digits[i])
+  }
+
+  moves_bytes(word, digits.size)
+  ends_with_digits(moved, digits)
+}
+
+proof fn measures(
+  text: [u8],
+  start: u16,
+  next: u16,
+  ending: u8,
+  sign: F64,
+  digits: u64,
+  point_bits: u64,
+  run: u64,
+) {
+  require ending is ',' | '\r' | '\n'
+  require is_stripped(text, start, next, sign, digits, point_bits),
+    is_mask_before(run, digits, is_above_nine)
+
+  end = u64(run.count_ones())
+  is_read = end > 0 and shifted_down(digits, end) & 255 == u64(ending) ^ 0x30
+  places = if point_bits <= end { (end -% point_bits) >> 3 } else { 0 }
+  size = if point_bits <= end { end +% 8 } else { end }
+  divisor = if is_read { sign * tens[Int(places & 15)] } else { F64.nan() }
+  claim is_measured(
+    text,
+    start,
+    next +% (u16.wrap(size) >> 3),
+    ending,
+    divisor,
+    shifted_up(digits, 64 -% end),
+  )
+
+  unfold is_stripped(text, start, next, sign, digits, point_bits)
+  unfold is_measured(
+    text,
+    start,
+    next +% (u16.wrap(size) >> 3),
+    ending,
+    divisor,
+    shifted_up(digits, 64 -% end),
+  )
+  if not is_read { return }
+
+  (from, count, point) = (after_sign(text, start), run_of(run), Int(point_bits) / 8)
+  moves_bytes(digits, count)
+  prove 0 < count < 8 and byte_of(digits, count) == ending ^ 0x30
+  whole = min(point, count)
+  last = from + count + Int(point <= count)
+  prove text[last] == ending
+  prove Int(places & 15) == count - whole
+  prove Int(start) + Int((next +% (u16.wrap(size) >> 3)) -% start) - 1 == last
+
+  written = text[from..from + whole] + text[min(from + whole + 1, last)..last]
+  prove written.size == count and every i in 0..count { written[i] ^ 0x30 == byte_of(digits, i) }
+  starts_with_digits(digits, written)
+  x = F64(number_of(written)) / divisor
+  prove is_scaled(x, text[start] == '-', number_of(written), whole - count) by {
+    unfold is_scaled(x, text[start] == '-', number_of(written), whole - count)
+  }
+
+  spells_decimal(text, start, from + whole, last, x)
+  unfold has_cell(text, start, next +% (u16.wrap(size) >> 3), ending, x)
+}
+
+proof fn spells_decimal(text: [u8], start: u16, point: Int, end: Int, x: F64) {
+  require text.size >= window_bytes, after_sign(text, start) <= point <= end <= text.size
+  require point == end or text[point] == '.'
+
+  fraction = text[min(point + 1, end)..end]
+  digits = text[after_sign(text, start)..point] + fraction
+
+  require digits.size > 0,
+    is_digits(digits),
+    is_scaled(x, text[start] == '-', number_of(digits), -fraction.size)
+
+  claim spells(text[start..end], x)
+
+  from = after_sign(text, start)
+  body = text[from..end]
+  prove every i in from..point { '0' <= text[i] <= '9' } by { prove text[i] == digits[i - from] }
+  prove every i in point + 1..end { '0' <= text[i] <= '9' } by {
+    prove text[i] == digits[i - from - 1]
+  }
+
+  prove text[start..end][Int(text[start] == '-')..] == body
+  prove (body.find_where(byte => byte == '.') else body.size) == point - from
+  prove body[..point - from] + body[min(point - from + 1, body.size)..] == digits
+  unfold spells(text[start..end], x)
+}
