@@ -16,7 +16,7 @@ pub const window_bytes = (1 << 16) + 16
 // The digits after the point in -1.234567E+02. With any more, the cell wouldn't fit in 16 bytes.
 type Places = Int where 1 <= it <= 8
 
-pub data Notation { places: Places, letter: u8 }
+pub data Notation { places: Places, letter: u8 where it is 'e' | 'E' }
 
 // How a column's numbers are written. A decimal is such as -38.2365, with up to seven digits.
 pub type Style = decimal | scientific(Notation)
@@ -117,6 +117,8 @@ const plus_to_minus: u64 = (0x2b ^ 0x2d) << 8
 // These are exact, and so is a number of up to 15 digits. One division or multiplication then gives
 // the nearest float.
 const tens = [1.0, 1e1, 1e2, 1e3, 1e4, 1e5, 1e6, 1e7, 1e8, 1e9, 1e10, 1e11, 1e12, 1e13, 1e14, 1e15]
+
+const whole_tens: [u32; 9] = [1, 10, 100, 1000, 10_000, 100_000, 1_000_000, 10_000_000, 100_000_000]
 
 // Sets the high bit of the first byte that's above its limit in `limits`, and of none before it.
 inline fn above(word: u64, limits: u64) -> u64 {
@@ -403,6 +405,84 @@ inline fn measure_decimals(
   }
 }
 
+// A cell such as -1.25E+02 is its sign times (whole + fraction) times ten to the power. It has
+// flaws if it's written in another way.
+data Scientific { flaws: u64, is_negative: Bool, whole: Int, fraction: u64, power: Int, size: u16 }
+
+inline fn Scientific.sign(self) -> F64 {
+  if @flaws != 0 { F64.nan() } else if @is_negative { -1.0 } else { 1.0 }
+}
+
+inline fn split_scientific(
+  signed_low: u64,
+  signed_high: u64,
+  notation: Notation,
+  ending: u8,
+) -> Scientific {
+  claim result.flaws != 0 or has_parts(result, signed_low, signed_high, notation.places, ending)
+  claim result.is_negative == (byte_of(signed_low, 0) == '-')
+  claim result.size == u16(notation.places + 7) +% u16(Int(result.is_negative))
+
+  // XOR with this turns a tail such as "E+02," into the bytes 0, 0, 0, 2 and 0.
+  usual_tail = u64(notation.letter) | (0x30_30_2b << 8) | (u64(ending) << 32)
+  places = notation.places
+  tail_bits = u64(8 * (places + 2))
+
+  is_negative = signed_low & 255 == '-'
+  low = if is_negative { (signed_low >> 8) | (signed_high <<% 56) } else { signed_low }
+  high = if is_negative { signed_high >> 8 } else { signed_high }
+
+  proof shifts_a_byte(signed_low, signed_high)
+  prove every i in 0..15 {
+    byte_in(low, high, i) == unsigned_byte(signed_low, signed_high, i)
+  }
+
+  // The head is the first digit and the point. It joins the tail, to be checked with it.
+  head = (low ^ 0x2e_30) & 0xffff
+  fraction = (((low >> 16) | (high <<% 48)) ^ zero_digits) <<% (8 * (8 - places))
+  after = shifted_down(low, tail_bits)
+    | shifted_up(high, 64 -% tail_bits)
+    | shifted_down(high, tail_bits -% 64)
+  signed_tail = (after ^ usual_tail) & 0xff_ffff_ffff
+  is_small = signed_tail & 0xff00 == plus_to_minus
+  tail = if is_small { signed_tail ^ plus_to_minus } else { signed_tail }
+  flaws = above(fraction, 9 * each_byte) | above(tail | (head << 40), 0x00_09_00_09_09_00_00)
+  exponent = Int(((u64(u32.wrap(tail)) * (10 * 256 + 1)) >> 24) & 255)
+
+  proof {
+    moves_parts(low, high, places)
+    if flaws == 0 {
+      checks_fraction(fraction)
+      checks_tail(signed_tail, head)
+      checks_head(low)
+      reads_tail(after, notation.letter, ending)
+      prove has_form(signed_low, signed_high, places, ending)
+      prove every i in 8 - places..8 {
+        digit = byte_in(low, high, i - 6 + places)
+        '0' <= digit <= '9' and byte_of(fraction, i) == digit - '0'
+      } by {
+        has_a_value(byte_in(low, high, i - 6 + places))
+      }
+    }
+  }
+
+  Scientific {
+    flaws,
+    is_negative,
+    whole: Int(head) * Int(whole_tens[places]),
+    fraction,
+    power: if is_small { -exponent - places } else { exponent - places },
+    size: u16(places + 7) +% u16(Int(is_negative)),
+  }
+}
+
+inline fn scaled(sign: F64, number: Int, power: Int) -> F64 {
+  distance = if power < 0 { 0 -% power } else { power }
+  scale = if distance < tens.size { tens[distance & 15] } else { F64.nan() }
+  digits = F64(number) * sign
+  if power < 0 { digits / scale } else { digits * scale }
+}
+
 simd fn read_scientific(
   text: [u8],
   notation: Notation,
@@ -413,47 +493,65 @@ simd fn read_scientific(
 ) {
   require text.size >= window_bytes
 
-  // XOR with this turns a tail such as "E+02," into the bytes 0, 0, 0, 2 and 0.
-  usual_tail = u64(notation.letter) | (0x30_30_2b << 8) | (u64(ending) << 32)
-  places = notation.places
-  tail_bits = u64(8 * (places + 2))
-  head_weight = u32(10.pow(places))
+  claim every k in 0..batch_size {
+    row[k].is_nan() or has_cell(text, starts[k], nexts[k], ending, row[k])
+  }
+
   var fractions = [u64(0); batch_size], wholes = [0; batch_size], powers = [0; batch_size]
   for group in 0..batch_size by lanes {
-    (signed_low, signed_high) = load_cells(text, starts, group)
+    invariant every j in 0..group {
+      is_split(text, starts[j], nexts[j], ending, row[j], wholes[j], fractions[j], powers[j])
+    }
+
+    (low, high) = load_cells(text, starts, group)
     for k in 0..lanes {
-      is_negative = signed_low[k] & 255 == '-'
-      low = if is_negative { (signed_low[k] >> 8) | (signed_high[k] <<% 56) } else { signed_low[k] }
-      high = if is_negative { signed_high[k] >> 8 } else { signed_high[k] }
+      invariant every j in 0..group + k {
+        is_split(text, starts[j], nexts[j], ending, row[j], wholes[j], fractions[j], powers[j])
+      }
 
-      // The head is the first digit and the point. It joins the tail, to be checked with it.
-      head = (low ^ 0x2e_30) & 0xffff
-      fraction = (((low >> 16) | (high <<% 48)) ^ zero_digits) <<% (8 * (8 - places))
-      after = shifted_down(low, tail_bits)
-        | shifted_up(high, 64 -% tail_bits)
-        | shifted_down(high, tail_bits -% 64)
-      signed_tail = (after ^ usual_tail) & 0xff_ffff_ffff
-      is_small = signed_tail & 0xff00 == plus_to_minus
-      tail = if is_small { signed_tail ^ plus_to_minus } else { signed_tail }
-      flaws = above(fraction, 9 * each_byte) | above(tail | (head << 40), 0x00_09_00_09_09_00_00)
-      exponent = Int(((u64(u32.wrap(tail)) * (10 * 256 + 1)) >> 24) & 255)
-
-      fractions[group + k] = fraction
-      wholes[group + k] = Int(head) * Int(head_weight)
-      powers[group + k] = if is_small { -exponent - places } else { exponent - places }
-      row[group + k] = if flaws != 0 { F64.nan() } else if is_negative { -1.0 } else { 1.0 }
-      nexts[group + k] = starts[group + k] +% u16(places + 7) +% u16(Int(is_negative))
+      proof splits_scientific(text, starts[group + k], notation, ending)
+      cell = split_scientific(low[k], high[k], notation, ending)
+      fractions[group + k] = cell.fraction
+      wholes[group + k] = cell.whole
+      powers[group + k] = cell.power
+      row[group + k] = cell.sign()
+      nexts[group + k] = starts[group + k] +% cell.size
     }
   }
 
   for group in 0..batch_size by lanes {
+    invariant every j in 0..group {
+      row[j].is_nan() or has_cell(text, starts[j], nexts[j], ending, row[j])
+    }
+
+    invariant every j in group..batch_size {
+      is_split(text, starts[j], nexts[j], ending, row[j], wholes[j], fractions[j], powers[j])
+    }
+
     joined = join_digits(fractions, group)
+    spec signs = row
     for k in 0..lanes {
-      power = powers[group + k]
-      distance = if power < 0 { 0 -% power } else { power }
-      scale = if distance < tens.size { tens[distance & 15] } else { F64.nan() }
-      digits = F64(wholes[group + k] +% joined[k]) * row[group + k]
-      row[group + k] = if power < 0 { digits / scale } else { digits * scale }
+      row[group + k] = scaled(row[group + k], wholes[group + k] +% joined[k], powers[group + k])
+    }
+
+    prove every j in group..group + lanes {
+      identical(row[j], scaled(signs[j], wholes[j] +% joined[j - group], powers[j]))
+    }
+
+    prove every j in group..group + lanes {
+      row[j].is_nan() or has_cell(text, starts[j], nexts[j], ending, row[j])
+    } by {
+      scales(
+        text,
+        starts[j],
+        nexts[j],
+        ending,
+        signs[j],
+        wholes[j],
+        fractions[j],
+        powers[j],
+        joined[j - group],
+      )
     }
   }
 }

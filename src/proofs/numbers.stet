@@ -321,3 +321,320 @@ proof fn spells_decimal(text: [u8], start: u16, point: Int, end: Int, x: F64) {
   prove body[..point - from] + body[min(point - from + 1, body.size)..] == digits
   unfold spells(text[start..end], x)
 }
+
+// The cell is written as -1.25E+02 is, with this many places.
+spec fn is_scientific(text: [u8], start: u16, places: Places, ending: u8) -> Bool {
+  if text.size < window_bytes { return false }
+
+  from = after_sign(text, start)
+  tail = from + 2 + places
+  '0' <= text[from] <= '9'
+    and text[from + 1] == '.'
+    and (every i in from + 2..tail { '0' <= text[i] <= '9' })
+    and text[tail] is 'e' | 'E'
+    and text[tail + 1] is '+' | '-'
+    and '0' <= text[tail + 2] <= '9'
+    and '0' <= text[tail + 3] <= '9'
+    and text[tail + 4] == ending
+}
+
+spec fn digits_at(text: [u8], start: u16, places: Places) -> [u8] {
+  require text.size >= window_bytes
+
+  from = after_sign(text, start)
+  [text[from]] + text[from + 2..from + 2 + places]
+}
+
+spec fn power_at(text: [u8], start: u16, places: Places) -> Int {
+  require text.size >= window_bytes
+
+  tail = after_sign(text, start) + 2 + places
+  exponent = 10 * (Int(text[tail + 2]) - Int('0')) + (Int(text[tail + 3]) - Int('0'))
+  if text[tail + 1] == '-' { -exponent - places } else { exponent - places }
+}
+
+proof fn spells_scientific(text: [u8], start: u16, places: Places, ending: u8, x: F64) {
+  require is_scientific(text, start, places, ending)
+  require is_scaled(
+    x,
+    text[start] == '-',
+    number_of(digits_at(text, start, places)),
+    power_at(text, start, places),
+  )
+
+  next = start +% (u16(places + 7) +% u16(Int(text[start] == '-')))
+  claim has_cell(text, start, next, ending, x)
+
+  from = after_sign(text, start)
+  end = from + places + 6
+  prove Int(start) + Int(next -% start) - 1 == end
+  unsigned = text[from..end]
+  prove text[start..end][Int(text[start] == '-')..] == unsigned
+  (body, tail) = (unsigned[..places + 2], unsigned[places + 2..])
+  prove body.find_where(byte => byte == '.') == 1
+  prove body[..1] + body[2..] == digits_at(text, start, places)
+  prove is_digits(digits_at(text, start, places)) and is_digits(tail[2..])
+  prove number_of(tail[2..]) == 10 * (Int(tail[2]) - Int('0')) + (Int(tail[3]) - Int('0')) by {
+    unfold number_of(tail[2..]) 3
+  }
+
+  prove spells(text[start..end], x) by { unfold spells(text[start..end], x) }
+  unfold has_cell(text, start, next, ending, x)
+}
+
+spec fn byte_in(low: u64, high: u64, i: Int) -> u8 {
+  require 0 <= i < 16
+
+  if i < 8 { byte_of(low, i) } else { byte_of(high, i - 8) }
+}
+
+// The byte that's this far after the sign, if there is one.
+spec fn unsigned_byte(low: u64, high: u64, i: Int) -> u8 {
+  require 0 <= i < 15
+
+  if byte_of(low, 0) == '-' { byte_in(low, high, i + 1) } else { byte_in(low, high, i) }
+}
+
+proof fn loads_unsigned(text: [u8], start: u16) {
+  require text.size >= window_bytes
+
+  (low, high) = (text.load_le64(start), text.load_le64(Int(start) + 8))
+  claim byte_of(low, 0) == text[start]
+  claim every i in 0..15 {
+    unsigned_byte(low, high, i) == text[after_sign(text, start) + i]
+  }
+
+  loads_bytes(text, start)
+  loads_bytes(text, Int(start) + 8)
+}
+
+// What `split_scientific` does to the bytes of its words.
+spec fn has_parts(cell: Scientific, low: u64, high: u64, places: Places, ending: u8) -> Bool {
+  has_form(low, high, places, ending)
+    and has_head(cell, low, high, places)
+    and has_power(cell, low, high, places)
+    and every i in 0..8 { has_digit(cell, low, high, places, i) }
+}
+
+spec fn has_form(low: u64, high: u64, places: Places, ending: u8) -> Bool {
+  '0' <= unsigned_byte(low, high, 0) <= '9'
+    and unsigned_byte(low, high, 1) == '.'
+    and unsigned_byte(low, high, places + 2) is 'e' | 'E'
+    and unsigned_byte(low, high, places + 3) is '+' | '-'
+    and '0' <= unsigned_byte(low, high, places + 4) <= '9'
+    and '0' <= unsigned_byte(low, high, places + 5) <= '9'
+    and unsigned_byte(low, high, places + 6) == ending
+}
+
+spec fn has_head(cell: Scientific, low: u64, high: u64, places: Places) -> Bool {
+  cell.whole == (Int(unsigned_byte(low, high, 0)) - Int('0')) * whole_tens[places]
+}
+
+spec fn has_power(cell: Scientific, low: u64, high: u64, places: Places) -> Bool {
+  exponent = 10 * (Int(unsigned_byte(low, high, places + 4)) - Int('0'))
+    + (Int(unsigned_byte(low, high, places + 5)) - Int('0'))
+  cell.power + places
+    == if unsigned_byte(low, high, places + 3) == '-' { -exponent } else { exponent }
+}
+
+spec fn has_digit(cell: Scientific, low: u64, high: u64, places: Places, i: Int) -> Bool {
+  require 0 <= i < 8
+
+  if i < 8 - places { return byte_of(cell.fraction, i) == 0 }
+
+  digit = unsigned_byte(low, high, i - 6 + places)
+  '0' <= digit <= '9' and byte_of(cell.fraction, i) == digit - '0'
+}
+
+proof fn moves_parts(low: u64, high: u64, places: Places) {
+  fraction = (((low >> 16) | (high <<% 48)) ^ zero_digits) <<% (8 * (8 - places))
+  bits = u64(8 * (places + 2))
+  after = shifted_down(low, bits) | shifted_up(high, 64 -% bits) | shifted_down(high, bits -% 64)
+  claim every i in 0..8 {
+    byte_of(fraction, i)
+      == if i < 8 - places { 0 } else { byte_in(low, high, i - 6 + places) ^ 0x30 }
+  } by {
+    cases places, i
+  }
+
+  claim every i in 0..5 { byte_of(after, i) == byte_in(low, high, places + 2 + i) } by {
+    cases places, i
+  }
+}
+
+proof fn checks_fraction(fraction: u64) {
+  claim above(fraction, 9 * each_byte) != 0 or holds_digits(fraction)
+}
+
+proof fn checks_head(low: u64) {
+  head = (low ^ 0x2e_30) & 0xffff
+  claim head > 9 or (byte_of(low, 0) == head + '0' and byte_of(low, 1) == '.')
+}
+
+spec fn is_clean(tail: u64) -> Bool {
+  byte_of(tail, 0) == 0
+    and byte_of(tail, 1) is 0 | 6
+    and byte_of(tail, 2) <= 9
+    and byte_of(tail, 3) <= 9
+    and byte_of(tail, 4) == 0
+}
+
+proof fn checks_tail(signed_tail: u64, head: u64) {
+  is_small = signed_tail & 0xff00 == plus_to_minus
+  tail = if is_small { signed_tail ^ plus_to_minus } else { signed_tail }
+
+  require signed_tail <= 0xff_ffff_ffff, head <= 0xffff
+  require above(tail | (head << 40), 0x00_09_00_09_09_00_00) == 0
+
+  claim head <= 9 and is_clean(signed_tail) and is_small == (byte_of(signed_tail, 1) == 6)
+  claim ((u64(u32.wrap(tail)) * (10 * 256 + 1)) >> 24) & 255 == pair_in(signed_tail, 1)
+}
+
+proof fn reads_tail(after: u64, letter: u8, ending: u8) {
+  tail = (after ^ (u64(letter) | (0x30_30_2b << 8) | (u64(ending) << 32))) & 0xff_ffff_ffff
+
+  require is_clean(tail)
+
+  claim byte_of(after, 0) == letter and byte_of(after, 4) == ending
+  claim byte_of(after, 1) == if byte_of(tail, 1) == 6 { '-' } else { '+' }
+  claim byte_of(after, 2) == byte_of(tail, 2) + '0' and byte_of(after, 3) == byte_of(tail, 3) + '0'
+}
+
+// Only joining the digits and scaling them is left to do.
+spec fn is_split(
+  text: [u8],
+  start: u16,
+  next: u16,
+  ending: u8,
+  sign: F64,
+  whole: Int,
+  fraction: u64,
+  power: Int,
+) -> Bool {
+  opaque
+
+  sign.is_nan()
+    or (start < text.size
+      and identical(sign, if text[start] == '-' { -1.0 } else { 1.0 })
+      and holds_digits(fraction)
+      and whole >= 0
+      and whole + joined_digits(fraction) < 1_000_000_000
+      and -200 < power < 200
+      and every x: F64 {
+        if is_scaled(x, text[start] == '-', whole + joined_digits(fraction), power) {
+          has_cell(text, start, next, ending, x)
+        }
+      })
+}
+
+proof fn has_a_first_digit(first: u8, rest: [u8]) {
+  require rest.size <= 8
+
+  claim number_of([first] + rest)
+      == (Int(first) - Int('0')) * whole_tens[rest.size] + number_of(rest) by {
+    cases rest.size
+  }
+
+  if rest.size > 0 {
+    prove ([first] + rest)[..rest.size] == [first] + rest[..rest.size - 1]
+    has_a_first_digit(first, rest[..rest.size - 1])
+  }
+}
+
+proof fn splits_scientific(text: [u8], start: u16, notation: Notation, ending: u8) {
+  require text.size >= window_bytes
+
+  cell = split_scientific(text.load_le64(start), text.load_le64(Int(start) + 8), notation, ending)
+  claim is_split(
+    text,
+    start,
+    start +% cell.size,
+    ending,
+    cell.sign(),
+    cell.whole,
+    cell.fraction,
+    cell.power,
+  )
+
+  loads_bytes(text, start)
+  if not cell.sign().is_nan() { reads_parts(text, start, cell, notation.places, ending) }
+}
+
+proof fn reads_parts(text: [u8], start: u16, cell: Scientific, places: Places, ending: u8) {
+  require text.size >= window_bytes
+  require has_parts(cell, text.load_le64(start), text.load_le64(Int(start) + 8), places, ending)
+  require identical(cell.sign(), if text[start] == '-' { -1.0 } else { 1.0 })
+  require cell.size == u16(places + 7) +% u16(Int(text[start] == '-'))
+
+  claim is_split(
+    text,
+    start,
+    start +% cell.size,
+    ending,
+    cell.sign(),
+    cell.whole,
+    cell.fraction,
+    cell.power,
+  )
+
+  loads_unsigned(text, start)
+  from = after_sign(text, start)
+  fraction = text[from + 2..from + 2 + places]
+  prove every i in 0..places {
+    '0' <= fraction[i] <= '9' and byte_of(cell.fraction, i + 8 - places) == fraction[i] - '0'
+  }
+
+  prove every i in from + 2..from + 2 + places { '0' <= text[i] <= '9' } by {
+    prove text[i] == fraction[i - from - 2]
+  }
+
+  prove is_scientific(text, start, places, ending)
+  ends_with_digits(cell.fraction, fraction)
+  has_a_first_digit(text[from], fraction)
+  prove cell.whole + joined_digits(cell.fraction) == number_of(digits_at(text, start, places))
+  prove 0 <= cell.whole <= 900_000_000 by { cases places }
+  prove cell.power == power_at(text, start, places)
+  prove every x: F64 {
+    if is_scaled(x, text[start] == '-', cell.whole + joined_digits(cell.fraction), cell.power) {
+      has_cell(text, start, start +% cell.size, ending, x)
+    }
+  } by {
+    spells_scientific(text, start, places, ending, x)
+  }
+
+  unfold is_split(
+    text,
+    start,
+    start +% cell.size,
+    ending,
+    cell.sign(),
+    cell.whole,
+    cell.fraction,
+    cell.power,
+  )
+}
+
+proof fn scales(
+  text: [u8],
+  start: u16,
+  next: u16,
+  ending: u8,
+  sign: F64,
+  whole: Int,
+  fraction: u64,
+  power: Int,
+  joined: Int,
+) {
+  require is_split(text, start, next, ending, sign, whole, fraction, power)
+  require not holds_digits(fraction) or joined == joined_digits(fraction)
+
+  x = scaled(sign, whole +% joined, power)
+  claim x.is_nan() or has_cell(text, start, next, ending, x)
+
+  unfold is_split(text, start, next, ending, sign, whole, fraction, power)
+  if not sign.is_nan() and -15 <= power <= 15 {
+    prove is_scaled(x, text[start] == '-', whole + joined, power) by {
+      unfold is_scaled(x, text[start] == '-', whole + joined, power)
+    }
+  }
+}
