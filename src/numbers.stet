@@ -64,11 +64,12 @@ pub spec fn is_scaled(x: F64, is_negative: Bool, n: Int, power: Int) -> Bool {
   opaque
 
   sign = if is_negative { -1.0 } else { 1.0 }
+  thousand = if is_negative { -1000.0 } else { 1000.0 }
   0 <= n < 1_000_000_000
     and ((-15 <= power <= 0 and identical(x, F64(n) / (sign * tens[-power])))
       or (-15 <= power <= 0 and identical(x, F64(n) * sign / tens[-power]))
       or (0 <= power <= 15 and identical(x, F64(n) * sign * tens[power]))
-      or (-12 <= power <= 3 and identical(x, F64(n) * (sign * 1000.0) / tens[3 - power])))
+      or (-12 <= power <= 3 and identical(x, F64(n) * thousand / tens[3 - power])))
 }
 
 // From `start` up to `next`, the text has this number and then `ending`.
@@ -95,6 +96,9 @@ pub fn read_column(
   require text.size >= window_bytes
 
   proved require ending is ',' | '\r' | '\n'
+  claim every k in 0..batch_size {
+    row[k].is_nan() or has_cell(text, starts[k], nexts[k], ending, row[k])
+  }
 
   match style {
     :decimal => read_decimals(text, ending, starts, edit nexts, edit row)
@@ -562,6 +566,12 @@ type Quads = [u32; lanes]
 inline fn load_quads(text: [u8], starts: Cursors, group: Group) -> [Quads; 4] {
   require text.size >= window_bytes
 
+  claim every i in 0..4 {
+    every k in 0..lanes {
+      result[i][k] == text.load_le32(Int(starts[group + k]) + 4 * i)
+    }
+  }
+
   // Each run of four lanes is a 4 by 4 matrix, which is transposed in two steps.
   var cells: [Quads; 4] = [[0; lanes]; 4], pairs: [Quads; 4] = [[0; lanes]; 4]
   for i in 0..4 {
@@ -587,14 +597,86 @@ inline fn load_quads(text: [u8], starts: Cursors, group: Group) -> [Quads; 4] {
 
 // Turns each four digits into their number.
 inline fn join_quads(digits: Quads) -> Quads {
+  claim every k in 0..lanes {
+    if holds_digits(digits[k]) { result[k] == joined_quad(digits[k]) }
+  }
+
   var twos = [u16(0); 2 * lanes], fours: Quads = [0; lanes]
   for k in 0..2 * lanes { twos[k] = u16.wrap(digits[k / 2] >> (16 * (k % 2))) }
   for k in 0..2 * lanes { twos[k] = (twos[k] *% (10 * 256 + 1)) >> 8 }
+  prove every k in 0..lanes {
+    if holds_digits(digits[k]) {
+      twos[2 * k] == pair_in(digits[k], 0) and twos[2 * k + 1] == pair_in(digits[k], 1)
+    }
+  } by {
+    joins_quad_pairs(digits[k])
+  }
+
   for k in 0..lanes {
     fours[k] = u32.wrap(i32(i16.wrap(twos[2 * k])) *% 100 +% i32(i16.wrap(twos[2 * k + 1])))
   }
 
   fours
+}
+
+// The digits are in two fours. They're to be multiplied by `sign`, which is ±1,000 or else a NaN,
+// and divided by 10 to the power.
+data SixPlaces { head: u32, middle: u32, power: u32, sign: F32, size: u16 }
+
+inline fn split_six_places(
+  first: u32,
+  second: u32,
+  third: u32,
+  fourth: u32,
+  letter: u8,
+  ending: u8,
+) -> SixPlaces {
+  claim result.sign.is_nan()
+    or has_six_places(result, [first, second, third, fourth], letter, ending)
+
+  usual_tail = u32(letter) | (0x30_30_2b << 8)
+  is_negative = first & 255 == '-'
+  head = (if is_negative { (first >> 8) | (second <<% 24) } else { first }) ^ 0x3030_2e30
+  middle = (if is_negative { (second >> 8) | (third <<% 24) } else { second }) ^ 0x3030_3030
+  signed_tail = (if is_negative { (third >> 8) | (fourth <<% 24) } else { third }) ^ usual_tail
+  after = if is_negative { fourth >> 8 } else { fourth }
+  is_small = signed_tail & 0xff00 == u32(plus_to_minus)
+  tail = if is_small { signed_tail ^ u32(plus_to_minus) } else { signed_tail }
+  flaws = ((head +% 0x7676_7f76)
+      | head
+      | (middle +% 0x7676_7676)
+      | middle
+      | (tail +% 0x767f_7f7f)
+      | tail)
+    & 0x8080_8080
+
+  power = if is_small { 9 +% (tail >> 24) } else { 9 -% (tail >> 24) }
+  is_read = (flaws == 0) & (after & 255 == u32(ending)) & (power < 16)
+  proof if is_read {
+    each_is_flawless(
+      head +% 0x7676_7f76,
+      head,
+      middle +% 0x7676_7676,
+      middle,
+      tail +% 0x767f_7f7f,
+      tail,
+    )
+    checks_six_head(without_sign(is_negative, first, second))
+    checks_six_middle(without_sign(is_negative, second, third))
+    checks_six_tail(without_sign(is_negative, third, fourth), letter)
+  }
+
+  SixPlaces {
+    head: ((head & 255) << 8) | (head & 0xffff_0000),
+    middle,
+    power,
+    sign: if is_read {
+      if is_negative { -1000.0 } else { 1000.0 }
+    } else {
+      F32.nan()
+    },
+    size: if is_negative { 14 } else { 13 },
+  }
 }
 
 // Six places is what C's %E writes unless it's told otherwise. Such a cell falls into the fours
@@ -609,58 +691,70 @@ simd fn read_six_places(
 ) {
   require text.size >= window_bytes
 
-  usual_tail = u32(letter) | (0x30_30_2b << 8)
+  proved require letter is 'e' | 'E'
+  claim every k in 0..batch_size {
+    row[k].is_nan() or has_cell(text, starts[k], nexts[k], ending, row[k])
+  }
+
   var heads = [u32(0); batch_size], middles = [u32(0); batch_size], powers = [u32(0); batch_size]
   var signs = [F32(0); batch_size]
   for group in 0..batch_size by lanes {
+    invariant every j in 0..group {
+      is_in_fours(text, starts[j], nexts[j], ending, signs[j], heads[j], middles[j], powers[j])
+    }
+
     quads = load_quads(text, starts, group)
     for k in 0..lanes {
-      is_negative = quads[0][k] & 255 == '-'
-      head = (if is_negative { (quads[0][k] >> 8) | (quads[1][k] <<% 24) } else { quads[0][k] })
-        ^ 0x3030_2e30
-      middle = (if is_negative { (quads[1][k] >> 8) | (quads[2][k] <<% 24) } else { quads[1][k] })
-        ^ 0x3030_3030
-      signed_tail = (if is_negative {
-        (quads[2][k] >> 8) | (quads[3][k] <<% 24)
-      } else {
-        quads[2][k]
-      }) ^ usual_tail
-
-      after = if is_negative { quads[3][k] >> 8 } else { quads[3][k] }
-      is_small = signed_tail & 0xff00 == u32(plus_to_minus)
-      tail = if is_small { signed_tail ^ u32(plus_to_minus) } else { signed_tail }
-      flaws = ((head +% 0x7676_7f76)
-          | head
-          | (middle +% 0x7676_7676)
-          | middle
-          | (tail +% 0x767f_7f7f)
-          | tail)
-        & 0x8080_8080
-
-      // The digits will be multiplied by 1,000 and divided by 10 to this power.
-      power = if is_small { 9 +% (tail >> 24) } else { 9 -% (tail >> 24) }
-      is_read = (flaws == 0) & (after & 255 == u32(ending)) & (power < 16)
-      heads[group + k] = ((head & 255) << 8) | (head & 0xffff_0000)
-      middles[group + k] = middle
-      powers[group + k] = power
-      signs[group + k] = if is_read {
-        if is_negative { -1000.0 } else { 1000.0 }
-      } else {
-        F32.nan()
+      invariant every j in 0..group + k {
+        is_in_fours(text, starts[j], nexts[j], ending, signs[j], heads[j], middles[j], powers[j])
       }
 
-      nexts[group + k] = starts[group + k] +% if is_negative { 14 } else { 13 }
+      cell = split_six_places(quads[0][k], quads[1][k], quads[2][k], quads[3][k], letter, ending)
+      proof reads_fours(
+        text,
+        starts[group + k],
+        cell,
+        [quads[0][k], quads[1][k], quads[2][k], quads[3][k]],
+        letter,
+        ending,
+      )
+      heads[group + k] = cell.head
+      middles[group + k] = cell.middle
+      powers[group + k] = cell.power
+      signs[group + k] = cell.sign
+      nexts[group + k] = starts[group + k] +% cell.size
     }
   }
 
   for group in 0..batch_size by lanes {
+    invariant every j in 0..group {
+      row[j].is_nan() or has_cell(text, starts[j], nexts[j], ending, row[j])
+    }
+
     var high: Quads = [0; lanes], low: Quads = [0; lanes]
     for k in 0..lanes { high[k] = heads[group + k] }
     for k in 0..lanes { low[k] = middles[group + k] }
     (high, low) = (join_quads(high), join_quads(low))
     for k in 0..lanes {
-      digits = F64(i32.wrap(high[k] *% 10_000 +% low[k])) * F64(signs[group + k])
-      row[group + k] = digits / tens[Int(powers[group + k] & 15)]
+      invariant every j in 0..group + k {
+        row[j].is_nan() or has_cell(text, starts[j], nexts[j], ending, row[j])
+      }
+
+      prove is_in_fours(
+        text,
+        starts[group + k],
+        nexts[group + k],
+        ending,
+        signs[group + k],
+        heads[group + k],
+        middles[group + k],
+        powers[group + k],
+      )
+      row[group + k] = six_places_value(high[k], low[k], signs[group + k], powers[group + k])
     }
   }
+}
+
+inline fn six_places_value(high: u32, low: u32, sign: F32, power: u32) -> F64 {
+  F64(i32.wrap(high *% 10_000 +% low)) * F64(sign) / tens[Int(power & 15)]
 }

@@ -638,3 +638,247 @@ proof fn scales(
     }
   }
 }
+
+spec fn joined_quad(quad: u32) -> u32 { u32.wrap(100 * pair_in(quad, 0) + pair_in(quad, 1)) }
+
+proof fn joins_quad_pairs(quad: u32) {
+  claim if holds_digits(quad) {
+    (u16.wrap(quad) *% (10 * 256 + 1)) >> 8 == pair_in(quad, 0)
+      and (u16.wrap(quad >> 16) *% (10 * 256 + 1)) >> 8 == pair_in(quad, 1)
+  }
+}
+
+spec fn without_sign(is_negative: Bool, quad: u32, next: u32) -> u32 {
+  if is_negative { (quad >> 8) | (next <<% 24) } else { quad }
+}
+
+spec fn is_digit_of(value: u8, byte: u8) -> Bool { value <= 9 and byte == value + '0' }
+
+// The quad is such as "1.23", and `head` has its digits after a 0.
+spec fn is_six_head(quad: u32, head: u32) -> Bool {
+  byte_of(head, 0) == 0
+    and is_digit_of(byte_of(head, 1), byte_of(quad, 0))
+    and byte_of(quad, 1) == '.'
+    and is_digit_of(byte_of(head, 2), byte_of(quad, 2))
+    and is_digit_of(byte_of(head, 3), byte_of(quad, 3))
+    and holds_digits(head)
+}
+
+spec fn is_six_middle(quad: u32, middle: u32) -> Bool {
+  holds_digits(middle) and every i in 0..4 { is_digit_of(byte_of(middle, i), byte_of(quad, i)) }
+}
+
+// The quad is such as "E+02", and `power` is 9 less its exponent.
+spec fn is_six_tail(quad: u32, letter: u8, power: u32) -> Bool {
+  byte_of(quad, 0) == letter
+    and byte_of(quad, 1) is '+' | '-'
+    and byte_of(quad, 2) == '0'
+    and '0' <= byte_of(quad, 3) <= '9'
+    and power
+      == if byte_of(quad, 1) == '-' {
+        9 + (Int(byte_of(quad, 3)) - Int('0'))
+      } else {
+        9 - (Int(byte_of(quad, 3)) - Int('0'))
+      }
+}
+
+spec fn has_six_places(cell: SixPlaces, quads: [u32; 4], letter: u8, ending: u8) -> Bool {
+  is_negative = quads[0] & 255 == '-'
+  is_six_head(without_sign(is_negative, quads[0], quads[1]), cell.head)
+    and is_six_middle(without_sign(is_negative, quads[1], quads[2]), cell.middle)
+    and is_six_tail(without_sign(is_negative, quads[2], quads[3]), letter, cell.power)
+    and (if is_negative { quads[3] >> 8 } else { quads[3] }) & 255 == ending
+    and cell.power < 16
+    and cell.size == (if is_negative { 14 } else { 13 })
+    and identical(cell.sign, if is_negative { F32(-1000.0) } else { F32(1000.0) })
+}
+
+proof fn each_is_flawless(a: u32, b: u32, c: u32, d: u32, e: u32, f: u32) {
+  require (a | b | c | d | e | f) & 0x8080_8080 == 0
+
+  claim (a | b) & 0x8080_8080 == 0 and (c | d) & 0x8080_8080 == 0 and (e | f) & 0x8080_8080 == 0
+}
+
+proof fn checks_six_head(quad: u32) {
+  head = quad ^ 0x3030_2e30
+  claim ((head +% 0x7676_7f76) | head) & 0x8080_8080 != 0
+    or is_six_head(quad, ((head & 255) <<% 8) | (head & 0xffff_0000))
+}
+
+proof fn checks_six_middle(quad: u32) {
+  middle = quad ^ 0x3030_3030
+  claim ((middle +% 0x7676_7676) | middle) & 0x8080_8080 != 0 or is_six_middle(quad, middle)
+}
+
+proof fn checks_six_tail(quad: u32, letter: u8) {
+  signed_tail = quad ^ (u32(letter) | (0x30_30_2b << 8))
+  is_small = signed_tail & 0xff00 == u32(plus_to_minus)
+  tail = if is_small { signed_tail ^ u32(plus_to_minus) } else { signed_tail }
+  power = if is_small { 9 +% (tail >> 24) } else { 9 -% (tail >> 24) }
+  claim ((tail +% 0x767f_7f7f) | tail) & 0x8080_8080 != 0 or is_six_tail(quad, letter, power)
+}
+
+// Only joining the digits and scaling them is left to do.
+spec fn is_in_fours(
+  text: [u8],
+  start: u16,
+  next: u16,
+  ending: u8,
+  sign: F32,
+  head: u32,
+  middle: u32,
+  power: u32,
+) -> Bool {
+  opaque
+
+  sign.is_nan()
+    or (holds_digits(head)
+      and holds_digits(middle)
+      and has_cell(
+        text,
+        start,
+        next,
+        ending,
+        six_places_value(joined_quad(head), joined_quad(middle), sign, power),
+      ))
+}
+
+spec fn is_quad_at(text: [u8], at: Int, quad: u32) -> Bool {
+  0 <= at and at + 4 <= text.size and every i in 0..4 { byte_of(quad, i) == text[at + i] }
+}
+
+proof fn loads_quad(text: [u8], at: Int, is_negative: Bool) {
+  require 0 <= at, at + 8 <= text.size
+
+  (quad, next) = (text.load_le32(at), text.load_le32(at + 4))
+  claim is_quad_at(text, at + Int(is_negative), without_sign(is_negative, quad, next))
+  claim quad & 255 == text[at] and next & 255 == text[at + 4] and (next >> 8) & 255 == text[at + 5]
+
+  prove is_quad_at(text, at, quad) and is_quad_at(text, at + 4, next)
+  shifts_a_quad(quad, next)
+}
+
+proof fn shifts_a_quad(quad: u32, next: u32) {
+  claim every i in 0..3 {
+    byte_of((quad >> 8) | (next <<% 24), i) == byte_of(quad, i + 1)
+  }
+
+  claim byte_of((quad >> 8) | (next <<% 24), 3) == byte_of(next, 0)
+  claim quad & 255 == byte_of(quad, 0)
+    and next & 255 == byte_of(next, 0)
+    and (next >> 8) & 255 == byte_of(next, 1)
+}
+
+proof fn reads_fours(
+  text: [u8],
+  start: u16,
+  cell: SixPlaces,
+  quads: [u32; 4],
+  letter: u8,
+  ending: u8,
+) {
+  require text.size >= window_bytes, letter is 'e' | 'E'
+  require every i in 0..4 { quads[i] == text.load_le32(Int(start) + 4 * i) }
+  require cell.sign.is_nan() or has_six_places(cell, quads, letter, ending)
+
+  claim is_in_fours(
+    text,
+    start,
+    start +% cell.size,
+    ending,
+    cell.sign,
+    cell.head,
+    cell.middle,
+    cell.power,
+  )
+
+  unfold is_in_fours(
+    text,
+    start,
+    start +% cell.size,
+    ending,
+    cell.sign,
+    cell.head,
+    cell.middle,
+    cell.power,
+  )
+  if cell.sign.is_nan() { return }
+
+  is_negative = text[start] == '-'
+  loads_quad(text, start, is_negative)
+  loads_quad(text, Int(start) + 4, is_negative)
+  loads_quad(text, Int(start) + 8, is_negative)
+  prove is_negative == (quads[0] & 255 == '-')
+  has_seven_digits(
+    text,
+    start,
+    without_sign(is_negative, quads[0], quads[1]),
+    without_sign(is_negative, quads[1], quads[2]),
+    without_sign(is_negative, quads[2], quads[3]),
+    cell,
+    letter,
+    ending,
+  )
+  scales_six_places(cell, is_negative)
+  spells_scientific(
+    text,
+    start,
+    6,
+    ending,
+    six_places_value(joined_quad(cell.head), joined_quad(cell.middle), cell.sign, cell.power),
+  )
+}
+
+proof fn has_seven_digits(
+  text: [u8],
+  start: u16,
+  head: u32,
+  middle: u32,
+  tail: u32,
+  cell: SixPlaces,
+  letter: u8,
+  ending: u8,
+) {
+  require text.size >= window_bytes, letter is 'e' | 'E'
+
+  from = after_sign(text, start)
+
+  require is_quad_at(text, from, head),
+    is_quad_at(text, from + 4, middle),
+    is_quad_at(text, from + 8, tail),
+    text[from + 12] == ending
+  require is_six_head(head, cell.head),
+    is_six_middle(middle, cell.middle),
+    is_six_tail(tail, letter, cell.power)
+
+  claim is_scientific(text, start, 6, ending) and power_at(text, start, 6) == 3 - Int(cell.power)
+  claim number_of(digits_at(text, start, 6))
+    == 10_000 * Int(joined_quad(cell.head)) + joined_quad(cell.middle)
+
+  digits = digits_at(text, start, 6)
+  prove every i in 0..3 { is_digit_of(byte_of(cell.head, i + 1), digits[i]) } by { cases i }
+  prove every i in 0..4 { is_digit_of(byte_of(cell.middle, i), digits[i + 3]) } by { cases i }
+  prove every i in from + 2..from + 8 { '0' <= text[i] <= '9' } by {
+    prove text[i] == digits[i - from - 1]
+  }
+
+  unfold number_of(digits) 8
+}
+
+proof fn scales_six_places(cell: SixPlaces, is_negative: Bool) {
+  require holds_digits(cell.head), holds_digits(cell.middle), cell.power < 16
+  require identical(cell.sign, if is_negative { F32(-1000.0) } else { F32(1000.0) })
+
+  (high, low) = (joined_quad(cell.head), joined_quad(cell.middle))
+  x = six_places_value(high, low, cell.sign, cell.power)
+  claim is_scaled(x, is_negative, 10_000 * Int(high) + low, 3 - Int(cell.power))
+
+  prove high < 10_000 and low < 10_000
+  prove Int(cell.power & 15) == cell.power
+  prove identical(F64(cell.sign), if is_negative { -1000.0 } else { 1000.0 }) by {
+    cases is_negative
+  }
+
+  prove i32.wrap(high *% 10_000 +% low) == 10_000 * Int(high) + low
+  unfold is_scaled(x, is_negative, 10_000 * Int(high) + low, 3 - Int(cell.power))
+}
