@@ -1,5 +1,5 @@
 // Reads lines of comma-separated numbers, whose columns a header names.
-part scanner
+part scanner, proofs/lines
 
 import masks
 import ./lanes
@@ -22,9 +22,28 @@ const curve_columns: List<Column> = [:temperature, :strength]
 // What each cell of a line holds. A none is a cell that isn't needed.
 pub type Header { columns: List<Column?> }
 
+pub spec fn is_skipped(line: [u8]) -> Bool {
+  opaque
+
+  text = line.trim()
+  text.is_empty() or (text[0] == '#' and (text.size == 1 or text[1] == ' '))
+}
+
+// The lines that each have to hold a point.
+pub spec fn point_lines(text: [u8]) -> List<List<u8>> {
+  opaque
+
+  text.parts('\n').filter(line => not is_skipped(line))
+}
+
+// It doesn't stop in the middle of a line.
+pub spec fn is_whole(text: [u8]) -> Bool { text.is_empty() or text[text.size - 1] == '\n' }
+
 // A comment's # needs a space after it, or a row that starts with a spreadsheet's #N/A would
 // vanish.
 pub fn is_blank_or_comment(line: [u8]) -> Bool {
+  claim result == is_skipped(line)
+
   text = line.trim()
   text.is_empty() or text == "#".bytes or text.starts_with("# ")
 }

@@ -7,6 +7,10 @@ pub const padding = window_bytes + 64
 // The lines of a text that are still to be read, each of which ends with a line feed.
 pub data Lines { at: Size = 0, end: Size, number: Int = 1 }
 
+pub fn Lines.is_in(self, text: [u8]) -> Bool {
+  @at <= @end <= text.size and (@at == @end or text[@end - 1] == '\n')
+}
+
 // It remembers how each column was written in the last batch.
 pub type Scanner { header: Header, styles: List<Style> }
 
@@ -20,30 +24,63 @@ type Breaks = [u16; batch_size + 1 + 64]
 // A cursor can reach the end of each block of 64 that starts in this many bytes.
 const max_batch_bytes = (1 << 16) - 64
 
+// The first `count` lines of the text start at these breaks, and the next one at the last.
+spec fn is_cut(text: [u8], breaks: Breaks, count: Int) -> Bool {
+  0 <= count < breaks.size
+    and breaks[0] == 0
+    and every k in 0..count { is_line(text, breaks[k], breaks[k + 1]) }
+}
+
+spec fn is_line(text: [u8], start: Int, next: Int) -> Bool {
+  0 <= start < next <= text.size
+    and text[next - 1] == '\n'
+    and every i in start..next - 1 { text[i] != '\n' }
+}
+
+// Stores the place after the first of a block's line feeds, and takes that one out.
+inline fn take_break(at: Size, edit feeds: u64, edit place: u16) {
+  place = u16.wrap(at + masks.first_set_bit(feeds) + 1)
+  feeds = masks.clear_first_set_bit(feeds)
+}
+
 // Finds up to a batch of lines in the first `size` bytes, and returns how many there are.
 simd fn find_lines(text: [u8], size: Size, edit breaks: Breaks) -> Count {
   require text.size >= padding, size <= max_batch_bytes
 
+  proved require breaks[0] == 0
+  claim is_cut(text, breaks, result) and breaks[result] <= size
+
   var found = 0, at = 0
   while at < size and found < batch_size {
+    invariant at % 64 == 0 and is_cut(text, breaks, found) and breaks[found] <= at
+    invariant every i in Int(breaks[found])..at { text[i] != '\n' }
+
     var block = [u8(0); 64]
     for k in 0..64 { block[k] = text[at + k] }
     var feeds = masks.bitmask_x64(k => block[k] == '\n')
 
     // Two breaks are stored even if they aren't there, since a branch would often be mispredicted.
     total = found + feeds.count_ones()
-    for k in 1..=2 {
-      breaks[found + k] = u16.wrap(at + masks.first_set_bit(feeds) + 1)
-      feeds = masks.clear_first_set_bit(feeds)
+    prove is_scanning(text, breaks, at, feeds, total)
+    for k in 1..3 {
+      invariant is_scanning(text, breaks, at, feeds, total)
+        and total - feeds.count_ones() == min(found + k - 1, total)
+
+      proof takes_a_break(text, breaks, at, feeds, total, found + k)
+      take_break(at, edit feeds, edit breaks[found + k])
     }
 
     if feeds != 0 {
-      for k in found + 3..=total {
-        breaks[k] = u16.wrap(at + masks.first_set_bit(feeds) + 1)
-        feeds = masks.clear_first_set_bit(feeds)
+      for k in found + 3..total + 1 {
+        invariant is_scanning(text, breaks, at, feeds, total)
+          and total - feeds.count_ones() == k - 1
+
+        proof takes_a_break(text, breaks, at, feeds, total, k)
+        take_break(at, edit feeds, edit breaks[k])
       }
     }
 
+    proof ends_a_block(text, breaks, at, feeds, total)
     found = total
     at += 64
   }
@@ -56,12 +93,22 @@ simd fn find_lines(text: [u8], size: Size, edit breaks: Breaks) -> Count {
 
 // Counts the lines that aren't blank or comments, without reading their cells.
 pub fn count_points(text: [u8], lines: Lines) -> Size {
+  require lines.is_in(text)
+
+  claim result == point_lines(text[lines.at..lines.end]).size
+
   var count = 0, at = lines.at, breaks: Breaks = [0; batch_size + 1 + 64]
+  proof has_no_lines()
   while at < lines.end {
+    invariant lines.at <= at <= lines.end and breaks[0] == 0 and is_whole(text[lines.at..at])
+    invariant count == point_lines(text[lines.at..at]).size
+
     window = text[at..]
     found = find_lines(window, min(lines.end - at, max_batch_bytes), edit breaks)
     if found == 0 {
       (line, _) = window.cut('\n')
+      prove window[lines.end - at - 1] == '\n'
+      proof adds_a_line(text, lines.at, at, at + line.size + 1)
       count += Int(not is_blank_or_comment(line))
       at += line.size + 1
       continue
@@ -69,8 +116,17 @@ pub fn count_points(text: [u8], lines: Lines) -> Size {
 
     // Whitespace comes before # in ASCII.
     for k in 0..found {
+      invariant count == point_lines(text[lines.at..at + breaks[k]]).size
+        and is_whole(text[lines.at..at + breaks[k]])
+
+      proof {
+        shifts_a_line(text, at, breaks[k], breaks[k + 1])
+        adds_a_line(text, lines.at, at + breaks[k], at + breaks[k + 1])
+        is_not_skipped(window[breaks[k]..breaks[k + 1] - 1], 0)
+      }
+
       count += Int(
-        window[breaks[k]] > '#' or not is_blank_or_comment(window[breaks[k]..breaks[k + 1]])
+        window[breaks[k]] > '#' or not is_blank_or_comment(window[breaks[k]..breaks[k + 1] - 1])
       )
     }
 
