@@ -72,6 +72,33 @@ pub spec fn is_scaled(x: F64, is_negative: Bool, n: Int, power: Int) -> Bool {
       or (-12 <= power <= 3 and identical(x, F64(n) * thousand / tens[3 - power])))
 }
 
+// So a cell that's read has no separator, line break or # in it.
+pub proof fn has_only_number_bytes(cell: [u8], x: F64) {
+  require spells(cell, x)
+
+  claim every byte in cell { byte is '0'..='9' | '.' | '+' | '-' | 'e' | 'E' }
+
+  unfold spells(cell, x)
+  sign = Int(cell.first() == '-')
+  unsigned = cell[sign..]
+  has_tail = unsigned.size > 4 and unsigned[unsigned.size - 4] is 'e' | 'E'
+  end = if has_tail { unsigned.size - 4 } else { unsigned.size }
+  body = unsigned[..end]
+  point = body.find_where(byte => byte == '.') else body.size
+  digits = body[..point] + body[min(point + 1, body.size)..]
+  prove every i in 0..point { '0' <= body[i] <= '9' } by { prove body[i] == digits[i] }
+  prove every i in point + 1..end { '0' <= body[i] <= '9' } by { prove body[i] == digits[i - 1] }
+  prove every i in end + 2..unsigned.size { '0' <= unsigned[i] <= '9' } by {
+    prove unsigned[i] == unsigned[end..][2..][i - end - 2]
+  }
+
+  prove every i in 0..unsigned.size { unsigned[i] is '0'..='9' | '.' | '+' | '-' | 'e' | 'E' } by {
+    if i < end { prove unsigned[i] == body[i] }
+  }
+
+  prove every i in sign..cell.size { cell[i] == unsigned[i - sign] }
+}
+
 // From `start` up to `next`, the text has this number and then `ending`.
 pub spec fn has_cell(text: [u8], start: u16, next: u16, ending: u8, x: F64) -> Bool {
   opaque

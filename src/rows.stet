@@ -1,5 +1,5 @@
 // Reads lines of comma-separated numbers, whose columns a header names.
-part scanner, proofs/lines
+part scanner, proofs/lines, proofs/cells
 
 import masks
 import ./lanes
@@ -20,7 +20,55 @@ const point_columns: List<Column> = [:sxx, :syy, :szz, :sxy, :syz, :szx, :temper
 const curve_columns: List<Column> = [:temperature, :strength]
 
 // What each cell of a line holds. A none is a cell that isn't needed.
-pub type Header { columns: List<Column?> }
+pub type Header { columns: List<Column?> } where columns.size >= 2
+  claim every j in 0..@columns.size {
+    every i in 0..j { @columns[i] is none or @columns[i] != @columns[j] }
+  }
+
+// Either the plain reader or the vector one gives x for this cell.
+spec fn is_number(cell: [u8], x: F64) -> Bool {
+  opaque
+
+  identical(unquoted(cell).to_float(), some(x))
+    or numbers.spells(cell, x)
+    or (cell.last() == '\r' and numbers.spells(cell[..cell.size - 1], x))
+}
+
+spec fn value_of(point: Point, column: Column) -> F64? {
+  match column {
+    :x => point.position[0]
+    :y => point.position[1]
+    :z => point.position[2]
+    :sxx => point.stress.xx
+    :syy => point.stress.yy
+    :szz => point.stress.zz
+    :sxy => point.stress.xy
+    :syz => point.stress.yz
+    :szx => point.stress.zx
+    :temperature => point.temperature
+    :strength => none
+  }
+}
+
+// The line has a cell for each column, and the point has the number in each one that's needed.
+pub spec fn Header.reads(self, line: [u8], point: Point) -> Bool {
+  opaque
+
+  cells = line.parts(',')
+  cells.size == @columns.size and every i in 0..cells.size {
+    if @columns[i] is some(column) and value_of(point, column) is some(x) { is_number(cells[i], x) }
+  }
+}
+
+// These are the points of the text: one for each line that isn't blank or a comment, in order.
+pub spec fn Header.finds(self, text: [u8], points: [Point]) -> Bool {
+  opaque
+
+  lines = point_lines(text)
+  is_whole(text)
+    and points.size == lines.size
+    and every i in 0..lines.size { @reads(lines[i], points[i]) }
+}
 
 pub spec fn is_skipped(line: [u8]) -> Bool {
   opaque
@@ -64,6 +112,10 @@ fn column_named(cell: [u8]) -> Column? {
 }
 
 fn read_header(line: [u8], number: Int, required: [Column], optional: [Column]) -> Header {
+  claim if succeeds {
+    every column in required { result.columns.has(column) }
+  }
+
   var columns = List<Column?>()
   for cell in line.split(',') {
     if column_named(cell) is some(column) and (required.has(column) or optional.has(column)) {
@@ -86,12 +138,24 @@ fn read_header(line: [u8], number: Int, required: [Column], optional: [Column]) 
 }
 
 pub fn Header.for_points(line: [u8], number: Int) -> Header {
+  claim if succeeds {
+    every column in point_columns { result.columns.has(column) }
+  }
+
   read_header(line, number, point_columns, position_columns)
 }
 
 pub fn Header.has_positions(self) -> Bool { position_columns.any(column => @columns.has(column)) }
 
 fn Header.values(self, line: [u8], number: Int) -> Values {
+  claim if succeeds {
+    line.parts(',').size == @columns.size and every i, cell in line.parts(',') {
+      if @columns[i] is some(column) {
+        identical(unquoted(cell).to_float(), some(result[Int(column)]))
+      }
+    }
+  }
+
   cells = line.split(',').list()
   if cells.size != @columns.size {
     found = cells.size.with_noun("cell", "cells")
@@ -100,6 +164,12 @@ fn Header.values(self, line: [u8], number: Int) -> Values {
 
   var values: Values = [0.0; 11]
   for i, cell in cells {
+    invariant every j in 0..i {
+      if @columns[j] is some(column) {
+        identical(unquoted(cells[j]).to_float(), some(values[Int(column)]))
+      }
+    }
+
     column = @columns[i] else continue
     values[Int(column)] = unquoted(cell).to_float()
       else fail BadLine { number, reason: "{column.name} isn't a finite number" }
@@ -115,7 +185,19 @@ fn point_from(values: Values) -> Point {
 
 // Reads a line below the header. Returns none if it's blank or a comment.
 fn Header.point(self, line: [u8], number: Int) -> Point? {
-  if is_blank_or_comment(line) { none } else { point_from(@values(line, number)) }
+  claim if succeeds { (result is none) == is_skipped(line) }
+  claim if succeeds and result is some(point) { @reads(line, point) }
+
+  if is_blank_or_comment(line) { return none }
+
+  values = @values(line, number)
+  point = point_from(values)
+  prove every column: Column {
+    if value_of(point, column) is some(x) { identical(x, values[Int(column)]) }
+  }
+
+  prove @reads(line, point) by { unfold @reads(line, point) }
+  point
 }
 
 const byte_order_mark = "\u{feff}"

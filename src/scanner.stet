@@ -12,9 +12,12 @@ pub fn Lines.is_in(self, text: [u8]) -> Bool {
 }
 
 // It remembers how each column was written in the last batch.
-pub type Scanner { header: Header, styles: List<Style> }
+pub type Scanner { pub readonly header: Header, styles: List<Style> }
+  claim @styles.size == @header.columns.size
 
 pub fn Scanner.new(header: Header) -> Scanner {
+  claim identical(result.header, header)
+
   Scanner { header, styles: header.columns.map(_ => Style.decimal) }
 }
 
@@ -138,12 +141,32 @@ pub fn count_points(text: [u8], lines: Lines) -> Size {
 
 // Lists the lanes that hold a NaN, and returns how many there are.
 simd fn find_misses(row: Row, count: Count, edit missed: [u8; batch_size]) -> Count {
+  claim every lane in 0..count {
+    if row[lane].is_nan() { is_listed(missed, 0, result, lane) }
+  }
+
+  claim every i in 0..result { missed[i] < count }
+
   if not lanes.has_nan(row) { return 0 }
 
   var total: Count = 0
   for first in 0..batch_size by 64 {
+    invariant every lane in 0..min(first, count) {
+      if row[lane].is_nan() { is_listed(missed, 0, total, lane) }
+    }
+
+    invariant every i in 0..total { missed[i] < count }
+
     var rest = masks.bitmask_x64(k => row[first + k].is_nan())
     while rest != 0 and first + masks.first_set_bit(rest) < count {
+      invariant every lane in 0..min(first + 64, count) {
+        if row[lane].is_nan() {
+          is_listed(missed, 0, total, lane) or has_bit(rest, lane - first)
+        }
+      }
+
+      invariant every i in 0..total { missed[i] < count }
+
       missed[total] = u8(first + masks.first_set_bit(rest))
       total += 1
       rest = masks.clear_first_set_bit(rest)
@@ -182,11 +205,20 @@ fn Progress.read_quickly(
   style: Style,
   edit row: Row,
 ) -> Count {
+  proved require is_cut(text, @breaks, @count)
+  claim @cursors[index % 2] == (old @cursors)[index % 2]
+  claim every i in 0..result { @missed[i] < @count }
+  claim every lane in 0..@count {
+    is_listed(@missed, 0, result, lane) or @has_read(text, index, is_last, true, lane, row[lane])
+  }
+
   has_return = is_last and @breaks[1] >= 2 and text[@breaks[1] - 2] == '\r'
   ending: u8 = if has_return { '\r' } else if is_last { '\n' } else { ',' }
   @cursors.edit_two(index % 2, 1 - index % 2, (starts, nexts) => {
     numbers.read_column(text, style, ending, starts, edit nexts, edit row)
   })
+
+  spec unchecked = row
 
   // A carriage return only ends a line if the line feed comes next.
   if has_return {
@@ -196,10 +228,43 @@ fn Progress.read_quickly(
     }
   }
 
+  prove every lane in 0..@count {
+    row[lane].is_nan() or @has_read(text, index, is_last, true, lane, row[lane])
+  } by {
+    if not row[lane].is_nan() {
+      prove identical(row[lane], unchecked[lane])
+      reads_quickly(
+        text,
+        @breaks[lane],
+        @breaks[lane + 1],
+        @cursors[index % 2][lane],
+        @cursors[1 - index % 2][lane],
+        ending,
+        index == 0,
+        row[lane],
+      )
+    }
+  }
+
   find_misses(row, @count, edit @missed)
 }
 
 fn Scanner.read_column(edit self, text: [u8], index: Size, edit batch: Progress, edit row: Row) {
+  proved require is_cut(text, batch.breaks, batch.count), index < @styles.size
+  claim batch.cursors[index % 2] == (old batch).cursors[index % 2]
+  claim batch.keeps_odd(old batch)
+  claim every lane in 0..batch.count {
+    batch.is_odd[lane]
+      or batch.has_read(
+        text,
+        index,
+        index == @styles.size - 1,
+        @header.columns[index] is not none,
+        lane,
+        row[lane],
+      )
+  }
+
   is_last = index == @styles.size - 1
   var miss_count = batch.read_quickly(text, index, is_last, @styles[index], edit row)
   first = Int(batch.missed[0])
@@ -215,25 +280,52 @@ fn Scanner.read_column(edit self, text: [u8], index: Size, edit batch: Progress,
 
   is_needed = @header.columns[index] is not none
   for i in 0..miss_count {
-    lane = batch.missed[i]
-    start = batch.cursors[index % 2][lane]
-    if cell_at(text, start, batch.breaks[Int(lane) + 1], is_last) is some(cell) {
-      batch.cursors[1 - index % 2][lane] = start + u16(cell.size) + 1
-      if is_needed {
-        if unquoted(cell).to_float() is some(number) {
-          row[lane] = number
-          continue
-        }
-      } else if index > 0 or not cell.has('#') {
-        continue
-      }
+    invariant batch.cursors[index % 2] == (old batch).cursors[index % 2]
+      and batch.keeps_odd(old batch)
+    invariant every lane in 0..batch.count {
+      is_listed(batch.missed, i, miss_count, lane)
+        or batch.is_odd[lane]
+        or batch.has_read(text, index, is_last, is_needed, lane, row[lane])
     }
 
-    // The line may be blank, a comment or bad. A cursor never leaves its line.
-    batch.cursors[1 - index % 2][lane] = start
-    batch.is_odd[lane] = true
-    batch.has_odd = true
+    lane = Int(batch.missed[i])
+    batch.read_slowly(text, index, is_last, is_needed, lane, edit row[lane])
   }
+}
+
+// Reads a cell that was missed, or else marks its line as odd.
+inline fn Progress.read_slowly(
+  edit self,
+  text: [u8],
+  index: Size,
+  is_last: Bool,
+  is_needed: Bool,
+  lane: Size,
+  edit x: F64,
+) {
+  proved require is_cut(text, @breaks, @count), lane < @count
+  claim @cursors[index % 2] == (old @cursors)[index % 2] and @keeps_odd(old self)
+  claim every k in 0..batch_size {
+    k == lane or @cursors[1 - index % 2][k] == (old @cursors)[1 - index % 2][k]
+  }
+
+  claim @is_odd[lane] or @has_read(text, index, is_last, is_needed, lane, x)
+
+  start = @cursors[index % 2][lane]
+  if cell_at(text, start, @breaks[lane + 1], is_last) is some(cell)
+      and (index > 0 or not cell.has('#')) {
+    @cursors[1 - index % 2][lane] = start + u16(cell.size) + 1
+    if not is_needed { return }
+    if unquoted(cell).to_float() is some(number) {
+      x = number
+      return
+    }
+  }
+
+  // The line may be blank, a comment or bad. A cursor never leaves its line.
+  @cursors[1 - index % 2][lane] = start
+  @is_odd[lane] = true
+  @has_odd = true
 }
 
 fn row_for(points: Points, column: Column) -> edit Row {
@@ -261,13 +353,25 @@ fn Scanner.read_odd_lines(
   number: Int,
   edit points: Points,
 ) -> Count {
+  proved require is_cut(text, batch.breaks, batch.count), batch.has_points(text, @header, points)
+  claim if succeeds {
+    @header.finds(text[..batch.breaks[batch.count]], points.first(result))
+  }
+
   var count: Count = 0
+  proof finds_nothing(@header)
   for lane in 0..batch.count {
+    invariant count <= lane and @header.finds(text[..batch.breaks[lane]], points.first(count))
+    invariant every k in lane..batch_size { identical(points.get(k), (old points).get(k)) }
+
     line = text[batch.breaks[lane]..batch.breaks[lane + 1] - 1]
     found = if batch.is_odd[lane] { @header.point(line, number + lane) } else { points.get(lane) }
+    spec before = points.first(count)
+    proof finds_another(@header, text, batch.breaks[lane], batch.breaks[lane + 1], before, found)
     if found is some(point) {
       points.set(count, point)
       count += 1
+      prove identical(points.first(count), before + [point])
     }
   }
 
@@ -276,6 +380,12 @@ fn Scanner.read_odd_lines(
 
 // Reads the next few lines, and returns the number of points in them. That may be 0.
 fn Scanner.read_lines(edit self, text: [u8], edit lines: Lines, edit points: Points) -> Count {
+  proved require lines.is_in(text), lines.at < lines.end
+  claim if succeeds {
+    old lines.at < lines.at <= lines.end
+      and @header.finds(text[old lines.at..lines.at], points.first(result))
+  }
+
   window = text[lines.at..]
   var batch = Progress {}
   batch.count = find_lines(window, min(lines.end - lines.at, max_batch_bytes), edit batch.breaks)
@@ -283,38 +393,155 @@ fn Scanner.read_lines(edit self, text: [u8], edit lines: Lines, edit points: Poi
   if batch.count == 0 {
     // This line is too long for a cursor.
     (line, _) = window.cut('\n')
+    prove window[lines.end - lines.at - 1] == '\n'
     lines.at += line.size + 1
     lines.number += 1
-    points.set(0, @header.point(line, number) else return 0)
+    found = @header.point(line, number)
+    proof {
+      finds_nothing(@header)
+      finds_another(@header, window, 0, line.size + 1, [], found)
+      prove window[..line.size + 1] == text[old lines.at..lines.at]
+    }
+
+    point = found else return 0
+    points.set(0, point)
+    prove identical(points.first(1), [point])
     return 1
   }
 
   lines.at += batch.breaks[batch.count]
   lines.number += batch.count
+  prove window[..batch.breaks[batch.count]] == text[old lines.at..lines.at]
+  @read_columns(window, edit batch, edit points)
+  if batch.has_odd { return @read_odd_lines(window, batch, number, edit points) }
+
+  proof finds_all(@header, window, batch, points, batch.count)
+  batch.count
+}
+
+inline fn Scanner.read_columns(edit self, text: [u8], edit batch: Progress, edit points: Points) {
+  proved require is_cut(text, batch.breaks, batch.count)
+  claim batch.keeps_odd(old batch) and batch.has_points(text, @header, points)
+
   batch.cursors[0].copy_from(batch.breaks[..batch_size])
   var ignored = stress.zeros
+  prove every lane in 0..batch.count {
+    is_partly_read(
+      @header,
+      text,
+      batch.breaks[lane],
+      batch.breaks[lane + 1],
+      0,
+      batch.cursors[0][lane],
+      points.get(lane),
+    )
+  } by {
+    starts_a_line(@header, text, batch.breaks[lane], batch.breaks[lane + 1], points.get(lane))
+  }
+
   for index in 0..@styles.size {
+    invariant batch.keeps_odd(old batch)
+    invariant every lane in 0..batch.count {
+      batch.is_odd[lane]
+        or is_partly_read(
+          @header,
+          text,
+          batch.breaks[lane],
+          batch.breaks[lane + 1],
+          index,
+          batch.cursors[index % 2][lane],
+          points.get(lane),
+        )
+    }
+
+    spec before = points
     edit row = if @header.columns[index] is some(column) {
       row_for(edit points, column)
     } else {
       ignored
     }
 
-    @read_column(window, index, edit batch, edit row)
+    @read_column(text, index, edit batch, edit row)
+    spec read = row
+    prove every lane in 0..batch.count {
+      has_changed(before.get(lane), points.get(lane), @header.columns[index], read[lane])
+    }
+
+    prove every lane in 0..batch.count {
+      batch.is_odd[lane]
+        or is_partly_read(
+          @header,
+          text,
+          batch.breaks[lane],
+          batch.breaks[lane + 1],
+          index + 1,
+          batch.cursors[(index + 1) % 2][lane],
+          points.get(lane),
+        )
+    } by {
+      reads_a_cell(
+        @header,
+        text,
+        batch.breaks[lane],
+        batch.breaks[lane + 1],
+        index,
+        batch.cursors[index % 2][lane],
+        batch.cursors[1 - index % 2][lane],
+        before.get(lane),
+        points.get(lane),
+        read[lane],
+      )
+    }
   }
 
-  if batch.has_odd { @read_odd_lines(window, batch, number, edit points) } else { batch.count }
+  prove every lane in 0..batch.count {
+    batch.is_odd[lane] or batch.has_point(text, @header, lane, points.get(lane))
+  } by {
+    ends_cells(
+      @header,
+      text,
+      batch.breaks[lane],
+      batch.breaks[lane + 1],
+      batch.cursors[@styles.size % 2][lane],
+      points.get(lane),
+    )
+  }
 }
 
 // Reads at least one point, or returns false if no more are left. It leaves alone the coordinates
 // that the file doesn't have.
 pub fn Scanner.read_batch(edit self, text: [u8], edit lines: Lines, edit points: Points) -> Bool {
-  require text.size >= lines.end + padding
+  require text.size >= lines.end + padding, lines.is_in(text)
 
+  // It only moves past lines that are blank, are comments or have given their points.
+  claim if succeeds {
+    old lines.at <= lines.at <= lines.end
+      and @header.finds(
+        text[old lines.at..lines.at],
+        points.first(if result { points.count } else { 0 }),
+      )
+  }
+
+  claim if succeeds {
+    if result { points.count > 0 } else { lines.at == lines.end }
+  }
+
+  proof finds_nothing(@header)
   while lines.at < lines.end {
+    invariant old lines.at <= lines.at <= lines.end
+      and @header.finds(text[old lines.at..lines.at], [])
+
+    spec from = lines.at
     count = @read_lines(text, edit lines, edit points)
+    spec read = points.first(count)
+    proof {
+      finds_both(@header, text[old lines.at..from], [], text[from..lines.at], read)
+      prove text[old lines.at..from] + text[from..lines.at] == text[old lines.at..lines.at]
+    }
+
     if count > 0 {
       points.finish(count)
+      prove identical(points.first(count), read)
       return true
     }
   }

@@ -34,8 +34,22 @@ pub fn Points.get(self, lane: Size) -> Point {
   }
 }
 
+// The points in the first `count` lanes.
+pub spec fn Points.first(self, count: Int) -> [Point] {
+  require 0 <= count <= batch_size
+
+  claim result.size == count
+  claim every k in 0..count { identical(result[k], @get(k)) }
+
+  range_list(0, count).map(k => @get(k))
+}
+
 pub fn Points.set(edit self, lane: Size, point: Point) {
   require lane < batch_size
+
+  claim every k in 0..batch_size {
+    identical(@get(k), if k == lane { point } else { (old self).get(k) })
+  }
 
   for axis in 0..3 { @position[axis][lane] = point.position[axis] }
   @stresses.set(lane, point.stress)
@@ -44,8 +58,21 @@ pub fn Points.set(edit self, lane: Size, point: Point) {
 
 // Ends the batch after `count` points.
 pub fn Points.finish(edit self, count: Count) {
+  claim @count == count
+  claim every k in 0..batch_size {
+    identical(@get(k), (old self).get(if k < count { k } else { 0 }))
+  }
+
   @count = count
-  for lane in count..batch_size { @set(lane, @get(0)) }
+  for lane in count..batch_size {
+    invariant every k in 0..lane {
+      identical(@get(k), (old self).get(if k < count { k } else { 0 }))
+    }
+
+    invariant identical(@get(0), (old self).get(0))
+
+    @set(lane, @get(0))
+  }
 }
 
 // A point's strength, and the load at which it yields under each theory. That's infinite if no load
