@@ -30,11 +30,73 @@ pub fn read_curve(path: Path, name: Str) -> Curve {
 // The lines that start in this range of a file's bytes.
 pub data Span { start: Size, end: Size }
 
+// Where the first line starts that's at or after `at`. It's the text's size if there's none.
+pub spec fn line_start(text: [u8], at: Int) -> Int {
+  require 0 < at <= text.size
+
+  claim at <= result <= text.size
+
+  min(at + text[at - 1..].find_or_end('\n'), text.size)
+}
+
+// The span's lines in a file with these contents, whose last line needn't have a line feed.
+pub spec fn Span.lines_of(self, contents: [u8]) -> [u8] {
+  opaque
+
+  if not (0 < @start <= @end <= contents.size) { return [] }
+
+  (from, to) = (line_start(contents, @start), line_start(contents, @end))
+  contents[from..to] + if from < to and contents[to - 1] != '\n' { ['\n'] } else { [] }
+}
+
+// Wherever a span is cut, each of its lines is in just one of the two parts.
+pub proof fn cuts_lose_nothing(span: Span, cut: Size, contents: [u8]) {
+  require 0 < span.start <= cut <= span.end <= contents.size
+
+  (before, after) = (Span { ..span, end: cut }, Span { ..span, start: cut })
+  claim span.lines_of(contents) == before.lines_of(contents) + after.lines_of(contents)
+
+  starts_are_in_order(contents, span.start, cut)
+  starts_are_in_order(contents, cut, span.end)
+  unfold span.lines_of(contents)
+  unfold before.lines_of(contents)
+  unfold after.lines_of(contents)
+}
+
+proof fn finds_line_start(text: [u8], at: Int) {
+  require 0 < at <= text.size
+
+  start = line_start(text, at)
+  claim start == text.size or text[start - 1] == '\n'
+  claim every i in at - 1..start - 1 { text[i] != '\n' } by {
+    prove text[i] == text[at - 1..][i - at + 1]
+  }
+}
+
+proof fn starts_are_in_order(text: [u8], earlier: Int, later: Int) {
+  require 0 < earlier <= later <= text.size
+
+  claim line_start(text, earlier) <= line_start(text, later)
+  claim line_start(text, later) == text.size or text[line_start(text, later) - 1] == '\n'
+
+  finds_line_start(text, earlier)
+  finds_line_start(text, later)
+}
+
 // Whole lines, in a buffer that has the padding that a Scanner needs.
 pub data Block { bytes: List<u8> = [], lines: Lines = Lines { end: 0 } }
 
+pub spec fn Block.text(self) -> [u8] { @bytes.slice(@lines.at, @lines.end) else [] }
+
 // A piece of a file is left for the core that works on it to read, but a pipe can't wait.
 pub type Piece = unread(Span) | read(Block)
+
+pub spec fn Piece.lines_of(self, contents: [u8]) -> [u8] {
+  match self {
+    :unread(span) => span.lines_of(contents)
+    :read(block) => block.text()
+  }
+}
 
 // A pipe, or anything else that has to be read in order.
 type Stream { reader: io.Reader, lines: streams.LineReader }
@@ -42,7 +104,21 @@ type Stream { reader: io.Reader, lines: streams.LineReader }
 // What can be read at any offset, and more than once.
 type Store = file(io.File) | memory(List<u8>)
 
+// It has these contents, or for a file, no read has shown otherwise.
+spec fn Store.holds(self, contents: [u8]) -> Bool {
+  match self {
+    :file(file) => io.holds(file.name, contents)
+    :memory(bytes) => bytes == contents
+  }
+}
+
 fn Store.read_exactly(self, at: Size, edit into: [u8]) {
+  claim every contents: List<u8> {
+    if succeeds and @holds(contents) and into.size > 0 {
+      at + into.size <= contents.size and into == contents[at..at + into.size]
+    }
+  }
+
   match self {
     :file(file) => if file.read_at(at, edit into) < into.size { fail file.error(:busy) }
     :memory(bytes) => into.copy_from(bytes[at..at + into.size])
@@ -60,6 +136,13 @@ pub type Input {
   piece_bytes: Size where it > 0,
   body: Body?,
   stream: Stream?,
+}
+
+// Its file has these contents, as far as any read has shown. A stream has none to go back to.
+pub spec fn Input.holds(self, contents: [u8]) -> Bool {
+  if @body is some(body) {
+    body.span.end == contents.size and body.store.holds(contents)
+  }
 }
 
 // Handing out a piece takes some microseconds, so a large one is better. But many pieces may be in
@@ -154,6 +237,17 @@ pub fn Input.pieces(edit self) -> Pieces {
 }
 
 pub fn Pieces.next(edit self) -> Piece? {
+  // A file's pieces follow each other with no gap, right to its end.
+  claim if old @stream is none {
+    succeeds and @rest.end == old @rest.end and match result {
+      some(piece) => piece is :unread(span)
+        and span.start == old @rest.start
+        and span.end == @rest.start
+        and span.end <= @rest.end
+      none => old @rest.start >= old @rest.end
+    }
+  }
+
   if edit @stream is some(stream) { return :read(try stream.next()) }
   if @rest.start >= @rest.end { return none }
 
@@ -181,6 +275,10 @@ fn Stream.next(edit self) -> Block? {
 
 // Makes `block` hold a piece's lines. Its buffer is reused.
 pub fn Input.load(self, take piece: Piece, edit block: Block) {
+  claim every contents: List<u8> {
+    if succeeds and @holds(contents) { block.text() == piece.lines_of(contents) }
+  }
+
   match take piece {
     :read(lines) => block = lines
     :unread(span) => {
@@ -192,6 +290,17 @@ pub fn Input.load(self, take piece: Piece, edit block: Block) {
 
 // Cuts a piece into the smaller ones that are to be loaded one after another.
 pub fn Piece.blocks(take self) -> List<Piece> {
+  claim if self is :unread(span) {
+    result.size == max(span.end - span.start, 0).ceil_div(block_bytes)
+      and every i, block in result {
+        block is :unread(part)
+          and part.start == span.start + i * block_bytes
+          and part.end == (if i + 1 < result.size { part.start + block_bytes } else { span.end })
+      }
+  } else {
+    identical(result, [self])
+  }
+
   :unread(span) = self else return [self]
   List.filled_by((span.end - span.start).ceil_div(block_bytes), i => {
     start = span.start + i * block_bytes
@@ -204,6 +313,11 @@ pub data Numbered { block: Block, points_before: Size }
 
 // Reads the next piece and counts its points, so that they can be numbered before they're parsed.
 pub fn Input.next_numbered(self, edit pieces: Pieces, take buffer: List<u8> = []) -> Numbered? {
+  claim if succeeds and result is some(piece) {
+    piece.points_before == old pieces.counted
+      and pieces.counted == piece.points_before + rows.point_lines(piece.block.text()).size
+  }
+
   var block = Block { bytes: buffer }
   @load(try pieces.next(), edit block)
   points_before = pieces.counted
@@ -215,15 +329,46 @@ pub fn Input.next_numbered(self, edit pieces: Pieces, take buffer: List<u8> = []
 const overlap = 1024
 
 fn Body.read_lines(self, span: Span, edit bytes: List<u8>) -> Lines {
+  require 0 < span.start < span.end <= @span.end
+
+  claim every contents: List<u8> {
+    if succeeds and @span.end == contents.size and @store.holds(contents) {
+      result.at <= result.end <= bytes.size
+        and bytes[result.at..result.end] == span.lines_of(contents)
+    }
+  }
+
   // A line starts after a line feed, so this begins one byte early. The header ends with one.
   from = span.start - 1
   span_size = span.end - span.start
   var size = 0, wanted = span_size + overlap
   loop {
+    invariant 0 <= size <= bytes.size
+      and size < wanted
+      and span_size < wanted
+      and from + size < @span.end
+    invariant every contents: List<u8> {
+      if @span.end == contents.size and @store.holds(contents) {
+        bytes[..size] == contents[from..from + size]
+      }
+    }
+
     wanted = min(wanted, @span.end - from)
     bytes.grow_to(wanted + 1 + rows.padding, 0)
     @store.read_exactly(from + size, edit bytes[size..wanted])
     size = wanted
+    spec read = bytes[..size]
+    prove every contents: List<u8> {
+      if @span.end == contents.size and @store.holds(contents) {
+        read == contents[from..from + size]
+      }
+    }
+
+    prove every contents: List<u8> {
+      if @span.end == contents.size and @store.holds(contents) { has_lines(read, span, contents) }
+    } by {
+      if @span.end == contents.size and @store.holds(contents) { finds_lines(read, span, contents) }
+    }
 
     at = 1 + (bytes[..span_size].find('\n') else return Lines { end: 0 })
     if bytes[span_size..size].find('\n') is some(extra) {
@@ -236,5 +381,60 @@ fn Body.read_lines(self, span: Span, edit bytes: List<u8>) -> Lines {
     }
 
     wanted *= 2
+  }
+}
+
+// Where the span's lines are in `read`, which begins a byte before it.
+spec fn has_lines(read: [u8], span: Span, contents: [u8]) -> Bool {
+  size = span.end - span.start
+  if not (0 < size < read.size) { return false }
+
+  first = read[..size].find('\n') else return span.lines_of(contents).is_empty()
+  if read[size..].find('\n') is some(extra) {
+    return span.lines_of(contents) == read[first + 1..size + extra + 1]
+  }
+
+  span.start - 1 + read.size < contents.size
+    or span.lines_of(contents) == read[first + 1..] + ['\n']
+}
+
+proof fn finds_lines(read: [u8], span: Span, contents: [u8]) {
+  (from, size) = (span.start - 1, span.end - span.start)
+
+  require 0 <= from,
+    0 < size < read.size,
+    from + read.size <= contents.size,
+    read == contents[from..from + read.size]
+
+  claim has_lines(read, span, contents)
+
+  unfold span.lines_of(contents)
+  finds_line_start(contents, span.start)
+  finds_line_start(contents, span.end)
+  (start, end) = (line_start(contents, span.start), line_start(contents, span.end))
+  if read[..size].find('\n') is some(first) {
+    prove contents[from + first] == '\n'
+    prove every i in from..from + first { contents[i] != '\n' } by {
+      prove contents[i] == read[..size][i - from]
+    }
+
+    prove start == from + first + 1
+    extra = read[size..].find_or_end('\n')
+    prove every i in from + size..from + size + extra { contents[i] != '\n' } by {
+      prove contents[i] == read[size..][i - from - size]
+    }
+
+    if size + extra < read.size {
+      prove contents[from + size + extra] == '\n'
+      prove end == from + size + extra + 1
+    } else if from + read.size == contents.size {
+      prove end == contents.size and contents[end - 1] != '\n'
+    }
+  } else {
+    prove every i in from..from + size { contents[i] != '\n' } by {
+      prove contents[i] == read[..size][i - from]
+    }
+
+    prove start == end
   }
 }
