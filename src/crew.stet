@@ -73,13 +73,30 @@ data Job { index: Size, blocks: List<Piece>, points_before: Size? }
 // The marks of points that have no positions, whose places depend on how many there are in all.
 data Unplaced { shades: List<u8> = [], bands: List<u32> = [] }
 
+// Some lines of the input, and the points that were read from them.
+spec data Read { text: List<u8> = [], points: List<Point> = [] }
+
+// The tally has one finding for each line that isn't blank or a comment, in order. It's the one
+// that the point on that line would get by itself.
+spec fn Read.gives(self, tally: Tally, header: Header, settings: Settings) -> Bool {
+  header.finds(@text, @points)
+    and identical(tally.load, settings.load)
+    and tally.findings.size == @points.size
+    and every i, point in @points {
+      identical(tally.findings[i], finding_of(point, settings.strengths.curve))
+    }
+}
+
 // What a piece holds. A bad line's number counts from the start of the piece.
 data Found {
+  index: Size,
+  points_before: Size?,
   line_count: Int = 0,
   bad_line: BadLine? = none,
   tally: Tally,
   margins: Rows = Rows {},
   unplaced: Unplaced = Unplaced {},
+  read: ProofOnly<Read> = proof_only(Read {}),
 }
 
 // Works on a batch that has just been read.
@@ -90,6 +107,18 @@ fn Worker.add_batch(
   edit batch: Findings,
   edit found: Found,
 ) {
+  spec points = (old batch).points.first((old batch).points.count)
+  claim identical(batch.points, old batch.points)
+  claim identical(found.tally.load, old found.tally.load)
+  claim found.tally.points == old found.tally.points + points.size
+  claim identical(found.tally.findings[..old found.tally.points], old found.tally.findings)
+  claim every k, point in points {
+    identical(
+      found.tally.findings[old found.tally.points + k],
+      finding_of(point, settings.strengths.curve),
+    )
+  }
+
   var marks = Marks {}
   start = found.tally.points
   batch.assess(settings.strengths)
@@ -116,23 +145,83 @@ fn Worker.add_batch(
   }
 }
 
+// Works on the block that has just been loaded, and returns the bounds of its batches.
+fn Worker.add_block(
+  edit self,
+  job: Job,
+  settings: Settings,
+  edit batch: Findings,
+  edit found: Found,
+) -> List<Bounds> {
+  require @block.lines.is_in(@block.bytes)
+
+  proved require found.read.gives(found.tally, @scanner.header, settings)
+  claim identical(@scanner.header, old @scanner.header)
+  claim if succeeds { found.read.gives(found.tally, @scanner.header, settings) }
+  claim if succeeds { found.read.text == old found.read.text + (old @block).text() }
+
+  var seen = List<Bounds>()
+  spec start = @block.lines.at
+  loop {
+    invariant start <= @block.lines.at <= @block.lines.end <= @block.bytes.size
+    invariant identical(@scanner.header, old @scanner.header)
+    invariant found.read.gives(found.tally, @scanner.header, settings)
+    invariant found.read.text == old found.read.text + @block.bytes[start..@block.lines.at]
+
+    spec from = @block.lines.at
+    has_points = @scanner.read_batch(@block.bytes, edit @block.lines, edit batch.points)
+    spec lines = @block.bytes[from..@block.lines.at]
+    spec points = batch.points.first(if has_points { batch.points.count } else { 0 })
+    proof rows.finds_both(@scanner.header, found.read.text, found.read.points, lines, points)
+    found.read =
+      proof_only(Read { text: found.read.text + lines, points: found.read.points + points })
+    if not has_points { return seen }
+
+    seen.push(Bounds.of(batch.points.position))
+    @add_batch(job, settings, edit batch, edit found)
+  }
+}
+
 fn Worker.report(edit self, seen: [Bounds]) {
   if Crew.report(seen) is some(guess) { @painter.follow(guess) }
 }
 
 fn Worker.run(edit self, source: Input, take job: Job, settings: Settings) -> Found {
-  var batch = Findings {}, found = Found { tally: Tally(settings.load) }
+  claim if succeeds {
+    result.index == job.index and result.points_before == job.points_before
+  }
+
+  claim if succeeds and result.bad_line is none {
+    result.read.gives(result.tally, @scanner.header, settings)
+  }
+
+  claim every contents: List<u8> {
+    if succeeds and result.bad_line is none and source.holds(contents) {
+      result.read.text == job.blocks.flat_map(piece => piece.lines_of(contents))
+    }
+  }
+
+  var batch = Findings {}
+  var found = Found {
+    index: job.index,
+    points_before: job.points_before,
+    tally: Tally(settings.load),
+  }
+
+  proof rows.finds_nothing(@scanner.header)
   if job.points_before is not none { found.margins.buffer = Crew.spare_buffer() }
   @report([])
-  for piece in take replace(edit job.blocks, []) {
-    source.load(piece, edit @block)
-    var seen = List<Bounds>()
-    {
-      while @scanner.read_batch(@block.bytes, edit @block.lines, edit batch.points) {
-        seen.push(Bounds.of(batch.points.position))
-        @add_batch(job, settings, edit batch, edit found)
+  spec blocks = job.blocks
+  for done, piece in take replace(edit job.blocks, []) {
+    invariant found.read.gives(found.tally, @scanner.header, settings)
+    invariant every contents: List<u8> {
+      if source.holds(contents) {
+        found.read.text == blocks[..done].flat_map(each => each.lines_of(contents))
       }
-    } catch bad {
+    }
+
+    source.load(piece, edit @block)
+    seen = @add_block(job, settings, edit batch, edit found) catch bad {
       found.bad_line = BadLine { ..bad, number: found.line_count + bad.number }
       return found
     }
@@ -147,7 +236,13 @@ fn Worker.run(edit self, source: Input, take job: Job, settings: Settings) -> Fo
 }
 
 fn run_job(source: Input, take job: Job, settings: Settings) -> Found {
+  claim if succeeds and result.bad_line is none {
+    result.read.gives(result.tally, source.header, settings)
+  }
+
   var worker = Crew.check_out()
+  if worker.scanner.header != source.header { panic("a crew works on one file") }
+
   found = worker.run(source, job, settings)
   Crew.check_in(worker)
   found

@@ -25,11 +25,13 @@ pub type Header { columns: List<Column?> } where columns.size >= 2
     every i in 0..j { @columns[i] is none or @columns[i] != @columns[j] }
   }
 
+Header is Equal
+
 // Either the plain reader or the vector one gives x for this cell.
 spec fn is_number(cell: [u8], x: F64) -> Bool {
   opaque
 
-  identical(unquoted(cell).to_float(), some(x))
+  (cell.size <= Size.max_items() and identical(unquoted(cell).to_float(), some(x)))
     or numbers.spells(cell, x)
     or (cell.last() == '\r' and numbers.spells(cell[..cell.size - 1], x))
 }

@@ -16,7 +16,7 @@ import ./rows { BadLine, Header, Scanner }
 import ./strength { Lookup }
 import ./stress { batch_size }
 import ./summary { Shades, Tally }
-import ./yielding { Findings, Load, Points }
+import ./yielding { Findings, Load, Point, Points, finding_of }
 
 pub data Settings { strengths: Lookup, load: Load, along: Axis?, wants_picture: Bool }
 
@@ -30,24 +30,62 @@ fn Jobs.next(edit self, source: Input) -> Job? {
   index = @count
   if index == @limit { return none }
 
-  @count += 1
-  if not @wants_margins {
-    return Job { index, blocks: (try @pieces.next()).blocks(), points_before: none }
+  job = if @wants_margins {
+    Numbered { block, points_before } = try source.next_numbered(edit @pieces, Crew.spare_buffer())
+    Job { index, blocks: [:read(block)], points_before }
+  } else {
+    Job { index, blocks: (try @pieces.next()).blocks(), points_before: none }
   }
 
-  Numbered { block, points_before } = try source.next_numbered(edit @pieces, Crew.spare_buffer())
-  Job { index, blocks: [:read(block)], points_before }
+  @count += 1
+  job
 }
 
 // What the pieces so far add up to.
-type Total { line_count: Int, out: Writer?, tally: Tally, unplaced: Unplaced = Unplaced {} }
+type Total {
+  piece_count: Size = 0,
+  line_count: Int,
+  out: Writer?,
+  tally: Tally,
+  unplaced: Unplaced = Unplaced {},
+  read: ProofOnly<Read> = proof_only(Read {}),
+}
 
 fn Total.add(edit self, file_name: Str, take found: Found) {
+  // Each piece comes once, in its turn, and its margins were numbered from the right point.
+  require found.index == @piece_count
+  require found.points_before is none or found.points_before == @tally.points
+
+  claim fails == (found.bad_line is not none)
+  claim if succeeds {
+    @piece_count == old @piece_count + 1 and @read.text == old @read.text + found.read.text
+  }
+
+  claim every header: Header {
+    every settings: Settings {
+      if succeeds
+          and (old @read).gives(old @tally, header, settings)
+          and found.read.gives(found.tally, header, settings) {
+        @read.gives(@tally, header, settings)
+      }
+    }
+  } by {
+    if succeeds
+        and (old @read).gives(old @tally, header, settings)
+        and found.read.gives(found.tally, header, settings) {
+      rows.finds_both(header, old @read.text, old @read.points, found.read.text, found.read.points)
+    }
+  }
+
   if found.bad_line is some(bad) {
     fail input.bad_line(file_name, BadLine { ..bad, number: @line_count + bad.number })
   }
 
+  @piece_count += 1
   @line_count += found.line_count
+  @read = proof_only(
+    Read { text: @read.text + found.read.text, points: @read.points + found.read.points }
+  )
   @tally.append(found.tally)
   @unplaced.shades.extend(found.unplaced.shades)
   @unplaced.bands.extend(found.unplaced.bands)
@@ -61,8 +99,11 @@ fn Total.add(edit self, file_name: Str, take found: Found) {
 }
 
 fn run_jobs(edit source: Input, settings: Settings, limit: Size?, take out: Writer?) -> Total {
+  claim if succeeds { result.read.gives(result.tally, source.header, settings) }
+
+  proof rows.finds_nothing(source.header)
   jobs = Jobs { pieces: source.pieces(), wants_margins: out is not none, limit }
-  (total, _) = cores.fold_stream(
+  (total, dealt) = cores.fold_stream(
     jobs,
     (edit rest) => rest.next(source),
     :in_order,
@@ -71,6 +112,7 @@ fn run_jobs(edit source: Input, settings: Settings, limit: Size?, take out: Writ
     (edit sum, take found) => sum.add(source.name, found),
   )
 
+  if total.piece_count != dealt.count { panic("every piece that's handed out is added") }
   total
 }
 
