@@ -197,7 +197,7 @@ fn Worker.run(edit self, source: Input, take job: Job, settings: Settings) -> Fo
 
   claim every contents: List<u8> {
     if succeeds and result.bad_line is none and source.holds(contents) {
-      result.read.text == job.blocks.flat_map(piece => piece.lines_of(contents))
+      result.read.text == lines_in(job.blocks, contents)
     }
   }
 
@@ -215,9 +215,7 @@ fn Worker.run(edit self, source: Input, take job: Job, settings: Settings) -> Fo
   for done, piece in take replace(edit job.blocks, []) {
     invariant found.read.gives(found.tally, @scanner.header, settings)
     invariant every contents: List<u8> {
-      if source.holds(contents) {
-        found.read.text == blocks[..done].flat_map(each => each.lines_of(contents))
-      }
+      if source.holds(contents) { found.read.text == lines_in(blocks[..done], contents) }
     }
 
     source.load(piece, edit @block)
@@ -238,6 +236,12 @@ fn Worker.run(edit self, source: Input, take job: Job, settings: Settings) -> Fo
 fn run_job(source: Input, take job: Job, settings: Settings) -> Found {
   claim if succeeds and result.bad_line is none {
     result.read.gives(result.tally, source.header, settings)
+  }
+
+  claim every contents: List<u8> {
+    if succeeds and result.bad_line is none and source.holds(contents) {
+      result.read.text == lines_in(job.blocks, contents)
+    }
   }
 
   var worker = Crew.check_out()

@@ -98,6 +98,14 @@ pub spec fn Piece.lines_of(self, contents: [u8]) -> [u8] {
   }
 }
 
+pub spec fn Piece.is_in(self, contents: [u8]) -> Bool {
+  if self is :unread(span) { 0 < span.start <= span.end <= contents.size }
+}
+
+pub spec fn lines_in(pieces: [Piece], contents: [u8]) -> [u8] {
+  pieces.flat_map(piece => piece.lines_of(contents))
+}
+
 // A pipe, or anything else that has to be read in order.
 type Stream { reader: io.Reader, lines: streams.LineReader }
 
@@ -142,6 +150,16 @@ pub type Input {
 pub spec fn Input.holds(self, contents: [u8]) -> Bool {
   if @body is some(body) {
     body.span.end == contents.size and body.store.holds(contents)
+  }
+}
+
+// All the lines below the header. It's none for a stream, and if these can't be the contents.
+pub spec fn Input.lines_of(self, contents: [u8]) -> List<u8>? {
+  body = try @body
+  if @stream is none and 0 < body.span.start <= body.span.end and body.span.end == contents.size {
+    body.span.lines_of(contents)
+  } else {
+    none
   }
 }
 
@@ -230,8 +248,23 @@ pub fn Input.samples(self) -> List<Span> {
 // The pieces that are still to come.
 pub type Pieces { stream: Stream?, rest: Span, piece_bytes: Size, counted: Size = 0 }
 
+// The lines that are still to come from a file with these contents.
+pub spec fn Pieces.lines_of(self, contents: [u8]) -> List<u8>? {
+  if @stream is none and 0 < @rest.start <= @rest.end and @rest.end == contents.size {
+    @rest.lines_of(contents)
+  } else {
+    none
+  }
+}
+
 // A stream's pieces can only be taken once.
 pub fn Input.pieces(edit self) -> Pieces {
+  claim every contents: List<u8> {
+    if (old self).lines_of(contents) is some(lines) { result.lines_of(contents) == lines }
+  }
+
+  claim identical(self, Input { ..old self, stream: none })
+
   rest = @body?.span else Span { start: 0, end: 0 }
   Pieces { stream: @stream.take(), rest, piece_bytes: @piece_bytes }
 }
@@ -245,6 +278,20 @@ pub fn Pieces.next(edit self) -> Piece? {
         and span.end == @rest.start
         and span.end <= @rest.end
       none => old @rest.start >= old @rest.end
+    }
+  }
+
+  claim every contents: List<u8> {
+    if succeeds and (old self).lines_of(contents) is some(lines) {
+      @lines_of(contents) is some(left) and match result {
+        some(piece) => lines == piece.lines_of(contents) + left and piece.is_in(contents)
+        none => lines.is_empty()
+      }
+    }
+  } by {
+    if (old self).lines_of(contents) is not none {
+      cuts_lose_nothing(old @rest, @rest.start, contents)
+      unfold (old @rest).lines_of(contents)
     }
   }
 
@@ -290,22 +337,39 @@ pub fn Input.load(self, take piece: Piece, edit block: Block) {
 
 // Cuts a piece into the smaller ones that are to be loaded one after another.
 pub fn Piece.blocks(take self) -> List<Piece> {
-  claim if self is :unread(span) {
-    result.size == max(span.end - span.start, 0).ceil_div(block_bytes)
-      and every i, block in result {
-        block is :unread(part)
-          and part.start == span.start + i * block_bytes
-          and part.end == (if i + 1 < result.size { part.start + block_bytes } else { span.end })
-      }
-  } else {
-    identical(result, [self])
+  claim every contents: List<u8> {
+    if @is_in(contents) { lines_in(result, contents) == @lines_of(contents) }
   }
 
   :unread(span) = self else return [self]
-  List.filled_by((span.end - span.start).ceil_div(block_bytes), i => {
-    start = span.start + i * block_bytes
-    :unread(Span { start, end: min(start + block_bytes, span.end) })
-  })
+  var blocks = List<Piece>(), start = span.start
+  prove every contents: List<u8> { Span { ..span, end: start }.lines_of(contents).is_empty() } by {
+    unfold Span { ..span, end: start }.lines_of(contents)
+  }
+
+  while start < span.end {
+    invariant span.start <= start <= max(span.start, span.end)
+    invariant every contents: List<u8> {
+      if Piece.unread(span).is_in(contents) {
+        lines_in(blocks, contents) == Span { ..span, end: start }.lines_of(contents)
+      }
+    }
+
+    end = min(start + block_bytes, span.end)
+    prove every contents: List<u8> {
+      if Piece.unread(span).is_in(contents) {
+        Span { ..span, end }.lines_of(contents)
+          == Span { ..span, end: start }.lines_of(contents) + Span { start, end }.lines_of(contents)
+      }
+    } by {
+      cuts_lose_nothing(Span { ..span, end }, start, contents)
+    }
+
+    blocks.push(:unread(Span { start, end }))
+    start = end
+  }
+
+  blocks
 }
 
 // A piece's lines, and how many points come before them in the file.
@@ -316,6 +380,15 @@ pub fn Input.next_numbered(self, edit pieces: Pieces, take buffer: List<u8> = []
   claim if succeeds and result is some(piece) {
     piece.points_before == old pieces.counted
       and pieces.counted == piece.points_before + rows.point_lines(piece.block.text()).size
+  }
+
+  claim every contents: List<u8> {
+    if succeeds and @holds(contents) and (old pieces).lines_of(contents) is some(lines) {
+      pieces.lines_of(contents) is some(left) and match result {
+        some(piece) => lines == piece.block.text() + left
+        none => lines.is_empty()
+      }
+    }
   }
 
   var block = Block { bytes: buffer }

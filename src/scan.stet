@@ -6,7 +6,7 @@ import file_changes { Writer }
 import io
 import parallel
 import ./grid
-import ./input { BadInput, Block, Input, Numbered, Piece, Pieces }
+import ./input { BadInput, Block, Input, Numbered, Piece, Pieces, lines_in }
 import ./maps { Axis, Bounds, View }
 import ./margins { Printer, Rows }
 import ./outline { Guess, Outline }
@@ -27,6 +27,16 @@ pub data Part { tally: Tally, has_positions: Bool, view: View, plane: Plane? }
 type Jobs { pieces: Pieces, wants_margins: Bool, limit: Size?, count: Size = 0 }
 
 fn Jobs.next(edit self, source: Input) -> Job? {
+  claim @limit == old @limit
+  claim every contents: List<u8> {
+    if succeeds and source.holds(contents) and (old @pieces).lines_of(contents) is some(lines) {
+      @pieces.lines_of(contents) is some(left) and match result {
+        some(job) => lines == lines_in(job.blocks, contents) + left
+        none => lines == left and (@limit is not none or lines.is_empty())
+      }
+    }
+  }
+
   index = @count
   if index == @limit { return none }
 
@@ -100,6 +110,14 @@ fn Total.add(edit self, file_name: Str, take found: Found) {
 
 fn run_jobs(edit source: Input, settings: Settings, limit: Size?, take out: Writer?) -> Total {
   claim if succeeds { result.read.gives(result.tally, source.header, settings) }
+  claim every contents: List<u8> {
+    if succeeds
+        and limit is none
+        and (old source).holds(contents)
+        and (old source).lines_of(contents) is some(lines) {
+      result.read.text == lines
+    }
+  }
 
   proof rows.finds_nothing(source.header)
   jobs = Jobs { pieces: source.pieces(), wants_margins: out is not none, limit }
@@ -111,6 +129,12 @@ fn run_jobs(edit source: Input, settings: Settings, limit: Size?, take out: Writ
     job => run_job(source, job, settings),
     (edit sum, take found) => sum.add(source.name, found),
   )
+
+  prove every contents: List<u8> {
+    if (old source).holds(contents) and (old source).lines_of(contents) is some(lines) {
+      dealt.pieces.lines_of(contents) is some(left) and total.read.text + left == lines
+    }
+  }
 
   if total.piece_count != dealt.count { panic("every piece that's handed out is added") }
   total
@@ -133,7 +157,16 @@ fn survey(source: Input, samples: [input.Span]) -> Outline {
   seen
 }
 
+// It's the tally that `run_jobs` made of all the pieces.
+spec fn is_whole_tally(tally: Tally, settings: Settings) -> Bool {
+  any run_jobs(_, used, limit, _) returned total {
+    limit is none and identical(used, settings) and identical(total.tally, tally)
+  }
+}
+
 fn scan(edit source: Input, settings: Settings, edit out: Writer?) -> Part {
+  claim if succeeds { is_whole_tally(result.tally, settings) }
+
   has_positions = source.header.has_positions()
   samples = if has_positions { source.samples() } else { [] }
   with Crew = Shared {
@@ -195,11 +228,15 @@ fn merged_plane(workers: [Worker]) -> Plane? {
 }
 
 pub fn read_part(edit source: Input, settings: Settings) -> Part {
+  claim if succeeds { is_whole_tally(result.tally, settings) }
+
   var no_writer: Writer? = none
   scan(edit source, settings, edit no_writer)
 }
 
 pub fn read_part_saving_margins(edit source: Input, settings: Settings, edit out: Writer) -> Part {
+  claim if succeeds { is_whole_tally(result.tally, settings) }
+
   out.add(margins.header(source.header.has_positions()))
   var lent = some(out.take())
   part = scan(edit source, settings, edit lent)
