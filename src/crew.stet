@@ -99,6 +99,35 @@ data Found {
   read: ProofOnly<Read> = proof_only(Read {}),
 }
 
+// The mark has the finding's position and verdict, and for a picture, its margins.
+spec fn stands_for(mark: Mark, finding: Finding, load: Load, has_bands: Bool) -> Bool {
+  identical(mark.position, finding.position)
+    and mark.shade == summary.verdict_of(finding, load).shade()
+    and (not has_bands or every theory: Theory {
+      grid.band_shade(mark.bands, Int(theory)) == panels.margin_shade(finding, theory, load)
+    })
+}
+
+// The painter has been given each point of this tally, unless they have no positions.
+spec fn Worker.keeps(self, piece: Size, tally: Tally) -> Bool {
+  not @has_positions or every finding in tally.findings {
+    any mark: Mark {
+      stands_for(mark, finding, tally.load, @plane is not none) and @painter.keeps(piece, mark)
+    }
+  }
+}
+
+// It still has every point that `before` had.
+spec fn Worker.keeps_all_of(self, before: Worker) -> Bool {
+  @has_positions == before.has_positions
+    and (@plane is none) == (before.plane is none)
+    and every piece: Size {
+      every mark: Mark {
+        if before.painter.keeps(piece, mark) { @painter.keeps(piece, mark) }
+      }
+    }
+}
+
 // Works on a batch that has just been read.
 fn Worker.add_batch(
   edit self,
@@ -117,6 +146,12 @@ fn Worker.add_batch(
       found.tally.findings[old found.tally.points + k],
       finding_of(point, settings.strengths.curve),
     )
+  }
+
+  claim @keeps_all_of(old self)
+  claim if (old self).keeps(job.index, old found.tally)
+      and identical(old found.tally.load, settings.load) {
+    @keeps(job.index, found.tally)
   }
 
   var marks = Marks {}
@@ -139,6 +174,12 @@ fn Worker.add_batch(
   count = batch.points.count
   if @has_positions {
     @painter.add(job.index, batch.points.position, marks, count)
+    prove every k, finding in batch.list() {
+      mark = painter.mark_in(batch.points.position, marks, k)
+      @painter.keeps(job.index, mark)
+        and (not identical(found.tally.load, settings.load)
+          or stands_for(mark, finding, settings.load, @plane is not none))
+    }
   } else {
     found.unplaced.shades.extend(marks.shades[..count])
     if settings.wants_picture { found.unplaced.bands.extend(marks.bands[..count]) }
@@ -160,6 +201,11 @@ fn Worker.add_block(
   claim if succeeds { found.read.gives(found.tally, @scanner.header, settings) }
   claim if succeeds { found.read.text == old found.read.text + (old @block).text() }
 
+  claim @keeps_all_of(old self)
+  claim if succeeds and (old self).keeps(job.index, old found.tally) {
+    @keeps(job.index, found.tally)
+  }
+
   var seen = List<Bounds>()
   spec start = @block.lines.at
   loop {
@@ -167,6 +213,9 @@ fn Worker.add_block(
     invariant identical(@scanner.header, old @scanner.header)
     invariant found.read.gives(found.tally, @scanner.header, settings)
     invariant found.read.text == old found.read.text + @block.bytes[start..@block.lines.at]
+
+    invariant @keeps_all_of(old self)
+    invariant if (old self).keeps(job.index, old found.tally) { @keeps(job.index, found.tally) }
 
     spec from = @block.lines.at
     has_points = @scanner.read_batch(@block.bytes, edit @block.lines, edit batch.points)
@@ -183,6 +232,8 @@ fn Worker.add_block(
 }
 
 fn Worker.report(edit self, seen: [Bounds]) {
+  claim @keeps_all_of(old self)
+
   if Crew.report(seen) is some(guess) { @painter.follow(guess) }
 }
 
@@ -201,6 +252,9 @@ fn Worker.run(edit self, source: Input, take job: Job, settings: Settings) -> Fo
     }
   }
 
+  claim @keeps_all_of(old self)
+  claim if succeeds and result.bad_line is none { @keeps(job.index, result.tally) }
+
   var batch = Findings {}
   var found = Found {
     index: job.index,
@@ -217,6 +271,8 @@ fn Worker.run(edit self, source: Input, take job: Job, settings: Settings) -> Fo
     invariant every contents: List<u8> {
       if source.holds(contents) { found.read.text == lines_in(blocks[..done], contents) }
     }
+
+    invariant @keeps_all_of(old self) and @keeps(job.index, found.tally)
 
     source.load(piece, edit @block)
     seen = @add_block(job, settings, edit batch, edit found) catch bad {

@@ -1,7 +1,7 @@
 // Paints each point as soon as a guess at the part's bounds settles its cell, and holds on to it
 // until then.
 import masks
-import ./grid { Canvas, Cells, Scale, fine }
+import ./grid { Canvas, Cells, Scale, Spot, fine }
 import ./lanes { Lane }
 import ./outline { Guess, Range }
 import ./stress { Row, batch_size }
@@ -25,10 +25,14 @@ pub spec fn mark_in(position: [Row; 3], marks: Marks, lane: Int) -> Mark {
   }
 }
 
+pub spec fn Mark.spot(self, along: Axis, scale: Scale) -> Spot {
+  (across, up) = maps.axes_seen(along)
+  scale.spot(@position[Int(across)], @position[Int(up)])
+}
+
 // The canvas shows at least this mark, in the cell that this scale gives it.
 pub spec fn Mark.is_on(self, canvas: Canvas, along: Axis, scale: Scale) -> Bool {
-  (across, up) = maps.axes_seen(along)
-  canvas.shows(scale.spot(@position[Int(across)], @position[Int(up)]).index(), @shade, @bands)
+  canvas.shows(@spot(along, scale).index(), @shade, @bands)
 }
 
 // So it does for any scale that's still allowed.

@@ -10,13 +10,13 @@ import ./input { BadInput, Block, Input, Numbered, Piece, Pieces, lines_in }
 import ./maps { Axis, Bounds, View }
 import ./margins { Printer, Rows }
 import ./outline { Guess, Outline }
-import ./painter { Marks, Painter }
+import ./painter { Mark, Marks, Painter }
 import ./panels { Plane }
 import ./rows { BadLine, Header, Scanner }
 import ./strength { Lookup }
 import ./stress { batch_size }
 import ./summary { Shades, Tally }
-import ./yielding { Findings, Load, Point, Points, finding_of }
+import ./yielding { Finding, Findings, Load, Point, Points, Theory, finding_of }
 
 pub data Settings { strengths: Lookup, load: Load, along: Axis?, wants_picture: Bool }
 
@@ -202,8 +202,7 @@ fn finish_painting(
   bounds: Bounds,
 ) -> View {
   certain = outline.certainty(bounds, settings.along)
-  workers.parallel_each((_, edit worker) => worker.painter.finish(certain))
-  lost = workers.map(worker => worker.painter.pieces_lost).max() else 0
+  lost = finish_painters(edit workers, certain)
   if lost > 0 {
     // Painting a point twice does no harm.
     Crew.reassemble(workers, certain)
@@ -211,14 +210,69 @@ fn finish_painting(
     (workers, _) = Crew.dismiss()
   }
 
-  along = certain.likeliest
-  var merged: grid.Canvas? = none
-  for edit worker in workers {
-    canvas = worker.painter.take_canvas(certain) else continue
-    if edit merged is some(all) { all.merge(canvas, bounds.frame(along)) } else { merged = canvas }
+  merged_view(edit workers, bounds, certain)
+}
+
+// Returns how many of the file's first pieces have to be read again.
+fn finish_painters(edit workers: [Worker], certain: Guess) -> Size {
+  proved require certain.is_exact()
+  claim every i, worker in workers {
+    worker.painter.is_sure_of(certain) and every piece: Size {
+      every mark: Mark {
+        if (old workers)[i].painter.keeps(piece, mark) {
+          piece < result or worker.painter.has_painted(mark)
+        }
+      }
+    }
   }
 
-  maps.view(bounds, along, take merged else panic("a worker painted the points"))
+  workers.parallel_each((_, edit worker) => worker.painter.finish(certain))
+  workers.map(worker => worker.painter.pieces_lost).max() else 0
+}
+
+fn merged_view(edit workers: [Worker], bounds: Bounds, certain: Guess) -> View {
+  spec along = certain.likeliest
+  spec scale = bounds.frame(along).scale()
+  proved require certain.is_exact()
+  proved require certain.ranges[Int(along)] is some(range) and identical(range.known, scale)
+
+  // The maps show every point that a worker has painted.
+  claim every worker in old workers {
+    every mark: Mark {
+      if worker.painter.is_sure_of(certain)
+          and worker.painter.has_painted(mark)
+          and bounds.has(mark.position) {
+        result.layout.shows(mark.spot(along, scale), mark.shade, mark.bands)
+      }
+    }
+  }
+
+  frame = bounds.frame(certain.likeliest)
+  prove every mark: Mark {
+    if bounds.has(mark.position) { mark.spot(along, scale).is_up_to(frame.corner()) }
+  } by {
+    (across, up) = maps.axes_seen(along)
+    grid.is_on_the_map(frame, mark.position[Int(across)], mark.position[Int(up)])
+  }
+
+  var merged: grid.Canvas? = none
+  for i in 0..workers.size {
+    invariant every j in i..workers.size { identical(workers[j], (old workers)[j]) }
+    invariant every j in 0..i {
+      every mark: Mark {
+        if (old workers)[j].painter.is_sure_of(certain)
+            and (old workers)[j].painter.has_painted(mark)
+            and bounds.has(mark.position) {
+          merged is some(all) and mark.is_on(all, along, scale)
+        }
+      }
+    }
+
+    canvas = workers[i].painter.take_canvas(certain) else continue
+    if edit merged is some(all) { all.merge(canvas, frame) } else { merged = canvas }
+  }
+
+  maps.view(bounds, certain.likeliest, take merged else panic("a worker painted the points"))
 }
 
 fn merged_plane(workers: [Worker]) -> Plane? {

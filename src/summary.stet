@@ -107,7 +107,7 @@ pub simd fn shade_verdicts(findings: Findings, load: Load, edit shades: Shades) 
   shades[findings.points.count..].fill(0)
 }
 
-spec fn verdict_of(finding: Finding, load: Load) -> Verdict {
+pub spec fn verdict_of(finding: Finding, load: Load) -> Verdict {
   verdict(
     finding.capacity is not none,
     finding.status(:pull, load) is :failed,
@@ -346,6 +346,8 @@ pub fn Tally.add(edit self, findings: Findings, coldest: F64, edit shades: Shade
   claim identical(@load, old @load)
   claim @points == old @points + findings.points.count
   claim every k in 0..findings.points.count { shades[k] == verdict_in(findings, k, @load).shade() }
+
+  claim every k, finding in findings.list() { shades[k] == verdict_of(finding, @load).shade() }
 
   shade_verdicts(findings, @load, edit shades)
   find_damage(findings, :pull, @points, @findings, edit @by_theory[0])
