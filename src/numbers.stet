@@ -5,7 +5,10 @@
 part proofs/numbers
 
 import ./stress { Row, batch_size }
-import ./words { byte_of, each_byte, is_digits, number_of, shifted_down, shifted_up, zero_digits }
+import ./words {
+  byte_in, byte_of, each_byte, is_digits, loads_bytes, number_of, shifted_down, shifted_up,
+  zero_digits,
+}
 
 // Where each lane's cell starts in the text.
 pub type Cursors = [u16; batch_size]

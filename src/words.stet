@@ -12,6 +12,18 @@ pub spec fn byte_of(word: u64, i: Int) -> u8 {
   u8.wrap(word >> (8 * i))
 }
 
+pub spec fn byte_in(low: u64, high: u64, i: Int) -> u8 {
+  require 0 <= i < 16
+
+  if i < 8 { byte_of(low, i) } else { byte_of(high, i - 8) }
+}
+
+pub proof fn loads_bytes(text: [u8], at: Int) {
+  require 0 <= at, at + 8 <= text.size
+
+  claim every i in 0..8 { byte_of(text.load_le64(at), i) == text[at + i] }
+}
+
 pub spec fn is_digits(text: [u8]) -> Bool {
   every byte in text { '0' <= byte <= '9' }
 }

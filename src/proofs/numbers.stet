@@ -1,12 +1,6 @@
 // Why each lane of the readers holds the number that its cell spells.
 part of numbers
 
-proof fn loads_bytes(text: [u8], at: Int) {
-  require 0 <= at, at + 8 <= text.size
-
-  claim every i in 0..8 { byte_of(text.load_le64(at), i) == text[at + i] }
-}
-
 // A mask of a word's first few bytes.
 spec fn first_bytes(count: Int) -> u64 {
   require 0 <= count <= 8
@@ -380,12 +374,6 @@ proof fn spells_scientific(text: [u8], start: u16, places: Places, ending: u8, x
 
   prove spells(text[start..end], x) by { unfold spells(text[start..end], x) }
   unfold has_cell(text, start, next, ending, x)
-}
-
-spec fn byte_in(low: u64, high: u64, i: Int) -> u8 {
-  require 0 <= i < 16
-
-  if i < 8 { byte_of(low, i) } else { byte_of(high, i - 8) }
 }
 
 // The byte that's this far after the sign, if there is one.
