@@ -255,7 +255,8 @@ fn Worker.run(edit self, source: Input, take job: Job, settings: Settings) -> Fo
   claim @keeps_all_of(old self)
   claim if succeeds and result.bad_line is none { @keeps(job.index, result.tally) }
 
-  var batch = Findings {}
+  // On the heap its rows line up with the cache, which on the stack is down to luck.
+  var batch = Box.of(Findings {})
   var found = Found {
     index: job.index,
     points_before: job.points_before,
@@ -275,7 +276,7 @@ fn Worker.run(edit self, source: Input, take job: Job, settings: Settings) -> Fo
     invariant @keeps_all_of(old self) and @keeps(job.index, found.tally)
 
     source.load(piece, edit @block)
-    seen = @add_block(job, settings, edit batch, edit found) catch bad {
+    seen = @add_block(job, settings, edit batch.value, edit found) catch bad {
       found.bad_line = BadLine { ..bad, number: found.line_count + bad.number }
       return found
     }
