@@ -186,6 +186,7 @@ pub spec fn Findings.has_loads(self) -> Bool {
 
 pub fn Findings.get(self, lane: Size) -> Finding {
   require lane < batch_size
+  require @yield_loads[0][lane] >= 0.0, @yield_loads[1][lane] >= 0.0, @yield_loads[2][lane] >= 0.0
 
   point = @points.get(lane)
   yield_loads = [@yield_loads[0][lane], @yield_loads[1][lane], @yield_loads[2][lane]]
@@ -250,8 +251,7 @@ pub fn Findings.assess(edit self, strengths: Lookup) {
   }
 
   // It's the finding that the point would get by itself.
-  claim @has_loads()
-  claim every k in 0..batch_size {
+  claim @has_loads() and every k in 0..batch_size {
     identical(@get(k), finding_of(@points.get(k), strengths.curve))
   }
 
