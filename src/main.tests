@@ -1,4 +1,5 @@
 // These tests run the real main on a simulated machine.
+import random
 import server/scenarios { CommandResult, read_file, run_command, write_file }
 
 const steel: [u8] = embed "../examples/steel.csv"
@@ -61,6 +62,44 @@ test "the load that's reported does damage, and one just below it doesn't" with 
     below = run_command("check textbook --strength steel --load 0.833333").stdout
     expect row(at, "pull").ends_with(" 4 1 1")
     expect row(below, "pull").ends_with(" 5 0 1")
+  })
+}
+
+// Returns a theory's column of statuses from the margins.
+fn statuses(options: Str, theory: Int) -> List<Text> {
+  expect run_command("check points --strength steel --margins out {options}").exit_code == 0
+  saved = read_file("out") else panic("the margins weren't saved")
+  saved.lines()[1..].map(line => line.split(',').list()[8 + theory])
+}
+
+test "the report and the margins tell one story about any part" (seed: u32) with scenarios {
+  var rng = random.new(seed)
+  lines = List.filled_by(1 + rng.below(150), i => {
+    stress = List.filled_by(6, _ => "{60 * (rng.below(5) - 2)}").join(",")
+    if i == 0 { "9,0,0,0,0,0,20\n" } else { "{stress},{[-40, 20, 300, 500, 501][rng.below(5)]}\n" }
+  })
+
+  theory = rng.below(3)
+  name = ["pull", "shear", "distortion"][theory]
+  with_tool(() => {
+    write_file("points", header + lines.join(""))
+    printed = run_command("check points --strength steel").stdout
+    [.., load, _, safe, failed, unknown] =
+      row(printed, "{name} (").words().list() else panic("it has a row")
+    as_given = statuses("", theory)
+    expect [safe, failed, unknown].join(" ")
+      == ["safe", "failed", "unknown"]
+        .map(status => "{as_given.count(each => each == status)}")
+        .join(" ")
+    for i, line in lines {
+      expect (as_given[i] == "unknown") == line.ends_with(",501\n")
+    }
+
+    // The load has six digits, and is rounded up.
+    named = row(printed, "{name}  ").words().list()[1].to_int() else panic("it names a point")
+    below = (load.to_float() else panic("it has a load")) * (1.0 - 1e-5)
+    expect statuses("--load {load}", theory)[named - 1] == "failed"
+    expect not statuses("--load {below}", theory).has("failed")
   })
 }
 
@@ -217,6 +256,13 @@ test "the picture has six maps, and explains just the shades that it uses" with 
     expect image.count("crispEdges") == 6
     expect image.contains("First damage at load: 0.78125")
     expect image.contains("only pull fails") and not image.contains("pull and shear fail")
+
+    // Point 4 starts the second row. It's safe by 56% under pull, and fails by 22% under shear and
+    // by 9.8% under distortion.
+    panels = image.split_text("crispEdges").list()
+    for i, color in ["#b5d5e8", "#d6604d", "#f4a582"] {
+      expect panels[i + 1].lines().any(line => line.contains("M0 1h") and line.contains(color))
+    }
 
     // Point 5 is in the middle of the second row, and only the pull theory fails it.
     expect image.contains("<path d='M1 1h1v1h-1z' fill='#e69f00'/>")

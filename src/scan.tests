@@ -26,6 +26,21 @@ fn position(shape: Shape, i: Int, count: Int, edit rng: random.Rng) -> [F64; 3] 
 // A stress and temperature for each of the first three shades: safe, unknown and failed.
 const states: List<Text> = ["1,0,0,0,0,0,20", "1,0,0,0,0,0,21", "9,0,0,0,0,0,20"]
 
+fn plain_layout(positions: [[F64; 3]], along: Axis?) -> plain_grid.Layout {
+  var bounds = Bounds {}
+  for each in positions {
+    for k in 0..3 {
+      (bounds.low[k], bounds.high[k]) = (min(bounds.low[k], each[k]), max(bounds.high[k], each[k]))
+    }
+  }
+
+  axis = along else bounds.thinnest()
+  (across, up) = maps.axes_seen(axis)
+  plain_grid.Layout(bounds.frame(axis), positions.size, none, i => {
+    (positions[i][Int(across)], positions[i][Int(up)])
+  })
+}
+
 // Writes a file of points, has `read` scan it, and compares its map with the plain one.
 fn expect_plain_map(shape: Shape, along: Axis?, count: Int, seed: u32, read: fn(Settings) -> Part) {
   var rng = random.new(seed), text = "x,y,z,sxx,syy,szz,sxy,syz,szx,temperature\n"
@@ -37,19 +52,7 @@ fn expect_plain_map(shape: Shape, along: Axis?, count: Int, seed: u32, read: fn(
   curve = Curve(Reading { temperature: 20.0, strength: 5.0 })
   part = read(Settings { strengths: Lookup(curve), load: 1.0, along, wants_picture: false })
 
-  var bounds = Bounds {}
-  for each in positions {
-    for k in 0..3 {
-      (bounds.low[k], bounds.high[k]) = (min(bounds.low[k], each[k]), max(bounds.high[k], each[k]))
-    }
-  }
-
-  axis = along else bounds.thinnest()
-  (across, up) = maps.axes_seen(axis)
-  plain = plain_grid.Layout(bounds.frame(axis), count, none, i => {
-    (positions[i][Int(across)], positions[i][Int(up)])
-  })
-
+  plain = plain_layout(positions, along)
   expect part.tally.points == count
   expect part.view.layout.side == plain.side
   expect part.view.layout.shades(grid.max_side) == plain.paint(grid.max_side, shades)
@@ -106,4 +109,87 @@ test "pieces add up in the file's order, whichever core finishes first" {
 
   expect tally.counts(:pull) == summary.Counts { safe: 2, failed: 2, unknown: 1 }
   expect tally.first_damage(:pull)?.index == 2
+}
+
+// A stress and temperature, and its shades on the maps against a strength of 5: the verdict, each
+// theory's margin, and the gap.
+const cases: List<(Text, [u8; 5])> = [
+  ("1,0,0,0,0,0,20", [1, 1, 1, 1, 1]),
+  ("3,0,0,0,0,0,20", [1, 2, 2, 2, 1]),
+  ("0,0,0,2.4,0,0,20", [1, 1, 4, 3, 5]),
+  ("1,0,0,0,0,0,21", [2, 5, 5, 5, 6]),
+  ("5.2,0,0,0,0,0,20", [3, 6, 6, 6, 1]),
+  ("9,0,0,0,0,0,20", [3, 8, 8, 8, 1]),
+  ("0,0,0,2.7,0,0,20", [8, 2, 6, 4, 5]),
+]
+
+fn weak_metal(wants_picture: Bool) -> Settings {
+  curve = Curve(Reading { temperature: 20.0, strength: 5.0 })
+  Settings { strengths: Lookup(curve), load: 1.0, along: none, wants_picture }
+}
+
+fn save_points(lines: [Text]) {
+  Fs.files["points"] = concat(["x,y,z,sxx,syy,szz,sxy,syz,szx,temperature\n", lines.join("\n")])
+}
+
+test "every map shows the worst of each cell's points, however the guesses turn out" {
+  set_time_limit(120s)
+  (shape, count) = (each(Shape.all), 1200)
+  var rng = random.new(2)
+  positions = List.filled_by(count, i => position(shape, i, count, edit rng))
+  chosen =
+    List.filled_by(count, _ => cases[rng.below(if rng.chance(0.7) { 3 } else { cases.size })])
+  save_points(List.filled_by(count, i => "{positions[i].map(x => "{x}").join(",")},{chosen[i].0}"))
+  layout = read_in_pieces(weak_metal(true), 700).view.layout
+
+  plain = plain_layout(positions, none)
+  for i, found in [layout.shades(layout.side)] + layout.bands() {
+    expect found == plain.paint(plain.side, chosen.map(case => case.1[i]))
+  }
+}
+
+test "a bad line stops the scan under its own number, wherever it is" (seed: u32, size: u8) {
+  var rng = random.new(seed)
+  var lines = List.filled_by(1 + rng.below(40), i => {
+    ["", "# 1,2", "{i},0,0,{cases[0].0}", "{i},1,0,{cases[5].0}\r"][rng.below(4)]
+  })
+
+  at = rng.below(lines.size)
+  lines[at] = [
+    "#1,0,0,{cases[0].0}",
+    "1,0,{cases[0].0}",
+    "1,0,0,{cases[0].0},",
+    "1,0,0,1,0,0,0,0,0,2o",
+  ][rng.below(4)]
+  lines.push("later")
+  save_points(lines)
+  expect read_in_pieces(weak_metal(false), 1 + Int(size)) fails BadInput(bad)
+    and bad.message.starts_with("points: line {at + 2}: ")
+}
+
+test "margins keep their own numbers, whichever core finishes first" {
+  lines = List.filled_by(6, i => "{i + 1},0,0,{cases[if i >= 3 { 5 } else { 0 }].0}\n# -")
+  save_points(lines)
+  tally = simulate(only: [], () => {
+    var source = input.open(some("points"), "points", 45), tally: Tally? = none
+    file_changes.save_by_writer("margins", (edit out) => {
+      with Crew = Shared {
+        header: source.header,
+        along: none,
+        wants_picture: false,
+        outline: Outline(),
+        is_guessing: false,
+      } {
+        var total = run_jobs(edit source, weak_metal(false), none, out.take())
+        out = total.out.take() else panic("it gives the writer back")
+        tally = total.tally
+      }
+    })
+
+    tally
+  })
+
+  saved = io.read_text("margins").lines().map(line => "{line[..3]} {line.cut_last(',').1 else ""}")
+  expect saved == ["1,1 safe", "2,2 safe", "3,3 safe", "4,4 failed", "5,5 failed", "6,6 failed"]
+  expect tally?.first_damage(:pull)?.index == 3
 }
