@@ -264,6 +264,9 @@ test "the picture has six maps, and explains just the shades that it uses" with 
       expect panels[i + 1].lines().any(line => line.contains("M0 1h") and line.contains(color))
     }
 
+    // Its highest load is twice its lowest.
+    expect panels[5].lines().any(line => line.contains("M0 1h") and line.contains("#3f007d"))
+
     // Point 5 is in the middle of the second row, and only the pull theory fails it.
     expect image.contains("<path d='M1 1h1v1h-1z' fill='#e69f00'/>")
   })

@@ -545,6 +545,8 @@ pub fn Painter.finish(edit self, certain: Guess) {
 
 // Returns none if it has painted nothing.
 pub fn Painter.take_canvas(edit self, certain: Guess) -> Canvas? {
+  require @guess == certain
+
   claim every mark: Mark {
     if (old self).is_sure_of(certain) and (old self).has_painted(mark) {
       result is some(canvas)

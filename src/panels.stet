@@ -299,7 +299,7 @@ const plane_side = 180
 const plane_scale = Frame { left: -reach, right: reach, bottom: -reach, top: reach }.scale()
 
 // The shades of the plane of stresses, by rows from the top, and one more cell that isn't shown.
-pub type Plane { shades: List<u8> }
+pub type Plane { pub readonly shades: List<u8> }
   claim @shades.size == plane_side * plane_side + 1
 
 pub fn Plane.new() -> Plane {

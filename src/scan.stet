@@ -276,6 +276,13 @@ fn merged_view(edit workers: [Worker], bounds: Bounds, certain: Guess) -> View {
 }
 
 fn merged_plane(workers: [Worker]) -> Plane? {
+  claim (result is none) == workers.any(worker => worker.plane is none)
+  claim every worker in workers {
+    if result is some(all) and worker.plane is some(plane) {
+      every i, shade in plane.shades { all.shades[i] >= shade }
+    }
+  }
+
   var merged = Plane()
   for worker in workers { merged.merge(try worker.plane) }
   merged

@@ -8,7 +8,7 @@ import ./grid
 with Fs, Disk, FileInfo, FileControl = FakeDisk.new()
 
 // Shapes that make the bounds easy or hard to guess.
-type Shape = scattered | cube | mesh | widening | one_far_point | ball | dot
+type Shape = scattered | cube | mesh | widening | one_far_point | plate_with_spike | ball | dot
 
 fn position(shape: Shape, i: Int, count: Int, edit rng: random.Rng) -> [F64; 3] {
   (a, b, c) = (rng.float(), rng.float(), rng.float())
@@ -18,6 +18,11 @@ fn position(shape: Shape, i: Int, count: Int, edit rng: random.Rng) -> [F64; 3] 
     :mesh => [F64(i % 9), F64(i / 9 % 5), F64(i / 45)]
     :widening => [F64(i % 2) * F64(min(i, count - i)).sqrt().floor(), F64(i % 3), F64(i % 7) / 4.0]
     :one_far_point => [F64(i % 4), F64(i % 3), if i == count / 3 { 7.0 } else { F64(i % 2) }]
+
+    // Most points are at the corners, so the guess is sure and wrong. The others get their own
+    // cells.
+    :plate_with_spike if i == 2 * count / 3 => [2.0, 0.0, 0.0]
+    :plate_with_spike => if i % 5 == 0 { [a, b, 0.0] } else { [a.round(), b.round(), 0.0] }
     :ball => [rng.normal(), rng.normal(), 0.0]
     :dot => [1.0, 2.0, 3.0]
   }
@@ -79,6 +84,10 @@ test "so it is for any shape and any size of piece" (
   expect_plain_map(shape, along, 1 + Int(seed % 600), seed, settings => {
     read_in_pieces(settings, 100 + 4 * Int(size))
   })
+}
+
+test "so it is when one piece has many batches" {
+  expect_plain_map(:mesh, none, 700, 1, settings => read_in_pieces(settings, 100_000))
 }
 
 test "so it is when the cores take their turns in any order" {
@@ -192,4 +201,20 @@ test "margins keep their own numbers, whichever core finishes first" {
   saved = io.read_text("margins").lines().map(line => "{line[..3]} {line.cut_last(',').1 else ""}")
   expect saved == ["1,1 safe", "2,2 safe", "3,3 safe", "4,4 failed", "5,5 failed", "6,6 failed"]
   expect tally?.first_damage(:pull)?.index == 3
+}
+
+test "the plot of stresses has every core's points" {
+  set_time_limit(120s)
+  save_points(List.filled_by(6, i => "0,0,0,{i + 1},0,0,0,0,0,20"))
+  whole = read_in_pieces(weak_metal(true), 1000).plane
+  expect simulate(only: [], () => read_in_pieces(weak_metal(true), 40).plane) == whole
+}
+
+test "points without positions keep their order on every map, across pieces" {
+  lines = cases.map(case => case.0).join("\n")
+  Fs.files["points"] = concat(["sxx,syy,szz,sxy,syz,szx,temperature\n", lines])
+  layout = read_in_pieces(weak_metal(true), 30).view.layout
+  for i, found in [layout.shades(layout.side)] + layout.bands() {
+    expect found.shades == cases.map(case => case.1[i]) + [0, 0]
+  }
 }
