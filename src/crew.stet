@@ -273,8 +273,6 @@ fn Worker.run(edit self, source: Input, take job: Job, settings: Settings) -> Fo
       if source.holds(contents) { found.read.text == lines_in(blocks[..done], contents) }
     }
 
-    invariant @keeps_all_of(old self) and @keeps(job.index, found.tally)
-
     source.load(piece, edit @block)
     seen = @add_block(job, settings, edit batch.value, edit found) catch bad {
       found.bad_line = BadLine { ..bad, number: found.line_count + bad.number }

@@ -73,11 +73,6 @@ pub fn Scale.spot(self, x: F64, y: F64) -> Spot {
 proof fn index_is_exact(spot: Spot) {
   cell = F64(spot.row) * F64(fine) + F64(spot.column) + 0.5
   claim cell_index(cell) == spot.index()
-
-  prove F64(spot.index()) < cell
-  prove cell < F64(spot.index() + 1)
-  prove cell_index(cell) >= spot.index()
-  prove cell_index(cell) <= spot.index()
 }
 
 // A point's place only moves on as the corner moves out, and only moves back as the span grows.
@@ -368,11 +363,9 @@ inline fn Merging.apply<T: Plain>(
 
   var merged = List.filled(@width * @height, empty), band = List.filled(@from, empty)
   columns = List.filled_by(@from, x => min(x * @to / @from, @width - 1))
-  prove every x in 0..@from { columns[x] == @column(x) } by { unfold @column(x) }
+  prove every x in 0..@from { columns[x] == @column(x) }
   row_count = cells.size / @from
   for y in 0..row_count {
-    invariant merged.size == @width * @height and band.size == @from
-
     // Each cell so far is in its place, or in the band that's on its way there.
     invariant every v in 0..y {
       every x in 0..@from {
@@ -418,21 +411,12 @@ inline fn Merging.apply<T: Plain>(
 
     row = min(y * @to / @from, @height - 1)
     prove row == @row(y) by { unfold @row(y) }
-    prove min((y + 1) * @to / @from, @height - 1) == @row(y + 1) by { unfold @row(y + 1) }
+    prove min((y + 1) * @to / @from, @height - 1) == @row(y + 1)
     if y + 1 < row_count and row == min((y + 1) * @to / @from, @height - 1) { continue }
 
-    spec merged_before = merged
     join_columns(edit merged, row * @width, columns, band, join)
     prove every v in 0..y + 1 {
       every x in 0..@from { is_as_bad(merged[@place(x, v)], cells[v * @from + x], join) }
-    } by {
-      is_as_bad_in_turn(merged[@place(x, v)], band[x], cells[v * @from + x], join)
-      is_as_bad_in_turn(
-        merged[@place(x, v)],
-        merged_before[@place(x, v)],
-        cells[v * @from + x],
-        join,
-      )
     }
 
     band.fill(empty)
@@ -515,23 +499,10 @@ spec fn bits_below(shade: u8, byte: Int) -> u32 {
   ~(u32(u8.max_value() <<% Int(shade - 1)) <<% (8 * byte))
 }
 
-proof fn shade_is_below(bands: u32, shade: u8, byte: Int) {
-  require 1 <= shade <= 8, 0 <= byte < 4
-
-  claim is_as_bad(bits_below(shade, byte), bands, both) == (band_shade(bands, byte) < shade)
-
-  prove (bits_below(shade, byte) | bands == bits_below(shade, byte))
-      == (band_shade(bands, byte) < shade) by {
-    cases byte, shade
-  }
-}
-
 pub proof fn more_bits_are_worse(bands: u32, fewer: u32, byte: Int) {
   require 0 <= byte < 4
 
-  claim if has_bits(bands, fewer) { band_shade(bands, byte) >= band_shade(fewer, byte) } by {
-    cases byte
-  }
+  claim if has_bits(bands, fewer) { band_shade(bands, byte) >= band_shade(fewer, byte) }
 }
 
 // Makes a grid for each byte of the bands.
@@ -609,12 +580,8 @@ proof fn highest_has_a_source(
   }
 
   if shade > 0 {
-    shade_is_below(merged[place], shade, byte)
-    prove not merging.is_limit(cells, place, bits_below(shade, byte), both)
     prove every bands: u32 {
       is_as_bad(bits_below(shade, byte), bands, both) == (band_shade(bands, byte) < shade)
-    } by {
-      shade_is_below(bands, shade, byte)
     }
   }
 }

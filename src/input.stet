@@ -55,32 +55,6 @@ pub proof fn cuts_lose_nothing(span: Span, cut: Size, contents: [u8]) {
 
   (before, after) = (Span { ..span, end: cut }, Span { ..span, start: cut })
   claim span.lines_of(contents) == before.lines_of(contents) + after.lines_of(contents)
-
-  starts_are_in_order(contents, span.start, cut)
-  starts_are_in_order(contents, cut, span.end)
-  unfold span.lines_of(contents)
-  unfold before.lines_of(contents)
-  unfold after.lines_of(contents)
-}
-
-proof fn finds_line_start(text: [u8], at: Int) {
-  require 0 < at <= text.size
-
-  start = line_start(text, at)
-  claim start == text.size or text[start - 1] == '\n'
-  claim every i in at - 1..start - 1 { text[i] != '\n' } by {
-    prove text[i] == text[at - 1..][i - at + 1]
-  }
-}
-
-proof fn starts_are_in_order(text: [u8], earlier: Int, later: Int) {
-  require 0 < earlier <= later <= text.size
-
-  claim line_start(text, earlier) <= line_start(text, later)
-  claim line_start(text, later) == text.size or text[line_start(text, later) - 1] == '\n'
-
-  finds_line_start(text, earlier)
-  finds_line_start(text, later)
 }
 
 // Whole lines, in a buffer that has the padding that a Scanner needs.
@@ -288,11 +262,6 @@ pub fn Pieces.next(edit self) -> Piece? {
         none => lines.is_empty()
       }
     }
-  } by {
-    if (old self).lines_of(contents) is not none {
-      cuts_lose_nothing(old @rest, @rest.start, contents)
-      unfold (old @rest).lines_of(contents)
-    }
   }
 
   if edit @stream is some(stream) { return :read(try stream.next()) }
@@ -343,12 +312,7 @@ pub fn Piece.blocks(take self) -> List<Piece> {
 
   :unread(span) = self else return [self]
   var blocks = List<Piece>(), start = span.start
-  prove every contents: List<u8> { Span { ..span, end: start }.lines_of(contents).is_empty() } by {
-    unfold Span { ..span, end: start }.lines_of(contents)
-  }
-
   while start < span.end {
-    invariant span.start <= start <= max(span.start, span.end)
     invariant every contents: List<u8> {
       if Piece.unread(span).is_in(contents) {
         lines_in(blocks, contents) == Span { ..span, end: start }.lines_of(contents)
@@ -361,8 +325,6 @@ pub fn Piece.blocks(take self) -> List<Piece> {
         Span { ..span, end }.lines_of(contents)
           == Span { ..span, end: start }.lines_of(contents) + Span { start, end }.lines_of(contents)
       }
-    } by {
-      cuts_lose_nothing(Span { ..span, end }, start, contents)
     }
 
     blocks.push(:unread(Span { start, end }))
@@ -420,11 +382,6 @@ fn Body.read_lines(self, span: Span, edit bytes: List<u8>) -> Lines {
       and size < wanted
       and span_size < wanted
       and from + size < @span.end
-    invariant every contents: List<u8> {
-      if @span.end == contents.size and @store.holds(contents) {
-        bytes[..size] == contents[from..from + size]
-      }
-    }
 
     wanted = min(wanted, @span.end - from)
     bytes.grow_to(wanted + 1 + rows.padding, 0)
@@ -439,8 +396,6 @@ fn Body.read_lines(self, span: Span, edit bytes: List<u8>) -> Lines {
 
     prove every contents: List<u8> {
       if @span.end == contents.size and @store.holds(contents) { has_lines(read, span, contents) }
-    } by {
-      if @span.end == contents.size and @store.holds(contents) { finds_lines(read, span, contents) }
     }
 
     at = 1 + (bytes[..span_size].find('\n') else return Lines { end: 0 })
@@ -469,45 +424,4 @@ spec fn has_lines(read: [u8], span: Span, contents: [u8]) -> Bool {
 
   span.start - 1 + read.size < contents.size
     or span.lines_of(contents) == read[first + 1..] + ['\n']
-}
-
-proof fn finds_lines(read: [u8], span: Span, contents: [u8]) {
-  (from, size) = (span.start - 1, span.end - span.start)
-
-  require 0 <= from,
-    0 < size < read.size,
-    from + read.size <= contents.size,
-    read == contents[from..from + read.size]
-
-  claim has_lines(read, span, contents)
-
-  unfold span.lines_of(contents)
-  finds_line_start(contents, span.start)
-  finds_line_start(contents, span.end)
-  (start, end) = (line_start(contents, span.start), line_start(contents, span.end))
-  if read[..size].find('\n') is some(first) {
-    prove contents[from + first] == '\n'
-    prove every i in from..from + first { contents[i] != '\n' } by {
-      prove contents[i] == read[..size][i - from]
-    }
-
-    prove start == from + first + 1
-    extra = read[size..].find_or_end('\n')
-    prove every i in from + size..from + size + extra { contents[i] != '\n' } by {
-      prove contents[i] == read[size..][i - from - size]
-    }
-
-    if size + extra < read.size {
-      prove contents[from + size + extra] == '\n'
-      prove end == from + size + extra + 1
-    } else if from + read.size == contents.size {
-      prove end == contents.size and contents[end - 1] != '\n'
-    }
-  } else {
-    prove every i in from..from + size { contents[i] != '\n' } by {
-      prove contents[i] == read[..size][i - from]
-    }
-
-    prove start == end
-  }
 }

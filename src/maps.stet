@@ -150,7 +150,6 @@ pub fn in_file_order(shades: [u8], bands: [u32]) -> View {
   columns = List.filled_by(per_row, x => scale.spot(F64(x) + 0.5, 0.0).column)
   var canvas = Canvas(not bands.is_empty())
   for y in 0..shades.size.ceil_div(per_row) {
-    invariant canvas.bands.is_empty() == bands.is_empty()
     invariant every i in 0..min(y * per_row, shades.size) {
       canvas.shows(spot_in_order(i, shades.size).index(), shades[i], bands.get(i) else 0)
     }

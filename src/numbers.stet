@@ -80,26 +80,6 @@ pub proof fn has_only_number_bytes(cell: [u8], x: F64) {
   require spells(cell, x)
 
   claim every byte in cell { byte is '0'..='9' | '.' | '+' | '-' | 'e' | 'E' }
-
-  unfold spells(cell, x)
-  sign = Int(cell.first() == '-')
-  unsigned = cell[sign..]
-  has_tail = unsigned.size > 4 and unsigned[unsigned.size - 4] is 'e' | 'E'
-  end = if has_tail { unsigned.size - 4 } else { unsigned.size }
-  body = unsigned[..end]
-  point = body.find_where(byte => byte == '.') else body.size
-  digits = body[..point] + body[min(point + 1, body.size)..]
-  prove every i in 0..point { '0' <= body[i] <= '9' } by { prove body[i] == digits[i] }
-  prove every i in point + 1..end { '0' <= body[i] <= '9' } by { prove body[i] == digits[i - 1] }
-  prove every i in end + 2..unsigned.size { '0' <= unsigned[i] <= '9' } by {
-    prove unsigned[i] == unsigned[end..][2..][i - end - 2]
-  }
-
-  prove every i in 0..unsigned.size { unsigned[i] is '0'..='9' | '.' | '+' | '-' | 'e' | 'E' } by {
-    if i < end { prove unsigned[i] == body[i] }
-  }
-
-  prove every i in sign..cell.size { cell[i] == unsigned[i - sign] }
 }
 
 // From `start` up to `next`, the text has this number and then `ending`.
@@ -237,13 +217,6 @@ inline fn join_digits(digits: [u64; batch_size], group: Group) -> [Int; lanes] {
 
   for k in 0..2 * lanes {
     fours[k] = i32(i16.wrap(twos[2 * k])) *% 100 +% i32(i16.wrap(twos[2 * k + 1]))
-  }
-
-  prove every k in 0..lanes {
-    if holds_digits(eights[k]) {
-      fours[2 * k] == 100 * pair_in(eights[k], 0) + pair_in(eights[k], 1)
-        and fours[2 * k + 1] == 100 * pair_in(eights[k], 2) + pair_in(eights[k], 3)
-    }
   }
 
   var joined = [0; lanes]
@@ -411,10 +384,6 @@ inline fn measure_decimals(
       )
     }
 
-    invariant every j in 0..batch_size {
-      group <= j < group + k or (identical(row[j], (old row)[j]) and digits[j] == (old digits)[j])
-    }
-
     proof measures(
       text,
       starts[group + k],
@@ -466,7 +435,6 @@ inline fn split_scientific(
   low = if is_negative { (signed_low >> 8) | (signed_high <<% 56) } else { signed_low }
   high = if is_negative { signed_high >> 8 } else { signed_high }
 
-  proof shifts_a_byte(signed_low, signed_high)
   prove every i in 0..15 {
     byte_in(low, high, i) == unsigned_byte(signed_low, signed_high, i)
   }
@@ -566,10 +534,6 @@ simd fn read_scientific(
     spec signs = row
     for k in 0..lanes {
       row[group + k] = scaled(row[group + k], wholes[group + k] +% joined[k], powers[group + k])
-    }
-
-    prove every j in group..group + lanes {
-      identical(row[j], scaled(signs[j], wholes[j] +% joined[j - group], powers[j]))
     }
 
     prove every j in group..group + lanes {
@@ -729,10 +693,6 @@ simd fn read_six_places(
   var heads = [u32(0); batch_size], middles = [u32(0); batch_size], powers = [u32(0); batch_size]
   var signs = [F32(0); batch_size]
   for group in 0..batch_size by lanes {
-    invariant every j in 0..group {
-      is_in_fours(text, starts[j], nexts[j], ending, signs[j], heads[j], middles[j], powers[j])
-    }
-
     quads = load_quads(text, starts, group)
     for k in 0..lanes {
       invariant every j in 0..group + k {

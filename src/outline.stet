@@ -19,9 +19,6 @@ fn Edge.add(edit self, place: F64) {
 
   var at = depth
   while at > 0 and @places[at - 1] < place {
-    invariant identical(@places[0], old @places[0])
-    invariant every i in 0..depth { @places[i] <= @places[0] }
-
     if at < depth { @places[at] = @places[at - 1] }
     at -= 1
   }
@@ -119,7 +116,10 @@ pub proof fn is_between_extremes(range: Range, scale: Scale, x: F64, y: F64) {
   claim range.extremes().0.spot(x, y).is_up_to(scale.spot(x, y))
   claim scale.spot(x, y).is_up_to(range.extremes().1.spot(x, y))
 
+  // The scale is between the two.
   grid.spots_are_in_order(range.extremes().0, scale, x, y)
+
+  // So its place is between theirs.
   grid.spots_are_in_order(scale, range.extremes().1, x, y)
 }
 

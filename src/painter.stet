@@ -172,18 +172,11 @@ fn Painter.retry(edit self) {
 
   var waiting = replace(edit @held, [])
   while waiting.pop() is some(held) {
-    invariant identical(@guess, old @guess) and @pieces_given == old @pieces_given
     invariant every piece: Size {
       every mark: Mark {
         if (old self).keeps(piece, mark) { @keeps(piece, mark) or mark.is_held(waiting) }
       }
     }
-
-    invariant every mark: Mark {
-      if (old self).has_painted(mark) { @has_painted(mark) }
-    }
-
-    invariant if @guess is some(guess) and guess.is_exact() { @held.is_empty() }
 
     @place(held.position, held.marks, held.count)
   }
@@ -253,7 +246,6 @@ inline fn has_every_lane(lanes: Lanes, count: Count) -> Bool {
   }
 
   var others: Lanes = [~lanes[0], ~lanes[1]]
-  prove every lane in 0..batch_size { has_lane(others, lane) == not has_lane(lanes, lane) }
   next_lane(edit others, count) is none
 }
 
@@ -395,17 +387,6 @@ proof fn settles(mark: Mark, canvas: Canvas, along: Axis, range: Range, first: u
   } by {
     outline.is_between_extremes(range, scale, x, y)
   }
-
-  unfold mark.is_settled(canvas, along, range)
-}
-
-proof fn stays_settled(mark: Mark, canvas: Canvas, later: Canvas, along: Axis, range: Range) {
-  require later.covers(canvas, later.shades.size)
-
-  claim if mark.is_settled(canvas, along, range) { mark.is_settled(later, along, range) }
-
-  unfold mark.is_settled(canvas, along, range)
-  unfold mark.is_settled(later, along, range)
 }
 
 // Returns the lanes that are to be held.
@@ -423,15 +404,6 @@ fn Painter.paint(edit self, position: [Row; 3], marks: Marks, count: Count) -> L
   guess = @guess else return [u64.max_value(); 2]
   var places = Places {}, to_hold: Lanes = [0; batch_size / 64]
   for done, along in Axis.all {
-    invariant every canvas in @canvases {
-      if canvas is some(made) { made.bands.is_empty() == not @has_bands }
-    }
-
-    invariant every mark: Mark {
-      if mark.is_painted(old @canvases, @guess) { mark.is_painted(@canvases, @guess) }
-    }
-
-    invariant if guess.is_exact() { to_hold == [0, 0] }
     invariant every axis: Axis {
       if Int(axis) < done and guess.ranges[Int(axis)] is some(range) {
         @canvases[Int(axis)] is some(canvas) and every lane in 0..count {
@@ -449,8 +421,6 @@ fn Painter.paint(edit self, position: [Row; 3], marks: Marks, count: Count) -> L
     paint_along(edit canvas, along, range, position, marks, count, edit places, edit to_hold)
     prove every mark: Mark {
       if mark.is_settled(unpainted, along, range) { mark.is_settled(canvas, along, range) }
-    } by {
-      stays_settled(mark, unpainted, canvas, along, range)
     }
 
     prove every mark: Mark {
@@ -493,10 +463,6 @@ fn Painter.place(edit self, position: [Row; 3], marks: Marks, count: Count) {
       }
     }
 
-    invariant every mark: Mark {
-      if mark.is_held(old @held) { mark.is_held(@held) }
-    }
-
     invariant if all_to_hold == [0, 0] { @held.size == old @held.size and to_hold == [0, 0] }
 
     hold(edit @held, position, marks, lane)
@@ -525,8 +491,6 @@ fn hold(edit batches: List<Box<Held>>, position: [Row; 3], marks: Marks, lane: L
   prove every mark: Mark {
     if mark.is_in(before) { mark.is_in(held.value) }
   }
-
-  prove mark_in(position, marks, lane).is_in(batches[batches.size - 1].value)
 }
 
 // Paints the held points, now that the bounds are known.

@@ -99,7 +99,6 @@ pub proof fn less_margin_is_worse(sooner: F64, later: F64, load: Load) {
   claim Int(band_of(sooner, load)) >= Int(band_of(later, load))
 
   prove sooner / load <= later / load
-  prove sooner / load - 1.0 <= later / load - 1.0
 }
 
 // Returns a word with one bit set, whose place is that of the band, counting from `first`.
@@ -228,11 +227,6 @@ inline fn add_margin_bits(
 
   (loads, first) = (findings.yield_loads[Int(theory)], u64(1) << (8 * Int(theory)))
   for k in 0..batch_size {
-    prove margin_bit(findings.is_known(k), loads[k], load, first)
-        == bit_of(band_in(findings, k, theory, load), theory) by {
-      cases theory
-    }
-
     bits[k] |= margin_bit(findings.is_known(k), loads[k], load, first)
   }
 }

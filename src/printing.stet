@@ -65,14 +65,6 @@ pub inline fn Column.write(self, lane: Size, edit text: [u8]) -> u8 {
 
   text.store_le64(0, @cells[2 * lane])
   text.store_le64(8, @cells[2 * lane + 1])
-  proof {
-    loads_bytes(text, 0)
-    loads_bytes(text, 8)
-  }
-
-  prove every i in 0..16 {
-    text[i] == byte_in(@cells[2 * lane], @cells[2 * lane + 1], i)
-  }
 
   u8(@cells[2 * lane + 1] >> 56)
 }
@@ -234,16 +226,12 @@ inline fn split_digits(take bytes: [u64; lanes]) -> [u64; lanes] {
 
   prove every k in 0..lanes {
     every i in 0..4 { twos[4 * k + i] == split_pair(words[k], i) }
-  } by {
-    cases i
   }
 
   var split = [u8(0); 8 * lanes]
   for k in 0..8 * lanes { split[k] = u8.wrap(twos[k / 2] >> (8 * (k % 2))) }
   prove every k in 0..lanes {
     every i in 0..8 { split[8 * k + i] == split_byte(words[k], i) }
-  } by {
-    cases i
   }
 
   for k in 0..lanes { bytes[k] = split.load_le64(8 * k) }
@@ -402,8 +390,5 @@ simd fn spell(numbers: Row, precision: Precision, separator: u64, edit cells: Ce
     }
 
     for k in 0..16 { cells[2 * group + k] = both[k] }
-    prove every j in group..group + 8 {
-      cells[2 * j] == low[j - group] and cells[2 * j + 1] == high[j - group]
-    }
   }
 }

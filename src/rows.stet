@@ -166,12 +166,6 @@ fn Header.values(self, line: [u8], number: Int) -> Values {
 
   var values: Values = [0.0; 11]
   for i, cell in cells {
-    invariant every j in 0..i {
-      if @columns[j] is some(column) {
-        identical(unquoted(cells[j]).to_float(), some(values[Int(column)]))
-      }
-    }
-
     column = @columns[i] else continue
     values[Int(column)] = unquoted(cell).to_float()
       else fail BadLine { number, reason: "{column.name} isn't a finite number" }
@@ -192,14 +186,7 @@ fn Header.point(self, line: [u8], number: Int) -> Point? {
 
   if is_blank_or_comment(line) { return none }
 
-  values = @values(line, number)
-  point = point_from(values)
-  prove every column: Column {
-    if value_of(point, column) is some(x) { identical(x, values[Int(column)]) }
-  }
-
-  prove @reads(line, point) by { unfold @reads(line, point) }
-  point
+  point_from(@values(line, number))
 }
 
 const byte_order_mark = "\u{feff}"

@@ -66,18 +66,12 @@ simd fn find_lines(text: [u8], size: Size, edit breaks: Breaks) -> Count {
     total = found + feeds.count_ones()
     prove is_scanning(text, breaks, at, feeds, total)
     for k in 1..3 {
-      invariant is_scanning(text, breaks, at, feeds, total)
-        and total - feeds.count_ones() == min(found + k - 1, total)
-
       proof takes_a_break(text, breaks, at, feeds, total, found + k)
       take_break(at, edit feeds, edit breaks[found + k])
     }
 
     if feeds != 0 {
       for k in found + 3..total + 1 {
-        invariant is_scanning(text, breaks, at, feeds, total)
-          and total - feeds.count_ones() == k - 1
-
         proof takes_a_break(text, breaks, at, feeds, total, k)
         take_break(at, edit feeds, edit breaks[k])
       }
@@ -101,16 +95,13 @@ pub fn count_points(text: [u8], lines: Lines) -> Size {
   claim result == point_lines(text[lines.at..lines.end]).size
 
   var count = 0, at = lines.at, breaks: Breaks = [0; batch_size + 1 + 64]
-  proof has_no_lines()
   while at < lines.end {
-    invariant lines.at <= at <= lines.end and breaks[0] == 0 and is_whole(text[lines.at..at])
     invariant count == point_lines(text[lines.at..at]).size
 
     window = text[at..]
     found = find_lines(window, min(lines.end - at, max_batch_bytes), edit breaks)
     if found == 0 {
       (line, _) = window.cut('\n')
-      prove window[lines.end - at - 1] == '\n'
       proof adds_a_line(text, lines.at, at, at + line.size + 1)
       count += Int(not is_blank_or_comment(line))
       at += line.size + 1
@@ -123,9 +114,7 @@ pub fn count_points(text: [u8], lines: Lines) -> Size {
         and is_whole(text[lines.at..at + breaks[k]])
 
       proof {
-        shifts_a_line(text, at, breaks[k], breaks[k + 1])
         adds_a_line(text, lines.at, at + breaks[k], at + breaks[k + 1])
-        is_not_skipped(window[breaks[k]..breaks[k + 1] - 1], 0)
       }
 
       count += Int(
@@ -155,8 +144,6 @@ simd fn find_misses(row: Row, count: Count, edit missed: [u8; batch_size]) -> Co
       if row[lane].is_nan() { is_listed(missed, 0, total, lane) }
     }
 
-    invariant every i in 0..total { missed[i] < count }
-
     var rest = masks.bitmask_x64(k => row[first + k].is_nan())
     while rest != 0 and first + masks.first_set_bit(rest) < count {
       invariant every lane in 0..min(first + 64, count) {
@@ -164,8 +151,6 @@ simd fn find_misses(row: Row, count: Count, edit missed: [u8; batch_size]) -> Co
           is_listed(missed, 0, total, lane) or has_bit(rest, lane - first)
         }
       }
-
-      invariant every i in 0..total { missed[i] < count }
 
       missed[total] = u8(first + masks.first_set_bit(rest))
       total += 1
@@ -218,8 +203,6 @@ fn Progress.read_quickly(
     numbers.read_column(text, style, ending, starts, edit nexts, edit row)
   })
 
-  spec unchecked = row
-
   // A carriage return only ends a line if the line feed comes next.
   if has_return {
     for lane in 0..batch_size {
@@ -232,7 +215,6 @@ fn Progress.read_quickly(
     row[lane].is_nan() or @has_read(text, index, is_last, true, lane, row[lane])
   } by {
     if not row[lane].is_nan() {
-      prove identical(row[lane], unchecked[lane])
       reads_quickly(
         text,
         @breaks[lane],
@@ -359,7 +341,6 @@ fn Scanner.read_odd_lines(
   }
 
   var count: Count = 0
-  proof finds_nothing(@header)
   for lane in 0..batch.count {
     invariant count <= lane and @header.finds(text[..batch.breaks[lane]], points.first(count))
     invariant every k in lane..batch_size { identical(points.get(k), (old points).get(k)) }
@@ -371,7 +352,6 @@ fn Scanner.read_odd_lines(
     if found is some(point) {
       points.set(count, point)
       count += 1
-      prove identical(points.first(count), before + [point])
     }
   }
 
@@ -393,25 +373,18 @@ fn Scanner.read_lines(edit self, text: [u8], edit lines: Lines, edit points: Poi
   if batch.count == 0 {
     // This line is too long for a cursor.
     (line, _) = window.cut('\n')
-    prove window[lines.end - lines.at - 1] == '\n'
     lines.at += line.size + 1
     lines.number += 1
     found = @header.point(line, number)
-    proof {
-      finds_nothing(@header)
-      finds_another(@header, window, 0, line.size + 1, [], found)
-      prove window[..line.size + 1] == text[old lines.at..lines.at]
-    }
+    proof { finds_another(@header, window, 0, line.size + 1, [], found) }
 
     point = found else return 0
     points.set(0, point)
-    prove identical(points.first(1), [point])
     return 1
   }
 
   lines.at += batch.breaks[batch.count]
   lines.number += batch.count
-  prove window[..batch.breaks[batch.count]] == text[old lines.at..lines.at]
   @read_columns(window, edit batch, edit points)
   if batch.has_odd { return @read_odd_lines(window, batch, number, edit points) }
 
@@ -425,22 +398,7 @@ inline fn Scanner.read_columns(edit self, text: [u8], edit batch: Progress, edit
 
   batch.cursors[0].copy_from(batch.breaks[..batch_size])
   var ignored = stress.zeros
-  prove every lane in 0..batch.count {
-    is_partly_read(
-      @header,
-      text,
-      batch.breaks[lane],
-      batch.breaks[lane + 1],
-      0,
-      batch.cursors[0][lane],
-      points.get(lane),
-    )
-  } by {
-    starts_a_line(@header, text, batch.breaks[lane], batch.breaks[lane + 1], points.get(lane))
-  }
-
   for index in 0..@styles.size {
-    invariant batch.keeps_odd(old batch)
     invariant every lane in 0..batch.count {
       batch.is_odd[lane]
         or is_partly_read(
@@ -496,15 +454,6 @@ inline fn Scanner.read_columns(edit self, text: [u8], edit batch: Progress, edit
 
   prove every lane in 0..batch.count {
     batch.is_odd[lane] or batch.has_point(text, @header, lane, points.get(lane))
-  } by {
-    ends_cells(
-      @header,
-      text,
-      batch.breaks[lane],
-      batch.breaks[lane + 1],
-      batch.cursors[@styles.size % 2][lane],
-      points.get(lane),
-    )
   }
 }
 
@@ -528,6 +477,7 @@ pub fn Scanner.read_batch(edit self, text: [u8], edit lines: Lines, edit points:
 
   proof finds_nothing(@header)
   while lines.at < lines.end {
+    // The lines so far were all blank or comments.
     invariant old lines.at <= lines.at <= lines.end
       and @header.finds(text[old lines.at..lines.at], [])
 
@@ -536,7 +486,6 @@ pub fn Scanner.read_batch(edit self, text: [u8], edit lines: Lines, edit points:
     spec read = points.first(count)
     proof {
       finds_both(@header, text[old lines.at..from], [], text[from..lines.at], read)
-      prove text[old lines.at..from] + text[from..lines.at] == text[old lines.at..lines.at]
     }
 
     if count > 0 {

@@ -179,10 +179,6 @@ proof fn finds_the_line(section: Section, curve: Curve, first: Int, hotter: Int,
     section.at(temperature),
     between(curve.readings[hotter - 1], curve.readings[hotter], temperature),
   )
-
-  prove every i in 0..section_lines {
-    (section.temperature[i] < temperature) == (first + i + 1 < hotter)
-  }
 }
 
 simd fn Lookup.interpolate(self, temperatures: Row, edit strengths: Row) {
@@ -205,13 +201,6 @@ simd fn Lookup.interpolate(self, temperatures: Row, edit strengths: Row) {
     for k in 0..batch_size {
       strength = section.at(temperatures[k])
       strengths[k] = if section.coldest < temperatures[k] { strength } else { strengths[k] }
-    }
-
-    prove every k in 0..batch_size {
-      identical(
-        strengths[k],
-        if section.coldest < temperatures[k] { section.at(temperatures[k]) } else { before[k] },
-      )
     }
 
     prove every k in 0..batch_size {

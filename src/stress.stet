@@ -140,8 +140,6 @@ pub simd fn Batch.solve(self, edit solved: Solved, edit work: Scratch) {
   work.find_lone_roots()
   work.find_gaps()
   for k in 0..batch_size {
-    invariant every i in 0..k { identical(solved.get(i), @get(i).invariants()) }
-
     (lone, middle, half_gap) = (work.roots[k], -0.5 * work.roots[k], (0.5 * work.factors[k]).sqrt())
     (high, low) = (larger(lone, middle + half_gap), smaller(lone, middle - half_gap))
     size = work.radii[k] * work.units[k]
@@ -149,7 +147,7 @@ pub simd fn Batch.solve(self, edit solved: Solved, edit work: Scratch) {
     solved.least[k] = 4.0 * (work.means[k] + low * size)
     solved.spread[k] = 4.0 * (high - low) * size
     solved.von_mises[k] = 12.0 * size
-    prove identical(solved.get(k), @get(k).invariants()) by { unfold @get(k).invariants() }
+    prove identical(solved.get(k), @get(k).invariants())
   }
 }
 
@@ -162,13 +160,6 @@ inline fn Batch.find_deviators(self, edit work: Scratch) {
   }
 
   for k in 0..batch_size {
-    invariant every i in 0..k {
-      identical(work.means[i], @get(i).quarter_mean())
-        and identical(work.units[i], @get(i).unit())
-        and identical(work.shape.get(i), @get(i).times(0.25).deviator())
-        and identical(work.factors[i], 1.0 / work.units[i])
-    }
-
     // Working in quarters keeps the sums and differences of any finite stresses finite.
     quarter = @get(k).times(0.25)
     deviator = quarter.deviator()
@@ -186,8 +177,6 @@ inline fn Batch.find_deviators(self, edit work: Scratch) {
       identical(work.shape.get(i), deviators.get(i).times(work.factors[i]))
         and identical(work.radii[i], (work.shape.get(i).sum_of_squares() * (1.0 / 6.0)).sqrt())
     }
-
-    invariant every i in k..batch_size { identical(work.shape.get(i), deviators.get(i)) }
 
     scaled = work.shape.get(k).times(work.factors[k])
     work.shape.set(k, scaled)
@@ -214,8 +203,6 @@ inline fn Scratch.find_shapes(edit self) {
       identical(@shape.get(i), (old @shape).get(i).times(@factors[i]))
         and identical(@determinants[i], @shape.get(i).determinant())
     }
-
-    invariant every i in k..batch_size { identical(@shape.get(i), (old @shape).get(i)) }
 
     scaled = @shape.get(k).times(@factors[k])
     @shape.set(k, scaled)

@@ -65,10 +65,6 @@ pub fn Points.finish(edit self, count: Count) {
 
   @count = count
   for lane in count..batch_size {
-    invariant every k in 0..lane {
-      identical(@get(k), (old self).get(if k < count { k } else { 0 }))
-    }
-
     invariant identical(@get(0), (old self).get(0))
 
     @set(lane, @get(0))

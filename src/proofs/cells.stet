@@ -107,26 +107,6 @@ proof fn reads_quickly(
   if not (start <= cursor < stop) { return }
 
   unfold numbers.has_cell(text, cursor, next, ending, x)
-  end = Int(cursor) + Int(next -% cursor) - 1
-  number = text[cursor..end]
-  numbers.has_only_number_bytes(number, x)
-  prove every i in Int(cursor)..end { text[i] is not (',' | '\n' | '#') } by {
-    prove text[i] == number[i - cursor]
-  }
-
-  prove end < stop
-  rest = text[cursor..stop - 1]
-  if ending == ',' {
-    prove end < stop - 1 and next == end + 1
-    prove rest.find(',') == number.size
-    prove rest[..number.size] == number
-    unfold is_number(number, x)
-  } else {
-    prove end == stop - 1 - Int(ending == '\r')
-    prove not rest.has(',') and not rest.has('#')
-    prove rest[..number.size] == number
-    unfold is_number(rest, x)
-  }
 }
 
 // The point has the numbers in the line's first `index` cells, and the cursor is at the next one.
@@ -159,14 +139,6 @@ spec fn is_partly_read(
     }
 }
 
-proof fn starts_a_line(header: Header, text: [u8], start: u16, stop: u16, point: Point) {
-  require is_line(text, start, stop)
-
-  claim is_partly_read(header, text, start, stop, 0, start, point)
-
-  unfold is_partly_read(header, text, start, stop, 0, start, point)
-}
-
 // The point has x in this column, and is otherwise as it was.
 spec fn has_changed(before: Point, after: Point, changed: Column?, x: F64) -> Bool {
   every column: Column {
@@ -175,11 +147,6 @@ spec fn has_changed(before: Point, after: Point, changed: Column?, x: F64) -> Bo
       if changed == column { some(x) } else { value_of(before, column) },
     )
   }
-}
-
-proof fn splits_a_cell(text: [u8]) {
-  claim text.parts(',')
-    == [text.cut(',').0] + if text.cut(',').1 is some(rest) { rest.parts(',') } else { [] }
 }
 
 proof fn reads_a_cell(
@@ -212,49 +179,15 @@ proof fn reads_a_cell(
   claim is_partly_read(header, text, start, stop, index + 1, next, after)
 
   unfold is_partly_read(header, text, start, stop, index, cursor, before)
-  unfold is_partly_read(header, text, start, stop, index + 1, next, after)
-  (line, rest) = (text[start..stop - 1], text[cursor..stop - 1])
-  (cells, cell) = (line.parts(','), rest.cut(',').0)
-  splits_a_cell(rest)
-  prove cells[index..][0] == cell
-  prove cells[index] == cell
-  if index == 0 {
-    prove every i in 0..cell.size { line[i] != '#' } by { prove line[i] == cell[i] }
-    is_not_skipped(line, cell.size)
-  }
-
-  if index < header.columns.size - 1 {
-    prove rest[cell.size + 1..] == text[next..stop - 1]
-    prove cells[index + 1..] == cells[index..][1..]
-  }
 }
 
-proof fn ends_cells(header: Header, text: [u8], start: u16, stop: u16, cursor: u16, point: Point) {
-  require is_partly_read(header, text, start, stop, header.columns.size, cursor, point)
-
-  claim start < stop <= text.size
-    and not is_skipped(text[start..stop - 1])
-    and header.reads(text[start..stop - 1], point)
-
-  unfold is_partly_read(header, text, start, stop, header.columns.size, cursor, point)
-  unfold header.reads(text[start..stop - 1], point)
-}
-
-pub proof fn finds_nothing(header: Header) {
-  claim header.finds([], [])
-
-  has_no_lines()
-  unfold header.finds([], [])
-}
+pub proof fn finds_nothing(header: Header) { claim header.finds([], []) }
 
 pub proof fn finds_both(header: Header, first: [u8], early: [Point], second: [u8], late: [Point]) {
   require header.finds(first, early), header.finds(second, late)
 
   claim header.finds(first + second, early + late)
 
-  unfold header.finds(first, early)
-  unfold header.finds(second, late)
-  unfold header.finds(first + second, early + late)
   joins_lines(first, second)
 }
 
@@ -273,8 +206,6 @@ proof fn finds_another(
   after = if found is some(point) { before + [point] } else { before }
   claim header.finds(text[..stop], after)
 
-  unfold header.finds(text[..start], before)
-  unfold header.finds(text[..stop], after)
   adds_a_line(text, 0, start, stop)
 }
 
@@ -285,9 +216,7 @@ proof fn finds_all(header: Header, text: [u8], batch: Progress, points: Points, 
 
   claim header.finds(text[..batch.breaks[count]], points.first(count))
 
-  if count == 0 {
-    finds_nothing(header)
-  } else {
+  if count == 0 {} else {
     finds_all(header, text, batch, points, count - 1)
     finds_another(
       header,
@@ -297,6 +226,5 @@ proof fn finds_all(header: Header, text: [u8], batch: Progress, points: Points, 
       points.first(count - 1),
       points.get(count - 1),
     )
-    prove identical(points.first(count), points.first(count - 1) + [points.get(count - 1)])
   }
 }

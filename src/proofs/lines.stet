@@ -44,8 +44,6 @@ proof fn takes_a_break(text: [u8], breaks: Breaks, at: Size, feeds: u64, total: 
     prove every i in max(at, Int(breaks[found]))..next - 1 { text[i] != '\n' } by {
       prove not has_bit(feeds, i - at)
     }
-
-    prove is_line(text, breaks[found], next)
   }
 }
 
@@ -53,40 +51,12 @@ proof fn ends_a_block(text: [u8], breaks: Breaks, at: Int, feeds: u64, total: In
   require is_scanning(text, breaks, at, feeds, total), feeds == 0 or feeds.count_ones() == 0
 
   claim is_cut(text, breaks, total) and breaks[total] <= at + 64 <= text.size
-  claim every i in Int(breaks[total])..at + 64 { text[i] != '\n' } by {
-    prove not has_bit(feeds, i - at)
-  }
+  claim every i in Int(breaks[total])..at + 64 { text[i] != '\n' }
 
-  unfold is_scanning(text, breaks, at, feeds, total)
   clears_one_bit(feeds)
 }
 
-proof fn shifts_a_line(text: [u8], at: Int, start: Int, next: Int) {
-  require 0 <= at <= text.size, is_line(text[at..], start, next)
-
-  claim is_line(text, at + start, at + next)
-  claim text[at..][start..next - 1] == text[at + start..at + next - 1]
-
-  prove every i in at + start..at + next - 1 { text[i] != '\n' } by {
-    prove text[i] == text[at..][i - at]
-  }
-}
-
-pub proof fn has_no_lines() {
-  claim point_lines([]).is_empty()
-
-  unfold point_lines([])
-  unfold is_skipped([])
-}
-
-proof fn ends_a_line(before: [u8], after: [u8]) {
-  claim point_lines(before + ['\n'] + after) == point_lines(before) + point_lines(after)
-
-  parts_join(before, '\n', after)
-  unfold point_lines(before + ['\n'] + after)
-  unfold point_lines(before)
-  unfold point_lines(after)
-}
+pub proof fn has_no_lines() { claim point_lines([]).is_empty() }
 
 pub proof fn joins_lines(before: [u8], after: [u8]) {
   require is_whole(before)
@@ -97,9 +67,6 @@ pub proof fn joins_lines(before: [u8], after: [u8]) {
   if not before.is_empty() {
     most = before[..before.size - 1]
     prove before == most + ['\n'] + []
-    prove before + after == most + ['\n'] + after
-    ends_a_line(most, [])
-    ends_a_line(most, after)
   }
 }
 
@@ -110,19 +77,7 @@ proof fn adds_a_line(text: [u8], from: Int, start: Int, next: Int) {
   claim point_lines(text[from..next])
     == point_lines(text[from..start]) + if is_skipped(line) { [] } else { [line] }
 
-  prove text[from..next] == text[from..start] + (line + ['\n'] + [])
   joins_lines(text[from..start], line + ['\n'] + [])
-  ends_a_line(line, [])
   has_no_lines()
   parts_one(line, '\n')
-  unfold point_lines(line)
-}
-
-// A line isn't a comment if something else comes before its first #.
-proof fn is_not_skipped(line: [u8], at: Int) {
-  claim if 0 <= at < line.size and line[at] > '#' and every i in 0..at { line[i] != '#' } {
-    not is_skipped(line)
-  }
-
-  unfold is_skipped(line)
 }

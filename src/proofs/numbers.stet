@@ -69,11 +69,6 @@ proof fn ends_with_digits(word: u64, digits: [u8]) {
 
   claim holds_digits(word) and joined_digits(word) == number_of(digits)
   claim 0 <= number_of(digits) < 100_000_000
-
-  prove joined_digits(word) == number_of(digits) by {
-    cases digits.size
-    unfold number_of(digits) 9
-  }
 }
 
 // Where a cell starts after its sign.
@@ -160,7 +155,6 @@ proof fn drops_point(
 
   shifts_a_byte(low, high)
   blends(low, later, run_of(whole))
-  unfold is_stripped(text, start, next, sign, digits, u64(whole.count_ones()))
 }
 
 proof fn blends(first: u64, second: u64, count: Int) {
@@ -169,8 +163,6 @@ proof fn blends(first: u64, second: u64, count: Int) {
   blend = ((first & first_bytes(count)) | (second & ~first_bytes(count))) ^ zero_digits
   claim every i in 0..8 {
     byte_of(blend, i) == (if i < count { byte_of(first, i) } else { byte_of(second, i) }) ^ 0x30
-  } by {
-    cases count
   }
 }
 
@@ -196,14 +188,9 @@ proof fn moves_bytes(word: u64, count: Int) {
   claim every i in 0..8 {
     byte_of(shifted_up(word, 64 -% u64(8 * count)), i)
       == if i < 8 - count { 0 } else { byte_of(word, i - 8 + count) }
-  } by {
-    cases count
   }
 
-  claim shifted_down(word, u64(8 * count)) & 255
-      == if count < 8 { byte_of(word, count) } else { 0 } by {
-    cases count
-  }
+  claim shifted_down(word, u64(8 * count)) & 255 == if count < 8 { byte_of(word, count) } else { 0 }
 }
 
 proof fn has_a_value(byte: u8) {
@@ -222,8 +209,6 @@ proof fn starts_with_digits(word: u64, digits: [u8]) {
 
   prove every i in 0..digits.size {
     '0' <= digits[i] <= '9' and byte_of(word, i) == digits[i] - '0'
-  } by {
-    has_a_value(digits[i])
   }
 
   moves_bytes(word, digits.size)
@@ -258,7 +243,6 @@ proof fn measures(
     shifted_up(digits, 64 -% end),
   )
 
-  unfold is_stripped(text, start, next, sign, digits, point_bits)
   unfold is_measured(
     text,
     start,
@@ -275,19 +259,14 @@ proof fn measures(
   whole = min(point, count)
   last = from + count + Int(point <= count)
   prove text[last] == ending
-  prove Int(places & 15) == count - whole
   prove Int(start) + Int((next +% (u16.wrap(size) >> 3)) -% start) - 1 == last
 
   written = text[from..from + whole] + text[min(from + whole + 1, last)..last]
   prove written.size == count and every i in 0..count { written[i] ^ 0x30 == byte_of(digits, i) }
   starts_with_digits(digits, written)
   x = F64(number_of(written)) / divisor
-  prove is_scaled(x, text[start] == '-', number_of(written), whole - count) by {
-    unfold is_scaled(x, text[start] == '-', number_of(written), whole - count)
-  }
 
   spells_decimal(text, start, from + whole, last, x)
-  unfold has_cell(text, start, next +% (u16.wrap(size) >> 3), ending, x)
 }
 
 proof fn spells_decimal(text: [u8], start: u16, point: Int, end: Int, x: F64) {
@@ -302,18 +281,6 @@ proof fn spells_decimal(text: [u8], start: u16, point: Int, end: Int, x: F64) {
     is_scaled(x, text[start] == '-', number_of(digits), -fraction.size)
 
   claim spells(text[start..end], x)
-
-  from = after_sign(text, start)
-  body = text[from..end]
-  prove every i in from..point { '0' <= text[i] <= '9' } by { prove text[i] == digits[i - from] }
-  prove every i in point + 1..end { '0' <= text[i] <= '9' } by {
-    prove text[i] == digits[i - from - 1]
-  }
-
-  prove text[start..end][Int(text[start] == '-')..] == body
-  prove (body.find_where(byte => byte == '.') else body.size) == point - from
-  prove body[..point - from] + body[min(point - from + 1, body.size)..] == digits
-  unfold spells(text[start..end], x)
 }
 
 // The cell is written as -1.25E+02 is, with this many places.
@@ -358,22 +325,6 @@ proof fn spells_scientific(text: [u8], start: u16, places: Places, ending: u8, x
 
   next = start +% (u16(places + 7) +% u16(Int(text[start] == '-')))
   claim has_cell(text, start, next, ending, x)
-
-  from = after_sign(text, start)
-  end = from + places + 6
-  prove Int(start) + Int(next -% start) - 1 == end
-  unsigned = text[from..end]
-  prove text[start..end][Int(text[start] == '-')..] == unsigned
-  (body, tail) = (unsigned[..places + 2], unsigned[places + 2..])
-  prove body.find_where(byte => byte == '.') == 1
-  prove body[..1] + body[2..] == digits_at(text, start, places)
-  prove is_digits(digits_at(text, start, places)) and is_digits(tail[2..])
-  prove number_of(tail[2..]) == 10 * (Int(tail[2]) - Int('0')) + (Int(tail[3]) - Int('0')) by {
-    unfold number_of(tail[2..]) 3
-  }
-
-  prove spells(text[start..end], x) by { unfold spells(text[start..end], x) }
-  unfold has_cell(text, start, next, ending, x)
 }
 
 // The byte that's this far after the sign, if there is one.
@@ -391,9 +342,6 @@ proof fn loads_unsigned(text: [u8], start: u16) {
   claim every i in 0..15 {
     unsigned_byte(low, high, i) == text[after_sign(text, start) + i]
   }
-
-  loads_bytes(text, start)
-  loads_bytes(text, Int(start) + 8)
 }
 
 // What `split_scientific` does to the bytes of its words.
@@ -441,13 +389,9 @@ proof fn moves_parts(low: u64, high: u64, places: Places) {
   claim every i in 0..8 {
     byte_of(fraction, i)
       == if i < 8 - places { 0 } else { byte_in(low, high, i - 6 + places) ^ 0x30 }
-  } by {
-    cases places, i
   }
 
-  claim every i in 0..5 { byte_of(after, i) == byte_in(low, high, places + 2 + i) } by {
-    cases places, i
-  }
+  claim every i in 0..5 { byte_of(after, i) == byte_in(low, high, places + 2 + i) }
 }
 
 proof fn checks_fraction(fraction: u64) {
@@ -519,14 +463,9 @@ proof fn has_a_first_digit(first: u8, rest: [u8]) {
   require rest.size <= 8
 
   claim number_of([first] + rest)
-      == (Int(first) - Int('0')) * whole_tens[rest.size] + number_of(rest) by {
-    cases rest.size
-  }
+    == (Int(first) - Int('0')) * whole_tens[rest.size] + number_of(rest)
 
-  if rest.size > 0 {
-    prove ([first] + rest)[..rest.size] == [first] + rest[..rest.size - 1]
-    has_a_first_digit(first, rest[..rest.size - 1])
-  }
+  if rest.size > 0 { has_a_first_digit(first, rest[..rest.size - 1]) }
 }
 
 proof fn splits_scientific(text: [u8], start: u16, notation: Notation, ending: u8) {
@@ -544,7 +483,6 @@ proof fn splits_scientific(text: [u8], start: u16, notation: Notation, ending: u
     cell.power,
   )
 
-  loads_bytes(text, start)
   if not cell.sign().is_nan() { reads_parts(text, start, cell, notation.places, ending) }
 }
 
@@ -572,15 +510,9 @@ proof fn reads_parts(text: [u8], start: u16, cell: Scientific, places: Places, e
     '0' <= fraction[i] <= '9' and byte_of(cell.fraction, i + 8 - places) == fraction[i] - '0'
   }
 
-  prove every i in from + 2..from + 2 + places { '0' <= text[i] <= '9' } by {
-    prove text[i] == fraction[i - from - 2]
-  }
-
-  prove is_scientific(text, start, places, ending)
   ends_with_digits(cell.fraction, fraction)
   has_a_first_digit(text[from], fraction)
-  prove cell.whole + joined_digits(cell.fraction) == number_of(digits_at(text, start, places))
-  prove 0 <= cell.whole <= 900_000_000 by { cases places }
+  prove 0 <= cell.whole <= 900_000_000
   prove cell.power == power_at(text, start, places)
   prove every x: F64 {
     if is_scaled(x, text[start] == '-', cell.whole + joined_digits(cell.fraction), cell.power) {
@@ -589,17 +521,6 @@ proof fn reads_parts(text: [u8], start: u16, cell: Scientific, places: Places, e
   } by {
     spells_scientific(text, start, places, ending, x)
   }
-
-  unfold is_split(
-    text,
-    start,
-    start +% cell.size,
-    ending,
-    cell.sign(),
-    cell.whole,
-    cell.fraction,
-    cell.power,
-  )
 }
 
 proof fn scales(
@@ -618,13 +539,6 @@ proof fn scales(
 
   x = scaled(sign, whole +% joined, power)
   claim x.is_nan() or has_cell(text, start, next, ending, x)
-
-  unfold is_split(text, start, next, ending, sign, whole, fraction, power)
-  if not sign.is_nan() and -15 <= power <= 15 {
-    prove is_scaled(x, text[start] == '-', whole + joined, power) by {
-      unfold is_scaled(x, text[start] == '-', whole + joined, power)
-    }
-  }
 }
 
 spec fn joined_quad(quad: u32) -> u32 { u32.wrap(100 * pair_in(quad, 0) + pair_in(quad, 1)) }
@@ -743,18 +657,6 @@ proof fn loads_quad(text: [u8], at: Int, is_negative: Bool) {
   claim quad & 255 == text[at] and next & 255 == text[at + 4] and (next >> 8) & 255 == text[at + 5]
 
   prove is_quad_at(text, at, quad) and is_quad_at(text, at + 4, next)
-  shifts_a_quad(quad, next)
-}
-
-proof fn shifts_a_quad(quad: u32, next: u32) {
-  claim every i in 0..3 {
-    byte_of((quad >> 8) | (next <<% 24), i) == byte_of(quad, i + 1)
-  }
-
-  claim byte_of((quad >> 8) | (next <<% 24), 3) == byte_of(next, 0)
-  claim quad & 255 == byte_of(quad, 0)
-    and next & 255 == byte_of(next, 0)
-    and (next >> 8) & 255 == byte_of(next, 1)
 }
 
 proof fn reads_fours(
@@ -780,23 +682,12 @@ proof fn reads_fours(
     cell.power,
   )
 
-  unfold is_in_fours(
-    text,
-    start,
-    start +% cell.size,
-    ending,
-    cell.sign,
-    cell.head,
-    cell.middle,
-    cell.power,
-  )
   if cell.sign.is_nan() { return }
 
   is_negative = text[start] == '-'
   loads_quad(text, start, is_negative)
   loads_quad(text, Int(start) + 4, is_negative)
   loads_quad(text, Int(start) + 8, is_negative)
-  prove is_negative == (quads[0] & 255 == '-')
   has_seven_digits(
     text,
     start,
@@ -807,7 +698,6 @@ proof fn reads_fours(
     letter,
     ending,
   )
-  scales_six_places(cell, is_negative)
   spells_scientific(
     text,
     start,
@@ -842,31 +732,4 @@ proof fn has_seven_digits(
   claim is_scientific(text, start, 6, ending) and power_at(text, start, 6) == 3 - Int(cell.power)
   claim number_of(digits_at(text, start, 6))
     == 10_000 * Int(joined_quad(cell.head)) + joined_quad(cell.middle)
-
-  digits = digits_at(text, start, 6)
-  prove every i in 0..3 { is_digit_of(byte_of(cell.head, i + 1), digits[i]) } by { cases i }
-  prove every i in 0..4 { is_digit_of(byte_of(cell.middle, i), digits[i + 3]) } by { cases i }
-  prove every i in from + 2..from + 8 { '0' <= text[i] <= '9' } by {
-    prove text[i] == digits[i - from - 1]
-  }
-
-  unfold number_of(digits) 8
-}
-
-proof fn scales_six_places(cell: SixPlaces, is_negative: Bool) {
-  require holds_digits(cell.head), holds_digits(cell.middle), cell.power < 16
-  require identical(cell.sign, if is_negative { F32(-1000.0) } else { F32(1000.0) })
-
-  (high, low) = (joined_quad(cell.head), joined_quad(cell.middle))
-  x = six_places_value(high, low, cell.sign, cell.power)
-  claim is_scaled(x, is_negative, 10_000 * Int(high) + low, 3 - Int(cell.power))
-
-  prove high < 10_000 and low < 10_000
-  prove Int(cell.power & 15) == cell.power
-  prove identical(F64(cell.sign), if is_negative { -1000.0 } else { 1000.0 }) by {
-    cases is_negative
-  }
-
-  prove i32.wrap(high *% 10_000 +% low) == 10_000 * Int(high) + low
-  unfold is_scaled(x, is_negative, 10_000 * Int(high) + low, 3 - Int(cell.power))
 }

@@ -14,7 +14,6 @@ proof fn rounds_to_nearest(size: F64, scale: F64) {
 
   claim below + 1.0 == F64(below.to_int_clamped(0, 999_999_999) + 1)
 
-  prove size <= 2e9 and 0.0 <= below
   prove below == F64(below.to_int_clamped(0, 999_999_999))
   prove below + 1.0 == F64(below.to_int_clamped(0, 999_999_999)) + 1.0
   adds_one(below.to_int_clamped(0, 999_999_999))
@@ -60,10 +59,6 @@ proof fn packs_fours(digits: F64, first: u64, middle: u64, last: u64) {
   require first == n / 10_000 / 10_000, middle == n / 10_000 % 10_000, last == n % 10_000
 
   claim first == digit_of(n, 0) and has_fours(middle | (last <<% 32), digits)
-
-  unfold digit_of(n, 0)
-  prove u32.wrap(middle | (last <<% 32)) == middle
-    and u32.wrap((middle | (last <<% 32)) >> 32) == last
 }
 
 // What `split_digits` does to a word.
@@ -105,24 +100,12 @@ proof fn splits_bytes(word: u64, split: u64) {
   require every i in 0..8 { byte_of(split, i) == split_byte(word, i) }
 
   claim is_split(word, split)
-
-  unfold is_split(word, split)
 }
 
 proof fn splits_fours(word: u64, split: u64, digits: F64) {
   require has_fours(word, digits), is_split(word, split)
 
   claim has_rest(split, digits)
-
-  unfold is_split(word, split)
-  n = whole_of(digits)
-  prove is_four_at(n / 10_000 % 10_000, split, 0) and is_four_at(n % 10_000, split, 4)
-  prove every i in 0..8 { byte_of(split, i) == digit_of(n, i + 1) } by {
-    cases i
-    unfold digit_of(n, i + 1)
-  }
-
-  unfold has_rest(split, digits)
 }
 
 // The word has this text, and zeros after it.
@@ -158,15 +141,6 @@ proof fn makes_a_lead(first: u8, places: Int) {
   }
 }
 
-proof fn puts_first(byte: u8, word: u64, text: [u8]) {
-  require is_word_of(word, text), text.size < 8
-
-  claim is_word_of((word <<% 8) | byte, [byte] + text)
-
-  prove byte_of((word <<% 8) | byte, 0) == byte
-  prove every i in 1..8 { byte_of((word <<% 8) | byte, i) == byte_of(word, i - 1) }
-}
-
 proof fn makes_a_head(first: u8, places: Int, is_negative: Bool, separator: u64) {
   require first <= 9, 0 <= places <= max_places, separator == 0 or separator == ','
 
@@ -175,11 +149,6 @@ proof fn makes_a_head(first: u8, places: Int, is_negative: Bool, separator: u64)
   claim is_word_of(head.0, text) and head.1 == 8 * text.size
 
   makes_a_lead(first, places)
-  prove places & 15 == places
-  (word, lead) = (leads[places] | shifted_up(first, lead_bits[places]), lead_of(first, places))
-  puts_first('-', word, lead)
-  puts_first(',', word, lead)
-  puts_first(',', (word <<% 8) | '-', ['-'] + lead)
 }
 
 // How many of a word's bytes there are up to its last that isn't 0.
@@ -214,14 +183,6 @@ proof fn puts_a_point(digits: u64, point: Int) {
   body = (rest & ~after_point) | ((rest & after_point) <<% 8) | shifted_up(0x2e, u64(8 * point))
   claim every i in 0..8 { byte_of(body, i) == with_point(digits, point, i) }
   claim rest >> 56 == Int(byte_of(digits, 7)) + '0'
-
-  prove every i in 0..8 { byte_of(rest, i) == Int(byte_of(digits, i)) + '0' } by { cases i }
-  prove every i in 0..8 {
-    byte_of(body, i)
-      == if i < point { byte_of(rest, i) } else if i == point { '.' } else { byte_of(rest, i - 1) }
-  } by {
-    cases point, i
-  }
 }
 
 proof fn follows_a_head(head: u64, count: Int, body: u64, last: u64, size: u64) {
@@ -284,16 +245,13 @@ proof fn joins_text(head: u64, lead: [u8], digits: u64, places: Int) {
 
   point = point_at(places)
   prove places & 15 == places
-      and point_bits[places] == 8 * point
-      and whole_bits[places] == 8 * max(8 - places, 0) by {
-    cases places
-  }
+    and point_bits[places] == 8 * point
+    and whole_bits[places] == 8 * max(8 - places, 0)
 
   rest = digits | zero_digits
   after_point = shifted_up(u64.max_value(), u64(8 * point))
   body = (rest & ~after_point) | ((rest & after_point) <<% 8) | shifted_up(0x2e, u64(8 * point))
   puts_a_point(digits, point)
-  marks_a_size(size)
   follows_a_head(
     head,
     lead.size,
@@ -301,12 +259,6 @@ proof fn joins_text(head: u64, lead: [u8], digits: u64, places: Int) {
     rest >> 56,
     if size > 15 { u64(missed) << 56 } else { u64(8 * size) <<% 53 },
   )
-}
-
-proof fn marks_a_size(size: Int) {
-  claim if 0 <= size < 16 {
-    byte_of(u64(8 * size) <<% 53, 7) == size and (u64(8 * size) <<% 53) & 0xff_ffff_ffff_ffff == 0
-  }
 }
 
 proof fn is_written(n: Int, places: Int, rest: u64) {
@@ -326,7 +278,6 @@ proof fn is_written(n: Int, places: Int, rest: u64) {
   }
 
   digits = range_list(0, 9).map(i => digit_of(n, i) + '0')
-  prove every i in 1..9 { digits[i] == Int(byte_of(rest, i - 1)) + '0' }
   prove used_in(rest) == 0 or digits[used_in(rest)] != '0'
   prove (digits.find_last_where(digit => digit != '0') else 0) == used_in(rest)
   unfold written(n, places)
@@ -349,7 +300,6 @@ proof fn spells_a_number(
   cell = join_text(head, bits, rest, places, digits < 0.0)
   claim has_text(cell.0, cell.1, text_of(x, precision, separator == 0))
 
-  unfold has_text(cell.0, cell.1, text_of(x, precision, separator == 0))
   if digits < 0.0 {
     prove byte_of(cell.1, 7) == missed
     return
