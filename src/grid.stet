@@ -1,4 +1,6 @@
 // Turns scattered points into a grid of shaded cells.
+part proofs/grid
+
 import ./stress { batch_size }
 
 // Points are first placed on a grid this wide, and every map is made by merging its cells.
@@ -70,11 +72,6 @@ pub fn Scale.spot(self, x: F64, y: F64) -> Spot {
   spot
 }
 
-proof fn index_is_exact(spot: Spot) {
-  cell = F64(spot.row) * F64(fine) + F64(spot.column) + 0.5
-  claim cell_index(cell) == spot.index()
-}
-
 // A point's place only moves on as the corner moves out, and only moves back as the span grows.
 pub proof fn spots_are_in_order(before: Scale, after: Scale, x: F64, y: F64) {
   require after.left <= before.left, before.top <= after.top, 0.0 <= after.span <= before.span
@@ -94,30 +91,6 @@ pub proof fn spots_are_in_order(before: Scale, after: Scale, x: F64, y: F64) {
     half_distance(y, after.top),
     after.span.abs(),
   )
-}
-
-proof fn places_are_in_order(near: F64, wide: F64, far: F64, narrow: F64) {
-  require not (near > 0.0) or near <= far
-  require narrow <= wide, narrow.is_finite()
-  require identical(wide, wide.abs()), identical(narrow, narrow.abs())
-
-  claim fine_place(near / wide) <= fine_place(far / narrow)
-
-  if not (near > 0.0) or not wide.is_finite() {
-    prove not (near / wide > 0.0)
-  } else if narrow == 0.0 {
-    prove far / narrow == F64.infinity()
-  } else {
-    prove near / wide <= near / narrow
-    prove near / narrow <= far / narrow
-    shares_are_in_order(near / wide, far / narrow)
-  }
-}
-
-proof fn shares_are_in_order(less: F64, more: F64) {
-  require less <= more
-
-  claim fine_place(less) <= fine_place(more)
 }
 
 pub spec fn Frame.has(self, x: F64, y: F64) -> Bool {
@@ -313,12 +286,6 @@ pub spec fn is_as_bad<T: Plain>(cell: T, other: T, join: fn(T, T) -> T) -> Bool 
   opaque
 
   identical(join(cell, other), cell)
-}
-
-proof fn is_as_bad_in_turn<T: Plain>(first: T, second: T, third: T, join: fn(T, T) -> T) {
-  claim if is_as_bad(first, second, join) and is_as_bad(second, third, join) {
-    is_as_bad(first, third, join)
-  }
 }
 
 // No cell that ends up at `place` is worse than `most`.
@@ -561,29 +528,6 @@ fn Merging.bands(self, cells: [u32]) -> List<Grid> {
     height: @height,
     shades: merged.map(bands => band_shade(bands, byte)),
   })
-}
-
-proof fn highest_has_a_source(
-  merging: Merging,
-  cells: [u32],
-  merged: [u32],
-  place: Int,
-  byte: Int,
-) {
-  require merging.keeps_worst(cells, merged, both), 0 <= place < merged.size, 0 <= byte < 4
-
-  shade = band_shade(merged[place], byte)
-  claim shade == 0 or any y in 0..cells.size / merging.from {
-    any x in 0..merging.from {
-      merging.place(x, y) == place and band_shade(cells[y * merging.from + x], byte) >= shade
-    }
-  }
-
-  if shade > 0 {
-    prove every bands: u32 {
-      is_as_bad(bits_below(shade, byte), bands, both) == (band_shade(bands, byte) < shade)
-    }
-  }
 }
 
 // A canvas that has all its points, and the finest grid that suits them.

@@ -1,4 +1,6 @@
 // A metal's yield strength, which falls as it heats.
+part proofs/strength
+
 import ./stress { Row, batch_size, smaller }
 
 pub data Reading { temperature: F64, strength: F64 }
@@ -170,17 +172,6 @@ inline fn Section.at(self, temperature: F64) -> F64 {
   smaller(weaker + share * (stronger - weaker), stronger)
 }
 
-proof fn finds_the_line(section: Section, curve: Curve, first: Int, hotter: Int, temperature: F64) {
-  require section.starts_at(curve.readings, first)
-  require first < hotter <= first + section_lines, hotter < curve.readings.size
-  require curve.readings[hotter - 1].temperature < temperature <= curve.readings[hotter].temperature
-
-  claim identical(
-    section.at(temperature),
-    between(curve.readings[hotter - 1], curve.readings[hotter], temperature),
-  )
-}
-
 simd fn Lookup.interpolate(self, temperatures: Row, edit strengths: Row) {
   claim every k in 0..batch_size {
     is_strength_at(@curve.readings, temperatures[k], strengths[k])
@@ -212,27 +203,5 @@ simd fn Lookup.interpolate(self, temperatures: Row, edit strengths: Row) {
     } by {
       adds_a_section(section, @curve, done * section_lines, temperatures[k], before[k])
     }
-  }
-}
-
-proof fn adds_a_section(section: Section, curve: Curve, first: Int, temperature: F64, before: F64) {
-  require section.starts_at(curve.readings, first)
-  require is_strength_at(curve.readings.first_items(first + 1), temperature, before)
-
-  claim is_strength_at(
-    curve.readings.first_items(first + section_lines + 1),
-    temperature,
-    if section.coldest < temperature { section.at(temperature) } else { before },
-  )
-
-  prove every i in first + 1..min(first + section_lines + 1, curve.readings.size) {
-    if curve.readings[i - 1].temperature < temperature <= curve.readings[i].temperature {
-      identical(
-        section.at(temperature),
-        between(curve.readings[i - 1], curve.readings[i], temperature),
-      )
-    }
-  } by {
-    finds_the_line(section, curve, first, i, temperature)
   }
 }

@@ -1,4 +1,6 @@
 // What the points' findings add up to.
+part proofs/summary
+
 import ./lanes
 import ./stress { Row, batch_size }
 import ./yielding { Count, Finding, Findings, Load, Status, Theory }
@@ -193,31 +195,6 @@ pub fn Tally.counts(self, theory: Theory) -> Counts {
   counts
 }
 
-proof fn statuses_follow_verdicts(findings: [Finding], load: Load, theory: Theory) {
-  claim findings.count(finding => finding.capacity is none) == count_with(findings, load, 1)
-  claim findings.count(finding => finding.status(theory, load) is :failed)
-    == count_with(findings, load, 2) + match theory {
-      :pull => count_with(findings, load, 4)
-        + count_with(findings, load, 6)
-        + count_with(findings, load, 8)
-      :shear => count_with(findings, load, 5)
-        + count_with(findings, load, 6)
-        + count_with(findings, load, 7)
-      :distortion => count_with(findings, load, 3)
-        + count_with(findings, load, 4)
-        + count_with(findings, load, 5)
-    }
-
-  claim findings.count(finding => finding.status(theory, load) is :safe)
-      + findings.count(finding => finding.status(theory, load) is :failed)
-      + findings.count(finding => finding.capacity is none)
-    == findings.size
-
-  if findings.size > 0 {
-    statuses_follow_verdicts(findings[..findings.size - 1], load, theory)
-  }
-}
-
 // Returns none if no point has a known strength. Of points that tie, it returns the earliest.
 pub fn Tally.first_damage(self, theory: Theory) -> Damage? {
   claim is_first_damage(@findings, theory, result)
@@ -237,23 +214,6 @@ pub fn Tally.first_damage(self, theory: Theory) -> Damage? {
 }
 
 spec fn count_of(shades: [u8], wanted: Int) -> Int { shades.count(shade => shade == wanted) }
-
-proof fn each_shade_is_counted_once(shades: [u8]) {
-  require every shade in shades { 1 <= shade <= verdict_count }
-
-  claim count_of(shades, 1)
-      + count_of(shades, 2)
-      + count_of(shades, 3)
-      + count_of(shades, 4)
-      + count_of(shades, 5)
-      + count_of(shades, 6)
-      + count_of(shades, 7)
-      + count_of(shades, 8)
-      + count_of(shades, 9)
-    == shades.size
-
-  if shades.size > 0 { each_shade_is_counted_once(shades[..shades.size - 1]) }
-}
 
 simd fn count_shades(shades: [u8]) -> [Size; verdict_count] {
   claim every i in 0..verdict_count { result[i] == count_of(shades, i + 1) }
@@ -326,17 +286,6 @@ fn add_counts(edit totals: [Size; verdict_count], counts: [Size; verdict_count])
   claim every i in 0..verdict_count { totals[i] == (old totals)[i] + counts[i] }
 
   for i in 0..verdict_count { totals[i] += counts[i] }
-}
-
-proof fn shades_count_verdicts(shades: [u8], findings: [Finding], load: Load, place: Int) {
-  require shades.size == findings.size
-  require every k in 0..shades.size { shades[k] == Int(verdict_of(findings[k], load)) + 1 }
-
-  claim count_of(shades, place + 1) == count_with(findings, load, place)
-
-  if shades.size > 0 {
-    shades_count_verdicts(shades[..shades.size - 1], findings[..shades.size - 1], load, place)
-  }
 }
 
 // Adds the next batch, and gives its verdicts. `coldest` is where the strength data starts.
