@@ -194,6 +194,21 @@ pub fn Canvas.paint(edit self, cells: [u32], shades: [u8], bands: [u32]) {
     @shows(cells[i], shades[i], if @bands.is_empty() { 0 } else { bands[i] })
   }
 
+  // A cell only gains what its own points have.
+  claim every cell, shade in @shades {
+    shade == (old @shades)[cell]
+      or any i in 0..cells.size { cells[i] == cell and shades[i] == shade }
+  }
+
+  claim every cell, all in @bands {
+    every most: u32 {
+      if has_bits(most, (old @bands)[cell])
+          and every i in 0..cells.size { cells[i] != cell or has_bits(most, bands[i]) } {
+        has_bits(most, all)
+      }
+    }
+  }
+
   raise_shades(edit @shades, cells, shades)
   if not @bands.is_empty() { add_bands(edit @bands, cells, bands) }
 }
@@ -596,6 +611,15 @@ pub fn Layout.shades(self, side: Side) -> Grid {
     }
   }
 
+  // That's the shade of one of them, unless the cell is empty.
+  claim every place, shade in result.shades {
+    shade == 0 or any row in 0..@corner.row + 1 {
+      any column in 0..fine {
+        @place(side, Spot { column, row }) == place and @canvas.shades[row * fine + column] == shade
+      }
+    }
+  }
+
   @merging(side).shades(@canvas.shades[..(@corner.row + 1) * fine])
 }
 
@@ -610,6 +634,19 @@ pub fn Layout.bands(self) -> List<Grid> {
         0 <= @place(@side, spot) < grid.shades.size
           and spot.index() < @canvas.bands.size
           and grid.shades[@place(@side, spot)] >= band_shade(@canvas.bands[spot.index()], byte)
+      }
+    }
+  }
+
+  // That's the shade of one of them, unless the cell is empty.
+  claim every byte, grid in result {
+    every place, shade in grid.shades {
+      shade == 0 or any row in 0..@corner.row + 1 {
+        any column in 0..fine {
+          @place(@side, Spot { column, row }) == place
+            and row * fine + column < @canvas.bands.size
+            and band_shade(@canvas.bands[row * fine + column], byte) == shade
+        }
       }
     }
   }

@@ -268,6 +268,7 @@ fn merged_view(edit workers: [Worker], bounds: Bounds, certain: Guess) -> View {
       }
     }
 
+    // allow(slow-guard): it compares three ranges, once for each core.
     canvas = workers[i].painter.take_canvas(certain) else continue
     if edit merged is some(all) { all.merge(canvas, frame) } else { merged = canvas }
   }
