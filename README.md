@@ -50,25 +50,58 @@ these parts have are read more slowly, and so are quoted or padded ones. Points 
 30 bytes of memory each, and if their margins go to a pipe or a link too, all of the input is held.
 
 ## What's proved, and what's tested
-Points are assessed in batches, and each batch is added to a tally. Proved, for every batch and tally:
-- A point is unknown just when it's hotter than the last row of the strength data.
-- Every point of the batch is counted, under its own verdict. Each theory's safe, failed and unknown
-  counts add up to the number of points, and joining two tallies adds their counts.
-- Given the load at which each point yields, no known point of the batch yields below the load of
-  first damage. That load never rises, and only changes to that of a known point, whose number is
-  kept with it. Joining two tallies keeps the lower load.
-- A point is marked as disputed just when the theories differ.
-- A cell shows the highest verdict among the points that were painted in it. Safe verdicts and
-  margins rank below unknown and failed ones.
+The proofs are about runs that finish, and the longer ones are in src/proofs/.
 
-Only tested:
-- The arithmetic. The SIMD solver agrees with a plain one (Jacobi's method) to 1e-13 of a point's
-  largest stress component. Turning the axes changes no theory's stress by more than 1e-11 of it. So
-  a margin that's huge, as under nearly even pressure, can change a lot while it stays huge.
-- The strength between two rows, reading the files, and that each batch reaches the tally once.
-- The way from a point to a map: finding its cell, leaving out one that can't show, painting its
-  margins, and merging cells.
-- All that's printed or drawn.
+**Proved, from the lines to the counts:**
+- Every line below a file's header is read once, in order, if the file doesn't change meanwhile. Each
+  one that isn't blank or a comment gives one point, or else stops the run. It only gives a point if
+  it has a cell for each column, and a number in each that's needed.
+- That number is the standard library's reading of the cell, or else the cell's own digits times its
+  own power of ten.
+- The final tally has one finding for each of those points, under its own number. It's the finding
+  that the point would get by itself, so no other point can affect its strength, stresses or loads.
+- A point is unknown just when it's hotter than the last row of the strength data. Between two rows,
+  its strength is between theirs.
+- No load is a NaN: one that can't be worked out is 0, so the point fails. A point whose computed
+  stress reaches its strength fails at load 1.
+- Each theory's safe, failed and unknown counts are the numbers of such points, and add up to the
+  number of points. A point is marked as disputed just when the theories differ.
+- No point fails below the load of first damage, and the point that's named fails from that load on.
+  The finding that goes with it is that point's, and no earlier point ties with it.
+
+**Proved of the maps,** a stage at a time:
+- Safe verdicts and margins rank below unknown and failed ones, and a lower margin never ranks below
+  a higher one.
+- However the bounds are guessed, a core paints each of its points, holds it, or asks for its piece of
+  the file to be read again. It only drops a point if each cell that it could be in shows as much.
+  Once it knows the bounds, it holds none, and paints every point that it's given.
+- Every point that's painted and is inside the bounds has a cell on each of the part's maps, after the
+  cores' canvases are merged. So has every point that's laid out in the file's order.
+- A cell shows the worst of the points that were painted in it, on the maps of margins too, and
+  merging cells keeps the worst of them.
+
+**Proved of `--margins`:** the vector code spells a number with its own nine digits, or leaves it to
+the plain printer. A result's digits are off by at most 0.50001 of the last one, and an input's give
+back the same float.
+
+**Checked on every run,** which stops if one is false: pieces reach the tally in turn, none is left
+out, and each one's margins are numbered from the right point. A canvas is only used if its core has
+followed the final bounds.
+
+**Only tested:**
+- The arithmetic, including each theory's formula and the straight line between two strengths. The
+  SIMD solver agrees with a plain one (Jacobi's method) to 1e-13 of a point's largest stress component,
+  and never gives a NaN. Turning the axes changes no theory's stress by more than 1e-11 of it. So a
+  margin that's huge, as under nearly even pressure, can change a lot while it stays huge.
+- Reading the header and the strengths, cutting a pipe's input into pieces, and numbering a bad line.
+  That a good line is accepted, that a missing coordinate is 0, and that digits times a power of ten
+  is the nearest float.
+- That Stet's fold across cores gives a plain loop's result, which the proofs assume.
+- What joins the maps' stages: that every core's bounds and canvas are collected, that the second
+  reading gives the lost points again, and that points without positions stay in order. Also that a
+  map shows nothing where there's no point, the gap's bands, and a point's place on the plot of stresses.
+- The rest of what's printed or drawn. That includes rounding the load of first damage, working out
+  and rounding the margins, putting them in rows, and the second reading that margins to a pipe need.
 
 The tests compare the vector code for reading, printing and painting with plain versions.
 test/million.py checks the built program on a million points whose answers are known.
