@@ -32,6 +32,11 @@ expect_exit 0 "$PROGRAM" check "$examples/textbook.csv" --strength "$examples/st
 cmp out expected
 cmp err /dev/null
 
+# Points that come from standard input are a file of the run too.
+cp "$examples/textbook.csv" points
+expect_exit 2 "$PROGRAM" check - --strength "$examples/steel.csv" --margins points < points
+cmp points "$examples/textbook.csv"
+
 expect_exit 2 "$PROGRAM" check missing --strength "$examples/steel.csv"
 expect_text err 'no such file or folder'
 
