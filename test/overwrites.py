@@ -1,0 +1,60 @@
+#!/usr/bin/env python3
+"""Checks that the built program never saves over a file that the same run uses, however it's reached."""
+import itertools
+import os
+import pathlib
+import subprocess
+import tempfile
+
+EXAMPLES = pathlib.Path(__file__).resolve().parent.parent / "examples"
+POINTS = (EXAMPLES / "textbook.csv").read_bytes()
+STEEL = (EXAMPLES / "steel.csv").read_bytes()
+
+# Each of these leads to the file "used".
+NAMES = ["used", "./used", "folder/../used", '"$PWD/used"', "link", "hard"]
+STREAMS = ["/dev/stdin < used", "/dev/fd/3 3< used"]
+
+
+def contents(folder):
+    return {path.name: path.read_bytes() for path in folder.iterdir() if path.is_file()}
+
+
+def run(command, used):
+    """Runs a shell command in a new folder. Returns its exit code, and the files that it changed."""
+    with tempfile.TemporaryDirectory(dir=".") as name:
+        folder = pathlib.Path(name)
+        (folder / "points").write_bytes(POINTS)
+        (folder / "steel").write_bytes(STEEL)
+        (folder / "folder").mkdir()
+        (folder / "link").symlink_to("used")
+        (folder / "used").write_bytes(used)
+        os.link(folder / "used", folder / "hard")
+
+        before = contents(folder)
+        script = f'check() {{ "$PROGRAM" check "$@"; }}; {command}'
+        code = subprocess.run(["sh", "-c", script], cwd=folder, capture_output=True).returncode
+        after = contents(folder)
+        return code, sorted(name for name in before | after if before.get(name) != after.get(name))
+
+
+def expect(command, used, expected):
+    found = run(command, used)
+    assert found == expected, f"{command}: expected {expected}, but got {found}"
+
+
+# Each is a command with a gap for its output, and what it reads from "used".
+READERS = [
+    *((f"check {points} --strength steel %s", POINTS) for points in NAMES + STREAMS),
+    *((f"check points --strength {steel} %s", STEEL) for steel in NAMES + STREAMS),
+    *((f"check - --strength steel %s < {points}", POINTS) for points in NAMES),
+    ("check - --strength steel %s <> used", POINTS),
+    ("{ read -r title; check - --strength steel %s; } < used", b"A title\n" + POINTS),
+]
+
+for (command, used), option in itertools.product(READERS, ["--margins", "--map"]):
+    expect(command % f"{option} new", used, (0, ["new"]))
+    for output in NAMES:
+        expect(command % f"{option} {output}", used, (2, []))
+
+# Standard input only counts if it's read.
+expect("check points --strength steel --margins used < used", b"old", (0, ["used"]))
