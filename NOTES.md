@@ -40,6 +40,7 @@
 - Where points share a cell of the verdict map, a disagreement hides a failure, which hides an unknown
   point. A map of margins shows the worst failure, or else an unknown point, or else the least margin.
 - The plot of stresses leaves out points whose strength is unknown or 0.
-- An output that names one of the input files, or the other output, is refused.
+- An output that leads to one of the input files, or to the other output, is refused. That includes
+  the file that standard input is redirected from.
 - A file of points may be read more than once, so it mustn't change during a run.
 - Nothing reaches `--margins` unless all of the input is good, even if it names a pipe.

@@ -34,15 +34,20 @@ data Sample {
 Command is cli.Cli
 Check is cli.Cli { load as "--load FACTOR", along as "--along" }
 
-fn refuse_to_overwrite(output: cli.File?, other: cli.File?) {
-  (some(first), some(second)) = (output, other) else return
-  is_same = io.is_same_file(first.path(), second.path()) catch e {
-    fail BadInput { message: "{e.unquoted()}" }
-  }
+const standard_input: Path = "/dev/stdin"
 
+// No path stands for standard input. That may be a terminal, which an output is welcome to share.
+fn leads_to(output: Path, used: Path?) -> Bool {
+  if used is some(named) { return io.is_same_file(output, named) }
+  io.stat(standard_input)?.kind == :file and io.is_same_file(output, standard_input)
+}
+
+fn refuse_to_overwrite(output: cli.File?, used: Path?) {
+  file = output else return
+  is_same = leads_to(file.path(), used) catch e { fail BadInput { message: "{e.unquoted()}" } }
   if is_same {
     fail BadInput {
-      message: "{first.text()}: saving to it would overwrite another of this run's files",
+      message: "{file.text()}: saving to it would overwrite another of this run's files",
     }
   }
 }
@@ -85,7 +90,7 @@ fn read_and_save_margins(edit source: input.Input, settings: scan.Settings, path
 }
 
 fn check(points: cli.FileOrDash, options: Check) {
-  for used in [points.file(), some(options.strength)] {
+  for used in [points.path(), some(options.strength.path())] {
     refuse_to_overwrite(options.margins, used)
     refuse_to_overwrite(options.map, used)
   }
@@ -116,7 +121,7 @@ fn check(points: cli.FileOrDash, options: Check) {
   results = report.results(part.tally)
   if options.map is some(file) {
     // This waits until now, since two paths can only be compared once their file exists.
-    refuse_to_overwrite(file, options.margins)
+    if options.margins is some(other) { refuse_to_overwrite(file, other.path()) }
     image = draw_maps(part, results, options.load)
     io.save_or_print(file.path(), add => add(image))
   }

@@ -16,7 +16,8 @@ STREAMS = ["/dev/stdin < used", "/dev/fd/3 3< used"]
 
 
 def contents(folder):
-    return {path.name: path.read_bytes() for path in folder.iterdir() if path.is_file()}
+    files = [path for path in folder.iterdir() if path.is_file() and not path.is_symlink()]
+    return {path.name: path.read_bytes() for path in files}
 
 
 def run(command, used):
