@@ -248,6 +248,15 @@ test "an output never replaces an input, and one that can't be saved is an error
   })
 }
 
+test "two outputs with one name are refused before either is saved" with scenarios {
+  with_tool(() => {
+    write_file("out", "old")
+    expect run_command("check textbook --strength steel --margins out --map out")
+      == refused("out: saving to it would overwrite another of this run's files")
+    expect read_file("out") == "old"
+  })
+}
+
 test "the picture has six maps, and explains just the shades that it uses" with scenarios {
   with_tool(() => {
     expect run_command("check textbook --strength steel --map out").exit_code == 0
