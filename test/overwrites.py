@@ -59,3 +59,16 @@ for (command, used), option in itertools.product(READERS, ["--margins", "--map"]
 
 # Standard input only counts if it's read.
 expect("check points --strength steel --margins used < used", b"old", (0, ["used"]))
+
+# Two outputs can't share a file, whether or not it exists yet.
+for margins, maps in itertools.product(NAMES, NAMES):
+    command = f"check points --strength steel --margins {margins} --map {maps}"
+    expect(command, b"old", (2, []))
+    if {margins, maps}.isdisjoint(["link", "hard"]):
+        expect(command.replace("used", "new"), b"old", (2, []))
+
+expect("check points --strength steel --margins new --map new.svg", b"old", (0, ["new", "new.svg"]))
+
+# A link to a missing file only turns out to be the other output once the margins are saved.
+for outputs in ["--margins new --map ahead", "--margins ahead --map new"]:
+    expect(f"ln -s new ahead; check points --strength steel {outputs}", b"old", (2, ["new"]))
