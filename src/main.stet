@@ -36,20 +36,31 @@ Check is cli.Cli { load as "--load FACTOR", along as "--along" }
 
 const standard_input: Path = "/dev/stdin"
 
-// No path stands for standard input. That may be a terminal, which an output is welcome to share.
+// A none stands for standard input. That may be a terminal, which an output is welcome to share.
 fn leads_to(output: Path, used: Path?) -> Bool {
   if used is some(named) { return io.is_same_file(output, named) }
   io.stat(standard_input)?.kind == :file and io.is_same_file(output, standard_input)
 }
 
+fn would_overwrite(output: cli.File) -> BadInput {
+  BadInput { message: "{output.text()}: saving to it would overwrite another of this run's files" }
+}
+
 fn refuse_to_overwrite(output: cli.File?, used: Path?) {
   file = output else return
   is_same = leads_to(file.path(), used) catch e { fail BadInput { message: "{e.unquoted()}" } }
-  if is_same {
-    fail BadInput {
-      message: "{file.text()}: saving to it would overwrite another of this run's files",
-    }
-  }
+  if is_same { fail would_overwrite(file) }
+}
+
+// Only paths that lead to nothing are compared by name, since a pipe has no full name.
+fn is_same_place(first: Path, second: Path) -> Bool {
+  if io.exists(first) or io.exists(second) { return io.is_same_file(first, second) }
+  io.is_within(first, second) and io.is_within(second, first)
+}
+
+fn refuse_shared_output(options: Check) {
+  (some(margins), some(map)) = (options.margins, options.map) else return
+  if is_same_place(margins.path(), map.path()) { fail would_overwrite(map) }
 }
 
 fn draw_maps(part: Part, results: [report.Result], load: Load) -> Text {
@@ -95,6 +106,8 @@ fn check(points: cli.FileOrDash, options: Check) {
     refuse_to_overwrite(options.map, used)
   }
 
+  refuse_shared_output(options)
+
   curve = input.read_curve(options.strength.path(), options.strength.text())
 
   // To be numbered, the points of the margins are read ahead.
@@ -120,8 +133,8 @@ fn check(points: cli.FileOrDash, options: Check) {
 
   results = report.results(part.tally)
   if options.map is some(file) {
-    // This waits until now, since two paths can only be compared once their file exists.
-    if options.margins is some(other) { refuse_to_overwrite(file, other.path()) }
+    // A link that led nowhere may lead to the margins now.
+    refuse_shared_output(options)
     image = draw_maps(part, results, options.load)
     io.save_or_print(file.path(), add => add(image))
   }

@@ -72,3 +72,8 @@ expect("check points --strength steel --margins new --map new.svg", b"old", (0, 
 # A link to a missing file only turns out to be the other output once the margins are saved.
 for outputs in ["--margins new --map ahead", "--margins ahead --map new"]:
     expect(f"ln -s new ahead; check points --strength steel {outputs}", b"old", (2, ["new"]))
+
+# Pipes are fine, as inputs and as outputs.
+expect("cat points | check /dev/stdin --strength steel --margins new", b"old", (0, ["new"]))
+expect("check points --strength steel --margins /dev/fd/3 --map /dev/fd/4 3>&1 4>&2", b"old", (0, []))
+expect("check points --strength steel --margins /dev/fd/3 --map new 3>&1", b"old", (0, ["new"]))
