@@ -37,6 +37,9 @@ cp "$examples/textbook.csv" points
 expect_exit 2 "$PROGRAM" check - --strength "$examples/steel.csv" --margins points < points
 cmp points "$examples/textbook.csv"
 
+ln -s loop loop
+expect_exit 3 "$PROGRAM" check "$examples/textbook.csv" --strength "$examples/steel.csv" --map loop
+
 expect_exit 2 "$PROGRAM" check missing --strength "$examples/steel.csv"
 expect_text err 'no such file or folder'
 
