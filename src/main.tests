@@ -248,6 +248,23 @@ test "an output never replaces an input, and one that can't be saved is an error
   })
 }
 
+test "a path that can't be used gives 2 for an input, and 3 for an output" with scenarios {
+  bad = each("gone/file", "steel/file", "locked/file", "n".repeat(300), ".")
+  (arguments, code) = each(
+    ("{bad} --strength steel --margins out", 2),
+    ("textbook --strength {bad} --map out", 2),
+    ("textbook --strength steel --margins {bad}", 3),
+    ("- --strength steel --map {bad}", 3),
+    ("textbook --strength steel --margins out --map {bad}", 3),
+  )
+
+  with_tool(() => {
+    write_file("locked/file", "")
+    scenarios.main_host().edit_disk((edit disk) => { disk.denied = ["locked", "locked/file"] })
+    expect run_command("check {arguments}", input: textbook).exit_code == code
+  })
+}
+
 test "two outputs with one name are refused before either is saved" with scenarios {
   with_tool(() => {
     write_file("out", "old")
