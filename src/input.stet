@@ -21,6 +21,13 @@ pub fn changed(file_name: Str) -> BadInput {
 
 fn unreadable(failure: io.Error) -> BadInput { BadInput { message: "{failure.unquoted()}" } }
 
+// Describes an input, or with no path, the file that standard input is redirected from. A terminal
+// there doesn't count, since an output is welcome to share it.
+pub fn stat_of(path: Path?) -> io.Stat? {
+  found = try (io.stat(path else "/dev/stdin") catch e { fail unreadable(e) })
+  if path is not none or found.kind is :file { found } else { none }
+}
+
 pub fn read_curve(path: Path, name: Str) -> Curve {
   text = io.read(path) catch e { fail unreadable(e) }
   curve = rows.read_curve(text) catch bad { fail bad_line(name, bad) }

@@ -34,22 +34,15 @@ data Sample {
 Command is cli.Cli
 Check is cli.Cli { load as "--load FACTOR", along as "--along" }
 
-const standard_input: Path = "/dev/stdin"
-
-// A none stands for standard input. That may be a terminal, which an output is welcome to share.
-fn leads_to(output: Path, used: Path?) -> Bool {
-  if used is some(named) { return io.is_same_file(output, named) }
-  io.stat(standard_input)?.kind == :file and io.is_same_file(output, standard_input)
-}
-
 fn would_overwrite(output: cli.File) -> BadInput {
   BadInput { message: "{output.text()}: saving to it would overwrite another of this run's files" }
 }
 
+// A none for `used` stands for standard input.
 fn refuse_to_overwrite(output: cli.File?, used: Path?) {
   file = output else return
-  is_same = leads_to(file.path(), used) catch e { fail BadInput { message: "{e.unquoted()}" } }
-  if is_same { fail would_overwrite(file) }
+  read = input.stat_of(used) else return
+  if io.stat(file.path()) is some(saved) and saved.is_same_file(read) { fail would_overwrite(file) }
 }
 
 // Only paths that lead to nothing are compared by name, since a pipe has no full name.
