@@ -58,6 +58,12 @@ test complaint {
   usual_header, "1,2,3,4,5 MPa,6,7"     => "2: syz isn't a finite number"
 }
 
+test "a quoted comma in the header doesn't shift the columns" {
+  header = `"node, id",` + usual_header + ",strain,place"
+  expect complaint(header, `1,900,0,0,0,0,0,20,0.002,"top, left"`)
+    == "1: a quoted cell can't hold a comma or a line break"
+}
+
 test "a table of strengths is read, even from a spreadsheet" {
   curve = read_curve("\u{feff}strength,temperature\r\n250,20\r\n\r\n100,500\r\n")
   expect curve?.readings == [
