@@ -64,6 +64,29 @@ test "a quoted comma in the header doesn't shift the columns" {
     == "1: a quoted cell can't hold a comma or a line break"
 }
 
+// Puts three columns that aren't needed around the others, `before` of them in front.
+fn among_labels(needed: Str, before: Size) -> Text {
+  var cells = List.filled_by(3, _ => Text(each("8", `"a,b"`, ` "a"",8,b"`)))
+  cells.insert(before, needed)
+  cells.join(",")
+}
+
+test "whatever the other columns hold, a number is read under its own name or refused" {
+  before = each(0..=3)
+  (header, line) = (among_labels(usual_header, before), among_labels("1,2,3,4,5,6,7", before))
+  points = read(header, line) catch _ {
+    expect (header + line).has('"')
+    return
+  }
+
+  expect points == [Point { position: [0.0; 3], stress: one_to_six, temperature: 7.0 }]
+}
+
+test "other quotes in a column that isn't needed do no harm" {
+  label = each(`""`, `"a"`, `3" pipe`, `"3"" pipe"`)
+  expect complaint("{label},{usual_header}", "{label},1,2,3,4,5,6,7") == "accepted"
+}
+
 test "a table of strengths is read, even from a spreadsheet" {
   curve = read_curve("\u{feff}strength,temperature\r\n250,20\r\n\r\n100,500\r\n")
   expect curve?.readings == [
