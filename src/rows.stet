@@ -103,6 +103,10 @@ inline fn unquoted(cell: [u8]) -> [u8] {
   text.strip_prefix("\"")?.strip_suffix("\"") else text
 }
 
+fn has_open_quote(cell: [u8]) -> Bool {
+  cell.trim().starts_with("\"") and cell.count(byte => byte == '"') % 2 == 1
+}
+
 fn column_named(cell: [u8]) -> Column? {
   name = unquoted(cell).utf8_lossy().lower_ascii()
   match name {
@@ -120,6 +124,11 @@ fn read_header(line: [u8], number: Int, required: [Column], optional: [Column]) 
 
   var columns = List<Column?>()
   for cell in line.split(',') {
+    // A row with a quoted comma has too many cells, but only if the header has none.
+    if has_open_quote(cell) {
+      fail BadLine { number, reason: "a quoted cell can't hold a comma or a line break" }
+    }
+
     if column_named(cell) is some(column) and (required.has(column) or optional.has(column)) {
       if columns.has(column) {
         fail BadLine { number, reason: "two columns hold {column.name}" }
