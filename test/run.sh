@@ -37,6 +37,20 @@ cp "$examples/textbook.csv" points
 expect_exit 2 "$PROGRAM" check - --strength "$examples/steel.csv" --margins points < points
 cmp points "$examples/textbook.csv"
 
+# The margins fill the pipe, so the run waits there while its points are written again.
+pulls() {
+  echo sxx,syy,szz,sxy,syz,szx,temperature
+  yes "$1,0,0,0,0,0,20" | head -n 500000
+}
+
+pulls 100 > points
+touch -t 200001010000 points
+mkfifo pipe
+{ read -r _; pulls 900 > points; cat > /dev/null; } < pipe &
+expect_exit 2 "$PROGRAM" check points --strength "$examples/steel.csv" --margins pipe
+wait
+expect_text err 'points: it changed while it was being read'
+
 ln -s loop loop
 expect_exit 3 "$PROGRAM" check "$examples/textbook.csv" --strength "$examples/steel.csv" --map loop
 
