@@ -1,4 +1,5 @@
 import system { FakeDisk }
+import tasks
 
 with Fs, Disk, FileInfo, FileControl = FakeDisk.new()
 
@@ -38,4 +39,39 @@ test "a file that's cut short while it's being read is refused" {
   var source = open_with("1\n2\n3\n", 2)
   io.open_to_write("points").resize(header.size + 2)
   expect joined_pieces(edit source) fails BadInput { .. }
+}
+
+type Change = overwrite | append | shorten | replace
+
+fn make(change: Change) {
+  _ = tasks.sleep(1s)
+  match change {
+    :overwrite => io.open_to_write("points").write_at(header.size, "7\n8\n9\n1")
+    :append => io.append_lines("points", "5\n")
+    :shorten => io.open_to_write("points").resize(header.size + 5)
+    :replace => io.save("points", "{header}7\n8\n9\n1")
+  }
+}
+
+test "whenever a file changes, its pieces are those that it was opened with, or are refused" {
+  (change, moment) = (each(Change.all), each(0..8))
+  var source = open_with("1\n2\n3\n4", 2), block = Block {}, loaded = 0
+  for _ in 0..2 {
+    var pieces = source.pieces()
+    for line in ["1\n", "2\n", "3\n", "4\n"] {
+      if loaded == moment { make(change) }
+
+      // A file that has been replaced is still there for those who have it open.
+      is_spoiled = loaded >= moment and change is not :replace
+      piece = pieces.next() else panic("each line is a piece")
+      if is_spoiled {
+        expect source.load(piece, edit block) fails BadInput { .. }
+      } else {
+        source.load(piece, edit block)
+        expect block.bytes[block.lines.at..block.lines.end] == line.bytes
+      }
+
+      loaded += 1
+    }
+  }
 }
