@@ -42,5 +42,6 @@
 - The plot of stresses leaves out points whose strength is unknown or 0.
 - An output that leads to one of the input files, or to the other output, is refused. That includes
   the file that standard input is redirected from.
-- A file of points may be read more than once, so it mustn't change during a run.
+- A file of points may be read more than once, so the run stops if its size or its modification time
+  changes meanwhile. Moving another file into its place does no harm.
 - Nothing reaches `--margins` unless all of the input is good, even if it names a pipe.

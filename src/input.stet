@@ -90,13 +90,26 @@ pub spec fn lines_in(pieces: [Piece], contents: [u8]) -> [u8] {
 // A pipe, or anything else that has to be read in order.
 type Stream { reader: io.Reader, lines: streams.LineReader }
 
+// A file, and how it stood before any of it was read.
+type Opened { file: io.File, first: io.Stat }
+
+fn Opened.new(take file: io.File) -> Opened {
+  first = file.stat()
+  Opened { file, first }
+}
+
+fn Opened.has_changed(self) -> Bool {
+  now = @file.stat()
+  now.size != @first.size or now.modified != @first.modified
+}
+
 // What can be read at any offset, and more than once.
-type Store = file(io.File) | memory(List<u8>)
+type Store = file(Opened) | memory(List<u8>)
 
 // It has these contents, or for a file, no read has shown otherwise.
 spec fn Store.holds(self, contents: [u8]) -> Bool {
   match self {
-    :file(file) => io.holds(file.name, contents)
+    :file(opened) => io.holds(opened.file.name, contents)
     :memory(bytes) => bytes == contents
   }
 }
@@ -109,7 +122,9 @@ fn Store.read_exactly(self, at: Size, edit into: [u8]) {
   }
 
   match self {
-    :file(file) => if file.read_at(at, edit into) < into.size { fail file.error(:busy) }
+    :file(opened) => if opened.file.read_at(at, edit into) < into.size or opened.has_changed() {
+      fail opened.file.error(:changed)
+    }
     :memory(bytes) => into.copy_from(bytes[at..at + into.size])
   }
 }
@@ -165,15 +180,15 @@ pub fn open(path: Path?, name: Str, piece_bytes: Size) -> Input {
 }
 
 // Returns none unless it's a file that can be read at any offset.
-fn open_plain_file(path: Path?) -> io.File? {
-  named = path else return io.open_stdin()
+fn open_plain_file(path: Path?) -> Opened? {
+  named = path else return Opened(try io.open_stdin())
   stat = try io.stat(named)
-  if stat.kind is :file and stat.size > 0 { io.open(named) } else { none }
+  if stat.kind is :file and stat.size > 0 { Opened(io.open(named)) } else { none }
 }
 
 fn read_to_header(path: Path?, name: Str, piece_bytes: Size) -> Input? {
   file = open_plain_file(path)
-  var reader = if file is some(opened) { opened.reader() } else { io.reader_or_stdin(path) }
+  var reader = if file is some(opened) { opened.file.reader() } else { io.reader_or_stdin(path) }
   var number = 0
   while reader.read_line() is some(line) {
     number += 1
@@ -306,7 +321,9 @@ pub fn Input.load(self, take piece: Piece, edit block: Block) {
     :read(lines) => block = lines
     :unread(span) => {
       body = @body else panic("only a file has pieces that are unread")
-      block.lines = body.read_lines(span, edit block.bytes) catch e { fail unreadable(e) }
+      block.lines = body.read_lines(span, edit block.bytes) catch e {
+        fail if e.reason is :changed { changed(@name) } else { unreadable(e) }
+      }
     }
   }
 }
