@@ -297,3 +297,20 @@ test "the picture has six maps, and explains just the shades that it uses" with 
     expect image.contains("<path d='M1 1h1v1h-1z' fill='#e69f00'/>")
   })
 }
+
+test "the legend is true of a margin that's exactly at the edge of a band" with scenarios {
+  (strength, label) = each(
+    (400, "safe, by 50% to 100%"),
+    (300, "safe, by 15% to 50%"),
+    (230, "safe, by up to 15%"),
+    (200, "failed, with a margin down to -10%"),
+    (180, "failed, with a margin from -10% to -25%"),
+    (150, "failed, with a margin of -25% or less"),
+  )
+
+  with_tool(() => {
+    write_file("metal", "temperature,strength\n20,{strength}\n")
+    _ = run_command("check - --strength metal --map out", input: "{header}200,0,0,0,0,0,20")
+    expect read_file("out")?.count(">{label}<") == 3
+  })
+}
