@@ -56,7 +56,7 @@ table MarginBand | color: Str    | label: Str {
   unknown        | unknown_color | "unknown: too hot"
   over           | "#f4a582"     | "failed, with a margin down to -10%"
   well_over      | "#d6604d"     | "failed, with a margin from -10% to -25%"
-  far_over       | "#67001f"     | "failed, with a margin below -25%"
+  far_over       | "#67001f"     | "failed, with a margin of -25% or less"
 }
 
 // The band of a point that's known, as the legend words it.
