@@ -314,3 +314,44 @@ test "the legend is true of a margin that's exactly at the edge of a band" with 
     expect read_file("out")?.count(">{label}<") == 3
   })
 }
+
+test "a load has the same effect on every output as multiplying the stresses" with scenarios {
+  stresses = [[100, 0, 0], [70, -70, 0], [160, 150, 140], [-90, 20, 0], [10, 0, 5]]
+  with_tool(() => {
+    [(loaded, loaded_image), (doubled, doubled_image)] = [1, 2].map(factor => {
+      lines = stresses.map(stress => "{stress.map(x => "{factor * x}").join(",")},0,0,0,20\n")
+      printed = check_points(lines.join(""), "--load {2 / factor} --margins /dev/stdout --map out")
+      (printed.stdout, read_file("out") else panic("the picture wasn't saved"))
+    }) else panic("there are two runs")
+
+    // The heading and the loads of first damage differ, and so do the stresses that are shown.
+    for point in 1..=stresses.size {
+      expect row(loaded, "{point},").split(',').list()[4..]
+        == row(doubled, "{point},").split(',').list()[4..]
+    }
+
+    for theory in ["pull (", "shear (", "distortion ("] {
+      expect row(loaded, theory).words().list().last_items(4)
+        == row(doubled, theory).words().list().last_items(4)
+    }
+
+    expect loaded_image.lines().filter(line => line.contains("<path"))
+      == doubled_image.lines().filter(line => line.contains("<path"))
+  })
+}
+
+test "the report has the first point's position, and looks along the chosen axis" with scenarios {
+  points = "x,y,z,{header}0,0,0,1,0,0,0,0,0,20\n3,1,2,500,0,0,0,0,0,20\n"
+  (option, across, up) = each(
+    ("", "x from 0 to 3", "z from 0 to 2"),
+    ("--along x", "y from 0 to 1", "z from 0 to 2"),
+    ("--along y", "x from 0 to 3", "z from 0 to 2"),
+    ("--along z", "x from 0 to 3", "y from 0 to 1"),
+  )
+
+  with_tool(() => {
+    printed = run_command("check - --strength steel {option}", input: points).stdout
+    expect row(printed, "pull  ") == "pull 2 500 0 20 250 3, 1, 2"
+    expect row(printed, "Map") == "Map of {across} across, and {up} up:"
+  })
+}

@@ -1,4 +1,5 @@
 import ./batches { batch_of }
+import ./plain
 import ./yielding { Finding }
 
 fn yielding_at(pull: F64, shear: F64, distortion: F64) -> Finding {
@@ -43,4 +44,22 @@ test "the plane of stresses shows loaded points, and leaves out those with no kn
 
   // The point is at (0.825, -0.45), and there are 15 cells to a unit.
   expect cells.row(30 + 6)[30 + 12] == 3
+}
+
+test "each theory's line on the plane of stresses is where that theory reaches the strength" {
+  theory = each(Theory.all)
+  limit = limits().first_where(drawn => drawn.key.label.starts_with(theory.name))
+    else panic("each theory has a line")
+  for (across, down) in limit.corners {
+    (greatest, least) = (4.0 * across - 2.0, 2.0 - 4.0 * down)
+
+    // Distortion is least when the third stress is halfway between these.
+    used = match theory {
+      :pull => max(greatest.abs(), least.abs())
+      :shear => greatest - least
+      :distortion => plain.von_mises([least, (least + greatest) / 2.0, greatest])
+    }
+
+    expect greatest >= least and used.is_near(1.0, 1e-12)
+  }
 }
