@@ -10,6 +10,20 @@
   says how many did.
 - **May the strength rise with temperature?** The spec says that it falls, so a table that rises is
   refused. One that stays level is accepted.
+- **Should a file have to end with a line break?** It needn't, as CSV allows. But then a file that's
+  cut off in its last number can't be told from a whole one: 650 degrees reads as 65, and an unknown
+  point as safe. Requiring the line break would catch that, and refuse some hand-written files.
+- **Which point is named if two only differ by rounding?** The one whose computed load is lower, even
+  in the last digit. So under shear, a pull of 200 and 80 is named before an earlier one of just 200.
+  Naming the earliest within a trillionth would be steadier, but that point might not fail at the load
+  that's reported. Rounding likewise picks the color where the theories are exactly 10%, 20% or 50% apart.
+- **Should the plot of stresses show a point with no strength left?** It has no place there, so it's
+  left out, and the plot can look all safe though that point has failed. It could go at the edge.
+- **Where should the report go if an output is standard output too?** It follows that output, so
+  `--margins /dev/stdout > file` isn't clean CSV. With `--margins file > file`, the report is lost. It
+  could go to standard error in both cases.
+- **May a row's label start with `#`?** If the first column isn't needed, `# 12,…` is skipped as a
+  comment, and `#12,…` is read as a point. Refusing both would leave no doubt.
 
 ## Rules that must always hold
 1. Turning the coordinate axes doesn't change my margins, beyond rounding.
@@ -17,8 +31,7 @@
 3. A point that's hotter than my strength data is unknown, never safe or failed. No other point is
    unknown.
 4. Each theory's safe, failed and unknown counts add up to the number of points.
-5. No point with a known strength fails below the load that's reported for first damage, and one
-   does fail at it.
+5. No point with a known strength fails below the load of first damage, and one does fail at it.
 6. A map never hides a failed or unknown point behind a safe one.
 7. A line that can't be read stops the run. It's never skipped or guessed at.
 
@@ -26,11 +39,13 @@
 - A stress within a trillionth of the strength counts as reaching it, so rounding doesn't split a tie.
 - A strength may be 0, and a point that has it fails at any load, even with no stress.
 - The load of first damage is printed rounded up to six digits, so passing it to `--load` shows damage.
+  A load that's lower by less than its last digit may do damage too.
 - First damage only covers points with a known strength, and the report warns if there are others.
   It reads `never` if no load is enough, and `unknown` if every point is too hot.
-- Points are numbered from 1, in the file's order. If two yield at the same load, the earlier is named.
-- In `--margins`, results have nine digits, an unknown point's strength and margins are empty, and a
-  point that never yields has the margin `Infinity`.
+- Points are numbered from 1, in the file's order. If two have the same computed load of first damage,
+  the earlier is named.
+- In `--margins`, results have nine digits, and a margin has at most nine after the point. An unknown
+  point's strength and margins are empty, and a point that never yields has the margin `Infinity`.
 - A principal stress that's under 1e-14 of the other is printed as 0.
 - A stress whose result is too large for a 64-bit float counts as infinite, and fails.
 - Column names ignore case, and `syx`, `szy` and `sxz` are accepted too. A missing `x`, `y` or `z` is 0.
@@ -39,9 +54,11 @@
   number.
 - Where points share a cell of the verdict map, a disagreement hides a failure, which hides an unknown
   point. A map of margins shows the worst failure, or else an unknown point, or else the least margin.
+- A margin that's exactly at the edge of two colors gets the worse one.
 - The plot of stresses leaves out points whose strength is unknown or 0.
-- An output that leads to one of the input files, or to the other output, is refused. That includes
-  the file that standard input is redirected from.
+- An output that leads to one of the input files, or to the other output, is refused, and no file
+  that was there changes. The file that standard input is redirected from counts as an input.
 - A file of points may be read more than once, so the run stops if its size or its modification time
   changes meanwhile. Moving another file into its place does no harm.
-- Nothing reaches `--margins` unless all of the input is good, even if it names a pipe.
+- Nothing reaches `--margins` unless all of the input is good, even if it names a pipe. But a pipe
+  keeps the rows that it got before the file of points changed.

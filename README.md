@@ -55,7 +55,7 @@ The proofs are about runs that finish, and the longer ones are in src/proofs/.
 **Proved, from the lines to the counts:**
 - Every line below a file's header is read once, in order, if the file doesn't change meanwhile. Each
   one that isn't blank or a comment gives one point, or else stops the run. It only gives a point if
-  it has a cell for each column, and a number in each that's needed.
+  it has a cell for each column, and a number in each that's needed. Every comma counts as ending a cell.
 - That number is the standard library's reading of the cell, or else the cell's own digits times its
   own power of ten.
 - The final tally has one finding for each of those points, under its own number. It's the finding
@@ -67,7 +67,7 @@ The proofs are about runs that finish, and the longer ones are in src/proofs/.
 - Each theory's safe, failed and unknown counts are the numbers of such points, and add up to the
   number of points. A point is marked as disputed just when the theories differ.
 - No point fails below the load of first damage, and the point that's named fails from that load on.
-  The finding that goes with it is that point's, and no earlier point ties with it.
+  The finding that goes with it is that point's, and no earlier point has the same computed load.
 
 **Proved of the maps,** a stage at a time:
 - Safe verdicts and margins rank below unknown and failed ones, and a lower margin never ranks below
@@ -89,17 +89,20 @@ out, and each one's margins are numbered from the right point. A canvas is only 
 followed the final bounds.
 
 **Only tested:**
-- The arithmetic, including each theory's formula and the straight line between two strengths. The
-  SIMD solver agrees with a plain one (Jacobi's method) to 1e-13 of a point's largest stress component,
-  and never gives a NaN. Turning the axes changes no theory's stress by more than 1e-11 of it. So a
-  margin that's huge, as under nearly even pressure, can change a lot while it stays huge.
+- The arithmetic, including each theory's formula, the straight line between two strengths, and that a
+  point below its strength is safe. The SIMD solver agrees with a plain one (Jacobi's method) to 1e-13
+  of a point's largest stress component, and never gives a NaN. Turning the axes changes no theory's
+  stress by more than 1e-11 of it. So a margin that's huge, as under nearly even pressure, can change
+  a lot while it stays huge.
 - Reading the header and the strengths, cutting a pipe's input into pieces, and numbering a bad line.
   That a good line is accepted, that a missing coordinate is 0, and that digits times a power of ten
   is the nearest float.
+- That a file which changes during a run is refused, and that no output replaces another of the run's
+  files.
 - That Stet's fold across cores gives a plain loop's result, which the proofs assume.
 - What joins the maps' stages: that every core's bounds and canvas are collected, that the second
   reading gives the lost points again, and that points without positions stay in order. Also that a
-  map shows nothing where there's no point, the gap's bands, and a point's place on the plot of stresses.
+  map shows nothing where there's no point, that a point's cell is in the right place, and the gap's bands.
 - The rest of what's printed or drawn. That includes rounding the load of first damage, working out
   and rounding the margins, putting them in rows, and the second reading that margins to a pipe need.
 
