@@ -355,3 +355,147 @@ test "the report has the first point's position, and looks along the chosen axis
     expect row(printed, "Map") == "Map of {across} across, and {up} up:"
   })
 }
+
+const metal = "temperature,strength\n20,250\n120,200\n500,100\n"
+
+fn check_files(points: Str, strengths: Str, options: Str = "") -> CommandResult {
+  write_file("p.csv", points)
+  write_file("s.csv", strengths)
+  run_command("check p.csv --strength s.csv {options}")
+}
+
+test "points that are cut off in their last number are warned of" with scenarios {
+  expected = """
+    2 points at load 1, where 1 is the stresses as given
+
+    Theory                  First damage at load  Least margin  Safe  Failed  Unknown
+    pull (Rankine)                         2.275       +127.5%     2       0        0
+    shear (Tresca)                         2.275       +127.5%     2       0        0
+    distortion (von Mises)                 2.275       +127.5%     2       0        0
+
+    Yields first  Point  Greatest  Least  Temperature  Strength
+    pull              2       100      0           65     227.5
+    shear             2       100      0           65     227.5
+    distortion        2       100      0           65     227.5
+
+    The points don't end with a line break, so they may be cut off.
+
+    The theories disagree about 0 points.
+    ..  all say safe  2
+
+    Map of the points in the file's order, 2 to a row:
+    ....
+
+    """
+
+  with_tool(() => {
+    expect check_files("{header}100,0,0,0,0,0,20\n100,0,0,0,0,0,65", metal)
+      == CommandResult { stdout: expected }
+  })
+}
+
+test "points that are cut off before their last cell are refused" with scenarios {
+  with_tool(() => {
+    expect check_files("{header}100,0,0,0,0,0,20\n100,0,0,0", metal)
+      == refused("p.csv: line 3: it has 4 cells, and the header has 7")
+  })
+}
+
+test "whole points aren't warned of, with either line ending" with scenarios {
+  expected = """
+    2 points at load 1, where 1 is the stresses as given
+
+    Theory                  First damage at load  Least margin  Safe  Failed  Unknown
+    pull (Rankine)                           2.5         +150%     1       0        1
+    shear (Tresca)                           2.5         +150%     1       0        1
+    distortion (von Mises)                   2.5         +150%     1       0        1
+
+    Yields first  Point  Greatest  Least  Temperature  Strength
+    pull              1       100      0           20       250
+    shear             1       100      0           20       250
+    distortion        1       100      0           20       250
+
+    Hotter than the strength data, which ends at 500: 1 point.
+    These are unknown, and could yield before the loads above.
+
+    The theories disagree about 0 points.
+    ..  all say safe      1
+    ??  unknown: too hot  1
+
+    Map of the points in the file's order, 2 to a row:
+    ..??
+
+    """
+
+  with_tool(() => {
+    expect check_files("{header}100,0,0,0,0,0,20\r\n100,0,0,0,0,0,650\r\n", metal)
+      == CommandResult { stdout: expected }
+  })
+}
+
+test "strength data that's cut off is warned of, and a label may start with #" with scenarios {
+  expected = """
+    1 point at load 1, where 1 is the stresses as given
+
+    Theory                  First damage at load  Least margin  Safe  Failed  Unknown
+    pull (Rankine)                             2         +100%     1       0        0
+    shear (Tresca)                             2         +100%     1       0        0
+    distortion (von Mises)                     2         +100%     1       0        0
+
+    Yields first  Point  Greatest  Least  Temperature  Strength
+    pull              1         0   -125           20       250
+    shear             1         0   -125           20       250
+    distortion        1         0   -125           20       250
+
+    The strength data doesn't end with a line break, so it may be cut off.
+
+    The theories disagree about 0 points.
+    ..  all say safe  1
+
+    Map of the points in the file's order, 1 to a row:
+    ..
+
+    """
+
+  points = "label,{header}#11,-125,0,0,0,0,0,20\n# 12,900,0,0,0,0,0,20\n"
+  with_tool(() => {
+    expect check_files(points, metal.trim_suffix("0\n")) == CommandResult { stdout: expected }
+  })
+}
+
+test "the warnings of cuts come before those of hot and cold points" with scenarios {
+  expected = """
+    2 points at load 1, where 1 is the stresses as given
+
+    Theory                  First damage at load  Least margin  Safe  Failed  Unknown
+    pull (Rankine)                          1.25          +25%     1       0        1
+    shear (Tresca)                          1.25          +25%     1       0        1
+    distortion (von Mises)                  1.25          +25%     1       0        1
+
+    Yields first  Point  Greatest  Least  Temperature  Strength
+    pull              1       200      0            0       250
+    shear             1       200      0            0       250
+    distortion        1       200      0            0       250
+
+    The points don't end with a line break, so they may be cut off.
+    The strength data doesn't end with a line break, so it may be cut off.
+    Hotter than the strength data, which ends at 500: 1 point.
+    These are unknown, and could yield before the loads above.
+    Colder than the strength data, and given its strength at 20: 1 point.
+
+    The theories disagree about 0 points.
+    ..  all say safe      1
+    ??  unknown: too hot  1
+
+    Map of the points in the file's order, 2 to a row:
+    ..??
+
+    """
+
+  points = "{header}200,0,0,0,0,0,0\n10,0,0,0,0,0,650\n# a no"
+  with_tool(() => {
+    write_file("s.csv", metal.trim_end())
+    expect run_command("check - --strength s.csv", input: points)
+      == CommandResult { stdout: expected }
+  })
+}
