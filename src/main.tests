@@ -499,3 +499,38 @@ test "the warnings of cuts come before those of hot and cold points" with scenar
       == CommandResult { stdout: expected }
   })
 }
+
+// Cuts `text` anywhere. Unless that's just after a line feed, `check` has to give what it gives for
+// a finished line: the same refusal, or the same report with this warning added.
+fn expect_cut_is_noticed(text: Str, warning: Str, check: fn(Str) -> CommandResult) {
+  cut = text[..each(0..=text.size)]
+  found = check(cut)
+  if cut.ends_with("\n") {
+    expect not found.stdout.contains("cut off")
+    return
+  }
+
+  whole = check("{cut}\n")
+  expect found.stdout.contains("\n\n{warning}\n") == (whole.exit_code == 0)
+  others = found.stdout.replace("\n{warning}\n\n", "\n").replace("{warning}\n", "")
+  expect CommandResult { ..found, stdout: others } == whole
+}
+
+test "wherever the points are cut off, they're refused or warned of" with scenarios {
+  set_time_limit(120s)
+  points = "{header}1,0,0,0,0,0,200\r\n# a\n \n9,0,0,0,0,0,\"30\"\n"
+  (from, options) = (each("p.csv", "-"), each("", "--margins out", "--margins /dev/null"))
+  warning = "The points don't end with a line break, so they may be cut off."
+  with_tool(() => expect_cut_is_noticed(points, warning, cut => {
+    write_file("p.csv", cut)
+    run_command("check {from} --strength steel {options}", input: cut)
+  }))
+}
+
+test "wherever the strength data is cut off, it's refused or warned of" with scenarios {
+  strengths = "temperature,strength\n20,250\r\n# a\n \n500,100\n"
+  warning = "The strength data doesn't end with a line break, so it may be cut off."
+  with_tool(() => expect_cut_is_noticed(strengths, warning, cut => {
+    check_files("{header}1,0,0,0,0,0,20\n", cut)
+  }))
+}
