@@ -10,9 +10,6 @@
   says how many did.
 - **May the strength rise with temperature?** The spec says that it falls, so a table that rises is
   refused. One that stays level is accepted.
-- **Should a file have to end with a line break?** It needn't, as CSV allows. But then a file that's
-  cut off in its last number can't be told from a whole one: 650 degrees reads as 65, and an unknown
-  point as safe. Requiring the line break would catch that, and refuse some hand-written files.
 - **Which point is named if two only differ by rounding?** The one whose computed load is lower, even
   in the last digit. So under shear, a pull of 200 and 80 is named before an earlier one of just 200.
   Naming the earliest within a trillionth would be steadier, but that point might not fail at the load
@@ -34,6 +31,7 @@
 5. No point with a known strength fails below the load of first damage, and one does fail at it.
 6. A map never hides a failed or unknown point behind a safe one.
 7. A line that can't be read stops the run. It's never skipped or guessed at.
+8. An input that stops partway through a line is either refused or warned of.
 
 ## Other rules
 - A stress within a trillionth of the strength counts as reaching it, so rounding doesn't split a tie.
@@ -52,6 +50,9 @@
 - A cell may be in double quotes, but can't hold a comma or a line break.
 - A file with no points or no strengths is refused, and so is a cell that's needed and isn't a finite
   number.
+- An input is warned of as cut off whenever its last byte isn't a line feed, even if its last line is
+  blank or a comment. The points' warning comes first, then the strength data's, then those of hot and
+  cold points.
 - Where points share a cell of the verdict map, a disagreement hides a failure, which hides an unknown
   point. A map of margins shows the worst failure, or else an unknown point, or else the least margin.
 - A margin that's exactly at the edge of two colors gets the worse one.

@@ -37,6 +37,9 @@ and others are ignored. So are blank lines, and those that start with `#` and a 
   direction, or the one that you choose with `--along x`.
 - **Strength:** `temperature` and `strength`, from cold to hot. Straight lines join the rows.
 
+If either doesn't end with a line break, it's accepted, but the report warns that it may be cut off.
+A file that's cut just after a line break can't be told from a whole one.
+
 ## Speed
 Ten million points in a cached file, on four cores with AVX-512, as slow/ten_million.py measures them:
 
@@ -99,6 +102,7 @@ followed the final bounds.
   is the nearest float.
 - That a file which changes during a run is refused, and that no output replaces another of the run's
   files.
+- That an input which stops partway through a line is refused or warned of.
 - That Stet's fold across cores gives a plain loop's result, which the proofs assume.
 - What joins the maps' stages: that every core's bounds and canvas are collected, that the second
   reading gives the lost points again, and that points without positions stay in order. Also that a

@@ -21,6 +21,10 @@ pub fn changed(file_name: Str) -> BadInput {
 
 fn unreadable(failure: io.Error) -> BadInput { BadInput { message: "{failure.unquoted()}" } }
 
+fn changed_or_unreadable(file_name: Str, failure: io.Error) -> BadInput {
+  if failure.reason is :changed { changed(file_name) } else { unreadable(failure) }
+}
+
 // Describes an input, or with no path, the file that standard input is redirected from. A terminal
 // there doesn't count, since an output is welcome to share it.
 pub fn stat_of(path: Path?) -> io.Stat? {
@@ -28,10 +32,14 @@ pub fn stat_of(path: Path?) -> io.Stat? {
   if path is not none or found.kind is :file { found } else { none }
 }
 
-pub fn read_curve(path: Path, name: Str) -> Curve {
+// An input is unfinished if its last byte isn't a line feed, so that it may have been cut off.
+pub data StrengthData { curve: Curve, is_unfinished: Bool }
+
+pub fn read_strengths(path: Path, name: Str) -> StrengthData {
   text = io.read(path) catch e { fail unreadable(e) }
-  curve = rows.read_curve(text) catch bad { fail bad_line(name, bad) }
-  curve else fail BadInput { message: "{name}: it has no strengths" }
+  found = rows.read_curve(text) catch bad { fail bad_line(name, bad) }
+  curve = found else fail BadInput { message: "{name}: it has no strengths" }
+  StrengthData { curve, is_unfinished: not text.ends_with("\n") }
 }
 
 // The lines that start in this range of a file's bytes.
@@ -88,7 +96,7 @@ pub spec fn lines_in(pieces: [Piece], contents: [u8]) -> [u8] {
 }
 
 // A pipe, or anything else that has to be read in order.
-type Stream { reader: io.Reader, lines: streams.LineReader }
+type Stream { reader: io.Reader, lines: streams.LineReader, is_unfinished: Bool = false }
 
 // A file, and how it stood before any of it was read.
 type Opened { file: io.File, first: io.Stat }
@@ -130,7 +138,13 @@ fn Store.read_exactly(self, at: Size, edit into: [u8]) {
 }
 
 // The lines below the header, unless they come from a stream.
-type Body { store: Store, span: Span }
+type Body { store: Store, span: Span, is_unfinished: Bool }
+
+fn Body.new(take store: Store, span: Span) -> Body {
+  var last = [u8(0)]
+  store.read_exactly(span.end - 1, edit last)
+  Body { store, span, is_unfinished: last[0] != '\n' }
+}
 
 // A file of points whose header has been read.
 pub type Input {
@@ -172,7 +186,7 @@ pub fn open(path: Path?, name: Str, piece_bytes: Size) -> Input {
   found = read_to_header(path, name, piece_bytes) catch e {
     match e {
       BadLine(bad) => fail bad_line(name, bad)
-      io.Error(failure) => fail unreadable(failure)
+      io.Error(failure) => fail changed_or_unreadable(name, failure)
     }
   }
 
@@ -197,7 +211,7 @@ fn read_to_header(path: Path?, name: Str, piece_bytes: Size) -> Input? {
     header = Header.for_points(line, number)
     var input = Input { name, header, header_number: number, piece_bytes, body: none, stream: none }
     if take file is some(opened) and reader.size() is some(end) {
-      input.body = Body { store: :file(opened), span: Span { start: reader.position(), end } }
+      input.body = Body(:file(opened), Span { start: reader.position(), end })
     } else {
       lines = streams.LineReader.new_batching(system.no_limit, min(piece_bytes, small_piece_bytes))
       input.stream = Stream { reader, lines }
@@ -215,7 +229,7 @@ pub fn Input.keep(edit self) {
   var bytes: List<u8> = ['\n']
   while stream.next() is some(block) { bytes.extend(block.bytes[..block.lines.end]) }
   span = Span { start: 1, end: bytes.size }
-  @body = Body { store: :memory(bytes), span }
+  @body = Body { store: :memory(bytes), span, is_unfinished: stream.is_unfinished }
 }
 
 // A file with fewer pieces isn't worth sampling.
@@ -265,6 +279,11 @@ pub fn Input.pieces(edit self) -> Pieces {
   Pieces { stream: @stream.take(), rest, piece_bytes: @piece_bytes }
 }
 
+// A stream only shows this at its end, so it needs the pieces after they've all been taken.
+pub fn Input.is_unfinished(self, taken: Pieces) -> Bool {
+  taken.stream?.is_unfinished else @body?.is_unfinished else panic("it's a stream or a file")
+}
+
 pub fn Pieces.next(edit self) -> Piece? {
   // A file's pieces follow each other with no gap, right to its end.
   claim if old @stream is none {
@@ -305,7 +324,8 @@ fn Stream.next(edit self) -> Block? {
   if not has_more { return none }
 
   var bytes = @lines.take_line_with_ending()
-  if not bytes.ends_with("\n") { bytes.push('\n') }
+  @is_unfinished = not bytes.ends_with("\n")
+  if @is_unfinished { bytes.push('\n') }
   end = bytes.size
   bytes.grow_by(rows.padding, 0)
   Block { bytes, lines: Lines { end } }
@@ -322,7 +342,7 @@ pub fn Input.load(self, take piece: Piece, edit block: Block) {
     :unread(span) => {
       body = @body else panic("only a file has pieces that are unread")
       block.lines = body.read_lines(span, edit block.bytes) catch e {
-        fail if e.reason is :changed { changed(@name) } else { unreadable(e) }
+        fail changed_or_unreadable(@name, e)
       }
     }
   }

@@ -101,7 +101,7 @@ fn check(points: cli.FileOrDash, options: Check) {
 
   refuse_shared_output(options)
 
-  curve = input.read_curve(options.strength.path(), options.strength.text())
+  strengths = input.read_strengths(options.strength.path(), options.strength.text())
 
   // To be numbered, the points of the margins are read ahead.
   piece_bytes = if options.margins is none {
@@ -112,7 +112,7 @@ fn check(points: cli.FileOrDash, options: Check) {
 
   var source = input.open(points.path(), points.text(), piece_bytes)
   settings = scan.Settings {
-    strengths: strength.Lookup(curve),
+    strengths: strength.Lookup(strengths.curve),
     load: options.load,
     along: options.along,
     wants_picture: options.map is not none,
@@ -132,7 +132,7 @@ fn check(points: cli.FileOrDash, options: Check) {
     io.save_or_print(file.path(), add => add(image))
   }
 
-  printed = report.text(part, curve, options.load, results, maps.text(part.view))
+  printed = report.text(part, strengths, options.load, results, maps.text(part.view))
   io.with_stdout(add => add(printed))
 }
 

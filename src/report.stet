@@ -1,8 +1,8 @@
 // The report that's printed in the terminal.
 import unicode
 import ./digits
+import ./input { StrengthData }
 import ./scan { Part }
-import ./strength { Curve }
 import ./summary { Counts, Damage, Tally, Verdict }
 import ./yielding { Load, Theory }
 
@@ -92,9 +92,18 @@ fn points(count: Int) -> Text {
   "{count.with_commas()} {if count == 1 { "point" } else { "points" }}"
 }
 
-fn warnings(tally: Tally, curve: Curve) -> Text {
-  unknown = tally.count(:unknown)
+fn warnings(part: Part, strengths: StrengthData) -> Text {
   var text = ""
+  if part.is_unfinished {
+    text.add("The points don't end with a line break, so they may be cut off.\n")
+  }
+
+  if strengths.is_unfinished {
+    text.add("The strength data doesn't end with a line break, so it may be cut off.\n")
+  }
+
+  (tally, curve) = (part.tally, strengths.curve)
+  unknown = tally.count(:unknown)
   if unknown > 0 {
     text.add(
       "Hotter than the strength data, which ends at {curve.hottest().temperature}: {points(unknown)}.\n"
@@ -130,12 +139,12 @@ pub fn heading(part: Part, load: Load) -> Text {
   "{points(part.tally.points)} at load {load}, where 1 is the stresses as given"
 }
 
-pub fn text(part: Part, curve: Curve, load: Load, results: [Result], map: Str) -> Text {
+pub fn text(part: Part, strengths: StrengthData, load: Load, results: [Result], map: Str) -> Text {
   sections: List<Text> = [
     "{heading(part, load)}\n",
     theory_table(results, load),
     damage_table(part, results),
-    warnings(part.tally, curve),
+    warnings(part, strengths),
     disagreement(part.tally),
     map,
   ]

@@ -21,7 +21,7 @@ import ./yielding { Finding, Findings, Load, Point, Points, Theory, finding_of }
 pub data Settings { strengths: Lookup, load: Load, along: Axis?, wants_picture: Bool }
 
 // It only has a plane of stresses if a picture is wanted.
-pub data Part { tally: Tally, has_positions: Bool, view: View, plane: Plane? }
+pub data Part { tally: Tally, is_unfinished: Bool, has_positions: Bool, view: View, plane: Plane? }
 
 // It stops after `limit` pieces.
 type Jobs { pieces: Pieces, wants_margins: Bool, limit: Size?, count: Size = 0 }
@@ -58,6 +58,7 @@ type Total {
   out: Writer?,
   tally: Tally,
   unplaced: Unplaced = Unplaced {},
+  is_unfinished: Bool = false,
   read: ProofOnly<Read> = proof_only(Read {}),
 }
 
@@ -137,7 +138,7 @@ fn run_jobs(edit source: Input, settings: Settings, limit: Size?, take out: Writ
   }
 
   if total.piece_count != dealt.count { panic("every piece that's handed out is added") }
-  total
+  Total { ..total, is_unfinished: source.is_unfinished(dealt.pieces) }
 }
 
 // Takes a first look at a large file. A bad line is left for the scan to report.
@@ -191,7 +192,7 @@ fn scan(edit source: Input, settings: Settings, edit out: Writer?) -> Part {
       maps.in_file_order(total.unplaced.shades, total.unplaced.bands)
     }
 
-    Part { tally: total.tally, has_positions, view, plane }
+    Part { tally: total.tally, is_unfinished: total.is_unfinished, has_positions, view, plane }
   }
 }
 
