@@ -534,3 +534,69 @@ test "wherever the strength data is cut off, it's refused or warned of" with sce
     check_files("{header}1,0,0,0,0,0,20\n", cut)
   }))
 }
+
+const melting = "temperature,strength\n20,250\n1200,0\n1500,0\n"
+const safe_color = "#dde6e3"
+const failed_color = "#67001f"
+
+// The last panel of the picture in m.svg.
+fn saved_plot() -> Text {
+  image = read_file("m.svg") else panic("the picture wasn't saved")
+  image.cut_text("Why they disagree").1 else panic("it has a plot of stresses")
+}
+
+// Returns the color of each cell that's filled, by its column and its row.
+fn plotted_cells(plot: Str) -> Map<(Int, Int), Text> {
+  var cells = Map<(Int, Int), Text>()
+  for line in plot.lines().filter(each_line => each_line.contains("z' fill=")) {
+    [.., path, _, color, _] = line.split('\'').list() else panic("it's a path")
+    for run in path.trim_suffix("z").split('z') {
+      [x, y, width, ..] = run.split_in(ascii_set("M hv")).filter_map(part => part.to_int())
+        else panic("it's a run of cells")
+      for column in x..x + width { cells[(column, y)] = color }
+    }
+  }
+
+  cells
+}
+
+test "the plot of stresses shows points with no strength, and counts the unknown" with scenarios {
+  expected = """
+    4 points at load 1, where 1 is the stresses as given
+
+    Theory                  First damage at load  Least margin  Safe  Failed  Unknown
+    pull (Rankine)                             0         -100%     1       2        1
+    shear (Tresca)                             0         -100%     1       2        1
+    distortion (von Mises)                     0         -100%     1       2        1
+
+    Yields first  Point  Greatest  Least  Temperature  Strength
+    pull              2       100      0         1300         0
+    shear             2       100      0         1300         0
+    distortion        2       100      0         1300         0
+
+    Hotter than the strength data, which ends at 1500: 1 point.
+    These are unknown, and could yield before the loads above.
+
+    The theories disagree about 0 points.
+    ..  all say safe      1
+    ??  unknown: too hot  1
+    ##  all say failed    2
+
+    Map of the points in the file's order, 2 to a row:
+    ..##
+    ##??
+
+    """
+
+  lines = "100,0,0,0,0,0,20\n100,0,0,0,0,0,1300\n0,0,0,50,0,0,1300\n100,0,0,0,0,0,1600\n"
+  with_tool(() => {
+    expect check_files(header + lines, melting, "--map m.svg") == CommandResult { stdout: expected }
+
+    // These are (0.4, 0), (2, 0) and (2, -2), with 15 cells to a unit.
+    plot = saved_plot()
+    cells = plotted_cells(plot)
+    expect cells.size == 3 and cells.get((36, 30)) == safe_color
+    expect cells.get((59, 30)) == failed_color and cells.get((59, 59)) == failed_color
+    expect plot.contains(">all say failed<") and plot.contains(">left out as too hot: 1 point<")
+  })
+}
