@@ -600,3 +600,72 @@ test "the plot of stresses shows points with no strength, and counts the unknown
     expect plot.contains(">all say failed<") and plot.contains(">left out as too hot: 1 point<")
   })
 }
+
+// The cell, of 60 from -2 to 2, where the ticket puts a stress and a strength that were printed.
+fn plain_place(stress: F64, strength: F64, load: F64) -> Int {
+  share = if stress == 0.0 {
+    0.0
+  } else if strength == 0.0 {
+    2.0.copysign(stress)
+  } else {
+    load * stress / strength
+  }
+
+  (30.0 + 15.0 * share).floor().to_int_clamped(0, 59)
+}
+
+// With a strength of 150, a point is in the middle of a cell. With none, it may have any stress,
+// and a principal one that's 0 but for rounding.
+fn any_point(edit rng: random.Rng) -> Text {
+  if rng.chance(0.6) {
+    spread = [1, 15, 40][rng.below(3)]
+    normal = List.filled_by(3, _ => "{10 * (rng.below(2 * spread) - spread) + 5}").join(",")
+    return "{normal},0,0,0,{[20, 20, 1600][rng.below(3)]}\n"
+  }
+
+  size = [0.0, 0.7, -0.7, 1e-310, -1e-310, 1e308, -1e308][rng.below(7)]
+  shape = [[1, 0, 0, 0, 0, 0], [1, 1, 1, 0, 0, 0], [0, 0, 0, 1, 0, 0], [1, 1, 1, 1, 1, 1]]
+  "{shape[rng.below(4)].map(x => "{F64(x) * size}").join(",")},1300\n"
+}
+
+test "every failed point is on the plot, never behind a safe one" (seed: u32) with scenarios {
+  var rng = random.new(seed)
+  points = header + List.filled_by(1 + rng.below(200), _ => any_point(edit rng)).join("")
+  (zero, load) = (["0", "-0"][rng.below(2)], [1.0, 3.0][rng.below(2)])
+  with_tool(() => {
+    strengths = "temperature,strength\n20,150\n1200,{zero}\n1500,{zero}\n"
+    expect check_files(points, strengths, "--load {load} --margins out --map m.svg").exit_code == 0
+    saved = read_file("out") else panic("the margins weren't saved")
+
+    var is_safe = Map<(Int, Int), Bool>()
+    for line in saved.lines()[1..].filter(each_line => not each_line.ends_with("unknown")) {
+      [greatest, least, strength] = line.split(',').list()[2..5].map(cell => {
+        cell.replace("Infinity", "1e308").to_float() else panic("it's a number")
+      }) else panic("they're three")
+
+      cell = (plain_place(greatest, strength, load), plain_place(-least, strength, load))
+      is_safe[cell] = (is_safe.get(cell) else true) and not line.contains("failed")
+    }
+
+    plot = saved_plot()
+    expect Map.of_pairs(plotted_cells(plot).map((cell, color) => (cell, color == safe_color)))
+      == is_safe
+
+    unknown = points.count(",1600\n")
+    expect plot.count("left out") == Int(unknown > 0)
+    expect plot.contains(">left out as too hot: {unknown.with_noun("point", "points")}<")
+      == (unknown > 0)
+  })
+}
+
+test "so it is on the finer plot that a large part gets" with scenarios {
+  lines = "0,0,0,0,0,0,20\n".repeat(3000) + "1,0,0,0,0,0,1600\n".repeat(2029)
+  with_tool(() => {
+    melted = "0,0,0,0,0,0,1300\n-1,0,0,0,0,0,1300\n1,1,1,0,0,0,1300\n"
+    expect check_files(header + melted + lines, melting, "--map m.svg").exit_code == 0
+    plot = saved_plot()
+    expect plotted_cells(plot)
+      == Map.of([(90, 90), (90, 179), (179, 0)], cell => (cell, Text(failed_color)))
+    expect plot.contains(">left out as too hot: 2,029 points<")
+  })
+}

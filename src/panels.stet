@@ -332,6 +332,11 @@ pub fn Plane.add(edit self, findings: Findings, verdicts: Shades, load: Load) {
     cell < @shades.size and @shades[cell] >= verdicts[k]
   }
 
+  // Only an unknown point is left out, so every failed one is in a cell that's shown.
+  claim every k in 0..batch_size {
+    (plane_cell(findings, k, load) < plane_side * plane_side) == findings.is_known(k)
+  }
+
   var cells: Cells = [0; batch_size]
   locate_stresses(findings, load, edit cells)
   grid.raise_shades(edit @shades, cells, verdicts)
@@ -345,6 +350,16 @@ pub fn Plane.merge(edit self, other: Plane) {
 
 // Shows the points among the theories' limits.
 fn stress_plane(plane: Plane, point_count: Size) -> Panel {
+  // Each of the plane's cells is drawn, and never behind a lower shade.
+  spec size = result.cells.width
+  claim every y in 0..plane_side {
+    every x in 0..plane_side {
+      place = Merging { from: plane_side, to: size, width: size, height: size }.place(x, y)
+      place < result.cells.shades.size
+        and result.cells.shades[place] >= plane.shades[y * plane_side + x]
+    }
+  }
+
   side = if point_count < 5000 { 60 } else { plane_side }
   Panel {
     title: "Why they disagree",
