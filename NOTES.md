@@ -14,8 +14,6 @@
   in the last digit. So under shear, a pull of 200 and 80 is named before an earlier one of just 200.
   Naming the earliest within a trillionth would be steadier, but that point might not fail at the load
   that's reported. Rounding likewise picks the color where the theories are exactly 10%, 20% or 50% apart.
-- **Should the plot of stresses show a point with no strength left?** It has no place there, so it's
-  left out, and the plot can look all safe though that point has failed. It could go at the edge.
 - **Where should the report go if an output is standard output too?** It follows that output, so
   `--margins /dev/stdout > file` isn't clean CSV. With `--margins file > file`, the report is lost. It
   could go to standard error in both cases.
@@ -32,6 +30,7 @@
 6. A map never hides a failed or unknown point behind a safe one.
 7. A line that can't be read stops the run. It's never skipped or guessed at.
 8. An input that stops partway through a line is either refused or warned of.
+9. Every failed point is on the plot of stresses, never behind a safe one.
 
 ## Other rules
 - A stress within a trillionth of the strength counts as reaching it, so rounding doesn't split a tie.
@@ -56,7 +55,9 @@
 - Where points share a cell of the verdict map, a disagreement hides a failure, which hides an unknown
   point. A map of margins shows the worst failure, or else an unknown point, or else the least margin.
 - A margin that's exactly at the edge of two colors gets the worse one.
-- The plot of stresses leaves out points whose strength is unknown or 0.
+- The plot of stresses draws a point whose strength is 0 as failed. On each axis it's at the upper edge
+  if that stress is positive, at the lower edge if it's negative, and at 0 if it's printed as 0.
+- That plot leaves out unknown points, and if there are any, its legend says how many.
 - An output that leads to one of the input files, or to the other output, is refused, and no file
   that was there changes. The file that standard input is redirected from counts as an input.
 - A file of points may be read more than once, so the run stops if its size or its modification time

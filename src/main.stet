@@ -58,7 +58,7 @@ fn refuse_shared_output(options: Check) {
 
 fn draw_maps(part: Part, results: [report.Result], load: Load) -> Text {
   plane = part.plane else panic("the scan was asked for a picture")
-  rows = panels.all(part.view, plane, results, part.tally.points)
+  rows = panels.all(part.view, plane, results, part.tally)
   picture.svg(report.heading(part, load), "The maps show {part.view.caption}.", rows)
 }
 

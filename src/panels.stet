@@ -3,7 +3,7 @@ import ./grid { Cells, Frame, Grid, Merging, band_shade }
 import ./maps { View }
 import ./report
 import ./stress { batch_size, larger, smaller }
-import ./summary { Shades, Verdict }
+import ./summary { Shades, Tally, Verdict }
 import ./yielding { Finding, Findings, Load, Theory }
 
 pub data Entry { color: Text, label: Text }
@@ -18,6 +18,7 @@ pub data Panel {
   cells: Grid,
   legend: List<Entry>,
   lines: List<Line> = [],
+  footnote: Text? = none,
 }
 
 const unknown_color = "#8c8c8c"
@@ -300,19 +301,26 @@ pub fn Plane.new() -> Plane {
   Plane { shades: List.filled(plane_side * plane_side + 1, 0) }
 }
 
+// Where a principal stress goes on its axis. With no strength, it's at the edge unless it's printed
+// as 0, which depends on the `other` one.
+inline fn on_axis(principal: F64, other: F64, strength: F64, load: Load) -> F64 {
+  printed = yielding.without_noise(principal, other)
+  if_no_strength = if printed == 0.0 { 0.0 } else { reach.copysign(principal) }
+  if strength == 0.0 { if_no_strength } else { principal / strength * load }
+}
+
 inline fn plane_cell(findings: Findings, lane: Size, load: Load) -> u32 {
   require lane < batch_size
 
-  // Just the points with a known strength that isn't 0 are in a cell that's shown.
-  claim (result < plane_side * plane_side)
-    == (findings.is_known(lane) and findings.strength[lane] != 0.0)
+  // Just the points with a known strength are in a cell that's shown.
+  claim (result < plane_side * plane_side) == findings.is_known(lane)
 
   shrinking = F64(plane_side) / F64(grid.fine)
+  (greatest, least) = (findings.solved.greatest[lane], findings.solved.least[lane])
   strength = findings.strength[lane]
-  column =
-    (plane_scale.column(findings.solved.greatest[lane] / strength * load) * shrinking).floor()
-  row = (plane_scale.row(findings.solved.least[lane] / strength * load) * shrinking).floor()
-  is_shown = findings.is_known(lane) & (strength != 0.0)
+  column = (plane_scale.column(on_axis(greatest, least, strength, load)) * shrinking).floor()
+  row = (plane_scale.row(on_axis(least, greatest, strength, load)) * shrinking).floor()
+  is_shown = findings.is_known(lane)
   grid.cell_index(
     if is_shown { row * F64(plane_side) + column } else { F64(plane_side * plane_side) }
   )
@@ -327,14 +335,13 @@ simd fn locate_stresses(findings: Findings, load: Load, edit cells: Cells) {
 // Plots each point by its stresses in place of its position.
 pub fn Plane.add(edit self, findings: Findings, verdicts: Shades, load: Load) {
   claim every i, shade in @shades { shade >= (old @shades)[i] }
-  claim every k in 0..batch_size {
-    cell = plane_cell(findings, k, load)
-    cell < @shades.size and @shades[cell] >= verdicts[k]
-  }
 
   // Only an unknown point is left out, so every failed one is in a cell that's shown.
   claim every k in 0..batch_size {
-    (plane_cell(findings, k, load) < plane_side * plane_side) == findings.is_known(k)
+    cell = plane_cell(findings, k, load)
+    cell < @shades.size
+      and @shades[cell] >= verdicts[k]
+      and (cell < plane_side * plane_side) == findings.is_known(k)
   }
 
   var cells: Cells = [0; batch_size]
@@ -349,7 +356,7 @@ pub fn Plane.merge(edit self, other: Plane) {
 }
 
 // Shows the points among the theories' limits.
-fn stress_plane(plane: Plane, point_count: Size) -> Panel {
+fn stress_plane(plane: Plane, point_count: Size, unknown: Size) -> Panel {
   // Each of the plane's cells is drawn, and never behind a lower shade.
   spec size = result.cells.width
   claim every y in 0..plane_side {
@@ -367,19 +374,15 @@ fn stress_plane(plane: Plane, point_count: Size) -> Panel {
     cells: Merging { from: plane_side, to: side, width: side, height: side }.shades(plane.shades),
     legend: verdict_legend(),
     lines: limits(),
+    footnote: if unknown > 0 { "left out as too hot: {report.points(unknown)}" } else { none },
   }
 }
 
 // Returns a row of panels with each theory's margins, and a row that compares the theories.
-pub fn all(
-  view: View,
-  plane: Plane,
-  results: [report.Result],
-  point_count: Size,
-) -> List<List<Panel>> {
+pub fn all(view: View, plane: Plane, results: [report.Result], tally: Tally) -> List<List<Panel>> {
   grids = view.layout.bands()
   [
     results.map(result => margins(result, grids[Int(result.theory)])),
-    [verdicts(view), gaps(grids[3]), stress_plane(plane, point_count)],
+    [verdicts(view), gaps(grids[3]), stress_plane(plane, tally.points, tally.count(:unknown))],
   ]
 }

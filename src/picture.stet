@@ -64,6 +64,11 @@ fn draw_panel(panel: Panel) -> (Html, Int) {
     notes.push(label(26, y, line.key.label))
   }
 
+  if panel.footnote is some(footnote) {
+    y += line_height
+    notes.push(label(26, y, footnote))
+  }
+
   drawn: Html = """
     {title(0, -28, 15, panel.title)}{label(0, -10, panel.caption)}
     <g transform='scale({scale})' shape-rendering='crispEdges'>{shapes}</g>

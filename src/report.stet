@@ -88,7 +88,7 @@ fn damage_table(part: Part, results: [Result]) -> Text {
   unicode.format_table(rows, [:left, :right, :right, :right, :right, :right, :left])
 }
 
-fn points(count: Int) -> Text {
+pub fn points(count: Int) -> Text {
   "{count.with_commas()} {if count == 1 { "point" } else { "points" }}"
 }
 
