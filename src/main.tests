@@ -669,3 +669,21 @@ test "so it is on the finer plot that a large part gets" with scenarios {
     expect plot.contains(">left out as too hot: 2,029 points<")
   })
 }
+
+test "margins on standard output are alone there" with scenarios {
+  expected = """
+    point,temperature,greatest,least,strength,pull_margin,shear_margin,distortion_margin,pull,shear,distortion
+    1,20,200,0,250,0.25,0.25,0.25,safe,safe,safe
+    2,120,125,-125,200,0.6,-0.2,-0.076239569,safe,failed,failed
+    3,650,10,0,,,,,unknown,unknown,unknown
+
+    """
+
+  points = "{header}200,0,0,0,0,0,20\n0,0,0,125,0,0,120\n10,0,0,0,0,0,650\n"
+  with_tool(() => {
+    printed = check_files(points, metal).stdout
+    expect printed.contains("Rankine")
+    expect check_files(points, metal, "--margins /dev/stdout")
+      == CommandResult { stdout: expected, stderr: printed }
+  })
+}

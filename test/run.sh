@@ -32,6 +32,11 @@ expect_exit 0 "$PROGRAM" check "$examples/textbook.csv" --strength "$examples/st
 cmp out expected
 cmp err /dev/null
 
+# The report isn't lost when the margins take the place of standard output's file.
+expect_exit 0 "$PROGRAM" check "$examples/textbook.csv" --strength "$examples/steel.csv" --margins out
+cmp out saved
+expect_text err 'The theories disagree about 3 points.'
+
 # Points that come from standard input are a file of the run too.
 cp "$examples/textbook.csv" points
 expect_exit 2 "$PROGRAM" check - --strength "$examples/steel.csv" --margins points < points
