@@ -14,9 +14,6 @@
   in the last digit. So under shear, a pull of 200 and 80 is named before an earlier one of just 200.
   Naming the earliest within a trillionth would be steadier, but that point might not fail at the load
   that's reported. Rounding likewise picks the color where the theories are exactly 10%, 20% or 50% apart.
-- **Where should the report go if an output is standard output too?** It follows that output, so
-  `--margins /dev/stdout > file` isn't clean CSV. With `--margins file > file`, the report is lost. It
-  could go to standard error in both cases.
 - **May a row's label start with `#`?** If the first column isn't needed, `# 12,…` is skipped as a
   comment, and `#12,…` is read as a point. Refusing both would leave no doubt.
 
@@ -31,6 +28,7 @@
 7. A line that can't be read stops the run. It's never skipped or guessed at.
 8. An input that stops partway through a line is either refused or warned of.
 9. Every failed point is on the plot of stresses, never behind a safe one.
+10. The report is never mixed into my margins or my picture, unless I send standard error there too.
 
 ## Other rules
 - A stress within a trillionth of the strength counts as reaching it, so rounding doesn't split a tie.
@@ -60,6 +58,10 @@
 - That plot leaves out unknown points, and if there are any, its legend says how many.
 - An output that leads to one of the input files, or to the other output, is refused, and no file
   that was there changes. The file that standard input is redirected from counts as an input.
+- A report that goes to standard error and can't be written there gives the exit code 3. It goes there
+  even if that's the other output, as with `--margins /dev/stdout --map /dev/stderr`.
+- A saved output replaces the file under its own name, so a hard link keeps the old contents, even if
+  it's standard output.
 - A file of points may be read more than once, so the run stops if its size or its modification time
   changes meanwhile. Moving another file into its place does no harm.
 - Nothing reaches `--margins` unless all of the input is good, even if it names a pipe. But a pipe

@@ -15,6 +15,9 @@ theory's margins, where they disagree, how far apart they are, and a plot of the
 why. `--margins` saves every point's margins. The exit code is 0 even if the metal fails, 2 for bad
 input, and 3 if an output can't be written.
 
+If an output leads to the same file or pipe as standard output, as in `--map /dev/stdout > plate.svg`,
+the report goes to standard error. A terminal, /dev/null or another such device doesn't count.
+
 ## The theories
 With principal stresses σ1 ≥ σ2 ≥ σ3, a point fails once this reaches its strength:
 
@@ -104,7 +107,8 @@ followed the final bounds.
   is the nearest float.
 - That a file which changes during a run is refused, and that no output replaces another of the run's
   files.
-- That an input which stops partway through a line is refused or warned of.
+- That an input which stops partway through a line is refused or warned of, and that the report
+  stays out of an output that goes to standard output.
 - That Stet's fold across cores gives a plain loop's result, which the proofs assume.
 - What joins the maps' stages: that every core's bounds and canvas are collected, that the second
   reading gives the lost points again, and that points without positions stay in order. Also that a

@@ -56,6 +56,27 @@ fn refuse_shared_output(options: Check) {
   if is_same_place(margins.path(), map.path()) { fail would_overwrite(map) }
 }
 
+// A device doesn't count, since a terminal or /dev/null is welcome to take the report too.
+fn leads_to_stdout(output: cli.File?) -> Bool {
+  file = output else return false
+
+  // If standard output can't be looked at, as with no /proc, these two names still print to it.
+  stdout = (io.stat("/dev/stdout") catch _ { none })
+    else return file.text() is "/dev/stdout" | "/dev/fd/1" and not Terminal.is_terminal(:output)
+
+  stdout.kind is not :char_device
+    and io.stat(file.path()) is some(saved)
+    and saved.is_same_file(stdout)
+}
+
+fn print_report(text: Str, is_stdout_taken: Bool) {
+  if not is_stdout_taken {
+    io.with_stdout(add => add(text))
+  } else if Stderr.write(text) is :failed(reason) {
+    fail io.Error { path: "standard error", reason }
+  }
+}
+
 fn draw_maps(part: Part, results: [report.Result], load: Load) -> Text {
   plane = part.plane else panic("the scan was asked for a picture")
   rows = panels.all(part.view, plane, results, part.tally)
@@ -118,6 +139,8 @@ fn check(points: cli.FileOrDash, options: Check) {
     wants_picture: options.map is not none,
   }
 
+  // Saving puts a new file in the old one's place, so this has to be asked first.
+  is_stdout_taken = leads_to_stdout(options.margins) or leads_to_stdout(options.map)
   part = if options.margins is some(file) {
     read_and_save_margins(edit source, settings, file.path())
   } else {
@@ -133,7 +156,7 @@ fn check(points: cli.FileOrDash, options: Check) {
   }
 
   printed = report.text(part, strengths, options.load, results, maps.text(part.view))
-  io.with_stdout(add => add(printed))
+  print_report(printed, is_stdout_taken)
 }
 
 fn print_sample(count: Size) {

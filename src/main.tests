@@ -209,8 +209,8 @@ test "margins are numbered across pieces, whether they're saved or printed" with
     printed = run_command("check {from} --strength steel --margins out", input: text).stdout
     saved = read_file("out") else panic("the margins weren't saved")
     expect saved.cut('\n').1 == rows
-    expect run_command("check {from} --strength steel --margins /dev/stdout", input: text).stdout
-      == saved + printed
+    expect run_command("check {from} --strength steel --margins /dev/stdout", input: text)
+      == CommandResult { stdout: saved, stderr: printed }
   })
 }
 
@@ -321,7 +321,7 @@ test "a load has the same effect on every output as multiplying the stresses" wi
     [(loaded, loaded_image), (doubled, doubled_image)] = [1, 2].map(factor => {
       lines = stresses.map(stress => "{stress.map(x => "{factor * x}").join(",")},0,0,0,20\n")
       printed = check_points(lines.join(""), "--load {2 / factor} --margins /dev/stdout --map out")
-      (printed.stdout, read_file("out") else panic("the picture wasn't saved"))
+      (printed.stdout + printed.stderr, read_file("out") else panic("the picture wasn't saved"))
     }) else panic("there are two runs")
 
     // The heading and the loads of first damage differ, and so do the stresses that are shown.
@@ -685,5 +685,17 @@ test "margins on standard output are alone there" with scenarios {
     expect printed.contains("Rankine")
     expect check_files(points, metal, "--margins /dev/stdout")
       == CommandResult { stdout: expected, stderr: printed }
+  })
+}
+
+test "with no /proc, standard output's names count, unless it's a terminal" with scenarios {
+  (option, name) = (each("--margins", "--map"), each("/dev/stdout", "/dev/fd/1"))
+  command = "check textbook --strength steel {option}"
+  with_tool(() => {
+    printed = run_command("{command} out").stdout
+    saved = read_file("out") else panic("the output wasn't saved")
+    expect run_command("{command} {name}") == CommandResult { stdout: saved, stderr: printed }
+    expect run_command("{command} {name}", has_terminal: true)
+      == CommandResult { stdout: saved + printed }
   })
 }

@@ -27,15 +27,15 @@ ln -s saved to_file
 ln -s /dev/stdout to_output
 expect_exit 0 "$PROGRAM" check "$examples/textbook.csv" --strength "$examples/steel.csv" --margins to_file
 test -L to_file
-cat saved out > expected
+cp out report
 expect_exit 0 "$PROGRAM" check "$examples/textbook.csv" --strength "$examples/steel.csv" --margins to_output
-cmp out expected
-cmp err /dev/null
+cmp out saved
+cmp err report
 
 # The report isn't lost when the margins take the place of standard output's file.
 expect_exit 0 "$PROGRAM" check "$examples/textbook.csv" --strength "$examples/steel.csv" --margins out
 cmp out saved
-expect_text err 'The theories disagree about 3 points.'
+cmp err report
 
 # Points that come from standard input are a file of the run too.
 cp "$examples/textbook.csv" points

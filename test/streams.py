@@ -50,8 +50,10 @@ for (kind, other), has_both in itertools.product(itertools.permutations(SAVED), 
 
     expect(f"cat pipe & {check} pipe > pipe", output, REPORT, **rest)
 
-    # Saving replaces the file under its own name, and not under a hard link's.
-    expect(f": > f; ln f hard; {check} hard > f", stderr=REPORT, f=b"", hard=output, **rest)
+    # Saving replaces the file under its own name and not under a hard link's, and says so.
+    linked = f": > f; ln f hard; {check} hard"
+    _, notice, _ = run(linked)
+    expect(f"{linked} > f", stderr=notice + REPORT, f=b"", hard=output, **rest)
 
     # Some programs give their children a socket in place of a pipe.
     ours, theirs = socket.socketpair()
