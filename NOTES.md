@@ -1,22 +1,5 @@
 # Notes
 
-## Open questions about the spec
-- **Does the pull theory count a push?** The spec compares both the greatest and the least stress
-  with the strength, so it does: this is Rankine's theory, with one strength for both directions.
-- **Where are the points?** The spec asks for maps, but gives a point no position. So positions are
-  optional columns, and points without them are laid out in rows, in the file's order.
-- **What about a point that's colder than the strength data?** The spec only makes hotter points
-  unknown. A colder one gets the coldest row's strength, which errs on the safe side, and the report
-  says how many did.
-- **May the strength rise with temperature?** The spec says that it falls, so a table that rises is
-  refused. One that stays level is accepted.
-- **Which point is named if two only differ by rounding?** The one whose computed load is lower, even
-  in the last digit. So under shear, a pull of 200 and 80 is named before an earlier one of just 200.
-  Naming the earliest within a trillionth would be steadier, but that point might not fail at the load
-  that's reported. Rounding likewise picks the color where the theories are exactly 10%, 20% or 50% apart.
-- **May a row's label start with `#`?** If the first column isn't needed, `# 12,…` is skipped as a
-  comment, and `#12,…` is read as a point. Refusing both would leave no doubt.
-
 ## Rules that must always hold
 1. Turning the coordinate axes doesn't change my margins, beyond rounding.
 2. The SIMD solver gives the answers that a plain solver gives, beyond rounding.
@@ -31,14 +14,20 @@
 10. The report is never mixed into my margins or my picture, unless I send standard error there too.
 
 ## Other rules
+- The pull theory counts a push, with one strength for both directions.
+- Positions are optional. Points without them are laid out in rows, in the file's order.
+- A point that's colder than the strength data gets the coldest row's strength, and the report says how
+  many did.
+- A table whose strength rises with temperature is refused. One that stays level is accepted.
+- A line that starts with `#` and a space is a comment, even `# 12,…`. But `#12,…` is a point.
 - A stress within a trillionth of the strength counts as reaching it, so rounding doesn't split a tie.
 - A strength may be 0, and a point that has it fails at any load, even with no stress.
 - The load of first damage is printed rounded up to six digits, so passing it to `--load` shows damage.
   A load that's lower by less than its last digit may do damage too.
 - First damage only covers points with a known strength, and the report warns if there are others.
   It reads `never` if no load is enough, and `unknown` if every point is too hot.
-- Points are numbered from 1, in the file's order. If two have the same computed load of first damage,
-  the earlier is named.
+- Points are numbered from 1, in the file's order. The one that's named has the lowest computed load,
+  so rounding may settle a tie. If two have the same computed load, the earlier is named.
 - In `--margins`, results have nine digits, and a margin has at most nine after the point. An unknown
   point's strength and margins are empty, and a point that never yields has the margin `Infinity`.
 - A principal stress that's under 1e-14 of the other is printed as 0.
@@ -52,7 +41,8 @@
   cold points.
 - Where points share a cell of the verdict map, a disagreement hides a failure, which hides an unknown
   point. A map of margins shows the worst failure, or else an unknown point, or else the least margin.
-- A margin that's exactly at the edge of two colors gets the worse one.
+- A margin that's exactly at the edge of two colors gets the worse one. Rounding picks the color where
+  the theories are exactly 10%, 20% or 50% apart.
 - The plot of stresses draws a point whose strength is 0 as failed. On each axis it's at the upper edge
   if that stress is positive, at the lower edge if it's negative, and at 0 if it's printed as 0.
 - That plot leaves out unknown points, and if there are any, its legend says how many.
