@@ -86,7 +86,7 @@ The proofs are about runs that finish, and the longer ones are in src/proofs/.
 - A cell shows the worst of the points that were painted in it, on the maps of margins too, and
   merging cells keeps the worst of them.
 - Each point that's added to the plot of stresses gets a cell that's shown, unless it's unknown. That
-  cell shows the point's verdict or a worse one, after the cores' plots and the cells are merged too.
+  cell shows the verdict that it was added with, or a worse one, and merging plots or cells keeps it.
 
 **Proved of `--margins`:** the vector code spells a number with its own nine digits, or leaves it to
 the plain printer. A result's digits are off by at most 0.50001 of the last one, and an input's give
@@ -113,7 +113,8 @@ followed the final bounds.
 - What joins the maps' stages: that every core's bounds and canvas are collected, that the second
   reading gives the lost points again, and that points without positions stay in order. Also that a
   map shows nothing where there's no point, that a point's cell is in the right place, and the gap's bands.
-  That every point is added to the plot of stresses, where it goes there, and the count of those left out.
+- That every point is added to the plot of stresses with its own verdict, where it goes there, and the
+  count of those that are left out.
 - The rest of what's printed or drawn. That includes rounding the load of first damage, working out
   and rounding the margins, putting them in rows, and the second reading that margins to a pipe need.
 
