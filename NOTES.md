@@ -1,7 +1,8 @@
 # Notes
 
 ## Rules that must always hold
-1. Turning the coordinate axes doesn't change my margins, beyond rounding.
+1. Turning the coordinate axes doesn't change my margins, beyond rounding. With a fixed stress, both
+   stresses are turned together.
 2. The SIMD solver gives the answers that a plain solver gives, beyond rounding.
 3. A point that's hotter than my strength data is unknown, never safe or failed. No other point is
    unknown.
@@ -12,6 +13,9 @@
 8. An input that stops partway through a line is either refused or warned of.
 9. Every failed point is on the plot of stresses, never behind a safe one.
 10. The report is never mixed into my margins or my picture, unless I send standard error there too.
+11. A point is safe just when its whole stress stays below its strength all the way from no load to
+    my load, beyond rounding.
+12. A fixed stress of all zeros changes none of my numbers, beyond rounding.
 
 ## Other rules
 - The pull theory counts a push, with one strength for both directions.
@@ -21,9 +25,12 @@
 - A table whose strength rises with temperature is refused. One that stays level is accepted.
 - A line that starts with `#` and a space is a comment, even `# 12,…`. But `#12,…` is a point.
 - A stress within a trillionth of the strength counts as reaching it, so rounding doesn't split a tie.
-- A strength may be 0, and a point that has it fails at any load, even with no stress.
+  With a fixed stress, that goes for the whole stress, and for the fixed one alone.
+- A strength may be 0, and a point that has it fails at any load, even with no stress. With
+  `--fixed`, it counts as failed before any load.
 - The load of first damage is printed rounded up to six digits, so passing it to `--load` shows damage.
-  A load that's lower by less than its last digit may do damage too.
+  A load that's lower by less than its last digit may do damage too. It may be 0, which `--load`
+  refuses, and then any load shows damage.
 - First damage only covers points with a known strength, and the report warns if there are others.
   It reads `never` if no load is enough, and `unknown` if every point is too hot.
 - Points are numbered from 1, in the file's order. The one that's named has the lowest computed load,
@@ -31,21 +38,27 @@
 - In `--margins`, results have nine digits, and a margin has at most nine after the point. An unknown
   point's strength and margins are empty, and a point that never yields has the margin `Infinity`.
 - A principal stress that's under 1e-14 of the other is printed as 0.
-- A stress whose result is too large for a 64-bit float counts as infinite, and fails.
+- A stress whose result is too large for a 64-bit float counts as infinite, and fails at load 0.
+  That goes for the fixed stress and the ordinary one, each by itself.
 - Column names ignore case, and `syx`, `szy` and `sxz` are accepted too. A missing `x`, `y` or `z` is 0.
+- A fixed stress's columns follow the same rules, and its name ignores case too. The headings and the
+  refusals spell that name as it was given. The columns of any other fixed stress are ignored.
 - A cell may be in double quotes, but can't hold a comma or a line break.
 - A file with no points or no strengths is refused, and so is a cell that's needed and isn't a finite
   number.
 - An input is warned of as cut off whenever its last byte isn't a line feed, even if its last line is
   blank or a comment. The points' warning comes first, then the strength data's, then those of hot and
-  cold points.
+  cold points. With `--fixed`, the count of points that failed before any load comes last, if any did.
 - Where points share a cell of the verdict map, a disagreement hides a failure, which hides an unknown
   point. A map of margins shows the worst failure, or else an unknown point, or else the least margin.
 - A margin that's exactly at the edge of two colors gets the worse one. Rounding picks the color where
   the theories are exactly 10%, 20% or 50% apart.
 - The plot of stresses draws a point whose strength is 0 as failed. On each axis it's at the upper edge
   if that stress is positive, at the lower edge if it's negative, and at 0 if it's printed as 0.
-- That plot leaves out unknown points, and if there are any, its legend says how many.
+- That plot leaves out unknown points, and if there are any, its legend says how many. Below that, it
+  repeats any warning of points that failed before any load.
+- With `--fixed`, that plot puts a point at its whole stress at the chosen load, and colors it by its
+  verdict. So a failed point may be inside the limits.
 - An output that leads to one of the input files, or to the other output, is refused, and no file
   that was there changes. The file that standard input is redirected from counts as an input.
 - A report that goes to standard error and can't be written there gives the exit code 3. It goes there
