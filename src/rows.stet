@@ -2,6 +2,7 @@
 part scanner, proofs/lines, proofs/cells
 
 import masks
+import unicode
 import ./lanes
 import ./numbers { Cursors, Style, window_bytes }
 import ./strength { Curve, Reading }
@@ -10,17 +11,45 @@ import ./yielding { Count, Point, Points }
 
 pub data BadLine { number: Int, reason: Text }
 
-type Column = x | y | z | sxx | syy | szz | sxy | syz | szx | temperature | strength
+type Column =
+  | x
+  | y
+  | z
+  | sxx
+  | syy
+  | szz
+  | sxy
+  | syz
+  | szx
+  | fixed_sxx
+  | fixed_syy
+  | fixed_szz
+  | fixed_sxy
+  | fixed_syz
+  | fixed_szx
+  | temperature
+  | strength
 
 // A line's numbers, indexed by Column. A column that the file doesn't have stays at 0.
-type Values = [F64; 11]
+type Values = [F64; 17]
 
 const position_columns: List<Column> = [:x, :y, :z]
 const point_columns: List<Column> = [:sxx, :syy, :szz, :sxy, :syz, :szx, :temperature]
+
+const fixed_columns: List<Column> = [
+  :fixed_sxx,
+  :fixed_syy,
+  :fixed_szz,
+  :fixed_sxy,
+  :fixed_syz,
+  :fixed_szx,
+]
+
 const curve_columns: List<Column> = [:temperature, :strength]
 
-// What each cell of a line holds. A none is a cell that isn't needed.
-pub type Header { columns: List<Column?> } where columns.size >= 2
+// What each cell of a line holds. A none is a cell that isn't needed. `fixed_name` names the fixed
+// stress, as the user wrote it, if one was asked for.
+pub type Header { columns: List<Column?>, pub readonly fixed_name: Text? } where columns.size >= 2
   claim every j in 0..@columns.size {
     every i in 0..j { @columns[i] is none or @columns[i] != @columns[j] }
   }
@@ -47,6 +76,12 @@ spec fn value_of(point: Point, column: Column) -> F64? {
     :sxy => point.stress.xy
     :syz => point.stress.yz
     :szx => point.stress.zx
+    :fixed_sxx => point.fixed.xx
+    :fixed_syy => point.fixed.yy
+    :fixed_szz => point.fixed.zz
+    :fixed_sxy => point.fixed.xy
+    :fixed_syz => point.fixed.yz
+    :fixed_szx => point.fixed.zx
     :temperature => point.temperature
     :strength => none
   }
@@ -107,17 +142,40 @@ fn has_open_quote(cell: [u8]) -> Bool {
   cell.trim().starts_with("\"") and cell.count(byte => byte == '"') % 2 == 1
 }
 
-fn column_named(cell: [u8]) -> Column? {
+fn column_spelled(prefix: Str, name: Str) -> Column? {
+  usual: Str = match name {
+    "syx" => "sxy"
+    "szy" => "syz"
+    "sxz" => "szx"
+    else => name
+  }
+
+  Column.from_name("{prefix}{usual}")
+}
+
+fn column_named(cell: [u8], fixed_name: Str?) -> Column? {
   name = unquoted(cell).utf8_lossy().lower_ascii()
-  match name {
-    "syx" => :sxy
-    "szy" => :syz
-    "sxz" => :szx
-    else => Column.from_name(name)
+  (owner, some(component)) = name.cut_last('_') else return column_spelled("", name)
+  if unicode.equals_no_case(owner, try fixed_name) {
+    column_spelled("fixed_", component)
+  } else {
+    none
   }
 }
 
-fn read_header(line: [u8], number: Int, required: [Column], optional: [Column]) -> Header {
+// What the user calls this column.
+fn Column.title(self, fixed_name: Str?) -> Text {
+  (some(owner), some(component)) = (fixed_name, @name.strip_prefix("fixed_")) else return @name
+  "{owner}_{component}"
+}
+
+fn read_header(
+  line: [u8],
+  number: Int,
+  required: [Column],
+  optional: [Column],
+  fixed_name: Str?,
+) -> Header {
   claim if succeeds {
     every column in required { result.columns.has(column) }
   }
@@ -129,9 +187,10 @@ fn read_header(line: [u8], number: Int, required: [Column], optional: [Column]) 
       fail BadLine { number, reason: "a quoted cell can't hold a comma or a line break" }
     }
 
-    if column_named(cell) is some(column) and (required.has(column) or optional.has(column)) {
+    if column_named(cell, fixed_name) is some(column)
+        and (required.has(column) or optional.has(column)) {
       if columns.has(column) {
-        fail BadLine { number, reason: "two columns hold {column.name}" }
+        fail BadLine { number, reason: "two columns hold {column.title(fixed_name)}" }
       }
 
       columns.push(column)
@@ -140,23 +199,31 @@ fn read_header(line: [u8], number: Int, required: [Column], optional: [Column]) 
     }
   }
 
-  missing = required.filter(column => not columns.has(column)).map(column => column.name)
+  missing =
+    required.filter(column => not columns.has(column)).map(column => column.title(fixed_name))
   if not missing.is_empty() {
     fail BadLine { number, reason: "the header has no column for {missing.join(", ")}" }
   }
 
-  Header { columns }
+  Header { columns, fixed_name }
 }
 
-pub fn Header.for_points(line: [u8], number: Int) -> Header {
+pub fn Header.for_points(line: [u8], number: Int, fixed_name: Str? = none) -> Header {
   claim if succeeds {
     every column in point_columns { result.columns.has(column) }
   }
 
-  read_header(line, number, point_columns, position_columns)
+  claim if succeeds and fixed_name is not none {
+    result.has_fixed() and every column in fixed_columns { result.columns.has(column) }
+  }
+
+  required = if fixed_name is none { point_columns } else { point_columns + fixed_columns }
+  read_header(line, number, required, position_columns, fixed_name)
 }
 
 pub fn Header.has_positions(self) -> Bool { position_columns.any(column => @columns.has(column)) }
+
+pub fn Header.has_fixed(self) -> Bool { @fixed_name is not none }
 
 fn Header.values(self, line: [u8], number: Int) -> Values {
   claim if succeeds {
@@ -173,19 +240,24 @@ fn Header.values(self, line: [u8], number: Int) -> Values {
     fail BadLine { number, reason: "it has {found}, and the header has {@columns.size}" }
   }
 
-  var values: Values = [0.0; 11]
+  var values: Values = [0.0; 17]
   for i, cell in cells {
     column = @columns[i] else continue
     values[Int(column)] = unquoted(cell).to_float()
-      else fail BadLine { number, reason: "{column.name} isn't a finite number" }
+      else fail BadLine { number, reason: "{column.title(@fixed_name)} isn't a finite number" }
   }
 
   values
 }
 
 fn point_from(values: Values) -> Point {
-  [x, y, z, xx, yy, zz, xy, yz, zx, temperature, _] = values
-  Point { position: [x, y, z], stress: Stress { xx, yy, zz, xy, yz, zx }, temperature }
+  [x, y, z, xx, yy, zz, xy, yz, zx, fxx, fyy, fzz, fxy, fyz, fzx, temperature, _] = values
+  Point {
+    position: [x, y, z],
+    stress: Stress { xx, yy, zz, xy, yz, zx },
+    fixed: Stress { xx: fxx, yy: fyy, zz: fzz, xy: fxy, yz: fyz, zx: fzx },
+    temperature,
+  }
 }
 
 // Reads a line below the header. Returns none if it's blank or a comment.
@@ -208,7 +280,7 @@ pub fn read_curve(text: [u8]) -> Curve? {
 
     number = i + 1
     known_header = header else {
-      header = read_header(line, number, curve_columns, [])
+      header = read_header(line, number, curve_columns, [], none)
       continue
     }
 

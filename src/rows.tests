@@ -22,10 +22,12 @@ fn Header.points(self, body: Str, first_number: Int) -> List<Point> {
   points
 }
 
-fn read(header: Str, body: Str) -> List<Point> { Header.for_points(header, 1).points(body, 2) }
+fn read(header: Str, body: Str, fixed_name: Str? = none) -> List<Point> {
+  Header.for_points(header, 1, fixed_name).points(body, 2)
+}
 
-fn complaint(header: Str, body: Str) -> Text {
-  _ = read(header, body) catch bad { return "{bad.number}: {bad.reason}" }
+fn complaint(header: Str, body: Str, fixed_name: Str? = none) -> Text {
+  _ = read(header, body, fixed_name) catch bad { return "{bad.number}: {bad.reason}" }
   "accepted"
 }
 
@@ -190,4 +192,52 @@ test "lines may be as long as a cursor can reach, or longer" {
     Header.for_points("note,{usual_header}", 1),
     "{filler},1,2,3,4,5,6,7\n# {filler}\n{filler},1,2,3,4,5,6,8\n{each("", "1,2")}",
   )
+}
+
+fn fixed_header(name: Str) -> Text {
+  ["sxx", "syy", "szz", "sxy", "syz", "szx"].map(component => "{name}_{component}").join(",")
+}
+
+test "a fixed stress's columns come in any order and case, and another's are ignored" {
+  header = `WELD_SXZ,weld_szy,"Weld_syx", weld_szz ,weld_syy,weld_sxx,peen_sxx,fixed_sxx,weld_x`
+  points = read("{header},{usual_header}", "6,5,4,3,2,1,n/a,n/a,n/a,0,0,0,0,0,0,7", "wELD")
+  expect points
+    == [Point { position: [0.0; 3], stress: stress.no_stress, fixed: one_to_six, temperature: 7.0 }]
+}
+
+test "a fixed stress may have any name" {
+  (given, written_as) =
+    each(("bolt_2", "BOLT_2"), ("fixed", "fixed"), ("Étuve", "étuve"), ("sxx", "sxx"))
+  points = read("{usual_header},{fixed_header(written_as)}", "0,0,0,0,0,0,7,1,2,3,4,5,6", given)
+  expect points[0].fixed == one_to_six
+}
+
+test "unless it's asked for, a fixed stress is ignored" {
+  header = "{usual_header},{fixed_header(each("weld", "fixed", ""))}"
+  expect read(header, "1,2,3,4,5,6,7,n/a,2,3,4,5,6")
+    == [Point { position: [0.0; 3], stress: one_to_six, temperature: 7.0 }]
+}
+
+test "a fixed stress's columns are refused under the name that was given" {
+  header = "{usual_header},{fixed_header("weld")}"
+  expect complaint(header.replace("weld_syy", "a").replace("weld_szx", "b"), "", "Weld")
+    == "1: the header has no column for Weld_syy, Weld_szx"
+  expect complaint("{header},weld_syx", "", "weld") == "1: two columns hold weld_sxy"
+  expect complaint(header, "1,2,3,4,5,6,7,1,2,{each("", "nan", "1e999")},4,5,6", "weld")
+    == "2: weld_szz isn't a finite number"
+}
+
+test "the quick reader gives the slow one's fixed stresses too" (seed: u32) {
+  var rng = random.new(seed), text = ""
+  places = List.filled_by(13, _ => rng.below(11))
+  for _ in 0..rng.below(2 * batch_size) {
+    line = places.map(each_places => written.number(each_places, edit rng)).join(",") + "\n"
+    text.add(match rng.below(400) {
+      0 => written.spoiled(line, edit rng)
+      1..=3 => "# {line}"
+      else => line
+    })
+  }
+
+  expect_plain_reading(Header.for_points("{fixed_header("weld")},{usual_header}", 1, "weld"), text)
 }

@@ -321,6 +321,12 @@ fn row_for(points: Points, column: Column) -> edit Row {
     :sxy => points.stresses.xy
     :syz => points.stresses.yz
     :szx => points.stresses.zx
+    :fixed_sxx => points.fixed.xx
+    :fixed_syy => points.fixed.yy
+    :fixed_szz => points.fixed.zz
+    :fixed_sxy => points.fixed.xy
+    :fixed_syz => points.fixed.yz
+    :fixed_szx => points.fixed.zx
     :temperature => points.temperature
     :strength => panic("a file of points has no column of strengths")
   }
@@ -458,7 +464,7 @@ inline fn Scanner.read_columns(edit self, text: [u8], edit batch: Progress, edit
 }
 
 // Reads at least one point, or returns false if no more are left. It leaves alone the coordinates
-// that the file doesn't have.
+// and the fixed stress that the header doesn't have.
 pub fn Scanner.read_batch(edit self, text: [u8], edit lines: Lines, edit points: Points) -> Bool {
   require text.size >= lines.end + padding, lines.is_in(text)
 

@@ -5,6 +5,8 @@ pub const batch_size = 128
 // A symmetric stress tensor. A pull is positive.
 pub data Stress { xx: F64, yy: F64, zz: F64, xy: F64, yz: F64, zx: F64 }
 
+pub const no_stress = Stress { xx: 0.0, yy: 0.0, zz: 0.0, xy: 0.0, yz: 0.0, zx: 0.0 }
+
 // What the failure theories need from a Stress. None of it depends on the coordinate axes.
 pub data Invariants {
   greatest: F64,

@@ -12,7 +12,15 @@ pub table Theory | author: Str {
 pub type Load = F64 where it > 0.0 and it.is_finite(), "has to be a number above 0"
 
 pub type Status = safe | failed | unknown
-pub data Point { position: [F64; 3], stress: Stress, temperature: F64 }
+
+pub data Point {
+  position: [F64; 3],
+  stress: Stress,
+
+  // This is there before any load, and doesn't grow with it.
+  fixed: Stress = stress.no_stress,
+  temperature: F64,
+}
 
 pub type Count = Int where 0 <= it <= batch_size
 
@@ -21,6 +29,7 @@ pub data Points {
   count: Count = 0,
   position: [Row; 3] = [stress.zeros; 3],
   stresses: stress.Batch = stress.Batch {},
+  fixed: stress.Batch = stress.Batch {},
   temperature: Row = stress.zeros,
 }
 
@@ -30,6 +39,7 @@ pub fn Points.get(self, lane: Size) -> Point {
   Point {
     position: [@position[0][lane], @position[1][lane], @position[2][lane]],
     stress: @stresses.get(lane),
+    fixed: @fixed.get(lane),
     temperature: @temperature[lane],
   }
 }
@@ -53,6 +63,7 @@ pub fn Points.set(edit self, lane: Size, point: Point) {
 
   for axis in 0..3 { @position[axis][lane] = point.position[axis] }
   @stresses.set(lane, point.stress)
+  @fixed.set(lane, point.fixed)
   @temperature[lane] = point.temperature
 }
 
