@@ -83,7 +83,7 @@ spec fn Read.gives(self, tally: Tally, header: Header, settings: Settings) -> Bo
     and identical(tally.load, settings.load)
     and tally.findings.size == @points.size
     and every i, point in @points {
-      identical(tally.findings[i], finding_of(point, settings.strengths.curve))
+      identical(tally.findings[i], finding_of(point, settings.strengths.curve, header.has_fixed()))
     }
 }
 
@@ -144,7 +144,7 @@ fn Worker.add_batch(
   claim every k, point in points {
     identical(
       found.tally.findings[old found.tally.points + k],
-      finding_of(point, settings.strengths.curve),
+      finding_of(point, settings.strengths.curve, @scanner.header.has_fixed()),
     )
   }
 
@@ -156,7 +156,7 @@ fn Worker.add_batch(
 
   var marks = Marks {}
   start = found.tally.points
-  batch.assess(settings.strengths)
+  batch.assess(settings.strengths, @scanner.header.has_fixed())
   coldest = settings.strengths.curve.coldest().temperature
   found.tally.add(batch, coldest, edit marks.shades)
   if job.points_before is some(before) {

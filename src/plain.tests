@@ -80,3 +80,20 @@ pub fn any_stress(edit rng: random.Rng) -> Stress {
 
   if rng.chance(0.2) { stress } else { rotated(stress, edit rng) }
 }
+
+// The stress by pull, by shear and by distortion.
+pub fn theory_stresses(stress: Stress) -> List<F64> {
+  p = principal_stresses(stress)
+  [max(p[0].abs(), p[2].abs()), p[2] - p[0], von_mises(p)]
+}
+
+pub fn whole_stress(fixed: Stress, ordinary: Stress, load: F64) -> Stress {
+  Stress {
+    xx: fixed.xx + load * ordinary.xx,
+    yy: fixed.yy + load * ordinary.yy,
+    zz: fixed.zz + load * ordinary.zz,
+    xy: fixed.xy + load * ordinary.xy,
+    yz: fixed.yz + load * ordinary.yz,
+    zx: fixed.zx + load * ordinary.zx,
+  }
+}

@@ -312,7 +312,7 @@ fn margins_of(piece: Numbered, header: Header, settings: Settings) -> Rows {
   var text = Rows {}, before = piece.points_before
   var printer = Printer(header.has_positions(), settings.load), shades: Shades = [0; batch_size]
   while scanner.read_batch(piece.block.bytes, edit lines, edit batch.points) {
-    batch.assess(settings.strengths)
+    batch.assess(settings.strengths, header.has_fixed())
     summary.shade_verdicts(batch, settings.load, edit shades)
     printer.add_rows(batch, shades, before, edit text)
     before += batch.points.count

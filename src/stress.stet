@@ -88,6 +88,15 @@ pub inline fn Solved.get(self, lane: Size) -> Invariants {
   }
 }
 
+pub inline fn Solved.set(edit self, lane: Size, found: Invariants) {
+  require lane < batch_size
+
+  @greatest[lane] = found.greatest
+  @least[lane] = found.least
+  @spread[lane] = found.spread
+  @von_mises[lane] = found.von_mises
+}
+
 const third = 1.0 / 3.0
 
 // The solver's steps for one stress by itself. `Batch.solve` explains them.
@@ -274,7 +283,7 @@ inline fn rough_root(q: F64) -> F64 {
 inline fn newton_step(t: F64, q: F64) -> F64 { t - (t * (t * t - 3.0) - q) / (3.0 * t * t - 3.0) }
 
 // Removes the mean stress. Subtracting first makes an even pressure leave exactly nothing.
-inline fn Stress.deviator(self) -> Stress {
+pub inline fn Stress.deviator(self) -> Stress {
   Stress {
     ..self,
     xx: ((@xx - @yy) + (@xx - @zz)) * third,
@@ -283,7 +292,7 @@ inline fn Stress.deviator(self) -> Stress {
   }
 }
 
-inline fn Stress.times(self, factor: F64) -> Stress {
+pub inline fn Stress.times(self, factor: F64) -> Stress {
   Stress {
     xx: @xx * factor,
     yy: @yy * factor,
@@ -291,6 +300,29 @@ inline fn Stress.times(self, factor: F64) -> Stress {
     xy: @xy * factor,
     yz: @yz * factor,
     zx: @zx * factor,
+  }
+}
+
+// A divisor may be so small that its reciprocal overflows.
+pub inline fn Stress.over(self, divisor: F64) -> Stress {
+  Stress {
+    xx: @xx / divisor,
+    yy: @yy / divisor,
+    zz: @zz / divisor,
+    xy: @xy / divisor,
+    yz: @yz / divisor,
+    zx: @zx / divisor,
+  }
+}
+
+pub inline fn Stress.plus(self, other: Stress) -> Stress {
+  Stress {
+    xx: @xx + other.xx,
+    yy: @yy + other.yy,
+    zz: @zz + other.zz,
+    xy: @xy + other.xy,
+    yz: @yz + other.yz,
+    zx: @zx + other.zx,
   }
 }
 

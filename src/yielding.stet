@@ -1,6 +1,8 @@
 // The three theories of failure, and the load at which each says that a point yields.
+part fixed
+
 import ./strength { Curve, Lookup }
-import ./stress { Invariants, Row, Stress, batch_size, larger }
+import ./stress { Batch, Invariants, Row, Scratch, Solved, Stress, batch_size, larger, smaller }
 
 pub table Theory | author: Str {
   pull           | "Rankine"
@@ -8,7 +10,8 @@ pub table Theory | author: Str {
   distortion     | "von Mises"
 }
 
-// A multiple of the stresses in the input. Temperatures don't change with it.
+// A multiple of the ordinary stresses in the input. Temperatures and fixed stresses don't change
+// with it.
 pub type Load = F64 where it > 0.0 and it.is_finite(), "has to be a number above 0"
 
 pub type Status = safe | failed | unknown
@@ -28,8 +31,8 @@ pub type Count = Int where 0 <= it <= batch_size
 pub data Points {
   count: Count = 0,
   position: [Row; 3] = [stress.zeros; 3],
-  stresses: stress.Batch = stress.Batch {},
-  fixed: stress.Batch = stress.Batch {},
+  stresses: Batch = Batch {},
+  fixed: Batch = Batch {},
   temperature: Row = stress.zeros,
 }
 
@@ -90,6 +93,8 @@ pub data Capacity { strength: F64, yield_loads: [F64; 3] }
 pub data Finding {
   position: [F64; 3],
   temperature: F64,
+
+  // These are of the whole stress at load 1.
   greatest: F64,
   least: F64,
   capacity: Capacity?,  // This is none if the point is hotter than the strength data.
@@ -128,7 +133,7 @@ inline fn equivalent_stress(theory: Theory, found: Invariants) -> F64 {
 }
 
 // A stress that equals the strength has to fail whichever way its last digit was rounded, or the
-// theories would seem to disagree about a simple pull. So each load is lowered by a trillionth.
+// theories would seem to disagree about a simple pull. So each strength is lowered by a trillionth.
 const tie_breaker = 1.0 - 1e-12
 
 inline fn yield_load(theory: Theory, found: Invariants, strength: F64) -> F64 {
@@ -142,9 +147,22 @@ inline fn yield_load(theory: Theory, found: Invariants, strength: F64) -> F64 {
   larger(tie_breaker * strength / equivalent_stress(theory, found), 0.0)
 }
 
+spec fn load_of(theory: Theory, point: Point, strength: F64, has_fixed: Bool) -> F64 {
+  if has_fixed {
+    load_on_fixed(theory, point, strength)
+  } else {
+    yield_load(theory, point.stress.invariants(), strength)
+  }
+}
+
 // What's found out about one point by itself.
-pub spec fn finding_of(point: Point, curve: Curve) -> Finding {
-  found = point.stress.invariants()
+pub spec fn finding_of(point: Point, curve: Curve, has_fixed: Bool) -> Finding {
+  found = if has_fixed {
+    doubled(half_sum(point.fixed, point.stress).invariants())
+  } else {
+    point.stress.invariants()
+  }
+
   Finding {
     position: point.position,
     temperature: point.temperature,
@@ -154,9 +172,9 @@ pub spec fn finding_of(point: Point, curve: Curve) -> Finding {
       Capacity {
         strength,
         yield_loads: [
-          yield_load(:pull, found, strength),
-          yield_load(:shear, found, strength),
-          yield_load(:distortion, found, strength),
+          load_of(:pull, point, strength, has_fixed),
+          load_of(:shear, point, strength, has_fixed),
+          load_of(:distortion, point, strength, has_fixed),
         ],
       }
     } else {
@@ -169,8 +187,8 @@ pub spec fn finding_of(point: Point, curve: Curve) -> Finding {
 // strength and loads that mean nothing.
 pub data Findings {
   points: Points = Points {},
-  solved: stress.Solved = stress.Solved {},
-  scratch: stress.Scratch = stress.Scratch(),
+  solved: Solved = Solved {},
+  scratch: Scratch = Scratch(),
 
   // Where the strength data ends.
   hottest: F64 = 0.0,
@@ -228,7 +246,7 @@ pub inline fn Findings.yields(self, lane: Size, theory: Theory, load: Load) -> B
 }
 
 // Finds the load at which each lane yields.
-simd fn compare(solved: stress.Solved, strengths: Row, edit yield_loads: [Row; 3]) {
+simd fn compare(solved: Solved, strengths: Row, edit yield_loads: [Row; 3]) {
   claim every k in 0..batch_size {
     identical(yield_loads[0][k], yield_load(:pull, solved.get(k), strengths[k]))
       and identical(yield_loads[1][k], yield_load(:shear, solved.get(k), strengths[k]))
@@ -248,7 +266,8 @@ simd fn compare(solved: stress.Solved, strengths: Row, edit yield_loads: [Row; 3
   }
 }
 
-pub fn Findings.assess(edit self, strengths: Lookup) {
+// The points' fixed stresses only count if `has_fixed`.
+pub fn Findings.assess(edit self, strengths: Lookup, has_fixed: Bool) {
   // Every point gets a finding, which is unknown just when the point is hotter than the data.
   claim identical(@points, old @points)
   claim every k in 0..batch_size {
@@ -259,11 +278,16 @@ pub fn Findings.assess(edit self, strengths: Lookup) {
 
   // It's the finding that the point would get by itself.
   claim @has_loads() and every k in 0..batch_size {
-    identical(@get(k), finding_of(@points.get(k), strengths.curve))
+    identical(@get(k), finding_of(@points.get(k), strengths.curve, has_fixed))
   }
 
   @hottest = strengths.curve.hottest().temperature
   strengths.at_each(@points.temperature, edit @strength)
-  @points.stresses.solve(edit @solved, edit @scratch)
-  compare(@solved, @strength, edit @yield_loads)
+  if has_fixed {
+    solve_sums(@points.fixed, @points.stresses, edit @solved, edit @scratch)
+    compare_on_fixed(@points, @strength, edit @scratch, edit @yield_loads)
+  } else {
+    @points.stresses.solve(edit @solved, edit @scratch)
+    compare(@solved, @strength, edit @yield_loads)
+  }
 }

@@ -1,0 +1,243 @@
+// Finds the load at which a point yields on top of a fixed stress.
+//
+// The two stresses may have different principal axes, so that load takes a search. Each theory's
+// stress is a convex function of the load. So if it starts below the strength, it crosses it once
+// at most, and never comes back.
+part of yielding
+
+// A search's stresses are shares of the strength, and its loads are multiples of the one at which
+// the point would yield with no fixed stress. So all of its numbers are near 1, in any units, and a
+// theory's stress never changes faster than the load.
+data Search {
+  // The point yields between these loads.
+  low: F64,
+  high: F64,
+
+  // The load to try next, which in the end is the answer.
+  trial: F64,
+
+  // The load that was tried last, and how far its stress was above the strength.
+  last: F64,
+  last_excess: F64,
+}
+
+// This is about the solver's own error, and far below the trillionth that settles a tie.
+const tolerance = 4e-15
+
+// Guessing along a straight line usually ends a search in under ten rounds. But rounding can
+// mislead it, so the later rounds halve the range, and there are enough of them to close any.
+const guessing_rounds = 24
+const max_rounds = guessing_rounds + 50
+
+// `taken` is the theory's stress with no load, and `added` is the ordinary stress's at load 1.
+inline fn Search.new(taken: F64, added: F64, limit: F64) -> Search {
+  // The fixed stress can't help or harm by more than its own share of the strength.
+  needs_search = (taken < limit) & (added > 0.0) & added.is_finite()
+  share = if needs_search { taken / limit } else { 0.0 }
+  Search {
+    low: 1.0 - share,
+    high: 1.0 + share,
+    trial: 1.0 + share,
+    last: F64.infinity(),
+    last_excess: F64.infinity(),
+  }
+}
+
+inline fn Search.is_open(self) -> Bool { @high - @low > tolerance }
+
+// Narrows the search, given the share of the strength that's used at its trial load.
+inline fn Search.after(self, used: F64, is_guessing: Bool) -> Search {
+  excess = used - 1.0
+  low = if excess <= tolerance { @trial } else { @low }
+  high = if excess < -tolerance { @high } else { @trial }
+
+  // The first round gets a NaN, and so takes the steepest slope that there can be.
+  slope = smaller((@last_excess - excess) / (@last - @trial), 1.0)
+  guess = smaller(larger(@trial - excess / slope, low), high)
+  trial = if is_guessing { guess } else { 0.5 * (low + high) }
+
+  is_open = @is_open()
+  Search {
+    low: if is_open { low } else { @low },
+    high: if is_open { high } else { @high },
+    trial: if is_open { trial } else { @trial },
+    last: if is_open { @trial } else { @last },
+    last_excess: if is_open { excess } else { @last_excess },
+  }
+}
+
+// The part of a stress that a theory heeds, in multiples of `unit`. Only pull heeds the mean
+// stress, and a high one would swamp the rest when two stresses are added.
+inline fn heeded(theory: Theory, state: Stress, unit: F64) -> Stress {
+  if theory is :pull {
+    state.over(unit)
+  } else {
+    state.times(0.25).deviator().over(unit).times(4.0)
+  }
+}
+
+// Turns a search's answer into a load.
+inline fn load_from(multiple: F64, taken: F64, added: F64, limit: F64) -> F64 {
+  claim result >= 0.0
+  claim if not (taken < limit) { result == 0.0 }
+
+  // In this order, it only overflows if the load itself does.
+  load = smaller(multiple, 1.0) * limit / added * larger(multiple, 1.0)
+  if taken < limit { larger(load, 0.0) } else { 0.0 }
+}
+
+// Carries on a search for one point by itself.
+spec fn Search.finished(self, theory: Theory, start: Stress, growth: Stress, round: Int) -> Search {
+  decreases max_rounds - round
+
+  if round >= max_rounds or not @is_open() { return self }
+
+  used = equivalent_stress(theory, start.plus(growth.times(@trial)).invariants())
+  @after(used, round < guessing_rounds).finished(theory, start, growth, round + 1)
+}
+
+// The load at which one point by itself yields.
+spec fn load_on_fixed(theory: Theory, point: Point, strength: F64) -> F64 {
+  limit = tie_breaker * strength
+  taken = equivalent_stress(theory, point.fixed.invariants())
+  added = equivalent_stress(theory, point.stress.invariants())
+  (start, growth) = (heeded(theory, point.fixed, limit), heeded(theory, point.stress, added))
+  load_from(
+    Search(taken, added, limit).finished(theory, start, growth, 0).trial,
+    taken,
+    added,
+    limit,
+  )
+}
+
+// A search in each lane, whose whole stress is `start` plus the load times `growth`.
+data Searches {
+  start: Batch = Batch {},
+  growth: Batch = Batch {},
+  low: Row = stress.zeros,
+  high: Row = stress.zeros,
+  trial: Row = stress.zeros,
+  last: Row = stress.zeros,
+  last_excess: Row = stress.zeros,
+}
+
+inline fn Searches.get(self, lane: Size) -> Search {
+  require lane < batch_size
+
+  Search {
+    low: @low[lane],
+    high: @high[lane],
+    trial: @trial[lane],
+    last: @last[lane],
+    last_excess: @last_excess[lane],
+  }
+}
+
+inline fn Searches.set(edit self, lane: Size, search: Search) {
+  require lane < batch_size
+
+  @low[lane] = search.low
+  @high[lane] = search.high
+  @trial[lane] = search.trial
+  @last[lane] = search.last
+  @last_excess[lane] = search.last_excess
+}
+
+simd fn find_equivalents(theory: Theory, solved: Solved, edit stresses: Row) {
+  for k in 0..batch_size { stresses[k] = equivalent_stress(theory, solved.get(k)) }
+}
+
+simd fn Searches.begin(
+  edit self,
+  theory: Theory,
+  points: Points,
+  taken: Row,
+  added: Row,
+  strengths: Row,
+) {
+  for k in 0..batch_size {
+    limit = tie_breaker * strengths[k]
+    @start.set(k, heeded(theory, points.fixed.get(k), limit))
+    @growth.set(k, heeded(theory, points.stresses.get(k), added[k]))
+    @set(k, Search(taken[k], added[k], limit))
+  }
+}
+
+simd fn Searches.any_is_open(self) -> Bool {
+  for k in 0..batch_size {
+    if @get(k).is_open() { return true }
+  }
+
+  false
+}
+
+simd fn Searches.find_trials(self, edit whole: Batch) {
+  for k in 0..batch_size {
+    whole.set(k, @start.get(k).plus(@growth.get(k).times(@trial[k])))
+  }
+}
+
+simd fn Searches.narrow(edit self, used: Row, is_guessing: Bool) {
+  for k in 0..batch_size { @set(k, @get(k).after(used[k], is_guessing)) }
+}
+
+fn Searches.finish(edit self, theory: Theory, edit scratch: Scratch) {
+  var whole = Batch {}, solved = Solved {}, used = stress.zeros
+  for round in 0..max_rounds {
+    if not @any_is_open() { return }
+
+    @find_trials(edit whole)
+    whole.solve(edit solved, edit scratch)
+    find_equivalents(theory, solved, edit used)
+    @narrow(used, round < guessing_rounds)
+  }
+}
+
+simd fn Searches.find_loads(self, taken: Row, added: Row, strengths: Row, edit loads: Row) {
+  for k in 0..batch_size {
+    loads[k] = load_from(@trial[k], taken[k], added[k], tie_breaker * strengths[k])
+  }
+}
+
+// Finds the load at which each lane yields.
+fn compare_on_fixed(
+  points: Points,
+  strengths: Row,
+  edit scratch: Scratch,
+  edit yield_loads: [Row; 3],
+) {
+  var fixed = Solved {}, ordinary = Solved {}
+  points.fixed.solve(edit fixed, edit scratch)
+  points.stresses.solve(edit ordinary, edit scratch)
+
+  var searches = Searches {}, taken = stress.zeros, added = stress.zeros
+  for i, theory in Theory.all {
+    find_equivalents(theory, fixed, edit taken)
+    find_equivalents(theory, ordinary, edit added)
+    searches.begin(theory, points, taken, added, strengths)
+    searches.finish(theory, edit scratch)
+    searches.find_loads(taken, added, strengths, edit yield_loads[i])
+  }
+}
+
+// Halving keeps the sum of any finite stresses finite.
+inline fn half_sum(first: Stress, second: Stress) -> Stress {
+  first.times(0.5).plus(second.times(0.5))
+}
+
+inline fn doubled(found: Invariants) -> Invariants {
+  Invariants {
+    greatest: 2.0 * found.greatest,
+    least: 2.0 * found.least,
+    spread: 2.0 * found.spread,
+    von_mises: 2.0 * found.von_mises,
+  }
+}
+
+// Solves the sum of two stresses in each lane.
+simd fn solve_sums(first: Batch, second: Batch, edit solved: Solved, edit scratch: Scratch) {
+  var halves = Batch {}
+  for k in 0..batch_size { halves.set(k, half_sum(first.get(k), second.get(k))) }
+  halves.solve(edit solved, edit scratch)
+  for k in 0..batch_size { solved.set(k, doubled(solved.get(k))) }
+}
