@@ -181,9 +181,10 @@ pub const small_piece_bytes = 1 << 17
 // An unread piece is read in blocks of this size, which stay in one core's cache.
 const block_bytes = 1 << 18
 
-// Reads standard input if there's no path.
-pub fn open(path: Path?, name: Str, piece_bytes: Size) -> Input {
-  found = read_to_header(path, name, piece_bytes) catch e {
+// Reads standard input if there's no path. With a `fixed_name`, it needs that fixed stress's
+// columns.
+pub fn open(path: Path?, name: Str, piece_bytes: Size, fixed_name: Str? = none) -> Input {
+  found = read_to_header(path, name, piece_bytes, fixed_name) catch e {
     match e {
       BadLine(bad) => fail bad_line(name, bad)
       io.Error(failure) => fail changed_or_unreadable(name, failure)
@@ -200,7 +201,7 @@ fn open_plain_file(path: Path?) -> Opened? {
   if stat.kind is :file and stat.size > 0 { Opened(io.open(named)) } else { none }
 }
 
-fn read_to_header(path: Path?, name: Str, piece_bytes: Size) -> Input? {
+fn read_to_header(path: Path?, name: Str, piece_bytes: Size, fixed_name: Str?) -> Input? {
   file = open_plain_file(path)
   var reader = if file is some(opened) { opened.file.reader() } else { io.reader_or_stdin(path) }
   var number = 0
@@ -208,7 +209,7 @@ fn read_to_header(path: Path?, name: Str, piece_bytes: Size) -> Input? {
     number += 1
     if rows.is_blank_or_comment(line) { continue }
 
-    header = Header.for_points(line, number)
+    header = Header.for_points(line, number, fixed_name)
     var input = Input { name, header, header_number: number, piece_bytes, body: none, stream: none }
     if take file is some(opened) and reader.size() is some(end) {
       input.body = Body(:file(opened), Span { start: reader.position(), end })

@@ -22,6 +22,7 @@ type Command =
 data Check {
   strength: cli.File,  // a CSV file with the columns temperature and strength
   load: Load = 1.0,    // multiply the stresses by this
+  fixed: Text?,        // add the stress in NAME_sxx to NAME_szx, which the load doesn't multiply
   margins: cli.File?,  // save every point's margins to this CSV file
   map: cli.File?,      // save six maps to this SVG file
   along: maps.Axis?,   // look along this axis in the maps, and not the part's thinnest
@@ -32,7 +33,10 @@ data Sample {
 }
 
 Command is cli.Cli
-Check is cli.Cli { load as "--load FACTOR", along as "--along" }
+
+Check is cli.Cli {
+  load as "--load FACTOR", fixed as "--fixed NAME", along as "--along"
+}
 
 fn would_overwrite(output: cli.File) -> BadInput {
   BadInput { message: "{output.text()}: saving to it would overwrite another of this run's files" }
@@ -131,7 +135,7 @@ fn check(points: cli.FileOrDash, options: Check) {
     input.small_piece_bytes
   }
 
-  var source = input.open(points.path(), points.text(), piece_bytes)
+  var source = input.open(points.path(), points.text(), piece_bytes, options.fixed)
   settings = scan.Settings {
     strengths: strength.Lookup(strengths.curve),
     load: options.load,

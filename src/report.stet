@@ -136,7 +136,8 @@ fn disagreement(tally: Tally) -> Text {
 }
 
 pub fn heading(part: Part, load: Load) -> Text {
-  "{points(part.tally.points)} at load {load}, where 1 is the stresses as given"
+  on_top = if part.fixed_name is some(name) { ", on top of the fixed stress {name}" } else { "" }
+  "{points(part.tally.points)} at load {load}, where 1 is the stresses as given{on_top}"
 }
 
 pub fn text(part: Part, strengths: StrengthData, load: Load, results: [Result], map: Str) -> Text {

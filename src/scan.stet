@@ -21,7 +21,14 @@ import ./yielding { Finding, Findings, Load, Point, Points, Theory, finding_of }
 pub data Settings { strengths: Lookup, load: Load, along: Axis?, wants_picture: Bool }
 
 // It only has a plane of stresses if a picture is wanted.
-pub data Part { tally: Tally, is_unfinished: Bool, has_positions: Bool, view: View, plane: Plane? }
+pub data Part {
+  tally: Tally,
+  is_unfinished: Bool,
+  has_positions: Bool,
+  fixed_name: Text?,
+  view: View,
+  plane: Plane?,
+}
 
 // It stops after `limit` pieces.
 type Jobs { pieces: Pieces, wants_margins: Bool, limit: Size?, count: Size = 0 }
@@ -192,7 +199,14 @@ fn scan(edit source: Input, settings: Settings, edit out: Writer?) -> Part {
       maps.in_file_order(total.unplaced.shades, total.unplaced.bands)
     }
 
-    Part { tally: total.tally, is_unfinished: total.is_unfinished, has_positions, view, plane }
+    Part {
+      tally: total.tally,
+      is_unfinished: total.is_unfinished,
+      has_positions,
+      fixed_name: source.header.fixed_name,
+      view,
+      plane,
+    }
   }
 }
 
