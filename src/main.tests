@@ -868,3 +868,67 @@ test "a fixed stress's missing column is refused, and so is a bad cell that's to
       == refused("p.csv: line 3: weld_syy isn't a finite number")
   })
 }
+
+// The second point's load would relieve it, and the third's would by shear.
+const welded_lines = """
+  100,0,0,0,0,0,0,100,0,0,0,0,0
+  -200,0,0,0,0,0,20,300,0,0,0,0,0
+  0,0,0,-35,0,0,20,0,0,0,135,0,0
+  10,0,0,0,0,0,650,900,0,0,0,0,0
+  0,0,0,0,0,0,120,200,0,0,0,0,0
+
+  """
+
+test "points that fail before any load are counted, after the other warnings" with scenarios {
+  expected = """
+    5 points at load 1, where 1 is the stresses as given, on top of the fixed stress weld
+
+    Theory                  First damage at load  Least margin  Safe  Failed  Unknown
+    pull (Rankine)                             0         -100%     2       2        1
+    shear (Tresca)                             0         -100%     1       3        1
+    distortion (von Mises)                     0         -100%     2       2        1
+
+    Yields first  Point  Greatest  Least  Temperature  Strength
+    pull              2       100      0           20       250
+    shear             2       100      0           20       250
+    distortion        2       100      0           20       250
+
+    Hotter than the strength data, which ends at 500: 1 point.
+    These are unknown, and could yield before the loads above.
+    Colder than the strength data, and given its strength at 20: 1 point.
+    Failed before any load: 2 by pull, 3 by shear, 2 by distortion.
+
+    The theories disagree about 1 point.
+    ..  all say safe      1
+    ??  unknown: too hot  1
+    ##  all say failed    2
+    SS  only shear fails  1
+
+    Map of the points in the file's order, 3 to a row:
+    ..##SS
+    ??##
+
+    """
+
+  with_tool(() => {
+    expect check_files(header_with("weld") + welded_lines, metal, "--fixed weld --map m.svg")
+      == CommandResult { stdout: expected }
+  })
+}
+
+test "that count has commas, and is given if just one theory has any" with scenarios {
+  points = header_with("weld") + "1,0,0,0,0,0,20,0,0,0,135,0,0\n".repeat(1001)
+  with_tool(() => {
+    expect check_files(points, metal, "--fixed weld").stdout
+      .contains("\n\nFailed before any load: 0 by pull, 1,001 by shear, 0 by distortion.\n\n")
+  })
+}
+
+test "a point with no strength fails before any load, which only --fixed warns of" with scenarios {
+  points = header_with("weld") + "1,0,0,0,0,0,1300,0,0,0,0,0,0\n"
+  with_tool(() => {
+    expect row(check_files(points, melting, "--fixed weld").stdout, "Failed")
+      == "Failed before any load: 1 by pull, 1 by shear, 1 by distortion."
+    expect row(check_files(points, melting).stdout, "Failed") == ""
+  })
+}

@@ -92,6 +92,18 @@ pub fn points(count: Int) -> Text {
   "{count.with_commas()} {if count == 1 { "point" } else { "points" }}"
 }
 
+// Returns none unless a fixed stress was asked for, and some point yields at load 0.
+pub fn failed_before_load(part: Part) -> Text? {
+  tally = part.tally
+  if part.fixed_name is none or Theory.all.all(theory => tally.failed_before_load(theory) == 0) {
+    return none
+  }
+
+  counts =
+    Theory.all.map(theory => "{tally.failed_before_load(theory).with_commas()} by {theory.name}")
+  "Failed before any load: {counts.join(", ")}."
+}
+
 fn warnings(part: Part, strengths: StrengthData) -> Text {
   var text = ""
   if part.is_unfinished {
@@ -117,6 +129,8 @@ fn warnings(part: Part, strengths: StrengthData) -> Text {
       "Colder than the strength data, and given its strength at {coldest}: {points(tally.cold)}.\n"
     )
   }
+
+  if failed_before_load(part) is some(warning) { text.add("{warning}\n") }
 
   text
 }

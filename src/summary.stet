@@ -150,6 +150,7 @@ pub type Tally {
   pub readonly cold: Size = 0,
   by_verdict: [Size; verdict_count] = [0; verdict_count],
   by_theory: [Damage?; 3] = [none; 3],
+  failed_unloaded: [Size; 3] = [0; 3],
 
   // The finding of every point that has been added, in order. The program doesn't keep them.
   pub readonly findings: ProofOnly<List<Finding>> = proof_only([]),
@@ -158,6 +159,14 @@ pub type Tally {
   claim @points == @findings.size
   claim every i in 0..verdict_count { @by_verdict[i] == count_with(@findings, @load, i) }
   claim every theory: Theory { is_first_damage(@findings, theory, @by_theory[Int(theory)]) }
+  claim every theory: Theory {
+    @failed_unloaded[Int(theory)] == count_at_zero(@findings, theory)
+  }
+
+// How many of the points are known to yield at load 0.
+spec fn count_at_zero(findings: [Finding], theory: Theory) -> Int {
+  findings.count(finding => finding.capacity is some(known) and known.yield_load(theory) == 0.0)
+}
 
 spec fn count_with(findings: [Finding], load: Load, place: Int) -> Int {
   findings.count(finding => Int(verdict_of(finding, load)) == place)
@@ -211,6 +220,13 @@ pub fn Tally.first_damage(self, theory: Theory) -> Damage? {
   }
 
   @by_theory[Int(theory)]
+}
+
+// Counts the points that yield at load 0.
+pub fn Tally.failed_before_load(self, theory: Theory) -> Size {
+  claim result == count_at_zero(@findings, theory)
+
+  @failed_unloaded[Int(theory)]
 }
 
 spec fn count_of(shades: [u8], wanted: Int) -> Int { shades.count(shade => shade == wanted) }
@@ -282,10 +298,22 @@ simd fn count_below(row: Row, count: Count, limit: F64) -> Size {
   row[..count].count(x => x < limit)
 }
 
-fn add_counts(edit totals: [Size; verdict_count], counts: [Size; verdict_count]) {
-  claim every i in 0..verdict_count { totals[i] == (old totals)[i] + counts[i] }
+simd fn count_zero_loads(findings: Findings, theory: Theory) -> Size {
+  proved require findings.has_loads()
+  claim result == count_at_zero(findings.list(), theory)
 
-  for i in 0..verdict_count { totals[i] += counts[i] }
+  var count = 0
+  for k in 0..findings.points.count {
+    count += Int(findings.is_known(k) & (findings.yield_loads[Int(theory)][k] == 0.0))
+  }
+
+  count
+}
+
+fn add_counts<n>(edit totals: [Size; n], counts: [Size; n]) {
+  claim every i in 0..n { totals[i] == (old totals)[i] + counts[i] }
+
+  for i in 0..n { totals[i] += counts[i] }
 }
 
 // Adds the next batch, and gives its verdicts. `coldest` is where the strength data starts.
@@ -302,6 +330,13 @@ pub fn Tally.add(edit self, findings: Findings, coldest: F64, edit shades: Shade
   find_damage(findings, :pull, @points, @findings, edit @by_theory[0])
   find_damage(findings, :shear, @points, @findings, edit @by_theory[1])
   find_damage(findings, :distortion, @points, @findings, edit @by_theory[2])
+
+  // In most parts no point yields at load 0, and the first damage shows that.
+  for i, theory in Theory.all {
+    if @by_theory[i] is some(first) and first.load == 0.0 {
+      @failed_unloaded[i] += count_zero_loads(findings, theory)
+    }
+  }
 
   proof each_shade_is_counted_once(shades[..findings.points.count])
   prove every k in 0..findings.points.count {
@@ -343,6 +378,7 @@ pub fn Tally.append(edit self, later: Tally) {
   }
 
   add_counts(edit @by_verdict, later.by_verdict)
+  add_counts(edit @failed_unloaded, later.failed_unloaded)
   @cold += later.cold
   @points += later.points
   @findings = proof_only(@findings + later.findings)

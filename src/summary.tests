@@ -88,6 +88,9 @@ test "a tally agrees with plain loops over the points" (seed: u32) {
       unknown: findings.count(finding => finding.capacity is none),
     }
 
+    expect tally.failed_before_load(theory)
+      == findings.count(finding => finding.capacity?.yield_load(theory) == 0.0)
+
     var first: Damage? = none
     for index, finding in findings {
       load = finding.capacity?.yield_load(theory) else continue
