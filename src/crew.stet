@@ -156,7 +156,8 @@ fn Worker.add_batch(
 
   var marks = Marks {}
   start = found.tally.points
-  batch.assess(settings.strengths, @scanner.header.has_fixed())
+  has_fixed = @scanner.header.has_fixed()
+  batch.assess(settings.strengths, has_fixed)
   coldest = settings.strengths.curve.coldest().temperature
   found.tally.add(batch, coldest, edit marks.shades)
   if job.points_before is some(before) {
@@ -167,7 +168,7 @@ fn Worker.add_batch(
   }
 
   if edit @plane is some(plane) {
-    plane.add(batch, marks.shades, settings.load)
+    plane.add(batch, marks.shades, settings.load, has_fixed)
     panels.find_bands(batch, settings.load, edit marks.bands)
   }
 

@@ -220,24 +220,71 @@ fn compare_on_fixed(
   }
 }
 
-// Halving keeps the sum of any finite stresses finite.
-inline fn half_sum(first: Stress, second: Stress) -> Stress {
-  first.times(0.5).plus(second.times(0.5))
+// If the sum of two stresses would overflow, their halves are added.
+inline fn scale_for(first: Stress, second: Stress) -> F64 {
+  if first.plus(second).largest_component().is_finite() { 1.0 } else { 0.5 }
 }
 
-inline fn doubled(found: Invariants) -> Invariants {
+inline fn scaled_sum(first: Stress, second: Stress, scale: F64) -> Stress {
+  first.times(scale).plus(second.times(scale))
+}
+
+inline fn unscaled(found: Invariants, scale: F64) -> Invariants {
   Invariants {
-    greatest: 2.0 * found.greatest,
-    least: 2.0 * found.least,
-    spread: 2.0 * found.spread,
-    von_mises: 2.0 * found.von_mises,
+    greatest: found.greatest / scale,
+    least: found.least / scale,
+    spread: found.spread / scale,
+    von_mises: found.von_mises / scale,
   }
+}
+
+spec fn invariants_of_sum(first: Stress, second: Stress) -> Invariants {
+  scale = scale_for(first, second)
+  unscaled(scaled_sum(first, second, scale).invariants(), scale)
 }
 
 // Solves the sum of two stresses in each lane.
 simd fn solve_sums(first: Batch, second: Batch, edit solved: Solved, edit scratch: Scratch) {
-  var halves = Batch {}
-  for k in 0..batch_size { halves.set(k, half_sum(first.get(k), second.get(k))) }
-  halves.solve(edit solved, edit scratch)
-  for k in 0..batch_size { solved.set(k, doubled(solved.get(k))) }
+  claim every k in 0..batch_size {
+    identical(solved.get(k), invariants_of_sum(first.get(k), second.get(k)))
+  }
+
+  var sums = Batch {}, scales = stress.zeros
+  for k in 0..batch_size {
+    scales[k] = scale_for(first.get(k), second.get(k))
+    sums.set(k, scaled_sum(first.get(k), second.get(k), scales[k]))
+  }
+
+  sums.solve(edit solved, edit scratch)
+  for k in 0..batch_size { solved.set(k, unscaled(solved.get(k), scales[k])) }
+}
+
+// The whole stress at a load is the sum of the first two, times the factor. The larger of them is
+// left as it was given, so that no load makes it overflow or vanish.
+inline fn terms_at(fixed: Stress, ordinary: Stress, load: Load) -> (Stress, Stress, F64) {
+  is_load_larger = fixed.largest_component() <= load * ordinary.largest_component()
+  factor = if is_load_larger { load } else { 1.0 }
+  (fixed.over(factor), ordinary.times(if is_load_larger { 1.0 } else { load }), factor)
+}
+
+// The invariants of a point's whole stress at a load are these, times the factor.
+pub spec fn Point.whole_at(self, load: Load) -> (Invariants, F64) {
+  (first, second, factor) = terms_at(@fixed, @stress, load)
+  (invariants_of_sum(first, second), factor)
+}
+
+pub simd fn Points.solve_whole_at(self, load: Load, edit solved: Solved, edit factors: Row) {
+  claim every k in 0..batch_size {
+    identical((solved.get(k), factors[k]), @get(k).whole_at(load))
+  }
+
+  var firsts = Batch {}, seconds = Batch {}, scratch = Scratch()
+  for k in 0..batch_size {
+    (first, second, factor) = terms_at(@fixed.get(k), @stresses.get(k), load)
+    firsts.set(k, first)
+    seconds.set(k, second)
+    factors[k] = factor
+  }
+
+  solve_sums(firsts, seconds, edit solved, edit scratch)
 }

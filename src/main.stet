@@ -83,7 +83,7 @@ fn print_report(text: Str, is_stdout_taken: Bool) {
 
 fn draw_maps(part: Part, results: [report.Result], load: Load) -> Text {
   plane = part.plane else panic("the scan was asked for a picture")
-  rows = panels.all(part.view, plane, results, part.tally)
+  rows = panels.all(part, plane, results)
   picture.svg(report.heading(part, load), "The maps show {part.view.caption}.", rows)
 }
 

@@ -932,3 +932,111 @@ test "a point with no strength fails before any load, which only --fixed warns o
     expect row(check_files(points, melting).stdout, "Failed") == ""
   })
 }
+
+const shear_only_color = "#56b4e9"
+
+test "the plot has a point that failed before any load inside the limits, and says why"
+    with scenarios {
+  with_tool(() => {
+    _ = check_files(header_with("weld") + welded_lines, metal, "--fixed weld --map m.svg")
+    expect read_file("m.svg")?.count(
+      ">5 points at load 1, where 1 is the stresses as given, on top of the fixed stress weld<"
+    ) == 1
+
+    // These are (0.8, 0), (0.4, 0), (0.4, -0.4) and (1, 0), with 15 cells to a unit. The first is
+    // on the edge of two cells, and gets the one that it gets without --fixed.
+    plot = saved_plot()
+    cells = plotted_cells(plot)
+    expect cells.size == 4 and cells.get((41, 30)) == safe_color
+    expect cells.get((36, 30)) == failed_color and cells.get((36, 36)) == shear_only_color
+    expect cells.get((45, 30)) == failed_color
+    expect plot.contains(">left out as too hot: 1 point<")
+    expect plot.contains(">Failed before any load: 2 by pull, 3 by shear, 2 by distortion.<")
+  })
+}
+
+test "the plot has each point at its whole stress, with its own verdict" (seed: u32)
+    with scenarios {
+  var rng = random.new(seed), points = header_with("weld"), is_safe = Map<(Int, Int), Bool>()
+  var has_early_failure = false
+  load = [0.25, 1.0, 3.0][rng.below(3)]
+  for _ in 0..=rng.below(20) {
+    // With a strength of 150, each whole stress is in the middle of a cell.
+    fixed = List.filled_by(3, _ => F64(10 * rng.below(20) - 95))
+    ordinary = List.filled_by(3, _ => F64(40 * (rng.below(5) - 2)))
+    points.add(
+      "{ordinary.map(x => "{x}").join(",")},0,0,0,20,{fixed.map(x => "{x}").join(",")},0,0,0\n"
+    )
+
+    // A stress that's safe at both ends of a straight line is safe all along it.
+    [before, after] = [0.0, load].map(
+      at => List.filled_by(3, i => fixed[i] + at * ordinary[i]).sorted()
+    ) else panic("there are two ends")
+    [holds_before, holds_after] = [before, after].map(
+      p => max(p[2] - p[0], max(p[2], -p[0])) < 150.0
+    ) else panic("there are two ends")
+    cell = (plain_place(after[2], 150.0, 1.0), plain_place(-after[0], 150.0, 1.0))
+    is_safe[cell] = (is_safe.get(cell) else true) and holds_before and holds_after
+    has_early_failure = has_early_failure or not holds_before
+  }
+
+  with_tool(() => {
+    options = "--fixed weld --load {load} --map m.svg"
+    expect check_files(points, "temperature,strength\n20,150\n", options).exit_code == 0
+    plot = saved_plot()
+    expect Map.of_pairs(plotted_cells(plot).map((cell, color) => (cell, color == safe_color)))
+      == is_safe
+    expect plot.contains("Failed before any load") == has_early_failure
+  })
+}
+
+test "with no strength, or at any load, the plot goes by the whole stress" with scenarios {
+  (line, load, cell) = each(
+    ("-100,0,0,0,0,0,1300,150,0,0,0,0,0", "1", (59, 30)),
+    ("-100,0,0,0,0,0,1300,150,0,0,0,0,0", "1.5", (30, 30)),
+    ("-100,0,0,0,0,0,1300,150,0,0,0,0,0", "2", (30, 59)),
+    ("0,0,0,1e300,0,0,20,100,0,0,0,0,0", "1e300", (59, 59)),
+    ("0,0,0,0,0,0,20,110,0,0,0,0,0", "1e308", (36, 30)),
+    ("1,0,0,0,0,0,20,110,0,0,0,0,0", "1e-308", (36, 30)),
+  )
+
+  with_tool(() => {
+    _ = check_files(
+      "{header_with("weld")}{line}\n",
+      melting,
+      "--fixed weld --load {load} --map m.svg",
+    )
+    expect plotted_cells(saved_plot()).keys() == [cell]
+  })
+}
+
+test "a fixed stress of all zeros changes no number in any output" (seed: u32) with scenarios {
+  var rng = random.new(seed)
+  lines =
+    List.filled_by(1 + rng.below(40), _ => any_point(edit rng).replace("\n", ",0,0,0,0,0,0\n"))
+  options = "--load {[0.7, 1.0, 3.0][rng.below(3)]} --margins /dev/stdout --map m.svg"
+  with_tool(() => {
+    [without, on_top] = ["", "--fixed none"].map(option => {
+      printed = check_files(header_with("none") + lines.join(""), melting, "{options} {option}")
+      expect printed.exit_code == 0
+
+      // Just the headings and the warning differ.
+      [
+        printed.stdout,
+        printed.stderr,
+        read_file("m.svg") else panic("the picture wasn't saved"),
+      ].flat_map(output => {
+        output.replace(", on top of the fixed stress none", "").lines().filter_map(line => {
+          is_frame = line.starts_with("<svg ") or line.contains("#ffffff")
+          if line.is_empty() or is_frame or line.contains("Failed before") {
+            none
+          } else {
+            Text(line)
+          }
+        })
+      })
+    }) else panic("there are two runs")
+
+    expect on_top == without
+  })
+}

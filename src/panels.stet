@@ -2,8 +2,9 @@
 import ./grid { Cells, Frame, Grid, Merging, band_shade }
 import ./maps { View }
 import ./report
-import ./stress { batch_size, larger, smaller }
-import ./summary { Shades, Tally, Verdict }
+import ./scan { Part }
+import ./stress { Invariants, Solved, batch_size, larger, smaller }
+import ./summary { Shades, Verdict }
 import ./yielding { Finding, Findings, Load, Theory }
 
 pub data Entry { color: Text, label: Text }
@@ -18,7 +19,7 @@ pub data Panel {
   cells: Grid,
   legend: List<Entry>,
   lines: List<Line> = [],
-  footnote: Text? = none,
+  footnotes: List<Text> = [],
 }
 
 const unknown_color = "#8c8c8c"
@@ -301,51 +302,82 @@ pub fn Plane.new() -> Plane {
   Plane { shades: List.filled(plane_side * plane_side + 1, 0) }
 }
 
-// Where a principal stress goes on its axis. With no strength, it's at the edge unless it's printed
-// as 0, which depends on the `other` one.
-inline fn on_axis(principal: F64, other: F64, strength: F64, load: Load) -> F64 {
+// Where `factor` times a principal stress goes on its axis. With no strength, it's at the edge
+// unless it's printed as 0, which depends on the `other` one.
+inline fn on_axis(principal: F64, other: F64, strength: F64, factor: F64) -> F64 {
   printed = yielding.without_noise(principal, other)
   if_no_strength = if printed == 0.0 { 0.0 } else { reach.copysign(principal) }
-  if strength == 0.0 { if_no_strength } else { principal / strength * load }
+  if strength == 0.0 { if_no_strength } else { principal / strength * factor }
 }
 
-inline fn plane_cell(findings: Findings, lane: Size, load: Load) -> u32 {
+// The lane's whole stress is `factor` times the one that was `found`.
+inline fn plane_cell(findings: Findings, lane: Size, found: Invariants, factor: F64) -> u32 {
   require lane < batch_size
 
   // Just the points with a known strength are in a cell that's shown.
   claim (result < plane_side * plane_side) == findings.is_known(lane)
 
   shrinking = F64(plane_side) / F64(grid.fine)
-  (greatest, least) = (findings.solved.greatest[lane], findings.solved.least[lane])
+  (greatest, least) = (found.greatest, found.least)
   strength = findings.strength[lane]
-  column = (plane_scale.column(on_axis(greatest, least, strength, load)) * shrinking).floor()
-  row = (plane_scale.row(on_axis(least, greatest, strength, load)) * shrinking).floor()
+  column = (plane_scale.column(on_axis(greatest, least, strength, factor)) * shrinking).floor()
+  row = (plane_scale.row(on_axis(least, greatest, strength, factor)) * shrinking).floor()
   is_shown = findings.is_known(lane)
   grid.cell_index(
     if is_shown { row * F64(plane_side) + column } else { F64(plane_side * plane_side) }
   )
 }
 
-simd fn locate_stresses(findings: Findings, load: Load, edit cells: Cells) {
-  claim every k in 0..batch_size { cells[k] == plane_cell(findings, k, load) }
+// The cell of a lane's whole stress at this load.
+spec fn cell_at(findings: Findings, lane: Size, load: Load, has_fixed: Bool) -> u32 {
+  require lane < batch_size
 
-  for k in 0..batch_size { cells[k] = plane_cell(findings, k, load) }
+  (found, factor) = if has_fixed {
+    findings.points.get(lane).whole_at(load)
+  } else {
+    (findings.solved.get(lane), load)
+  }
+
+  plane_cell(findings, lane, found, factor)
+}
+
+simd fn locate_stresses(findings: Findings, load: Load, edit cells: Cells) {
+  claim every k in 0..batch_size { cells[k] == cell_at(findings, k, load, false) }
+
+  for k in 0..batch_size {
+    cells[k] = plane_cell(findings, k, findings.solved.get(k), load)
+  }
+}
+
+simd fn locate_on_fixed(findings: Findings, load: Load, edit cells: Cells) {
+  claim every k in 0..batch_size { cells[k] == cell_at(findings, k, load, true) }
+
+  var solved = Solved {}, factors = stress.zeros
+  findings.points.solve_whole_at(load, edit solved, edit factors)
+  for k in 0..batch_size {
+    cells[k] = plane_cell(findings, k, solved.get(k), factors[k])
+  }
 }
 
 // Plots each point by its stresses in place of its position.
-pub fn Plane.add(edit self, findings: Findings, verdicts: Shades, load: Load) {
+pub fn Plane.add(edit self, findings: Findings, verdicts: Shades, load: Load, has_fixed: Bool) {
   claim every i, shade in @shades { shade >= (old @shades)[i] }
 
   // Only an unknown point is left out, so every failed one is in a cell that's shown.
   claim every k in 0..batch_size {
-    cell = plane_cell(findings, k, load)
+    cell = cell_at(findings, k, load, has_fixed)
     cell < @shades.size
       and @shades[cell] >= verdicts[k]
       and (cell < plane_side * plane_side) == findings.is_known(k)
   }
 
   var cells: Cells = [0; batch_size]
-  locate_stresses(findings, load, edit cells)
+  if has_fixed {
+    locate_on_fixed(findings, load, edit cells)
+  } else {
+    locate_stresses(findings, load, edit cells)
+  }
+
   grid.raise_shades(edit @shades, cells, verdicts)
 }
 
@@ -356,7 +388,7 @@ pub fn Plane.merge(edit self, other: Plane) {
 }
 
 // Shows the points among the theories' limits.
-fn stress_plane(plane: Plane, point_count: Size, unknown: Size) -> Panel {
+fn stress_plane(plane: Plane, point_count: Size, take footnotes: List<Text>) -> Panel {
   // Each of the plane's cells is drawn, and never behind a lower shade.
   spec size = result.cells.width
   claim every y in 0..plane_side {
@@ -374,15 +406,32 @@ fn stress_plane(plane: Plane, point_count: Size, unknown: Size) -> Panel {
     cells: Merging { from: plane_side, to: side, width: side, height: side }.shades(plane.shades),
     legend: verdict_legend(),
     lines: limits(),
-    footnote: if unknown > 0 { "left out as too hot: {report.points(unknown)}" } else { none },
+    footnotes,
   }
 }
 
+// What the plane doesn't show: the points that are left out, and why failed ones may be inside the
+// limits.
+fn plane_footnotes(part: Part) -> List<Text> {
+  var footnotes = List<Text>()
+  unknown = part.tally.count(:unknown)
+  if unknown > 0 {
+    footnotes.push("left out as too hot: {report.points(unknown)}")
+  }
+
+  if report.failed_before_load(part) is some(warning) { footnotes.push(warning) }
+  footnotes
+}
+
 // Returns a row of panels with each theory's margins, and a row that compares the theories.
-pub fn all(view: View, plane: Plane, results: [report.Result], tally: Tally) -> List<List<Panel>> {
-  grids = view.layout.bands()
+pub fn all(part: Part, plane: Plane, results: [report.Result]) -> List<List<Panel>> {
+  grids = part.view.layout.bands()
   [
     results.map(result => margins(result, grids[Int(result.theory)])),
-    [verdicts(view), gaps(grids[3]), stress_plane(plane, tally.points, tally.count(:unknown))],
+    [
+      verdicts(part.view),
+      gaps(grids[3]),
+      stress_plane(plane, part.tally.points, plane_footnotes(part)),
+    ],
   ]
 }

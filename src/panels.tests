@@ -38,8 +38,8 @@ test "the plane of stresses shows loaded points, and leaves out those with no kn
   ]
   var plane = Plane(), shades: Shades = [0; batch_size]
   shades[..2].copy_from([3, 2])
-  plane.add(batch_of(findings), shades, 1.5)
-  cells = stress_plane(plane, 2, 1).cells
+  plane.add(batch_of(findings), shades, 1.5, false)
+  cells = stress_plane(plane, 2, []).cells
   expect cells.shades.count(shade => shade != 0) == 1
 
   // The point is at (0.825, -0.45), and there are 15 cells to a unit.

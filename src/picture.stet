@@ -64,7 +64,7 @@ fn draw_panel(panel: Panel) -> (Html, Int) {
     notes.push(label(26, y, line.key.label))
   }
 
-  if panel.footnote is some(footnote) {
+  for footnote in panel.footnotes {
     y += line_height
     notes.push(label(26, y, footnote))
   }

@@ -341,7 +341,7 @@ inline fn Stress.sum_of_squares(self) -> F64 {
   @xx * @xx + @yy * @yy + @zz * @zz + 2.0 * (@xy * @xy + @yz * @yz + @zx * @zx)
 }
 
-inline fn Stress.largest_component(self) -> F64 {
+pub inline fn Stress.largest_component(self) -> F64 {
   normal = larger(larger(@xx.abs(), @yy.abs()), @zz.abs())
   shear = larger(larger(@xy.abs(), @yz.abs()), @zx.abs())
   larger(normal, shear)

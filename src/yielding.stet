@@ -158,7 +158,7 @@ spec fn load_of(theory: Theory, point: Point, strength: F64, has_fixed: Bool) ->
 // What's found out about one point by itself.
 pub spec fn finding_of(point: Point, curve: Curve, has_fixed: Bool) -> Finding {
   found = if has_fixed {
-    doubled(half_sum(point.fixed, point.stress).invariants())
+    invariants_of_sum(point.fixed, point.stress)
   } else {
     point.stress.invariants()
   }
