@@ -1040,3 +1040,14 @@ test "a fixed stress of all zeros changes no number in any output" (seed: u32) w
     expect on_top == without
   })
 }
+
+test "the picture widens for a long heading or warning, and escapes the name" with scenarios {
+  (name, stress, width) =
+    each(("a<b", 0, 1240), ("a<b", 300, 1360), ("a<b{"c".repeat(50)}", 0, 1676))
+  with_tool(() => {
+    points = "{header_with(name)}1,0,0,0,0,0,20,{stress},0,0,0,0,0\n"
+    expect check_files(points, metal, "--fixed {name} --map m.svg").exit_code == 0
+    image = read_file("m.svg") else panic("the picture wasn't saved")
+    expect image.contains(" width='{width}' ") and image.contains("the fixed stress a&lt;b")
+  })
+}

@@ -1,5 +1,6 @@
 // Draws rows of panels as one SVG image.
 import markup
+import unicode
 import ./grid { Grid }
 import ./panels { Entry, Line, Panel }
 
@@ -8,6 +9,12 @@ const map_size = 360
 const gutter = 40
 const title_height = 48
 const line_height = 18
+const legend_indent = 26
+
+// A generous estimate, since the viewer chooses the font.
+fn text_width(text: Str, font_size: Int) -> Int {
+  (3 * font_size * unicode.display_width(text)).ceil_div(5)
+}
 
 // Returns a path for each shade in the legend, in units of cells. It's empty if no cell has it.
 fn shade_paths(cells: Grid, shade_count: Size) -> List<Text> {
@@ -39,7 +46,7 @@ fn line_path(line: Line) -> Text {
 }
 
 fn swatch(y: Int, entry: Entry) -> Html {
-  "<rect x='0' y='{y - 11}' width='18' height='13' fill='{entry.color}'/>{label(26, y, entry.label)}"
+  "<rect x='0' y='{y - 11}' width='18' height='13' fill='{entry.color}'/>{label(legend_indent, y, entry.label)}"
 }
 
 // Returns the panel, with the map's top left corner at the origin, and how far it reaches down.
@@ -61,12 +68,12 @@ fn draw_panel(panel: Panel) -> (Html, Int) {
     y += line_height
     notes.push(stroke(line_path(line), line))
     notes.push(stroke("M0 {y - 4}h18", line))
-    notes.push(label(26, y, line.key.label))
+    notes.push(label(legend_indent, y, line.key.label))
   }
 
   for footnote in panel.footnotes {
     y += line_height
-    notes.push(label(26, y, footnote))
+    notes.push(label(legend_indent, y, footnote))
   }
 
   drawn: Html = """
@@ -78,16 +85,22 @@ fn draw_panel(panel: Panel) -> (Html, Int) {
   (drawn, y)
 }
 
+// A long footnote reaches past the map.
+fn panel_width(panel: Panel) -> Int {
+  longest = panel.footnotes.map(footnote => text_width(footnote, 12)).max() else 0
+  max(map_size, legend_indent + longest)
+}
+
 pub fn svg(heading: Str, caption: Str, rows: [List<Panel>]) -> Text {
   var parts: List<Html> = [title(gutter, 36, 20, heading), label(gutter, 58, caption)]
-  var width = 0, top = 80
+  var width = gutter + text_width(heading, 20) + gutter, top = 80
   for row in rows {
     var row_height = 0
     for column, panel in row {
       (drawn, height) = draw_panel(panel)
       left = gutter + column * (map_size + gutter)
       parts.push("<g transform='translate({left} {top + title_height})'>{drawn}</g>\n")
-      width = max(width, left + map_size + gutter)
+      width = max(width, left + panel_width(panel) + gutter)
       row_height = max(row_height, height)
     }
 
