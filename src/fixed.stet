@@ -259,18 +259,16 @@ simd fn solve_sums(first: Batch, second: Batch, edit solved: Solved, edit scratc
   for k in 0..batch_size { solved.set(k, unscaled(solved.get(k), scales[k])) }
 }
 
-// The whole stress at a load is the sum of the first two, times the factor. The larger of them is
-// left as it was given, so that no load makes it overflow or vanish.
-inline fn terms_at(fixed: Stress, ordinary: Stress, load: Load) -> (Stress, Stress, F64) {
-  is_load_larger = fixed.largest_component() <= load * ordinary.largest_component()
-  factor = if is_load_larger { load } else { 1.0 }
-  (fixed.over(factor), ordinary.times(if is_load_larger { 1.0 } else { load }), factor)
+// What to divide the whole stress at a load by, so that the larger of its two parts stays as it was
+// given. Then no load makes that part overflow or vanish.
+inline fn factor_for(fixed: Stress, ordinary: Stress, load: Load) -> F64 {
+  if fixed.largest_component() <= load * ordinary.largest_component() { load } else { 1.0 }
 }
 
 // The invariants of a point's whole stress at a load are these, times the factor.
 pub spec fn Point.whole_at(self, load: Load) -> (Invariants, F64) {
-  (first, second, factor) = terms_at(@fixed, @stress, load)
-  (invariants_of_sum(first, second), factor)
+  factor = factor_for(@fixed, @stress, load)
+  (invariants_of_sum(@fixed.over(factor), @stress.times(load / factor)), factor)
 }
 
 pub simd fn Points.solve_whole_at(self, load: Load, edit solved: Solved, edit factors: Row) {
@@ -278,13 +276,13 @@ pub simd fn Points.solve_whole_at(self, load: Load, edit solved: Solved, edit fa
     identical((solved.get(k), factors[k]), @get(k).whole_at(load))
   }
 
-  var firsts = Batch {}, seconds = Batch {}, scratch = Scratch()
+  var fixed = Batch {}, loaded = Batch {}, scratch = Scratch()
   for k in 0..batch_size {
-    (first, second, factor) = terms_at(@fixed.get(k), @stresses.get(k), load)
-    firsts.set(k, first)
-    seconds.set(k, second)
-    factors[k] = factor
+    factors[k] = factor_for(@fixed.get(k), @stresses.get(k), load)
   }
 
-  solve_sums(firsts, seconds, edit solved, edit scratch)
+  for k in 0..batch_size { fixed.set(k, @fixed.get(k).over(factors[k])) }
+  for k in 0..batch_size { loaded.set(k, @stresses.get(k).times(load / factors[k])) }
+
+  solve_sums(fixed, loaded, edit solved, edit scratch)
 }
