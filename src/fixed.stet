@@ -98,9 +98,34 @@ spec fn Search.finished(self, theory: Theory, start: Stress, growth: Stress, rou
 
 // The load at which one point by itself yields.
 spec fn load_on_fixed(theory: Theory, point: Point, strength: F64) -> F64 {
+  opaque
+
+  claim result >= 0.0
+
+  // A fixed stress that reaches the strength is never called safe, whatever the load would do.
+  claim if strength >= 0.0
+      and not (equivalent_stress(theory, point.fixed.invariants()) < strength) {
+    result == 0.0
+  }
+
+  // A fixed stress of all zeros changes no load.
+  claim if strength >= 0.0 and identical(point.fixed, stress.no_stress) {
+    result == yield_load(theory, point.stress.invariants(), strength)
+  }
+
   limit = tie_breaker * strength
   taken = equivalent_stress(theory, point.fixed.invariants())
   added = equivalent_stress(theory, point.stress.invariants())
+  proof {
+    if strength >= 0.0 {
+      limit_is_within(strength)
+      if identical(point.fixed, stress.no_stress) {
+        zeros_take_nothing(theory)
+        needs_no_search(taken, added, limit)
+      }
+    }
+  }
+
   (start, growth) = (heeded(theory, point.fixed, limit), heeded(theory, point.stress, added))
   load_from(
     Search(taken, added, limit).finished(theory, start, growth, 0).trial,
@@ -144,6 +169,10 @@ inline fn Searches.set(edit self, lane: Size, search: Search) {
 }
 
 simd fn find_equivalents(theory: Theory, solved: Solved, edit stresses: Row) {
+  claim every k in 0..batch_size {
+    identical(stresses[k], equivalent_stress(theory, solved.get(k)))
+  }
+
   for k in 0..batch_size { stresses[k] = equivalent_stress(theory, solved.get(k)) }
 }
 
@@ -155,6 +184,13 @@ simd fn Searches.begin(
   added: Row,
   strengths: Row,
 ) {
+  claim every k in 0..batch_size {
+    limit = tie_breaker * strengths[k]
+    identical(@start.get(k), heeded(theory, points.fixed.get(k), limit))
+      and identical(@growth.get(k), heeded(theory, points.stresses.get(k), added[k]))
+      and identical(@get(k), Search(taken[k], added[k], limit))
+  }
+
   for k in 0..batch_size {
     limit = tie_breaker * strengths[k]
     @start.set(k, heeded(theory, points.fixed.get(k), limit))
@@ -164,6 +200,8 @@ simd fn Searches.begin(
 }
 
 simd fn Searches.any_is_open(self) -> Bool {
+  claim result or every k in 0..batch_size { not @get(k).is_open() }
+
   for k in 0..batch_size {
     if @get(k).is_open() { return true }
   }
@@ -172,18 +210,40 @@ simd fn Searches.any_is_open(self) -> Bool {
 }
 
 simd fn Searches.find_trials(self, edit whole: Batch) {
+  claim every k in 0..batch_size {
+    identical(whole.get(k), @start.get(k).plus(@growth.get(k).times(@trial[k])))
+  }
+
   for k in 0..batch_size {
     whole.set(k, @start.get(k).plus(@growth.get(k).times(@trial[k])))
   }
 }
 
 simd fn Searches.narrow(edit self, used: Row, is_guessing: Bool) {
+  claim identical(@start, old @start) and identical(@growth, old @growth)
+  claim every k in 0..batch_size {
+    identical(@get(k), (old self).get(k).after(used[k], is_guessing))
+  }
+
   for k in 0..batch_size { @set(k, @get(k).after(used[k], is_guessing)) }
 }
 
+spec fn Searches.finished(self, lane: Size, theory: Theory, round: Int) -> Search {
+  require lane < batch_size
+
+  @get(lane).finished(theory, @start.get(lane), @growth.get(lane), round)
+}
+
 fn Searches.finish(edit self, theory: Theory, edit scratch: Scratch) {
+  // A lane that has to wait for the others keeps the answer that it would get by itself.
+  claim every k in 0..batch_size { identical(@get(k), (old self).finished(k, theory, 0)) }
+
   var whole = Batch {}, solved = Solved {}, used = stress.zeros
   for round in 0..max_rounds {
+    invariant every k in 0..batch_size {
+      identical(@finished(k, theory, round), (old self).finished(k, theory, 0))
+    }
+
     if not @any_is_open() { return }
 
     @find_trials(edit whole)
@@ -194,6 +254,10 @@ fn Searches.finish(edit self, theory: Theory, edit scratch: Scratch) {
 }
 
 simd fn Searches.find_loads(self, taken: Row, added: Row, strengths: Row, edit loads: Row) {
+  claim every k in 0..batch_size {
+    identical(loads[k], load_from(@trial[k], taken[k], added[k], tie_breaker * strengths[k]))
+  }
+
   for k in 0..batch_size {
     loads[k] = load_from(@trial[k], taken[k], added[k], tie_breaker * strengths[k])
   }
@@ -206,12 +270,25 @@ fn compare_on_fixed(
   edit scratch: Scratch,
   edit yield_loads: [Row; 3],
 ) {
+  claim every theory: Theory {
+    every k in 0..batch_size {
+      identical(yield_loads[Int(theory)][k], load_on_fixed(theory, points.get(k), strengths[k]))
+    }
+  }
+
   var fixed = Solved {}, ordinary = Solved {}
   points.fixed.solve(edit fixed, edit scratch)
   points.stresses.solve(edit ordinary, edit scratch)
 
   var searches = Searches {}, taken = stress.zeros, added = stress.zeros
   for i, theory in Theory.all {
+    invariant every done: Theory {
+      every k in 0..batch_size {
+        Int(done) >= i
+          or identical(yield_loads[Int(done)][k], load_on_fixed(done, points.get(k), strengths[k]))
+      }
+    }
+
     find_equivalents(theory, fixed, edit taken)
     find_equivalents(theory, ordinary, edit added)
     searches.begin(theory, points, taken, added, strengths)

@@ -1,5 +1,5 @@
 // The three theories of failure, and the load at which each says that a point yields.
-part fixed
+part fixed, proofs/fixed
 
 import ./strength { Curve, Lookup }
 import ./stress { Batch, Invariants, Row, Scratch, Solved, Stress, batch_size, larger, smaller }

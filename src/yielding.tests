@@ -228,7 +228,9 @@ test "a fixed stress of all zeros changes no finding" (seed: u32, exponent: i8) 
     point_at(plain.any_stress(edit rng).times(unit), 100.0 * F64(rng.below(9)))
   })
 
-  expect assess(points, metal(), true) == assess(points, metal(), false)
+  zeros = stress.no_stress.times(each(1.0, -1.0))
+  expect assess(points.map(point => Point { ..point, fixed: zeros }), metal(), true)
+    == assess(points, metal(), false)
 }
 
 test "the loads on top of a fixed stress are the same in any units" (seed: u32) {
