@@ -9,8 +9,6 @@ proof fn limit_is_within(strength: F64) {
 
 proof fn zeros_take_nothing(theory: Theory) {
   claim equivalent_stress(theory, stress.no_stress.invariants()) == 0.0
-
-  unfold stress.no_stress.invariants()
 }
 
 // With no fixed stress, a search is closed from the start, at the load that the point gets anyway.
