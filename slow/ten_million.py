@@ -1,7 +1,7 @@
 #!/usr/bin/env python3
-"""Times the built program, $PROGRAM, on two parts of ten million points each.
+"""Times the built program, $PROGRAM, on three parts of ten million points each.
 
-Run it in an empty folder with 4 GB free. It needs GNU time, to measure memory.
+Run it in an empty folder with 5 GB free. It needs GNU time, to measure memory.
 """
 import math
 import os
@@ -28,6 +28,17 @@ def write_solid():
             out.write(line % (node, x, y, z, *normal, *shear, temperature))
 
 
+def write_welded():
+    """The plate, with a fixed stress along a weld across it."""
+    columns = ["sxx", "syy", "szz", "sxy", "syz", "szx"]
+    with open("plate.csv") as plate, open("welded.csv", "w") as out:
+        out.write(next(plate).rstrip() + "".join(f",weld_{column}" for column in columns) + "\n")
+        for line in plate:
+            x = float(line.partition(",")[0]) - 2
+            along = 120 * (1 - x * x) * math.exp(-x * x / 2)
+            out.write(f"{line.rstrip()},{along / 4:.4f},{along:.4f},0,0,{along / 8:.4f},0\n")
+
+
 def measure(arguments):
     """Returns the seconds and the megabytes that a run takes."""
     if os.path.exists("margins.csv"):
@@ -47,9 +58,10 @@ with open("strength.csv", "w") as table:
 with open("plate.csv", "w") as plate:
     subprocess.check_call([PROGRAM, "sample", "--points", str(POINTS)], stdout=plate)
 write_solid()
+write_welded()
 
-for part in ["plate.csv", "solid.csv"]:
+for part in ["plate.csv", "solid.csv", "welded.csv --fixed weld"]:
     for outputs in ["", "--map maps.svg", "--map maps.svg --margins margins.csv"]:
         runs = [measure(f"check {part} --strength strength.csv {outputs}".split()) for _ in range(7)]
         seconds, megabytes = map(statistics.median, zip(*runs))
-        print(f"{part} {outputs:36} {seconds:6.3f} s {megabytes:5.0f} MB")
+        print(f"{part:23} {outputs:37} {seconds:6.3f} s {megabytes:5.0f} MB")
