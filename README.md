@@ -31,13 +31,39 @@ A *load* multiplies all the stresses and leaves the temperatures alone, so load 
 stands. The *margin* is strength / stress − 1, so at 0.25 the load would have to grow by a quarter to
 do damage. A point that's hotter than the strength data is *unknown*.
 
+## A fixed stress
+Heating, welding, peening or a tight bolt leaves stress in a part, and that doesn't grow with the load.
+`--fixed NAME` reads it from six more columns of the points, `NAME_sxx` to `NAME_szx`. A point's
+*whole stress* is then its fixed stress plus the load times its ordinary stress.
+
+In examples/peened.csv, point 1 has a strength of 250 and a push of 150 left in it, and its load adds
+a pull of 200. So it yields at load 2, and this report begins as shown:
+
+    out/yields check examples/peened.csv --strength examples/steel.csv --fixed peen
+
+    2 points at load 1, where 1 is the stresses as given, on top of the fixed stress peen
+
+    Theory                  First damage at load  Least margin  Safe  Failed  Unknown
+    pull (Rankine)                             2         +100%     2       0        0
+    shear (Tresca)                             2         +100%     2       0        0
+    distortion (von Mises)                     2         +100%     2       0        0
+
+- A point yields at the lowest load at which its whole stress reaches its strength, and is failed from
+  there on. If its fixed stress alone does, it yields at load 0 even if the load would relieve it, and
+  the report counts such points.
+- Its margin is that load / the chosen load − 1. That's still how much the load could grow, but it's no
+  longer strength / stress − 1.
+- The greatest and least stresses are those of the whole stress at load 1. The plot of stresses shows
+  it at the chosen load, so a point that failed before any load may be inside the limits.
+
 ## The input
 Both files are CSV with a header, in any units as long as they match. Columns may come in any order,
 and others are ignored. So are blank lines, and those that start with `#` and a space.
 
 - **Points** (`-` reads standard input): `sxx`, `syy`, `szz`, `sxy`, `syz`, `szx` and `temperature`,
   and for the maps `x`, `y` and `z`. A pull is positive. The maps look through the part's thinnest
-  direction, or the one that you choose with `--along x`.
+  direction, or the one that you choose with `--along x`. `--fixed weld` also needs `weld_sxx`,
+  `weld_syy`, `weld_szz`, `weld_sxy`, `weld_syz` and `weld_szx`.
 - **Strength:** `temperature` and `strength`, from cold to hot. Straight lines join the rows.
 
 If either doesn't end with a line break, it's accepted, but the report warns that it may be cut off.
@@ -55,6 +81,10 @@ The margins mostly wait for the disk. With only AVX2, a report takes about 0.2 s
 these parts have are read more slowly, and so are quoted or padded ones. Points from a pipe take about
 30 bytes of memory each, and if their margins go to a pipe or a link too, all of the input is held.
 
+With `--fixed`, each load takes a search, so a report takes about seven times as long, in about the same
+memory. On a machine that's three or four times slower than the table's, a million points took 0.2 s.
+They took 0.7 s when every fixed stress was chosen to make the search hard, or 1 s with only AVX2.
+
 ## What's proved, and what's tested
 The proofs are about runs that finish, and the longer ones are in src/proofs/.
 
@@ -68,8 +98,12 @@ The proofs are about runs that finish, and the longer ones are in src/proofs/.
   that the point would get by itself, so no other point can affect its strength, stresses or loads.
 - A point is unknown just when it's hotter than the last row of the strength data. Between two rows,
   its strength is between theirs.
-- No load is a NaN: one that can't be worked out is 0, so the point fails. A point whose computed
-  stress reaches its strength fails at load 1.
+- No load is a NaN: one that can't be worked out is 0, so the point fails. Without `--fixed`, a
+  point whose computed stress reaches its strength fails at load 1.
+- With `--fixed`, a point whose computed fixed stress reaches its strength yields at load 0, and one
+  whose fixed stress is all zeros gets just the loads that it would get without the option. The counts
+  of points that failed before any load are the numbers of known points that yield at load 0. That the
+  search finds the right load for the others is only tested.
 - Each theory's safe, failed and unknown counts are the numbers of such points, and add up to the
   number of points. A point is marked as disputed just when the theories differ.
 - No point fails below the load of first damage, and the point that's named fails from that load on.
@@ -102,6 +136,11 @@ followed the final bounds.
   of a point's largest stress component, and never gives a NaN. Turning the axes changes no theory's
   stress by more than 1e-11 of it. So a margin that's huge, as under nearly even pressure, can change
   a lot while it stays huge.
+- With `--fixed`, that a point's whole stress stays below its strength up to the load that's found, and
+  reaches it there. The plain solver confirms that from any axes, to 1e-13 of the strength or of the
+  largest stress component. If a fixed stress is almost at the strength and the load hardly adds to
+  it, that little is worth a lot of load, so the margin has fewer good digits. Also that a fixed stress
+  of zeros changes no other number, and that -0 does as 0 does.
 - Reading the header and the strengths, cutting a pipe's input into pieces, and numbering a bad line.
   That a good line is accepted, that a missing coordinate is 0, and that digits times a power of ten
   is the nearest float.
@@ -119,4 +158,5 @@ followed the final bounds.
   and rounding the margins, putting them in rows, and the second reading that margins to a pipe need.
 
 The tests compare the vector code for reading, printing and painting with plain versions.
-test/million.py checks the built program on a million points whose answers are known.
+test/million.py checks the built program on a million points whose answers are known, and
+test/million_fixed.py does so with a fixed stress.

@@ -1051,3 +1051,19 @@ test "the picture widens for a long heading or warning, and escapes the name" wi
     expect image.contains(" width='{width}' ") and image.contains("the fixed stress a&lt;b")
   })
 }
+
+const readme: [u8] = embed "../README.md"
+const peened: [u8] = embed "../examples/peened.csv"
+
+test "the README's example of a fixed stress runs as shown" with scenarios {
+  section = readme.utf8()?.cut_text("## A fixed stress\n").1 else panic("it has that section")
+  example = section.cut_text("\n## ").0.lines().filter_map(line => line.strip_prefix("    "))
+  (command, shown) = (example[0], example[1..])
+  with_tool(() => {
+    write_file("examples/peened.csv", peened)
+    write_file("examples/steel.csv", steel)
+    printed = run_command(command.trim_prefix("out/yields ")).stdout
+    expect shown.size == 5
+      and printed.lines().filter(line => not line.is_empty()).first_items(5) == shown
+  })
+}
