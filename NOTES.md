@@ -16,6 +16,8 @@
 11. A point is safe just when its whole stress stays below its strength all the way from no load to
     my load, beyond rounding.
 12. A fixed stress of all zeros changes none of my numbers, beyond rounding.
+13. If my units match, every output is the same as it is without them.
+14. If the units that I gave don't match, I get no answer.
 
 ## Other rules
 - The pull theory counts a push, with one strength for both directions.
@@ -45,7 +47,12 @@
   refusals spell that name as it was given. The columns of any other fixed stress are ignored.
 - A cell may be in double quotes, but can't hold a comma or a line break.
 - A file with no points or no strengths is refused, and so is a cell that's needed and isn't a finite
-  number.
+  number, except on the line of units.
+- Only known units make a line of units, so that a first point of `NaN`, `n/a` or empty cells still stops
+  the run (rule 7). On that line, each stress, strength and temperature needs a unit of its own kind.
+- A unit is recognized in any case, but compared in the case that it's written in, since `mPa` isn't `MPa`.
+- A unit that isn't UTF-8 is read as Latin-1, so `°C` from an older machine matches `°C` in UTF-8.
+- Units that differ are reported before any bad line among the points.
 - An input is warned of as cut off whenever its last byte isn't a line feed, even if its last line is
   blank or a comment. The points' warning comes first, then the strength data's, then those of hot and
   cold points. With `--fixed`, the count of points that failed before any load comes last, if any did.
