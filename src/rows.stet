@@ -7,6 +7,7 @@ import ./lanes
 import ./numbers { Cursors, Style, window_bytes }
 import ./strength { Curve, Reading }
 import ./stress { Row, Stress, batch_size }
+import ./units { Quantity, Units }
 import ./yielding { Count, Point, Points }
 
 pub data BadLine { number: Int, reason: Text }
@@ -268,6 +269,70 @@ fn Header.point(self, line: [u8], number: Int) -> Point? {
   if is_blank_or_comment(line) { return none }
 
   point_from(@values(line, number))
+}
+
+// Returns none for a position, whose unit is ignored.
+fn Column.quantity(self) -> Quantity? {
+  match self {
+    :x | :y | :z => none
+    :temperature => :temperature
+    else => :stress
+  }
+}
+
+fn unit_in(cell: [u8]) -> Text { units.bare(unquoted(cell)) }
+
+// Whether these cells are meant as units, though they may not be good ones.
+fn Header.has_units(self, cells: [[u8]]) -> Bool {
+  if cells.size != @columns.size { return false }
+
+  var has_known = false
+  for i, cell in cells {
+    if @columns[i]?.quantity() is none { continue }
+    if unquoted(cell).to_float() is not none { return false }
+    if units.quantity_of(unit_in(cell)) is not none { has_known = true }
+  }
+
+  has_known
+}
+
+// The one unit that every column of this quantity has to have.
+fn Header.shared_unit(self, cells: [[u8]], quantity: Quantity, number: Int) -> Text {
+  var first: Column? = none, expected = ""
+  for i, cell in cells {
+    column = @columns[i] else continue
+    if column.quantity() != quantity { continue }
+
+    (title, unit) = (column.title(@fixed_name), unit_in(cell))
+    if unit.is_empty() { fail BadLine { number, reason: "{title} has no unit" } }
+    if first is some(earlier) and unit != expected {
+      reason = units.mismatch(earlier.title(@fixed_name), expected, title, unit)
+      fail BadLine { number, reason }
+    }
+
+    if units.quantity_of(unit) != quantity {
+      fail BadLine {
+        number,
+        reason: "{title} is in {unit}, which isn't a known unit of {quantity.name}",
+      }
+    }
+
+    if first is none { (first, expected) = (column, unit) }
+  }
+
+  expected
+}
+
+// Reads the first line below the header that isn't blank or a comment. Returns none if it isn't a
+// line of units, and then it has to be read as numbers.
+pub fn Header.units(self, line: [u8], number: Int) -> Units? {
+  cells = line.split(',').list()
+  if not @has_units(cells) { return none }
+
+  Units {
+    stress: @shared_unit(cells, :stress, number),
+    temperature: @shared_unit(cells, :temperature, number),
+  }
 }
 
 const byte_order_mark = "\u{feff}"

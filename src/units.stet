@@ -4,6 +4,9 @@
 // A strength is a stress.
 pub type Quantity = stress | temperature
 
+// A file's units, as they're written, but without brackets, quotes or padding.
+pub data Units { stress: Text, temperature: Text }
+
 // These lists are in the form that `simplified` gives, so "mpa" is both MPa and mPa.
 const stress_names = """
   pa hpa kpa mpa gpa tpa pascal kilopascal megapascal gigapascal pascals kilopascals megapascals
@@ -49,4 +52,9 @@ pub fn bare(written: [u8]) -> Text {
     else text.strip_prefix("[")?.strip_suffix("]")
     else text
   inner.trim().utf8() else inner.trim().map(byte => "{Char(byte)}").join("")
+}
+
+// Says that two things have different units.
+pub fn mismatch(first: Str, first_unit: Str, second: Str, second_unit: Str) -> Text {
+  "{first} is in {first_unit}, but {second} is in {second_unit}, and units aren't converted"
 }
