@@ -4,6 +4,7 @@ import streams
 import system
 import ./rows { BadLine, Header, Lines }
 import ./strength { Curve }
+import ./units { Units }
 
 pub data BadInput { message: Text }
 
@@ -33,13 +34,13 @@ pub fn stat_of(path: Path?) -> io.Stat? {
 }
 
 // An input is unfinished if its last byte isn't a line feed, so that it may have been cut off.
-pub data StrengthData { curve: Curve, is_unfinished: Bool }
+pub data StrengthData { curve: Curve, units: Units?, is_unfinished: Bool }
 
 pub fn read_strengths(path: Path, name: Str) -> StrengthData {
   text = io.read(path) catch e { fail unreadable(e) }
   found = rows.read_curve(text) catch bad { fail bad_line(name, bad) }
-  curve = found else fail BadInput { message: "{name}: it has no strengths" }
-  StrengthData { curve, is_unfinished: not text.ends_with("\n") }
+  read = found else fail BadInput { message: "{name}: it has no strengths" }
+  StrengthData { curve: read.curve, units: read.units, is_unfinished: not text.ends_with("\n") }
 }
 
 // The lines that start in this range of a file's bytes.

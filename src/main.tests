@@ -1067,3 +1067,41 @@ test "the README's example of a fixed stress runs as shown" with scenarios {
       and printed.lines().filter(line => not line.is_empty()).first_items(5) == shown
   })
 }
+
+// Puts lines below a file's header.
+fn with_units(text: Str, units: Str) -> Text {
+  (names, some(rest)) = text.cut('\n') else panic("it has a header")
+  "{names}\n{units}\n{rest}"
+}
+
+test "the strength data may have units, and points without any match them" with scenarios {
+  expected = """
+    2 points at load 1, where 1 is the stresses as given
+
+    Theory                  First damage at load  Least margin  Safe  Failed  Unknown
+    pull (Rankine)                          1.25          +25%     2       0        0
+    shear (Tresca)                        0.9375        -6.25%     1       1        0
+    distortion (von Mises)               1.04007       +4.006%     2       0        0
+
+    Yields first  Point  Greatest  Least  Temperature  Strength
+    pull              1       180    -60           70       225
+    shear             1       180    -60           70       225
+    distortion        1       180    -60           70       225
+
+    The theories disagree about 1 point.
+    ..  all say safe      1
+    SS  only shear fails  1
+
+    Map of the points in the file's order, 2 to a row:
+    SS..
+
+    """
+
+  points = "{header}180,-60,0,0,0,0,70\n100,0,0,0,0,0,20\n"
+  with_tool(() => {
+    expect check_files(points, with_units(metal, "# a tensile test\n\n(degC),(N/mm^2)"))
+      == CommandResult { stdout: expected }
+    expect check_files(points, "temperature,strength\nK,MPa\n")
+      == refused("s.csv: it has no strengths")
+  })
+}

@@ -337,9 +337,11 @@ pub fn Header.units(self, line: [u8], number: Int) -> Units? {
 
 const byte_order_mark = "\u{feff}"
 
+pub data StrengthTable { curve: Curve, units: Units? }
+
 // Reads a whole table of strengths. Returns none if it has no readings.
-pub fn read_curve(text: [u8]) -> Curve? {
-  var header: Header? = none, curve: Curve? = none
+pub fn read_curve(text: [u8]) -> StrengthTable? {
+  var header: Header? = none, given: Units? = none, curve: Curve? = none
   for i, line in (text.strip_prefix(byte_order_mark) else text).lines() {
     if is_blank_or_comment(line) { continue }
 
@@ -347,6 +349,11 @@ pub fn read_curve(text: [u8]) -> Curve? {
     known_header = header else {
       header = read_header(line, number, curve_columns, [], none)
       continue
+    }
+
+    if given is none and curve is none {
+      given = known_header.units(line, number)
+      if given is not none { continue }
     }
 
     [.., temperature, strength] = known_header.values(line, number)
@@ -358,5 +365,5 @@ pub fn read_curve(text: [u8]) -> Curve? {
     }
   }
 
-  curve
+  StrengthTable { curve: try curve, units: given }
 }

@@ -90,8 +90,8 @@ test "other quotes in a column that isn't needed do no harm" {
 }
 
 test "a table of strengths is read, even from a spreadsheet" {
-  curve = read_curve("\u{feff}strength,temperature\r\n250,20\r\n\r\n100,500\r\n")
-  expect curve?.readings == [
+  found = read_curve("\u{feff}strength,temperature\r\n250,20\r\n\r\n100,500\r\n")
+  expect found?.curve.readings == [
     Reading { temperature: 20.0, strength: 250.0 },
     Reading { temperature: 500.0, strength: 100.0 },
   ]
@@ -292,4 +292,22 @@ test "any stress whose unit differs is refused, and both are named" {
   expect units_read(header, line.join(","), "weld")
     == "2: sxx is in MPa, but {title} is in {other}, and units aren't converted"
   if at > 6 { expect units_read(header, line.join(",")) == "MPa and K" }
+}
+
+test "a table of strengths may have units, which aren't a row" {
+  found = read_curve("strength,note,temperature\r\n\r\n# a\r\n[ksi],,°F\r\n36,,70\r\n")
+  expect found?.curve.readings == [Reading { temperature: 70.0, strength: 36.0 }]
+  expect found?.units == Units { stress: "ksi", temperature: "°F" }
+  expect read_curve("temperature,strength\n20,250\n")?.units is none
+  expect read_curve("temperature,strength\nK,MPa{each("", "\n", "\n# a\n")}") is none
+}
+
+test "its units only come first, and count as a line" {
+  expect read_curve(
+    "temperature,strength\n{each("K,MPa", "20,250")}\nK,MPa\n30,240\n"
+  ) fails BadLine { number: 3, reason: "temperature isn't a finite number" }
+  expect read_curve("temperature,strength\nMPa,K\n20,250\n") fails BadLine {
+    number: 2,
+    reason: "strength is in K, which isn't a known unit of stress",
+  }
 }
