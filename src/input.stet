@@ -138,7 +138,7 @@ fn Store.read_exactly(self, at: Size, edit into: [u8]) {
   }
 }
 
-// The lines below the header, unless they come from a stream.
+// The lines below the heading, unless they come from a stream.
 type Body { store: Store, span: Span, is_unfinished: Bool }
 
 fn Body.new(take store: Store, span: Span) -> Body {
@@ -147,11 +147,13 @@ fn Body.new(take store: Store, span: Span) -> Body {
   Body { store, span, is_unfinished: last[0] != '\n' }
 }
 
-// A file of points whose header has been read.
+// A file of points whose heading has been read. That's its header, any line of units, and the
+// blank lines and comments around them.
 pub type Input {
   pub readonly name: Text,
   pub readonly header: Header,
-  pub readonly header_number: Int,
+  pub readonly units: Units?,
+  pub readonly heading_lines: Int,
   piece_bytes: Size where it > 0,
   body: Body?,
   stream: Stream?,
@@ -164,7 +166,7 @@ pub spec fn Input.holds(self, contents: [u8]) -> Bool {
   }
 }
 
-// All the lines below the header. It's none for a stream, and if these can't be the contents.
+// All the lines below the heading. It's none for a stream, and if these can't be the contents.
 pub spec fn Input.lines_of(self, contents: [u8]) -> List<u8>? {
   body = try @body
   if @stream is none and 0 < body.span.start <= body.span.end and body.span.end == contents.size {
@@ -185,7 +187,7 @@ const block_bytes = 1 << 18
 // Reads standard input if there's no path. With a `fixed_name`, it needs that fixed stress's
 // columns.
 pub fn open(path: Path?, name: Str, piece_bytes: Size, fixed_name: Str? = none) -> Input {
-  found = read_to_header(path, name, piece_bytes, fixed_name) catch e {
+  found = read_heading(path, name, piece_bytes, fixed_name) catch e {
     match e {
       BadLine(bad) => fail bad_line(name, bad)
       io.Error(failure) => fail changed_or_unreadable(name, failure)
@@ -202,7 +204,34 @@ fn open_plain_file(path: Path?) -> Opened? {
   if stat.kind is :file and stat.size > 0 { Opened(io.open(named)) } else { none }
 }
 
-fn read_to_header(path: Path?, name: Str, piece_bytes: Size, fixed_name: Str?) -> Input? {
+// Returns the next line with its ending, and leaves it to be read.
+fn peek_line(edit reader: io.Reader) -> List<u8>? {
+  var size = 0
+  while reader.fill(size + 1) > size {
+    if reader.buffered()[size..].find('\n') is some(at) {
+      return reader.buffered()[..size + at + 1]
+    }
+
+    size = reader.buffered().size
+  }
+
+  if size > 0 { reader.buffered()[..size] } else { none }
+}
+
+// Reads on from the header, and counts the lines in `number`. It only looks at the first point,
+// since a pipe can't go back.
+fn read_units(edit reader: io.Reader, header: Header, edit number: Int) -> Units? {
+  var found: Units? = none
+  while found is none and peek_line(edit reader) is some(line) {
+    if not rows.is_blank_or_comment(line) { found = try header.units(line, number + 1) }
+    reader.skip(line.size)
+    number += 1
+  }
+
+  found
+}
+
+fn read_heading(path: Path?, name: Str, piece_bytes: Size, fixed_name: Str?) -> Input? {
   file = open_plain_file(path)
   var reader = if file is some(opened) { opened.file.reader() } else { io.reader_or_stdin(path) }
   var number = 0
@@ -211,7 +240,17 @@ fn read_to_header(path: Path?, name: Str, piece_bytes: Size, fixed_name: Str?) -
     if rows.is_blank_or_comment(line) { continue }
 
     header = Header.for_points(line, number, fixed_name)
-    var input = Input { name, header, header_number: number, piece_bytes, body: none, stream: none }
+    given = read_units(edit reader, header, edit number)
+    var input = Input {
+      name,
+      header,
+      units: given,
+      heading_lines: number,
+      piece_bytes,
+      body: none,
+      stream: none,
+    }
+
     if take file is some(opened) and reader.size() is some(end) {
       input.body = Body(:file(opened), Span { start: reader.position(), end })
     } else {
@@ -419,7 +458,7 @@ fn Body.read_lines(self, span: Span, edit bytes: List<u8>) -> Lines {
     }
   }
 
-  // A line starts after a line feed, so this begins one byte early. The header ends with one.
+  // A line starts after a line feed, so this begins one byte early. The heading ends with one.
   from = span.start - 1
   span_size = span.end - span.start
   var size = 0, wanted = span_size + overlap

@@ -25,7 +25,7 @@ fn joined_pieces(edit source: Input) -> List<u8> {
 test "each line is in just one piece, wherever the cuts fall" {
   lines = "1\n\n\n22\r\n333\n4444\n5"
   var source = open_with(lines + each("", "\n"), each(1..20))
-  expect source.header_number == 2
+  expect source.heading_lines == 2
   expect joined_pieces(edit source) == concat([lines, "\n"])
 }
 
@@ -74,4 +74,14 @@ test "whenever a file changes, its pieces are those that it was opened with, or 
       loaded += 1
     }
   }
+}
+
+test "the pieces start below any units, however long the lines up to there are" {
+  padding = " ".repeat(each(0, 5000, 200_000))
+  (comment, first) = ("#{padding}\n", "1,2,3,4,5,6,{padding}7\n")
+  given = each("", "Pa,Pa,Pa,Pa,Pa,Pa,{padding}K\r\n")
+  var source = open_with("\n{comment}{given}{first}8\n", 50_000)
+  expect source.units?.temperature == if given.is_empty() { none } else { some("K") }
+  expect source.heading_lines == 4 + given.count("\n")
+  expect joined_pieces(edit source) == concat([first, "8\n"])
 }

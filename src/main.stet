@@ -12,6 +12,7 @@ import ./picture
 import ./report
 import ./sample
 import ./strength
+import ./units { Units }
 import ./yielding { Load }
 
 // Shows where metal yields first, under the pull, shear and distortion theories of failure.
@@ -58,6 +59,32 @@ fn is_same_place(first: Path, second: Path) -> Bool {
 fn refuse_shared_output(options: Check) {
   (some(margins), some(map)) = (options.margins, options.map) else return
   if is_same_place(margins.path(), map.path()) { fail would_overwrite(map) }
+}
+
+// A file without units matches any.
+fn refuse_mixed_units(points: Units?, points_name: Str, strengths: Units?, strengths_name: Str) {
+  (some(first), some(second)) = (points, strengths) else return
+  if first.stress != second.stress {
+    fail BadInput {
+      message: units.mismatch(
+        "the stress in {points_name}",
+        first.stress,
+        "the strength in {strengths_name}",
+        second.stress,
+      ),
+    }
+  }
+
+  if first.temperature != second.temperature {
+    fail BadInput {
+      message: units.mismatch(
+        "the temperature in {points_name}",
+        first.temperature,
+        "that in {strengths_name}",
+        second.temperature,
+      ),
+    }
+  }
 }
 
 // A device doesn't count, since a terminal or /dev/null is welcome to take the report too.
@@ -136,6 +163,8 @@ fn check(points: cli.FileOrDash, options: Check) {
   }
 
   var source = input.open(points.path(), points.text(), piece_bytes, options.fixed)
+  refuse_mixed_units(source.units, source.name, strengths.units, options.strength.text())
+
   settings = scan.Settings {
     strengths: strength.Lookup(strengths.curve),
     load: options.load,

@@ -133,7 +133,7 @@ fn run_jobs(edit source: Input, settings: Settings, limit: Size?, take out: Writ
     jobs,
     (edit rest) => rest.next(source),
     :in_order,
-    Total { line_count: source.header_number, out, tally: Tally(settings.load) },
+    Total { line_count: source.heading_lines, out, tally: Tally(settings.load) },
     job => run_job(source, job, settings),
     (edit sum, take found) => sum.add(source.name, found),
   )
