@@ -1272,3 +1272,89 @@ test "units count as a line but not as data, and only come first" with scenarios
       == refused("{from}: {reason}")
   })
 }
+
+// Writes a line of these units in any of the ways that are allowed, perhaps among comments.
+fn any_line_of(units: [Text], edit rng: random.Rng) -> Text {
+  forms = ["U", "[U]", "(U)", `"U"`, " U\t", ` "[U]" `, "( U )"]
+  line = units.map(unit => forms[rng.below(forms.size)].replace("U", unit)).join(",")
+  ["", "\n", "# K,Pa\r\n"][rng.below(3)] + line + ["", "\r", "\n#\n"][rng.below(3)]
+}
+
+const stress_units: List<Text> = ["MPa", "N/mm^2", "N/mm2", "mPa", "kPa", "Pa", "ksi"]
+const temperature_units: List<Text> = ["°C", "degC", "C", "K", "°F"]
+
+// Returns all that a run prints or saves.
+fn outputs(points: Str, strengths: Str, arguments: Str) -> (CommandResult, Text?, Text?) {
+  for name in ["out", "m.svg"] { write_file(name, "old") }
+  write_file("p.csv", points)
+  write_file("s.csv", strengths)
+  printed =
+    run_command("check {arguments} --strength s.csv --fixed weld --map m.svg", input: points)
+  (printed, read_file("out"), read_file("m.svg"))
+}
+
+fn any_route(edit rng: random.Rng) -> Text {
+  ["p.csv", "-"][rng.below(2)] + ["", " --margins out", " --margins /dev/stdout"][rng.below(3)]
+}
+
+// The units of the points, under `header_with`, and then those of `metal`.
+fn any_matching_units(edit rng: random.Rng) -> List<Text> {
+  stress = stress_units[rng.below(stress_units.size)]
+  degrees = temperature_units[rng.below(temperature_units.size)]
+  List.filled_by(15, i => if i is 6 | 13 { degrees } else { stress })
+}
+
+test "if the units match, every output is the same as without them" (seed: u32) with scenarios {
+  var rng = random.new(seed)
+  lines = List.filled_by(1 + rng.below(20), i => {
+    "{i},{i % 3},{any_point(edit rng).trim_end()},{rng.below(300)},0,0,0,0,0"
+  })
+
+  points = "x,y,{header_with("weld")}{lines.join("\n")}{["\n", ""][rng.below(2)]}"
+  (given, route) = (any_matching_units(edit rng), any_route(edit rng))
+  labeled_points = with_units(points, any_line_of(["mm", ""] + given[..13], edit rng))
+  labeled_metal = with_units(metal, any_line_of(given[13..], edit rng))
+  labeled = [(labeled_points, metal), (points, labeled_metal), (labeled_points, labeled_metal)]
+  (first, second) = labeled[rng.below(3)]
+  with_tool(() => {
+    without = outputs(points, metal, route)
+    expect without.0.exit_code == 0 and outputs(first, second, route) == without
+  })
+}
+
+test "if any one unit differs, nothing is printed or saved" with scenarios {
+  (at, seed) = (each(0..15), each(0..8))
+  var rng = random.new(8 * at + seed), given = any_matching_units(edit rng)
+  usual = given[at]
+  others =
+    (if at is 6 | 13 { temperature_units } else { stress_units }).filter(unit => unit != usual)
+  given[at] = others[rng.below(others.size)]
+
+  points = "{header_with("weld")}{any_line_of(given[..13], edit rng)}\n{welded_lines}"
+  strengths = with_units(metal, any_line_of(given[13..], edit rng))
+  route = any_route(edit rng)
+  with_tool(() => {
+    (printed, margins, image) = outputs(points, strengths, route)
+    expect printed.exit_code == 2 and printed.stdout == "" and margins == "old" and image == "old"
+    for unit in [usual, given[at]] { expect printed.stderr.contains(" is in {unit}, ") }
+  })
+}
+
+test "wherever an input with units is cut off, it's refused or warned of" with scenarios {
+  set_time_limit(120s)
+  points = "{header}# a\nPa,Pa,Pa,Pa,Pa,Pa,degC\r\n1,0,0,0,0,0,20\n"
+  strengths = "temperature,strength\ndegC,Pa\n20,250\n"
+  from = each("p.csv", "-", "s.csv")
+  (text, warning) = if from == "s.csv" {
+    (strengths, "The strength data doesn't end with a line break, so it may be cut off.")
+  } else {
+    (points, "The points don't end with a line break, so they may be cut off.")
+  }
+
+  with_tool(() => expect_cut_is_noticed(text, warning, cut => {
+    if from == "s.csv" { return check_files(points, cut) }
+
+    write_file("p.csv", cut)
+    run_command("check {from} --strength steel", input: cut)
+  }))
+}
