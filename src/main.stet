@@ -63,6 +63,8 @@ fn refuse_shared_output(options: Check) {
 
 // A file without units matches any.
 fn refuse_mixed_units(points: Units?, points_name: Str, strengths: Units?, strengths_name: Str) {
+  claim fails == (points is not none and strengths is not none and points != strengths)
+
   (some(first), some(second)) = (points, strengths) else return
   if first.stress != second.stress {
     fail BadInput {
@@ -145,7 +147,21 @@ fn read_and_save_margins(edit source: input.Input, settings: scan.Settings, path
   part
 }
 
+// Both inputs have been opened, and if both have units, they're the same.
+spec fn have_matching_units() -> Bool {
+  any input.open(_, _, _, _) returned source {
+    any input.read_strengths(_, _) returned strengths {
+      source.units is none or strengths.units is none or source.units == strengths.units
+    }
+  }
+}
+
 fn check(points: cli.FileOrDash, options: Check) {
+  // Mixed units get no margins, no picture and no report.
+  claim before file_changes.save_by_writer(_, _) { have_matching_units() }
+  claim before io.save_or_print(_, _) { have_matching_units() }
+  claim before print_report(_, _) { have_matching_units() }
+
   for used in [points.path(), some(options.strength.path())] {
     refuse_to_overwrite(options.margins, used)
     refuse_to_overwrite(options.map, used)

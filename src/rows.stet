@@ -298,8 +298,20 @@ fn Header.has_units(self, cells: [[u8]]) -> Bool {
 
 // The one unit that every column of this quantity has to have.
 fn Header.shared_unit(self, cells: [[u8]], quantity: Quantity, number: Int) -> Text {
+  require cells.size == @columns.size
+
+  claim if succeeds {
+    every i, cell in cells {
+      if @columns[i]?.quantity() == quantity { unit_in(cell) == result }
+    }
+  }
+
   var first: Column? = none, expected = ""
   for i, cell in cells {
+    invariant every j in 0..i {
+      if @columns[j]?.quantity() == quantity { first is not none and unit_in(cells[j]) == expected }
+    }
+
     column = @columns[i] else continue
     if column.quantity() != quantity { continue }
 
@@ -326,6 +338,25 @@ fn Header.shared_unit(self, cells: [[u8]], quantity: Quantity, number: Int) -> T
 // Reads the first line below the header that isn't blank or a comment. Returns none if it isn't a
 // line of units, and then it has to be read as numbers.
 pub fn Header.units(self, line: [u8], number: Int) -> Units? {
+  // No point or row of strengths is lost: one number where a unit is needed rules the line out.
+  claim every i, cell in line.parts(',') {
+    if i < @columns.size
+        and @columns[i] is some(column)
+        and column is not :x | :y | :z
+        and unquoted(cell).to_float() is not none {
+      succeeds and result is none
+    }
+  }
+
+  // Every stress and strength that's read has the one unit, and the temperature has the other.
+  claim if succeeds and result is some(given) {
+    line.parts(',').size == @columns.size and every i, cell in line.parts(',') {
+      if @columns[i] is some(column) and column is not :x | :y | :z {
+        unit_in(cell) == if column is :temperature { given.temperature } else { given.stress }
+      }
+    }
+  }
+
   cells = line.split(',').list()
   if not @has_units(cells) { return none }
 
