@@ -204,27 +204,25 @@ fn open_plain_file(path: Path?) -> Opened? {
   if stat.kind is :file and stat.size > 0 { Opened(io.open(named)) } else { none }
 }
 
-// Returns the next line with its ending, and leaves it to be read.
-fn peek_line(edit reader: io.Reader) -> List<u8>? {
+// Gets the next line into the reader's buffer, and returns its size with its ending.
+fn buffer_line(edit reader: io.Reader) -> Size? {
   var size = 0
   while reader.fill(size + 1) > size {
-    if reader.buffered()[size..].find('\n') is some(at) {
-      return reader.buffered()[..size + at + 1]
-    }
-
+    if reader.buffered()[size..].find('\n') is some(at) { return size + at + 1 }
     size = reader.buffered().size
   }
 
-  if size > 0 { reader.buffered()[..size] } else { none }
+  if size > 0 { size } else { none }
 }
 
 // Reads on from the header, and counts the lines in `number`. It only looks at the first point,
 // since a pipe can't go back.
 fn read_units(edit reader: io.Reader, header: Header, edit number: Int) -> Units? {
   var found: Units? = none
-  while found is none and peek_line(edit reader) is some(line) {
+  while found is none and buffer_line(edit reader) is some(size) {
+    line = reader.buffered()[..size]
     if not rows.is_blank_or_comment(line) { found = try header.units(line, number + 1) }
-    reader.skip(line.size)
+    reader.skip(size)
     number += 1
   }
 
