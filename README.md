@@ -69,6 +69,34 @@ and others are ignored. So are blank lines, and those that start with `#` and a 
 If either doesn't end with a line break, it's accepted, but the report warns that it may be cut off.
 A file that's cut just after a line break can't be told from a whole one.
 
+## Units
+Either input may give its units, on the first line after its header that isn't blank or a comment:
+
+    node,x,sxx,syy,szz,sxy,syz,szx,temperature
+    ,mm,MPa,MPa,MPa,MPa,MPa,MPa,°C
+    101,2.5,200,0,0,0,0,0,20
+
+That's a line of units if it has a cell for each column, and a known unit for each stress, strength and
+temperature that's read. The cells of positions and unused columns are ignored, and may be empty. A unit
+may be in round or square brackets, and quoted or padded. Any other line has to hold numbers, so a first
+point of `NaN` or `n/a` is refused, and so is a line where one of those units is missing or unknown.
+
+| Known units, in any case | |
+|-|-|
+| Stress | `Pa`, `hPa`, `kPa`, `MPa`, `GPa`, `TPa`, `megapascal`, `bar`, `kbar`, `atm`, `psi`, `ksi`, `Msi`, `psf`, `ksf` |
+| A force over an area | `N/mm^2`, `N/mm2`, `N/mm²`, `N mm^-2`, `kN/m^2`, `kgf/cm^2`, `lbf/in^2` |
+| Temperature | `°C`, `degC`, `deg C`, `C`, `Celsius`, `K`, `Kelvin`, `°F`, `degF`, `°R` |
+
+Others like these are known too, and src/units.stet lists them all.
+
+Nothing is converted. The stresses and the strength need one unit, and with `--fixed`, so does the fixed
+stress. The two temperatures need one too. If two differ, the run is refused with exit code 2, and both
+are named. They're compared as written, without their brackets, quotes or padding. So `MPa` matches
+`[MPa]`, but not `N/mm^2` or `mpa`, and `°C` doesn't match `degC`. A file without units matches any.
+
+The line isn't a point or a row of strengths, though line numbers in messages count it. The report, the
+margins and the picture are the same as without it.
+
 ## Speed
 Ten million points in a cached file, on four cores with AVX-512, as slow/ten_million.py measures them:
 
@@ -89,9 +117,10 @@ They took 0.7 s when every fixed stress was chosen to make the search hard, or 1
 The proofs are about runs that finish, and the longer ones are in src/proofs/.
 
 **Proved, from the lines to the counts:**
-- Every line below a file's header is read once, in order, if the file doesn't change meanwhile. Each
-  one that isn't blank or a comment gives one point, or else stops the run. It only gives a point if
-  it has a cell for each column, and a number in each that's needed. Every comma counts as ending a cell.
+- Every line below a file's header and any units is read once, in order, if the file doesn't change
+  meanwhile. Each one that isn't blank or a comment gives one point, or else stops the run. It only
+  gives a point if it has a cell for each column, and a number in each that's needed. Every comma counts
+  as ending a cell.
 - That number is the standard library's reading of the cell, or else the cell's own digits times its
   own power of ten.
 - The final tally has one finding for each of those points, under its own number. It's the finding
@@ -108,6 +137,12 @@ The proofs are about runs that finish, and the longer ones are in src/proofs/.
   number of points. A point is marked as disputed just when the theories differ.
 - No point fails below the load of first damage, and the point that's named fails from that load on.
   The finding that goes with it is that point's, and no earlier point has the same computed load.
+
+**Proved of units:**
+- A line with a number for any stress, strength or temperature that's read is never taken for units.
+- In a line of units that's accepted, every stress or strength that's read has the same unit.
+- If the units that were found in the two inputs differ, no margins, picture or report is written.
+  Finding that line, and taking off a unit's brackets, quotes and padding, are only tested.
 
 **Proved of the maps,** a stage at a time:
 - Safe verdicts and margins rank below unknown and failed ones, and a lower margin never ranks below
@@ -144,6 +179,8 @@ followed the final bounds.
 - Reading the header and the strengths, cutting a pipe's input into pieces, and numbering a bad line.
   That a good line is accepted, that a missing coordinate is 0, and that digits times a power of ten
   is the nearest float.
+- Which units are known, that the points start just where the header and units end, and that matching
+  units are accepted and change no output.
 - That a file which changes during a run is refused, and that no output replaces another of the run's
   files.
 - That an input which stops partway through a line is refused or warned of, and that the report
@@ -159,4 +196,5 @@ followed the final bounds.
 
 The tests compare the vector code for reading, printing and painting with plain versions.
 test/million.py checks the built program on a million points whose answers are known, and
-test/million_fixed.py does so with a fixed stress.
+test/million_fixed.py does so with a fixed stress. test/million_units.py compares a million points'
+outputs with and without units.

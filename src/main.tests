@@ -1358,3 +1358,18 @@ test "wherever an input with units is cut off, it's refused or warned of" with s
     run_command("check {from} --strength steel", input: cut)
   }))
 }
+
+test "the README's example of units is accepted, and the units that it lists are known"
+    with scenarios {
+  section = readme.utf8()?.cut_text("## Units\n").1 else panic("it has that section")
+  lines = section.cut_text("\n## ").0.lines()
+  listed = lines.filter(line => line.starts_with("| ")).flat_map(line => {
+    line.split('`').list().chunks(2).filter_map(pair => pair.get(1))
+  })
+
+  expect listed.size > 30 and listed.all(unit => units.quantity_of(unit) is not none)
+  example = lines.filter_map(line => line.strip_prefix("    ")).join("\n")
+  with_tool(() => {
+    expect check_files("{example}\n", with_units(metal, "°C,MPa")).stdout.starts_with("1 point at ")
+  })
+}
