@@ -114,56 +114,59 @@ memory. On a machine that's three or four times slower than the table's, a milli
 They took 0.7 s when every fixed stress was chosen to make the search hard, or 1 s with only AVX2.
 
 ## What's proved, and what's tested
-The proofs are about runs that finish, and the longer ones are in src/proofs/.
+The proofs are about runs that finish, and the longer ones are in src/proofs/. They speak of the stresses
+and loads as they're computed. That the arithmetic is right, and that the report prints its results
+faithfully, are only tested.
 
-**Proved, from the lines to the counts:**
-- Every line below a file's header and any units is read once, in order, if the file doesn't change
-  meanwhile. Each one that isn't blank or a comment gives one point, or else stops the run. It only
-  gives a point if it has a cell for each column, and a number in each that's needed. Every comma counts
-  as ending a cell.
-- That number is the standard library's reading of the cell, or else the cell's own digits times its
+**Proved of reading the points:**
+- Every line below a file's header and any units is used once, in order, if the file doesn't change
+  meanwhile. For a pipe, that's only tested.
+- Each line that isn't blank or a comment gives one point, or else stops the run. It only gives a point
+  if it has a cell for each column, and a number in each that's needed. Every comma ends a cell here, even
+  one in quotes, so a row with a quoted comma and a missing cell can pass with its columns shifted.
+- Each number is the standard library's reading of its cell, or else the cell's own digits times its
   own power of ten.
-- The final tally has one finding for each of those points, under its own number. It's the finding
-  that the point would get by itself, so no other point can affect its strength, stresses or loads.
+
+**Proved of the results:**
+- Each of those points is counted once, under its own number. No other point can affect its strength,
+  stresses or loads.
 - A point is unknown just when it's hotter than the last row of the strength data. Between two rows,
   its strength is between theirs.
-- No load is a NaN: one that can't be worked out is 0, so the point fails. Without `--fixed`, a
-  point whose computed stress reaches its strength fails at load 1.
-- With `--fixed`, a point whose computed fixed stress reaches its strength yields at load 0, and one
-  whose fixed stress is all zeros gets just the loads that it would get without the option. The counts
-  of points that failed before any load are the numbers of known points that yield at load 0. That the
-  search finds the right load for the others is only tested.
+- The load at which a point yields is never negative or a NaN.
+- Without `--fixed`, a known point whose stress reaches its strength fails at load 1.
+- With `--fixed`, a known point whose fixed stress reaches its strength yields at load 0, and the counts
+  of points that failed before any load are those of the points that yield at load 0. A point whose fixed
+  stress is all zeros gets the loads that it would get without the option. That the other points get the
+  right load is only tested.
 - Each theory's safe, failed and unknown counts are the numbers of such points, and add up to the
-  number of points. A point is marked as disputed just when the theories differ.
-- No point fails below the load of first damage, and the point that's named fails from that load on.
-  The finding that goes with it is that point's, and no earlier point has the same computed load.
+  number of points. A point counts as a disagreement just when the theories differ about it.
+- No known point fails below the load of first damage, before that's rounded up for printing. The point
+  that's named fails from that load on, and no earlier point has the same load. The stresses, strength
+  and position that go with it are its own.
 
 **Proved of units:**
 - A line with a number for any stress, strength or temperature that's read is never taken for units.
 - In a line of units that's accepted, every stress or strength that's read has the same unit.
 - If the units that were found in the two inputs differ, no margins, picture or report is written.
-  Finding that line, and taking off a unit's brackets, quotes and padding, are only tested.
+  Finding them, which includes taking off their brackets, quotes and padding, is only tested.
 
-**Proved of the maps,** a stage at a time:
-- Safe verdicts and margins rank below unknown and failed ones, and a lower margin never ranks below
-  a higher one.
-- However the bounds are guessed, a core paints each of its points, holds it, or asks for its piece of
-  the file to be read again. It only drops a point if each cell that it could be in shows as much.
-  Once it knows the bounds, it holds none, and paints every point that it's given.
-- Every point that's painted and is inside the bounds has a cell on each of the part's maps, after the
-  cores' canvases are merged. So has every point that's laid out in the file's order.
-- A cell shows the worst of the points that were painted in it, on the maps of margins too, and
-  merging cells keeps the worst of them.
-- Each point that's added to the plot of stresses gets a cell that's shown, unless it's unknown. That
-  cell shows the verdict that it was added with, or a worse one, and merging plots or cells keeps it.
+**Proved of the maps,** a stage at a time. What joins the stages is only tested.
+- Drawing starts before the part's size is known, but a wrong guess at it loses no point. Each one is
+  drawn, kept for later or marked to be read again, unless it would change nothing on the maps.
+- Every point that's drawn inside the part's bounds, or laid out in the file's order, has a cell on each
+  of the part's maps. Every known point that's added to the plot of stresses has a cell there.
+- Where points share a cell, a safe one never hides a failed or unknown one. On a map of margins, a
+  higher margin never hides a lower one. But where a map or the plot shows verdicts, a disagreement does
+  hide a point that all three theories fail.
 
-**Proved of `--margins`:** the vector code spells a number with its own nine digits, or leaves it to
-the plain printer. A result's digits are off by at most 0.50001 of the last one, and an input's give
-back the same float.
+**Proved of `--margins`,** for the numbers that the vector code prints: a result is off by at most 0.50001
+of its last digit, and a position or temperature reads back as the same float. Other numbers go to a
+plain printer, which is only tested. They include those below 0.0001 or from a billion up, and
+positions and temperatures with more than nine digits.
 
-**Checked on every run,** which stops if one is false: pieces reach the tally in turn, none is left
-out, and each one's margins are numbered from the right point. A canvas is only used if its core has
-followed the final bounds.
+**Checked on every run,** which stops if one is false: the pieces of the input are counted in order, none
+is left out, and each one's rows of margins are numbered from the right point. A core's drawing is only
+used if it fits the part's final bounds.
 
 **Only tested:**
 - The arithmetic, including each theory's formula, the straight line between two strengths, and that a
@@ -176,9 +179,9 @@ followed the final bounds.
   largest stress component. If a fixed stress is almost at the strength and the load hardly adds to
   it, that little is worth a lot of load, so the margin has fewer good digits. Also that a fixed stress
   of zeros changes no other number, and that -0 does as 0 does.
-- Reading the header and the strengths, cutting a pipe's input into pieces, and numbering a bad line.
-  That a good line is accepted, that a missing coordinate is 0, and that digits times a power of ten
-  is the nearest float.
+- Passing on the options, such as `--load`. Reading the header and the strengths, cutting a pipe's input
+  into pieces, and numbering a bad line. That a good line is accepted, that a missing coordinate is 0,
+  and that digits times a power of ten is the nearest float.
 - Which units are known, that the points start just where the header and units end, and that matching
   units are accepted and change no output.
 - That a file which changes during a run is refused, and that no output replaces another of the run's
@@ -186,9 +189,10 @@ followed the final bounds.
 - That an input which stops partway through a line is refused or warned of, and that the report
   stays out of an output that goes to standard output.
 - That Stet's fold across cores gives a plain loop's result, which the proofs assume.
-- What joins the maps' stages: that every core's bounds and canvas are collected, that the second
-  reading gives the lost points again, and that points without positions stay in order. Also that a
-  map shows nothing where there's no point, that a point's cell is in the right place, and the gap's bands.
+- What joins the maps' stages: that every core's bounds and drawing are collected, that the points
+  marked to be read again are, and that points without positions stay in order. Also that a map shows
+  nothing where there's no point, that a point's cell is in the right place, and the colors for how far
+  apart the theories are.
 - That every point is added to the plot of stresses with its own verdict, where it goes there, and the
   count of those that are left out.
 - The rest of what's printed or drawn. That includes rounding the load of first damage, working out
