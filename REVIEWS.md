@@ -58,3 +58,73 @@ Smaller things that I saw:
   comments. None took over 1.5 s.
 
 I compared the pictures' text, but had no viewer to look at them in.
+
+## 2027-01-07, second review, at 65694cf
+
+The code is as it was, so the bug above is still open. I found no bug of a new kind, but that one has two
+more forms, which a fix for the first input alone could miss.
+
+### Bug: a quoted comma in a short row shifts the strength data's columns too
+With this as the strength data, check the one point `180,0,0,0,0,0,200` under
+`sxx,syy,szz,sxy,syz,szx,temperature`.
+
+    grade,batch,temperature,strength,note
+    S235,650,20,250,ok
+    "S235, rolled",700,200,130
+
+- **The right answer** is to refuse line 3, with exit code 2, since a quoted cell can't hold a comma
+  (NOTES.md, and rule 7). As it's meant, the strength at 200 degrees is 130, and the point fails at load 0.722223.
+- **The program** exits with 0, and calls the point safe by +31.54%, with no warning at all. It reads the
+  row as a strength of 200 at 700 degrees.
+
+It's narrower than the first, since the shifted numbers must still make a table that falls.
+
+### Bug: a quoted line break isn't refused, and a note's second line can become a point
+    sxx,syy,szz,sxy,syz,szx,temperature,note
+    10,0,0,0,0,0,20,"was
+    900,0,0,0,0,0,20,before"
+
+- **The right answer** is to refuse line 2, since a quoted cell can't hold a line break (NOTES.md, and
+  rule 7). As CSV, this is one safe point with a note of two lines.
+- **The program,** with examples/steel.csv, exits with 0 and reports two points. The second fails, at load
+  0.277778. A last cell whose quote is never closed is accepted too.
+
+It's unlikely, since the note's second line has to look like a row.
+
+### For the owner to decide
+1. **A second `--fixed` replaces the first without a word.** Take a pull of 100 at 20 degrees, with
+   `weld_sxx` 180 and `bolt_sxx` 20. `--fixed weld --fixed bolt` calls it safe by +130%, and the other order
+   fails it by −30%. With both stresses it fails at load 0.5. The heading does name the one that was used.
+   README.md lists several causes of fixed stress, so a user may well give two. Should that be refused?
+2. **A position whose name isn't recognized is 0.** With a header that starts `#x,y,z`, a point at x = 5 is
+   reported at "0, 1, 0", `--margins` has 0 for every x, and the map collapses. `x (mm),y (mm),z` does the
+   same to both. The margins are right. Should the report say which coordinates it didn't find?
+3. **The picture doesn't repeat the warning of a cut-off input.** If `200,0,0,0,0,0,450` loses its last
+   two bytes, the report warns, but the picture just gives first damage at 1.23438, where it should be 0.725.
+
+Smaller things that I saw:
+- A regular mesh of 21 by 21 points gets blank stripes, so that the map shows a solid plate as 16 pieces.
+- From 5,000 points on, a cell of the plot of stresses is 2 pixels wide, and the lines on top of it are 1.5.
+  So a beam's failed points, which lie on the axes, are hard to see.
+- Three million points in a file took 60 to 120 MB if they lay on a sphere or thinned out toward the
+  part's edge. The parts in README.md's table take 20 MB at most.
+- `cat p.csv | yields check - … --margins p.csv` replaces the points. The program can't see that file.
+
+### What I tried
+- The pictures. There's no browser here, so I drew their shapes, without text, by a script of my own, and
+  looked at the sample plate, a graded mesh and a beam. I also checked the cells of all six panels against
+  `--margins` and the legends' words, for 200 parts of 1 to 129,600 points, with and without positions,
+  `--along` and `--fixed`.
+- 60,000 points whose verdicts are known exactly, on turned axes and at scales from 1e-300 to 1e300.
+  13,500 were exact ties with the strength. Every verdict was right, and the release, the plain build and
+  the build without AVX-512 gave the same bytes.
+- About 27,000 loads on fixed stresses that were tiny, nearly at the strength, opposed to the load or nearly
+  even, against 120-digit arithmetic. All agreed to eight digits, but for 16 whose ordinary stress was below
+  2.3e-308. Passing the printed load to `--load` showed damage all 313 times, and 0.002% less showed none.
+- 4,000 files with a byte or two changed, against a separate reader. It agreed on which were refused and at
+  what line, and on every position and temperature of the rest. Also 36 ways to write or mismatch units.
+- Input from a terminal, a socket that's reset, a pipe that doesn't block, and a byte at a time. Closed
+  standard streams, a stopped and resumed run, and four runs that save to one file at once. A limit on file
+  size, a private output, and paths such as `p.csv/` and `nodir/../p.csv`.
+- A million points as UTF-16, gzipped, with tabs, with only carriage returns, or with 300 MB of zero bytes
+  at the end. Each was refused in under half a second.
