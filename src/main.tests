@@ -1373,3 +1373,81 @@ test "the README's example of units is accepted, and the units that it lists are
     expect check_files("{example}\n", with_units(metal, "°C,MPa")).stdout.starts_with("1 point at ")
   })
 }
+
+const open_quote = "a quoted cell can't hold a comma or a line break"
+
+test "a quoted comma is refused, even in a row that leaves off its last cell" with scenarios {
+  points = """
+    part,node,sxx,syy,szz,sxy,syz,szx,temperature,note
+    flange,1,10,0,0,0,0,0,20,ok
+    "web, left",2,200,0,0,0,0,0,450
+
+    """
+
+  with_tool(() => {
+    expect check_files(points, metal) == refused("p.csv: line 3: {open_quote}")
+  })
+}
+
+test "so it is in the strength data" with scenarios {
+  strengths = """
+    grade,batch,temperature,strength,note
+    S235,650,20,250,ok
+    "S235, rolled",700,200,130
+
+    """
+
+  with_tool(() => {
+    expect check_files("{header}180,0,0,0,0,0,200\n", strengths)
+      == refused("s.csv: line 3: {open_quote}")
+  })
+}
+
+test "a quoted line break is refused where the quote opens" with scenarios {
+  points = """
+    sxx,syy,szz,sxy,syz,szx,temperature,note
+    10,0,0,0,0,0,20,"was
+    900,0,0,0,0,0,20,before"
+
+    """
+
+  with_tool(() => {
+    expect check_files(points, metal) == refused("p.csv: line 2: {open_quote}")
+  })
+}
+
+test "quotes do no harm if they're closed, in a comment, or don't start a cell" with scenarios {
+  expected = """
+    2 points at load 1, where 1 is the stresses as given
+
+    Theory                  First damage at load  Least margin  Safe  Failed  Unknown
+    pull (Rankine)                          1.25          +25%     2       0        0
+    shear (Tresca)                      0.909091       -9.091%     1       1        0
+    distortion (von Mises)               1.04973       +4.973%     2       0        0
+
+    Yields first  Point  Greatest  Least  Temperature  Strength
+    pull              1       200      0           20       250
+    shear             2       110   -110          120       200
+    distortion        2       110   -110          120       200
+
+    The theories disagree about 1 point.
+    ..  all say safe      1
+    SS  only shear fails  1
+
+    Map of the points in the file's order, 2 to a row:
+    ..SS
+
+    """
+
+  points = """
+    part,sxx,syy,szz,sxy,syz,szx,temperature,note
+    # "a note, left open
+    "web","200",0,0,0,0,0,20,3" bolt
+    "3"" bolt",0,0,0,110,0,0,120,""
+
+    """
+
+  with_tool(() => {
+    expect check_files(points, metal) == CommandResult { stdout: expected }
+  })
+}
