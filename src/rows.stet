@@ -88,12 +88,23 @@ spec fn value_of(point: Point, column: Column) -> F64? {
   }
 }
 
-// The line has a cell for each column, and the point has the number in each one that's needed.
+// The comma or line break after this cell isn't inside quotes, so the cell really ends there.
+spec fn is_whole_cell(cell: [u8]) -> Bool {
+  opaque
+
+  cell.size <= Size.max_items() and not has_open_quote(cell)
+}
+
+spec fn has_whole_cells(line: [u8]) -> Bool {
+  every cell in line.parts(',') { is_whole_cell(cell) }
+}
+
+// The line has a whole cell for each column, and the point has the number in each that's needed.
 pub spec fn Header.reads(self, line: [u8], point: Point) -> Bool {
   opaque
 
   cells = line.parts(',')
-  cells.size == @columns.size and every i in 0..cells.size {
+  has_whole_cells(line) and cells.size == @columns.size and every i in 0..cells.size {
     if @columns[i] is some(column) and value_of(point, column) is some(x) { is_number(cells[i], x) }
   }
 }
@@ -177,6 +188,7 @@ fn read_header(
   optional: [Column],
   fixed_name: Str?,
 ) -> Header {
+  claim if succeeds { has_whole_cells(line) }
   claim if succeeds {
     every column in required { result.columns.has(column) }
   }
@@ -227,6 +239,7 @@ pub fn Header.has_positions(self) -> Bool { position_columns.any(column => @colu
 pub fn Header.has_fixed(self) -> Bool { @fixed_name is not none }
 
 fn Header.values(self, line: [u8], number: Int) -> Values {
+  claim if succeeds { has_whole_cells(line) }
   claim if succeeds {
     line.parts(',').size == @columns.size and every i, cell in line.parts(',') {
       if @columns[i] is some(column) {
@@ -347,6 +360,8 @@ pub fn Header.units(self, line: [u8], number: Int) -> Units? {
       succeeds and result is none
     }
   }
+
+  claim if succeeds and result is not none { has_whole_cells(line) }
 
   // Every stress and strength that's read has the one unit, and the temperature has the other.
   claim if succeeds and result is some(given) {
