@@ -18,6 +18,7 @@
 12. A fixed stress of all zeros changes none of my numbers, beyond rounding.
 13. If my units match, every output is the same as it is without them.
 14. If the units that I gave don't match, I get no answer.
+15. A quoted cell never shifts my columns or adds a point.
 
 ## Other rules
 - The pull theory counts a push, with one strength for both directions.
@@ -45,7 +46,7 @@
 - Column names ignore case, and `syx`, `szy` and `sxz` are accepted too. A missing `x`, `y` or `z` is 0.
 - A fixed stress's columns follow the same rules, and its name ignores case too. The headings and the
   refusals spell that name as it was given. The columns of any other fixed stress are ignored.
-- A cell may be in double quotes, but can't hold a comma or a line break.
+- Once a cell's quote is closed, the rest of the cell is plain text, even a quote, as in `"M8" by 3"`.
 - A file with no points or no strengths is refused, and so is a cell that's needed and isn't a finite
   number, except on the line of units.
 - Only known units make a line of units, so that a first point of `NaN`, `n/a` or empty cells still stops

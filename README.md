@@ -66,8 +66,13 @@ and others are ignored. So are blank lines, and those that start with `#` and a 
   `weld_syy`, `weld_szz`, `weld_sxy`, `weld_syz` and `weld_szx`.
 - **Strength:** `temperature` and `strength`, from cold to hot. Straight lines join the rows.
 
-If either doesn't end with a line break, it's accepted, but the report warns that it may be cut off.
-A file that's cut just after a line break can't be told from a whole one.
+A cell may be in double quotes, but can't hold a comma or a line break. In any column, used or not, a cell
+that starts with a quote, after any padding, has to close it before the next comma or the line's end.
+Otherwise the run is refused, and that line is named. A doubled quote inside doesn't close it, and a
+quote that doesn't start a cell is plain text, as in `3" bolt`.
+
+If either input doesn't end with a line break, it's accepted, but the report warns that it may be cut
+off. A file that's cut just after a line break can't be told from a whole one.
 
 ## Units
 Either input may give its units, on the first line after its header that isn't blank or a comment:
@@ -122,8 +127,9 @@ faithfully, are only tested.
 - Every line below a file's header and any units is used once, in order, if the file doesn't change
   meanwhile. For a pipe, that's only tested.
 - Each line that isn't blank or a comment gives one point, or else stops the run. It only gives a point
-  if it has a cell for each column, and a number in each that's needed. Every comma ends a cell here, even
-  one in quotes, so a row with a quoted comma and a missing cell can pass with its columns shifted.
+  if it has a cell for each column, and a number in each that's needed.
+- No point, row of strengths, header or line of units is accepted if one of its cells leaves a quote open.
+  Telling whether a cell does is only tested.
 - Each number is the standard library's reading of its cell, or else the cell's own digits times its
   own power of ten.
 

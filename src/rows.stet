@@ -150,8 +150,34 @@ inline fn unquoted(cell: [u8]) -> [u8] {
   text.strip_prefix("\"")?.strip_suffix("\"") else text
 }
 
-fn has_open_quote(cell: [u8]) -> Bool {
-  cell.trim().starts_with("\"") and cell.count(byte => byte == '"') % 2 == 1
+// Whether a cell starts with a quote and doesn't close it. A doubled quote doesn't close it, so
+// that takes an odd number in a row. They're usually at the end, so it looks there first.
+inline fn has_open_quote(cell: [u8]) -> Bool {
+  spec text = cell.trim()
+  claim if result { text.first() == '"' }
+  claim if result and text.size > 2 and text.last() == '"' { text[text.size - 2] == '"' }
+
+  inside = cell.trim().strip_prefix("\"") else return false
+  var is_odd = false
+  for byte in reverse inside {
+    if byte == '"' { is_odd = not is_odd } else if is_odd { break }
+  }
+
+  not is_odd
+}
+
+// Cuts a line at its commas. One inside quotes would shift the columns, and a line break there
+// would start a row.
+fn cells_of(line: [u8], number: Int) -> List<[u8]> {
+  claim succeeds == has_whole_cells(line)
+  claim if succeeds { result == line.parts(',') }
+
+  cells = line.split(',').list()
+  if cells.any(cell => has_open_quote(cell)) {
+    fail BadLine { number, reason: "a quoted cell can't hold a comma or a line break" }
+  }
+
+  cells
 }
 
 fn column_spelled(prefix: Str, name: Str) -> Column? {
@@ -194,12 +220,7 @@ fn read_header(
   }
 
   var columns = List<Column?>()
-  for cell in line.split(',') {
-    // A row with a quoted comma has too many cells, but only if the header has none.
-    if has_open_quote(cell) {
-      fail BadLine { number, reason: "a quoted cell can't hold a comma or a line break" }
-    }
-
+  for cell in cells_of(line, number) {
     if column_named(cell, fixed_name) is some(column)
         and (required.has(column) or optional.has(column)) {
       if columns.has(column) {
@@ -248,7 +269,7 @@ fn Header.values(self, line: [u8], number: Int) -> Values {
     }
   }
 
-  cells = line.split(',').list()
+  cells = cells_of(line, number)
   if cells.size != @columns.size {
     found = cells.size.with_noun("cell", "cells")
     fail BadLine { number, reason: "it has {found}, and the header has {@columns.size}" }
@@ -372,9 +393,9 @@ pub fn Header.units(self, line: [u8], number: Int) -> Units? {
     }
   }
 
-  cells = line.split(',').list()
-  if not @has_units(cells) { return none }
+  if not @has_units(line.split(',').list()) { return none }
 
+  cells = cells_of(line, number)
   Units {
     stress: @shared_unit(cells, :stress, number),
     temperature: @shared_unit(cells, :temperature, number),

@@ -368,7 +368,8 @@ test "any line of the points is refused just if it breaks inside quotes" (seed: 
   for at in [0, 1, 2 + rng.below(lines.size - 2)] {
     expect_quotes_are_heeded(lines, at, edit rng, text => {
       header = Header.for_points(text.lines()[0], 1)
-      expect header.units(text.lines()[1], 2) is not none
+      given = header.units(text.lines()[1], 2)
+      expect given is not none
       header.points(text.split('\n').list()[2..].join("\n"), 3).size
     })
   }

@@ -295,10 +295,12 @@ inline fn Progress.read_slowly(
 
   start = @cursors[index % 2][lane]
   if cell_at(text, start, @breaks[lane + 1], is_last) is some(cell)
-      and (index > 0 or not cell.has('#')) {
+      and (index > 0 or not cell.has('#'))
+      and (is_needed or not has_open_quote(cell)) {
     @cursors[1 - index % 2][lane] = start + u16(cell.size) + 1
     if not is_needed { return }
     if unquoted(cell).to_float() is some(number) {
+      proof number_is_whole(cell)
       x = number
       return
     }

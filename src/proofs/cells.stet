@@ -24,6 +24,7 @@ spec fn is_cell_read(
   (rest is none) == is_last
     and (is_last or next == cursor + cell.size + 1)
     and not (is_first and cell.has('#'))
+    and is_whole_cell(cell)
     and (not is_needed or is_number(cell, x))
 }
 
@@ -89,6 +90,22 @@ spec fn Progress.has_points(self, text: [u8], header: Header, points: Points) ->
   }
 }
 
+// So the scanner needn't look at the quotes of a cell that gave it a number.
+proof fn number_is_whole(cell: [u8]) {
+  require cell.size <= Size.max_items(), unquoted(cell).to_float() is not none
+
+  claim is_whole_cell(cell)
+
+  digits = unquoted(cell)
+  prove digits.size > 0 and digits[0] != '"' and digits[digits.size - 1] != '"'
+}
+
+proof fn unquoted_is_whole(cell: [u8]) {
+  require cell.size <= Size.max_items(), not cell.has('"')
+
+  claim is_whole_cell(cell)
+}
+
 proof fn reads_quickly(
   text: [u8],
   start: u16,
@@ -107,6 +124,7 @@ proof fn reads_quickly(
   if not (start <= cursor < stop) { return }
 
   unfold numbers.has_cell(text, cursor, next, ending, x)
+  unquoted_is_whole(text[cursor..stop - 1].cut(',').0)
 }
 
 // The point has the numbers in the line's first `index` cells, and the cursor is at the next one.
@@ -132,6 +150,7 @@ spec fn is_partly_read(
     } else {
       start <= cursor < stop and text[cursor..stop - 1].parts(',') == cells[index..]
     })
+    and (every i in 0..index { is_whole_cell(cells[i]) })
     and every i in 0..index {
       if header.columns[i] is some(column) and value_of(point, column) is some(x) {
         is_number(cells[i], x)
