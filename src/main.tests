@@ -1451,3 +1451,16 @@ test "quotes do no harm if they're closed, in a comment, or don't start a cell" 
     expect check_files(points, metal) == CommandResult { stdout: expected }
   })
 }
+
+test "a second --fixed is refused" with scenarios {
+  points = """
+    {header_with("weld").trim_end()},bolt_sxx,bolt_syy,bolt_szz,bolt_sxy,bolt_syz,bolt_szx
+    100,0,0,0,0,0,20,180,0,0,0,0,0,20,0,0,0,0,0
+
+    """
+
+  with_tool(() => {
+    printed = check_files(points, metal, "--fixed weld --fixed bolt")
+    expect printed.exit_code == 2 and printed.stdout == "" and printed.stderr.contains("--fixed")
+  })
+}
