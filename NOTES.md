@@ -44,6 +44,7 @@
 - A stress whose result is too large for a 64-bit float counts as infinite, and fails at load 0.
   That goes for the fixed stress and the ordinary one, each by itself.
 - Column names ignore case, and `syx`, `szy` and `sxz` are accepted too. A missing `x`, `y` or `z` is 0.
+- If an option other than `--fixed` is given twice, its last value is used.
 - A fixed stress's columns follow the same rules, and its name ignores case too. The headings and the
   refusals spell that name as it was given. The columns of any other fixed stress are ignored.
 - Once a cell's quote is closed, the rest of the cell is plain text, even a quote, as in `"M8" by 3"`.

@@ -36,6 +36,9 @@ Heating, welding, peening or a tight bolt leaves stress in a part, and that does
 `--fixed NAME` reads it from six more columns of the points, `NAME_sxx` to `NAME_szx`. A point's
 *whole stress* is then its fixed stress plus the load times its ordinary stress.
 
+A second `--fixed` is refused, even with the same name. If a part has several such stresses, as from a weld
+and a bolt, add them up, component by component, into one set of columns.
+
 In examples/peened.csv, point 1 has a strength of 250 and a push of 150 left in it, and its load adds
 a pull of 200. So it yields at load 2, and this report begins as shown:
 

@@ -39,6 +39,23 @@ Check is cli.Cli {
   load as "--load FACTOR", fixed as "--fixed NAME", along as "--along"
 }
 
+// std/cli just keeps the last one, unless the option is a List, which its help says can be
+// repeated. A value that looks like an option has to be joined to its own, so it isn't counted
+// here.
+fn refuse_second_fixed() {
+  var count = 0
+  for word in Env.args() {
+    if word == "--" { break }
+    if word == "--fixed" or word.starts_with("--fixed=") { count += 1 }
+  }
+
+  if count > 1 {
+    fail BadInput {
+      message: "--fixed can only be given once, so add the fixed stresses into one set of columns",
+    }
+  }
+}
+
 fn would_overwrite(output: cli.File) -> BadInput {
   BadInput { message: "{output.text()}: saving to it would overwrite another of this run's files" }
 }
@@ -162,6 +179,7 @@ fn check(points: cli.FileOrDash, options: Check) {
   claim before io.save_or_print(_, _) { have_matching_units() }
   claim before print_report(_, _) { have_matching_units() }
 
+  refuse_second_fixed()
   for used in [points.path(), some(options.strength.path())] {
     refuse_to_overwrite(options.margins, used)
     refuse_to_overwrite(options.map, used)

@@ -1487,3 +1487,11 @@ test "a run that gives any answer has used every --fixed that it was given" (see
     }
   })
 }
+
+test "a file may be named --fixed, and another option may be given twice" with scenarios {
+  with_tool(() => {
+    write_file("--fixed", peened)
+    options = "--fixed peen --strength steel --map=--fixed=a --load 3 --load 2"
+    expect run_command("check {options} -- --fixed").stdout.starts_with("2 points at load 2, ")
+  })
+}
