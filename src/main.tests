@@ -1495,3 +1495,53 @@ test "a file may be named --fixed, and another option may be given twice" with s
     expect run_command("check {options} -- --fixed").stdout.starts_with("2 points at load 2, ")
   })
 }
+
+test "where points share a cell, the map shows the one that the most theories fail" with scenarios {
+  expected = """
+    8 points at load 1, where 1 is the stresses as given
+
+    Theory                  First damage at load  Least margin  Safe  Failed  Unknown
+    pull (Rankine)                      0.277778       -72.22%     5       2        1
+    shear (Tresca)                      0.277778       -72.22%     1       6        1
+    distortion (von Mises)              0.277778       -72.22%     5       2        1
+
+    Yields first  Point  Greatest  Least  Temperature  Strength  Position
+    pull              1       900      0           20       250  0, 0, 0
+    shear             1       900      0           20       250  0, 0, 0
+    distortion        1       900      0           20       250  0, 0, 0
+
+    Hotter than the strength data, which ends at 500: 1 point.
+    These are unknown, and could yield before the loads above.
+
+    The theories disagree about 6 points.
+    ??  unknown: too hot           1
+    ##  all say failed             1
+    SD  shear and distortion fail  1
+    SS  only shear fails           4
+    PP  only pull fails            1
+
+    Map of x from 0 to 1 across, and y from 0 to 1 up:
+    SS    PP
+
+
+    ##    SD
+
+    """
+
+  points = """
+    x,y,sxx,syy,szz,sxy,syz,szx,temperature
+    0,0,900,0,0,0,0,0,20
+    0,0,0,0,0,135,0,0,20
+    1,0,0,0,0,135,0,0,20
+    1,0,0,0,0,150,0,0,20
+    0,1,10,0,0,0,0,0,600
+    0,1,0,0,0,135,0,0,20
+    1,1,260,260,260,0,0,0,20
+    1,1,0,0,0,135,0,0,20
+
+    """
+
+  with_tool(() => {
+    expect check_files(points, metal) == CommandResult { stdout: expected }
+  })
+}
