@@ -1,6 +1,7 @@
 // These tests run the real main on a simulated machine.
 import random
 import server/scenarios { CommandResult, read_file, run_command, write_file }
+import ./summary
 
 const steel: [u8] = embed "../examples/steel.csv"
 const textbook: [u8] = embed "../examples/textbook.csv"
@@ -1543,5 +1544,62 @@ test "where points share a cell, the map shows the one that the most theories fa
 
   with_tool(() => {
     expect check_files(points, metal) == CommandResult { stdout: expected }
+  })
+}
+
+// A stress and a temperature for each verdict that's possible, with its symbol and its color. The
+// more theories fail one, the later it comes.
+const verdicts_by_damage: List<([Int; 6], Int, Text, Text)> = [
+  ([10, 0, 0, 0, 0, 0], 20, "..", safe_color),
+  ([900, 0, 0, 0, 0, 0], 600, "??", "#8c8c8c"),
+  ([0, 0, 0, 135, 0, 0], 20, "SS", shear_only_color),
+  ([260, 260, 260, 0, 0, 0], 20, "PP", "#e69f00"),
+  ([0, 0, 0, 150, 0, 0], 20, "SD", "#0072b2"),
+  ([260, 130, 0, 0, 0, 0], 20, "PS", "#cc79a7"),
+  ([900, 0, 0, 0, 0, 0], 20, "##", failed_color),
+]
+
+// Checks points with these verdicts, all in one place. Each has its stress as a fixed one, which
+// the load takes away, so they share a cell of the plot too.
+fn check_in_one_cell(chosen: [Int]) -> CommandResult {
+  lines = chosen.map(i => {
+    (stress, temperature, _, _) = verdicts_by_damage[i]
+    cells = stress.map(x => -x) + [temperature] + stress.map(x => x)
+    "0,0,{cells.map(x => "{x}").join(",")}\n"
+  })
+
+  check_files("x,y,{header_with("weld")}{lines.join("")}", metal, "--fixed weld --map m.svg")
+}
+
+fn saved_verdict_map() -> Text {
+  image = read_file("m.svg") else panic("the picture wasn't saved")
+  rest = image.cut_text("Where the theories disagree").1 else panic("it has a map of verdicts")
+  rest.cut_text("How far apart they are").0
+}
+
+test "of any two verdicts in a cell, both maps and the plot show the worse" with scenarios {
+  chosen = [each(0..verdicts_by_damage.size), each(0..verdicts_by_damage.size)]
+  (_, _, symbol, color) = verdicts_by_damage[max(chosen[0], chosen[1])]
+  with_tool(() => {
+    expect check_in_one_cell(chosen).stdout.ends_with(" up:\n{symbol}\n")
+    expect plotted_cells(saved_verdict_map()).values() == [color]
+
+    // The plot leaves out an unknown point.
+    plotted = chosen.filter(i => verdicts_by_damage[i].2 != "??").sorted().last_items(1)
+    expect plotted_cells(saved_plot()).values() == plotted.map(i => verdicts_by_damage[i].3)
+  })
+}
+
+test "the picture's legends list the verdicts in the report's order" with scenarios {
+  with_tool(() => {
+    printed = run_command("check textbook --strength steel --map m.svg").stdout
+    labels = summary.Verdict.all.map(verdict => verdict.label)
+    in_report = labels
+      .filter(label => printed.contains(label))
+      .sorted_by(label => printed.cut_text(label).0.size)
+    for (panel, count) in [(saved_verdict_map(), 6), (saved_plot(), 5)] {
+      places = in_report.filter_map(label => panel.find_bytes(">{label}<"))
+      expect places.size == count and places.is_sorted()
+    }
   })
 }

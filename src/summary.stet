@@ -118,6 +118,19 @@ pub spec fn verdict_of(finding: Finding, load: Load) -> Verdict {
   )
 }
 
+spec fn failure_count(finding: Finding, load: Load) -> Int {
+  Theory.all.count(theory => finding.status(theory, load) is :failed)
+}
+
+// A cell of verdicts shows its highest shade, so this says which points can hide which.
+pub proof fn worse_points_show(worse: Finding, other: Finding, load: Load) {
+  is_shown = verdict_of(worse, load).shade() > verdict_of(other, load).shade()
+  claim if failure_count(worse, load) > failure_count(other, load) { is_shown }
+  claim if worse.capacity is none and other.capacity is not none {
+    is_shown == (failure_count(other, load) == 0)
+  }
+}
+
 pub data Counts { safe: Size = 0, failed: Size = 0, unknown: Size = 0 }
 
 // The point that yields first as the load grows. `load` is infinite if none ever does.
