@@ -19,6 +19,7 @@
 13. If my units match, every output is the same as it is without them.
 14. If the units that I gave don't match, I get no answer.
 15. A quoted cell never shifts my columns or adds a point.
+16. In a cell of verdicts, a point that fewer theories fail never hides one that more fail.
 
 ## Other rules
 - The pull theory counts a push, with one strength for both directions.
@@ -58,8 +59,8 @@
 - An input is warned of as cut off whenever its last byte isn't a line feed, even if its last line is
   blank or a comment. The points' warning comes first, then the strength data's, then those of hot and
   cold points. With `--fixed`, the count of points that failed before any load comes last, if any did.
-- Where points share a cell of the verdict map, a disagreement hides a failure, which hides an unknown
-  point. A map of margins shows the worst failure, or else an unknown point, or else the least margin.
+- Between verdicts in which equally many theories fail, a cell shows the one that's later in the legend.
+- A map of margins shows the worst failure, or else an unknown point, or else the least margin.
 - A margin that's exactly at the edge of two colors gets the worse one. Rounding picks the color where
   the theories are exactly 10%, 20% or 50% apart.
 - The plot of stresses draws a point whose strength is 0 as failed. On each axis it's at the upper edge

@@ -15,6 +15,9 @@ theory's margins, where they disagree, how far apart they are, and a plot of the
 why. `--margins` saves every point's margins. The exit code is 0 even if the metal fails, 2 for bad
 input, and 3 if an output can't be written.
 
+Where points share a cell of the terminal's map, the picture's map of verdicts or the plot, it shows the
+verdict in which the most theories fail. Any failure hides an unknown point, which hides a safe one.
+
 If an output leads to the same file or pipe as standard output, as in `--map /dev/stdout > plate.svg`,
 the report goes to standard error. A terminal, /dev/null or another such device doesn't count.
 
@@ -165,8 +168,8 @@ faithfully, are only tested.
 - Every point that's drawn inside the part's bounds, or laid out in the file's order, has a cell on each
   of the part's maps. Every known point that's added to the plot of stresses has a cell there.
 - Where points share a cell, a safe one never hides a failed or unknown one. On a map of margins, a
-  higher margin never hides a lower one. But where a map or the plot shows verdicts, a disagreement does
-  hide a point that all three theories fail.
+  higher margin never hides a lower one. Where a map or the plot shows verdicts, a point that fewer
+  theories fail never hides one that more fail, and an unknown point never hides a failed one.
 
 **Proved of `--margins`,** for the numbers that the vector code prints: a result is off by at most 0.50001
 of its last digit, and a position or temperature reads back as the same float. Other numbers go to a

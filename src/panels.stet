@@ -12,12 +12,12 @@ pub data Entry { color: Text, label: Text }
 // A line over a map. Its corners are in shares of the map's width, from the top left.
 pub data Line { corners: List<(F64, F64)>, dashes: Text, key: Entry }
 
-// The legend's first entry explains shade 1.
+// The legend explains each shade from 1 up, in the order that they're to be listed.
 pub data Panel {
   title: Text,
   caption: Text,
   cells: Grid,
-  legend: List<Entry>,
+  legend: Map<Int, Entry>,
   lines: List<Line> = [],
   footnotes: List<Text> = [],
 }
@@ -36,8 +36,10 @@ table verdict_color(verdict: Verdict) -> Str {
   :pull_only            => "#e69f00"
 }
 
-fn verdict_legend() -> List<Entry> {
-  Verdict.all.map(verdict => Entry { color: verdict_color(verdict), label: verdict.label })
+fn verdict_legend() -> Map<Int, Entry> {
+  Map.of(summary.legend_order, verdict => {
+    (Int(verdict.shade()), Entry { color: verdict_color(verdict), label: verdict.label })
+  })
 }
 
 fn verdicts(view: View) -> Panel {
@@ -128,7 +130,10 @@ fn margins(result: report.Result, take cells: Grid) -> Panel {
     title: "Margin by {report.title(result.theory)}",
     caption: "First damage at load: {report.first_load(result.damage)}",
     cells,
-    legend: MarginBand.all.map(band => Entry { color: band.color, label: band.label }),
+    legend: Map.of(
+      MarginBand.all,
+      band => (Int(band) + 1, Entry { color: band.color, label: band.label }),
+    ),
   }
 }
 
@@ -249,7 +254,10 @@ fn gaps(take cells: Grid) -> Panel {
     title: "How far apart they are",
     caption: "Their highest and lowest loads for each point",
     cells,
-    legend: GapBand.all.map(band => Entry { color: band.color, label: band.label }),
+    legend: Map.of(
+      GapBand.all,
+      band => (Int(band) + 1, Entry { color: band.color, label: band.label }),
+    ),
   }
 }
 

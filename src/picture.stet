@@ -56,12 +56,14 @@ fn draw_panel(panel: Panel) -> (Html, Int) {
   map_height = (map_size * cells.height).ceil_div(max(cells.width, cells.height))
 
   var shapes = List<Html>(), notes = List<Html>(), y = map_height + 6
-  for i, path in shade_paths(cells, panel.legend.size) {
+  paths = shade_paths(cells, panel.legend.size)
+  for shade, entry in panel.legend {
+    path = paths[shade - 1]
     if path.is_empty() { continue }
 
-    shapes.push("<path d='{path}' fill='{panel.legend[i].color}'/>\n")
+    shapes.push("<path d='{path}' fill='{entry.color}'/>\n")
     y += line_height
-    notes.push(swatch(y, panel.legend[i]))
+    notes.push(swatch(y, entry))
   }
 
   for line in panel.lines {

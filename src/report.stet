@@ -139,7 +139,7 @@ fn disagreement(tally: Tally) -> Text {
   disputed =
     Verdict.all.filter(verdict => verdict.is_disputed()).sum(verdict => tally.count(verdict))
   var rows = List<List<Text>>()
-  for verdict in Verdict.all {
+  for verdict in summary.legend_order {
     count = tally.count(verdict)
     if count > 0 {
       rows.push([verdict.symbol, verdict.label, count.with_commas()])

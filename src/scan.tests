@@ -28,8 +28,9 @@ fn position(shape: Shape, i: Int, count: Int, edit rng: random.Rng) -> [F64; 3] 
   }
 }
 
-// A stress and temperature for each of the first three shades: safe, unknown and failed.
+// A stress and temperature that's safe, one that's unknown and one that fails, and their shades.
 const states: List<Text> = ["1,0,0,0,0,0,20", "1,0,0,0,0,0,21", "9,0,0,0,0,0,20"]
+const state_shades: [u8; 3] = [1, 2, 9]
 
 fn plain_layout(positions: [[F64; 3]], along: Axis?) -> plain_grid.Layout {
   var bounds = Bounds {}
@@ -50,8 +51,9 @@ fn plain_layout(positions: [[F64; 3]], along: Axis?) -> plain_grid.Layout {
 fn expect_plain_map(shape: Shape, along: Axis?, count: Int, seed: u32, read: fn(Settings) -> Part) {
   var rng = random.new(seed), text = "x,y,z,sxx,syy,szz,sxy,syz,szx,temperature\n"
   positions = List.filled_by(count, i => position(shape, i, count, edit rng))
-  shades = List.filled_by(count, _ => u8(1 + rng.below(3) * rng.below(2)))
-  for i, [x, y, z] in positions { text.add("{x},{y},{z},{states[shades[i] - 1]}\n") }
+  chosen = List.filled_by(count, _ => rng.below(3) * rng.below(2))
+  shades = chosen.map(state => state_shades[state])
+  for i, [x, y, z] in positions { text.add("{x},{y},{z},{states[chosen[i]]}\n") }
   Fs.files["points"] = text.into_bytes()
 
   curve = Curve(Reading { temperature: 20.0, strength: 5.0 })
@@ -127,9 +129,9 @@ const cases: List<(Text, [u8; 5])> = [
   ("3,0,0,0,0,0,20", [1, 2, 2, 2, 1]),
   ("0,0,0,2.4,0,0,20", [1, 1, 4, 3, 5]),
   ("1,0,0,0,0,0,21", [2, 5, 5, 5, 6]),
-  ("5.2,0,0,0,0,0,20", [3, 6, 6, 6, 1]),
-  ("9,0,0,0,0,0,20", [3, 8, 8, 8, 1]),
-  ("0,0,0,2.7,0,0,20", [8, 2, 6, 4, 5]),
+  ("5.2,0,0,0,0,0,20", [9, 6, 6, 6, 1]),
+  ("9,0,0,0,0,0,20", [9, 8, 8, 8, 1]),
+  ("0,0,0,2.7,0,0,20", [4, 2, 6, 4, 5]),
 ]
 
 fn weak_metal(wants_picture: Bool) -> Settings {

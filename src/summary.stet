@@ -5,19 +5,35 @@ import ./lanes
 import ./stress { Row, batch_size }
 import ./yielding { Count, Finding, Findings, Load, Status, Theory }
 
-// Which theories say that a point fails. Shear is never less cautious than distortion, so the two
-// cases that have distortion without it could only come from rounding.
+// Which theories say that a point fails, from the least damage to the most. Shear is never less
+// cautious than distortion, so the two cases that have distortion without it could only come from
+// rounding.
 pub table Verdict      | symbol: Str | label: Str {
   all_safe             | ".."        | "all say safe"
   unknown              | "??"        | "unknown: too hot"
-  all_fail             | "##"        | "all say failed"
   distortion_only      | "DD"        | "only distortion fails"
+  shear_only           | "SS"        | "only shear fails"
+  pull_only            | "PP"        | "only pull fails"
   pull_and_distortion  | "PD"        | "pull and distortion fail"
   shear_and_distortion | "SD"        | "shear and distortion fail"
   pull_and_shear       | "PS"        | "pull and shear fail"
-  shear_only           | "SS"        | "only shear fails"
-  pull_only            | "PP"        | "only pull fails"
+  all_fail             | "##"        | "all say failed"
 }
+
+// The legends list the disagreements last.
+pub const legend_order: List<Verdict> = [
+  :all_safe,
+  :unknown,
+  :all_fail,
+  :distortion_only,
+  :pull_and_distortion,
+  :shear_and_distortion,
+  :pull_and_shear,
+  :shear_only,
+  :pull_only,
+]
+
+expect legend_order.sorted_by(each => Int(each)) == Verdict.all
 
 pub fn Verdict.is_disputed(self) -> Bool { self is not (:all_safe | :unknown | :all_fail) }
 
@@ -54,12 +70,10 @@ pub inline fn verdict(is_known: Bool, pull: Bool, shear: Bool, distortion: Bool)
   if is_known { verdict_of_failures(pull, shear, distortion) } else { :unknown }
 }
 
-// A map's cell shows its highest shade, so a disagreement hides a failure, a failure hides an
-// unknown point, and that hides a safe one.
+// A map's cell shows its highest shade, so a verdict hides those that come before it.
 pub inline fn Verdict.shade(self) -> u8 {
   claim result > 0 and Verdict.all[result - 1] == self
   claim (result == 1) == (self is :all_safe)
-  claim (result > 3) == @is_disputed()
 
   u8(Int(self) + 1)
 }
@@ -122,7 +136,7 @@ spec fn failure_count(finding: Finding, load: Load) -> Int {
   Theory.all.count(theory => finding.status(theory, load) is :failed)
 }
 
-// A cell of verdicts shows its highest shade, so this says which points can hide which.
+// More failures hide fewer, any failure hides an unknown point, and that hides a safe one.
 pub proof fn worse_points_show(worse: Finding, other: Finding, load: Load) {
   is_shown = verdict_of(worse, load).shade() > verdict_of(other, load).shade()
   claim if failure_count(worse, load) > failure_count(other, load) { is_shown }

@@ -61,7 +61,7 @@ test "a verdict names the theories that say a point fails" {
   expect verdict_on(yielding_at(3.0, 1.5, 1.7), 3.0) == :all_fail
   expect verdict_on(yielding_at(2.0, 4.0, 4.5), 3.0) == :pull_only
   expect verdict_on(yielding_at(2.0, 4.0, 4.5), 4.2) == :pull_and_shear
-  expect Verdict.all.map(each => tally_of(part(), 2.0).count(each)) == [0, 1, 1, 0, 0, 1, 0, 0, 1]
+  expect legend_order.map(each => tally_of(part(), 2.0).count(each)) == [0, 1, 1, 0, 0, 1, 0, 0, 1]
 }
 
 test "a tally agrees with plain loops over the points" (seed: u32) {

@@ -4,16 +4,16 @@ part of summary
 proof fn statuses_follow_verdicts(findings: [Finding], load: Load, theory: Theory) {
   claim findings.count(finding => finding.capacity is none) == count_with(findings, load, 1)
   claim findings.count(finding => finding.status(theory, load) is :failed)
-    == count_with(findings, load, 2) + match theory {
+    == count_with(findings, load, 8) + match theory {
       :pull => count_with(findings, load, 4)
-        + count_with(findings, load, 6)
-        + count_with(findings, load, 8)
-      :shear => count_with(findings, load, 5)
+        + count_with(findings, load, 5)
+        + count_with(findings, load, 7)
+      :shear => count_with(findings, load, 3)
         + count_with(findings, load, 6)
         + count_with(findings, load, 7)
-      :distortion => count_with(findings, load, 3)
-        + count_with(findings, load, 4)
+      :distortion => count_with(findings, load, 2)
         + count_with(findings, load, 5)
+        + count_with(findings, load, 6)
     }
 
   claim findings.count(finding => finding.status(theory, load) is :safe)
