@@ -1603,3 +1603,35 @@ test "the picture's legends list the verdicts in the report's order" with scenar
     }
   })
 }
+
+test "a column of positions that isn't recognized is warned of" with scenarios {
+  expected = """
+    2 points at load 1, where 1 is the stresses as given
+
+    Theory                  First damage at load  Least margin  Safe  Failed  Unknown
+    pull (Rankine)                      0.833334       -16.67%     1       1        0
+    shear (Tresca)                      0.833334       -16.67%     1       1        0
+    distortion (von Mises)              0.833334       -16.67%     1       1        0
+
+    Yields first  Point  Greatest  Least  Temperature  Strength  Position
+    pull              1       300      0           20       250  0, 1, 0
+    shear             1       300      0           20       250  0, 1, 0
+    distortion        1       300      0           20       250  0, 1, 0
+
+    The points have no column named x, so it's taken as 0.
+
+    The theories disagree about 0 points.
+    ..  all say safe    1
+    ##  all say failed  1
+
+    Map of x from 0 to 0 across, and y from 0 to 1 up:
+    ##
+    ..
+
+    """
+
+  points = "#x,y,z,{header}5,1,0,300,0,0,0,0,0,20\n0,0,0,10,0,0,0,0,0,20\n"
+  with_tool(() => {
+    expect check_files(points, metal) == CommandResult { stdout: expected }
+  })
+}
