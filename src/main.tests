@@ -1635,3 +1635,55 @@ test "a column of positions that isn't recognized is warned of" with scenarios {
     expect check_files(points, metal) == CommandResult { stdout: expected }
   })
 }
+
+const points_cut = "The points don't end with a line break, so they may be cut off."
+const strengths_cut = "The strength data doesn't end with a line break, so it may be cut off."
+
+// Checks damage at 5, 6, 7 with each coordinate named, misnamed or left out, and with each input
+// whole or cut off. Returns the report, and the warnings that those inputs call for.
+fn check_flawed_inputs(options: Str = "") -> (Text, List<Text>) {
+  var names = "", cells = "", unnamed = List<Text>()
+  for i, axis in ["x", "y", "z"] {
+    form = each("A", "A (mm)", "")
+    if form != "A" { unnamed.push(axis) }
+    if form.is_empty() { continue }
+
+    names.add("{form.replace("A", axis)},")
+    cells.add("{5 + i},")
+  }
+
+  var points = "{names}{header}{cells}1,0,0,0,0,0,600\n{cells}300,0,0,0,0,0,0\n"
+  var strengths = Text(metal), warnings = List<Text>()
+  if each(false, true) {
+    points.truncate(points.size - 1)
+    warnings.push(points_cut)
+  }
+
+  if each(false, true) {
+    strengths.truncate(strengths.size - 1)
+    warnings.push(strengths_cut)
+  }
+
+  for axis in unnamed {
+    if unnamed.size < 3 and axis != "z" {
+      warnings.push("The points have no column named {axis}, so it's taken as 0.")
+    }
+  }
+
+  (check_files(points, strengths, options).stdout, warnings)
+}
+
+test "damage is reported at its own x and y, or else the report says which it lacks"
+    with scenarios {
+  with_tool(() => {
+    (printed, warnings) = check_flawed_inputs()
+    expect printed.contains("\n\n{warnings.map(warning => "{warning}\n").join("")}Hotter than ")
+    expect printed.count("no column") == warnings.count(warning => warning.contains("no column"))
+
+    position = row(printed, "pull  ").trim_prefix("pull 2 300 0 0 250")
+    if not position.is_empty() {
+      expect position.contains("5") != printed.contains("no column named x")
+      expect position.contains("6") != printed.contains("no column named y")
+    }
+  })
+}
