@@ -44,7 +44,7 @@
 - A principal stress that's under 1e-14 of the other is printed as 0.
 - A stress whose result is too large for a 64-bit float counts as infinite, and fails at load 0.
   That goes for the fixed stress and the ordinary one, each by itself.
-- Column names ignore case, and `syx`, `szy` and `sxz` are accepted too. A missing `x`, `y` or `z` is 0.
+- Column names ignore case, and `syx`, `szy` and `sxz` are accepted too.
 - If an option other than `--fixed` is given twice, its last value is used.
 - A fixed stress's columns follow the same rules, and its name ignores case too. The headings and the
   refusals spell that name as it was given. The columns of any other fixed stress are ignored.
@@ -57,8 +57,9 @@
 - A unit that isn't UTF-8 is read as Latin-1, so `°C` from an older machine matches `°C` in UTF-8.
 - Units that differ are reported before any bad line among the points.
 - An input is warned of as cut off whenever its last byte isn't a line feed, even if its last line is
-  blank or a comment. The points' warning comes first, then the strength data's, then those of hot and
-  cold points. With `--fixed`, the count of points that failed before any load comes last, if any did.
+  blank or a comment. The points' warning comes first, then the strength data's, then those of a missing
+  `x` and `y`, then those of hot and cold points. With `--fixed`, the count of points that failed before
+  any load comes last, if any did.
 - Between verdicts in which equally many theories fail, a cell shows the one that's later in the legend.
 - A map of margins shows the worst failure, or else an unknown point, or else the least margin.
 - A margin that's exactly at the edge of two colors gets the worse one. Rounding picks the color where

@@ -72,6 +72,10 @@ and others are ignored. So are blank lines, and those that start with `#` and a 
   `weld_syy`, `weld_szz`, `weld_sxy`, `weld_syz` and `weld_szx`.
 - **Strength:** `temperature` and `strength`, from cold to hot. Straight lines join the rows.
 
+A missing coordinate is taken as 0, and no other names are recognized, such as `#x` or `x (mm)`. If the
+header has any of `x`, `y` and `z`, the report warns of a missing `x` or `y`. A missing `z` means a flat
+part, and isn't warned of, so one that's misnamed goes unnoticed.
+
 A cell may be in double quotes, but can't hold a comma or a line break. In any column, used or not, a cell
 that starts with a quote, after any padding, has to close it before the next comma or the line's end.
 Otherwise the run is refused, and that line is named. A doubled quote inside doesn't close it, and a
@@ -193,7 +197,7 @@ used if it fits the part's final bounds.
   of zeros changes no other number, and that -0 does as 0 does.
 - Passing on the options, such as `--load`. Reading the header and the strengths, cutting a pipe's input
   into pieces, and numbering a bad line. That a good line is accepted, that a missing coordinate is 0,
-  and that digits times a power of ten is the nearest float.
+  that a missing `x` or `y` is warned of, and that digits times a power of ten is the nearest float.
 - Which units are known, that the points start just where the header and units end, and that matching
   units are accepted and change no output.
 - That a file which changes during a run is refused, and that no output replaces another of the run's

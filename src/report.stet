@@ -114,6 +114,10 @@ fn warnings(part: Part, strengths: StrengthData) -> Text {
     text.add("The strength data doesn't end with a line break, so it may be cut off.\n")
   }
 
+  for name in part.missing_coordinates {
+    text.add("The points have no column named {name}, so it's taken as 0.\n")
+  }
+
   (tally, curve) = (part.tally, strengths.curve)
   unknown = tally.count(:unknown)
   if unknown > 0 {

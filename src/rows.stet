@@ -257,6 +257,13 @@ pub fn Header.for_points(line: [u8], number: Int, fixed_name: Str? = none) -> He
 
 pub fn Header.has_positions(self) -> Bool { position_columns.any(column => @columns.has(column)) }
 
+// Names the coordinates that a file with positions should have, and doesn't. A flat part has no z.
+pub fn Header.missing_coordinates(self) -> List<Text> {
+  if not @has_positions() { return [] }
+
+  [Column.x, :y].filter(column => not @columns.has(column)).map(column => column.title(none))
+}
+
 pub fn Header.has_fixed(self) -> Bool { @fixed_name is not none }
 
 fn Header.values(self, line: [u8], number: Int) -> Values {

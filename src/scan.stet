@@ -25,6 +25,7 @@ pub data Part {
   tally: Tally,
   is_unfinished: Bool,
   has_positions: Bool,
+  missing_coordinates: List<Text>,
   fixed_name: Text?,
   view: View,
   plane: Plane?,
@@ -203,6 +204,7 @@ fn scan(edit source: Input, settings: Settings, edit out: Writer?) -> Part {
       tally: total.tally,
       is_unfinished: total.is_unfinished,
       has_positions,
+      missing_coordinates: source.header.missing_coordinates(),
       fixed_name: source.header.fixed_name,
       view,
       plane,
