@@ -1687,3 +1687,57 @@ test "damage is reported at its own x and y, or else the report says which it la
     }
   })
 }
+
+// The lines of text above the panels in m.svg, each with the height of its baseline.
+fn saved_top_lines() -> List<(Int, Text)> {
+  image = read_file("m.svg") else panic("the picture wasn't saved")
+  image.cut_text("<g ").0.lines().filter_map(line => {
+    (tag, rest) = (try line.strip_prefix("<text ")).cut('>')
+    y = tag.split('\'').get(3)?.to_int() else panic("it has a place")
+    words = rest?.strip_suffix("</text>") else panic("it has an end")
+    (y, words.replace("&#39;", "'"))
+  })
+}
+
+test "the picture repeats the warnings of a cut and of missing coordinates" with scenarios {
+  expected = """
+    2 points at load 1, where 1 is the stresses as given
+
+    Theory                  First damage at load  Least margin  Safe  Failed  Unknown
+    pull (Rankine)                        1.1875       +18.75%     1       0        1
+    shear (Tresca)                        1.1875       +18.75%     1       0        1
+    distortion (von Mises)                1.1875       +18.75%     1       0        1
+
+    Yields first  Point  Greatest  Least  Temperature  Strength  Position
+    pull              2       200      0           45     237.5  0, 0, 2
+    shear             2       200      0           45     237.5  0, 0, 2
+    distortion        2       200      0           45     237.5  0, 0, 2
+
+    The points don't end with a line break, so they may be cut off.
+    The points have no column named x, so it's taken as 0.
+    The points have no column named y, so it's taken as 0.
+    Hotter than the strength data, which ends at 500: 1 point.
+    These are unknown, and could yield before the loads above.
+
+    The theories disagree about 0 points.
+    ..  all say safe      1
+    ??  unknown: too hot  1
+
+    Map of x from 0 to 0 across, and z from 0 to 2 up:
+    ..
+    ??
+
+    """
+
+  points = "x (mm),y (mm),z,{header}3,4,0,10,0,0,0,0,0,600\n5,1,2,200,0,0,0,0,0,45"
+  with_tool(() => {
+    expect check_files(points, metal, "--map m.svg") == CommandResult { stdout: expected }
+    expect saved_top_lines().map(line => line.1) == [
+      "2 points at load 1, where 1 is the stresses as given",
+      "The maps show x from 0 to 0 across, and z from 0 to 2 up.",
+      points_cut,
+      "The points have no column named x, so it's taken as 0.",
+      "The points have no column named y, so it's taken as 0.",
+    ]
+  })
+}
