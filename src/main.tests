@@ -1741,3 +1741,21 @@ test "the picture repeats the warnings of a cut and of missing coordinates" with
     ]
   })
 }
+
+test "whatever the report doubts about the inputs, the picture does too, overlapping nothing"
+    with scenarios {
+  set_time_limit(120s)
+  with_tool(() => {
+    (printed, warnings) = check_flawed_inputs("--map m.svg")
+    doubts = printed.cut_text("Hotter than").0.lines().filter(line => line.starts_with("The "))
+    lines = saved_top_lines()
+    expect lines[2..].map(line => line.1) == doubts.map(line => Text(line))
+    expect doubts.size == warnings.size
+
+    // Each has a line of its own, and the panels move down by as much.
+    added = 18 * doubts.size
+    expect lines.map(line => line.0) == [36] + List.filled_by(1 + doubts.size, i => 58 + 18 * i)
+    image = read_file("m.svg") else panic("the picture wasn't saved")
+    expect image.cut_text("<g ").1?.starts_with("transform='translate(40 {128 + added})'") == true
+  })
+}

@@ -4,6 +4,7 @@ import itertools
 import os
 import pathlib
 import subprocess
+import xml.etree.ElementTree
 
 STEEL = (pathlib.Path(__file__).resolve().parent.parent / "examples/steel.csv").read_bytes()
 POINTS = subprocess.check_output([os.environ["PROGRAM"], "sample", "--points", "40000"])
@@ -39,6 +40,9 @@ def expect_warning(command, text, warning, options=""):
     where = f"{command} {options}, with {len(text)} bytes"
     assert code == 0, where
     assert report.count("cut off") == report.count(warning) == (not text.endswith(b"\n")), where
+    if "--map" in options:
+        drawn = [f"{line}\n" for line in xml.etree.ElementTree.parse("map").getroot().itertext()]
+        assert drawn.count(warning) == report.count(warning), where
 
 
 pathlib.Path("steel").write_bytes(STEEL)
@@ -61,5 +65,5 @@ OPTIONS = ["", "--margins out --map map", "--margins /dev/null"]
 for command, ending, options in itertools.product(POINT_READERS, ENDINGS, OPTIONS):
     expect_warning(command, POINTS.rstrip() + ending, POINTS_WARNING, options)
 
-for command, ending in itertools.product(STRENGTH_READERS, ENDINGS):
-    expect_warning(command, STEEL.rstrip() + ending, STRENGTH_WARNING)
+for command, ending, options in itertools.product(STRENGTH_READERS, ENDINGS, OPTIONS):
+    expect_warning(command, STEEL.rstrip() + ending, STRENGTH_WARNING, options)
