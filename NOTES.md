@@ -20,6 +20,7 @@
 14. If the units that I gave don't match, I get no answer.
 15. A quoted cell never shifts my columns or adds a point.
 16. In a cell of verdicts, a point that fewer theories fail never hides one that more fail.
+17. If the report warns that an input may be cut off, so does the picture.
 
 ## Other rules
 - The pull theory counts a push, with one strength for both directions.

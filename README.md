@@ -82,7 +82,8 @@ Otherwise the run is refused, and that line is named. A doubled quote inside doe
 quote that doesn't start a cell is plain text, as in `3" bolt`.
 
 If either input doesn't end with a line break, it's accepted, but the report warns that it may be cut
-off. A file that's cut just after a line break can't be told from a whole one.
+off. A file that's cut just after a line break can't be told from a whole one. The picture repeats
+the warnings of cut-off inputs and of missing coordinates, under its heading.
 
 ## Units
 Either input may give its units, on the first line after its header that isn't blank or a comment:
@@ -202,8 +203,8 @@ used if it fits the part's final bounds.
   units are accepted and change no output.
 - That a file which changes during a run is refused, and that no output replaces another of the run's
   files.
-- That an input which stops partway through a line is refused or warned of, and that the report
-  stays out of an output that goes to standard output.
+- That an input which stops partway through a line is refused or warned of, that the picture repeats
+  the warnings about the inputs, and that the report stays out of an output that goes to standard output.
 - That Stet's fold across cores gives a plain loop's result, which the proofs assume.
 - What joins the maps' stages: that every core's bounds and drawing are collected, that the points
   marked to be read again are, and that points without positions stay in order. Also that a map shows

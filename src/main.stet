@@ -4,7 +4,7 @@ import file_changes
 import file_details
 import io
 import system
-import ./input { BadInput }
+import ./input { BadInput, StrengthData }
 import ./scan { Part }
 import ./maps
 import ./panels
@@ -127,10 +127,11 @@ fn print_report(text: Str, is_stdout_taken: Bool) {
   }
 }
 
-fn draw_maps(part: Part, results: [report.Result], load: Load) -> Text {
+fn draw_maps(part: Part, strengths: StrengthData, results: [report.Result], load: Load) -> Text {
   plane = part.plane else panic("the scan was asked for a picture")
   rows = panels.all(part, plane, results)
-  picture.svg(report.heading(part, load), "The maps show {part.view.caption}.", rows)
+  caption = "The maps show {part.view.caption}."
+  picture.svg(report.heading(part, load), caption, report.input_warnings(part, strengths), rows)
 }
 
 // Writes a plain file while the points are read, and gives it its name at the end. Returns none,
@@ -218,7 +219,7 @@ fn check(points: cli.FileOrDash, options: Check) {
   if options.map is some(file) {
     // A link that led nowhere may lead to the margins now.
     refuse_shared_output(options)
-    image = draw_maps(part, results, options.load)
+    image = draw_maps(part, strengths, results, options.load)
     io.save_or_print(file.path(), add => add(image))
   }
 

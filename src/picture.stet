@@ -93,9 +93,13 @@ fn panel_width(panel: Panel) -> Int {
   max(map_size, legend_indent + longest)
 }
 
-pub fn svg(heading: Str, caption: Str, rows: [List<Panel>]) -> Text {
+pub fn svg(heading: Str, caption: Str, warnings: [Text], rows: [List<Panel>]) -> Text {
   var parts: List<Html> = [title(gutter, 36, 20, heading), label(gutter, 58, caption)]
-  var width = gutter + text_width(heading, 20) + gutter, top = 80
+  for i, warning in warnings {
+    parts.push(title(gutter, 58 + (i + 1) * line_height, 12, warning))
+  }
+
+  var width = gutter + text_width(heading, 20) + gutter, top = 80 + warnings.size * line_height
   for row in rows {
     var row_height = 0
     for column, panel in row {

@@ -104,19 +104,27 @@ pub fn failed_before_load(part: Part) -> Text? {
   "Failed before any load: {counts.join(", ")}."
 }
 
-fn warnings(part: Part, strengths: StrengthData) -> Text {
-  var text = ""
+// Says why the inputs may not be what the user meant. The picture repeats these.
+pub fn input_warnings(part: Part, strengths: StrengthData) -> List<Text> {
+  var lines = List<Text>()
   if part.is_unfinished {
-    text.add("The points don't end with a line break, so they may be cut off.\n")
+    lines.push("The points don't end with a line break, so they may be cut off.")
   }
 
   if strengths.is_unfinished {
-    text.add("The strength data doesn't end with a line break, so it may be cut off.\n")
+    lines.push("The strength data doesn't end with a line break, so it may be cut off.")
   }
 
   for name in part.missing_coordinates {
-    text.add("The points have no column named {name}, so it's taken as 0.\n")
+    lines.push("The points have no column named {name}, so it's taken as 0.")
   }
+
+  lines
+}
+
+fn warnings(part: Part, strengths: StrengthData) -> Text {
+  var text = ""
+  for warning in input_warnings(part, strengths) { text.add("{warning}\n") }
 
   (tally, curve) = (part.tally, strengths.curve)
   unknown = tally.count(:unknown)
