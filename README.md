@@ -109,6 +109,7 @@ Nothing is converted. The stresses and the strength need one unit, and with `--f
 stress. The two temperatures need one too. If two differ, the run is refused with exit code 2, and both
 are named. They're compared as written, without their brackets, quotes or padding. So `MPa` matches
 `[MPa]`, but not `N/mm^2` or `mpa`, and `°C` doesn't match `degC`. A file without units matches any.
+Units in a comment aren't read, so a line such as `# MPa,MPa,…` is skipped, and nothing is compared.
 
 The line isn't a point or a row of strengths, though line numbers in messages count it. The report, the
 margins and the picture are the same as without it.

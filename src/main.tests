@@ -1223,6 +1223,13 @@ test "units that differ between the inputs are refused, and both are named" with
   })
 }
 
+test "units in a comment aren't read" with scenarios {
+  points = "{header}# {in_mpa}\n200,0,0,0,0,0,20\n"
+  with_tool(() => {
+    expect check_files(points, with_units(metal, "K,ksi")).exit_code == 0
+  })
+}
+
 test "a fixed stress's unit only has to match with --fixed" with scenarios {
   expected = """
     1 point at load 1, where 1 is the stresses as given
