@@ -56,6 +56,19 @@ expect_exit 2 "$PROGRAM" check points --strength "$examples/steel.csv" --margins
 wait
 expect_text err 'points: it changed while it was being read'
 
+# On the sample's million points, 32 of the map's cells hold one that all three theories fail.
+"$PROGRAM" sample | sed 's/$/,"a note"/' > plate
+expect_exit 0 "$PROGRAM" check plate --strength "$examples/steel.csv"
+test "$(sed '1,/^Map of/d' out | grep -o '##' | wc -l)" -eq 32
+
+# One quote that's left open among them is found, in a file or a pipe.
+sed '777777s/"$//' plate > points
+expect_exit 2 "$PROGRAM" check points --strength "$examples/steel.csv"
+expect_text err 'points: line 777777: a quoted cell'
+cat points | expect_exit 2 "$PROGRAM" check - --strength "$examples/steel.csv" --margins margins
+expect_text err '-: line 777777: a quoted cell'
+test ! -e margins
+
 ln -s loop loop
 expect_exit 3 "$PROGRAM" check "$examples/textbook.csv" --strength "$examples/steel.csv" --map loop
 
