@@ -389,7 +389,6 @@ fn Painter.paint(edit self, position: [Row; 3], marks: Marks, count: Count) -> L
       }
     }
 
-    spec before = @canvases
     range = guess.ranges[Int(along)] else continue
     if @canvases[Int(along)] is none { @canvases[Int(along)] = Canvas(@has_bands) }
 
@@ -398,10 +397,6 @@ fn Painter.paint(edit self, position: [Row; 3], marks: Marks, count: Count) -> L
     paint_along(edit canvas, along, range, position, marks, count, edit places, edit to_hold)
     prove every mark: Mark {
       if mark.is_settled(unpainted, along, range) { mark.is_settled(canvas, along, range) }
-    }
-
-    prove every mark: Mark {
-      if mark.is_painted(before, @guess) { mark.is_painted(@canvases, @guess) }
     }
   }
 

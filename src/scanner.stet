@@ -483,7 +483,6 @@ pub fn Scanner.read_batch(edit self, text: [u8], edit lines: Lines, edit points:
     if result { points.count > 0 } else { lines.at == lines.end }
   }
 
-  proof finds_nothing(@header)
   while lines.at < lines.end {
     // The lines so far were all blank or comments.
     invariant old lines.at <= lines.at <= lines.end

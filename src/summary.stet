@@ -366,9 +366,6 @@ pub fn Tally.add(edit self, findings: Findings, coldest: F64, edit shades: Shade
   }
 
   proof each_shade_is_counted_once(shades[..findings.points.count])
-  prove every k in 0..findings.points.count {
-    verdict_in(findings, k, @load) == verdict_of(findings.list()[k], @load)
-  }
 
   prove every i in 0..verdict_count {
     count_of(shades[..findings.points.count], i + 1) == count_with(findings.list(), @load, i)

@@ -123,7 +123,6 @@ proof fn reads_quickly(
 
   if not (start <= cursor < stop) { return }
 
-  unfold numbers.has_cell(text, cursor, next, ending, x)
   unquoted_is_whole(text[cursor..stop - 1].cut(',').0)
 }
 
@@ -196,8 +195,6 @@ proof fn reads_a_cell(
   require has_changed(before, after, header.columns[index], x)
 
   claim is_partly_read(header, text, start, stop, index + 1, next, after)
-
-  unfold is_partly_read(header, text, start, stop, index, cursor, before)
 }
 
 pub proof fn finds_nothing(header: Header) { claim header.finds([], []) }

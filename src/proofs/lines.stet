@@ -32,8 +32,6 @@ proof fn takes_a_break(text: [u8], breaks: Breaks, at: Size, feeds: u64, total: 
     if later == breaks.with_item_at(slot, u16.wrap(at + masks.first_set_bit(feeds) + 1)) {
       is_scanning(text, later, at, rest, total)
     }
-  } by {
-    unfold is_scanning(text, later, at, rest, total)
   }
 
   unfold is_scanning(text, breaks, at, feeds, total)
@@ -78,6 +76,5 @@ proof fn adds_a_line(text: [u8], from: Int, start: Int, next: Int) {
     == point_lines(text[from..start]) + if is_skipped(line) { [] } else { [line] }
 
   joins_lines(text[from..start], line + ['\n'] + [])
-  has_no_lines()
   parts_one(line, '\n')
 }

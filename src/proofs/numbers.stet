@@ -243,14 +243,6 @@ proof fn measures(
     shifted_up(digits, 64 -% end),
   )
 
-  unfold is_measured(
-    text,
-    start,
-    next +% (u16.wrap(size) >> 3),
-    ending,
-    divisor,
-    shifted_up(digits, 64 -% end),
-  )
   if not is_read { return }
 
   (from, count, point) = (after_sign(text, start), run_of(run), Int(point_bits) / 8)

@@ -16,16 +16,8 @@ proof fn rounds_to_nearest(size: F64, scale: F64) {
 
   prove below == F64(below.to_int_clamped(0, 999_999_999))
   prove below + 1.0 == F64(below.to_int_clamped(0, 999_999_999)) + 1.0
-  adds_one(below.to_int_clamped(0, 999_999_999))
   half = (below + 0.5) / scale
-  prove (half * scale - (below + 0.5)).abs() <= 0.000_001
   if size < half { prove size * scale <= half * scale } else { prove half * scale <= size * scale }
-}
-
-proof fn adds_one(n: Int) {
-  require 0 <= n < 1_000_000_000
-
-  claim F64(n) + 1.0 == F64(n + 1)
 }
 
 spec fn whole_of(digits: F64) -> Int { digits.to_int_clamped(0, 999_999_999) }
@@ -279,7 +271,6 @@ proof fn is_written(n: Int, places: Int, rest: u64) {
 
   digits = range_list(0, 9).map(i => digit_of(n, i) + '0')
   prove used_in(rest) == 0 or digits[used_in(rest)] != '0'
-  prove (digits.find_last_where(digit => digit != '0') else 0) == used_in(rest)
   unfold written(n, places)
 }
 
@@ -305,8 +296,6 @@ proof fn spells_a_number(
     return
   }
 
-  prove places <= max_places
-  unfold has_rest(rest, digits)
   n = whole_of(digits)
   makes_a_head(digit_of(n, 0), places, x < 0.0, separator)
   joins_text(head, signs(separator == 0, x < 0.0) + lead_of(digit_of(n, 0), places), rest, places)
