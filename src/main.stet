@@ -39,9 +39,8 @@ Check is cli.Cli {
   load as "--load FACTOR", fixed as "--fixed NAME", along as "--along"
 }
 
-// std/cli just keeps the last one, unless the option is a List, which its help says can be
-// repeated. A value that looks like an option has to be joined to its own, so it isn't counted
-// here.
+// std/cli would just keep the last one. A List would get them all, but then the help would say that
+// the option can be repeated. No value is counted, since cli refuses one that looks like an option.
 fn refuse_second_fixed() {
   var count = 0
   for word in Env.args() {

@@ -150,9 +150,10 @@ inline fn unquoted(cell: [u8]) -> [u8] {
   text.strip_prefix("\"")?.strip_suffix("\"") else text
 }
 
-// Whether a cell starts with a quote and doesn't close it. A doubled quote doesn't close it, so
-// that takes an odd number in a row. They're usually at the end, so it looks there first.
+// Whether a cell starts with a quote and doesn't close it. Closing takes an odd number of quotes in
+// a row, since a doubled one is text. They're usually at the end, so it looks there first.
 inline fn has_open_quote(cell: [u8]) -> Bool {
+  // These show that a number, in quotes or not, leaves none open.
   spec text = cell.trim()
   claim if result { text.first() == '"' }
   claim if result and text.size > 2 and text.last() == '"' { text[text.size - 2] == '"' }
