@@ -140,8 +140,8 @@ faithfully, are only tested.
   meanwhile. For a pipe, that's only tested.
 - Each line that isn't blank or a comment gives one point, or else stops the run. It only gives a point
   if it has a cell for each column, and a number in each that's needed.
-- No point, row of strengths, header or line of units is accepted if one of its cells leaves a quote open.
-  Telling whether a cell does is only tested.
+- No line gives a point, a header or units if one of its cells leaves a quote open. Telling whether a cell
+  does is only tested, and so is the rule for the strength data.
 - Each number is the standard library's reading of its cell, or else the cell's own digits times its
   own power of ten.
 
