@@ -8,31 +8,47 @@
    unknown.
 4. Each theory's safe, failed and unknown counts add up to the number of points.
 5. No point with a known strength fails below the load of first damage, and one does fail at it.
-6. A map never hides a failed or unknown point behind a safe one.
-7. A line that can't be read stops the run. It's never skipped or guessed at.
-8. An input that stops partway through a line is either refused or warned of.
-9. Every failed point is on the plot of stresses, never behind a safe one.
-10. The report is never mixed into my margins or my picture, unless I send standard error there too.
-11. A point is safe just when its whole stress stays below its strength all the way from no load to
-    my load, beyond rounding.
-12. A fixed stress of all zeros changes none of my numbers, beyond rounding.
-13. If my units match, every output is the same as it is without them.
-14. If the units that I gave don't match, I get no answer.
-15. A quoted cell never shifts my columns or adds a point.
-16. In a cell of verdicts, a point that fewer theories fail never hides one that more fail.
-17. If the report warns that an input may be cut off, so does the picture.
+6. A point is safe just when its whole stress stays below its strength all the way from no load to
+   my load, beyond rounding.
+7. A fixed stress of all zeros changes none of my numbers, beyond rounding.
+8. Damage is never hidden. Every failed point is on the plot of stresses. There and on every map, a safe
+   point never hides a failed or unknown one. In a cell of verdicts, a point that fewer theories fail
+   never hides one that more fail.
+9. A line that can't be read stops the run. It's never skipped or guessed at, and a quoted cell never
+   shifts my columns or adds a point.
+10. An input that stops partway through a line is either refused, or warned of in both the report and
+    the picture.
+11. If the units that I gave match, every output is the same as it is without them. If they don't, I get
+    no answer.
+12. The report is never mixed into my margins or my picture, unless I send standard error there too.
 
 ## Other rules
-- The pull theory counts a push, with one strength for both directions.
-- Positions are optional. Points without them are laid out in rows, in the file's order.
+These are the ones that neither SPEC.md nor README.md gives.
+
+### Reading the input
+- A file with no points or no strengths is refused, and so is a cell that's needed and isn't a finite
+  number, except on the line of units.
+- Column names ignore case, and `syx`, `szy` and `sxz` are accepted too. That goes for a fixed stress's
+  columns and its name as well, though the headings and the refusals spell that name as it was given.
+- A line that starts with `#` and a space is a comment, even `# 12,…`. But `#12,…` is a point.
+- Once a cell's quote is closed, the rest of the cell is plain text, even a quote, as in `"M8" by 3"`.
+- On the line of units, each stress, strength and temperature needs a unit of its own kind. A unit that
+  isn't UTF-8 is read as Latin-1, so `°C` from an older machine matches `°C` in UTF-8.
+- Units that differ are reported before any bad line among the points.
+- If an option other than `--fixed` is given twice, its last value is used.
+
+### Strength and failure
+- A table whose strength rises with temperature is refused. One that stays level is accepted.
 - A point that's colder than the strength data gets the coldest row's strength, and the report says how
   many did.
-- A table whose strength rises with temperature is refused. One that stays level is accepted.
-- A line that starts with `#` and a space is a comment, even `# 12,…`. But `#12,…` is a point.
 - A stress within a trillionth of the strength counts as reaching it, so rounding doesn't split a tie.
   With a fixed stress, that goes for the whole stress, and for the fixed one alone.
 - A strength may be 0, and a point that has it fails at any load, even with no stress. With
   `--fixed`, it counts as failed before any load.
+- A stress whose result is too large for a 64-bit float counts as infinite, and fails at load 0.
+  That goes for the fixed stress and the ordinary one, each by itself.
+
+### The report and the margins
 - The load of first damage is printed rounded up to six digits, so passing it to `--load` shows damage.
   A load that's lower by less than its last digit may do damage too. It may be 0, which `--load`
   refuses, and then any load shows damage.
@@ -40,27 +56,16 @@
   It reads `never` if no load is enough, and `unknown` if every point is too hot.
 - Points are numbered from 1, in the file's order. The one that's named has the lowest computed load,
   so rounding may settle a tie. If two have the same computed load, the earlier is named.
+- An input is warned of as cut off whenever its last byte isn't a line feed, even if its last line is
+  blank or a comment.
+- The warnings come in this order: cut-off points, cut-off strength data, a missing `x`, a missing `y`,
+  hot points, cold points, and points that failed before any load, if any did.
 - In `--margins`, results have nine digits, and a margin has at most nine after the point. An unknown
   point's strength and margins are empty, and a point that never yields has the margin `Infinity`.
 - A principal stress that's under 1e-14 of the other is printed as 0.
-- A stress whose result is too large for a 64-bit float counts as infinite, and fails at load 0.
-  That goes for the fixed stress and the ordinary one, each by itself.
-- Column names ignore case, and `syx`, `szy` and `sxz` are accepted too.
-- If an option other than `--fixed` is given twice, its last value is used.
-- A fixed stress's columns follow the same rules, and its name ignores case too. The headings and the
-  refusals spell that name as it was given. The columns of any other fixed stress are ignored.
-- Once a cell's quote is closed, the rest of the cell is plain text, even a quote, as in `"M8" by 3"`.
-- A file with no points or no strengths is refused, and so is a cell that's needed and isn't a finite
-  number, except on the line of units.
-- Only known units make a line of units, so that a first point of `NaN`, `n/a` or empty cells still stops
-  the run (rule 7). On that line, each stress, strength and temperature needs a unit of its own kind.
-- A unit is recognized in any case, but compared in the case that it's written in, since `mPa` isn't `MPa`.
-- A unit that isn't UTF-8 is read as Latin-1, so `°C` from an older machine matches `°C` in UTF-8.
-- Units that differ are reported before any bad line among the points.
-- An input is warned of as cut off whenever its last byte isn't a line feed, even if its last line is
-  blank or a comment. The points' warning comes first, then the strength data's, then those of a missing
-  `x` and `y`, then those of hot and cold points. With `--fixed`, the count of points that failed before
-  any load comes last, if any did.
+
+### The maps
+- Positions are optional. Points without them are laid out in rows, in the file's order.
 - Between verdicts in which equally many theories fail, a cell shows the one that's later in the legend.
 - A map of margins shows the worst failure, or else an unknown point, or else the least margin.
 - A margin that's exactly at the edge of two colors gets the worse one. Rounding picks the color where
@@ -69,8 +74,8 @@
   if that stress is positive, at the lower edge if it's negative, and at 0 if it's printed as 0.
 - That plot leaves out unknown points, and if there are any, its legend says how many. Below that, it
   repeats any warning of points that failed before any load.
-- With `--fixed`, that plot puts a point at its whole stress at the chosen load, and colors it by its
-  verdict. So a failed point may be inside the limits.
+
+### Files
 - An output that leads to one of the input files, or to the other output, is refused, and no file
   that was there changes. The file that standard input is redirected from counts as an input.
 - A report that goes to standard error and can't be written there gives the exit code 3. It goes there
