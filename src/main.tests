@@ -1,25 +1,16 @@
 // These tests run the real main on a simulated machine.
 import random
 import server/scenarios { CommandResult, read_file, run_command, write_file }
+import ./runs/drawn {
+  failed_color, plotted_cells, safe_color, saved_picture, saved_plot, saved_top_lines,
+  saved_verdict_map, shear_only_color,
+}
+import ./runs/tool {
+  check_files, check_points, header, header_with, melting, metal, peened, refused, row, saved_file,
+  steel, textbook, welded_lines, with_tool,
+}
 import ./summary
-
-const steel: [u8] = embed "../examples/steel.csv"
-const textbook: [u8] = embed "../examples/textbook.csv"
-const header = "sxx,syy,szz,sxy,syz,szx,temperature\n"
-
-fn with_tool(scene: fn()) {
-  scenarios.run(main, autostart: false, files: [("steel", steel), ("textbook", textbook)], scene)
-}
-
-// Returns the words of the report's first line that starts with `start`.
-fn row(printed: Str, start: Str) -> Text {
-  line = printed.lines().first_where(each_line => each_line.starts_with(start)) else return ""
-  line.words().list().join(" ")
-}
-
-fn check_points(lines: Str, options: Str = "") -> CommandResult {
-  run_command("check - --strength steel {options}", input: header + lines)
-}
+import ./written { fixed_names }
 
 test "the report on the textbook's cases" with scenarios {
   expected = """
@@ -69,7 +60,7 @@ test "the load that's reported does damage, and one just below it doesn't" with 
 // Returns a theory's column of statuses from the margins.
 fn statuses(options: Str, theory: Int) -> List<Text> {
   expect run_command("check points --strength steel --margins out {options}").exit_code == 0
-  saved = read_file("out") else panic("the margins weren't saved")
+  saved = saved_file("out")
   saved.lines()[1..].map(line => line.split(',').list()[8 + theory])
 }
 
@@ -123,10 +114,6 @@ test "a stress too large for a float fails, even against the greatest strength" 
     expect row(printed, "shear") == "shear (Tresca) 0 -100% 1 1 0"
     expect row(printed, "shear  ").starts_with("shear 2 ")
   })
-}
-
-fn refused(message: Str) -> CommandResult {
-  CommandResult { exit_code: 2, stderr: "yields: {message}\n" }
 }
 
 test "bad input stops the run, with no report" with scenarios {
@@ -194,7 +181,7 @@ test "margins keep the points' positions and order" with scenarios {
   lines = List.filled_by(2100, i => "{i},0.5,100,0,0,0,0,0,20\n").join("")
   with_tool(() => {
     _ = run_command("check - --strength steel --margins out", input: "x,z,{header}{lines}")
-    saved = read_file("out") else panic("the margins weren't saved")
+    saved = saved_file("out")
     expect saved.starts_with("point,x,y,z,temperature,")
     expect saved.lines()[1..].map(line => "{line}")
       == List.filled_by(2100, i => "{i + 1},{i},0,0.5,20,100,0,250,1.5,1.5,1.5,safe,safe,safe")
@@ -208,7 +195,7 @@ test "margins are numbered across pieces, whether they're saved or printed" with
     write_file("long", text)
     from = each("long", "-")
     printed = run_command("check {from} --strength steel --margins out", input: text).stdout
-    saved = read_file("out") else panic("the margins weren't saved")
+    saved = saved_file("out")
     expect saved.cut('\n').1 == rows
     expect run_command("check {from} --strength steel --margins /dev/stdout", input: text)
       == CommandResult { stdout: saved, stderr: printed }
@@ -277,8 +264,8 @@ test "two outputs with one name are refused before either is saved" with scenari
 
 test "the picture has six maps, and explains just the shades that it uses" with scenarios {
   with_tool(() => {
-    expect run_command("check textbook --strength steel --map out").exit_code == 0
-    image = read_file("out") else panic("the picture wasn't saved")
+    expect run_command("check textbook --strength steel --map m.svg").exit_code == 0
+    image = saved_picture()
     expect image.starts_with("<svg ") and image.ends_with("</svg>\n")
     expect image.count("crispEdges") == 6
     expect image.contains("First damage at load: 0.78125")
@@ -311,8 +298,8 @@ test "the legend is true of a margin that's exactly at the edge of a band" with 
 
   with_tool(() => {
     write_file("metal", "temperature,strength\n20,{strength}\n")
-    _ = run_command("check - --strength metal --map out", input: "{header}200,0,0,0,0,0,20")
-    expect read_file("out")?.count(">{label}<") == 3
+    _ = run_command("check - --strength metal --map m.svg", input: "{header}200,0,0,0,0,0,20")
+    expect saved_picture().count(">{label}<") == 3
   })
 }
 
@@ -321,8 +308,9 @@ test "a load has the same effect on every output as multiplying the stresses" wi
   with_tool(() => {
     [(loaded, loaded_image), (doubled, doubled_image)] = [1, 2].map(factor => {
       lines = stresses.map(stress => "{stress.map(x => "{factor * x}").join(",")},0,0,0,20\n")
-      printed = check_points(lines.join(""), "--load {2 / factor} --margins /dev/stdout --map out")
-      (printed.stdout + printed.stderr, read_file("out") else panic("the picture wasn't saved"))
+      printed =
+        check_points(lines.join(""), "--load {2 / factor} --margins /dev/stdout --map m.svg")
+      (printed.stdout + printed.stderr, saved_picture())
     }) else panic("there are two runs")
 
     // The heading and the loads of first damage differ, and so do the stresses that are shown.
@@ -355,14 +343,6 @@ test "the report has the first point's position, and looks along the chosen axis
     expect row(printed, "pull  ") == "pull 2 500 0 20 250 3, 1, 2"
     expect row(printed, "Map") == "Map of {across} across, and {up} up:"
   })
-}
-
-const metal = "temperature,strength\n20,250\n120,200\n500,100\n"
-
-fn check_files(points: Str, strengths: Str, options: Str = "") -> CommandResult {
-  write_file("p.csv", points)
-  write_file("s.csv", strengths)
-  run_command("check p.csv --strength s.csv {options}")
 }
 
 test "points that are cut off in their last number are warned of" with scenarios {
@@ -536,31 +516,6 @@ test "wherever the strength data is cut off, it's refused or warned of" with sce
   }))
 }
 
-const melting = "temperature,strength\n20,250\n1200,0\n1500,0\n"
-const safe_color = "#dde6e3"
-const failed_color = "#67001f"
-
-// The last panel of the picture in m.svg.
-fn saved_plot() -> Text {
-  image = read_file("m.svg") else panic("the picture wasn't saved")
-  image.cut_text("Why they disagree").1 else panic("it has a plot of stresses")
-}
-
-// Returns the color of each cell that's filled, by its column and its row.
-fn plotted_cells(plot: Str) -> Map<(Int, Int), Text> {
-  var cells = Map<(Int, Int), Text>()
-  for line in plot.lines().filter(each_line => each_line.contains("z' fill=")) {
-    [.., path, _, color, _] = line.split('\'').list() else panic("it's a path")
-    for run in path.trim_suffix("z").split('z') {
-      [x, y, width, ..] = run.split_in(ascii_set("M hv")).filter_map(part => part.to_int())
-        else panic("it's a run of cells")
-      for column in x..x + width { cells[(column, y)] = color }
-    }
-  }
-
-  cells
-}
-
 test "the plot of stresses shows points with no strength, and counts the unknown" with scenarios {
   expected = """
     4 points at load 1, where 1 is the stresses as given
@@ -636,7 +591,7 @@ test "every failed point is on the plot, never behind a safe one" (seed: u32) wi
   with_tool(() => {
     strengths = "temperature,strength\n20,150\n1200,{zero}\n1500,{zero}\n"
     expect check_files(points, strengths, "--load {load} --margins out --map m.svg").exit_code == 0
-    saved = read_file("out") else panic("the margins weren't saved")
+    saved = saved_file("out")
 
     var is_safe = Map<(Int, Int), Bool>()
     for line in saved.lines()[1..].filter(each_line => not each_line.ends_with("unknown")) {
@@ -694,16 +649,11 @@ test "with no /proc, standard output's names count, unless it's a terminal" with
   command = "check textbook --strength steel {option}"
   with_tool(() => {
     printed = run_command("{command} out").stdout
-    saved = read_file("out") else panic("the output wasn't saved")
+    saved = saved_file("out")
     expect run_command("{command} {name}") == CommandResult { stdout: saved, stderr: printed }
     expect run_command("{command} {name}", has_terminal: true)
       == CommandResult { stdout: saved + printed }
   })
-}
-
-fn header_with(fixed_name: Str) -> Text {
-  columns = ["sxx", "syy", "szz", "sxy", "syz", "szx"].map(column => "{fixed_name}_{column}")
-  "{header.trim_end()},{columns.join(",")}\n"
 }
 
 test "the load doesn't multiply a fixed stress" with scenarios {
@@ -870,16 +820,6 @@ test "a fixed stress's missing column is refused, and so is a bad cell that's to
   })
 }
 
-// The second point's load would relieve it, and the third's would by shear.
-const welded_lines = """
-  100,0,0,0,0,0,0,100,0,0,0,0,0
-  -200,0,0,0,0,0,20,300,0,0,0,0,0
-  0,0,0,-35,0,0,20,0,0,0,135,0,0
-  10,0,0,0,0,0,650,900,0,0,0,0,0
-  0,0,0,0,0,0,120,200,0,0,0,0,0
-
-  """
-
 test "points that fail before any load are counted, after the other warnings" with scenarios {
   expected = """
     5 points at load 1, where 1 is the stresses as given, on top of the fixed stress weld
@@ -934,13 +874,11 @@ test "a point with no strength fails before any load, which only --fixed warns o
   })
 }
 
-const shear_only_color = "#56b4e9"
-
 test "the plot has a point that failed before any load inside the limits, and says why"
     with scenarios {
   with_tool(() => {
     _ = check_files(header_with("weld") + welded_lines, metal, "--fixed weld --map m.svg")
-    expect read_file("m.svg")?.count(
+    expect saved_picture().count(
       ">5 points at load 1, where 1 is the stresses as given, on top of the fixed stress weld<"
     ) == 1
 
@@ -1022,11 +960,7 @@ test "a fixed stress of all zeros changes no number in any output" (seed: u32) w
       expect printed.exit_code == 0
 
       // Just the headings and the warning differ.
-      [
-        printed.stdout,
-        printed.stderr,
-        read_file("m.svg") else panic("the picture wasn't saved"),
-      ].flat_map(output => {
+      [printed.stdout, printed.stderr, saved_picture()].flat_map(output => {
         output.replace(", on top of the fixed stress none", "").lines().filter_map(line => {
           is_frame = line.starts_with("<svg ") or line.contains("#ffffff")
           if line.is_empty() or is_frame or line.contains("Failed before") {
@@ -1048,13 +982,12 @@ test "the picture widens for a long heading or warning, and escapes the name" wi
   with_tool(() => {
     points = "{header_with(name)}1,0,0,0,0,0,20,{stress},0,0,0,0,0\n"
     expect check_files(points, metal, "--fixed {name} --map m.svg").exit_code == 0
-    image = read_file("m.svg") else panic("the picture wasn't saved")
+    image = saved_picture()
     expect image.contains(" width='{width}' ") and image.contains("the fixed stress a&lt;b")
   })
 }
 
 const readme: [u8] = embed "../README.md"
-const peened: [u8] = embed "../examples/peened.csv"
 
 test "the README's example of a fixed stress runs as shown" with scenarios {
   section = readme.utf8()?.cut_text("## A fixed stress\n").1 else panic("it has that section")
@@ -1462,7 +1395,7 @@ test "quotes do no harm if they're closed, in a comment, or don't start a cell" 
 
 test "a second --fixed is refused" with scenarios {
   points = """
-    {header_with("weld").trim_end()},bolt_sxx,bolt_syy,bolt_szz,bolt_sxy,bolt_syz,bolt_szx
+    {header_with("weld").trim_end()},{fixed_names("bolt")}
     100,0,0,0,0,0,20,180,0,0,0,0,0,20,0,0,0,0,0
 
     """
@@ -1481,7 +1414,7 @@ test "a run that gives any answer has used every --fixed that it was given" (see
   words.extend(names.map(name => "--fixed{[" ", "="][rng.below(2)]}{name}"))
   rng.shuffle(edit words)
 
-  columns = header_with("weld").trim_end() + header_with("bolt").trim_prefix(header.trim_end())
+  columns = "{header_with("weld").trim_end()},{fixed_names("bolt")}\n"
   with_tool(() => {
     write_file("p.csv", "{columns}100,0,0,0,0,0,20,180,0,0,0,0,0,20,0,0,0,0,0\n")
     write_file("s.csv", metal)
@@ -1576,12 +1509,6 @@ fn check_in_one_cell(chosen: [Int]) -> CommandResult {
   })
 
   check_files("x,y,{header_with("weld")}{lines.join("")}", metal, "--fixed weld --map m.svg")
-}
-
-fn saved_verdict_map() -> Text {
-  image = read_file("m.svg") else panic("the picture wasn't saved")
-  rest = image.cut_text("Where the theories disagree").1 else panic("it has a map of verdicts")
-  rest.cut_text("How far apart they are").0
 }
 
 test "of any two verdicts in a cell, both maps and the plot show the worse" with scenarios {
@@ -1695,17 +1622,6 @@ test "damage is reported at its own x and y, or else the report says which it la
   })
 }
 
-// The lines of text above the panels in m.svg, each with the height of its baseline.
-fn saved_top_lines() -> List<(Int, Text)> {
-  image = read_file("m.svg") else panic("the picture wasn't saved")
-  image.cut_text("<g ").0.lines().filter_map(line => {
-    (tag, rest) = (try line.strip_prefix("<text ")).cut('>')
-    y = tag.split('\'').get(3)?.to_int() else panic("it has a place")
-    words = rest?.strip_suffix("</text>") else panic("it has an end")
-    (y, words.replace("&#39;", "'"))
-  })
-}
-
 test "the picture repeats the warnings of a cut and of missing coordinates" with scenarios {
   expected = """
     2 points at load 1, where 1 is the stresses as given
@@ -1762,7 +1678,7 @@ test "whatever the report doubts about the inputs, the picture does too, overlap
     // Each has a line of its own, and the panels move down by as much.
     added = 18 * doubts.size
     expect lines.map(line => line.0) == [36] + List.filled_by(1 + doubts.size, i => 58 + 18 * i)
-    image = read_file("m.svg") else panic("the picture wasn't saved")
+    image = saved_picture()
     expect image.cut_text("<g ").1?.starts_with("transform='translate(40 {128 + added})'") == true
   })
 }

@@ -1,8 +1,6 @@
 import random
 import sim
-import ./written
-
-const usual_header = "sxx,syy,szz,sxy,syz,szx,temperature"
+import ./written { fixed_names, usual_header }
 
 // Reads whole lines from below the header. `first_number` is the first one's place in the file.
 fn Header.points(self, body: Str, first_number: Int) -> List<Point> {
@@ -194,10 +192,6 @@ test "lines may be as long as a cursor can reach, or longer" {
   )
 }
 
-fn fixed_header(name: Str) -> Text {
-  ["sxx", "syy", "szz", "sxy", "syz", "szx"].map(component => "{name}_{component}").join(",")
-}
-
 test "a fixed stress's columns come in any order and case, and another's are ignored" {
   header = `WELD_SXZ,weld_szy,"Weld_syx", weld_szz ,weld_syy,weld_sxx,peen_sxx,fixed_sxx,weld_x`
   points = read("{header},{usual_header}", "6,5,4,3,2,1,n/a,n/a,n/a,0,0,0,0,0,0,7", "wELD")
@@ -208,18 +202,18 @@ test "a fixed stress's columns come in any order and case, and another's are ign
 test "a fixed stress may have any name" {
   (given, written_as) =
     each(("bolt_2", "BOLT_2"), ("fixed", "fixed"), ("Étuve", "étuve"), ("sxx", "sxx"))
-  points = read("{usual_header},{fixed_header(written_as)}", "0,0,0,0,0,0,7,1,2,3,4,5,6", given)
+  points = read("{usual_header},{fixed_names(written_as)}", "0,0,0,0,0,0,7,1,2,3,4,5,6", given)
   expect points[0].fixed == one_to_six
 }
 
 test "unless it's asked for, a fixed stress is ignored" {
-  header = "{usual_header},{fixed_header(each("weld", "fixed", ""))}"
+  header = "{usual_header},{fixed_names(each("weld", "fixed", ""))}"
   expect read(header, "1,2,3,4,5,6,7,n/a,2,3,4,5,6")
     == [Point { position: [0.0; 3], stress: one_to_six, temperature: 7.0 }]
 }
 
 test "a fixed stress's columns are refused under the name that was given" {
-  header = "{usual_header},{fixed_header("weld")}"
+  header = "{usual_header},{fixed_names("weld")}"
   expect complaint(header.replace("weld_syy", "a").replace("weld_szx", "b"), "", "Weld")
     == "1: the header has no column for Weld_syy, Weld_szx"
   expect complaint("{header},weld_syx", "", "weld") == "1: two columns hold weld_sxy"
@@ -239,7 +233,7 @@ test "the quick reader gives the slow one's fixed stresses too" (seed: u32) {
     })
   }
 
-  expect_plain_reading(Header.for_points("{fixed_header("weld")},{usual_header}", 1, "weld"), text)
+  expect_plain_reading(Header.for_points("{fixed_names("weld")},{usual_header}", 1, "weld"), text)
 }
 
 // What's made of a line that comes first below the header.
@@ -285,7 +279,7 @@ test "each stress and the temperature need a known unit of their own kind" {
 }
 
 test "any stress whose unit differs is refused, and both are named" {
-  header = "{usual_header},{fixed_header("weld")}"
+  header = "{usual_header},{fixed_names("weld")}"
   (at, other) = (each(1, 2, 3, 4, 5, 7, 8, 9, 10, 11, 12), each("kPa", "N/mm^2", "mPa", "K"))
   line = List.filled_by(13, i => if i == at { "[{other}]" } else if i == 6 { "K" } else { "MPa" })
   title = header.split(',').list()[at]

@@ -1,5 +1,12 @@
-// Ways to write numbers for tests.
+// Ways to write headers and numbers for tests.
 import random
+
+// Neither of these has a line break.
+pub const usual_header = "sxx,syy,szz,sxy,syz,szx,temperature"
+
+pub fn fixed_names(name: Str) -> Text {
+  ["sxx", "syy", "szz", "sxy", "syz", "szx"].map(component => "{name}_{component}").join(",")
+}
 
 fn digits(count: Int, edit rng: random.Rng) -> Text {
   List.filled_by(count, _ => "{rng.below(10)}").join("")
