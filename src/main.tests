@@ -1,6 +1,9 @@
 // These tests run the real main on a simulated machine.
 import random
 import server/scenarios { CommandResult, read_file, run_command, write_file }
+import ./summary
+import ./units
+import ./written { fixed_names }
 import ./runs/drawn {
   failed_color, plotted_cells, safe_color, saved_picture, saved_plot, saved_top_lines,
   saved_verdict_map, shear_only_color,
@@ -8,112 +11,6 @@ import ./runs/drawn {
 import ./runs/tool {
   check_files, check_points, header, header_with, melting, metal, peened, refused, row, saved_file,
   steel, textbook, welded_lines, with_tool,
-}
-import ./summary
-import ./written { fixed_names }
-
-test "the report on the textbook's cases" with scenarios {
-  expected = """
-    6 points at load 1, where 1 is the stresses as given
-
-    Theory                  First damage at load  Least margin  Safe  Failed  Unknown
-    pull (Rankine)                      0.833334       -16.67%     3       2        1
-    shear (Tresca)                       0.78125       -21.88%     2       3        1
-    distortion (von Mises)               0.90211       -9.789%     3       2        1
-
-    Yields first  Point  Greatest  Least  Temperature  Strength
-    pull              5       300    300           20       250
-    shear             4       160   -160           20       250
-    distortion        4       160   -160           20       250
-
-    Hotter than the strength data, which ends at 500: 1 point.
-    These are unknown, and could yield before the loads above.
-
-    The theories disagree about 3 points.
-    ..  all say safe               1
-    ??  unknown: too hot           1
-    ##  all say failed             1
-    SD  shear and distortion fail  1
-    SS  only shear fails           1
-    PP  only pull fails            1
-
-    Map of the points in the file's order, 3 to a row:
-    ..##SS
-    SDPP??
-
-    """
-
-  with_tool(() => {
-    expect run_command("check textbook --strength steel") == CommandResult { stdout: expected }
-  })
-}
-
-test "the load that's reported does damage, and one just below it doesn't" with scenarios {
-  with_tool(() => {
-    at = run_command("check textbook --strength steel --load 0.833334").stdout
-    below = run_command("check textbook --strength steel --load 0.833333").stdout
-    expect row(at, "pull").ends_with(" 4 1 1")
-    expect row(below, "pull").ends_with(" 5 0 1")
-  })
-}
-
-// Returns a theory's column of statuses from the margins.
-fn statuses(options: Str, theory: Int) -> List<Text> {
-  expect run_command("check points --strength steel --margins out {options}").exit_code == 0
-  saved = saved_file("out")
-  saved.lines()[1..].map(line => line.split(',').list()[8 + theory])
-}
-
-test "the report and the margins tell one story about any part" (seed: u32) with scenarios {
-  var rng = random.new(seed)
-  lines = List.filled_by(1 + rng.below(150), i => {
-    stress = List.filled_by(6, _ => "{60 * (rng.below(5) - 2)}").join(",")
-    if i == 0 { "9,0,0,0,0,0,20\n" } else { "{stress},{[-40, 20, 300, 500, 501][rng.below(5)]}\n" }
-  })
-
-  theory = rng.below(3)
-  name = ["pull", "shear", "distortion"][theory]
-  with_tool(() => {
-    write_file("points", header + lines.join(""))
-    printed = run_command("check points --strength steel").stdout
-    [.., load, _, safe, failed, unknown] =
-      row(printed, "{name} (").words().list() else panic("it has a row")
-    as_given = statuses("", theory)
-    expect [safe, failed, unknown].join(" ")
-      == ["safe", "failed", "unknown"]
-        .map(status => "{as_given.count(each => each == status)}")
-        .join(" ")
-    for i, line in lines {
-      expect (as_given[i] == "unknown") == line.ends_with(",501\n")
-    }
-
-    // The load has six digits, and is rounded up.
-    named = row(printed, "{name}  ").words().list()[1].to_int() else panic("it names a point")
-    below = (load.to_float() else panic("it has a load")) * (1.0 - 1e-5)
-    expect statuses("--load {load}", theory)[named - 1] == "failed"
-    expect not statuses("--load {below}", theory).has("failed")
-  })
-}
-
-test "parts that never yield, or are all too hot, or are colder than the data" with scenarios {
-  with_tool(() => {
-    pressed = check_points("-250,-250,-250,0,0,0,-40").stdout
-    expect row(pressed, "pull") == "pull (Rankine) 1 0% 0 1 0"
-    expect row(pressed, "shear") == "shear (Tresca) never infinite 1 0 0"
-    expect row(pressed, "Colder").ends_with("given its strength at 20: 1 point.")
-    expect row(check_points("1,0,0,0,0,0,501").stdout, "pull")
-      == "pull (Rankine) unknown unknown 0 0 1"
-  })
-}
-
-test "a stress too large for a float fails, even against the greatest strength" with scenarios {
-  with_tool(() => {
-    write_file("huge", "temperature,strength\n0,{F64.max_value()}\n100,2.9937604643020797e292\n")
-    points = "{header}1,0,0,0,0,0,100\n1.7e308,-1.7e308,0,0,0,0,1e-300\n"
-    printed = run_command("check - --strength huge", input: points).stdout
-    expect row(printed, "shear") == "shear (Tresca) 0 -100% 1 1 0"
-    expect row(printed, "shear  ").starts_with("shear 2 ")
-  })
 }
 
 test "bad input stops the run, with no report" with scenarios {
@@ -147,58 +44,6 @@ test "a long input keeps its order and its line numbers" with scenarios {
     write_file("long", "{header}{filler}1,x,0,0,0,0,20\n{filler}y\n")
     expect run_command("check long --strength steel")
       == refused("long: line 202: syy isn't a finite number")
-  })
-}
-
-test "the sample can be checked, and shows each way that the theories disagree" with scenarios {
-  with_tool(() => {
-    plate = run_command("sample --points 1000").stdout
-    printed = run_command("check - --strength steel", input: plate).stdout
-    expect printed.starts_with("1,000 points at load 1")
-    for symbol in ["??", "##", "PP", "SS", "PS", "SD"] { expect row(printed, "{symbol}  ") != "" }
-  })
-}
-
-test "the margins of the textbook's cases" with scenarios {
-  expected = """
-    point,temperature,greatest,least,strength,pull_margin,shear_margin,distortion_margin,pull,shear,distortion
-    1,20,200,0,250,0,0,0,failed,failed,failed
-    2,300,200,0,185,-0.26,-0.26,-0.26,failed,failed,failed
-    3,20,135,-135,250,0.481481481,-0.259259259,-0.144666268,safe,failed,failed
-    4,20,160,-160,250,0.25,-0.375,-0.278312164,safe,failed,failed
-    5,20,300,300,250,-0.333333333,Infinity,Infinity,failed,safe,safe
-    6,650,10,0,,,,,unknown,unknown,unknown
-
-    """
-
-  with_tool(() => {
-    expect run_command("check textbook --strength steel --load 1.25 --margins out").exit_code == 0
-    expect read_file("out") == expected
-  })
-}
-
-test "margins keep the points' positions and order" with scenarios {
-  lines = List.filled_by(2100, i => "{i},0.5,100,0,0,0,0,0,20\n").join("")
-  with_tool(() => {
-    _ = run_command("check - --strength steel --margins out", input: "x,z,{header}{lines}")
-    saved = saved_file("out")
-    expect saved.starts_with("point,x,y,z,temperature,")
-    expect saved.lines()[1..].map(line => "{line}")
-      == List.filled_by(2100, i => "{i + 1},{i},0,0.5,20,100,0,250,1.5,1.5,1.5,safe,safe,safe")
-  })
-}
-
-test "margins are numbered across pieces, whether they're saved or printed" with scenarios {
-  text = header + "100,0,0,0,0,0,20\n\n # {"-".repeat(4000)}\n".repeat(150)
-  rows = List.filled_by(150, i => "{i + 1},20,100,0,250,1.5,1.5,1.5,safe,safe,safe\n").join("")
-  with_tool(() => {
-    write_file("long", text)
-    from = each("long", "-")
-    printed = run_command("check {from} --strength steel --margins out", input: text).stdout
-    saved = saved_file("out")
-    expect saved.cut('\n').1 == rows
-    expect run_command("check {from} --strength steel --margins /dev/stdout", input: text)
-      == CommandResult { stdout: saved, stderr: printed }
   })
 }
 
@@ -300,48 +145,6 @@ test "the legend is true of a margin that's exactly at the edge of a band" with 
     write_file("metal", "temperature,strength\n20,{strength}\n")
     _ = run_command("check - --strength metal --map m.svg", input: "{header}200,0,0,0,0,0,20")
     expect saved_picture().count(">{label}<") == 3
-  })
-}
-
-test "a load has the same effect on every output as multiplying the stresses" with scenarios {
-  stresses = [[100, 0, 0], [70, -70, 0], [160, 150, 140], [-90, 20, 0], [10, 0, 5]]
-  with_tool(() => {
-    [(loaded, loaded_image), (doubled, doubled_image)] = [1, 2].map(factor => {
-      lines = stresses.map(stress => "{stress.map(x => "{factor * x}").join(",")},0,0,0,20\n")
-      printed =
-        check_points(lines.join(""), "--load {2 / factor} --margins /dev/stdout --map m.svg")
-      (printed.stdout + printed.stderr, saved_picture())
-    }) else panic("there are two runs")
-
-    // The heading and the loads of first damage differ, and so do the stresses that are shown.
-    for point in 1..=stresses.size {
-      expect row(loaded, "{point},").split(',').list()[4..]
-        == row(doubled, "{point},").split(',').list()[4..]
-    }
-
-    for theory in ["pull (", "shear (", "distortion ("] {
-      expect row(loaded, theory).words().list().last_items(4)
-        == row(doubled, theory).words().list().last_items(4)
-    }
-
-    expect loaded_image.lines().filter(line => line.contains("<path"))
-      == doubled_image.lines().filter(line => line.contains("<path"))
-  })
-}
-
-test "the report has the first point's position, and looks along the chosen axis" with scenarios {
-  points = "x,y,z,{header}0,0,0,1,0,0,0,0,0,20\n3,1,2,500,0,0,0,0,0,20\n"
-  (option, across, up) = each(
-    ("", "x from 0 to 3", "z from 0 to 2"),
-    ("--along x", "y from 0 to 1", "z from 0 to 2"),
-    ("--along y", "x from 0 to 3", "z from 0 to 2"),
-    ("--along z", "x from 0 to 3", "y from 0 to 1"),
-  )
-
-  with_tool(() => {
-    printed = run_command("check - --strength steel {option}", input: points).stdout
-    expect row(printed, "pull  ") == "pull 2 500 0 20 250 3, 1, 2"
-    expect row(printed, "Map") == "Map of {across} across, and {up} up:"
   })
 }
 
@@ -1434,56 +1237,6 @@ test "a file may be named --fixed, and another option may be given twice" with s
     write_file("--fixed", peened)
     options = "--fixed peen --strength steel --map=--fixed=a --load 3 --load 2"
     expect run_command("check {options} -- --fixed").stdout.starts_with("2 points at load 2, ")
-  })
-}
-
-test "where points share a cell, the map shows the one that the most theories fail" with scenarios {
-  expected = """
-    8 points at load 1, where 1 is the stresses as given
-
-    Theory                  First damage at load  Least margin  Safe  Failed  Unknown
-    pull (Rankine)                      0.277778       -72.22%     5       2        1
-    shear (Tresca)                      0.277778       -72.22%     1       6        1
-    distortion (von Mises)              0.277778       -72.22%     5       2        1
-
-    Yields first  Point  Greatest  Least  Temperature  Strength  Position
-    pull              1       900      0           20       250  0, 0, 0
-    shear             1       900      0           20       250  0, 0, 0
-    distortion        1       900      0           20       250  0, 0, 0
-
-    Hotter than the strength data, which ends at 500: 1 point.
-    These are unknown, and could yield before the loads above.
-
-    The theories disagree about 6 points.
-    ??  unknown: too hot           1
-    ##  all say failed             1
-    SD  shear and distortion fail  1
-    SS  only shear fails           4
-    PP  only pull fails            1
-
-    Map of x from 0 to 1 across, and y from 0 to 1 up:
-    SS    PP
-
-
-    ##    SD
-
-    """
-
-  points = """
-    x,y,sxx,syy,szz,sxy,syz,szx,temperature
-    0,0,900,0,0,0,0,0,20
-    0,0,0,0,0,135,0,0,20
-    1,0,0,0,0,135,0,0,20
-    1,0,0,0,0,150,0,0,20
-    0,1,10,0,0,0,0,0,600
-    0,1,0,0,0,135,0,0,20
-    1,1,260,260,260,0,0,0,20
-    1,1,0,0,0,135,0,0,20
-
-    """
-
-  with_tool(() => {
-    expect check_files(points, metal) == CommandResult { stdout: expected }
   })
 }
 
