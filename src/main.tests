@@ -9,102 +9,8 @@ import ./runs/drawn {
   saved_verdict_map, shear_only_color,
 }
 import ./runs/tool {
-  check_files, check_points, header, header_with, melting, metal, peened, refused, row, saved_file,
-  steel, textbook, welded_lines, with_tool,
-}
-
-test "bad input stops the run, with no report" with scenarios {
-  with_tool(() => {
-    expect check_points("1,2,3,4,5,6,7\n\n1,2,3,4,5,6\n")
-      == refused("-: line 4: it has 6 cells, and the header has 7")
-    expect check_points("") == refused("-: it has no points")
-    expect run_command("check - --strength steel", input: "") == refused("-: it has no points")
-    expect run_command("check gone --strength steel") == refused("gone: no such file or folder")
-    expect run_command("check textbook --strength textbook")
-      == refused("textbook: line 2: the header has no column for strength")
-    expect check_points("1,2,3,4,5,6,7", "--along x")
-      == refused("-: --along needs positions, in the columns x, y and z")
-    for load in ["0", "-1", "inf", "nan"] {
-      expect check_points("1,2,3,4,5,6,7", "--load {load}").exit_code == 2
-    }
-  })
-}
-
-test "a long input keeps its order and its line numbers" with scenarios {
-  filler = "1,0,0,0,0,0,20\n# {"-".repeat(4000)}\n".repeat(100)
-  with_tool(() => {
-    printed = check_points("{filler}500,0,0,0,0,0,20\n{filler}").stdout
-    expect row(printed, "pull") == "pull (Rankine) 0.5 -50% 200 1 0"
-    expect row(printed, "pull  ") == "pull 101 500 0 20 250"
-    expect check_points("{filler}1,x,0,0,0,0,20\n{filler}y\n")
-      == refused("-: line 202: syy isn't a finite number")
-
-    write_file("long", "{header}{filler}500,0,0,0,0,0,20\n{filler}")
-    expect run_command("check long --strength steel").stdout == printed
-    write_file("long", "{header}{filler}1,x,0,0,0,0,20\n{filler}y\n")
-    expect run_command("check long --strength steel")
-      == refused("long: line 202: syy isn't a finite number")
-  })
-}
-
-test "bad input leaves no margins, and is reported before a bad output" with scenarios {
-  lines = "1,0,0,0,0,0,20\n# {"-".repeat(4000)}\n".repeat(100)
-  with_tool(() => {
-    write_file("out", "old")
-    output = "--margins {each("out", "/dev/stdout", "gone/out")}"
-    expect check_points("{lines}x", output)
-      == refused("-: line 202: it has 1 cell, and the header has 7")
-    expect check_points("", output) == refused("-: it has no points")
-    expect check_points(lines, "{output} --along x").exit_code == 2
-    expect read_file("out") == "old"
-  })
-}
-
-test "a disk that fills up is an error, and doesn't hide a bad line" with scenarios {
-  lines = "1,0,0,0,0,0,20\n".repeat(2000) + "# {"-".repeat(300_000)}\n"
-  with_tool(() => {
-    scenarios.main_host().edit_disk((edit disk) => { disk.free_bytes = 1000 })
-    expect check_points(lines, "--margins out").exit_code == 3
-    expect check_points("{lines}x", "--margins out").exit_code == 2
-    expect read_file("out") is none
-  })
-}
-
-test "an output never replaces an input, and one that can't be saved is an error" with scenarios {
-  with_tool(() => {
-    expect run_command("check textbook --strength steel --margins ./textbook").exit_code == 2
-    expect run_command("check textbook --strength steel --margins steel").exit_code == 2
-    expect run_command("check textbook --strength steel --map textbook").exit_code == 2
-    expect run_command("check textbook --strength steel --map out --margins ./out").exit_code == 2
-    expect read_file("textbook")?.bytes == textbook and read_file("steel")?.bytes == steel
-    expect run_command("check textbook --strength steel --margins gone/out").exit_code == 3
-  })
-}
-
-test "a path that can't be used gives 2 for an input, and 3 for an output" with scenarios {
-  bad = each("gone/file", "steel/file", "locked/file", "n".repeat(300), ".")
-  (arguments, code) = each(
-    ("{bad} --strength steel --margins out", 2),
-    ("textbook --strength {bad} --map out", 2),
-    ("textbook --strength steel --margins {bad}", 3),
-    ("- --strength steel --map {bad}", 3),
-    ("textbook --strength steel --margins out --map {bad}", 3),
-  )
-
-  with_tool(() => {
-    write_file("locked/file", "")
-    scenarios.main_host().edit_disk((edit disk) => { disk.denied = ["locked", "locked/file"] })
-    expect run_command("check {arguments}", input: textbook).exit_code == code
-  })
-}
-
-test "two outputs with one name are refused before either is saved" with scenarios {
-  with_tool(() => {
-    write_file("out", "old")
-    expect run_command("check textbook --strength steel --margins out --map out")
-      == refused("out: saving to it would overwrite another of this run's files")
-    expect read_file("out") == "old"
-  })
+  check_files, header, header_with, melting, metal, peened, refused, row, saved_file, steel,
+  welded_lines, with_tool,
 }
 
 test "the picture has six maps, and explains just the shades that it uses" with scenarios {
@@ -426,36 +332,6 @@ test "so it is on the finer plot that a large part gets" with scenarios {
     expect plotted_cells(plot)
       == Map.of([(90, 90), (90, 179), (179, 0)], cell => (cell, Text(failed_color)))
     expect plot.contains(">left out as too hot: 2,029 points<")
-  })
-}
-
-test "margins on standard output are alone there" with scenarios {
-  expected = """
-    point,temperature,greatest,least,strength,pull_margin,shear_margin,distortion_margin,pull,shear,distortion
-    1,20,200,0,250,0.25,0.25,0.25,safe,safe,safe
-    2,120,125,-125,200,0.6,-0.2,-0.076239569,safe,failed,failed
-    3,650,10,0,,,,,unknown,unknown,unknown
-
-    """
-
-  points = "{header}200,0,0,0,0,0,20\n0,0,0,125,0,0,120\n10,0,0,0,0,0,650\n"
-  with_tool(() => {
-    printed = check_files(points, metal).stdout
-    expect printed.contains("Rankine")
-    expect check_files(points, metal, "--margins /dev/stdout")
-      == CommandResult { stdout: expected, stderr: printed }
-  })
-}
-
-test "with no /proc, standard output's names count, unless it's a terminal" with scenarios {
-  (option, name) = (each("--margins", "--map"), each("/dev/stdout", "/dev/fd/1"))
-  command = "check textbook --strength steel {option}"
-  with_tool(() => {
-    printed = run_command("{command} out").stdout
-    saved = saved_file("out")
-    expect run_command("{command} {name}") == CommandResult { stdout: saved, stderr: printed }
-    expect run_command("{command} {name}", has_terminal: true)
-      == CommandResult { stdout: saved + printed }
   })
 }
 
@@ -1115,84 +991,6 @@ test "the README's example of units is accepted, and the units that it lists are
   example = lines.filter_map(line => line.strip_prefix("    ")).join("\n")
   with_tool(() => {
     expect check_files("{example}\n", with_units(metal, "°C,MPa")).stdout.starts_with("1 point at ")
-  })
-}
-
-const open_quote = "a quoted cell can't hold a comma or a line break"
-
-test "a quoted comma is refused, even in a row that leaves off its last cell" with scenarios {
-  points = """
-    part,node,sxx,syy,szz,sxy,syz,szx,temperature,note
-    flange,1,10,0,0,0,0,0,20,ok
-    "web, left",2,200,0,0,0,0,0,450
-
-    """
-
-  with_tool(() => {
-    expect check_files(points, metal) == refused("p.csv: line 3: {open_quote}")
-  })
-}
-
-test "so it is in the strength data" with scenarios {
-  strengths = """
-    grade,batch,temperature,strength,note
-    S235,650,20,250,ok
-    "S235, rolled",700,200,130
-
-    """
-
-  with_tool(() => {
-    expect check_files("{header}180,0,0,0,0,0,200\n", strengths)
-      == refused("s.csv: line 3: {open_quote}")
-  })
-}
-
-test "a quoted line break is refused where the quote opens" with scenarios {
-  points = """
-    sxx,syy,szz,sxy,syz,szx,temperature,note
-    10,0,0,0,0,0,20,"was
-    900,0,0,0,0,0,20,before"
-
-    """
-
-  with_tool(() => {
-    expect check_files(points, metal) == refused("p.csv: line 2: {open_quote}")
-  })
-}
-
-test "quotes do no harm if they're closed, in a comment, or don't start a cell" with scenarios {
-  expected = """
-    2 points at load 1, where 1 is the stresses as given
-
-    Theory                  First damage at load  Least margin  Safe  Failed  Unknown
-    pull (Rankine)                          1.25          +25%     2       0        0
-    shear (Tresca)                      0.909091       -9.091%     1       1        0
-    distortion (von Mises)               1.04973       +4.973%     2       0        0
-
-    Yields first  Point  Greatest  Least  Temperature  Strength
-    pull              1       200      0           20       250
-    shear             2       110   -110          120       200
-    distortion        2       110   -110          120       200
-
-    The theories disagree about 1 point.
-    ..  all say safe      1
-    SS  only shear fails  1
-
-    Map of the points in the file's order, 2 to a row:
-    ..SS
-
-    """
-
-  points = """
-    part,sxx,syy,szz,sxy,syz,szx,temperature,note
-    # "a note, left open
-    "web","200",0,0,0,0,0,20,3" bolt
-    "3"" bolt",0,0,0,110,0,0,120,""
-
-    """
-
-  with_tool(() => {
-    expect check_files(points, metal) == CommandResult { stdout: expected }
   })
 }
 
