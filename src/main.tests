@@ -1,57 +1,12 @@
 // These tests run the real main on a simulated machine.
 import random
 import server/scenarios { CommandResult, read_file, run_command, write_file }
-import ./summary
 import ./units
 import ./written { fixed_names }
-import ./runs/drawn {
-  failed_color, plotted_cells, safe_color, saved_picture, saved_plot, saved_top_lines,
-  saved_verdict_map, shear_only_color,
-}
+import ./runs/drawn { saved_picture, saved_top_lines }
 import ./runs/tool {
-  check_files, header, header_with, melting, metal, peened, refused, row, saved_file, steel,
+  any_point, check_files, header, header_with, melting, metal, peened, refused, row, steel,
   welded_lines, with_tool,
-}
-
-test "the picture has six maps, and explains just the shades that it uses" with scenarios {
-  with_tool(() => {
-    expect run_command("check textbook --strength steel --map m.svg").exit_code == 0
-    image = saved_picture()
-    expect image.starts_with("<svg ") and image.ends_with("</svg>\n")
-    expect image.count("crispEdges") == 6
-    expect image.contains("First damage at load: 0.78125")
-    expect image.contains("only pull fails") and not image.contains("pull and shear fail")
-
-    // Point 4 starts the second row. It's safe by 56% under pull, and fails by 22% under shear and
-    // by 9.8% under distortion.
-    panels = image.split_text("crispEdges").list()
-    for i, color in ["#b5d5e8", "#d6604d", "#f4a582"] {
-      expect panels[i + 1].lines().any(line => line.contains("M0 1h") and line.contains(color))
-    }
-
-    // Its highest load is twice its lowest.
-    expect panels[5].lines().any(line => line.contains("M0 1h") and line.contains("#3f007d"))
-
-    // Point 5 is in the middle of the second row, and only the pull theory fails it.
-    expect image.contains("<path d='M1 1h1v1h-1z' fill='#e69f00'/>")
-  })
-}
-
-test "the legend is true of a margin that's exactly at the edge of a band" with scenarios {
-  (strength, label) = each(
-    (400, "safe, by 50% to 100%"),
-    (300, "safe, by 15% to 50%"),
-    (230, "safe, by up to 15%"),
-    (200, "failed, with a margin down to -10%"),
-    (180, "failed, with a margin from -10% to -25%"),
-    (150, "failed, with a margin of -25% or less"),
-  )
-
-  with_tool(() => {
-    write_file("metal", "temperature,strength\n20,{strength}\n")
-    _ = run_command("check - --strength metal --map m.svg", input: "{header}200,0,0,0,0,0,20")
-    expect saved_picture().count(">{label}<") == 3
-  })
 }
 
 test "points that are cut off in their last number are warned of" with scenarios {
@@ -223,116 +178,6 @@ test "wherever the strength data is cut off, it's refused or warned of" with sce
   with_tool(() => expect_cut_is_noticed(strengths, warning, cut => {
     check_files("{header}1,0,0,0,0,0,20\n", cut)
   }))
-}
-
-test "the plot of stresses shows points with no strength, and counts the unknown" with scenarios {
-  expected = """
-    4 points at load 1, where 1 is the stresses as given
-
-    Theory                  First damage at load  Least margin  Safe  Failed  Unknown
-    pull (Rankine)                             0         -100%     1       2        1
-    shear (Tresca)                             0         -100%     1       2        1
-    distortion (von Mises)                     0         -100%     1       2        1
-
-    Yields first  Point  Greatest  Least  Temperature  Strength
-    pull              2       100      0         1300         0
-    shear             2       100      0         1300         0
-    distortion        2       100      0         1300         0
-
-    Hotter than the strength data, which ends at 1500: 1 point.
-    These are unknown, and could yield before the loads above.
-
-    The theories disagree about 0 points.
-    ..  all say safe      1
-    ??  unknown: too hot  1
-    ##  all say failed    2
-
-    Map of the points in the file's order, 2 to a row:
-    ..##
-    ##??
-
-    """
-
-  lines = "100,0,0,0,0,0,20\n100,0,0,0,0,0,1300\n0,0,0,50,0,0,1300\n100,0,0,0,0,0,1600\n"
-  with_tool(() => {
-    expect check_files(header + lines, melting, "--map m.svg") == CommandResult { stdout: expected }
-
-    // These are (0.4, 0), (2, 0) and (2, -2), with 15 cells to a unit.
-    plot = saved_plot()
-    cells = plotted_cells(plot)
-    expect cells.size == 3 and cells.get((36, 30)) == safe_color
-    expect cells.get((59, 30)) == failed_color and cells.get((59, 59)) == failed_color
-    expect plot.contains(">all say failed<") and plot.contains(">left out as too hot: 1 point<")
-  })
-}
-
-// The cell, of 60 from -2 to 2, where the ticket puts a stress and a strength that were printed.
-fn plain_place(stress: F64, strength: F64, load: F64) -> Int {
-  share = if stress == 0.0 {
-    0.0
-  } else if strength == 0.0 {
-    2.0.copysign(stress)
-  } else {
-    load * stress / strength
-  }
-
-  (30.0 + 15.0 * share).floor().to_int_clamped(0, 59)
-}
-
-// With a strength of 150, a point is in the middle of a cell. With none, it may have any stress,
-// and a principal one that's 0 but for rounding.
-fn any_point(edit rng: random.Rng) -> Text {
-  if rng.chance(0.6) {
-    spread = [1, 15, 40][rng.below(3)]
-    normal = List.filled_by(3, _ => "{10 * (rng.below(2 * spread) - spread) + 5}").join(",")
-    return "{normal},0,0,0,{[20, 20, 1600][rng.below(3)]}\n"
-  }
-
-  size = [0.0, 0.7, -0.7, 1e-310, -1e-310, 1e308, -1e308][rng.below(7)]
-  shape = [[1, 0, 0, 0, 0, 0], [1, 1, 1, 0, 0, 0], [0, 0, 0, 1, 0, 0], [1, 1, 1, 1, 1, 1]]
-  "{shape[rng.below(4)].map(x => "{F64(x) * size}").join(",")},1300\n"
-}
-
-test "every failed point is on the plot, never behind a safe one" (seed: u32) with scenarios {
-  var rng = random.new(seed)
-  points = header + List.filled_by(1 + rng.below(200), _ => any_point(edit rng)).join("")
-  (zero, load) = (["0", "-0"][rng.below(2)], [1.0, 3.0][rng.below(2)])
-  with_tool(() => {
-    strengths = "temperature,strength\n20,150\n1200,{zero}\n1500,{zero}\n"
-    expect check_files(points, strengths, "--load {load} --margins out --map m.svg").exit_code == 0
-    saved = saved_file("out")
-
-    var is_safe = Map<(Int, Int), Bool>()
-    for line in saved.lines()[1..].filter(each_line => not each_line.ends_with("unknown")) {
-      [greatest, least, strength] = line.split(',').list()[2..5].map(cell => {
-        cell.replace("Infinity", "1e308").to_float() else panic("it's a number")
-      }) else panic("they're three")
-
-      cell = (plain_place(greatest, strength, load), plain_place(-least, strength, load))
-      is_safe[cell] = (is_safe.get(cell) else true) and not line.contains("failed")
-    }
-
-    plot = saved_plot()
-    expect Map.of_pairs(plotted_cells(plot).map((cell, color) => (cell, color == safe_color)))
-      == is_safe
-
-    unknown = points.count(",1600\n")
-    expect plot.count("left out") == Int(unknown > 0)
-    expect plot.contains(">left out as too hot: {unknown.with_noun("point", "points")}<")
-      == (unknown > 0)
-  })
-}
-
-test "so it is on the finer plot that a large part gets" with scenarios {
-  lines = "0,0,0,0,0,0,20\n".repeat(3000) + "1,0,0,0,0,0,1600\n".repeat(2029)
-  with_tool(() => {
-    melted = "0,0,0,0,0,0,1300\n-1,0,0,0,0,0,1300\n1,1,1,0,0,0,1300\n"
-    expect check_files(header + melted + lines, melting, "--map m.svg").exit_code == 0
-    plot = saved_plot()
-    expect plotted_cells(plot)
-      == Map.of([(90, 90), (90, 179), (179, 0)], cell => (cell, Text(failed_color)))
-    expect plot.contains(">left out as too hot: 2,029 points<")
-  })
 }
 
 test "the load doesn't multiply a fixed stress" with scenarios {
@@ -553,81 +398,6 @@ test "a point with no strength fails before any load, which only --fixed warns o
   })
 }
 
-test "the plot has a point that failed before any load inside the limits, and says why"
-    with scenarios {
-  with_tool(() => {
-    _ = check_files(header_with("weld") + welded_lines, metal, "--fixed weld --map m.svg")
-    expect saved_picture().count(
-      ">5 points at load 1, where 1 is the stresses as given, on top of the fixed stress weld<"
-    ) == 1
-
-    // These are (0.8, 0), (0.4, 0), (0.4, -0.4) and (1, 0), with 15 cells to a unit. The first is
-    // on the edge of two cells, and gets the one that it gets without --fixed.
-    plot = saved_plot()
-    cells = plotted_cells(plot)
-    expect cells.size == 4 and cells.get((41, 30)) == safe_color
-    expect cells.get((36, 30)) == failed_color and cells.get((36, 36)) == shear_only_color
-    expect cells.get((45, 30)) == failed_color
-    expect plot.contains(">left out as too hot: 1 point<")
-    expect plot.contains(">Failed before any load: 2 by pull, 3 by shear, 2 by distortion.<")
-  })
-}
-
-test "the plot has each point at its whole stress, with its own verdict" (seed: u32)
-    with scenarios {
-  var rng = random.new(seed), points = header_with("weld"), is_safe = Map<(Int, Int), Bool>()
-  var has_early_failure = false
-  load = [0.25, 1.0, 3.0][rng.below(3)]
-  for _ in 0..=rng.below(20) {
-    // With a strength of 150, each whole stress is in the middle of a cell.
-    fixed = List.filled_by(3, _ => F64(10 * rng.below(20) - 95))
-    ordinary = List.filled_by(3, _ => F64(40 * (rng.below(5) - 2)))
-    points.add(
-      "{ordinary.map(x => "{x}").join(",")},0,0,0,20,{fixed.map(x => "{x}").join(",")},0,0,0\n"
-    )
-
-    // A stress that's safe at both ends of a straight line is safe all along it.
-    [before, after] = [0.0, load].map(
-      at => List.filled_by(3, i => fixed[i] + at * ordinary[i]).sorted()
-    ) else panic("there are two ends")
-    [holds_before, holds_after] = [before, after].map(
-      p => max(p[2] - p[0], max(p[2], -p[0])) < 150.0
-    ) else panic("there are two ends")
-    cell = (plain_place(after[2], 150.0, 1.0), plain_place(-after[0], 150.0, 1.0))
-    is_safe[cell] = (is_safe.get(cell) else true) and holds_before and holds_after
-    has_early_failure = has_early_failure or not holds_before
-  }
-
-  with_tool(() => {
-    options = "--fixed weld --load {load} --map m.svg"
-    expect check_files(points, "temperature,strength\n20,150\n", options).exit_code == 0
-    plot = saved_plot()
-    expect Map.of_pairs(plotted_cells(plot).map((cell, color) => (cell, color == safe_color)))
-      == is_safe
-    expect plot.contains("Failed before any load") == has_early_failure
-  })
-}
-
-test "with no strength, or at any load, the plot goes by the whole stress" with scenarios {
-  (line, load, cell) = each(
-    ("-100,0,0,0,0,0,1300,150,0,0,0,0,0", "1", (59, 30)),
-    ("-100,0,0,0,0,0,1300,150,0,0,0,0,0", "1.5", (30, 30)),
-    ("-100,0,0,0,0,0,1300,150,0,0,0,0,0", "2", (30, 59)),
-    ("0,0,0,1e300,0,0,20,100,0,0,0,0,0", "1e300", (59, 59)),
-    ("0,0,0,0,0,0,20,110,0,0,0,0,0", "1e308", (36, 30)),
-    ("1,0,0,0,0,0,20,110,0,0,0,0,0", "1e-308", (36, 30)),
-  )
-
-  with_tool(() => {
-    _ = check_files(
-      "{header_with("weld")}{line}\n",
-      melting,
-      "--fixed weld --load {load} --map m.svg",
-    )
-    expect plotted_cells(saved_plot()).keys() == [cell]
-  })
-}
-
 test "a fixed stress of all zeros changes no number in any output" (seed: u32) with scenarios {
   var rng = random.new(seed)
   lines =
@@ -652,17 +422,6 @@ test "a fixed stress of all zeros changes no number in any output" (seed: u32) w
     }) else panic("there are two runs")
 
     expect on_top == without
-  })
-}
-
-test "the picture widens for a long heading or warning, and escapes the name" with scenarios {
-  (name, stress, width) =
-    each(("a<b", 0, 1240), ("a<b", 300, 1360), ("a<b{"c".repeat(50)}", 0, 1676))
-  with_tool(() => {
-    points = "{header_with(name)}1,0,0,0,0,0,20,{stress},0,0,0,0,0\n"
-    expect check_files(points, metal, "--fixed {name} --map m.svg").exit_code == 0
-    image = saved_picture()
-    expect image.contains(" width='{width}' ") and image.contains("the fixed stress a&lt;b")
   })
 }
 
@@ -1035,57 +794,6 @@ test "a file may be named --fixed, and another option may be given twice" with s
     write_file("--fixed", peened)
     options = "--fixed peen --strength steel --map=--fixed=a --load 3 --load 2"
     expect run_command("check {options} -- --fixed").stdout.starts_with("2 points at load 2, ")
-  })
-}
-
-// A stress and a temperature for each verdict that's possible, with its symbol and its color. The
-// more theories fail one, the later it comes.
-const verdicts_by_damage: List<([Int; 6], Int, Text, Text)> = [
-  ([10, 0, 0, 0, 0, 0], 20, "..", safe_color),
-  ([900, 0, 0, 0, 0, 0], 600, "??", "#8c8c8c"),
-  ([0, 0, 0, 135, 0, 0], 20, "SS", shear_only_color),
-  ([260, 260, 260, 0, 0, 0], 20, "PP", "#e69f00"),
-  ([0, 0, 0, 150, 0, 0], 20, "SD", "#0072b2"),
-  ([260, 130, 0, 0, 0, 0], 20, "PS", "#cc79a7"),
-  ([900, 0, 0, 0, 0, 0], 20, "##", failed_color),
-]
-
-// Checks points with these verdicts, all in one place. Each has its stress as a fixed one, which
-// the load takes away, so they share a cell of the plot too.
-fn check_in_one_cell(chosen: [Int]) -> CommandResult {
-  lines = chosen.map(i => {
-    (stress, temperature, _, _) = verdicts_by_damage[i]
-    cells = stress.map(x => -x) + [temperature] + stress.map(x => x)
-    "0,0,{cells.map(x => "{x}").join(",")}\n"
-  })
-
-  check_files("x,y,{header_with("weld")}{lines.join("")}", metal, "--fixed weld --map m.svg")
-}
-
-test "of any two verdicts in a cell, both maps and the plot show the worse" with scenarios {
-  chosen = [each(0..verdicts_by_damage.size), each(0..verdicts_by_damage.size)]
-  (_, _, symbol, color) = verdicts_by_damage[max(chosen[0], chosen[1])]
-  with_tool(() => {
-    expect check_in_one_cell(chosen).stdout.ends_with(" up:\n{symbol}\n")
-    expect plotted_cells(saved_verdict_map()).values() == [color]
-
-    // The plot leaves out an unknown point.
-    plotted = chosen.filter(i => verdicts_by_damage[i].2 != "??").sorted().last_items(1)
-    expect plotted_cells(saved_plot()).values() == plotted.map(i => verdicts_by_damage[i].3)
-  })
-}
-
-test "the picture's legends list the verdicts in the report's order" with scenarios {
-  with_tool(() => {
-    printed = run_command("check textbook --strength steel --map m.svg").stdout
-    labels = summary.Verdict.all.map(verdict => verdict.label)
-    in_report = labels
-      .filter(label => printed.contains(label))
-      .sorted_by(label => printed.cut_text(label).0.size)
-    for (panel, count) in [(saved_verdict_map(), 6), (saved_plot(), 5)] {
-      places = in_report.filter_map(label => panel.find_bytes(">{label}<"))
-      expect places.size == count and places.is_sorted()
-    }
   })
 }
 

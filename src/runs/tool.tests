@@ -1,4 +1,5 @@
 // Runs the real main on a simulated machine, for the tests in this folder.
+import random
 import server/scenarios { CommandResult, read_file, run_command, write_file }
 import ../main
 import ../written { fixed_names, usual_header }
@@ -57,3 +58,17 @@ pub fn row(printed: Str, start: Str) -> Text {
 }
 
 pub fn saved_file(name: Str) -> Text { read_file(name) else panic("the output wasn't saved") }
+
+// A line to go under `header`. At 20 degrees and a strength of 150, its point is in the middle of a
+// cell of the plot. At 1300 it may have any stress, and a principal one that's 0 but for rounding.
+pub fn any_point(edit rng: random.Rng) -> Text {
+  if rng.chance(0.6) {
+    spread = [1, 15, 40][rng.below(3)]
+    normal = List.filled_by(3, _ => "{10 * (rng.below(2 * spread) - spread) + 5}").join(",")
+    return "{normal},0,0,0,{[20, 20, 1600][rng.below(3)]}\n"
+  }
+
+  size = [0.0, 0.7, -0.7, 1e-310, -1e-310, 1e308, -1e308][rng.below(7)]
+  shape = [[1, 0, 0, 0, 0, 0], [1, 1, 1, 0, 0, 0], [0, 0, 0, 1, 0, 0], [1, 1, 1, 1, 1, 1]]
+  "{shape[rng.below(4)].map(x => "{F64(x) * size}").join(",")},1300\n"
+}
