@@ -72,3 +72,9 @@ pub fn any_point(edit rng: random.Rng) -> Text {
   shape = [[1, 0, 0, 0, 0, 0], [1, 1, 1, 0, 0, 0], [0, 0, 0, 1, 0, 0], [1, 1, 1, 1, 1, 1]]
   "{shape[rng.below(4)].map(x => "{F64(x) * size}").join(",")},1300\n"
 }
+
+// Puts lines below a file's header.
+pub fn with_units(text: Str, units: Str) -> Text {
+  (names, some(rest)) = text.cut('\n') else panic("it has a header")
+  "{names}\n{units}\n{rest}"
+}
