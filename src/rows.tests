@@ -82,7 +82,7 @@ test "whatever the other columns hold, a number is read under its own name or re
   expect points == [Point { position: [0.0; 3], stress: one_to_six, temperature: 7.0 }]
 }
 
-test "other quotes in a column that isn't needed do no harm" {
+test "closed quotes, or one inside a cell, do no harm in a column that isn't needed" {
   label = each(`""`, `"a"`, `3" pipe`, `"3"" pipe"`)
   expect complaint("{label},{usual_header}", "{label},1,2,3,4,5,6,7") == "accepted"
 }
@@ -165,7 +165,9 @@ test "the quick reader gives the slow one's points and complaints" (line_count: 
   expect_plain_reading(Header.for_points("node,{usual_header}", 1), text)
 }
 
-test "so it does for batches of lines in one style, with a few flaws" (seed: u32) {
+test "the quick reader gives the slow one's points for batches in one style, with a few flaws" (
+  seed: u32,
+) {
   var rng = random.new(seed), text = ""
   header =
     Header.for_points(if rng.chance(0.5) { "n,{usual_header}" } else { "{usual_header},n" }, 1)
@@ -221,7 +223,7 @@ test "a fixed stress's columns are refused under the name that was given" {
     == "2: weld_szz isn't a finite number"
 }
 
-test "the quick reader gives the slow one's fixed stresses too" (seed: u32) {
+test "the quick reader gives the slow one's fixed stresses" (seed: u32) {
   var rng = random.new(seed), text = ""
   places = List.filled_by(13, _ => rng.below(11))
   for _ in 0..rng.below(2 * batch_size) {
@@ -263,7 +265,7 @@ test "a point isn't taken for units, however bad it is" {
   expect units_read(usual_header, usual_header) == "not units"
 }
 
-test "nor is a line with a number where a unit is needed, or with the wrong number of cells" {
+test "a line isn't units if it has a number where a unit is needed, or the wrong number of cells" {
   line =
     each("Pa,Pa,Pa,Pa,Pa,Pa,20", `Pa,"0",Pa,Pa,Pa,Pa,K`, "Pa,Pa,Pa,Pa,Pa,K", "Pa,Pa,Pa,Pa,Pa,Pa,K,")
   expect units_read(usual_header, line) == "not units"
@@ -296,7 +298,7 @@ test "a table of strengths may have units, which aren't a row" {
   expect read_curve("temperature,strength\nK,MPa{each("", "\n", "\n# a\n")}") is none
 }
 
-test "its units only come first, and count as a line" {
+test "the strength data's units only come first, and count as a line" {
   expect read_curve(
     "temperature,strength\n{each("K,MPa", "20,250")}\nK,MPa\n30,240\n"
   ) fails BadLine { number: 3, reason: "temperature isn't a finite number" }
@@ -369,7 +371,7 @@ test "any line of the points is refused just if it breaks inside quotes" (seed: 
   }
 }
 
-test "so is any line of the strength data" (seed: u32) {
+test "any line of the strength data is refused just if it breaks inside quotes" (seed: u32) {
   var rng = random.new(seed)
   lines: List<Text> = ["temperature,strength", "K,Pa", "20,250", "30,240"]
   for at in 0..lines.size {

@@ -76,7 +76,7 @@ test "the map is the plain one, however the guesses turn out" {
   expect_plain_map(each(Shape.all), along, 1500, 1, settings => read_in_pieces(settings, 1000))
 }
 
-test "so it is for any shape and any size of piece" (
+test "the map is the plain one for any shape and any size of piece" (
   shape: Shape,
   along: Axis?,
   seed: u32,
@@ -88,11 +88,11 @@ test "so it is for any shape and any size of piece" (
   })
 }
 
-test "so it is when one piece has many batches" {
+test "the map is the plain one when one piece has many batches" {
   expect_plain_map(:mesh, none, 700, 1, settings => read_in_pieces(settings, 100_000))
 }
 
-test "so it is when the cores take their turns in any order" {
+test "the map is the plain one when the cores take their turns in any order" {
   set_time_limit(120s)
   expect_plain_map(:one_far_point, none, 100, 1, settings => {
     simulate(only: [], () => read_in_pieces(settings, 60))

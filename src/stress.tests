@@ -66,7 +66,7 @@ test "the largest and smallest floats never give a NaN" {
   }
 }
 
-test "nor does any finite stress, however far apart its components are" (seed: u32) {
+test "no finite stress gives a NaN, however far apart its components are" (seed: u32) {
   var rng = random.new(seed)
   stresses = List.filled_by(batch_size, _ => {
     (lowest, range) = (rng.below(632) - 323, [1, 20, 632][rng.below(3)])

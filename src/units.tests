@@ -4,7 +4,7 @@ test "the usual units of stress are known, however they're written" {
   for unit in "{named}|{ratios}".split('|') { expect quantity_of(unit) == Quantity.stress }
 }
 
-test "so are those of temperature" {
+test "the usual units of temperature are known, however they're written" {
   for unit in "°C|ºC|℃|degC|deg C|deg. F|deg_C|C|°F|K|°R|Kelvin|degrees Celsius".split('|') {
     expect quantity_of(unit) == Quantity.temperature
   }

@@ -182,7 +182,8 @@ fn turn(point: Point, edit rng: random.Rng) -> Point {
   point_on(plain.rotated(point.fixed, edit same), plain.rotated(point.stress, edit rng))
 }
 
-// Checks a point's loads against the ticket's words, with the plain solver.
+// Checks with the plain solver that a point's whole stress stays below its strength up to each
+// theory's load, and reaches it there.
 fn expect_first_yield(point: Point, loads: [F64; 3]) {
   limit = 300.0 * (1.0 - 1e-12)
   for i, load in loads {

@@ -207,7 +207,8 @@ test "points that fail before any load are counted, after the other warnings" wi
   })
 }
 
-test "that count has commas, and is given if just one theory has any" with scenarios {
+test "the count of failures before any load has commas, and is given if just one theory has any"
+    with scenarios {
   points = header_with("weld") + "1,0,0,0,0,0,20,0,0,0,135,0,0\n".repeat(1001)
   with_tool(() => {
     expect check_files(points, metal, "--fixed weld").stdout

@@ -49,7 +49,8 @@ test "the plot of stresses shows points with no strength, and counts the unknown
   })
 }
 
-// The cell, of 60 from -2 to 2, where the ticket puts a stress and a strength that were printed.
+// The cell, of 60 from -2 to 2, for a stress and a strength that were printed. With no strength, a
+// stress goes to the edge on its own side, unless it's 0.
 fn plain_place(stress: F64, strength: F64, load: F64) -> Int {
   share = if stress == 0.0 {
     0.0
@@ -92,7 +93,7 @@ test "every failed point is on the plot, never behind a safe one" (seed: u32) wi
   })
 }
 
-test "so it is on the finer plot that a large part gets" with scenarios {
+test "a large part's finer plot has every failed point, never behind a safe one" with scenarios {
   lines = "0,0,0,0,0,0,20\n".repeat(3000) + "1,0,0,0,0,0,1600\n".repeat(2029)
   with_tool(() => {
     melted = "0,0,0,0,0,0,1300\n-1,0,0,0,0,0,1300\n1,1,1,0,0,0,1300\n"

@@ -51,7 +51,7 @@ test "a quoted comma is refused, even in a row that leaves off its last cell" wi
   })
 }
 
-test "so it is in the strength data" with scenarios {
+test "a quoted comma is refused in the strength data, even in a short row" with scenarios {
   strengths = """
     grade,batch,temperature,strength,note
     S235,650,20,250,ok

@@ -101,7 +101,7 @@ test "both inputs may have units, and the points may come from a pipe" with scen
   })
 }
 
-test "a fixed stress may have units too" with scenarios {
+test "a fixed stress may have units" with scenarios {
   expected = """
     2 points at load 1.25, where 1 is the stresses as given, on top of the fixed stress weld
 
