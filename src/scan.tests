@@ -4,6 +4,7 @@ import system { FakeDisk }
 import ./plain_grid
 import ./strength { Curve, Reading }
 import ./grid
+import ./written { usual_header }
 
 with Fs, Disk, FileInfo, FileControl = FakeDisk.new()
 
@@ -28,9 +29,47 @@ fn position(shape: Shape, i: Int, count: Int, edit rng: random.Rng) -> [F64; 3] 
   }
 }
 
-// A stress and temperature that's safe, one that's unknown and one that fails, and their shades.
-const states: List<Text> = ["1,0,0,0,0,0,20", "1,0,0,0,0,0,21", "9,0,0,0,0,0,20"]
-const state_shades: [u8; 3] = [1, 2, 9]
+// A point's stress and temperature, and its shades on the maps in `weak_metal`: the verdict, each
+// theory's margin, and the gap.
+data Case { cells: Text, shades: [u8; 5] }
+
+const safe = Case { cells: "1,0,0,0,0,0,20", shades: [1, 1, 1, 1, 1] }
+const too_hot = Case { cells: "1,0,0,0,0,0,21", shades: [2, 5, 5, 5, 6] }
+const failed = Case { cells: "9,0,0,0,0,0,20", shades: [9, 8, 8, 8, 1] }
+
+// The first three are safe.
+const cases: List<Case> = [
+  safe,
+  Case { cells: "3,0,0,0,0,0,20", shades: [1, 2, 2, 2, 1] },
+  Case { cells: "0,0,0,2.4,0,0,20", shades: [1, 1, 4, 3, 5] },
+  too_hot,
+  Case { cells: "5.2,0,0,0,0,0,20", shades: [9, 6, 6, 6, 1] },
+  failed,
+  Case { cells: "0,0,0,2.7,0,0,20", shades: [4, 2, 6, 4, 5] },
+]
+
+fn weak_metal(wants_picture: Bool, along: Axis? = none) -> Settings {
+  curve = Curve(Reading { temperature: 20.0, strength: 5.0 })
+  Settings { strengths: Lookup(curve), load: 1.0, along, wants_picture }
+}
+
+fn save_points(lines: [Text]) {
+  Fs.files["points"] = concat(["x,y,z,{usual_header}\n", lines.join("\n")])
+}
+
+fn save_without_positions(chosen: [Case]) {
+  Fs.files["points"] = concat(["{usual_header}\n", chosen.map(case => case.cells).join("\n")])
+}
+
+fn read_in_pieces(settings: Settings, piece_bytes: Size) -> Part {
+  var source = input.open(some("points"), "points", piece_bytes)
+  read_part(edit source, settings)
+}
+
+// A crew that guesses nothing, and paints no picture.
+fn plain_crew(header: Header) -> Shared {
+  Shared { header, along: none, wants_picture: false, outline: Outline(), is_guessing: false }
+}
 
 fn plain_layout(positions: [[F64; 3]], along: Axis?) -> plain_grid.Layout {
   var bounds = Bounds {}
@@ -49,25 +88,18 @@ fn plain_layout(positions: [[F64; 3]], along: Axis?) -> plain_grid.Layout {
 
 // Writes a file of points, has `read` scan it, and compares its map with the plain one.
 fn expect_plain_map(shape: Shape, along: Axis?, count: Int, seed: u32, read: fn(Settings) -> Part) {
-  var rng = random.new(seed), text = "x,y,z,sxx,syy,szz,sxy,syz,szx,temperature\n"
+  var rng = random.new(seed), text = "x,y,z,{usual_header}\n"
   positions = List.filled_by(count, i => position(shape, i, count, edit rng))
-  chosen = List.filled_by(count, _ => rng.below(3) * rng.below(2))
-  shades = chosen.map(state => state_shades[state])
-  for i, [x, y, z] in positions { text.add("{x},{y},{z},{states[chosen[i]]}\n") }
+  chosen = List.filled_by(count, _ => [safe, too_hot, failed][rng.below(3) * rng.below(2)])
+  shades = chosen.map(case => case.shades[0])
+  for i, [x, y, z] in positions { text.add("{x},{y},{z},{chosen[i].cells}\n") }
   Fs.files["points"] = text.into_bytes()
 
-  curve = Curve(Reading { temperature: 20.0, strength: 5.0 })
-  part = read(Settings { strengths: Lookup(curve), load: 1.0, along, wants_picture: false })
-
+  part = read(weak_metal(false, along))
   plain = plain_layout(positions, along)
   expect part.tally.points == count
   expect part.view.layout.side == plain.side
   expect part.view.layout.shades(grid.max_side) == plain.paint(grid.max_side, shades)
-}
-
-fn read_in_pieces(settings: Settings, piece_bytes: Size) -> Part {
-  var source = input.open(some("points"), "points", piece_bytes)
-  read_part(edit source, settings)
 }
 
 test "the map is the plain one, however the guesses turn out" {
@@ -100,47 +132,16 @@ test "the map is the plain one when the cores take their turns in any order" {
 }
 
 test "pieces add up in the file's order, whichever core finishes first" {
-  text = "sxx,syy,szz,sxy,syz,szx,temperature\n{[0, 1, 2, 0, 2].map(i => states[i]).join("\n")}"
-  Fs.files["points"] = text.into_bytes()
-  curve = Curve(Reading { temperature: 20.0, strength: 5.0 })
-  settings = Settings { strengths: Lookup(curve), load: 1.0, along: none, wants_picture: false }
-
+  save_without_positions([safe, too_hot, failed, safe, failed])
   tally = simulate(only: [], () => {
     var source = input.open(some("points"), "points", 30)
-    with Crew = Shared {
-      header: source.header,
-      along: none,
-      wants_picture: false,
-      outline: Outline(),
-      is_guessing: false,
-    } {
-      run_jobs(edit source, settings, none, none).tally
+    with Crew = plain_crew(source.header) {
+      run_jobs(edit source, weak_metal(false), none, none).tally
     }
   })
 
   expect tally.counts(:pull) == summary.Counts { safe: 2, failed: 2, unknown: 1 }
   expect tally.first_damage(:pull)?.index == 2
-}
-
-// A stress and temperature, and its shades on the maps against a strength of 5: the verdict, each
-// theory's margin, and the gap.
-const cases: List<(Text, [u8; 5])> = [
-  ("1,0,0,0,0,0,20", [1, 1, 1, 1, 1]),
-  ("3,0,0,0,0,0,20", [1, 2, 2, 2, 1]),
-  ("0,0,0,2.4,0,0,20", [1, 1, 4, 3, 5]),
-  ("1,0,0,0,0,0,21", [2, 5, 5, 5, 6]),
-  ("5.2,0,0,0,0,0,20", [9, 6, 6, 6, 1]),
-  ("9,0,0,0,0,0,20", [9, 8, 8, 8, 1]),
-  ("0,0,0,2.7,0,0,20", [4, 2, 6, 4, 5]),
-]
-
-fn weak_metal(wants_picture: Bool) -> Settings {
-  curve = Curve(Reading { temperature: 20.0, strength: 5.0 })
-  Settings { strengths: Lookup(curve), load: 1.0, along: none, wants_picture }
-}
-
-fn save_points(lines: [Text]) {
-  Fs.files["points"] = concat(["x,y,z,sxx,syy,szz,sxy,syz,szx,temperature\n", lines.join("\n")])
 }
 
 test "every map shows the worst of each cell's points, however the guesses turn out" {
@@ -150,26 +151,28 @@ test "every map shows the worst of each cell's points, however the guesses turn 
   positions = List.filled_by(count, i => position(shape, i, count, edit rng))
   chosen =
     List.filled_by(count, _ => cases[rng.below(if rng.chance(0.7) { 3 } else { cases.size })])
-  save_points(List.filled_by(count, i => "{positions[i].map(x => "{x}").join(",")},{chosen[i].0}"))
+  save_points(
+    List.filled_by(count, i => "{positions[i].map(x => "{x}").join(",")},{chosen[i].cells}")
+  )
   layout = read_in_pieces(weak_metal(true), 700).view.layout
 
   plain = plain_layout(positions, none)
   for i, found in [layout.shades(layout.side)] + layout.bands() {
-    expect found == plain.paint(plain.side, chosen.map(case => case.1[i]))
+    expect found == plain.paint(plain.side, chosen.map(case => case.shades[i]))
   }
 }
 
 test "a bad line stops the scan under its own number, wherever it is" (seed: u32, size: u8) {
   var rng = random.new(seed)
   var lines = List.filled_by(1 + rng.below(40), i => {
-    ["", "# 1,2", "{i},0,0,{cases[0].0}", "{i},1,0,{cases[5].0}\r"][rng.below(4)]
+    ["", "# 1,2", "{i},0,0,{safe.cells}", "{i},1,0,{failed.cells}\r"][rng.below(4)]
   })
 
   at = rng.below(lines.size)
   lines[at] = [
-    "#1,0,0,{cases[0].0}",
-    "1,0,{cases[0].0}",
-    "1,0,0,{cases[0].0},",
+    "#1,0,0,{safe.cells}",
+    "1,0,{safe.cells}",
+    "1,0,0,{safe.cells},",
     "1,0,0,1,0,0,0,0,0,2o",
   ][rng.below(4)]
   lines.push("later")
@@ -179,18 +182,13 @@ test "a bad line stops the scan under its own number, wherever it is" (seed: u32
 }
 
 test "margins keep their own numbers, whichever core finishes first" {
-  lines = List.filled_by(6, i => "{i + 1},0,0,{cases[if i >= 3 { 5 } else { 0 }].0}\n# -")
+  lines =
+    List.filled_by(6, i => "{i + 1},0,0,{if i >= 3 { failed.cells } else { safe.cells }}\n# -")
   save_points(lines)
   tally = simulate(only: [], () => {
     var source = input.open(some("points"), "points", 45), tally: Tally? = none
     file_changes.save_by_writer("margins", (edit out) => {
-      with Crew = Shared {
-        header: source.header,
-        along: none,
-        wants_picture: false,
-        outline: Outline(),
-        is_guessing: false,
-      } {
+      with Crew = plain_crew(source.header) {
         var total = run_jobs(edit source, weak_metal(false), none, out.take())
         out = total.out.take() else panic("it gives the writer back")
         tally = total.tally
@@ -213,10 +211,9 @@ test "the plot of stresses has every core's points" {
 }
 
 test "points without positions keep their order on every map, across pieces" {
-  lines = cases.map(case => case.0).join("\n")
-  Fs.files["points"] = concat(["sxx,syy,szz,sxy,syz,szx,temperature\n", lines])
+  save_without_positions(cases)
   layout = read_in_pieces(weak_metal(true), 30).view.layout
   for i, found in [layout.shades(layout.side)] + layout.bands() {
-    expect found.shades == cases.map(case => case.1[i]) + [0, 0]
+    expect found.shades == cases.map(case => case.shades[i]) + [0, 0]
   }
 }
