@@ -6,7 +6,9 @@ import pathlib
 import subprocess
 import xml.etree.ElementTree
 
-STEEL = (pathlib.Path(__file__).resolve().parent.parent / "examples/steel.csv").read_bytes()
+from helpers import EXAMPLES, run_shell
+
+STEEL = (EXAMPLES / "steel.csv").read_bytes()
 POINTS = subprocess.check_output([os.environ["PROGRAM"], "sample", "--points", "40000"])
 
 POINTS_WARNING = "The points don't end with a line break, so they may be cut off.\n"
@@ -30,8 +32,7 @@ STRENGTH_READERS = [
 
 def run(command, text, options=""):
     pathlib.Path("cut").write_bytes(text)
-    script = f'check() {{ "$PROGRAM" check "$@" {options}; }}; {command}'
-    done = subprocess.run(["sh", "-c", script], capture_output=True, text=True)
+    done = run_shell(command, options, capture_output=True, text=True)
     return done.returncode, done.stdout
 
 

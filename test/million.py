@@ -11,8 +11,9 @@ import subprocess
 import time
 import xml.etree.ElementTree
 
+from helpers import THEORIES, any_rotation, rotated, theory_stresses
+
 POINTS = 1_000_000
-THEORIES = ["pull", "shear", "distortion"]
 
 
 def strength_at(temperature):
@@ -25,16 +26,6 @@ def any_principal_stresses(rng):
     return rng.choice([(a, b, c), (a, 0, 0), (a, -a, 0), (a, near, b), (a, near, a)])
 
 
-def any_rotation(rng):
-    w, x, y, z = (rng.gauss(0, 1) for _ in range(4))
-    s = 2 / (w * w + x * x + y * y + z * z)
-    return (
-        (1 - s * (y * y + z * z), s * (x * y - z * w), s * (x * z + y * w)),
-        (s * (x * y + z * w), 1 - s * (x * x + z * z), s * (y * z - x * w)),
-        (s * (x * z - y * w), s * (y * z + x * w), 1 - s * (x * x + y * y)),
-    )
-
-
 def write_points():
     """Returns, for each point, the share of its strength that each theory says is used."""
     rng = random.Random(1)
@@ -43,19 +34,14 @@ def write_points():
     with open("points.csv", "w") as out:
         out.write("x,y,z,sxx,syy,szz,sxy,syz,szx,temperature\n")
         for i in range(POINTS):
-            a, b, c = any_principal_stresses(rng)
-            u, v, w = rng.choice(rotations)
-            pairs = [(u, u), (v, v), (w, w), (u, v), (v, w), (w, u)]
-            stress = [a * p[0] * q[0] + b * p[1] * q[1] + c * p[2] * q[2] for p, q in pairs]
+            principal = any_principal_stresses(rng)
+            stress = rotated(principal, rng.choice(rotations))
             temperature = rng.randrange(-50, 550)
             cells = [i % 100, i // 100 % 100, i // 10_000, *stress, temperature]
             out.write(",".join(map(repr, cells)) + "\n")
 
             strength = strength_at(temperature)
-            pull = max(abs(a), abs(b), abs(c))
-            shear = max(a, b, c) - min(a, b, c)
-            distortion = math.hypot(a - b, b - c, c - a) / math.sqrt(2)
-            expected.append(strength and (pull / strength, shear / strength, distortion / strength))
+            expected.append(strength and [used / strength for used in theory_stresses(*principal)])
     return expected
 
 

@@ -12,19 +12,15 @@ import random
 import subprocess
 import time
 
+from helpers import THEORIES, any_rotation, rotated, theory_stresses
+
 # The same points come again and again, in other lanes and among other neighbors.
 DISTINCT, POINTS = 49_999, 1_000_000
-THEORIES = ["pull", "shear", "distortion"]
 STRENGTH, LOAD = 250, 1.3
 LIMIT = STRENGTH * (1 - 1e-12)
 rng = random.Random(1)
 
 Point = collections.namedtuple("Point", "cells theory load share is_failed_unloaded")
-
-
-def theory_stresses(a, b, c):
-    distortion = math.hypot(a - b, b - c, c - a) / math.sqrt(2)
-    return max(abs(a), abs(b), abs(c)), max(a, b, c) - min(a, b, c), distortion
 
 
 def any_principal_stresses(theory, size):
@@ -34,23 +30,13 @@ def any_principal_stresses(theory, size):
     return [x * size / theory_stresses(*principal)[theory] for x in principal]
 
 
-def from_any_axes(a, b, c):
-    w, x, y, z = (rng.gauss(0, 1) for _ in range(4))
-    s = 2 / (w * w + x * x + y * y + z * z)
-    u = (1 - s * (y * y + z * z), s * (x * y - z * w), s * (x * z + y * w))
-    v = (s * (x * y + z * w), 1 - s * (x * x + z * z), s * (y * z - x * w))
-    w = (s * (x * z - y * w), s * (y * z + x * w), 1 - s * (x * x + y * y))
-    pairs = [(u, u), (v, v), (w, w), (u, v), (v, w), (w, u)]
-    return [a * p[0] * q[0] + b * p[1] * q[1] + c * p[2] * q[2] for p, q in pairs]
-
-
 def any_point():
     """`load` is where `theory` says it yields, and `share` is how much of the strength it starts at."""
     theory, load = rng.randrange(3), rng.uniform(0.2, 4)
     share = rng.choice([0, rng.random(), rng.random(), 1 - 10 ** -rng.uniform(1, 9), 1.2])
     principal = any_principal_stresses(theory, share * STRENGTH)
-    fixed = from_any_axes(*principal)
-    whole = from_any_axes(*any_principal_stresses(theory, LIMIT))
+    fixed = rotated(principal, any_rotation(rng))
+    whole = rotated(any_principal_stresses(theory, LIMIT), any_rotation(rng))
     ordinary = [(end - start) / load for start, end in zip(fixed, whole)]
     is_failed = [used >= LIMIT for used in theory_stresses(*principal)]
     cells = ",".join(map(repr, [*ordinary, 20, *fixed]))

@@ -6,7 +6,9 @@ import os
 import pathlib
 import subprocess
 
-STEEL = (pathlib.Path(__file__).resolve().parent.parent / "examples/steel.csv").read_bytes()
+from helpers import EXAMPLES, run_shell
+
+STEEL = (EXAMPLES / "steel.csv").read_bytes()
 POINTS = subprocess.check_output([os.environ["PROGRAM"], "sample"])
 
 READERS = [
@@ -32,8 +34,7 @@ def with_units(text, stress, degrees):
 def run(reader, margins):
     """Returns the exit code, what's printed to each stream, and the files that are saved."""
     options = f"--strength steel --map map --margins {margins}"
-    script = f'check() {{ "$PROGRAM" check "$@" {options}; }}; {reader}'
-    done = subprocess.run(["sh", "-c", script], capture_output=True)
+    done = run_shell(reader, options, capture_output=True)
     saved = {}
     for path in filter(pathlib.Path.exists, map(pathlib.Path, ["saved", "map"])):
         saved[path.name] = path.read_bytes()

@@ -3,10 +3,10 @@
 import itertools
 import os
 import pathlib
-import subprocess
 import tempfile
 
-EXAMPLES = pathlib.Path(__file__).resolve().parent.parent / "examples"
+from helpers import EXAMPLES, run_shell
+
 POINTS = (EXAMPLES / "textbook.csv").read_bytes()
 STEEL = (EXAMPLES / "steel.csv").read_bytes()
 
@@ -32,8 +32,7 @@ def run(command, used):
         os.link(folder / "used", folder / "hard")
 
         before = contents(folder)
-        script = f'check() {{ "$PROGRAM" check "$@"; }}; {command}'
-        code = subprocess.run(["sh", "-c", script], cwd=folder, capture_output=True).returncode
+        code = run_shell(command, cwd=folder, capture_output=True).returncode
         after = contents(folder)
         return code, sorted(name for name in before | after if before.get(name) != after.get(name))
 

@@ -8,8 +8,10 @@ import os
 import random
 import subprocess
 
+from helpers import EXAMPLES
+
 POINTS = 120_000
-STRENGTH = os.path.join(os.path.dirname(__file__), "../examples/steel.csv")
+STRENGTH = EXAMPLES / "steel.csv"
 rng = random.Random(1)
 
 SHAPES = {

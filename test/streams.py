@@ -8,8 +8,10 @@ import socket
 import subprocess
 import tempfile
 
-EXAMPLES = pathlib.Path(__file__).resolve().parent.parent / "examples"
-CHECK = f'"$PROGRAM" check "{EXAMPLES}/textbook.csv" --strength "{EXAMPLES}/steel.csv"'
+from helpers import EXAMPLES, run_shell
+
+INPUTS = f'"{EXAMPLES}/textbook.csv" --strength "{EXAMPLES}/steel.csv"'
+NOTE_EXIT = 'echo "exit $?" >> exits'
 
 
 def run(command, stdout=subprocess.PIPE):
@@ -19,8 +21,7 @@ def run(command, stdout=subprocess.PIPE):
         (folder / "link").symlink_to("f")
         (folder / "to_output").symlink_to("/dev/stdout")
         os.mkfifo(folder / "pipe")
-        script = f'check() {{ {CHECK} "$@" || echo "exit $?" >> exits; }}; {command}; wait'
-        done = subprocess.run(["sh", "-c", script], cwd=folder, stdout=stdout, stderr=subprocess.PIPE)
+        done = run_shell(f"{command}; wait", INPUTS, NOTE_EXIT, cwd=folder, stdout=stdout, stderr=subprocess.PIPE)
         files = [path for path in folder.iterdir() if not path.is_symlink() and path.is_file()]
         return done.stdout, done.stderr, {path.name: path.read_bytes() for path in files}
 
