@@ -2,7 +2,7 @@
 import random
 import server/scenarios { CommandResult, read_file, run_command, write_file }
 import ./drawn { saved_picture }
-import ./tool { check_points, header, row, saved_file, with_tool }
+import ./tool { check_files, check_points, header, metal, row, saved_file, with_tool }
 
 test "the margins of the textbook's cases" with scenarios {
   expected = """
@@ -30,6 +30,27 @@ test "margins keep the points' positions and order" with scenarios {
     expect saved.starts_with("point,x,y,z,temperature,")
     expect saved.lines()[1..].map(line => "{line}")
       == List.filled_by(2100, i => "{i + 1},{i},0,0.5,20,100,0,250,1.5,1.5,1.5,safe,safe,safe")
+  })
+}
+
+test "margins give a simulator's numbers in plain digits" with scenarios {
+  expected = """
+    point,x,y,z,temperature,greatest,least,strength,pull_margin,shear_margin,distortion_margin,pull,shear,distortion
+    1,-12.5,3,0.25,70,180,-60,225,0,-0.25,-0.167949706,failed,failed,failed
+    2,1000,-0.5,2,310,100,0,150,0.2,0.2,0.229557247,safe,safe,safe
+
+    """
+
+  points = """
+    node,X,Y,Z,sxx,syy,szz,sxy,syz,szx,temperature
+    101,-1.250000E+01,3.000000E+00,2.500000E-01,1.800000E+02,-6.000000E+01,0.000000E+00,0.000000E+00,0.000000E+00,0.000000E+00,7.000000E+01
+    102,1.000000E+03,-5.000000E-01,2.000000E+00,8.000000E+01,2.000000E+01,5.000000E+00,4.000000E+01,0.000000E+00,0.000000E+00,3.100000E+02
+
+    """
+
+  with_tool(() => {
+    printed = check_files(points, metal, "--load 1.25 --margins /dev/stdout")
+    expect printed.exit_code == 0 and printed.stdout == expected
   })
 }
 

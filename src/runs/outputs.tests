@@ -15,6 +15,17 @@ test "an output never replaces an input, and one that can't be saved is an error
   })
 }
 
+test "an output that's refused or can't be saved is named, and there's no report" with scenarios {
+  points = "{header}100,0,0,0,0,0,20\n"
+  with_tool(() => {
+    expect check_files(points, metal, "--margins ./p.csv")
+      == refused("./p.csv: saving to it would overwrite another of this run's files")
+
+    printed = check_files(points, metal, "--map gone/m.svg")
+    expect printed.exit_code == 3 and printed.stdout == "" and printed.stderr.contains("gone/m.svg")
+  })
+}
+
 test "two outputs with one name are refused before either is saved" with scenarios {
   with_tool(() => {
     write_file("out", "old")

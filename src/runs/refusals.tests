@@ -19,6 +19,18 @@ test "bad input stops the run, with no report" with scenarios {
   })
 }
 
+test "a strength that rises with temperature is refused, and a level one isn't" with scenarios {
+  with_tool(() => {
+    expect check_files(
+      "{header}100,0,0,0,0,0,20\n",
+      "temperature,strength\n20,250\n120,250\n200,260\n",
+    )
+      == refused(
+        "s.csv: line 4: the strength rises with temperature, and it has to fall or stay level"
+      )
+  })
+}
+
 test "a long input keeps its order and its line numbers" with scenarios {
   filler = "1,0,0,0,0,0,20\n# {"-".repeat(4000)}\n".repeat(100)
   with_tool(() => {

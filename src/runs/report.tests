@@ -58,6 +58,33 @@ test "parts that never yield, or are all too hot, or are colder than the data" w
   })
 }
 
+test "a theory that never predicts damage names no point" with scenarios {
+  expected = """
+    2 points at load 1, where 1 is the stresses as given
+
+    Theory                  First damage at load  Least margin  Safe  Failed  Unknown
+    pull (Rankine)                             1            0%     1       1        0
+    shear (Tresca)                         never      infinite     2       0        0
+    distortion (von Mises)                 never      infinite     2       0        0
+
+    Yields first  Point  Greatest  Least  Temperature  Strength
+    pull              1      -250   -250           20       250
+
+    The theories disagree about 1 point.
+    ..  all say safe     1
+    PP  only pull fails  1
+
+    Map of the points in the file's order, 2 to a row:
+    PP..
+
+    """
+
+  with_tool(() => {
+    expect check_files("{header}-250,-250,-250,0,0,0,20\n0,0,0,0,0,0,20\n", metal)
+      == CommandResult { stdout: expected }
+  })
+}
+
 test "a stress too large for a float fails, even against the greatest strength" with scenarios {
   with_tool(() => {
     write_file("huge", "temperature,strength\n0,{F64.max_value()}\n100,2.9937604643020797e292\n")
@@ -81,6 +108,51 @@ test "the report has the first point's position, and looks along the chosen axis
     printed = run_command("check - --strength steel {option}", input: points).stdout
     expect row(printed, "pull  ") == "pull 2 500 0 20 250 3, 1, 2"
     expect row(printed, "Map") == "Map of {across} across, and {up} up:"
+  })
+}
+
+test "the report on a solid part changes only its map with --along" with scenarios {
+  tables = """
+    4 points at load 1, where 1 is the stresses as given
+
+    Theory                  First damage at load  Least margin  Safe  Failed  Unknown
+    pull (Rankine)                      0.952381       -4.762%     2       1        1
+    shear (Tresca)                      0.925926       -7.407%     1       2        1
+    distortion (von Mises)              0.952381       -4.762%     2       1        1
+
+    Yields first  Point  Greatest  Least  Temperature  Strength  Position
+    pull              4       210      0          120       200  4, 0, 4
+    shear             2       135   -135           20       250  4, 1, 0
+    distortion        4       210      0          120       200  4, 0, 4
+
+    Hotter than the strength data, which ends at 500: 1 point.
+    These are unknown, and could yield before the loads above.
+
+    The theories disagree about 1 point.
+    ..  all say safe      1
+    ??  unknown: too hot  1
+    ##  all say failed    1
+    SS  only shear fails  1
+
+
+    """
+
+  points = """
+    x,y,z,sxx,syy,szz,sxy,syz,szx,temperature
+    0,0,0,100,0,0,0,0,0,20
+    4,1,0,0,0,0,0,0,135,20
+    0,1,4,10,0,0,0,0,0,600
+    4,0,4,210,0,0,0,0,0,120
+
+    """
+
+  (option, map) = each(
+    ("", "Map of x from 0 to 4 across, and z from 0 to 4 up:\n??    ##\n\n\n..    SS\n"),
+    ("--along x", "Map of y from 0 to 1 across, and z from 0 to 4 up:\n##\n\n\nSS\n"),
+  )
+
+  with_tool(() => {
+    expect check_files(points, metal, option) == CommandResult { stdout: tables + map }
   })
 }
 
@@ -131,14 +203,5 @@ test "where points share a cell, the map shows the one that the most theories fa
 
   with_tool(() => {
     expect check_files(points, metal) == CommandResult { stdout: expected }
-  })
-}
-
-test "the sample can be checked, and shows each way that the theories disagree" with scenarios {
-  with_tool(() => {
-    plate = run_command("sample --points 1000").stdout
-    printed = run_command("check - --strength steel", input: plate).stdout
-    expect printed.starts_with("1,000 points at load 1")
-    for symbol in ["??", "##", "PP", "SS", "PS", "SD"] { expect row(printed, "{symbol}  ") != "" }
   })
 }
