@@ -2,7 +2,8 @@
 import io
 import streams
 import system
-import ./rows { BadLine, Header, Lines }
+import ./csv_lines { BadLine, is_blank_or_comment }
+import ./rows { Header, Lines }
 import ./strength { Curve }
 import ./units { Units }
 
@@ -221,7 +222,7 @@ fn read_units(edit reader: io.Reader, header: Header, edit number: Int) -> Units
   var found: Units? = none
   while found is none and buffer_line(edit reader) is some(size) {
     line = reader.buffered()[..size]
-    if not rows.is_blank_or_comment(line) { found = try header.units(line, number + 1) }
+    if not is_blank_or_comment(line) { found = try header.units(line, number + 1) }
     reader.skip(size)
     number += 1
   }
@@ -235,7 +236,7 @@ fn read_heading(path: Path?, name: Str, piece_bytes: Size, fixed_name: Str?) -> 
   var number = 0
   while reader.read_line() is some(line) {
     number += 1
-    if rows.is_blank_or_comment(line) { continue }
+    if is_blank_or_comment(line) { continue }
 
     header = Header.for_points(line, number, fixed_name)
     given = read_units(edit reader, header, edit number)

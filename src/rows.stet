@@ -3,14 +3,16 @@ part scanner, proofs/lines, proofs/cells
 
 import masks
 import unicode
+import ./csv_lines {
+  BadLine, cells_of, has_open_quote, has_whole_cells, is_blank_or_comment, is_skipped,
+  is_whole_cell, number_is_whole, unquoted, unquoted_is_whole,
+}
 import ./lanes
 import ./numbers { Cursors, Style, window_bytes }
 import ./strength { Curve, Reading }
 import ./stress { Row, Stress, batch_size }
 import ./units { Quantity, Units }
 import ./yielding { Count, Point, Points }
-
-pub data BadLine { number: Int, reason: Text }
 
 type Column =
   | x
@@ -88,17 +90,6 @@ spec fn value_of(point: Point, column: Column) -> F64? {
   }
 }
 
-// The comma or line break after this cell isn't inside quotes, so the cell really ends there.
-spec fn is_whole_cell(cell: [u8]) -> Bool {
-  opaque
-
-  cell.size <= Size.max_items() and not has_open_quote(cell)
-}
-
-spec fn has_whole_cells(line: [u8]) -> Bool {
-  every cell in line.parts(',') { is_whole_cell(cell) }
-}
-
 // The line has a whole cell for each column, and the point has the number in each that's needed.
 pub spec fn Header.reads(self, line: [u8], point: Point) -> Bool {
   opaque
@@ -119,13 +110,6 @@ pub spec fn Header.finds(self, text: [u8], points: [Point]) -> Bool {
     and every i in 0..lines.size { @reads(lines[i], points[i]) }
 }
 
-pub spec fn is_skipped(line: [u8]) -> Bool {
-  opaque
-
-  text = line.trim()
-  text.is_empty() or (text[0] == '#' and (text.size == 1 or text[1] == ' '))
-}
-
 // The lines that each have to hold a point.
 pub spec fn point_lines(text: [u8]) -> List<List<u8>> {
   opaque
@@ -135,51 +119,6 @@ pub spec fn point_lines(text: [u8]) -> List<List<u8>> {
 
 // It doesn't stop in the middle of a line.
 pub spec fn is_whole(text: [u8]) -> Bool { text.is_empty() or text[text.size - 1] == '\n' }
-
-// A comment's # needs a space after it, or a row that starts with a spreadsheet's #N/A would
-// vanish.
-pub fn is_blank_or_comment(line: [u8]) -> Bool {
-  claim result == is_skipped(line)
-
-  text = line.trim()
-  text.is_empty() or text == "#".bytes or text.starts_with("# ")
-}
-
-inline fn unquoted(cell: [u8]) -> [u8] {
-  text = cell.trim()
-  text.strip_prefix("\"")?.strip_suffix("\"") else text
-}
-
-// Whether a cell starts with a quote and doesn't close it. Closing takes an odd number of quotes in
-// a row, since a doubled one is text. They're usually at the end, so it looks there first.
-inline fn has_open_quote(cell: [u8]) -> Bool {
-  // These show that a number, in quotes or not, leaves none open.
-  spec text = cell.trim()
-  claim if result { text.first() == '"' }
-  claim if result and text.size > 2 and text.last() == '"' { text[text.size - 2] == '"' }
-
-  inside = cell.trim().strip_prefix("\"") else return false
-  var is_odd = false
-  for byte in reverse inside {
-    if byte == '"' { is_odd = not is_odd } else if is_odd { break }
-  }
-
-  not is_odd
-}
-
-// Cuts a line at its commas. One inside quotes would shift the columns, and a line break there
-// would start a row.
-fn cells_of(line: [u8], number: Int) -> List<[u8]> {
-  claim succeeds == has_whole_cells(line)
-  claim if succeeds { result == line.parts(',') }
-
-  cells = line.split(',').list()
-  if cells.any(cell => has_open_quote(cell)) {
-    fail BadLine { number, reason: "a quoted cell can't hold a comma or a line break" }
-  }
-
-  cells
-}
 
 fn column_spelled(prefix: Str, name: Str) -> Column? {
   usual: Str = match name {
@@ -401,9 +340,11 @@ pub fn Header.units(self, line: [u8], number: Int) -> Units? {
     }
   }
 
-  if not @has_units(line.split(',').list()) { return none }
+  // Any other line is left to the reader of numbers, which refuses an open quote in its own turn.
+  cells = line.split(',').list()
+  if not @has_units(cells) { return none }
 
-  cells = cells_of(line, number)
+  csv_lines.refuse_open_quotes(cells, number)
   Units {
     stress: @shared_unit(cells, :stress, number),
     temperature: @shared_unit(cells, :temperature, number),

@@ -5,6 +5,7 @@ import cores
 import file_changes { Writer }
 import io
 import parallel
+import ./csv_lines { BadLine }
 import ./grid
 import ./input { BadInput, Block, Input, Numbered, Piece, Pieces, lines_in }
 import ./maps { Axis, Bounds, View }
@@ -12,7 +13,7 @@ import ./margins { Printer, Rows }
 import ./outline { Guess, Outline }
 import ./painter { Mark, Marks, Painter }
 import ./panels { Plane }
-import ./rows { BadLine, Header, Scanner }
+import ./rows { Header, Scanner }
 import ./strength { Lookup }
 import ./stress { batch_size }
 import ./summary { Shades, Tally }

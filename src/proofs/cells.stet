@@ -90,22 +90,6 @@ spec fn Progress.has_points(self, text: [u8], header: Header, points: Points) ->
   }
 }
 
-// So the scanner needn't look at the quotes of a cell that gave it a number.
-proof fn number_is_whole(cell: [u8]) {
-  require cell.size <= Size.max_items(), unquoted(cell).to_float() is not none
-
-  claim is_whole_cell(cell)
-
-  digits = unquoted(cell)
-  prove digits.size > 0 and digits[0] != '"' and digits[digits.size - 1] != '"'
-}
-
-proof fn unquoted_is_whole(cell: [u8]) {
-  require cell.size <= Size.max_items(), not cell.has('"')
-
-  claim is_whole_cell(cell)
-}
-
 proof fn reads_quickly(
   text: [u8],
   start: u16,
