@@ -2,7 +2,7 @@
 part scanner, proofs/lines, proofs/cells
 
 import masks
-import unicode
+import ./columns { Column, Values, column_named, fixed_columns, point_columns, position_columns }
 import ./csv_lines {
   BadLine, cells_of, has_open_quote, has_whole_cells, is_blank_or_comment, is_skipped,
   is_whole_cell, number_is_whole, unquoted, unquoted_is_whole,
@@ -13,42 +13,6 @@ import ./strength { Curve, Reading }
 import ./stress { Row, Stress, batch_size }
 import ./units { Quantity, Units }
 import ./yielding { Count, Point, Points }
-
-type Column =
-  | x
-  | y
-  | z
-  | sxx
-  | syy
-  | szz
-  | sxy
-  | syz
-  | szx
-  | fixed_sxx
-  | fixed_syy
-  | fixed_szz
-  | fixed_sxy
-  | fixed_syz
-  | fixed_szx
-  | temperature
-  | strength
-
-// A line's numbers, indexed by Column. A column that the file doesn't have stays at 0.
-type Values = [F64; 17]
-
-const position_columns: List<Column> = [:x, :y, :z]
-const point_columns: List<Column> = [:sxx, :syy, :szz, :sxy, :syz, :szx, :temperature]
-
-const fixed_columns: List<Column> = [
-  :fixed_sxx,
-  :fixed_syy,
-  :fixed_szz,
-  :fixed_sxy,
-  :fixed_syz,
-  :fixed_szx,
-]
-
-const curve_columns: List<Column> = [:temperature, :strength]
 
 // What each cell of a line holds. A none is a cell that isn't needed. `fixed_name` names the fixed
 // stress, as the user wrote it, if one was asked for.
@@ -120,33 +84,6 @@ pub spec fn point_lines(text: [u8]) -> List<List<u8>> {
 // It doesn't stop in the middle of a line.
 pub spec fn is_whole(text: [u8]) -> Bool { text.is_empty() or text[text.size - 1] == '\n' }
 
-fn column_spelled(prefix: Str, name: Str) -> Column? {
-  usual: Str = match name {
-    "syx" => "sxy"
-    "szy" => "syz"
-    "sxz" => "szx"
-    else => name
-  }
-
-  Column.from_name("{prefix}{usual}")
-}
-
-fn column_named(cell: [u8], fixed_name: Str?) -> Column? {
-  name = unquoted(cell).utf8_lossy().lower_ascii()
-  (owner, some(component)) = name.cut_last('_') else return column_spelled("", name)
-  if unicode.equals_no_case(owner, try fixed_name) {
-    column_spelled("fixed_", component)
-  } else {
-    none
-  }
-}
-
-// What the user calls this column.
-fn Column.title(self, fixed_name: Str?) -> Text {
-  (some(owner), some(component)) = (fixed_name, @name.strip_prefix("fixed_")) else return @name
-  "{owner}_{component}"
-}
-
 fn read_header(
   line: [u8],
   number: Int,
@@ -201,7 +138,7 @@ pub fn Header.has_positions(self) -> Bool { position_columns.any(column => @colu
 pub fn Header.missing_coordinates(self) -> List<Text> {
   if not @has_positions() { return [] }
 
-  [Column.x, :y].filter(column => not @columns.has(column)).map(column => column.title(none))
+  [Column.x, :y].filter(column => not @columns.has(column)).map(column => Text(column.label))
 }
 
 pub fn Header.has_fixed(self) -> Bool { @fixed_name is not none }
@@ -211,7 +148,7 @@ fn Header.values(self, line: [u8], number: Int) -> Values {
   claim if succeeds {
     line.parts(',').size == @columns.size and every i, cell in line.parts(',') {
       if @columns[i] is some(column) {
-        identical(unquoted(cell).to_float(), some(result[Int(column)]))
+        identical(unquoted(cell).to_float(), some(result.get(column)))
       }
     }
   }
@@ -222,23 +159,37 @@ fn Header.values(self, line: [u8], number: Int) -> Values {
     fail BadLine { number, reason: "it has {found}, and the header has {@columns.size}" }
   }
 
-  var values: Values = [0.0; 17]
+  var values = Values()
   for i, cell in cells {
     column = @columns[i] else continue
-    values[Int(column)] = unquoted(cell).to_float()
+    x = unquoted(cell).to_float()
       else fail BadLine { number, reason: "{column.title(@fixed_name)} isn't a finite number" }
+    values.set(column, x)
   }
 
   values
 }
 
 fn point_from(values: Values) -> Point {
-  [x, y, z, xx, yy, zz, xy, yz, zx, fxx, fyy, fzz, fxy, fyz, fzx, temperature, _] = values
   Point {
-    position: [x, y, z],
-    stress: Stress { xx, yy, zz, xy, yz, zx },
-    fixed: Stress { xx: fxx, yy: fyy, zz: fzz, xy: fxy, yz: fyz, zx: fzx },
-    temperature,
+    position: [values.get(:x), values.get(:y), values.get(:z)],
+    stress: Stress {
+      xx: values.get(:sxx),
+      yy: values.get(:syy),
+      zz: values.get(:szz),
+      xy: values.get(:sxy),
+      yz: values.get(:syz),
+      zx: values.get(:szx),
+    },
+    fixed: Stress {
+      xx: values.get(:fixed_sxx),
+      yy: values.get(:fixed_syy),
+      zz: values.get(:fixed_szz),
+      xy: values.get(:fixed_sxy),
+      yz: values.get(:fixed_syz),
+      zx: values.get(:fixed_szx),
+    },
+    temperature: values.get(:temperature),
   }
 }
 
@@ -252,15 +203,6 @@ fn Header.point(self, line: [u8], number: Int) -> Point? {
   point_from(@values(line, number))
 }
 
-// Returns none for a position, whose unit is ignored.
-fn Column.quantity(self) -> Quantity? {
-  match self {
-    :x | :y | :z => none
-    :temperature => :temperature
-    else => :stress
-  }
-}
-
 fn unit_in(cell: [u8]) -> Text { units.bare(unquoted(cell)) }
 
 // Whether these cells are meant as units, though they may not be good ones.
@@ -269,7 +211,7 @@ fn Header.has_units(self, cells: [[u8]]) -> Bool {
 
   var has_known = false
   for i, cell in cells {
-    if @columns[i]?.quantity() is none { continue }
+    if @columns[i]?.quantity is none { continue }
     if unquoted(cell).to_float() is not none { return false }
     if units.quantity_of(unit_in(cell)) is not none { has_known = true }
   }
@@ -283,18 +225,18 @@ fn Header.shared_unit(self, cells: [[u8]], quantity: Quantity, number: Int) -> T
 
   claim if succeeds {
     every i, cell in cells {
-      if @columns[i]?.quantity() == quantity { unit_in(cell) == result }
+      if @columns[i]?.quantity == quantity { unit_in(cell) == result }
     }
   }
 
   var first: Column? = none, expected = ""
   for i, cell in cells {
     invariant every j in 0..i {
-      if @columns[j]?.quantity() == quantity { first is not none and unit_in(cells[j]) == expected }
+      if @columns[j]?.quantity == quantity { first is not none and unit_in(cells[j]) == expected }
     }
 
     column = @columns[i] else continue
-    if column.quantity() != quantity { continue }
+    if column.quantity != quantity { continue }
 
     (title, unit) = (column.title(@fixed_name), unit_in(cell))
     if unit.is_empty() { fail BadLine { number, reason: "{title} has no unit" } }
@@ -363,7 +305,7 @@ pub fn read_curve(text: [u8]) -> StrengthTable? {
 
     number = i + 1
     known_header = header else {
-      header = read_header(line, number, curve_columns, [], none)
+      header = read_header(line, number, [:temperature, :strength], [], none)
       continue
     }
 
@@ -372,8 +314,8 @@ pub fn read_curve(text: [u8]) -> StrengthTable? {
       if given is not none { continue }
     }
 
-    [.., temperature, strength] = known_header.values(line, number)
-    reading = Reading { temperature, strength }
+    values = known_header.values(line, number)
+    reading = Reading { temperature: values.get(:temperature), strength: values.get(:strength) }
     {
       if edit curve is some(started) { started.add(reading) } else { curve = Curve(reading) }
     } catch problem {
