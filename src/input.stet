@@ -5,6 +5,7 @@ import system
 import ./csv_lines { BadLine, is_blank_or_comment }
 import ./rows { Header, Lines }
 import ./strength { Curve }
+import ./unit_line
 import ./units { Units }
 
 pub data BadInput { message: Text }
@@ -222,7 +223,7 @@ fn read_units(edit reader: io.Reader, header: Header, edit number: Int) -> Units
   var found: Units? = none
   while found is none and buffer_line(edit reader) is some(size) {
     line = reader.buffered()[..size]
-    if not is_blank_or_comment(line) { found = try header.units(line, number + 1) }
+    if not is_blank_or_comment(line) { found = try unit_line.read(header, line, number + 1) }
     reader.skip(size)
     number += 1
   }

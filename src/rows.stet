@@ -11,12 +11,14 @@ import ./lanes
 import ./numbers { Cursors, Style, window_bytes }
 import ./strength { Curve, Reading }
 import ./stress { Row, Stress, batch_size }
-import ./units { Quantity, Units }
+import ./unit_line
+import ./units { Units }
 import ./yielding { Count, Point, Points }
 
 // What each cell of a line holds. A none is a cell that isn't needed. `fixed_name` names the fixed
 // stress, as the user wrote it, if one was asked for.
-pub type Header { columns: List<Column?>, pub readonly fixed_name: Text? } where columns.size >= 2
+pub type Header { pub readonly columns: List<Column?>, pub readonly fixed_name: Text? }
+  where columns.size >= 2
   claim every j in 0..@columns.size {
     every i in 0..j { @columns[i] is none or @columns[i] != @columns[j] }
   }
@@ -203,96 +205,6 @@ fn Header.point(self, line: [u8], number: Int) -> Point? {
   point_from(@values(line, number))
 }
 
-fn unit_in(cell: [u8]) -> Text { units.bare(unquoted(cell)) }
-
-// Whether these cells are meant as units, though they may not be good ones.
-fn Header.has_units(self, cells: [[u8]]) -> Bool {
-  if cells.size != @columns.size { return false }
-
-  var has_known = false
-  for i, cell in cells {
-    if @columns[i]?.quantity is none { continue }
-    if unquoted(cell).to_float() is not none { return false }
-    if units.quantity_of(unit_in(cell)) is not none { has_known = true }
-  }
-
-  has_known
-}
-
-// The one unit that every column of this quantity has to have.
-fn Header.shared_unit(self, cells: [[u8]], quantity: Quantity, number: Int) -> Text {
-  require cells.size == @columns.size
-
-  claim if succeeds {
-    every i, cell in cells {
-      if @columns[i]?.quantity == quantity { unit_in(cell) == result }
-    }
-  }
-
-  var first: Column? = none, expected = ""
-  for i, cell in cells {
-    invariant every j in 0..i {
-      if @columns[j]?.quantity == quantity { first is not none and unit_in(cells[j]) == expected }
-    }
-
-    column = @columns[i] else continue
-    if column.quantity != quantity { continue }
-
-    (title, unit) = (column.title(@fixed_name), unit_in(cell))
-    if unit.is_empty() { fail BadLine { number, reason: "{title} has no unit" } }
-    if first is some(earlier) and unit != expected {
-      reason = units.mismatch(earlier.title(@fixed_name), expected, title, unit)
-      fail BadLine { number, reason }
-    }
-
-    if units.quantity_of(unit) != quantity {
-      fail BadLine {
-        number,
-        reason: "{title} is in {unit}, which isn't a known unit of {quantity.name}",
-      }
-    }
-
-    if first is none { (first, expected) = (column, unit) }
-  }
-
-  expected
-}
-
-// Reads the first line below the header that isn't blank or a comment. Returns none if it isn't a
-// line of units, and then it has to be read as numbers.
-pub fn Header.units(self, line: [u8], number: Int) -> Units? {
-  // No point or row of strengths is lost: one number where a unit is needed rules the line out.
-  claim every i, cell in line.parts(',') {
-    if i < @columns.size
-        and @columns[i] is some(column)
-        and column is not :x | :y | :z
-        and unquoted(cell).to_float() is not none {
-      succeeds and result is none
-    }
-  }
-
-  claim if succeeds and result is not none { has_whole_cells(line) }
-
-  // Every stress and strength that's read has the one unit, and the temperature has the other.
-  claim if succeeds and result is some(given) {
-    line.parts(',').size == @columns.size and every i, cell in line.parts(',') {
-      if @columns[i] is some(column) and column is not :x | :y | :z {
-        unit_in(cell) == if column is :temperature { given.temperature } else { given.stress }
-      }
-    }
-  }
-
-  // Any other line is left to the reader of numbers, which refuses an open quote in its own turn.
-  cells = line.split(',').list()
-  if not @has_units(cells) { return none }
-
-  csv_lines.refuse_open_quotes(cells, number)
-  Units {
-    stress: @shared_unit(cells, :stress, number),
-    temperature: @shared_unit(cells, :temperature, number),
-  }
-}
-
 const byte_order_mark = "\u{feff}"
 
 pub data StrengthTable { curve: Curve, units: Units? }
@@ -310,7 +222,7 @@ pub fn read_curve(text: [u8]) -> StrengthTable? {
     }
 
     if given is none and curve is none {
-      given = known_header.units(line, number)
+      given = unit_line.read(known_header, line, number)
       if given is not none { continue }
     }
 

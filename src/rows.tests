@@ -238,58 +238,6 @@ test "the quick reader gives the slow one's fixed stresses" (seed: u32) {
   expect_plain_reading(Header.for_points("{fixed_names("weld")},{usual_header}", 1, "weld"), text)
 }
 
-// What's made of a line that comes first below the header.
-fn units_read(header: Str, line: Str, fixed_name: Str? = none) -> Text {
-  found = Header.for_points(header, 1, fixed_name).units(line, 2) catch bad {
-    return "{bad.number}: {bad.reason}"
-  }
-
-  if found is some(given) { "{given.stress} and {given.temperature}" } else { "not units" }
-}
-
-test "units may be in brackets, and quoted or padded" {
-  expect units_read(usual_header, `MPa,[MPa],(MPa), MPa ,"MPa", "[ MPa ]" ,(°C)` + each("", "\r"))
-    == "MPa and °C"
-}
-
-test "the units of positions and of unused columns are ignored" {
-  other = each("", "mm", "kPa", "K", "7", "[-]")
-  header = "node,x,z,{usual_header},strength,weld_sxx"
-  expect units_read(header, "{other},{other},m,{"ksi,".repeat(6)}°F,{other},{other}")
-    == "ksi and °F"
-}
-
-test "a point isn't taken for units, however bad it is" {
-  cell = each("1", "", "NaN", "inf", "1e999", "n/a", "#N/A", "***", "5 MPa", "[]")
-  expect units_read("x,note,{usual_header}", "mm,MPa{",{cell}".repeat(7)}") == "not units"
-  expect units_read(usual_header, usual_header) == "not units"
-}
-
-test "a line isn't units if it has a number where a unit is needed, or the wrong number of cells" {
-  line =
-    each("Pa,Pa,Pa,Pa,Pa,Pa,20", `Pa,"0",Pa,Pa,Pa,Pa,K`, "Pa,Pa,Pa,Pa,Pa,K", "Pa,Pa,Pa,Pa,Pa,Pa,K,")
-  expect units_read(usual_header, line) == "not units"
-}
-
-test "each stress and the temperature need a known unit of their own kind" {
-  expect units_read(usual_header, "Pa,Pa,{each("", "[]")},Pa,Pa,Pa,K") == "2: szz has no unit"
-  expect units_read(usual_header, "Pa,Pa,Pa,Pa,Pa,Pa,") == "2: temperature has no unit"
-  expect units_read(usual_header, "N,N,N,N,N,N,K")
-    == "2: sxx is in N, which isn't a known unit of stress"
-  expect units_read(usual_header, "Pa,Pa,Pa,Pa,Pa,Pa,Pa")
-    == "2: temperature is in Pa, which isn't a known unit of temperature"
-}
-
-test "any stress whose unit differs is refused, and both are named" {
-  header = "{usual_header},{fixed_names("weld")}"
-  (at, other) = (each(1, 2, 3, 4, 5, 7, 8, 9, 10, 11, 12), each("kPa", "N/mm^2", "mPa", "K"))
-  line = List.filled_by(13, i => if i == at { "[{other}]" } else if i == 6 { "K" } else { "MPa" })
-  title = header.split(',').list()[at]
-  expect units_read(header, line.join(","), "weld")
-    == "2: sxx is in MPa, but {title} is in {other}, and units aren't converted"
-  if at > 6 { expect units_read(header, line.join(",")) == "MPa and K" }
-}
-
 test "a table of strengths may have units, which aren't a row" {
   found = read_curve("strength,note,temperature\r\n\r\n# a\r\n[ksi],,°F\r\n36,,70\r\n")
   expect found?.curve.readings == [Reading { temperature: 70.0, strength: 36.0 }]
@@ -364,7 +312,7 @@ test "any line of the points is refused just if it breaks inside quotes" (seed: 
   for at in [0, 1, 2 + rng.below(lines.size - 2)] {
     expect_quotes_are_heeded(lines, at, edit rng, text => {
       header = Header.for_points(text.lines()[0], 1)
-      given = header.units(text.lines()[1], 2)
+      given = unit_line.read(header, text.lines()[1], 2)
       expect given is not none
       header.points(text.split('\n').list()[2..].join("\n"), 3).size
     })
