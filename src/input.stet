@@ -4,7 +4,7 @@ import streams
 import system
 import ./csv_lines { BadLine, is_blank_or_comment }
 import ./rows { Header, Lines }
-import ./strength { Curve }
+import ./strength_data { StrengthData }
 import ./unit_line
 import ./units { Units }
 
@@ -35,14 +35,10 @@ pub fn stat_of(path: Path?) -> io.Stat? {
   if path is not none or found.kind is :file { found } else { none }
 }
 
-// An input is unfinished if its last byte isn't a line feed, so that it may have been cut off.
-pub data StrengthData { curve: Curve, units: Units?, is_unfinished: Bool }
-
 pub fn read_strengths(path: Path, name: Str) -> StrengthData {
   text = io.read(path) catch e { fail unreadable(e) }
-  found = rows.read_curve(text) catch bad { fail bad_line(name, bad) }
-  read = found else fail BadInput { message: "{name}: it has no strengths" }
-  StrengthData { curve: read.curve, units: read.units, is_unfinished: not text.ends_with("\n") }
+  found = strength_data.read(text) catch bad { fail bad_line(name, bad) }
+  found else fail BadInput { message: "{name}: it has no strengths" }
 }
 
 // The lines that start in this range of a file's bytes.
@@ -320,7 +316,8 @@ pub fn Input.pieces(edit self) -> Pieces {
   Pieces { stream: @stream.take(), rest, piece_bytes: @piece_bytes }
 }
 
-// A stream only shows this at its end, so it needs the pieces after they've all been taken.
+// Whether its last byte isn't a line feed, so that it may have been cut off. A stream only shows
+// this at its end, so it needs the pieces after they've all been taken.
 pub fn Input.is_unfinished(self, taken: Pieces) -> Bool {
   taken.stream?.is_unfinished else @body?.is_unfinished else panic("it's a stream or a file")
 }

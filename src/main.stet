@@ -4,7 +4,7 @@ import file_changes
 import file_details
 import io
 import system
-import ./input { BadInput, StrengthData }
+import ./input { BadInput }
 import ./scan { Part }
 import ./maps
 import ./panels
@@ -12,6 +12,7 @@ import ./picture
 import ./report
 import ./sample
 import ./strength
+import ./strength_data { StrengthData }
 import ./units { Units }
 import ./yielding { Load }
 

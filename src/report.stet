@@ -1,8 +1,8 @@
 // The report that's printed in the terminal.
 import unicode
 import ./digits
-import ./input { StrengthData }
 import ./scan { Part }
+import ./strength_data { StrengthData }
 import ./summary { Counts, Damage, Tally, Verdict }
 import ./yielding { Load, Theory }
 

@@ -9,10 +9,7 @@ import ./csv_lines {
 }
 import ./lanes
 import ./numbers { Cursors, Style, window_bytes }
-import ./strength { Curve, Reading }
 import ./stress { Row, Stress, batch_size }
-import ./unit_line
-import ./units { Units }
 import ./yielding { Count, Point, Points }
 
 // What each cell of a line holds. A none is a cell that isn't needed. `fixed_name` names the fixed
@@ -134,6 +131,10 @@ pub fn Header.for_points(line: [u8], number: Int, fixed_name: Str? = none) -> He
   read_header(line, number, required, position_columns, fixed_name)
 }
 
+pub fn Header.for_strengths(line: [u8], number: Int) -> Header {
+  read_header(line, number, [:temperature, :strength], [], none)
+}
+
 pub fn Header.has_positions(self) -> Bool { position_columns.any(column => @columns.has(column)) }
 
 // Names the coordinates that a file with positions should have, and doesn't. A flat part has no z.
@@ -145,7 +146,7 @@ pub fn Header.missing_coordinates(self) -> List<Text> {
 
 pub fn Header.has_fixed(self) -> Bool { @fixed_name is not none }
 
-fn Header.values(self, line: [u8], number: Int) -> Values {
+pub fn Header.values(self, line: [u8], number: Int) -> Values {
   claim if succeeds { has_whole_cells(line) }
   claim if succeeds {
     line.parts(',').size == @columns.size and every i, cell in line.parts(',') {
@@ -203,37 +204,4 @@ fn Header.point(self, line: [u8], number: Int) -> Point? {
   if is_blank_or_comment(line) { return none }
 
   point_from(@values(line, number))
-}
-
-const byte_order_mark = "\u{feff}"
-
-pub data StrengthTable { curve: Curve, units: Units? }
-
-// Reads a whole table of strengths. Returns none if it has no readings.
-pub fn read_curve(text: [u8]) -> StrengthTable? {
-  var header: Header? = none, given: Units? = none, curve: Curve? = none
-  for i, line in (text.strip_prefix(byte_order_mark) else text).lines() {
-    if is_blank_or_comment(line) { continue }
-
-    number = i + 1
-    known_header = header else {
-      header = read_header(line, number, [:temperature, :strength], [], none)
-      continue
-    }
-
-    if given is none and curve is none {
-      given = unit_line.read(known_header, line, number)
-      if given is not none { continue }
-    }
-
-    values = known_header.values(line, number)
-    reading = Reading { temperature: values.get(:temperature), strength: values.get(:strength) }
-    {
-      if edit curve is some(started) { started.add(reading) } else { curve = Curve(reading) }
-    } catch problem {
-      fail BadLine { number, reason: problem.message }
-    }
-  }
-
-  StrengthTable { curve: try curve, units: given }
 }

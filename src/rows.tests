@@ -3,13 +3,13 @@ import sim
 import ./written { fixed_names, usual_header }
 
 // Reads whole lines from below the header. `first_number` is the first one's place in the file.
-fn Header.points(self, body: Str, first_number: Int) -> List<Point> {
+pub fn scanned(header: Header, body: Str, first_number: Int) -> List<Point> {
   var text = copy body.bytes
   if not text.ends_with("\n") { text.push('\n') }
   end = text.size
   text.grow_by(padding, 0)
 
-  var scanner = Scanner(self), batch = Points {}, points = List<Point>()
+  var scanner = Scanner(header), batch = Points {}, points = List<Point>()
   var lines = Lines { end, number: first_number }
   counted = count_points(text, lines)
   while scanner.read_batch(text, edit lines, edit batch) {
@@ -21,7 +21,7 @@ fn Header.points(self, body: Str, first_number: Int) -> List<Point> {
 }
 
 fn read(header: Str, body: Str, fixed_name: Str? = none) -> List<Point> {
-  Header.for_points(header, 1, fixed_name).points(body, 2)
+  scanned(Header.for_points(header, 1, fixed_name), body, 2)
 }
 
 fn complaint(header: Str, body: Str, fixed_name: Str? = none) -> Text {
@@ -87,29 +87,6 @@ test "closed quotes, or one inside a cell, do no harm in a column that isn't nee
   expect complaint("{label},{usual_header}", "{label},1,2,3,4,5,6,7") == "accepted"
 }
 
-test "a table of strengths is read, even from a spreadsheet" {
-  found = read_curve("\u{feff}strength,temperature\r\n250,20\r\n\r\n100,500\r\n")
-  expect found?.curve.readings == [
-    Reading { temperature: 20.0, strength: 250.0 },
-    Reading { temperature: 500.0, strength: 100.0 },
-  ]
-  expect read_curve("") is none
-  expect read_curve("temperature,strength\n") is none
-}
-
-test "a mistake in a table of strengths is reported with its line" {
-  expect read_curve("# steel\n20,250\n") fails BadLine { number: 2, .. }
-  expect read_curve("temperature,strength\n20,-1\n") fails BadLine {
-    number: 2,
-    reason: "the strength is negative",
-  }
-
-  expect read_curve("temperature,strength\n20,250\n20,240\n") fails BadLine {
-    number: 3,
-    reason: "the temperature isn't above the last row's",
-  }
-}
-
 // Reads every line the slow way.
 fn plain_points(header: Header, text: [u8]) -> List<Point> {
   var points = List<Point>()
@@ -148,11 +125,11 @@ fn any_cell() -> Text {
 
 fn expect_plain_reading(header: Header, text: Str) {
   expected = plain_points(header, text) catch bad {
-    expect header.points(text, 2) fails BadLine(found) and found == bad
+    expect scanned(header, text, 2) fails BadLine(found) and found == bad
     return
   }
 
-  expect header.points(text, 2) == expected
+  expect scanned(header, text, 2) == expected
 }
 
 test "the quick reader gives the slow one's points and complaints" (line_count: u8) {
@@ -236,93 +213,4 @@ test "the quick reader gives the slow one's fixed stresses" (seed: u32) {
   }
 
   expect_plain_reading(Header.for_points("{fixed_names("weld")},{usual_header}", 1, "weld"), text)
-}
-
-test "a table of strengths may have units, which aren't a row" {
-  found = read_curve("strength,note,temperature\r\n\r\n# a\r\n[ksi],,°F\r\n36,,70\r\n")
-  expect found?.curve.readings == [Reading { temperature: 70.0, strength: 36.0 }]
-  expect found?.units == Units { stress: "ksi", temperature: "°F" }
-  expect read_curve("temperature,strength\n20,250\n")?.units is none
-  expect read_curve("temperature,strength\nK,MPa{each("", "\n", "\n# a\n")}") is none
-}
-
-test "the strength data's units only come first, and count as a line" {
-  expect read_curve(
-    "temperature,strength\n{each("K,MPa", "20,250")}\nK,MPa\n30,240\n"
-  ) fails BadLine { number: 3, reason: "temperature isn't a finite number" }
-  expect read_curve("temperature,strength\nMPa,K\n20,250\n") fails BadLine {
-    number: 2,
-    reason: "strength is in K, which isn't a known unit of stress",
-  }
-}
-
-// Where a reader of CSV is within a cell. After a quote inside quotes, another would double it.
-type Reader = in_padding | in_text | in_quotes | after_quote
-
-// Goes through a line as such a reader does, and finds whether a comma or the end is inside quotes.
-fn breaks_inside_quotes(line: Str) -> Bool {
-  var reader = Reader.in_padding
-  for byte in line.bytes {
-    reader = match (reader, byte) {
-      (:in_quotes, ',') => return true
-      (:in_quotes, '"') => :after_quote
-      (:in_quotes, _) | (:in_padding | :after_quote, '"') => :in_quotes
-      (_, ',') | (:in_padding, ' ' | '\t') => :in_padding
-      else => :in_text
-    }
-  }
-
-  reader is :in_quotes
-}
-
-fn any_labels(edit rng: random.Rng) -> Text {
-  pieces = [`"`, `"`, `"`, ",", " ", "\t", "a", "8"]
-  List.filled_by(rng.below(8), _ => pieces[rng.below(pieces.size)]).join("")
-}
-
-// Each of `lines` gets unused cells on both sides. They hold a number, but on the line at `at` they
-// hold any labels. Every line has as many commas, so counting them refuses nothing.
-fn expect_quotes_are_heeded(
-  lines: [Text],
-  at: Size,
-  edit rng: random.Rng,
-  count_rows: fn(Str) -> Int? fails BadLine,
-) {
-  (before, after) = (any_labels(edit rng), any_labels(edit rng))
-  [left, right] = [before, after].map(labels => "8{",8".repeat(labels.count(","))}")
-    else panic("there are two sides")
-  var labeled = lines.map(line => "{left},{line},{right}")
-  labeled[at] = "{before},{lines[at]},{after}"
-
-  ending = if rng.chance(0.5) { "\n" } else { "\r\n" }
-  text = labeled.join(ending) + ending
-  if breaks_inside_quotes(labeled[at]) {
-    expect count_rows(text) fails BadLine(bad)
-      and bad
-        == BadLine { number: at + 1, reason: "a quoted cell can't hold a comma or a line break" }
-  } else {
-    expect count_rows(text) == lines.size - 2
-  }
-}
-
-test "any line of the points is refused just if it breaks inside quotes" (seed: u32) {
-  var rng = random.new(seed)
-  lines: List<Text> = [usual_header, "Pa,Pa,Pa,Pa,Pa,Pa,K"]
-    + List.filled_by(1 + rng.below(2 * batch_size), i => "1,2,3,4,5,6,{i}")
-  for at in [0, 1, 2 + rng.below(lines.size - 2)] {
-    expect_quotes_are_heeded(lines, at, edit rng, text => {
-      header = Header.for_points(text.lines()[0], 1)
-      given = unit_line.read(header, text.lines()[1], 2)
-      expect given is not none
-      header.points(text.split('\n').list()[2..].join("\n"), 3).size
-    })
-  }
-}
-
-test "any line of the strength data is refused just if it breaks inside quotes" (seed: u32) {
-  var rng = random.new(seed)
-  lines: List<Text> = ["temperature,strength", "K,Pa", "20,250", "30,240"]
-  for at in 0..lines.size {
-    expect_quotes_are_heeded(lines, at, edit rng, text => read_curve(text)?.curve.readings.size)
-  }
 }
