@@ -1,5 +1,6 @@
 import ./batches { batch_of }
 import ./plain
+import ./summary { Shades }
 import ./yielding { Finding }
 
 fn yielding_at(pull: F64, shear: F64, distortion: F64) -> Finding {

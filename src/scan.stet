@@ -12,7 +12,8 @@ import ./maps { Axis, Bounds, View }
 import ./margins { Printer, Rows }
 import ./outline { Guess, Outline }
 import ./painter { Mark, Marks, Painter }
-import ./panels { Plane }
+import ./panels
+import ./plane { Plane }
 import ./rows { Header, Scanner }
 import ./strength { Lookup }
 import ./stress { batch_size }
