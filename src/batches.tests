@@ -22,3 +22,9 @@ pub fn batch_of(findings: [Finding]) -> Findings {
   batch.points.count = findings.size
   batch
 }
+
+// A point with these loads, whose stresses are 0.55 and -0.3 of its strength.
+pub fn yielding_at(pull: F64, shear: F64, distortion: F64) -> Finding {
+  capacity = yielding.Capacity { strength: 200.0, yield_loads: [pull, shear, distortion] }
+  Finding { position: [0.0; 3], temperature: 20.0, greatest: 110.0, least: -60.0, capacity }
+}

@@ -104,7 +104,7 @@ spec fn stands_for(mark: Mark, finding: Finding, load: Load, has_bands: Bool) ->
   identical(mark.position, finding.position)
     and mark.shade == summary.verdict_of(finding, load).shade()
     and (not has_bands or every theory: Theory {
-      grid.band_shade(mark.bands, Int(theory)) == panels.margin_shade(finding, theory, load)
+      grid.band_shade(mark.bands, Int(theory)) == bands.margin_shade(finding, theory, load)
     })
 }
 
@@ -169,7 +169,7 @@ fn Worker.add_batch(
 
   if edit @plane is some(plane) {
     plane.add(batch, marks.shades, settings.load, has_fixed)
-    panels.find_bands(batch, settings.load, edit marks.bands)
+    bands.find_bands(batch, settings.load, edit marks.bands)
   }
 
   count = batch.points.count

@@ -1,12 +1,11 @@
 // What each map in the picture shows: its cells, and what their shades mean.
-import ./grid { Grid, Merging, band_shade }
+import ./bands { GapBand, MarginBand, gap_byte }
+import ./grid { Grid, Merging }
 import ./maps { View }
 import ./plane { Plane, plane_side, reach }
 import ./report
 import ./scan { Part }
-import ./stress { batch_size, larger, smaller }
 import ./summary { Verdict }
-import ./yielding { Finding, Findings, Load, Theory }
 
 pub data Entry { color: Text, label: Text }
 
@@ -52,78 +51,22 @@ fn verdicts(view: View) -> Panel {
   }
 }
 
-// A cell shows the last of these that any of its points has.
-table MarginBand | color: Str    | label: Str {
-  ample          | "#e3eef5"     | "safe, by more than 100%"
-  wide           | "#b5d5e8"     | "safe, by 50% to 100%"
-  fair           | "#74b0d4"     | "safe, by 15% to 50%"
-  thin           | "#2f79b5"     | "safe, by up to 15%"
-  unknown        | unknown_color | "unknown: too hot"
-  over           | "#f4a582"     | "failed, with a margin down to -10%"
-  well_over      | "#d6604d"     | "failed, with a margin from -10% to -25%"
-  far_over       | "#67001f"     | "failed, with a margin of -25% or less"
+const too_hot = Entry { color: unknown_color, label: "unknown: too hot" }
+
+// `entries` has one for each band, in order.
+fn band_legend(entries: [Entry]) -> Map<Int, Entry> {
+  Map.of_pairs(List.filled_by(entries.size, i => (i + 1, entries[i])))
 }
 
-// The band of a point that's known, as the legend words it.
-spec fn band_of(yield_load: F64, load: Load) -> MarginBand {
-  margin = yield_load / load - 1.0
-  if load < yield_load {
-    if margin > 1.0 {
-      :ample
-    } else if margin > 0.5 {
-      :wide
-    } else if margin > 0.15 {
-      :fair
-    } else {
-      :thin
-    }
-  } else {
-    if margin >= -0.1 { :over } else if margin >= -0.25 { :well_over } else { :far_over }
-  }
-}
-
-// A point's shade on the map of one theory's margins.
-pub spec fn margin_shade(finding: Finding, theory: Theory, load: Load) -> Int {
-  claim 1 <= result <= MarginBand.all.size
-  claim (result <= Int(MarginBand.unknown)) == (finding.status(theory, load) is :safe)
-  claim (result > Int(MarginBand.unknown) + 1) == (finding.status(theory, load) is :failed)
-
-  1 + Int(
-    if finding.capacity is some(known) {
-      band_of(known.yield_load(theory), load)
-    } else {
-      MarginBand.unknown
-    }
-  )
-}
-
-// So a cell's highest shade is that of its least margin.
-pub proof fn less_margin_is_worse(sooner: F64, later: F64, load: Load) {
-  require sooner <= later
-
-  claim Int(band_of(sooner, load)) >= Int(band_of(later, load))
-
-  prove sooner / load <= later / load
-}
-
-// Returns a word with one bit set, whose place is that of the band, counting from `first`.
-inline fn margin_bit(is_known: Bool, yield_load: F64, load: Load, first: u64) -> u64 {
-  require first == 1 or first == 1 << 8 or first == 1 << 16
-
-  claim (result < first << Int(MarginBand.unknown)) == (is_known and load < yield_load)
-  claim (result > first << Int(MarginBand.unknown)) == (is_known and not (load < yield_load))
-  claim result
-    == first << Int(if is_known { band_of(yield_load, load) } else { MarginBand.unknown })
-
-  margin = yielding.margin(yield_load, load)
-  var if_safe = first <<% Int(MarginBand.thin), if_failed = first <<% Int(MarginBand.far_over)
-  if_safe = if margin > 0.15 { first <<% Int(MarginBand.fair) } else { if_safe }
-  if_safe = if margin > 0.5 { first <<% Int(MarginBand.wide) } else { if_safe }
-  if_safe = if margin > 1.0 { first <<% Int(MarginBand.ample) } else { if_safe }
-  if_failed = if margin >= -0.25 { first <<% Int(MarginBand.well_over) } else { if_failed }
-  if_failed = if margin >= -0.1 { first <<% Int(MarginBand.over) } else { if_failed }
-  if_known = if load < yield_load { if_safe } else { if_failed }
-  if is_known { if_known } else { first <<% Int(MarginBand.unknown) }
+table margin_entry(band: MarginBand) -> Entry {
+  :ample     => Entry { color: "#e3eef5", label: "safe, by more than 100%" }
+  :wide      => Entry { color: "#b5d5e8", label: "safe, by 50% to 100%" }
+  :fair      => Entry { color: "#74b0d4", label: "safe, by 15% to 50%" }
+  :thin      => Entry { color: "#2f79b5", label: "safe, by up to 15%" }
+  :unknown   => too_hot
+  :over      => Entry { color: "#f4a582", label: "failed, with a margin down to -10%" }
+  :well_over => Entry { color: "#d6604d", label: "failed, with a margin from -10% to -25%" }
+  :far_over  => Entry { color: "#67001f", label: "failed, with a margin of -25% or less" }
 }
 
 fn margins(result: report.Result, take cells: Grid) -> Panel {
@@ -131,123 +74,17 @@ fn margins(result: report.Result, take cells: Grid) -> Panel {
     title: "Margin by {report.title(result.theory)}",
     caption: "First damage at load: {report.first_load(result.damage)}",
     cells,
-    legend: Map.of(
-      MarginBand.all,
-      band => (Int(band) + 1, Entry { color: band.color, label: band.label }),
-    ),
+    legend: band_legend(MarginBand.all.map(margin_entry)),
   }
 }
 
-table GapBand | color: Str    | label: Str {
-  tiny        | "#f3eff8"     | "within 2% of each other"
-  small       | "#d4cce8"     | "2% to 10% apart"
-  medium      | "#a99bd0"     | "10% to 20% apart"
-  large       | "#7a5bb0"     | "20% to 50% apart"
-  huge        | "#3f007d"     | "more than 50% apart"
-  unknown     | unknown_color | "unknown: too hot"
-}
-
-inline fn gap_bit(is_known: Bool, a: F64, b: F64, c: F64, first: u64) -> u64 {
-  require first == 1 << 24
-
-  claim result & 0xff_ffff == 0
-  claim band_shade(u32.wrap(result), 3) > 0
-  claim (band_shade(u32.wrap(result), 3) > Int(GapBand.unknown)) == not is_known
-
-  (low, high) = (smaller(a, smaller(b, c)), larger(a, larger(b, c)))
-  var bit = first <<% Int(GapBand.huge)
-  bit = if high <= 1.5 * low { first <<% Int(GapBand.large) } else { bit }
-  bit = if high <= 1.2 * low { first <<% Int(GapBand.medium) } else { bit }
-  bit = if high <= 1.1 * low { first <<% Int(GapBand.small) } else { bit }
-  bit = if high <= 1.02 * low { first <<% Int(GapBand.tiny) } else { bit }
-  if is_known { bit } else { first <<% Int(GapBand.unknown) }
-}
-
-// Gives each lane a byte for each theory's margin and one for the gap, with a bit for its band.
-pub simd fn find_bands(findings: Findings, load: Load, edit bands: [u32; batch_size]) {
-  proved require findings.has_loads()
-  claim every k, finding in findings.list() {
-    every theory: Theory {
-      band_shade(bands[k], Int(theory)) == margin_shade(finding, theory, load)
-    }
-  }
-
-  // On the map of gaps, an unknown point is above all others.
-  claim every k, finding in findings.list() {
-    band_shade(bands[k], 3) > 0
-      and (band_shade(bands[k], 3) > Int(GapBand.unknown)) == (finding.capacity is none)
-  }
-
-  claim every k in findings.points.count..batch_size { bands[k] == 0 }
-
-  var bits = [u64(0); batch_size]
-  for k in 0..batch_size {
-    loads = findings.yield_loads
-    bits[k] = gap_bit(findings.is_known(k), loads[0][k], loads[1][k], loads[2][k], 1 << 24)
-  }
-
-  spec gap_bits = bits
-  add_margin_bits(findings, :pull, load, edit bits)
-  add_margin_bits(findings, :shear, load, edit bits)
-  add_margin_bits(findings, :distortion, load, edit bits)
-  for k in 0..batch_size { bands[k] = u32.wrap(bits[k]) }
-  prove every k in 0..batch_size {
-    band_shade(bands[k], 3) == band_shade(u32.wrap(gap_bits[k]), 3) and every theory: Theory {
-      band_shade(bands[k], Int(theory)) == 1 + Int(band_in(findings, k, theory, load))
-    }
-  } by {
-    bytes_stay_apart(
-      gap_bits[k],
-      band_in(findings, k, :pull, load),
-      band_in(findings, k, :shear, load),
-      band_in(findings, k, :distortion, load),
-    )
-  }
-
-  bands[findings.points.count..].fill(0)
-}
-
-spec fn band_in(findings: Findings, lane: Size, theory: Theory, load: Load) -> MarginBand {
-  opaque
-
-  require lane < batch_size
-
-  if findings.is_known(lane) {
-    band_of(findings.yield_loads[Int(theory)][lane], load)
-  } else {
-    :unknown
-  }
-}
-
-spec fn bit_of(band: MarginBand, theory: Theory) -> u64 {
-  (u64(1) <<% (8 * Int(theory))) <<% Int(band)
-}
-
-inline fn add_margin_bits(
-  findings: Findings,
-  theory: Theory,
-  load: Load,
-  edit bits: [u64; batch_size],
-) {
-  claim every k in 0..batch_size {
-    bits[k] == (old bits)[k] | bit_of(band_in(findings, k, theory, load), theory)
-  }
-
-  (loads, first) = (findings.yield_loads[Int(theory)], u64(1) << (8 * Int(theory)))
-  for k in 0..batch_size {
-    bits[k] |= margin_bit(findings.is_known(k), loads[k], load, first)
-  }
-}
-
-proof fn bytes_stay_apart(gap: u64, pull: MarginBand, shear: MarginBand, distortion: MarginBand) {
-  require gap & 0xff_ffff == 0
-
-  bands =
-    u32.wrap(gap | bit_of(pull, :pull) | bit_of(shear, :shear) | bit_of(distortion, :distortion))
-  claim band_shade(bands, 0) == 1 + Int(pull)
-  claim band_shade(bands, 1) == 1 + Int(shear)
-  claim band_shade(bands, 2) == 1 + Int(distortion)
-  claim band_shade(bands, 3) == band_shade(u32.wrap(gap), 3)
+table gap_entry(band: GapBand) -> Entry {
+  :tiny    => Entry { color: "#f3eff8", label: "within 2% of each other" }
+  :small   => Entry { color: "#d4cce8", label: "2% to 10% apart" }
+  :medium  => Entry { color: "#a99bd0", label: "10% to 20% apart" }
+  :large   => Entry { color: "#7a5bb0", label: "20% to 50% apart" }
+  :huge    => Entry { color: "#3f007d", label: "more than 50% apart" }
+  :unknown => too_hot
 }
 
 fn gaps(take cells: Grid) -> Panel {
@@ -255,10 +92,7 @@ fn gaps(take cells: Grid) -> Panel {
     title: "How far apart they are",
     caption: "Their highest and lowest loads for each point",
     cells,
-    legend: Map.of(
-      GapBand.all,
-      band => (Int(band) + 1, Entry { color: band.color, label: band.label }),
-    ),
+    legend: band_legend(GapBand.all.map(gap_entry)),
   }
 }
 
@@ -340,7 +174,7 @@ pub fn all(part: Part, plane: Plane, results: [report.Result]) -> List<List<Pane
     results.map(result => margins(result, grids[Int(result.theory)])),
     [
       verdicts(part.view),
-      gaps(grids[3]),
+      gaps(grids[gap_byte]),
       stress_plane(plane, part.tally.points, plane_footnotes(part)),
     ],
   ]

@@ -1,36 +1,8 @@
-import ./batches { batch_of }
+import ./batches { batch_of, yielding_at }
 import ./plain
+import ./stress { batch_size }
 import ./summary { Shades }
-import ./yielding { Finding }
-
-fn yielding_at(pull: F64, shear: F64, distortion: F64) -> Finding {
-  capacity = yielding.Capacity { strength: 200.0, yield_loads: [pull, shear, distortion] }
-  Finding { position: [0.0; 3], temperature: 20.0, greatest: 110.0, least: -60.0, capacity }
-}
-
-fn bands_of(finding: Finding, load: Load) -> (MarginBand, GapBand) {
-  var bands = [u32(0); batch_size]
-  find_bands(batch_of([finding]), load, edit bands)
-  (MarginBand.all[(bands[0] >> 8).trailing_zeros()], GapBand.all[(bands[0] >> 24).trailing_zeros()])
-}
-
-fn gap_of(finding: Finding) -> GapBand { bands_of(finding, 1.0).1 }
-
-test "a margin's band goes by the load" {
-  finding = yielding_at(9.0, 1.0, 9.0)
-  bands = [0.4, 0.6, 0.8, 0.99, 1.0, 1.2, 1.4].map(load => bands_of(finding, load).0)
-  expect bands == [:ample, :wide, :fair, :thin, :over, :well_over, :far_over]
-}
-
-test "the gap is between the highest load and the lowest" {
-  forever = F64.infinity()
-  expect gap_of(yielding_at(1.0, 1.0, 1.05)) == :small
-  expect gap_of(yielding_at(1.0, 1.0, 1.155)) == :medium
-  expect gap_of(yielding_at(1.3, 1.0, 1.1)) == :large
-  expect gap_of(yielding_at(1.0, forever, forever)) == :huge
-  expect gap_of(yielding_at(forever, forever, forever)) == :tiny
-  expect gap_of(yielding_at(0.0, 0.0, 0.0)) == :tiny
-}
+import ./yielding { Finding, Theory }
 
 test "the plane of stresses shows loaded points, and leaves out those with no known strength" {
   findings = [

@@ -5,6 +5,7 @@ import cores
 import file_changes { Writer }
 import io
 import parallel
+import ./bands
 import ./csv_lines { BadLine }
 import ./grid
 import ./input { BadInput, Block, Input, Numbered, Piece, Pieces, lines_in }
@@ -12,7 +13,6 @@ import ./maps { Axis, Bounds, View }
 import ./margins { Printer, Rows }
 import ./outline { Guess, Outline }
 import ./painter { Mark, Marks, Painter }
-import ./panels
 import ./plane { Plane }
 import ./rows { Header, Scanner }
 import ./strength { Lookup }
