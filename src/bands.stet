@@ -1,5 +1,5 @@
 // Sorts each point into bands, by each theory's margin and by the gap between the theories.
-import ./grid { band_shade }
+import ./grid { band_shade, blank }
 import ./stress { batch_size, larger, smaller }
 import ./yielding { Finding, Findings, Load, Theory }
 
@@ -11,6 +11,9 @@ const margin_bits: u64 = first_gap_bit - 1
 
 // A cell shows the last of these that any of its points has.
 pub type MarginBand = ample | wide | fair | thin | unknown | over | well_over | far_over
+
+// This is what `band_shade` makes of the band's bit.
+pub fn MarginBand.shade(self) -> u8 { u8(Int(self) + 1) }
 
 // The band of a point that's known, as the legend in panels.stet words it.
 spec fn band_of(yield_load: F64, load: Load) -> MarginBand {
@@ -33,16 +36,11 @@ spec fn band_of(yield_load: F64, load: Load) -> MarginBand {
 // A point's shade on the map of one theory's margins.
 pub spec fn margin_shade(finding: Finding, theory: Theory, load: Load) -> Int {
   claim 1 <= result <= MarginBand.all.size
-  claim (result <= Int(MarginBand.unknown)) == (finding.status(theory, load) is :safe)
-  claim (result > Int(MarginBand.unknown) + 1) == (finding.status(theory, load) is :failed)
+  claim (result < MarginBand.unknown.shade()) == (finding.status(theory, load) is :safe)
+  claim (result > MarginBand.unknown.shade()) == (finding.status(theory, load) is :failed)
 
-  1 + Int(
-    if finding.capacity is some(known) {
-      band_of(known.yield_load(theory), load)
-    } else {
-      MarginBand.unknown
-    }
-  )
+  known = finding.capacity else return MarginBand.unknown.shade()
+  band_of(known.yield_load(theory), load).shade()
 }
 
 // So a cell's highest shade is that of its least margin.
@@ -77,10 +75,12 @@ inline fn margin_bit(is_known: Bool, yield_load: F64, load: Load, first: u64) ->
 // How far apart the theories' highest and lowest loads are.
 pub type GapBand = tiny | small | medium | large | huge | unknown
 
+pub fn GapBand.shade(self) -> u8 { u8(Int(self) + 1) }
+
 inline fn gap_bit(is_known: Bool, a: F64, b: F64, c: F64) -> u64 {
   claim result & margin_bits == 0
-  claim band_shade(u32.wrap(result), gap_byte) > 0
-  claim (band_shade(u32.wrap(result), gap_byte) > Int(GapBand.unknown)) == not is_known
+  claim band_shade(u32.wrap(result), gap_byte) > blank
+  claim (band_shade(u32.wrap(result), gap_byte) >= GapBand.unknown.shade()) == not is_known
 
   (low, high) = (smaller(a, smaller(b, c)), larger(a, larger(b, c)))
   var bit = first_gap_bit <<% Int(GapBand.huge)
@@ -102,8 +102,8 @@ pub simd fn find_bands(findings: Findings, load: Load, edit bands: [u32; batch_s
 
   // On the map of gaps, an unknown point is above all others.
   claim every k, finding in findings.list() {
-    band_shade(bands[k], gap_byte) > 0
-      and (band_shade(bands[k], gap_byte) > Int(GapBand.unknown)) == (finding.capacity is none)
+    band_shade(bands[k], gap_byte) > blank
+      and (band_shade(bands[k], gap_byte) >= GapBand.unknown.shade()) == (finding.capacity is none)
   }
 
   claim every k in findings.points.count..batch_size { bands[k] == 0 }
@@ -122,7 +122,7 @@ pub simd fn find_bands(findings: Findings, load: Load, edit bands: [u32; batch_s
   prove every k in 0..batch_size {
     band_shade(bands[k], gap_byte) == band_shade(u32.wrap(gap_bits[k]), gap_byte)
       and every theory: Theory {
-        band_shade(bands[k], Int(theory)) == 1 + Int(band_in(findings, k, theory, load))
+        band_shade(bands[k], Int(theory)) == band_in(findings, k, theory, load).shade()
       }
   } by {
     bytes_stay_apart(
@@ -173,8 +173,8 @@ proof fn bytes_stay_apart(gap: u64, pull: MarginBand, shear: MarginBand, distort
 
   bands =
     u32.wrap(gap | bit_of(pull, :pull) | bit_of(shear, :shear) | bit_of(distortion, :distortion))
-  claim band_shade(bands, 0) == 1 + Int(pull)
-  claim band_shade(bands, 1) == 1 + Int(shear)
-  claim band_shade(bands, 2) == 1 + Int(distortion)
+  claim band_shade(bands, Int(Theory.pull)) == pull.shade()
+  claim band_shade(bands, Int(Theory.shear)) == shear.shade()
+  claim band_shade(bands, Int(Theory.distortion)) == distortion.shade()
   claim band_shade(bands, gap_byte) == band_shade(u32.wrap(gap), gap_byte)
 }

@@ -121,8 +121,12 @@ pub proof fn is_on_the_map(frame: Frame, x: F64, y: F64) {
   )
 }
 
+// The shade of a cell that holds no point. Any other stands for a verdict or a band, and hides the
+// lower ones.
+pub const blank: u8 = 0
+
 // The fine grid, by rows from the top, and one more cell that isn't shown. A cell has the highest
-// shade among its points, and all the bits of their bands. One that holds no point has the shade 0.
+// shade among its points, and all the bits of their bands.
 pub type Canvas { pub readonly shades: List<u8>, pub readonly bands: List<u32> }
   claim @shades.size == fine * fine + 1
   claim @bands.is_empty() or @bands.size == @shades.size
@@ -147,10 +151,13 @@ pub spec fn Canvas.covers(self, other: Canvas, size: Int) -> Bool {
 // Without `has_bands`, it leaves them out.
 pub fn Canvas.new(has_bands: Bool) -> Canvas {
   claim result.bands.is_empty() == not has_bands
-  claim result.shades.all(shade => shade == 0) and result.bands.all(bands => bands == 0)
+  claim result.shades.all(shade => shade == blank) and result.bands.all(bands => bands == 0)
 
   size = fine * fine + 1
-  Canvas { shades: List.filled(size, 0), bands: List.filled(if has_bands { size } else { 0 }, 0) }
+  Canvas {
+    shades: List.filled(size, blank),
+    bands: List.filled(if has_bands { size } else { 0 }, 0),
+  }
 }
 
 pub fn raise_shades(edit highest: [u8], cells: [u32], shades: [u8]) {
@@ -434,7 +441,7 @@ inline fn join_columns<T: Plain>(
   }
 }
 
-// Rows of cells, from the top. A cell that holds no point has the shade 0.
+// Rows of cells, from the top.
 pub data Grid { width: Size, height: Size, shades: List<u8> }
 
 pub fn Grid.row(self, index: Size) -> [u8] { @shades[index * @width..(index + 1) * @width] }
@@ -449,14 +456,14 @@ pub fn Merging.shades(self, cells: [u8]) -> Grid {
   }
 
   claim every place, shade in result.shades {
-    shade == 0 or any y in 0..cells.size / @from {
+    shade == blank or any y in 0..cells.size / @from {
       any x in 0..@from { @place(x, y) == place and cells[y * @from + x] == shade }
     }
   }
 
-  shades = @apply(cells, 0, merge_shades, higher)
+  shades = @apply(cells, blank, merge_shades, higher)
   prove every place, shade in shades {
-    shade == 0 or not @is_limit(cells, place, shade - 1, higher)
+    shade == blank or not @is_limit(cells, place, shade - 1, higher)
   }
 
   Grid { width: @width, height: @height, shades }
@@ -505,7 +512,7 @@ fn Merging.bands(self, cells: [u32]) -> List<Grid> {
 
   claim every byte, grid in result {
     every place, shade in grid.shades {
-      shade == 0 or any y in 0..cells.size / @from {
+      shade == blank or any y in 0..cells.size / @from {
         any x in 0..@from {
           @place(x, y) == place and band_shade(cells[y * @from + x], byte) == shade
         }
@@ -564,7 +571,7 @@ pub fn Layout.new(frame: Frame, take canvas: Canvas, side: Side?) -> Layout {
 
 simd fn count_filled(shades: [u8]) -> Size {
   var count = 0
-  for shade in shades { count += Int(shade != 0) }
+  for shade in shades { count += Int(shade != blank) }
   count
 }
 
@@ -613,7 +620,7 @@ pub fn Layout.shades(self, side: Side) -> Grid {
 
   // That's the shade of one of them, unless the cell is empty.
   claim every place, shade in result.shades {
-    shade == 0 or any row in 0..@corner.row + 1 {
+    shade == blank or any row in 0..@corner.row + 1 {
       any column in 0..fine {
         @place(side, Spot { column, row }) == place and @canvas.shades[row * fine + column] == shade
       }
@@ -641,7 +648,7 @@ pub fn Layout.bands(self) -> List<Grid> {
   // That's the shade of one of them, unless the cell is empty.
   claim every byte, grid in result {
     every place, shade in grid.shades {
-      shade == 0 or any row in 0..@corner.row + 1 {
+      shade == blank or any row in 0..@corner.row + 1 {
         any column in 0..fine {
           @place(@side, Spot { column, row }) == place
             and row * fine + column < @canvas.bands.size

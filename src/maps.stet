@@ -179,12 +179,15 @@ pub fn in_file_order(shades: [u8], bands: [u32]) -> View {
 // Each cell is two characters wide, which is about square in a terminal.
 const max_text_side = 36
 
+fn symbol_of(shade: u8) -> Text {
+  if shade == grid.blank { "  " } else { Verdict.with_shade(shade).symbol }
+}
+
 pub fn text(view: View) -> Text {
   cells = view.layout.shades(min(view.layout.side, max_text_side))
   var drawn = "Map of {view.caption}:\n"
   for index in 0..cells.height {
-    symbols =
-      cells.row(index).map(shade => if shade == 0 { "  " } else { Verdict.all[shade - 1].symbol })
+    symbols = cells.row(index).map(shade => symbol_of(shade))
     drawn.add("{symbols.join("").trim_end()}\n")
   }
 

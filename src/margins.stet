@@ -133,7 +133,7 @@ fn Printer.write_rows(self, verdicts: [u8], edit text: [u8], start: Size) -> Siz
       @write_slowly(lane, edit row)
     }
 
-    statuses = endings[shade - 1]
+    statuses = endings[Int(Verdict.with_shade(shade))]
     row[size..size + 32].copy_from(statuses.text)
     at += size + statuses.size
   }

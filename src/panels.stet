@@ -12,14 +12,18 @@ pub data Entry { color: Text, label: Text }
 // A line over a map. Its corners are in shares of the map's width, from the top left.
 pub data Line { corners: List<(F64, F64)>, dashes: Text, key: Entry }
 
-// The legend explains each shade from 1 up, in the order that they're to be listed.
+// The legend explains each shade but `blank`, in the order that they're to be listed.
 pub data Panel {
   title: Text,
   caption: Text,
   cells: Grid,
-  legend: Map<Int, Entry>,
+  legend: Map<u8, Entry>,
   lines: List<Line> = [],
   footnotes: List<Text> = [],
+}
+
+fn legend<T>(listed: [T], shade: fn(T) -> u8, entry: fn(T) -> Entry) -> Map<u8, Entry> {
+  Map.of(listed, each => (shade(each), entry(each)))
 }
 
 const unknown_color = "#8c8c8c"
@@ -36,9 +40,9 @@ table verdict_color(verdict: Verdict) -> Str {
   :pull_only            => "#e69f00"
 }
 
-fn verdict_legend() -> Map<Int, Entry> {
-  Map.of(summary.legend_order, verdict => {
-    (Int(verdict.shade()), Entry { color: verdict_color(verdict), label: verdict.label })
+fn verdict_legend() -> Map<u8, Entry> {
+  legend(summary.legend_order, Verdict.shade, verdict => {
+    Entry { color: verdict_color(verdict), label: verdict.label }
   })
 }
 
@@ -52,11 +56,6 @@ fn verdicts(view: View) -> Panel {
 }
 
 const too_hot = Entry { color: unknown_color, label: "unknown: too hot" }
-
-// `entries` has one for each band, in order.
-fn band_legend(entries: [Entry]) -> Map<Int, Entry> {
-  Map.of_pairs(List.filled_by(entries.size, i => (i + 1, entries[i])))
-}
 
 table margin_entry(band: MarginBand) -> Entry {
   :ample     => Entry { color: "#e3eef5", label: "safe, by more than 100%" }
@@ -74,7 +73,7 @@ fn margins(result: report.Result, take cells: Grid) -> Panel {
     title: "Margin by {report.title(result.theory)}",
     caption: "First damage at load: {report.first_load(result.damage)}",
     cells,
-    legend: band_legend(MarginBand.all.map(margin_entry)),
+    legend: legend(MarginBand.all, MarginBand.shade, margin_entry),
   }
 }
 
@@ -92,7 +91,7 @@ fn gaps(take cells: Grid) -> Panel {
     title: "How far apart they are",
     caption: "Their highest and lowest loads for each point",
     cells,
-    legend: band_legend(GapBand.all.map(gap_entry)),
+    legend: legend(GapBand.all, GapBand.shade, gap_entry),
   }
 }
 

@@ -1,7 +1,7 @@
 // Draws rows of panels as one SVG image.
 import markup
 import unicode
-import ./grid { Grid }
+import ./grid { Grid, blank }
 import ./panels { Entry, Line, Panel }
 
 // These are in pixels.
@@ -16,13 +16,14 @@ fn text_width(text: Str, font_size: Int) -> Int {
   (3 * font_size * unicode.display_width(text)).ceil_div(5)
 }
 
-// Returns a path for each shade in the legend, in units of cells. It's empty if no cell has it.
-fn shade_paths(cells: Grid, shade_count: Size) -> List<Text> {
-  var paths = List.filled(shade_count, Text(""))
+// Returns a path for each shade up to `highest`, in units of cells. It's empty if no cell has that
+// shade, and blank cells aren't drawn.
+fn shade_paths(cells: Grid, highest: u8) -> List<Text> {
+  var paths = List.filled(Int(highest) + 1, Text(""))
   for y in 0..cells.height {
     var x = 0
     for run in cells.row(y).chunks_by(shade => shade) {
-      if run[0] > 0 { paths[run[0] - 1].add("M{x} {y}h{run.size}v1h-{run.size}z") }
+      if run[0] != blank { paths[run[0]].add("M{x} {y}h{run.size}v1h-{run.size}z") }
       x += run.size
     }
   }
@@ -56,9 +57,9 @@ fn draw_panel(panel: Panel) -> (Html, Int) {
   map_height = (map_size * cells.height).ceil_div(max(cells.width, cells.height))
 
   var shapes = List<Html>(), notes = List<Html>(), y = map_height + 6
-  paths = shade_paths(cells, panel.legend.size)
+  paths = shade_paths(cells, panel.legend.keys().max() else panic("every panel has a legend"))
   for shade, entry in panel.legend {
-    path = paths[shade - 1]
+    path = paths[shade]
     if path.is_empty() { continue }
 
     shapes.push("<path d='{path}' fill='{entry.color}'/>\n")
@@ -125,5 +126,5 @@ pub fn svg(heading: Str, caption: Str, warnings: [Text], rows: [List<Panel>]) ->
 
 test "neighboring cells of one shade are drawn as one run" {
   cells = Grid { width: 3, height: 2, shades: [1, 1, 3, 0, 1, 0] }
-  expect shade_paths(cells, 3) == ["M0 0h2v1h-2zM1 1h1v1h-1z", "", "M2 0h1v1h-1z"]
+  expect shade_paths(cells, 3) == ["", "M0 0h2v1h-2zM1 1h1v1h-1z", "", "M2 0h1v1h-1z"]
 }

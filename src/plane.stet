@@ -15,7 +15,7 @@ pub type Plane { pub readonly shades: List<u8> }
   claim @shades.size == plane_side * plane_side + 1
 
 pub fn Plane.new() -> Plane {
-  Plane { shades: List.filled(plane_side * plane_side + 1, 0) }
+  Plane { shades: List.filled(plane_side * plane_side + 1, grid.blank) }
 }
 
 // Where `factor` times a principal stress goes on its axis. With no strength, it's at the edge

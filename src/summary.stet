@@ -1,6 +1,7 @@
 // What the points' findings add up to.
 part proofs/summary
 
+import ./grid { blank }
 import ./lanes
 import ./stress { Row, batch_size }
 import ./yielding { Count, Finding, Findings, Load, Status, Theory }
@@ -78,6 +79,12 @@ pub inline fn Verdict.shade(self) -> u8 {
   u8(Int(self) + 1)
 }
 
+pub inline fn Verdict.with_shade(shade: u8) -> Verdict {
+  claim result.shade() == shade
+
+  Verdict.all[shade - 1]
+}
+
 // The shade of each verdict, so that one shuffle finds it. The bits of an index are, from the
 // highest, whether the point is known, and whether distortion, shear and pull fail it.
 const shades_by_code = tabulate_shades()
@@ -102,12 +109,13 @@ spec fn verdict_in(findings: Findings, lane: Size, load: Load) -> Verdict {
   )
 }
 
-// The shade of each lane's verdict, or 0 in a spare lane.
+// The shade of each lane's verdict, or `blank` in a spare lane.
 pub type Shades = [u8; batch_size]
 
 pub simd fn shade_verdicts(findings: Findings, load: Load, edit shades: Shades) {
   claim every k in 0..batch_size {
-    shades[k] == if k < findings.points.count { verdict_in(findings, k, load).shade() } else { 0 }
+    shades[k]
+      == if k < findings.points.count { verdict_in(findings, k, load).shade() } else { blank }
   }
 
   // Floats keep the compiler from packing each comparison into bytes by itself, which is slower.
@@ -120,7 +128,7 @@ pub simd fn shade_verdicts(findings: Findings, load: Load, edit shades: Shades) 
   }
 
   for k in 0..batch_size { shades[k] = shades_by_code[shades[k] & 15] }
-  shades[findings.points.count..].fill(0)
+  shades[findings.points.count..].fill(blank)
 }
 
 pub spec fn verdict_of(finding: Finding, load: Load) -> Verdict {
