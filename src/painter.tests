@@ -13,7 +13,7 @@ fn seen(points: [[F64; 3]], times: Int) -> Outline {
 // Gives a painter one point from each of three pieces, and the guess that `known` makes.
 fn painter_after(known: Outline) -> Painter {
   var painter = Painter(false), marks = Marks {}
-  marks.shades[0] = 1
+  marks.shades[0] = summary.Verdict.all_safe.shade()
   painter.follow(known.guess(none) else panic("it has seen points"))
   for piece in 0..3 { painter.add(piece, [[0.5; batch_size]; 3], marks, 1) }
   painter

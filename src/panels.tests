@@ -10,13 +10,13 @@ test "the plane of stresses shows loaded points, and leaves out those with no kn
     Finding { ..yielding_at(1.0, 1.0, 1.0), temperature: 600.0, capacity: none },
   ]
   var plane = Plane(), shades: Shades = [0; batch_size]
-  shades[..2].copy_from([3, 2])
+  shades[..2].copy_from([Verdict.all_fail.shade(), Verdict.unknown.shade()])
   plane.add(batch_of(findings), shades, 1.5, false)
   cells = stress_plane(plane, 2, []).cells
-  expect cells.shades.count(shade => shade != 0) == 1
+  expect cells.shades.count(shade => shade != grid.blank) == 1
 
   // The point is at (0.825, -0.45), and there are 15 cells to a unit.
-  expect cells.row(30 + 6)[30 + 12] == 3
+  expect cells.row(30 + 6)[30 + 12] == Verdict.all_fail.shade()
 }
 
 test "each theory's line on the plane of stresses is where that theory reaches the strength" {

@@ -1,9 +1,10 @@
 import random
 import sim
 import system { FakeDisk }
+import ./bands { GapBand, MarginBand }
 import ./plain_grid
 import ./strength { Curve, Reading }
-import ./grid
+import ./summary { Verdict }
 import ./written { usual_header }
 
 with Fs, Disk, FileInfo, FileControl = FakeDisk.new()
@@ -29,23 +30,59 @@ fn position(shape: Shape, i: Int, count: Int, edit rng: random.Rng) -> [F64; 3] 
   }
 }
 
-// A point's stress and temperature, and its shades on the maps in `weak_metal`: the verdict, each
-// theory's margin, and the gap.
-data Case { cells: Text, shades: [u8; 5] }
+// A point's stress and temperature, and what the maps show of it in `weak_metal`.
+data Case { cells: Text, verdict: Verdict, margins: [MarginBand; 3], gap: GapBand }
 
-const safe = Case { cells: "1,0,0,0,0,0,20", shades: [1, 1, 1, 1, 1] }
-const too_hot = Case { cells: "1,0,0,0,0,0,21", shades: [2, 5, 5, 5, 6] }
-const failed = Case { cells: "9,0,0,0,0,0,20", shades: [9, 8, 8, 8, 1] }
+// Its shade on the map of verdicts, on each map of margins, and on the map of gaps.
+fn Case.shades(self) -> List<u8> {
+  [@verdict.shade()] + @margins.map(band => band.shade()) + [@gap.shade()]
+}
+
+const safe = Case {
+  cells: "1,0,0,0,0,0,20",
+  verdict: :all_safe,
+  margins: [:ample, :ample, :ample],
+  gap: :tiny,
+}
+
+const too_hot = Case {
+  cells: "1,0,0,0,0,0,21",
+  verdict: :unknown,
+  margins: [:unknown, :unknown, :unknown],
+  gap: :unknown,
+}
+
+const failed = Case {
+  cells: "9,0,0,0,0,0,20",
+  verdict: :all_fail,
+  margins: [:far_over, :far_over, :far_over],
+  gap: :tiny,
+}
 
 // The first three are safe.
 const cases: List<Case> = [
   safe,
-  Case { cells: "3,0,0,0,0,0,20", shades: [1, 2, 2, 2, 1] },
-  Case { cells: "0,0,0,2.4,0,0,20", shades: [1, 1, 4, 3, 5] },
+  Case { cells: "3,0,0,0,0,0,20", verdict: :all_safe, margins: [:wide, :wide, :wide], gap: :tiny },
+  Case {
+    cells: "0,0,0,2.4,0,0,20",
+    verdict: :all_safe,
+    margins: [:ample, :thin, :fair],
+    gap: :huge,
+  },
   too_hot,
-  Case { cells: "5.2,0,0,0,0,0,20", shades: [9, 6, 6, 6, 1] },
+  Case {
+    cells: "5.2,0,0,0,0,0,20",
+    verdict: :all_fail,
+    margins: [:over, :over, :over],
+    gap: :tiny,
+  },
   failed,
-  Case { cells: "0,0,0,2.7,0,0,20", shades: [4, 2, 6, 4, 5] },
+  Case {
+    cells: "0,0,0,2.7,0,0,20",
+    verdict: :shear_only,
+    margins: [:wide, :over, :thin],
+    gap: :huge,
+  },
 ]
 
 fn weak_metal(wants_picture: Bool, along: Axis? = none) -> Settings {
@@ -91,7 +128,7 @@ fn expect_plain_map(shape: Shape, along: Axis?, count: Int, seed: u32, read: fn(
   var rng = random.new(seed), text = "x,y,z,{usual_header}\n"
   positions = List.filled_by(count, i => position(shape, i, count, edit rng))
   chosen = List.filled_by(count, _ => [safe, too_hot, failed][rng.below(3) * rng.below(2)])
-  shades = chosen.map(case => case.shades[0])
+  shades = chosen.map(case => case.verdict.shade())
   for i, [x, y, z] in positions { text.add("{x},{y},{z},{chosen[i].cells}\n") }
   Fs.files["points"] = text.into_bytes()
 
@@ -158,7 +195,7 @@ test "every map shows the worst of each cell's points, however the guesses turn 
 
   plain = plain_layout(positions, none)
   for i, found in [layout.shades(layout.side)] + layout.bands() {
-    expect found == plain.paint(plain.side, chosen.map(case => case.shades[i]))
+    expect found == plain.paint(plain.side, chosen.map(case => case.shades()[i]))
   }
 }
 
@@ -214,6 +251,6 @@ test "points without positions keep their order on every map, across pieces" {
   save_without_positions(cases)
   layout = read_in_pieces(weak_metal(true), 30).view.layout
   for i, found in [layout.shades(layout.side)] + layout.bands() {
-    expect found.shades == cases.map(case => case.shades[i]) + [0, 0]
+    expect found.shades == cases.map(case => case.shades()[i]) + [grid.blank, grid.blank]
   }
 }

@@ -174,7 +174,7 @@ pub spec fn is_first_damage(findings: [Finding], theory: Theory, first: Damage?)
     }
 }
 
-const verdict_count = 9
+const verdict_count = Verdict.all.size
 
 // What a run of points adds up to at one load.
 pub type Tally {
@@ -192,7 +192,7 @@ pub type Tally {
 }
   claim @by_verdict.sum() == @points
   claim @points == @findings.size
-  claim every i in 0..verdict_count { @by_verdict[i] == count_with(@findings, @load, i) }
+  claim every each: Verdict { @by_verdict[Int(each)] == count_with(@findings, @load, each) }
   claim every theory: Theory { is_first_damage(@findings, theory, @by_theory[Int(theory)]) }
   claim every theory: Theory {
     @failed_unloaded[Int(theory)] == count_at_zero(@findings, theory)
@@ -203,8 +203,8 @@ spec fn count_at_zero(findings: [Finding], theory: Theory) -> Int {
   findings.count(finding => finding.capacity is some(known) and known.yield_load(theory) == 0.0)
 }
 
-spec fn count_with(findings: [Finding], load: Load, place: Int) -> Int {
-  findings.count(finding => Int(verdict_of(finding, load)) == place)
+spec fn count_with(findings: [Finding], load: Load, wanted: Verdict) -> Int {
+  findings.count(finding => verdict_of(finding, load) == wanted)
 }
 
 pub fn Tally.new(load: Load) -> Tally {
@@ -264,14 +264,16 @@ pub fn Tally.failed_before_load(self, theory: Theory) -> Size {
   @failed_unloaded[Int(theory)]
 }
 
-spec fn count_of(shades: [u8], wanted: Int) -> Int { shades.count(shade => shade == wanted) }
+spec fn count_of(shades: [u8], wanted: Verdict) -> Int {
+  shades.count(shade => shade == wanted.shade())
+}
 
 simd fn count_shades(shades: [u8]) -> [Size; verdict_count] {
-  claim every i in 0..verdict_count { result[i] == count_of(shades, i + 1) }
+  claim every each: Verdict { result[Int(each)] == count_of(shades, each) }
 
   var counts: [Size; verdict_count] = [0; verdict_count]
-  for i in 0..verdict_count {
-    wanted = u8(i + 1)
+  for i, each in Verdict.all {
+    wanted = each.shade()
     counts[i] = shades.count(shade => shade == wanted)
   }
 
@@ -375,10 +377,10 @@ pub fn Tally.add(edit self, findings: Findings, coldest: F64, edit shades: Shade
 
   proof each_shade_is_counted_once(shades[..findings.points.count])
 
-  prove every i in 0..verdict_count {
-    count_of(shades[..findings.points.count], i + 1) == count_with(findings.list(), @load, i)
+  prove every each: Verdict {
+    count_of(shades[..findings.points.count], each) == count_with(findings.list(), @load, each)
   } by {
-    shades_count_verdicts(shades[..findings.points.count], findings.list(), @load, i)
+    shades_count_verdicts(shades[..findings.points.count], findings.list(), @load, each)
   }
 
   add_counts(edit @by_verdict, count_shades(shades[..findings.points.count]))
