@@ -1,12 +1,12 @@
 // yields: safety margins under three theories of failure, and where they disagree.
 import cli
 import file_changes
-import file_details
 import io
 import system
 import ./input { BadInput }
 import ./scan { Part }
 import ./maps
+import ./outputs { Outputs, print_report, read_and_save_margins }
 import ./panels
 import ./picture
 import ./report
@@ -56,28 +56,6 @@ fn refuse_second_fixed() {
   }
 }
 
-fn would_overwrite(output: cli.File) -> BadInput {
-  BadInput { message: "{output.text()}: saving to it would overwrite another of this run's files" }
-}
-
-// A none for `used` stands for standard input.
-fn refuse_to_overwrite(output: cli.File?, used: Path?) {
-  file = output else return
-  read = input.stat_of(used) else return
-  if io.stat(file.path()) is some(saved) and saved.is_same_file(read) { fail would_overwrite(file) }
-}
-
-// Only paths that lead to nothing are compared by name, since a pipe has no full name.
-fn is_same_place(first: Path, second: Path) -> Bool {
-  if io.exists(first) or io.exists(second) { return io.is_same_file(first, second) }
-  io.is_within(first, second) and io.is_within(second, first)
-}
-
-fn refuse_shared_output(options: Check) {
-  (some(margins), some(map)) = (options.margins, options.map) else return
-  if is_same_place(margins.path(), map.path()) { fail would_overwrite(map) }
-}
-
 // A file without units matches any.
 fn refuse_mixed_units(points: Units?, points_name: Str, strengths: Units?, strengths_name: Str) {
   claim fails == (points is not none and strengths is not none and points != strengths)
@@ -106,63 +84,11 @@ fn refuse_mixed_units(points: Units?, points_name: Str, strengths: Units?, stren
   }
 }
 
-// A device doesn't count, since a terminal or /dev/null is welcome to take the report too.
-fn leads_to_stdout(output: cli.File?) -> Bool {
-  file = output else return false
-
-  // If standard output can't be looked at, as with no /proc, these two names still print to it.
-  stdout = (io.stat("/dev/stdout") catch _ { none })
-    else return file.text() is "/dev/stdout" | "/dev/fd/1" and not Terminal.is_terminal(:output)
-
-  stdout.kind is not :char_device
-    and io.stat(file.path()) is some(saved)
-    and saved.is_same_file(stdout)
-}
-
-fn print_report(text: Str, is_stdout_taken: Bool) {
-  if not is_stdout_taken {
-    io.with_stdout(add => add(text))
-  } else if Stderr.write(text) is :failed(reason) {
-    fail io.Error { path: "standard error", reason }
-  }
-}
-
 fn draw_maps(part: Part, strengths: StrengthData, results: [report.Result], load: Load) -> Text {
   plane = part.plane else panic("the scan was asked for a picture")
   rows = panels.all(part, plane, results)
   caption = "The maps show {part.view.caption}."
   picture.svg(report.heading(part, load), caption, report.input_warnings(part, strengths), rows)
-}
-
-// Writes a plain file while the points are read, and gives it its name at the end. Returns none,
-// having read nothing, if `path` is anything else or can't be opened.
-fn save_while_reading(edit source: input.Input, settings: scan.Settings, path: Path) -> Part? {
-  var has_started = false, part: Part? = none
-  {
-    existing = file_details.metadata(path, follow: false)
-    if existing is some(details) and details.kind is not :file { return none }
-
-    file_changes.save_by_writer(path, (edit out) => {
-      has_started = true
-      part = scan.read_part_saving_margins(edit source, settings, edit out)
-    })
-  } catch io.Error(failure) {
-    if has_started { fail failure }
-  }
-
-  part
-}
-
-// Nothing reaches `path` unless all of the input is good.
-fn read_and_save_margins(edit source: input.Input, settings: scan.Settings, path: Path) -> Part {
-  if take save_while_reading(edit source, settings, path) is some(part) { return part }
-
-  // A pipe can't take anything back, and bad input is reported before an output that can't be
-  // opened. So the points are read once before it's tried.
-  source.keep()
-  part = scan.read_part(edit source, settings)
-  io.save_or_print(path, add => scan.print_margins(edit source, settings, add))
-  part
 }
 
 // Both inputs have been opened, and if both have units, they're the same.
@@ -181,12 +107,8 @@ fn check(points: cli.FileOrDash, options: Check) {
   claim before print_report(_, _) { have_matching_units() }
 
   refuse_second_fixed()
-  for used in [points.path(), some(options.strength.path())] {
-    refuse_to_overwrite(options.margins, used)
-    refuse_to_overwrite(options.map, used)
-  }
-
-  refuse_shared_output(options)
+  files = Outputs { margins: options.margins, map: options.map }
+  files.refuse_overwrites([points.path(), some(options.strength.path())])
 
   strengths = input.read_strengths(options.strength.path(), options.strength.text())
 
@@ -207,8 +129,7 @@ fn check(points: cli.FileOrDash, options: Check) {
     wants_picture: options.map is not none,
   }
 
-  // Saving puts a new file in the old one's place, so this has to be asked first.
-  is_stdout_taken = leads_to_stdout(options.margins) or leads_to_stdout(options.map)
+  is_stdout_taken = files.is_stdout_taken()
   part = if options.margins is some(file) {
     read_and_save_margins(edit source, settings, file.path())
   } else {
@@ -218,7 +139,7 @@ fn check(points: cli.FileOrDash, options: Check) {
   results = report.results(part.tally)
   if options.map is some(file) {
     // A link that led nowhere may lead to the margins now.
-    refuse_shared_output(options)
+    files.refuse_one_place()
     image = draw_maps(part, strengths, results, options.load)
     io.save_or_print(file.path(), add => add(image))
   }
