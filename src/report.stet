@@ -64,7 +64,7 @@ fn damage_table(part: Part, results: [Result]) -> Text {
   var rows: List<List<Text>> = [
     ["Yields first", "Point", "Greatest", "Least", "Temperature", "Strength"],
   ]
-  if part.has_positions { rows[0].push("Position") }
+  if part.header.has_positions() { rows[0].push("Position") }
   for result in results {
     damage = result.damage else continue
     if not damage.load.is_finite() { continue }
@@ -77,7 +77,7 @@ fn damage_table(part: Part, results: [Result]) -> Text {
       row.push("{digits.nearest(x, 6)}")
     }
 
-    if part.has_positions {
+    if part.header.has_positions() {
       row.push(finding.position.map(x => "{digits.nearest(x, 6)}").join(", "))
     }
 
@@ -95,7 +95,8 @@ pub fn points(count: Int) -> Text {
 // Returns none unless a fixed stress was asked for, and some point yields at load 0.
 pub fn failed_before_load(part: Part) -> Text? {
   tally = part.tally
-  if part.fixed_name is none or Theory.all.all(theory => tally.failed_before_load(theory) == 0) {
+  if not part.header.has_fixed()
+      or Theory.all.all(theory => tally.failed_before_load(theory) == 0) {
     return none
   }
 
@@ -115,7 +116,7 @@ pub fn input_warnings(part: Part, strengths: StrengthData) -> List<Text> {
     lines.push("The strength data doesn't end with a line break, so it may be cut off.")
   }
 
-  for name in part.missing_coordinates {
+  for name in part.header.missing_coordinates() {
     lines.push("The points have no column named {name}, so it's taken as 0.")
   }
 
@@ -162,7 +163,12 @@ fn disagreement(tally: Tally) -> Text {
 }
 
 pub fn heading(part: Part, load: Load) -> Text {
-  on_top = if part.fixed_name is some(name) { ", on top of the fixed stress {name}" } else { "" }
+  on_top = if part.header.fixed_name is some(name) {
+    ", on top of the fixed stress {name}"
+  } else {
+    ""
+  }
+
   "{points(part.tally.points)} at load {load}, where 1 is the stresses as given{on_top}"
 }
 

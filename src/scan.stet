@@ -23,15 +23,7 @@ import ./yielding { Finding, Findings, Load, Point, Points, Theory, finding_of }
 pub data Settings { strengths: Lookup, load: Load, along: Axis?, wants_picture: Bool }
 
 // It only has a plane of stresses if a picture is wanted.
-pub data Part {
-  tally: Tally,
-  is_unfinished: Bool,
-  has_positions: Bool,
-  missing_coordinates: List<Text>,
-  fixed_name: Text?,
-  view: View,
-  plane: Plane?,
-}
+pub data Part { header: Header, is_unfinished: Bool, tally: Tally, view: View, plane: Plane? }
 
 // It stops after `limit` pieces.
 type Jobs { pieces: Pieces, wants_margins: Bool, limit: Size?, count: Size = 0 }
@@ -203,11 +195,9 @@ fn scan(edit source: Input, settings: Settings, edit out: Writer?) -> Part {
     }
 
     Part {
-      tally: total.tally,
+      header: source.header,
       is_unfinished: total.is_unfinished,
-      has_positions,
-      missing_coordinates: source.header.missing_coordinates(),
-      fixed_name: source.header.fixed_name,
+      tally: total.tally,
       view,
       plane,
     }
