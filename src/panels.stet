@@ -162,8 +162,7 @@ fn plane_footnotes(part: Part) -> List<Text> {
     footnotes.push("left out as too hot: {report.points(unknown)}")
   }
 
-  if report.failed_before_load(part) is some(warning) { footnotes.push(warning) }
-  footnotes
+  footnotes + report.fixed_stress_warnings(part)
 }
 
 // Returns a row of panels with each theory's margins, and a row that compares the theories.

@@ -11,6 +11,18 @@ const title_height = 48
 const line_height = 18
 const legend_indent = 26
 
+// Below the heading come the caption and each warning, with this gap above and below them.
+const heading_baseline = 36
+const heading_gap = 22
+
+// A panel's title and caption are above its map, and its legend is below.
+const caption_baseline = -10
+const legend_gap = 6
+
+const heading_font = 20
+const title_font = 15
+const text_font = 12
+
 // A generous estimate, since the viewer chooses the font.
 fn text_width(text: Str, font_size: Int) -> Int {
   (3 * font_size * unicode.display_width(text)).ceil_div(5)
@@ -56,7 +68,7 @@ fn draw_panel(panel: Panel) -> (Html, Int) {
   scale = F64(map_size) / F64(max(cells.width, cells.height))
   map_height = (map_size * cells.height).ceil_div(max(cells.width, cells.height))
 
-  var shapes = List<Html>(), notes = List<Html>(), y = map_height + 6
+  var shapes = List<Html>(), notes = List<Html>(), y = map_height + legend_gap
   paths = shade_paths(cells, panel.legend.keys().max() else panic("every panel has a legend"))
   for shade, entry in panel.legend {
     path = paths[shade]
@@ -80,7 +92,7 @@ fn draw_panel(panel: Panel) -> (Html, Int) {
   }
 
   drawn: Html = """
-    {title(0, -28, 15, panel.title)}{label(0, -10, panel.caption)}
+    {title(0, caption_baseline - line_height, title_font, panel.title)}{label(0, caption_baseline, panel.caption)}
     <g transform='scale({scale})' shape-rendering='crispEdges'>{shapes}</g>
     {notes}
     """
@@ -90,17 +102,22 @@ fn draw_panel(panel: Panel) -> (Html, Int) {
 
 // A long footnote reaches past the map.
 fn panel_width(panel: Panel) -> Int {
-  longest = panel.footnotes.map(footnote => text_width(footnote, 12)).max() else 0
+  longest = panel.footnotes.map(footnote => text_width(footnote, text_font)).max() else 0
   max(map_size, legend_indent + longest)
 }
 
 pub fn svg(heading: Str, caption: Str, warnings: [Text], rows: [List<Panel>]) -> Text {
-  var parts: List<Html> = [title(gutter, 36, 20, heading), label(gutter, 58, caption)]
-  for i, warning in warnings {
-    parts.push(title(gutter, 58 + (i + 1) * line_height, 12, warning))
+  var baseline = heading_baseline + heading_gap
+  var parts: List<Html> = [
+    title(gutter, heading_baseline, heading_font, heading),
+    label(gutter, baseline, caption),
+  ]
+  for warning in warnings {
+    baseline += line_height
+    parts.push(title(gutter, baseline, text_font, warning))
   }
 
-  var width = gutter + text_width(heading, 20) + gutter, top = 80 + warnings.size * line_height
+  var width = gutter + text_width(heading, heading_font) + gutter, top = baseline + heading_gap
   for row in rows {
     var row_height = 0
     for column, panel in row {
@@ -115,7 +132,7 @@ pub fn svg(heading: Str, caption: Str, warnings: [Text], rows: [List<Panel>]) ->
   }
 
   image: Html = """
-    <svg xmlns='http://www.w3.org/2000/svg' width='{width}' height='{top}' viewBox='0 0 {width} {top}' font-family='sans-serif' font-size='12'>
+    <svg xmlns='http://www.w3.org/2000/svg' width='{width}' height='{top}' viewBox='0 0 {width} {top}' font-family='sans-serif' font-size='{text_font}'>
     <rect x='0' y='0' width='{width}' height='{top}' fill='#ffffff'/>
     {parts}</svg>
 

@@ -2,6 +2,7 @@
 import unicode
 import ./digits
 import ./scan { Part }
+import ./strength { Curve }
 import ./strength_data { StrengthData }
 import ./summary { Counts, Damage, Tally, Verdict }
 import ./yielding { Load, Theory }
@@ -92,19 +93,6 @@ pub fn points(count: Int) -> Text {
   "{count.with_commas()} {if count == 1 { "point" } else { "points" }}"
 }
 
-// Returns none unless a fixed stress was asked for, and some point yields at load 0.
-pub fn failed_before_load(part: Part) -> Text? {
-  tally = part.tally
-  if not part.header.has_fixed()
-      or Theory.all.all(theory => tally.failed_before_load(theory) == 0) {
-    return none
-  }
-
-  counts =
-    Theory.all.map(theory => "{tally.failed_before_load(theory).with_commas()} by {theory.name}")
-  "Failed before any load: {counts.join(", ")}."
-}
-
 // Says why the inputs may not be what the user meant. The picture repeats these.
 pub fn input_warnings(part: Part, strengths: StrengthData) -> List<Text> {
   var lines = List<Text>()
@@ -123,29 +111,39 @@ pub fn input_warnings(part: Part, strengths: StrengthData) -> List<Text> {
   lines
 }
 
-fn warnings(part: Part, strengths: StrengthData) -> Text {
-  var text = ""
-  for warning in input_warnings(part, strengths) { text.add("{warning}\n") }
-
-  (tally, curve) = (part.tally, strengths.curve)
-  unknown = tally.count(:unknown)
-  if unknown > 0 {
-    text.add(
-      "Hotter than the strength data, which ends at {curve.hottest().temperature}: {points(unknown)}.\n"
-    )
-    text.add("These are unknown, and could yield before the loads above.\n")
+fn temperature_warnings(tally: Tally, curve: Curve) -> List<Text> {
+  var lines = List<Text>()
+  (hot, hottest) = (tally.count(:unknown), curve.hottest().temperature)
+  if hot > 0 {
+    lines.push("Hotter than the strength data, which ends at {hottest}: {points(hot)}.")
+    lines.push("These are unknown, and could yield before the loads above.")
   }
 
-  coldest = curve.coldest().temperature
-  if tally.cold > 0 {
-    text.add(
-      "Colder than the strength data, and given its strength at {coldest}: {points(tally.cold)}.\n"
+  (cold, coldest) = (tally.cold, curve.coldest().temperature)
+  if cold > 0 {
+    lines.push(
+      "Colder than the strength data, and given its strength at {coldest}: {points(cold)}."
     )
   }
 
-  if failed_before_load(part) is some(warning) { text.add("{warning}\n") }
+  lines
+}
 
-  text
+// Counts the points that a fixed stress fails at load 0, if any. The plot of stresses repeats this.
+pub fn fixed_stress_warnings(part: Part) -> List<Text> {
+  tally = part.tally
+  has_failures = Theory.all.any(theory => tally.failed_before_load(theory) > 0)
+  if not (part.header.has_fixed() and has_failures) { return [] }
+
+  counts =
+    Theory.all.map(theory => "{tally.failed_before_load(theory).with_commas()} by {theory.name}")
+  ["Failed before any load: {counts.join(", ")}."]
+}
+
+fn warnings(part: Part, strengths: StrengthData) -> List<Text> {
+  input_warnings(part, strengths)
+    + temperature_warnings(part.tally, strengths.curve)
+    + fixed_stress_warnings(part)
 }
 
 fn disagreement(tally: Tally) -> Text {
@@ -177,7 +175,7 @@ pub fn text(part: Part, strengths: StrengthData, load: Load, results: [Result], 
     "{heading(part, load)}\n",
     theory_table(results, load),
     damage_table(part, results),
-    warnings(part, strengths),
+    warnings(part, strengths).map(warning => "{warning}\n").join(""),
     disagreement(part.tally),
     map,
   ]
