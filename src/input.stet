@@ -41,6 +41,39 @@ pub fn read_strengths(path: Path, name: Str) -> StrengthData {
   found else fail BadInput { message: "{name}: it has no strengths" }
 }
 
+// A file without units matches any.
+pub fn refuse_mixed_units(
+  points: Units?,
+  points_name: Str,
+  strengths: Units?,
+  strengths_name: Str,
+) {
+  claim fails == (points is not none and strengths is not none and points != strengths)
+
+  (some(first), some(second)) = (points, strengths) else return
+  if first.stress != second.stress {
+    fail BadInput {
+      message: units.mismatch(
+        "the stress in {points_name}",
+        first.stress,
+        "the strength in {strengths_name}",
+        second.stress,
+      ),
+    }
+  }
+
+  if first.temperature != second.temperature {
+    fail BadInput {
+      message: units.mismatch(
+        "the temperature in {points_name}",
+        first.temperature,
+        "that in {strengths_name}",
+        second.temperature,
+      ),
+    }
+  }
+}
+
 // The lines that start in this range of a file's bytes.
 pub data Span { start: Size, end: Size }
 
@@ -176,8 +209,13 @@ pub spec fn Input.lines_of(self, contents: [u8]) -> List<u8>? {
 
 // Handing out a piece takes some microseconds, so a large one is better. But many pieces may be in
 // memory at once if they're read ahead, as a stream's are, so those are smaller.
-pub const large_piece_bytes = 1 << 21
-pub const small_piece_bytes = 1 << 17
+const large_piece_bytes = 1 << 21
+const small_piece_bytes = 1 << 17
+
+// To be numbered, the points of the margins are read ahead.
+pub fn piece_bytes_for(wants_margins: Bool) -> Size {
+  if wants_margins { small_piece_bytes } else { large_piece_bytes }
+}
 
 // An unread piece is read in blocks of this size, which stay in one core's cache.
 const block_bytes = 1 << 18

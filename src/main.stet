@@ -3,17 +3,15 @@ import cli
 import file_changes
 import io
 import system
-import ./input { BadInput }
-import ./scan { Part }
+import ./input { BadInput, Input }
 import ./maps
 import ./outputs { Outputs, print_report, read_and_save_margins }
-import ./panels
 import ./picture
 import ./report
 import ./sample
+import ./scan
 import ./strength
 import ./strength_data { StrengthData }
-import ./units { Units }
 import ./yielding { Load }
 
 // Shows where metal yields first, under the pull, shear and distortion theories of failure.
@@ -40,6 +38,8 @@ Check is cli.Cli {
   load as "--load FACTOR", fixed as "--fixed NAME", along as "--along"
 }
 
+fn Check.outputs(self) -> Outputs { Outputs { margins: @margins, map: @map } }
+
 // std/cli would just keep the last one. A List would get them all, but then the help would say that
 // the option can be repeated. No value is counted, since cli refuses one that looks like an option.
 fn refuse_second_fixed() {
@@ -56,39 +56,31 @@ fn refuse_second_fixed() {
   }
 }
 
-// A file without units matches any.
-fn refuse_mixed_units(points: Units?, points_name: Str, strengths: Units?, strengths_name: Str) {
-  claim fails == (points is not none and strengths is not none and points != strengths)
-
-  (some(first), some(second)) = (points, strengths) else return
-  if first.stress != second.stress {
-    fail BadInput {
-      message: units.mismatch(
-        "the stress in {points_name}",
-        first.stress,
-        "the strength in {strengths_name}",
-        second.stress,
-      ),
-    }
+// Reads the points, and writes the margins, the picture and the report, in that order.
+fn answer(edit source: Input, strengths: StrengthData, options: Check) {
+  settings = scan.Settings {
+    strengths: strength.Lookup(strengths.curve),
+    load: options.load,
+    along: options.along,
+    wants_picture: options.map is not none,
   }
 
-  if first.temperature != second.temperature {
-    fail BadInput {
-      message: units.mismatch(
-        "the temperature in {points_name}",
-        first.temperature,
-        "that in {strengths_name}",
-        second.temperature,
-      ),
-    }
+  is_stdout_taken = options.outputs().is_stdout_taken()
+  part = if options.margins is some(file) {
+    read_and_save_margins(edit source, settings, file.path())
+  } else {
+    scan.read_part(edit source, settings)
   }
-}
 
-fn draw_maps(part: Part, strengths: StrengthData, results: [report.Result], load: Load) -> Text {
-  plane = part.plane else panic("the scan was asked for a picture")
-  rows = panels.all(part, plane, results)
-  caption = "The maps show {part.view.caption}."
-  picture.svg(report.heading(part, load), caption, report.input_warnings(part, strengths), rows)
+  results = report.results(part.tally)
+  if options.map is some(file) {
+    // A link that led nowhere may lead to the margins now.
+    options.outputs().refuse_one_place()
+    image = picture.draw(part, strengths, options.load, results)
+    io.save_or_print(file.path(), add => add(image))
+  }
+
+  print_report(report.text(part, strengths, options.load, results), is_stdout_taken)
 }
 
 // Both inputs have been opened, and if both have units, they're the same.
@@ -107,45 +99,14 @@ fn check(points: cli.FileOrDash, options: Check) {
   claim before print_report(_, _) { have_matching_units() }
 
   refuse_second_fixed()
-  files = Outputs { margins: options.margins, map: options.map }
-  files.refuse_overwrites([points.path(), some(options.strength.path())])
+  options.outputs().refuse_overwrites([points.path(), some(options.strength.path())])
 
   strengths = input.read_strengths(options.strength.path(), options.strength.text())
 
-  // To be numbered, the points of the margins are read ahead.
-  piece_bytes = if options.margins is none {
-    input.large_piece_bytes
-  } else {
-    input.small_piece_bytes
-  }
-
+  piece_bytes = input.piece_bytes_for(wants_margins: options.margins is not none)
   var source = input.open(points.path(), points.text(), piece_bytes, options.fixed)
-  refuse_mixed_units(source.units, source.name, strengths.units, options.strength.text())
-
-  settings = scan.Settings {
-    strengths: strength.Lookup(strengths.curve),
-    load: options.load,
-    along: options.along,
-    wants_picture: options.map is not none,
-  }
-
-  is_stdout_taken = files.is_stdout_taken()
-  part = if options.margins is some(file) {
-    read_and_save_margins(edit source, settings, file.path())
-  } else {
-    scan.read_part(edit source, settings)
-  }
-
-  results = report.results(part.tally)
-  if options.map is some(file) {
-    // A link that led nowhere may lead to the margins now.
-    files.refuse_one_place()
-    image = draw_maps(part, strengths, results, options.load)
-    io.save_or_print(file.path(), add => add(image))
-  }
-
-  printed = report.text(part, strengths, options.load, results, maps.text(part.view))
-  print_report(printed, is_stdout_taken)
+  input.refuse_mixed_units(source.units, source.name, strengths.units, options.strength.text())
+  answer(edit source, strengths, options)
 }
 
 fn print_sample(count: Size) {

@@ -3,6 +3,10 @@ import markup
 import unicode
 import ./grid { Grid, blank }
 import ./panels { Entry, Line, Panel }
+import ./report
+import ./scan { Part }
+import ./strength_data { StrengthData }
+import ./yielding { Load }
 
 // These are in pixels.
 const map_size = 360
@@ -106,7 +110,7 @@ fn panel_width(panel: Panel) -> Int {
   max(map_size, legend_indent + longest)
 }
 
-pub fn svg(heading: Str, caption: Str, warnings: [Text], rows: [List<Panel>]) -> Text {
+fn svg(heading: Str, caption: Str, warnings: [Text], rows: [List<Panel>]) -> Text {
   var baseline = heading_baseline + heading_gap
   var parts: List<Html> = [
     title(gutter, heading_baseline, heading_font, heading),
@@ -139,6 +143,14 @@ pub fn svg(heading: Str, caption: Str, warnings: [Text], rows: [List<Panel>]) ->
     """
 
   image.xml()
+}
+
+// The part's scan has to have had `wants_picture`.
+pub fn draw(part: Part, strengths: StrengthData, load: Load, results: [report.Result]) -> Text {
+  plane = part.plane else panic("the scan was asked for a picture")
+  rows = panels.all(part, plane, results)
+  caption = "The maps show {part.view.caption}."
+  svg(report.heading(part, load), caption, report.input_warnings(part, strengths), rows)
 }
 
 test "neighboring cells of one shade are drawn as one run" {

@@ -1,6 +1,7 @@
 // The report that's printed in the terminal.
 import unicode
 import ./digits
+import ./maps
 import ./scan { Part }
 import ./strength { Curve }
 import ./strength_data { StrengthData }
@@ -170,14 +171,14 @@ pub fn heading(part: Part, load: Load) -> Text {
   "{points(part.tally.points)} at load {load}, where 1 is the stresses as given{on_top}"
 }
 
-pub fn text(part: Part, strengths: StrengthData, load: Load, results: [Result], map: Str) -> Text {
+pub fn text(part: Part, strengths: StrengthData, load: Load, results: [Result]) -> Text {
   sections: List<Text> = [
     "{heading(part, load)}\n",
     theory_table(results, load),
     damage_table(part, results),
     warnings(part, strengths).map(warning => "{warning}\n").join(""),
     disagreement(part.tally),
-    map,
+    maps.text(part.view),
   ]
 
   sections.filter(section => not section.is_empty()).join("\n")
