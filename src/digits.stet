@@ -1,10 +1,10 @@
 // Rounds numbers for people to read.
 
-pub type Places = Int where 1 <= it <= 17
+pub type DigitCount = Int where 1 <= it <= 17
 
 // Keeps `count` significant digits. `carry` is given the weight of the last one, and says what to
 // add to the number's magnitude before the rest are cut off.
-fn shorten(x: F64, count: Places, carry: fn(Int) -> Int) -> F64 {
+fn shorten(x: F64, count: DigitCount, carry: fn(Int) -> Int) -> F64 {
   (all_digits, exponent) = x.abs().decimal_digits() else return x
   var dropped = 0, weight = 1
   limit = 10.pow(count)
@@ -12,9 +12,9 @@ fn shorten(x: F64, count: Places, carry: fn(Int) -> Int) -> F64 {
   F64.from_decimal((all_digits + carry(weight)) / weight, exponent + dropped).copysign(x)
 }
 
-pub fn nearest(x: F64, count: Places) -> F64 { shorten(x, count, weight => weight / 2) }
+pub fn nearest(x: F64, count: DigitCount) -> F64 { shorten(x, count, weight => weight / 2) }
 
-pub fn away_from_zero(x: F64, count: Places) -> F64 { shorten(x, count, weight => weight - 1) }
+pub fn away_from_zero(x: F64, count: DigitCount) -> F64 { shorten(x, count, weight => weight - 1) }
 
 test "rounding to significant digits" {
   expect nearest(249.99999999999997, 6) == 250.0
@@ -27,6 +27,6 @@ test "rounding to significant digits" {
   expect away_from_zero(2.5, 6) == 2.5
 }
 
-test "rounding away from zero never makes a number smaller" (x: F64, count: Places) {
+test "rounding away from zero never makes a number smaller" (x: F64, count: DigitCount) {
   if not x.is_nan() { expect away_from_zero(x, count).abs() >= x.abs() }
 }

@@ -101,28 +101,28 @@ fn extent(bounds: Bounds, axis: Axis) -> Text {
   "{axis.name} from {digits.nearest(low, 4)} to {digits.nearest(high, 4)}"
 }
 
-type Total = Size where it > 0
+type PointCount = Size where it > 0
 
-fn row_size(total: Total) -> Size {
+fn row_size(total: PointCount) -> Size {
   claim result > 0
 
   (total - 1).isqrt() + 1
 }
 
-fn frame_for(total: Total) -> Frame {
+fn frame_for(total: PointCount) -> Frame {
   per_row = row_size(total)
   Frame { left: 0.0, right: F64(per_row), bottom: -F64(total.ceil_div(per_row)), top: 0.0 }
 }
 
 // The place of a point that has no position.
-pub spec fn spot_in_order(index: Size, total: Total) -> Spot {
+pub spec fn spot_in_order(index: Size, total: PointCount) -> Spot {
   opaque
 
   per_row = row_size(total)
   frame_for(total).scale().spot(F64(index % per_row) + 0.5, -F64(index / per_row) - 0.5)
 }
 
-proof fn order_is_on_the_map(index: Size, total: Total) {
+proof fn order_is_on_the_map(index: Size, total: PointCount) {
   require index < total <= 1 << 48
 
   claim spot_in_order(index, total).is_up_to(frame_for(total).corner())

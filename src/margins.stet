@@ -1,6 +1,6 @@
 // Every point's margins, as CSV.
 import ./lanes
-import ./printing { Column, Precision, max_cell_bytes }
+import ./printing { PrintedColumn, Precision, max_cell_bytes }
 import ./stress { Row, batch_size }
 import ./summary { Shades, Verdict }
 import ./yielding { Findings, Load, Theory }
@@ -29,13 +29,16 @@ const max_columns = 11
 const max_row_bytes = max_columns * max_cell_bytes + 32
 
 // Turns batches into rows. It has a column for each of a row's numbers, in the header's order.
-pub type Printer { has_positions: Bool, load: Load, columns: List<Column> }
+pub type Printer { has_positions: Bool, load: Load, columns: List<PrintedColumn> }
 
 pub fn Printer.new(has_positions: Bool, load: Load) -> Printer {
   Printer {
     has_positions,
     load,
-    columns: List.filled(if has_positions { max_columns } else { max_columns - 3 }, Column()),
+    columns: List.filled(
+      if has_positions { max_columns } else { max_columns - 3 },
+      PrintedColumn(),
+    ),
   }
 }
 

@@ -17,9 +17,9 @@ pub type Cursors = [u16; batch_size]
 pub const window_bytes = (1 << 16) + 16
 
 // The digits after the point in -1.234567E+02. With any more, the cell wouldn't fit in 16 bytes.
-type Places = Int where 1 <= it <= 8
+type DecimalPlaces = Int where 1 <= it <= 8
 
-pub data Notation { places: Places, letter: u8 where it is 'e' | 'E' }
+pub data Notation { places: DecimalPlaces, letter: u8 where it is 'e' | 'E' }
 
 // How a column's numbers are written. A decimal is such as -38.2365, with up to seven digits.
 pub type Style = decimal | scientific(Notation)
@@ -27,7 +27,7 @@ pub type Style = decimal | scientific(Notation)
 // This only has to be a good guess, since `read_column` checks every byte.
 pub fn Style.of(cell: [u8]) -> Style {
   unsigned = cell.strip_prefix("-") else cell
-  if Places.of(unsigned.size - "1.E+00".size) is some(places)
+  if DecimalPlaces.of(unsigned.size - "1.E+00".size) is some(places)
       and unsigned[places + 2] is 'e' | 'E' {
     return :scientific(Notation { places, letter: unsigned[places + 2] })
   }

@@ -253,14 +253,14 @@ inline fn has_every_lane(lanes: Lanes, count: Count) -> Bool {
 
 // Each lane is in a cell from `first` to `last`. If that leaves any doubt, its `settled` cell is
 // the one that isn't shown.
-data Places {
+data CellBounds {
   first: Cells = [0; batch_size],
   last: Cells = [0; batch_size],
   settled: Cells = [0; batch_size],
 }
 
 // Returns the lanes that are in doubt.
-simd fn locate(range: Range, xs: Row, ys: Row, edit places: Places) -> Lanes {
+simd fn locate(range: Range, xs: Row, ys: Row, edit places: CellBounds) -> Lanes {
   claim every k in 0..batch_size {
     places.first[k] == range.extremes().0.spot(xs[k], ys[k]).index()
       and places.last[k] == range.extremes().1.spot(xs[k], ys[k]).index()
@@ -299,7 +299,7 @@ inline fn paint_along(
   position: [Row; 3],
   marks: Marks,
   count: Count,
-  edit places: Places,
+  edit places: CellBounds,
   edit to_hold: Lanes,
 ) {
   claim canvas.covers(old canvas, canvas.shades.size)
@@ -379,7 +379,7 @@ fn Painter.paint(edit self, position: [Row; 3], marks: Marks, count: Count) -> L
   claim if @guess is some(guess) and guess.is_exact() { result == [0, 0] }
 
   guess = @guess else return [u64.max_value(); 2]
-  var places = Places {}, to_hold: Lanes = [0; batch_size / 64]
+  var places = CellBounds {}, to_hold: Lanes = [0; batch_size / 64]
   for done, along in Axis.all {
     invariant every axis: Axis {
       if Int(axis) < done and guess.ranges[Int(axis)] is some(range) {

@@ -13,22 +13,22 @@ pub const shown_digits = 9
 // A number is either printed as it was read, or rounded to `shown_digits`.
 pub type Precision = exact | rounded
 
-type Words = [u64; batch_size]
+type WordRow = [u64; batch_size]
 
 // Two words for each lane, with up to 15 bytes of text, and their number in the last byte.
-type Cells = [u64; 2 * batch_size]
+type PackedTexts = [u64; 2 * batch_size]
 
 // This size leaves a number to `plain_text`.
 pub const missed: u8 = 0x80
 
 // A column of numbers, and the text of each. It holds only rows, so that in a list they stay lined
 // up with the cache.
-pub type Column { pub numbers: Row = stress.zeros, cells: Cells = [0; 2 * batch_size] }
+pub type PrintedColumn { pub numbers: Row = stress.zeros, cells: PackedTexts = [0; 2 * batch_size] }
 
 // No number is longer than this, with its comma.
 pub const max_cell_bytes = ",-0.0000012345678901234567".size
 
-pub fn Column.new() -> Column { Column {} }
+pub fn PrintedColumn.new() -> PrintedColumn { PrintedColumn {} }
 
 pub fn plain_text(x: F64, precision: Precision) -> Text {
   match precision {
@@ -38,25 +38,25 @@ pub fn plain_text(x: F64, precision: Precision) -> Text {
 }
 
 // The lane has this text, or else it's missed.
-pub spec fn Column.has(self, lane: Int, text: [u8]?) -> Bool {
+pub spec fn PrintedColumn.has(self, lane: Int, text: [u8]?) -> Bool {
   0 <= lane < batch_size and has_text(@cells[2 * lane], @cells[2 * lane + 1], text)
 }
 
 // Makes the text of each number, which starts with a comma unless the column is a row's first.
-pub fn Column.print(edit self, precision: Precision, is_first: Bool) {
+pub fn PrintedColumn.print(edit self, precision: Precision, is_first: Bool) {
   claim identical(@numbers, old @numbers)
   claim every k in 0..batch_size { @has(k, text_of(@numbers[k], precision, is_first)) }
 
   spell(@numbers, precision, if is_first { 0 } else { ',' }, edit @cells)
 }
 
-pub fn Column.leave_empty(edit self, lane: Size) {
+pub fn PrintedColumn.leave_empty(edit self, lane: Size) {
   @cells[2 * lane] = ','
   @cells[2 * lane + 1] = 1 << 56
 }
 
 // Writes 16 bytes that start with a lane's text, and returns its size, or `missed`.
-pub inline fn Column.write(self, lane: Size, edit text: [u8]) -> u8 {
+pub inline fn PrintedColumn.write(self, lane: Size, edit text: [u8]) -> u8 {
   require lane < batch_size, text.size >= 16
 
   claim every expected: List<u8> {
@@ -319,7 +319,7 @@ inline fn join_text(
   (head | shifted_up(body, before), (overflow & 0xff_ffff_ffff_ffff) | size)
 }
 
-simd fn spell(numbers: Row, precision: Precision, separator: u64, edit cells: Cells) {
+simd fn spell(numbers: Row, precision: Precision, separator: u64, edit cells: PackedTexts) {
   proved require separator == 0 or separator == ','
   claim every k in 0..batch_size {
     has_text(cells[2 * k], cells[2 * k + 1], text_of(numbers[k], precision, separator == 0))
@@ -329,9 +329,9 @@ simd fn spell(numbers: Row, precision: Precision, separator: u64, edit cells: Ce
   find_digits(numbers, precision, edit places, edit all_digits)
 
   // The head runs up to the first digit, and the rest is the other eight.
-  var heads: Words = [0; batch_size]
-  var head_bits: Words = [0; batch_size]
-  var rests: Words = [0; batch_size]
+  var heads: WordRow = [0; batch_size]
+  var head_bits: WordRow = [0; batch_size]
+  var rests: WordRow = [0; batch_size]
   for group in 0..batch_size by lanes {
     invariant every j in 0..group {
       has_head(heads[j], head_bits[j], all_digits[j], places[j], numbers[j] < 0.0, separator)

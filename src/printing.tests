@@ -1,7 +1,7 @@
 import random
 
-fn printed(numbers: [F64], precision: Precision, is_first: Bool = false) -> Column {
-  var column = Column()
+fn printed(numbers: [F64], precision: Precision, is_first: Bool = false) -> PrintedColumn {
+  var column = PrintedColumn()
   column.numbers[..numbers.size].copy_from(numbers)
   column.print(precision, is_first)
   column

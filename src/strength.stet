@@ -89,16 +89,16 @@ pub fn Curve.at(self, temperature: F64) -> F64? {
 // Two vector registers hold this many floats, and one instruction picks from them.
 const section_lines = 16
 
-type Column = [F64; section_lines]
+type PerLine = [F64; section_lines]
 
 // Some of a curve's straight lines in a row. Each has its hotter end, how much hotter that is than
 // its colder one, and the strength there.
 data Section {
   coldest: F64,
-  temperature: Column = [F64.infinity(); section_lines],
-  strength: Column = [0.0; section_lines],
-  warming: Column = [1.0; section_lines],
-  colder_strength: Column = [0.0; section_lines],
+  temperature: PerLine = [F64.infinity(); section_lines],
+  strength: PerLine = [0.0; section_lines],
+  warming: PerLine = [1.0; section_lines],
+  colder_strength: PerLine = [0.0; section_lines],
 }
 
 // The section has the lines from `readings[first]` on, and no temperature is above its spare ones.

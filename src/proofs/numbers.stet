@@ -276,7 +276,7 @@ proof fn spells_decimal(text: [u8], start: u16, point: Int, end: Int, x: F64) {
 }
 
 // The cell is written as -1.25E+02 is, with this many places.
-spec fn is_scientific(text: [u8], start: u16, places: Places, ending: u8) -> Bool {
+spec fn is_scientific(text: [u8], start: u16, places: DecimalPlaces, ending: u8) -> Bool {
   if text.size < window_bytes { return false }
 
   from = after_sign(text, start)
@@ -291,14 +291,14 @@ spec fn is_scientific(text: [u8], start: u16, places: Places, ending: u8) -> Boo
     and text[tail + 4] == ending
 }
 
-spec fn digits_at(text: [u8], start: u16, places: Places) -> [u8] {
+spec fn digits_at(text: [u8], start: u16, places: DecimalPlaces) -> [u8] {
   require text.size >= window_bytes
 
   from = after_sign(text, start)
   [text[from]] + text[from + 2..from + 2 + places]
 }
 
-spec fn power_at(text: [u8], start: u16, places: Places) -> Int {
+spec fn power_at(text: [u8], start: u16, places: DecimalPlaces) -> Int {
   require text.size >= window_bytes
 
   tail = after_sign(text, start) + 2 + places
@@ -306,7 +306,7 @@ spec fn power_at(text: [u8], start: u16, places: Places) -> Int {
   if text[tail + 1] == '-' { -exponent - places } else { exponent - places }
 }
 
-proof fn spells_scientific(text: [u8], start: u16, places: Places, ending: u8, x: F64) {
+proof fn spells_scientific(text: [u8], start: u16, places: DecimalPlaces, ending: u8, x: F64) {
   require is_scientific(text, start, places, ending)
   require is_scaled(
     x,
@@ -337,14 +337,20 @@ proof fn loads_unsigned(text: [u8], start: u16) {
 }
 
 // What `split_scientific` does to the bytes of its words.
-spec fn has_parts(cell: Scientific, low: u64, high: u64, places: Places, ending: u8) -> Bool {
+spec fn has_parts(
+  cell: Scientific,
+  low: u64,
+  high: u64,
+  places: DecimalPlaces,
+  ending: u8,
+) -> Bool {
   has_form(low, high, places, ending)
     and has_head(cell, low, high, places)
     and has_power(cell, low, high, places)
     and every i in 0..8 { has_digit(cell, low, high, places, i) }
 }
 
-spec fn has_form(low: u64, high: u64, places: Places, ending: u8) -> Bool {
+spec fn has_form(low: u64, high: u64, places: DecimalPlaces, ending: u8) -> Bool {
   '0' <= unsigned_byte(low, high, 0) <= '9'
     and unsigned_byte(low, high, 1) == '.'
     and unsigned_byte(low, high, places + 2) is 'e' | 'E'
@@ -354,18 +360,18 @@ spec fn has_form(low: u64, high: u64, places: Places, ending: u8) -> Bool {
     and unsigned_byte(low, high, places + 6) == ending
 }
 
-spec fn has_head(cell: Scientific, low: u64, high: u64, places: Places) -> Bool {
+spec fn has_head(cell: Scientific, low: u64, high: u64, places: DecimalPlaces) -> Bool {
   cell.whole == (Int(unsigned_byte(low, high, 0)) - Int('0')) * whole_tens[places]
 }
 
-spec fn has_power(cell: Scientific, low: u64, high: u64, places: Places) -> Bool {
+spec fn has_power(cell: Scientific, low: u64, high: u64, places: DecimalPlaces) -> Bool {
   exponent = 10 * (Int(unsigned_byte(low, high, places + 4)) - Int('0'))
     + (Int(unsigned_byte(low, high, places + 5)) - Int('0'))
   cell.power + places
     == if unsigned_byte(low, high, places + 3) == '-' { -exponent } else { exponent }
 }
 
-spec fn has_digit(cell: Scientific, low: u64, high: u64, places: Places, i: Int) -> Bool {
+spec fn has_digit(cell: Scientific, low: u64, high: u64, places: DecimalPlaces, i: Int) -> Bool {
   require 0 <= i < 8
 
   if i < 8 - places { return byte_of(cell.fraction, i) == 0 }
@@ -374,7 +380,7 @@ spec fn has_digit(cell: Scientific, low: u64, high: u64, places: Places, i: Int)
   '0' <= digit <= '9' and byte_of(cell.fraction, i) == digit - '0'
 }
 
-proof fn moves_parts(low: u64, high: u64, places: Places) {
+proof fn moves_parts(low: u64, high: u64, places: DecimalPlaces) {
   fraction = (((low >> 16) | (high <<% 48)) ^ zero_digits) <<% (8 * (8 - places))
   bits = u64(8 * (places + 2))
   after = shifted_down(low, bits) | shifted_up(high, 64 -% bits) | shifted_down(high, bits -% 64)
@@ -478,7 +484,7 @@ proof fn splits_scientific(text: [u8], start: u16, notation: Notation, ending: u
   if not cell.sign().is_nan() { reads_parts(text, start, cell, notation.places, ending) }
 }
 
-proof fn reads_parts(text: [u8], start: u16, cell: Scientific, places: Places, ending: u8) {
+proof fn reads_parts(text: [u8], start: u16, cell: Scientific, places: DecimalPlaces, ending: u8) {
   require text.size >= window_bytes
   require has_parts(cell, text.load_le64(start), text.load_le64(Int(start) + 8), places, ending)
   require identical(cell.sign(), if text[start] == '-' { -1.0 } else { 1.0 })
