@@ -4,7 +4,7 @@
 // arithmetic on them works on eight bytes at once, so it's meant to wrap.
 part proofs/numbers
 
-import ./stress { Row, batch_size }
+import ./stress { Row, batch_size, group_size }
 import ./words {
   byte_in, byte_of, each_byte, is_digits, loads_bytes, number_of, shifted_down, shifted_up,
   zero_digits,
@@ -118,10 +118,8 @@ pub fn read_column(
   }
 }
 
-const lanes = 16
-
-type Words = [u64; lanes]
-type Group = Int where 0 <= it <= batch_size - lanes
+type Words = [u64; group_size]
+type Group = Int where 0 <= it <= batch_size - group_size
 
 const high_bits: u64 = 0x80 * each_byte
 
@@ -141,16 +139,16 @@ inline fn above(word: u64, limits: u64) -> u64 {
 
 // Returns a mask of each word's bytes before the first that passes the test.
 inline fn bytes_before(cells: Words, is_stop: fn(u8) -> Bool) -> Words {
-  claim every k in 0..lanes { is_mask_before(result[k], cells[k], is_stop) }
+  claim every k in 0..group_size { is_mask_before(result[k], cells[k], is_stop) }
 
-  var bytes = [u8(0); 8 * lanes], stops: Words = [0; lanes]
-  for k in 0..8 * lanes { bytes[k] = u8.wrap(cells[k / 8] >> (8 * (k % 8))) }
-  for k in 0..8 * lanes {
+  var bytes = [u8(0); 8 * group_size], stops: Words = [0; group_size]
+  for k in 0..8 * group_size { bytes[k] = u8.wrap(cells[k / 8] >> (8 * (k % 8))) }
+  for k in 0..8 * group_size {
     bytes[k] = if is_stop(bytes[k]) { 255 } else { 0 }
   }
 
-  for k in 0..lanes { stops[k] = bytes.load_le64(8 * k) }
-  prove every k in 0..lanes {
+  for k in 0..group_size { stops[k] = bytes.load_le64(8 * k) }
+  prove every k in 0..group_size {
     every i in 0..8 {
       byte_of(stops[k], i) == if is_stop(byte_of(cells[k], i)) { 255 } else { 0 }
     }
@@ -159,8 +157,8 @@ inline fn bytes_before(cells: Words, is_stop: fn(u8) -> Bool) -> Words {
   }
 
   spec flags = stops
-  for k in 0..lanes { stops[k] = (stops[k] -% 1) & ~stops[k] }
-  prove every k in 0..lanes { is_mask_before(stops[k], cells[k], is_stop) } by {
+  for k in 0..group_size { stops[k] = (stops[k] -% 1) & ~stops[k] }
+  prove every k in 0..group_size { is_mask_before(stops[k], cells[k], is_stop) } by {
     masks_run(flags[k])
   }
 
@@ -171,26 +169,26 @@ inline fn bytes_before(cells: Words, is_stop: fn(u8) -> Bool) -> Words {
 inline fn load_cells(text: [u8], starts: Cursors, group: Group) -> (Words, Words) {
   require text.size >= window_bytes
 
-  claim every k in 0..lanes {
+  claim every k in 0..group_size {
     result.0[k] == text.load_le64(starts[group + k])
       and result.1[k] == text.load_le64(Int(starts[group + k]) + 8)
   }
 
-  var even: Words = [0; lanes], odd: Words = [0; lanes]
-  for k in 0..lanes {
+  var even: Words = [0; group_size], odd: Words = [0; group_size]
+  for k in 0..group_size {
     even[k] = text.load_le64(Int(starts[group + k / 2 * 2]) + 8 * (k % 2))
   }
 
-  for k in 0..lanes {
+  for k in 0..group_size {
     odd[k] = text.load_le64(Int(starts[group + k / 2 * 2 + 1]) + 8 * (k % 2))
   }
 
-  var low: Words = [0; lanes], high: Words = [0; lanes]
-  for k in 0..lanes {
+  var low: Words = [0; group_size], high: Words = [0; group_size]
+  for k in 0..group_size {
     low[k] = if k % 2 == 0 { even[k] } else { odd[k - 1] }
   }
 
-  for k in 0..lanes {
+  for k in 0..group_size {
     high[k] = if k % 2 == 0 { even[k + 1] } else { odd[k] }
   }
 
@@ -198,16 +196,18 @@ inline fn load_cells(text: [u8], starts: Cursors, group: Group) -> (Words, Words
 }
 
 // Turns each word of eight digits into their number, by joining neighbors three times.
-inline fn join_digits(digits: [u64; batch_size], group: Group) -> [Int; lanes] {
-  claim every k in 0..lanes {
+inline fn join_digits(digits: [u64; batch_size], group: Group) -> [Int; group_size] {
+  claim every k in 0..group_size {
     if holds_digits(digits[group + k]) { result[k] == joined_digits(digits[group + k]) }
   }
 
-  var eights: Words = [0; lanes], twos = [u16(0); 4 * lanes], fours = [i32(0); 2 * lanes]
-  for k in 0..lanes { eights[k] = digits[group + k] }
-  for k in 0..4 * lanes { twos[k] = u16.wrap(eights[k / 4] >> (16 * (k % 4))) }
-  for k in 0..4 * lanes { twos[k] = (twos[k] *% (10 * 256 + 1)) >> 8 }
-  prove every k in 0..lanes {
+  var eights: Words = [0; group_size]
+  var twos = [u16(0); 4 * group_size]
+  var fours = [i32(0); 2 * group_size]
+  for k in 0..group_size { eights[k] = digits[group + k] }
+  for k in 0..4 * group_size { twos[k] = u16.wrap(eights[k / 4] >> (16 * (k % 4))) }
+  for k in 0..4 * group_size { twos[k] = (twos[k] *% (10 * 256 + 1)) >> 8 }
+  prove every k in 0..group_size {
     if holds_digits(eights[k]) {
       every i in 0..4 { twos[4 * k + i] == pair_in(eights[k], i) }
     }
@@ -215,12 +215,12 @@ inline fn join_digits(digits: [u64; batch_size], group: Group) -> [Int; lanes] {
     joins_pairs(eights[k])
   }
 
-  for k in 0..2 * lanes {
+  for k in 0..2 * group_size {
     fours[k] = i32(i16.wrap(twos[2 * k])) *% 100 +% i32(i16.wrap(twos[2 * k + 1]))
   }
 
-  var joined = [0; lanes]
-  for k in 0..lanes {
+  var joined = [0; group_size]
+  for k in 0..group_size {
     joined[k] = Int(u32.wrap(fours[2 * k])) * 10_000 + Int(u32.wrap(fours[2 * k + 1]))
   }
 
@@ -238,7 +238,7 @@ simd fn read_decimals(text: [u8], ending: u8, starts: Cursors, edit nexts: Curso
 
   // Take out the sign, and the first point, even if it turns out to belong to a later cell.
   var digits = [u64(0); batch_size], point_bits = [u64(0); batch_size]
-  for group in 0..batch_size by lanes {
+  for group in 0..batch_size by group_size {
     invariant every k in 0..group {
       is_stripped(text, starts[k], nexts[k], row[k], digits[k], point_bits[k])
     }
@@ -247,7 +247,7 @@ simd fn read_decimals(text: [u8], ending: u8, starts: Cursors, edit nexts: Curso
   }
 
   // Find where the digits end, and what they're to be divided by.
-  for group in 0..batch_size by lanes {
+  for group in 0..batch_size by group_size {
     invariant every k in 0..group {
       is_measured(text, starts[k], nexts[k], ending, row[k], digits[k])
     }
@@ -259,7 +259,7 @@ simd fn read_decimals(text: [u8], ending: u8, starts: Cursors, edit nexts: Curso
     measure_decimals(text, starts, ending, point_bits, group, edit nexts, edit row, edit digits)
   }
 
-  for group in 0..batch_size by lanes {
+  for group in 0..batch_size by group_size {
     invariant every k in 0..group {
       row[k].is_nan() or has_cell(text, starts[k], nexts[k], ending, row[k])
     }
@@ -270,8 +270,8 @@ simd fn read_decimals(text: [u8], ending: u8, starts: Cursors, edit nexts: Curso
 
     joined = join_digits(digits, group)
     spec divisors = row
-    for k in 0..lanes { row[group + k] = F64(joined[k]) / row[group + k] }
-    prove every k in group..group + lanes {
+    for k in 0..group_size { row[group + k] = F64(joined[k]) / row[group + k] }
+    prove every k in group..group + group_size {
       identical(row[k], F64(joined[k - group]) / divisors[k])
     }
   }
@@ -288,7 +288,7 @@ inline fn strip_decimals(
 ) {
   require text.size >= window_bytes
 
-  claim every k in group..group + lanes {
+  claim every k in group..group + group_size {
     is_stripped(text, starts[k], nexts[k], row[k], digits[k], point_bits[k])
   }
 
@@ -300,9 +300,9 @@ inline fn strip_decimals(
   }
 
   (low, high) = load_cells(text, starts, group)
-  var unsigned: Words = [0; lanes], one_later: Words = [0; lanes]
-  for k in 0..lanes { unsigned[k] = (low[k] >> 8) | (high[k] <<% 56) }
-  for k in 0..lanes {
+  var unsigned: Words = [0; group_size], one_later: Words = [0; group_size]
+  for k in 0..group_size { unsigned[k] = (low[k] >> 8) | (high[k] <<% 56) }
+  for k in 0..group_size {
     is_negative = low[k] & 255 == '-'
     row[group + k] = if is_negative { -1.0 } else { 1.0 }
     nexts[group + k] = starts[group + k] +% if is_negative { 2 } else { 1 }
@@ -310,7 +310,7 @@ inline fn strip_decimals(
     one_later[k] = if is_negative { high[k] >> 8 } else { high[k] }
   }
 
-  prove every k in 0..lanes {
+  prove every k in 0..group_size {
     is_unsigned(text, starts[group + k], unsigned[k], one_later[k])
       and has_sign(text, starts[group + k], nexts[group + k], row[group + k])
   } by {
@@ -318,13 +318,13 @@ inline fn strip_decimals(
   }
 
   wholes = bytes_before(unsigned, is_point)
-  for k in 0..lanes {
+  for k in 0..group_size {
     later = (unsigned[k] >> 8) | (one_later[k] <<% 56)
     digits[group + k] = ((unsigned[k] & wholes[k]) | (later & ~wholes[k])) ^ zero_digits
     point_bits[group + k] = u64(wholes[k].count_ones())
   }
 
-  prove every k in group..group + lanes {
+  prove every k in group..group + group_size {
     is_stripped(text, starts[k], nexts[k], row[k], digits[k], point_bits[k])
   } by {
     drops_point(
@@ -354,25 +354,25 @@ inline fn measure_decimals(
   edit digits: [u64; batch_size],
 ) {
   proved require ending is ',' | '\r' | '\n'
-  proved require every k in group..group + lanes {
+  proved require every k in group..group + group_size {
     is_stripped(text, starts[k], nexts[k], row[k], digits[k], point_bits[k])
   }
 
-  claim every k in group..group + lanes {
+  claim every k in group..group + group_size {
     is_measured(text, starts[k], nexts[k], ending, row[k], digits[k])
   }
 
   claim every k in 0..batch_size {
-    group <= k < group + lanes
+    group <= k < group + group_size
       or (nexts[k] == (old nexts)[k]
         and identical(row[k], (old row)[k])
         and digits[k] == (old digits)[k])
   }
 
-  var joined: Words = [0; lanes], sizes: Words = [0; lanes]
-  for k in 0..lanes { joined[k] = digits[group + k] }
+  var joined: Words = [0; group_size], sizes: Words = [0; group_size]
+  for k in 0..group_size { joined[k] = digits[group + k] }
   runs = bytes_before(joined, is_above_nine)
-  for k in 0..lanes {
+  for k in 0..group_size {
     invariant every j in 0..k {
       is_measured(
         text,
@@ -403,7 +403,7 @@ inline fn measure_decimals(
     sizes[k] = if has_point { end +% 8 } else { end }
   }
 
-  for k in 0..lanes {
+  for k in 0..group_size {
     nexts[group + k] = nexts[group + k] +% (u16.wrap(sizes[k]) >> 3)
   }
 }
@@ -500,13 +500,13 @@ simd fn read_scientific(
   }
 
   var fractions = [u64(0); batch_size], wholes = [0; batch_size], powers = [0; batch_size]
-  for group in 0..batch_size by lanes {
+  for group in 0..batch_size by group_size {
     invariant every j in 0..group {
       is_split(text, starts[j], nexts[j], ending, row[j], wholes[j], fractions[j], powers[j])
     }
 
     (low, high) = load_cells(text, starts, group)
-    for k in 0..lanes {
+    for k in 0..group_size {
       invariant every j in 0..group + k {
         is_split(text, starts[j], nexts[j], ending, row[j], wholes[j], fractions[j], powers[j])
       }
@@ -521,7 +521,7 @@ simd fn read_scientific(
     }
   }
 
-  for group in 0..batch_size by lanes {
+  for group in 0..batch_size by group_size {
     invariant every j in 0..group {
       row[j].is_nan() or has_cell(text, starts[j], nexts[j], ending, row[j])
     }
@@ -532,11 +532,11 @@ simd fn read_scientific(
 
     joined = join_digits(fractions, group)
     spec signs = row
-    for k in 0..lanes {
+    for k in 0..group_size {
       row[group + k] = scaled(row[group + k], wholes[group + k] +% joined[k], powers[group + k])
     }
 
-    prove every j in group..group + lanes {
+    prove every j in group..group + group_size {
       row[j].is_nan() or has_cell(text, starts[j], nexts[j], ending, row[j])
     } by {
       scales(
@@ -554,34 +554,34 @@ simd fn read_scientific(
   }
 }
 
-type Quads = [u32; lanes]
+type Quads = [u32; group_size]
 
 // Loads each cell's 16 bytes as four numbers of four bytes.
 inline fn load_quads(text: [u8], starts: Cursors, group: Group) -> [Quads; 4] {
   require text.size >= window_bytes
 
   claim every i in 0..4 {
-    every k in 0..lanes {
+    every k in 0..group_size {
       result[i][k] == text.load_le32(Int(starts[group + k]) + 4 * i)
     }
   }
 
   // Each run of four lanes is a 4 by 4 matrix, which is transposed in two steps.
-  var cells: [Quads; 4] = [[0; lanes]; 4], pairs: [Quads; 4] = [[0; lanes]; 4]
+  var cells: [Quads; 4] = [[0; group_size]; 4], pairs: [Quads; 4] = [[0; group_size]; 4]
   for i in 0..4 {
-    for k in 0..lanes {
+    for k in 0..group_size {
       cells[i][k] = text.load_le32(Int(starts[group + k / 4 * 4 + i]) + 4 * (k % 4))
     }
   }
 
   for i in 0..4 {
-    for k in 0..lanes {
+    for k in 0..group_size {
       pairs[i][k] = cells[i / 2 * 2 + k % 2][k / 4 * 4 + i % 2 * 2 + k % 4 / 2]
     }
   }
 
   for i in 0..4 {
-    for k in 0..lanes {
+    for k in 0..group_size {
       cells[i][k] = pairs[k % 4 / 2 * 2 + i / 2][k / 4 * 4 + i % 2 * 2 + k % 2]
     }
   }
@@ -591,14 +591,14 @@ inline fn load_quads(text: [u8], starts: Cursors, group: Group) -> [Quads; 4] {
 
 // Turns each four digits into their number.
 inline fn join_quads(digits: Quads) -> Quads {
-  claim every k in 0..lanes {
+  claim every k in 0..group_size {
     if holds_digits(digits[k]) { result[k] == joined_quad(digits[k]) }
   }
 
-  var twos = [u16(0); 2 * lanes], fours: Quads = [0; lanes]
-  for k in 0..2 * lanes { twos[k] = u16.wrap(digits[k / 2] >> (16 * (k % 2))) }
-  for k in 0..2 * lanes { twos[k] = (twos[k] *% (10 * 256 + 1)) >> 8 }
-  prove every k in 0..lanes {
+  var twos = [u16(0); 2 * group_size], fours: Quads = [0; group_size]
+  for k in 0..2 * group_size { twos[k] = u16.wrap(digits[k / 2] >> (16 * (k % 2))) }
+  for k in 0..2 * group_size { twos[k] = (twos[k] *% (10 * 256 + 1)) >> 8 }
+  prove every k in 0..group_size {
     if holds_digits(digits[k]) {
       twos[2 * k] == pair_in(digits[k], 0) and twos[2 * k + 1] == pair_in(digits[k], 1)
     }
@@ -606,7 +606,7 @@ inline fn join_quads(digits: Quads) -> Quads {
     joins_quad_pairs(digits[k])
   }
 
-  for k in 0..lanes {
+  for k in 0..group_size {
     fours[k] = u32.wrap(i32(i16.wrap(twos[2 * k])) *% 100 +% i32(i16.wrap(twos[2 * k + 1])))
   }
 
@@ -692,9 +692,9 @@ simd fn read_six_places(
 
   var heads = [u32(0); batch_size], middles = [u32(0); batch_size], powers = [u32(0); batch_size]
   var signs = [F32(0); batch_size]
-  for group in 0..batch_size by lanes {
+  for group in 0..batch_size by group_size {
     quads = load_quads(text, starts, group)
-    for k in 0..lanes {
+    for k in 0..group_size {
       invariant every j in 0..group + k {
         is_in_fours(text, starts[j], nexts[j], ending, signs[j], heads[j], middles[j], powers[j])
       }
@@ -716,16 +716,16 @@ simd fn read_six_places(
     }
   }
 
-  for group in 0..batch_size by lanes {
+  for group in 0..batch_size by group_size {
     invariant every j in 0..group {
       row[j].is_nan() or has_cell(text, starts[j], nexts[j], ending, row[j])
     }
 
-    var high: Quads = [0; lanes], low: Quads = [0; lanes]
-    for k in 0..lanes { high[k] = heads[group + k] }
-    for k in 0..lanes { low[k] = middles[group + k] }
+    var high: Quads = [0; group_size], low: Quads = [0; group_size]
+    for k in 0..group_size { high[k] = heads[group + k] }
+    for k in 0..group_size { low[k] = middles[group + k] }
     (high, low) = (join_quads(high), join_quads(low))
-    for k in 0..lanes {
+    for k in 0..group_size {
       invariant every j in 0..group + k {
         row[j].is_nan() or has_cell(text, starts[j], nexts[j], ending, row[j])
       }

@@ -4,7 +4,7 @@
 part proofs/printing
 
 import ./digits
-import ./stress { Row, batch_size }
+import ./stress { Row, batch_size, group_size }
 import ./words { byte_in, byte_of, loads_bytes, shifted_down, shifted_up, zero_digits }
 
 // The solver is good for about 13 digits, so this leaves out its rounding errors.
@@ -199,8 +199,6 @@ inline fn find_digits(
   }
 }
 
-const lanes = 16
-
 // These are exact for a number of nine digits, and take one multiplication each.
 inline fn split_last_four(n: u64) -> (u64, u64) {
   claim if n < 1_000_000_000 { result.0 == n / 10_000 and result.1 == n % 10_000 }
@@ -210,38 +208,41 @@ inline fn split_last_four(n: u64) -> (u64, u64) {
 }
 
 // Splits each word's two numbers of four digits into a byte for each digit.
-inline fn split_digits(take bytes: [u64; lanes]) -> [u64; lanes] {
-  claim every k in 0..lanes { is_split(bytes[k], result[k]) }
+inline fn split_digits(take bytes: [u64; group_size]) -> [u64; group_size] {
+  claim every k in 0..group_size { is_split(bytes[k], result[k]) }
 
   spec words = bytes
-  var fours = [u32(0); 2 * lanes], twos = [u16(0); 4 * lanes]
-  for k in 0..2 * lanes { fours[k] = u32.wrap(bytes[k / 2] >> (32 * (k % 2))) }
-  for k in 0..2 * lanes { fours[k] = split_four(fours[k]) }
-  prove every k in 0..lanes {
+  var fours = [u32(0); 2 * group_size], twos = [u16(0); 4 * group_size]
+  for k in 0..2 * group_size { fours[k] = u32.wrap(bytes[k / 2] >> (32 * (k % 2))) }
+  for k in 0..2 * group_size { fours[k] = split_four(fours[k]) }
+  prove every k in 0..group_size {
     every i in 0..2 { fours[2 * k + i] == split_half(words[k], i) }
   }
 
-  for k in 0..4 * lanes { twos[k] = u16.wrap(fours[k / 2] >> (16 * (k % 2))) }
-  for k in 0..4 * lanes { twos[k] = split_two(twos[k]) }
+  for k in 0..4 * group_size { twos[k] = u16.wrap(fours[k / 2] >> (16 * (k % 2))) }
+  for k in 0..4 * group_size { twos[k] = split_two(twos[k]) }
 
-  prove every k in 0..lanes {
+  prove every k in 0..group_size {
     every i in 0..4 { twos[4 * k + i] == split_pair(words[k], i) }
   }
 
-  var split = [u8(0); 8 * lanes]
-  for k in 0..8 * lanes { split[k] = u8.wrap(twos[k / 2] >> (8 * (k % 2))) }
-  prove every k in 0..lanes {
+  var split = [u8(0); 8 * group_size]
+  for k in 0..8 * group_size { split[k] = u8.wrap(twos[k / 2] >> (8 * (k % 2))) }
+  prove every k in 0..group_size {
     every i in 0..8 { split[8 * k + i] == split_byte(words[k], i) }
   }
 
-  for k in 0..lanes { bytes[k] = split.load_le64(8 * k) }
-  prove every k in 0..lanes {
+  for k in 0..group_size { bytes[k] = split.load_le64(8 * k) }
+  prove every k in 0..group_size {
     every i in 0..8 { byte_of(bytes[k], i) == split_byte(words[k], i) }
   } by {
     loads_bytes(split, 8 * k)
   }
 
-  prove every k in 0..lanes { is_split(words[k], bytes[k]) } by { splits_bytes(words[k], bytes[k]) }
+  prove every k in 0..group_size { is_split(words[k], bytes[k]) } by {
+    splits_bytes(words[k], bytes[k])
+  }
+
   bytes
 }
 
@@ -332,14 +333,14 @@ simd fn spell(numbers: Row, precision: Precision, separator: u64, edit cells: Pa
   var heads: WordRow = [0; batch_size]
   var head_bits: WordRow = [0; batch_size]
   var rests: WordRow = [0; batch_size]
-  for group in 0..batch_size by lanes {
+  for group in 0..batch_size by group_size {
     invariant every j in 0..group {
       has_head(heads[j], head_bits[j], all_digits[j], places[j], numbers[j] < 0.0, separator)
         and has_rest(rests[j], all_digits[j])
     }
 
-    var fours = [u64(0); lanes]
-    for k in 0..lanes {
+    var fours = [u64(0); group_size]
+    for k in 0..group_size {
       invariant every j in 0..group + k {
         has_head(heads[j], head_bits[j], all_digits[j], places[j], numbers[j] < 0.0, separator)
       }
@@ -355,8 +356,8 @@ simd fn spell(numbers: Row, precision: Precision, separator: u64, edit cells: Pa
     }
 
     split = split_digits(fours)
-    for k in 0..lanes { rests[group + k] = split[k] }
-    prove every j in group..group + lanes { has_rest(rests[j], all_digits[j]) } by {
+    for k in 0..group_size { rests[group + k] = split[k] }
+    prove every j in group..group + group_size { has_rest(rests[j], all_digits[j]) } by {
       splits_fours(fours[j - group], rests[j], all_digits[j])
     }
   }

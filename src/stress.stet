@@ -2,6 +2,9 @@
 
 pub const batch_size = 128
 
+// Reading and printing go through a batch this many lanes at a time.
+pub const group_size = 16
+
 // A symmetric stress tensor. A pull is positive.
 pub data Stress { xx: F64, yy: F64, zz: F64, xy: F64, yz: F64, zx: F64 }
 
