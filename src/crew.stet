@@ -29,7 +29,7 @@ type Shared {
 locked port Crew = Shared {
   check_out,
   check_in,
-  report,
+  share_bounds,
   spare_buffer,
   recycle,
   dismiss,
@@ -48,7 +48,7 @@ fn Shared.check_out(edit self) -> Worker {
 fn Shared.check_in(edit self, take worker: Worker) { @idle.push(worker) }
 
 // Adds the bounds of some batches, and returns the latest guess at the whole part's.
-fn Shared.report(edit self, seen: [Bounds]) -> Guess? {
+fn Shared.share_bounds(edit self, seen: [Bounds]) -> Guess? {
   for bounds in seen { @outline.add(bounds) }
   @certain else if @is_guessing { @outline.guess(@along) } else { none }
 }
@@ -232,10 +232,10 @@ fn Worker.add_block(
   }
 }
 
-fn Worker.report(edit self, seen: [Bounds]) {
+fn Worker.update_guess(edit self, seen: [Bounds]) {
   claim @keeps_all_of(old self)
 
-  if Crew.report(seen) is some(guess) { @painter.follow(guess) }
+  if Crew.share_bounds(seen) is some(guess) { @painter.follow(guess) }
 }
 
 fn Worker.run(edit self, source: Input, take job: Job, settings: Settings) -> Found {
@@ -266,7 +266,7 @@ fn Worker.run(edit self, source: Input, take job: Job, settings: Settings) -> Fo
 
   proof rows.finds_nothing(@scanner.header)
   if job.points_before is not none { found.margins.buffer = Crew.spare_buffer() }
-  @report([])
+  @update_guess([])
   spec blocks = job.blocks
   for done, piece in take replace(edit job.blocks, []) {
     invariant found.read.gives(found.tally, @scanner.header, settings)
@@ -281,7 +281,7 @@ fn Worker.run(edit self, source: Input, take job: Job, settings: Settings) -> Fo
     }
 
     found.line_count += @block.lines.number - 1
-    @report(seen)
+    @update_guess(seen)
   }
 
   if job.points_before is not none { Crew.recycle(replace(edit @block.bytes, [])) }

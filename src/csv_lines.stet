@@ -41,35 +41,35 @@ pub inline fn has_open_quote(cell: [u8]) -> Bool {
 }
 
 // The comma or line break after this cell isn't inside quotes, so the cell really ends there.
-pub spec fn is_whole_cell(cell: [u8]) -> Bool {
+pub spec fn is_closed_cell(cell: [u8]) -> Bool {
   opaque
 
   cell.size <= Size.max_items() and not has_open_quote(cell)
 }
 
-pub spec fn has_whole_cells(line: [u8]) -> Bool {
-  every cell in line.parts(',') { is_whole_cell(cell) }
+pub spec fn has_closed_cells(line: [u8]) -> Bool {
+  every cell in line.parts(',') { is_closed_cell(cell) }
 }
 
 // So the scanner needn't look at the quotes of a cell that gave it a number.
-pub proof fn number_is_whole(cell: [u8]) {
+pub proof fn number_is_closed(cell: [u8]) {
   require cell.size <= Size.max_items(), unquoted(cell).to_float() is not none
 
-  claim is_whole_cell(cell)
+  claim is_closed_cell(cell)
 
   digits = unquoted(cell)
   prove digits.size > 0 and digits[0] != '"' and digits[digits.size - 1] != '"'
 }
 
-pub proof fn unquoted_is_whole(cell: [u8]) {
+pub proof fn unquoted_is_closed(cell: [u8]) {
   require cell.size <= Size.max_items(), not cell.has('"')
 
-  claim is_whole_cell(cell)
+  claim is_closed_cell(cell)
 }
 
 // A comma inside quotes would shift the columns, and a line break there would start a row.
 pub fn refuse_open_quotes(cells: [[u8]], number: Int) {
-  claim succeeds == every cell in cells { is_whole_cell(cell) }
+  claim succeeds == every cell in cells { is_closed_cell(cell) }
 
   if cells.any(cell => has_open_quote(cell)) {
     fail BadLine { number, reason: "a quoted cell can't hold a comma or a line break" }
@@ -78,7 +78,7 @@ pub fn refuse_open_quotes(cells: [[u8]], number: Int) {
 
 // Cuts a line at its commas.
 pub fn cells_of(line: [u8], number: Int) -> List<[u8]> {
-  claim succeeds == has_whole_cells(line)
+  claim succeeds == has_closed_cells(line)
   claim if succeeds { result == line.parts(',') }
 
   cells = line.split(',').list()

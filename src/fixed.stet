@@ -343,14 +343,14 @@ inline fn factor_for(fixed: Stress, ordinary: Stress, load: Load) -> F64 {
 }
 
 // The invariants of a point's whole stress at a load are these, times the factor.
-pub spec fn Point.whole_at(self, load: Load) -> (Invariants, F64) {
+pub spec fn Point.whole_stress_at(self, load: Load) -> (Invariants, F64) {
   factor = factor_for(@fixed, @stress, load)
   (invariants_of_sum(@fixed.over(factor), @stress.times(load / factor)), factor)
 }
 
-pub simd fn Points.solve_whole_at(self, load: Load, edit solved: Solved, edit factors: Row) {
+pub simd fn Points.solve_whole_stress_at(self, load: Load, edit solved: Solved, edit factors: Row) {
   claim every k in 0..batch_size {
-    identical((solved.get(k), factors[k]), @get(k).whole_at(load))
+    identical((solved.get(k), factors[k]), @get(k).whole_stress_at(load))
   }
 
   var fixed = Batch {}, loaded = Batch {}, scratch = Scratch()

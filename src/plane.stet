@@ -49,7 +49,7 @@ spec fn cell_at(findings: Findings, lane: Size, load: Load, has_fixed: Bool) -> 
   require lane < batch_size
 
   (found, factor) = if has_fixed {
-    findings.points.get(lane).whole_at(load)
+    findings.points.get(lane).whole_stress_at(load)
   } else {
     (findings.solved.get(lane), load)
   }
@@ -69,7 +69,7 @@ simd fn locate_on_fixed(findings: Findings, load: Load, edit cells: Cells) {
   claim every k in 0..batch_size { cells[k] == cell_at(findings, k, load, true) }
 
   var solved = Solved {}, factors = stress.zeros
-  findings.points.solve_whole_at(load, edit solved, edit factors)
+  findings.points.solve_whole_stress_at(load, edit solved, edit factors)
   for k in 0..batch_size {
     cells[k] = plane_cell(findings, k, solved.get(k), factors[k])
   }

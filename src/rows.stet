@@ -4,8 +4,8 @@ part scanner, proofs/lines, proofs/cells
 import masks
 import ./columns { Column, Values, column_named, fixed_columns, point_columns, position_columns }
 import ./csv_lines {
-  BadLine, cells_of, has_open_quote, has_whole_cells, is_blank_or_comment, is_skipped,
-  is_whole_cell, number_is_whole, unquoted, unquoted_is_whole,
+  BadLine, cells_of, has_open_quote, has_closed_cells, is_blank_or_comment, is_skipped,
+  is_closed_cell, number_is_closed, unquoted, unquoted_is_closed,
 }
 import ./lanes
 import ./numbers { Cursors, Style, window_bytes }
@@ -53,12 +53,12 @@ spec fn value_of(point: Point, column: Column) -> F64? {
   }
 }
 
-// The line has a whole cell for each column, and the point has the number in each that's needed.
+// The line has a closed cell for each column, and the point has the number in each that's needed.
 pub spec fn Header.reads(self, line: [u8], point: Point) -> Bool {
   opaque
 
   cells = line.parts(',')
-  has_whole_cells(line) and cells.size == @columns.size and every i in 0..cells.size {
+  has_closed_cells(line) and cells.size == @columns.size and every i in 0..cells.size {
     if @columns[i] is some(column) and value_of(point, column) is some(x) { is_number(cells[i], x) }
   }
 }
@@ -68,7 +68,7 @@ pub spec fn Header.finds(self, text: [u8], points: [Point]) -> Bool {
   opaque
 
   lines = point_lines(text)
-  is_whole(text)
+  ends_between_lines(text)
     and points.size == lines.size
     and every i in 0..lines.size { @reads(lines[i], points[i]) }
 }
@@ -81,7 +81,9 @@ pub spec fn point_lines(text: [u8]) -> List<List<u8>> {
 }
 
 // It doesn't stop in the middle of a line.
-pub spec fn is_whole(text: [u8]) -> Bool { text.is_empty() or text[text.size - 1] == '\n' }
+pub spec fn ends_between_lines(text: [u8]) -> Bool {
+  text.is_empty() or text[text.size - 1] == '\n'
+}
 
 fn read_header(
   line: [u8],
@@ -90,7 +92,7 @@ fn read_header(
   optional: [Column],
   fixed_name: Str?,
 ) -> Header {
-  claim if succeeds { has_whole_cells(line) }
+  claim if succeeds { has_closed_cells(line) }
   claim if succeeds {
     every column in required { result.columns.has(column) }
   }
@@ -147,7 +149,7 @@ pub fn Header.missing_coordinates(self) -> List<Text> {
 pub fn Header.has_fixed(self) -> Bool { @fixed_name is not none }
 
 pub fn Header.values(self, line: [u8], number: Int) -> Values {
-  claim if succeeds { has_whole_cells(line) }
+  claim if succeeds { has_closed_cells(line) }
   claim if succeeds {
     line.parts(',').size == @columns.size and every i, cell in line.parts(',') {
       if @columns[i] is some(column) {

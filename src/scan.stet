@@ -161,14 +161,14 @@ fn survey(source: Input, samples: [input.Span]) -> Outline {
 }
 
 // It's the tally that `run_jobs` made of all the pieces.
-spec fn is_whole_tally(tally: Tally, settings: Settings) -> Bool {
+spec fn tallies_every_piece(tally: Tally, settings: Settings) -> Bool {
   any run_jobs(_, used, limit, _) returned total {
     limit is none and identical(used, settings) and identical(total.tally, tally)
   }
 }
 
 fn scan(edit source: Input, settings: Settings, edit out: Writer?) -> Part {
-  claim if succeeds { is_whole_tally(result.tally, settings) }
+  claim if succeeds { tallies_every_piece(result.tally, settings) }
 
   has_positions = source.header.has_positions()
   samples = if has_positions { source.samples() } else { [] }
@@ -299,14 +299,14 @@ fn merged_plane(workers: [Worker]) -> Plane? {
 }
 
 pub fn read_part(edit source: Input, settings: Settings) -> Part {
-  claim if succeeds { is_whole_tally(result.tally, settings) }
+  claim if succeeds { tallies_every_piece(result.tally, settings) }
 
   var no_writer: Writer? = none
   scan(edit source, settings, edit no_writer)
 }
 
 pub fn read_part_saving_margins(edit source: Input, settings: Settings, edit out: Writer) -> Part {
-  claim if succeeds { is_whole_tally(result.tally, settings) }
+  claim if succeeds { tallies_every_piece(result.tally, settings) }
 
   out.add(margins.header(source.header.has_positions()))
   var lent = some(out.take())

@@ -111,7 +111,7 @@ pub fn count_points(text: [u8], lines: Lines) -> Size {
     // Whitespace comes before # in ASCII.
     for k in 0..found {
       invariant count == point_lines(text[lines.at..at + breaks[k]]).size
-        and is_whole(text[lines.at..at + breaks[k]])
+        and ends_between_lines(text[lines.at..at + breaks[k]])
 
       proof {
         adds_a_line(text, lines.at, at + breaks[k], at + breaks[k + 1])
@@ -300,7 +300,7 @@ inline fn Progress.read_slowly(
     @cursors[1 - index % 2][lane] = start + u16(cell.size) + 1
     if not is_needed { return }
     if unquoted(cell).to_float() is some(number) {
-      proof number_is_whole(cell)
+      proof number_is_closed(cell)
       x = number
       return
     }

@@ -1,6 +1,6 @@
 // Reads the line of units that either input may have below its header.
 import ./columns { Column }
-import ./csv_lines { BadLine, has_whole_cells, refuse_open_quotes, unquoted }
+import ./csv_lines { BadLine, has_closed_cells, refuse_open_quotes, unquoted }
 import ./rows { Header }
 import ./units { Quantity, Units }
 
@@ -74,7 +74,7 @@ pub fn read(header: Header, line: [u8], number: Int) -> Units? {
     }
   }
 
-  claim if succeeds and result is not none { has_whole_cells(line) }
+  claim if succeeds and result is not none { has_closed_cells(line) }
 
   // Every stress and strength that's read has the one unit, and the temperature has the other.
   claim if succeeds and result is some(given) {

@@ -24,7 +24,7 @@ spec fn is_cell_read(
   (rest is none) == is_last
     and (is_last or next == cursor + cell.size + 1)
     and not (is_first and cell.has('#'))
-    and is_whole_cell(cell)
+    and is_closed_cell(cell)
     and (not is_needed or is_number(cell, x))
 }
 
@@ -107,7 +107,7 @@ proof fn reads_quickly(
 
   if not (start <= cursor < stop) { return }
 
-  unquoted_is_whole(text[cursor..stop - 1].cut(',').0)
+  unquoted_is_closed(text[cursor..stop - 1].cut(',').0)
 }
 
 // The point has the numbers in the line's first `index` cells, and the cursor is at the next one.
@@ -133,7 +133,7 @@ spec fn is_partly_read(
     } else {
       start <= cursor < stop and text[cursor..stop - 1].parts(',') == cells[index..]
     })
-    and (every i in 0..index { is_whole_cell(cells[i]) })
+    and (every i in 0..index { is_closed_cell(cells[i]) })
     and every i in 0..index {
       if header.columns[i] is some(column) and value_of(point, column) is some(x) {
         is_number(cells[i], x)

@@ -57,7 +57,7 @@ proof fn ends_a_block(text: [u8], breaks: Breaks, at: Int, feeds: u64, total: In
 pub proof fn has_no_lines() { claim point_lines([]).is_empty() }
 
 pub proof fn joins_lines(before: [u8], after: [u8]) {
-  require is_whole(before)
+  require ends_between_lines(before)
 
   claim point_lines(before + after) == point_lines(before) + point_lines(after)
 
@@ -69,7 +69,7 @@ pub proof fn joins_lines(before: [u8], after: [u8]) {
 }
 
 proof fn adds_a_line(text: [u8], from: Int, start: Int, next: Int) {
-  require 0 <= from <= start, is_line(text, start, next), is_whole(text[from..start])
+  require 0 <= from <= start, is_line(text, start, next), ends_between_lines(text[from..start])
 
   line = text[start..next - 1]
   claim point_lines(text[from..next])
