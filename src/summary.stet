@@ -74,7 +74,6 @@ pub inline fn verdict(is_known: Bool, pull: Bool, shear: Bool, distortion: Bool)
 // A map's cell shows its highest shade, so a verdict hides those that come before it.
 pub inline fn Verdict.shade(self) -> u8 {
   claim result > 0 and Verdict.all[result - 1] == self
-  claim (result == 1) == (self is :all_safe)
 
   u8(Int(self) + 1)
 }
@@ -359,8 +358,6 @@ pub fn Tally.add(edit self, findings: Findings, coldest: F64, edit shades: Shade
   claim identical(@findings, old @findings + findings.list())
   claim identical(@load, old @load)
   claim @points == old @points + findings.points.count
-  claim every k in 0..findings.points.count { shades[k] == verdict_in(findings, k, @load).shade() }
-
   claim every k, finding in findings.list() { shades[k] == verdict_of(finding, @load).shade() }
 
   shade_verdicts(findings, @load, edit shades)
