@@ -68,7 +68,7 @@ pub proof fn unquoted_is_closed(cell: [u8]) {
 }
 
 // A comma inside quotes would shift the columns, and a line break there would start a row.
-pub fn refuse_open_quotes(cells: [[u8]], number: Int) {
+pub inline fn refuse_open_quotes(cells: [[u8]], number: Int) {
   claim succeeds == every cell in cells { is_closed_cell(cell) }
 
   if cells.any(cell => has_open_quote(cell)) {
