@@ -65,7 +65,6 @@ These are the ones that neither SPEC.md nor README.md gives.
 - A principal stress that's under 1e-14 of the other is printed as 0.
 
 ### The maps
-- Positions are optional. Points without them are laid out in rows, in the file's order.
 - Between verdicts in which equally many theories fail, a cell shows the one that's later in the legend.
 - A map of margins shows the worst failure, or else an unknown point, or else the least margin.
 - A margin that's exactly at the edge of two colors gets the worse one. Rounding picks the color where

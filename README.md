@@ -1,38 +1,116 @@
 # yields: where metal yields first
 
-`yields` turns simulated stresses and temperatures into safety margins under three theories of
-failure. It gives the load at which each predicts first damage, and maps where they disagree.
+`yields` is a command for students of materials. You give it the stresses and temperatures that a
+simulation found at many points of a loaded part, and a table of how the metal weakens as it heats. It
+tells you the load at which each of three theories of failure predicts the first damage, and it maps
+where the theories disagree.
+
+## A first run
+You need two CSV files. The first has a line for each point, with six stress numbers and a temperature.
+This is examples/textbook.csv:
+
+    # Six states of stress, in MPa and degrees Celsius.
+    sxx,syy,szz,sxy,syz,szx,temperature
+    # 1: a simple pull
+    200,0,0,0,0,0,20
+    # 2: the same pull, in hot metal
+    200,0,0,0,0,0,300
+    # 3: pure shear, as in a twisted shaft
+    0,0,0,135,0,0,20
+    # 4: more shear
+    0,0,0,0,160,0,20
+    # 5: an even pull on all sides, as ahead of a crack
+    300,300,300,0,0,0,20
+    # 6: hotter than the strength data
+    10,0,0,0,0,0,650
+
+The second gives the metal's strength at each temperature. This is examples/steel.csv:
+
+    # Made-up figures that resemble a mild steel, in degrees Celsius and MPa. Not for real designs.
+    temperature,strength
+    20,250
+    100,240
+    200,215
+    300,185
+    400,160
+    500,130
+
+Build the program, and run it from the project's top folder:
 
     stet release -o out/yields
     out/yields check examples/textbook.csv --strength examples/steel.csv
 
-    out/yields sample > out/plate.csv    # a million points in a heated plate with a hole
+It prints this report:
+
+    6 points at load 1, where 1 is the stresses as given
+
+    Theory                  First damage at load  Least margin  Safe  Failed  Unknown
+    pull (Rankine)                      0.833334       -16.67%     3       2        1
+    shear (Tresca)                       0.78125       -21.88%     2       3        1
+    distortion (von Mises)               0.90211       -9.789%     3       2        1
+
+    Yields first  Point  Greatest  Least  Temperature  Strength
+    pull              5       300    300           20       250
+    shear             4       160   -160           20       250
+    distortion        4       160   -160           20       250
+
+    Hotter than the strength data, which ends at 500: 1 point.
+    These are unknown, and could yield before the loads above.
+
+    The theories disagree about 3 points.
+    ..  all say safe               1
+    ??  unknown: too hot           1
+    ##  all say failed             1
+    SD  shear and distortion fail  1
+    SS  only shear fails           1
+    PP  only pull fails            1
+
+    Map of the points in the file's order, 3 to a row:
+    ..##SS
+    SDPP??
+
+A *load* multiplies all the stresses and leaves the temperatures alone, so load 1 is the file as it
+stands. Read the report from the top:
+
+- The first table is the answer. The shear theory says that damage starts at 0.78125 times these
+  stresses, and that three of the points have failed at load 1.
+- A *margin* is strength / stress − 1. At +25%, the load would have to grow by a quarter to do damage.
+  Here the least margin by shear is −21.88%, so the load would have to shrink by that much.
+- The second table names the point that yields first under each theory, with its greatest and least
+  principal stresses. The pull theory picks point 5, and the other two pick point 4.
+- Any warnings come next. Point 6 is hotter than the strength data, so it's *unknown*, and not safe.
+- The last part counts the points by which theories fail them, and maps them with two characters to a
+  cell. These points have no positions, so they're laid out in rows, in the file's order. Point 3 is `SS`,
+  since only the shear theory fails it.
+
+## A larger part, and more outputs
+`yields sample` prints a million points in a heated plate with a hole. They have positions, so their
+maps show the plate's shape.
+
+    out/yields sample > out/plate.csv
     out/yields check out/plate.csv --strength examples/steel.csv --map out/plate.svg
     out/yields check out/plate.csv --strength examples/steel.csv --load 0.6 --margins out/margins.csv
 
-The report ends with a map in the terminal. `--map` saves six more, to open in a browser: each
-theory's margins, where they disagree, how far apart they are, and a plot of the stresses that shows
-why. `--margins` saves every point's margins. The exit code is 0 even if the metal fails, 2 for bad
-input, and 3 if an output can't be written.
+`--load` chooses the load at which the points are judged, and `--margins` saves every point's margins as
+CSV. `--map` saves a picture to open in a browser. Its six maps show each theory's margins, where the
+theories disagree, how far apart they are, and a plot of the stresses that shows why.
 
 Where points share a cell of the terminal's map, the picture's map of verdicts or the plot, it shows the
 verdict in which the most theories fail. Any failure hides an unknown point, which hides a safe one.
 
-If an output leads to the same file or pipe as standard output, as in `--map /dev/stdout > plate.svg`,
-the report goes to standard error. A terminal, /dev/null or another such device doesn't count.
+The exit code is 0 even if the metal fails, 2 for bad input, and 3 if an output can't be written. If an
+output leads to the same file or pipe as standard output, as in `--map /dev/stdout > plate.svg`, the
+report goes to standard error. A terminal, /dev/null or another such device doesn't count.
 
 ## The theories
-With principal stresses σ1 ≥ σ2 ≥ σ3, a point fails once this reaches its strength:
+Each theory makes one number from a point's principal stresses σ1 ≥ σ2 ≥ σ3, and says that the point
+fails once that number reaches its strength.
 
 | Theory | Stress |
 |-|-|
 | pull (Rankine) | the larger of \|σ1\| and \|σ3\| |
 | shear (Tresca) | σ1 − σ3 |
 | distortion (von Mises) | √(((σ1 − σ2)² + (σ2 − σ3)² + (σ3 − σ1)²) / 2) |
-
-A *load* multiplies all the stresses and leaves the temperatures alone, so load 1 is the file as it
-stands. The *margin* is strength / stress − 1, so at 0.25 the load would have to grow by a quarter to
-do damage. A point that's hotter than the strength data is *unknown*.
 
 ## A fixed stress
 Heating, welding, peening or a tight bolt leaves stress in a part, and that doesn't grow with the load.
