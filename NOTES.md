@@ -30,7 +30,7 @@ These are the ones that neither SPEC.md nor README.md gives.
   number, except on the line of units.
 - Column names ignore case, and `syx`, `szy` and `sxz` are accepted too. That goes for a fixed stress's
   columns and its name as well, though the headings and the refusals spell that name as it was given.
-- A line that starts with `#` and a space is a comment, even `# 12,…`. But `#12,…` is a point.
+- A `#` with more text straight after it doesn't start a comment, so `#12,…` is a point.
 - Once a cell's quote is closed, the rest of the cell is plain text, even a quote, as in `"M8" by 3"`.
 - On the line of units, each stress, strength and temperature needs a unit of its own kind. A unit that
   isn't UTF-8 is read as Latin-1, so `°C` from an older machine matches `°C` in UTF-8.

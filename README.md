@@ -142,17 +142,15 @@ a pull of 200. So it yields at load 2, and this report begins as shown:
 
 ## The input
 Both files are CSV with a header, in any units as long as they match. Columns may come in any order,
-and others are ignored. So are blank lines, and those that start with `#` and a space.
+and others are ignored. So are blank lines, and comments, which start with `#` and a space.
 
-- **Points** (`-` reads standard input): `sxx`, `syy`, `szz`, `sxy`, `syz`, `szx` and `temperature`,
-  and for the maps `x`, `y` and `z`. A pull is positive. The maps look through the part's thinnest
-  direction, or the one that you choose with `--along x`. `--fixed weld` also needs `weld_sxx`,
-  `weld_syy`, `weld_szz`, `weld_sxy`, `weld_syz` and `weld_szx`.
-- **Strength:** `temperature` and `strength`, from cold to hot. Straight lines join the rows.
-
-A missing coordinate is taken as 0, and no other names are recognized, such as `#x` or `x (mm)`. If the
-header has any of `x`, `y` and `z`, the report warns of a missing `x` or `y`. A missing `z` means a flat
-part, and isn't warned of, so one that's misnamed goes unnoticed.
+- **The points** need `sxx`, `syy`, `szz`, `sxy`, `syz`, `szx` and `temperature`, and a pull is positive.
+  `--fixed weld` also needs `weld_sxx`, `weld_syy`, `weld_szz`, `weld_sxy`, `weld_syz` and `weld_szx`. To
+  read the points from standard input, give `-` as their file.
+- **Positions** are optional, and go in `x`, `y` and `z`. The maps look through the part's thinnest
+  direction, or the one that you choose with `--along x`. A missing coordinate is taken as 0. If the
+  header has any of the three, the report warns of a missing `x` or `y`.
+- **The strength data** needs `temperature` and `strength`, from cold to hot. Straight lines join the rows.
 
 A cell may be in double quotes, but can't hold a comma or a line break. In any column, used or not, a cell
 that starts with a quote, after any padding, has to close it before the next comma or the line's end.
@@ -160,8 +158,7 @@ Otherwise the run is refused, and that line is named. A doubled quote inside doe
 quote that doesn't start a cell is plain text, as in `3" bolt`.
 
 If either input doesn't end with a line break, it's accepted, but the report warns that it may be cut
-off. A file that's cut just after a line break can't be told from a whole one. The picture repeats
-the warnings of cut-off inputs and of missing coordinates, under its heading.
+off. The picture repeats the warnings of cut-off inputs and of missing coordinates, under its heading.
 
 ## Units
 Either input may give its units, on the first line after its header that isn't blank or a comment:
@@ -186,14 +183,27 @@ Others like these are known too, and src/units.stet lists them all.
 Nothing is converted. The stresses and the strength need one unit, and with `--fixed`, so does the fixed
 stress. The two temperatures need one too. If two differ, the run is refused with exit code 2, and both
 are named. They're compared as written, without their brackets, quotes or padding. So `MPa` matches
-`[MPa]`, but not `N/mm^2` or `mpa`, and `°C` doesn't match `degC`. A file without units matches any.
-Units in a comment aren't read, so a line such as `# MPa,MPa,…` is skipped, and nothing is compared.
+`[MPa]`, but not `N/mm^2` or `mpa`, and `°C` doesn't match `degC`.
 
 The line isn't a point or a row of strengths, though line numbers in messages count it. The report, the
 margins and the picture are the same as without it.
 
+## Limits
+The program can't notice these mistakes in your input, so look out for them yourself.
+
+- A line that starts with `#` and a space is a comment, even if it looks like a point or like units. So
+  `# 12,400,…` isn't counted, and with `# MPa,MPa,…`, no units are compared.
+- A file without units matches any.
+- A file that's cut just after a line break passes for whole.
+- A position is only recognized as `x`, `y` or `z`, and not as `#x` or `x (mm)`. A missing `z` means a flat
+  part and isn't warned of, so one that's misnamed goes unnoticed.
+- If none of `x`, `y` and `z` is recognized, there's no warning, and the maps are in the file's order.
+- An inner quote that isn't doubled closes its cell's quote, so `"3" bolt, left"` is two cells. In a row
+  that's also a cell short, that can shift the numbers into the wrong columns.
+
 ## Speed
-Ten million points in a cached file, on four cores with AVX-512, as slow/ten_million.py measures them:
+slow/ten_million.py measures the time and memory for ten million points in a cached file. These figures
+are from four cores with AVX-512.
 
 | | Report | `--map` | `--map` and `--margins` |
 |-|-|-|-|
