@@ -219,92 +219,43 @@ memory. On a machine that's three or four times slower than the table's, a milli
 They took 0.7 s when every fixed stress was chosen to make the search hard, or 1 s with only AVX2.
 
 ## What's proved, and what's tested
-The proofs are about runs that finish, and the longer ones are in src/proofs/. They speak of the stresses
-and loads as they're computed. That the arithmetic is right, and that the report prints its results
-faithfully, are only tested.
+A proof covers every input, in any run that finishes, and a test covers only the inputs that it tries.
+The proofs speak of the stresses and loads as they're computed. **That the arithmetic is right, and that
+the report prints its results faithfully, are only tested.**
 
-**Proved of reading the points:**
-- Every line below a file's header and any units is used once, in order, if the file doesn't change
-  meanwhile. For a pipe, that's only tested.
-- Each line that isn't blank or a comment gives one point, or else stops the run. It only gives a point
-  if it has a cell for each column, and a number in each that's needed.
-- No line gives a point, a header or units if one of its cells leaves a quote open. Telling whether a cell
-  does is only tested, and so is the rule for the strength data.
-- Each number is the standard library's reading of its cell, or else the cell's own digits times its
-  own power of ten.
-
-**Proved of the results:**
-- Each of those points is counted once, under its own number. No other point can affect its strength,
-  stresses or loads.
-- A point is unknown just when it's hotter than the last row of the strength data. Between two rows,
-  its strength is between theirs.
-- The load at which a point yields is never negative or a NaN.
-- Without `--fixed`, a known point whose stress reaches its strength fails at load 1.
-- With `--fixed`, a known point whose fixed stress reaches its strength yields at load 0, and the counts
-  of points that failed before any load are those of the points that yield at load 0. A point whose fixed
-  stress is all zeros gets the loads that it would get without the option. That the other points get the
-  right load is only tested.
-- Each theory's safe, failed and unknown counts are the numbers of such points, and add up to the
-  number of points. A point counts as a disagreement just when the theories differ about it.
+These are proved:
+- Each line of points gives one point or stops the run, unless it's blank or a comment. It only gives a
+  point if it has a cell for each column, a number in each that's needed, and no open quote. Telling
+  whether a quote is open is only tested.
+- If the points come from a file that doesn't change, each is counted once, in order. No other point
+  affects its result.
+- A point is unknown just when it's hotter than the strength data. Each theory's safe, failed and unknown
+  counts are the numbers of such points, and add up to the number of points.
 - No known point fails below the load of first damage, before that's rounded up for printing. The point
-  that's named fails from that load on, and no earlier point has the same load. The stresses, strength
-  and position that go with it are its own.
+  that's named fails from that load on.
+- A known point whose stress reaches its strength fails at load 1. With `--fixed`, the proof is instead
+  that it yields at load 0 if its fixed stress reaches its strength, and that a fixed stress of zeros
+  doesn't change its loads.
+- If the units that were found in the two inputs differ, you get no report, margins or picture. A line
+  with a number for a stress, strength or temperature that's read is never taken for units.
+- Of the points that are drawn in one cell, a safe one never hides a failed or unknown one, and a lesser
+  verdict never hides one in which more theories fail.
 
-**Proved of units:**
-- A line with a number for any stress, strength or temperature that's read is never taken for units.
-- In a line of units that's accepted, every stress or strength that's read has the same unit.
-- If the units that were found in the two inputs differ, no margins, picture or report is written.
-  Finding them, which includes taking off their brackets, quotes and padding, is only tested.
+Every run checks that the cores' results are added up in the file's order with none left out, and stops
+if they aren't. The proofs also assume that Stet's library shares the work among the cores correctly.
 
-**Proved of the maps,** a stage at a time. What joins the stages is only tested.
-- Drawing starts before the part's size is known, but a wrong guess at it loses no point. Each one is
-  drawn, kept for later or marked to be read again, unless it would change nothing on the maps.
-- Every point that's drawn inside the part's bounds, or laid out in the file's order, has a cell on each
-  of the part's maps. Every known point that's added to the plot of stresses has a cell there.
-- Where points share a cell, a safe one never hides a failed or unknown one. On a map of margins, a
-  higher margin never hides a lower one. Where a map or the plot shows verdicts, a point that fewer
-  theories fail never hides one that more fail, and an unknown point never hides a failed one.
+These are only tested:
+- The SIMD solver agrees with a plain one (Jacobi's method) to 1e-13 of a point's largest stress
+  component. Turning the axes changes no theory's stress by more than 1e-11 of it. So a margin that's
+  huge, as under nearly even pressure, can change a lot while it stays huge.
+- With `--fixed`, a point's whole stress first reaches its strength at the load that's found, to 1e-13 of
+  the strength or of the largest stress component. If a fixed stress is almost at the strength and the
+  load hardly adds to it, the margin has fewer good digits.
+- The options, the header, the units, the strength data and points from a pipe are read correctly. Good
+  lines are accepted, and each number becomes the nearest float.
+- Every point reaches the maps in the right place, and the margins, the warnings and the picture are
+  written correctly.
+- A file that changes during a run is refused, and no output replaces another of the run's files.
 
-**Proved of `--margins`,** for the numbers that the vector code prints: a result is off by at most 0.50001
-of its last digit, and a position or temperature reads back as the same float. Other numbers go to a
-plain printer, which is only tested. They include those below 0.0001 or from a billion up, and
-positions and temperatures with more than nine digits.
-
-**Checked on every run,** which stops if one is false: the pieces of the input are counted in order, none
-is left out, and each one's rows of margins are numbered from the right point. A core's drawing is only
-used if it fits the part's final bounds.
-
-**Only tested:**
-- The arithmetic, including each theory's formula, the straight line between two strengths, and that a
-  point below its strength is safe. The SIMD solver agrees with a plain one (Jacobi's method) to 1e-13
-  of a point's largest stress component, and never gives a NaN. Turning the axes changes no theory's
-  stress by more than 1e-11 of it. So a margin that's huge, as under nearly even pressure, can change
-  a lot while it stays huge.
-- With `--fixed`, that a point's whole stress stays below its strength up to the load that's found, and
-  reaches it there. The plain solver confirms that from any axes, to 1e-13 of the strength or of the
-  largest stress component. If a fixed stress is almost at the strength and the load hardly adds to
-  it, that little is worth a lot of load, so the margin has fewer good digits. Also that a fixed stress
-  of zeros changes no other number, and that -0 does as 0 does.
-- Passing on the options, such as `--load`. Reading the header and the strengths, cutting a pipe's input
-  into pieces, and numbering a bad line. That a good line is accepted, that a missing coordinate is 0,
-  that a missing `x` or `y` is warned of, and that digits times a power of ten is the nearest float.
-- Which units are known, that the points start just where the header and units end, and that matching
-  units are accepted and change no output.
-- That a file which changes during a run is refused, and that no output replaces another of the run's
-  files.
-- That an input which stops partway through a line is refused or warned of, that the picture repeats
-  the warnings about the inputs, and that the report stays out of an output that goes to standard output.
-- That Stet's fold across cores gives a plain loop's result, which the proofs assume.
-- What joins the maps' stages: that every core's bounds and drawing are collected, that the points
-  marked to be read again are, and that points without positions stay in order. Also that a map shows
-  nothing where there's no point, that a point's cell is in the right place, and the colors for how far
-  apart the theories are.
-- That every point is added to the plot of stresses with its own verdict, where it goes there, and the
-  count of those that are left out.
-- The rest of what's printed or drawn. That includes rounding the load of first damage, working out
-  and rounding the margins, putting them in rows, and the second reading that margins to a pipe need.
-
-The tests compare the vector code for reading, printing and painting with plain versions.
-test/million.py checks the built program on a million points whose answers are known, and
-test/million_fixed.py does so with a fixed stress. test/million_units.py compares a million points'
-outputs with and without units.
+`stet prove --list-claims` lists all that's proved, including smaller steps that aren't named here.
+`stet test --scripts` runs the tests, some of which check a million points whose answers are known.
