@@ -104,7 +104,7 @@ report goes to standard error. A terminal, /dev/null or another such device does
 
 ## The theories
 Each theory makes one number from a point's principal stresses σ1 ≥ σ2 ≥ σ3, and says that the point
-fails once that number reaches its strength.
+fails once that number reaches its strength. The pull theory counts a push too, against the same strength.
 
 | Theory | Stress |
 |-|-|
@@ -189,7 +189,7 @@ The line isn't a point or a row of strengths, though line numbers in messages co
 margins and the picture are the same as without it.
 
 ## Limits
-The program can't notice these mistakes in your input, so look out for them yourself.
+The program doesn't notice these mistakes in your input, so look out for them yourself.
 
 - A line that starts with `#` and a space is a comment, even if it looks like a point or like units. So
   `# 12,400,…` isn't counted, and with `# MPa,MPa,…`, no units are compared.
@@ -235,11 +235,12 @@ These are proved:
   that's named fails from that load on.
 - A known point whose stress reaches its strength fails at load 1. With `--fixed`, the proof is instead
   that it yields at load 0 if its fixed stress reaches its strength, and that a fixed stress of zeros
-  doesn't change its loads.
+  doesn't change its loads. Zeros that are written as -0 are only tested.
 - If the units that were found in the two inputs differ, you get no report, margins or picture. A line
   with a number for a stress, strength or temperature that's read is never taken for units.
-- Of the points that are drawn in one cell, a safe one never hides a failed or unknown one, and a lesser
-  verdict never hides one in which more theories fail.
+- Where points share a cell, a safe one never hides a failed or unknown one. On a map of verdicts, a point
+  that fewer theories fail never hides one that more fail. This is proved of each step of the drawing by
+  itself, and that the steps fit together is only tested.
 
 Every run checks that the cores' results are added up in the file's order with none left out, and stops
 if they aren't. The proofs also assume that Stet's library shares the work among the cores correctly.
